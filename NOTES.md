@@ -1,0 +1,26 @@
+# Notes
+
+## Open questions about the spec
+Each is decided for now as it says.
+- **What do applicants send?** A JSON tree, as README.md describes. GEDCOM isn't read.
+- **Whose marriage counts?** Only the applicant's own, as the first link of a line. An ancestor's
+  marriage passes nothing down, so a step-parent isn't a parent.
+- **Does the applicant's own surname need a record?** No. That line has no links, so it has no
+  weakest link and meets any minimum. The society is taken to check who the applicant is.
+- **Who says that a person in a tree is an approved ancestor?** The tree does, by the register's id.
+  The dates have to agree, and the report gives the register's name for the genealogist to compare.
+- **What if a child has two birth fathers, or two birth mothers?** Both links keep their own
+  strength, and the report points out the conflict. They may be one person entered twice.
+- **Does adoption end a child's birth line?** No. A rule on adoption only says whether the adoptive
+  line counts as well.
+
+## Rules that must always hold
+1. A line is never rated stronger than its weakest link.
+2. Sharing a name never merges two people.
+3. Nobody is their own ancestor.
+4. Adoption, marriage and descent through either parent count exactly as the society's rules state.
+5. No line rests on a relationship that the dates make impossible, and a date that's only vague or
+   missing never counts against anyone.
+6. An applicant gets the best class that their tree supports, by its strongest line, and never a
+   class that it doesn't support.
+7. The records named for another class would really earn it, and no fewer would.
