@@ -1,0 +1,93 @@
+// Dates as genealogists write them. Each stands for a span of days, any of which may be the true
+// one.
+import time
+
+// Days are numbered as if every month had 31, so that adding `year` always gives an anniversary.
+pub const month = 31
+pub const year = 12 * month
+
+// These stand for the open ends of a span. They're far beyond any line of descent.
+const long_ago = -(1 << 60)
+const far_ahead = 1 << 60
+
+// The days from `first` to `last`, including both.
+pub data Span { first: Int = long_ago, last: Int = far_ahead }
+
+pub fn Span.is_empty(self) -> Bool { @first > @last }
+
+pub fn Span.overlap(self, other: Span) -> Span {
+  Span { first: max(@first, other.first), last: min(@last, other.last) }
+}
+
+pub type Date { written: Text, days: Span, is_approximate: Bool = false }
+
+pub Date is Shown {
+  fn text(self) -> Text { @written }
+}
+
+pub Date is FromText {
+  misfit = "must be a date such as 1820, 1820-03, 1820-03-14, about 1820, before 1820, after 1820 or between 1818 and 1822"
+
+  fn read(text: Str) -> Date? { parse(text) }
+}
+
+pub fn parse(text: Str) -> Date? {
+  words = text.lower_ascii()
+  days = match words.words().list() {
+    [date] => try period(date)
+    ["about", date] => return Date { written: text, days: try period(date), is_approximate: true }
+    ["before", date] => Span { last: (try period(date)).first - 1 }
+    ["after", date] => Span { first: (try period(date)).last + 1 }
+    ["between", from, "and", to] => Span {
+      first: (try period(from)).first,
+      last: (try period(to)).last,
+    }
+    else => return none
+  }
+
+  if days.is_empty() { none } else { Date { written: text, days } }
+}
+
+// The days that the date allows, where "about" means within `about_years` either way.
+pub fn Date.span(self, about_years: u8) -> Span {
+  slack = if @is_approximate { Int(about_years) * year } else { 0 }
+  Span { first: @days.first - slack, last: @days.last + slack }
+}
+
+// A missing date allows any day.
+pub fn span_of(date: Date?, about_years: u8) -> Span {
+  if date is some(known) { known.span(about_years) } else { Span {} }
+}
+
+pub fn day_of(date: time.Date) -> Int { day_number(date.year, date.month, date.day) }
+
+fn day_number(y: Int, m: Int, d: Int) -> Int { y * year + (m - 1) * month + d - 1 }
+
+// Reads YYYY, YYYY-MM or YYYY-MM-DD.
+fn period(text: Str) -> Span? {
+  parts = text.split('-').list()
+  y = try number(parts[0], 4)
+  if parts.size == 1 {
+    return Span { first: day_number(y, 1, 1), last: day_number(y, 12, 31) }
+  }
+
+  m = try number(parts[1], 2)
+  if not is_real_day(y, m, 1) { return none }
+  if parts.size == 2 {
+    return Span { first: day_number(y, m, 1), last: day_number(y, m, 31) }
+  }
+
+  d = try number(parts[2], 2)
+  if parts.size > 3 or not is_real_day(y, m, d) { return none }
+  Span { first: day_number(y, m, d), last: day_number(y, m, d) }
+}
+
+fn number(digits: Str, width: Int) -> Int? {
+  if digits.size != width { return none }
+  Int.of(try digits.parse_digits(10))
+}
+
+// Scotland kept the Julian leap years until 1752, so its registers have a 29 February 1700.
+fn is_real_day(y: Int, m: Int, d: Int) -> Bool {
+  time.Date.of(y, m, d) is not none or (y < 1752 and y % 4 == 0 and m == 2 and d == 29)
+}
