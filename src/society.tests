@@ -1,0 +1,37 @@
+const example: [u8] = embed "../examples/society.json"
+
+test "the example is read" {
+  society = read(example)
+  expect society.classes.map(class => class.name) == ["Lineal", "Full", "Associate"]
+  expect society.classes[2].routes[1].through_marriage == [:current, :widowed]
+  expect society.kinds_of_at_least(70)
+    == ["statutory register", "adoption order", "parish register"]
+}
+
+test "a rule that's missing or misspelled is refused" {
+  expect read(example.replace(`, "adoption": false`, "")) fails json.Error { .. }
+  expect read(example.replace(`"parents": "either", `, "")) fails json.Error { .. }
+  expect read(example.replace("max_generations", "generations")) fails json.Error { .. }
+}
+
+test "rules that can't be meant are refused" {
+  expect read(example.replace("Full", "Lineal")) fails Mistake.repeated_class("Lineal")
+  expect read(example.replace(`h": 60`, `h": 91`)) fails Mistake.minimum_out_of_reach("Lineal")
+  expect read(example.replace("Weaver", " ")) fails Mistake.blank_surname
+
+  society = read(example)
+  expect Society { ..society, classes: [] }.validate() fails Mistake.no_classes
+  bare = Class { name: "Friend", minimum_strength: 0, routes: [] }
+  expect Society { ..society, classes: [bare] }.validate() fails Mistake.no_routes("Friend")
+  twice = society.approved_ancestors + society.approved_ancestors
+  expect Society {
+    ..society,
+    approved_ancestors: twice,
+  }.validate() fails Mistake.repeated_ancestor("A-17")
+}
+
+test "only the listed spellings are accepted, in any case" {
+  spellings = Spellings.of(["MacFarlane", "MacPhàrlain"])
+  expect spellings.has(" MACFARLANE") and spellings.has("MACPHÀRLAIN")
+  expect not spellings.has(each("McFarlane", "Mac Farlane", "MacPharlain", ""))
+}
