@@ -1,0 +1,155 @@
+// An applicant's family tree. People are told apart by their ids, and never by their names.
+import json { Json }
+import time
+import ./dates { Date }
+
+// A tree as it's sent in.
+pub data Submission {
+  applicant: Text,
+  applied: time.Date,
+  people: List<Person>,
+  parentages: List<Parentage> = [],
+  marriages: List<Marriage> = [],
+}
+
+pub Submission is Json
+
+pub data Person {
+  id: Text,
+  name: Text,
+  surname: Text = "",  // at birth
+  born: Date? = none,
+  died: Date? = none,
+  approved_as: Text? = none,  // an id in the society's register of approved ancestors
+}
+
+pub data Parentage {
+  child: Text,
+  parent: Text,
+  role: Role,
+  adopted: Bool = false,
+  evidence: List<Evidence> = [],
+}
+
+pub data Marriage {
+  spouses: (Text, Text),
+  date: Date? = none,
+  divorced: Bool = false,
+  evidence: List<Evidence> = [],
+}
+
+pub type Role = father | mother
+pub data Evidence { kind: Text, source: Text? = none }
+
+// A parentage leads from the child to the parent. A marriage's spouses are in no special order.
+// `from` and `to` are positions in the tree's people.
+pub data Link { from: Size, to: Size, bond: Bond, evidence: List<Evidence> }
+pub type Bond = birth(Role) | adoption(Role) | marriage(date: Date?, is_divorced: Bool)
+
+pub fn Link.is_parentage(self) -> Bool { @bond is :birth(_) | :adoption(_) }
+
+// A submission whose ids have been looked up. Its links are the parentages and then the marriages.
+pub type Tree {
+  pub readonly applicant: Size,
+  pub readonly applied: time.Date,
+  pub readonly people: List<Person>,
+  pub readonly links: List<Link>,
+}
+
+// Faults that leave it unclear who is meant.
+pub type Mistake = repeated_person(Text) | unknown_person(Text) | repeated_approval(Text)
+
+pub Mistake is Shown {
+  fn text(self) -> Text {
+    match self {
+      :repeated_person(id) => "two people have the id \"{id}\""
+      :unknown_person(id) => "nobody has the id \"{id}\""
+      :repeated_approval(id) => "two people are both said to be the approved ancestor \"{id}\""
+    }
+  }
+}
+
+// An unknown field is refused, since a misspelled "adopted" would otherwise pass for a birth.
+pub fn read(source: [u8]) -> Tree { Tree.of(json.decode_strict<Submission>(source)) }
+
+pub fn Tree.of(submission: Submission) -> Tree {
+  // Everyone who was sent in stays a separate person, whatever they're called.
+  claim if succeeds { result.people == submission.people }
+
+  // Each link joins the people whose ids it gave.
+  claim if succeeds {
+    result.links.size == submission.parentages.size + submission.marriages.size
+      and has_id(submission.people, result.applicant, submission.applicant)
+      and every at, parentage in submission.parentages {
+        has_id(submission.people, result.links[at].from, parentage.child)
+          and has_id(submission.people, result.links[at].to, parentage.parent)
+      }
+      and every at, marriage in submission.marriages {
+        has_id(
+          submission.people,
+          result.links[submission.parentages.size + at].from,
+          marriage.spouses.0,
+        )
+          and has_id(
+            submission.people,
+            result.links[submission.parentages.size + at].to,
+            marriage.spouses.1,
+          )
+      }
+  }
+
+  positions = positions_by_id(submission.people)
+  refuse_repeated_approvals(submission.people)
+
+  var links = List<Link>()
+  for parentage in submission.parentages {
+    links.push(Link {
+      from: position_of(positions, parentage.child),
+      to: position_of(positions, parentage.parent),
+      bond: if parentage.adopted { :adoption(parentage.role) } else { :birth(parentage.role) },
+      evidence: parentage.evidence,
+    })
+  }
+
+  for marriage in submission.marriages {
+    links.push(Link {
+      from: position_of(positions, marriage.spouses.0),
+      to: position_of(positions, marriage.spouses.1),
+      bond: :marriage(marriage.date, marriage.divorced),
+      evidence: marriage.evidence,
+    })
+  }
+
+  applicant = position_of(positions, submission.applicant)
+  Tree { applicant, applied: submission.applied, people: submission.people, links }
+}
+
+pub spec fn has_id(people: [Person], position: Int, id: Text) -> Bool {
+  0 <= position < people.size and people[position].id == id
+}
+
+fn positions_by_id(people: [Person]) -> Map<Text, Size> {
+  claim if succeeds {
+    every id, position in result { has_id(people, position, id) }
+  }
+
+  var positions = Map<Text, Size>()
+  for position, person in people {
+    if positions.has(person.id) { fail Mistake.repeated_person(person.id) }
+    positions[person.id] = position
+  }
+
+  positions
+}
+
+fn position_of(positions: Map<Text, Size>, id: Str) -> Size {
+  positions.get(id) else fail Mistake.unknown_person(id)
+}
+
+// One ancestor entered twice could be their own descendant without a loop to show it.
+fn refuse_repeated_approvals(people: [Person]) {
+  var ids = Set<Text>()
+  for person in people {
+    if person.approved_as is some(id) and not ids.add(id) { fail Mistake.repeated_approval(id) }
+  }
+}
