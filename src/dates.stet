@@ -15,6 +15,8 @@ pub data Span { first: Int = long_ago, last: Int = far_ahead }
 
 pub fn Span.is_empty(self) -> Bool { @first > @last }
 
+pub spec fn Span.has(self, day: Int) -> Bool { @first <= day <= @last }
+
 pub fn Span.overlap(self, other: Span) -> Span {
   Span { first: max(@first, other.first), last: min(@last, other.last) }
 }

@@ -1,6 +1,7 @@
 // What the genealogist supplies: the membership rules, surnames, register and evidence strengths.
 import json { Json }
 import unicode
+import ./chronology
 import ./dates { Date }
 
 // Higher is stronger. A link with no evidence has strength 0.
@@ -13,6 +14,7 @@ pub data Society {
   associated_surnames: List<Text> = [],
   approved_ancestors: List<ApprovedAncestor> = [],
   classes: List<Class>,  // best first
+  date_limits: chronology.Limits = chronology.Limits {},
 }
 
 pub Society is Json

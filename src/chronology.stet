@@ -1,0 +1,164 @@
+// Which lives and relationships the dates allow. One is impossible only if no choice of days
+// within the spans would fit it.
+import ./dates { Span, month, year }
+import ./tree { Role }
+
+// All in years. The defaults are meant to rule out only what can't happen.
+pub data Limits {
+  about_years: u8 = 5,
+  youngest_parent: u8 = 12,
+  oldest_mother: u8 = 60,
+  oldest_father: u8 = 100,
+  youngest_spouse: u8 = 12,
+  longest_life: u8 = 120,
+}
+  where youngest_parent <= min(oldest_mother, oldest_father),
+    "youngest_parent is above an oldest age",
+    max(youngest_parent, youngest_spouse) <= longest_life, "a youngest age is above longest_life"
+
+// How long after his death a father's child can be born.
+const pregnancy = 10 * month
+
+// When someone may have been born, and the last day on which they may have been alive.
+pub data Life { birth: Span, last_day: Int }
+
+pub table LifeConflict | explanation: Str {
+  after_application    | "a date is after the application"
+  applicant_dead       | "the applicant had died before applying"
+  died_before_birth    | "the death is before the birth"
+  lived_too_long       | "nobody lives that long"
+}
+
+pub table LinkConflict | explanation: Str {
+  parent_dead          | "the parent had died before the child could be born"
+  parent_too_young     | "the parent was too young, or not yet born"
+  parent_too_old       | "the parent was too old"
+  no_day_to_marry      | "on no day that the dates allow were both alive and old enough to marry"
+}
+
+// Someone is `age` years old from that birthday until the day before the next.
+fn first_day_at(age: u8) -> Int { Int(age) * year }
+fn last_day_at(age: u8) -> Int { (Int(age) + 1) * year - 1 }
+
+// `died` is none if no death is recorded.
+pub fn life(born: Span, died: Span?, is_applicant: Bool, applied: Int, limits: Limits) -> Life {
+  until_applied = Span { last: applied }
+  birth = born.overlap(until_applied)
+  var death = if died is some(span) { span.overlap(until_applied) } else { Span {} }
+  if birth.is_empty() or death.is_empty() { fail LifeConflict.after_application }
+
+  if is_applicant { death = death.overlap(Span { first: applied }) }
+  if death.is_empty() { fail LifeConflict.applicant_dead }
+  if death.last < birth.first { fail LifeConflict.died_before_birth }
+
+  earliest_birth = death.first - last_day_at(limits.longest_life)
+  if birth.last < earliest_birth { fail LifeConflict.lived_too_long }
+
+  Life {
+    birth: birth.overlap(Span { first: earliest_birth, last: death.last }),
+    last_day: death.last,
+  }
+}
+
+// Whether someone born on `born`, who lived no later than `last_day`, could be this parent of a
+// child born on `child_born`.
+pub spec fn could_be_parent(
+  born: Int,
+  last_day: Int,
+  child_born: Int,
+  role: Role,
+  is_adoption: Bool,
+  limits: Limits,
+) -> Bool {
+  age = (child_born - born) / year
+  needed_until = if role == :father and not is_adoption {
+    child_born - 10 * month
+  } else {
+    child_born
+  }
+
+  oldest = if role == :father { limits.oldest_father } else { limits.oldest_mother }
+  born < child_born
+    and needed_until <= last_day
+    and (needed_until - born) / year <= limits.longest_life
+    and (is_adoption or limits.youngest_parent <= age <= oldest)
+}
+
+// Narrows a parent's birth to the days that fit a child who was born within `child_birth`.
+pub fn parent_birth(
+  child_birth: Span,
+  parent: Life,
+  role: Role,
+  is_adoption: Bool,
+  limits: Limits,
+) -> Span {
+  require not child_birth.is_empty(), not parent.birth.is_empty()
+
+  // No pair of birthdays that would fit is ever ruled out.
+  claim every born in parent.birth.first..=parent.birth.last {
+    every child_born in child_birth.first..=child_birth.last {
+      if could_be_parent(born, parent.last_day, child_born, role, is_adoption, limits) {
+        succeeds and result.has(born)
+      }
+    }
+  }
+
+  // A parentage is only allowed if some pair fits.
+  claim if succeeds {
+    not result.is_empty() and every born in result.first..=result.last {
+      parent.birth.has(born) and any child_born in child_birth.first..=child_birth.last {
+        could_be_parent(born, parent.last_day, child_born, role, is_adoption, limits)
+      }
+    }
+  }
+
+  after_death = if role == :father and not is_adoption { pregnancy } else { 0 }
+  child = Span { ..child_birth, last: min(child_birth.last, parent.last_day + after_death) }
+  if child.is_empty() { fail LinkConflict.parent_dead }
+
+  var least_gap = 1, greatest_gap = last_day_at(limits.longest_life) + after_death
+  if not is_adoption {
+    oldest = if role == :father { limits.oldest_father } else { limits.oldest_mother }
+    least_gap = max(least_gap, first_day_at(limits.youngest_parent))
+    greatest_gap = min(greatest_gap, last_day_at(oldest))
+  }
+
+  birth = Span { first: child.first - greatest_gap, last: child.last - least_gap }
+  if birth.last < parent.birth.first { fail LinkConflict.parent_too_young }
+  if birth.first > parent.birth.last { fail LinkConflict.parent_too_old }
+
+  prove every born in birth.first..=birth.last {
+    could_be_parent(
+      born,
+      parent.last_day,
+      max(child.first, born + least_gap),
+      role,
+      is_adoption,
+      limits,
+    )
+  }
+
+  birth.overlap(parent.birth)
+}
+
+// Narrows a marriage's date to the days on which both spouses could have married.
+pub fn wedding(date: Span, one: Life, other: Life, limits: Limits) -> Span {
+  days = date.overlap(one.marriageable(limits)).overlap(other.marriageable(limits))
+  if days.is_empty() { fail LinkConflict.no_day_to_marry }
+  days
+}
+
+fn Life.marriageable(self, limits: Limits) -> Span {
+  Span {
+    first: @birth.first + first_day_at(limits.youngest_spouse),
+    last: min(@last_day, @birth.last + last_day_at(limits.longest_life)),
+  }
+}
+
+// Narrows a spouse's birth to the days that fit a marriage within `days`, which `wedding` gave.
+pub fn spouse_birth(days: Span, spouse: Life, limits: Limits) -> Span {
+  spouse.birth.overlap(Span {
+    first: days.first - last_day_at(limits.longest_life),
+    last: days.last - first_day_at(limits.youngest_spouse),
+  })
+}
