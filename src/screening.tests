@@ -1,0 +1,81 @@
+import ./samples { adoptive, father, marriage, mother, person, society_with, tree_of }
+
+fn screened(
+  people: [Person],
+  parentages: [tree.Parentage],
+  marriages: [tree.Marriage] = [],
+) -> Screening {
+  screen(society_with([]), tree_of(people, parentages, marriages))
+}
+
+test "only the impossible link is set aside" {
+  people = [person("me", "1980"), person("dad", "1950"), person("mum", "1950", "1975")]
+  expect screened(people, [father("me", "dad"), mother("me", "mum")]).faults
+    == [none, :conflict(:parent_dead)]
+}
+
+test "no link to an impossible life is used" {
+  people = [person("me", "1980"), person("dad", "1950", "1940"), person("gran")]
+  screening = screened(people, [father("me", "dad"), mother("dad", "gran")])
+  expect screening.people[1].lifetime == :impossible(:died_before_birth)
+  expect screening.faults == [:impossible_life(1), :impossible_life(1)]
+}
+
+test "impossible marriages are set aside" {
+  people = [person("me", "1980"), person("wife", "1982")]
+  marriages = [
+    marriage("me", "me"),
+    marriage("me", "wife", "2028"),
+    marriage("me", "wife", "1990"),
+    marriage("wife", "me"),
+  ]
+  expect screened(people, [], marriages).faults
+    == [:own_spouse, :married_after_application, :conflict(:no_day_to_marry), none]
+}
+
+test "every link of a loop is set aside, even an adoption, and no other" {
+  people = [person("me"), person("a"), person("b"), person("c")]
+  parentages = [
+    father("me", "a"),
+    father("a", "b"),
+    adoptive(father("b", "a")),
+    father("b", "c"),
+    father("c", "c"),
+  ]
+  expect screened(people, parentages).faults
+    == [none, :own_ancestor, :own_ancestor, none, :own_ancestor]
+}
+
+test "a loop that the dates break keeps its other links" {
+  people = [person("me", "1980"), person("a", "1950"), person("b", "1920")]
+  parentages = [father("me", "a"), father("a", "b"), father("b", "me")]
+  expect screened(people, parentages).faults == [none, none, :conflict(:parent_too_young)]
+}
+
+test "a marriage of cousins is no loop" {
+  people = [person("me"), person("dad"), person("mum"), person("elder")]
+  parentages = [
+    father("me", "dad"),
+    mother("me", "mum"),
+    father("dad", "elder"),
+    father("mum", "elder"),
+  ]
+  expect screened(people, parentages, [marriage("dad", "mum")]).faults.all(fault => fault is none)
+}
+
+fn approval(ancestor: Person) -> Approval {
+  screened([person("me"), ancestor], []).people[1].approval
+}
+
+test "an approved ancestor has to be in the register, with dates that agree" {
+  expect approval(person("x", "about 1703", approved_as: "B")) == :confirmed(1)
+  expect approval(person("x", "1703", approved_as: "B")) == :dates_disagree
+  expect approval(person("x", "", "1747", approved_as: "B")) == :dates_disagree
+  expect approval(person("x", approved_as: "C")) == :not_in_register
+  expect approval(person("Ann Gunn", "1700", "1746")) == :unclaimed
+}
+
+test "the register's dates count when the tree gives none" {
+  people = [person("me", "1980"), person("x", approved_as: "B")]
+  expect screened(people, [mother("me", "x")]).faults == [:conflict(:parent_dead)]
+}
