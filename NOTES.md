@@ -24,3 +24,11 @@ Each is decided for now as it says.
 6. An applicant gets the best class that their tree supports, by its strongest line, and never a
    class that it doesn't support.
 7. The records named for another class would really earn it, and no fewer would.
+
+## Other rules
+- Every link of a loop of ancestry is set aside, unless the dates show which link is wrong.
+- Where several generations can't fit between two dates, the oldest link of that stretch is set
+  aside. Dates are carried up only the lines of the applicant and their spouses. An ancestor on two
+  such lines has to fit both. In a side branch, each link is checked by itself.
+- An adoptive parent only has to be older than the child, and to have lived until the child's birth.
+- 29 February is a date in every fourth year before 1752, as it was in Scotland.

@@ -3,6 +3,7 @@
 import graph
 import ./chronology { Life, LifeConflict, LinkConflict }
 import ./dates { Span }
+import ./generations { Clash }
 import ./society { ApprovedAncestor, Society }
 import ./tree { Link, Person, Tree }
 
@@ -15,12 +16,17 @@ pub data Screening {
 pub data Screened { lifetime: Lifetime, approval: Approval }
 pub type Lifetime = possible(Life) | impossible(LifeConflict)
 
+fn Screened.life(self) -> Life? {
+  if @lifetime is :possible(life) { life } else { none }
+}
+
 // What became of a person's `approved_as`. `confirmed` holds a position in the register.
 pub type Approval = unclaimed | confirmed(Size) | not_in_register | dates_disagree
 
 pub type Fault =
   | impossible_life(person: Size)
   | conflict(LinkConflict)
+  | clash(Clash)
   | own_ancestor
   | own_spouse
   | married_after_application
@@ -36,11 +42,18 @@ pub fn screen(society: Society, tree: Tree) -> Screening {
   var faults = tree.links.map(link => own_fault(link, people, tree, society.date_limits))
 
   // The dates have had their say, so nothing tells which link of a loop is the wrong one.
-  ranks = loop_groups(tree, faults).labels
+  groups = loop_groups(tree, faults)
+  ranks = groups.labels
   for at, link in tree.links {
     if link.is_parentage() and faults[at] is none and ranks[link.to] >= ranks[link.from] {
       faults[at] = :own_ancestor
     }
+  }
+
+  lives = people.map(person => person.life())
+  is_usable = faults.map(fault => fault is none)
+  for at, found in generations.clashes(tree, lives, is_usable, groups.order, society.date_limits) {
+    if found is some(clash) { faults[at] = :clash(clash) }
   }
 
   Screening { people, faults, ranks }
@@ -114,10 +127,10 @@ fn own_fault(link: Link, people: [Screened], tree: Tree, limits: chronology.Limi
   :possible(to) = people[link.to].lifetime else return :impossible_life(link.to)
 
   _ = match link.bond {
-    :birth(role) => chronology.parent_birth(from.birth, to, role, false, limits)
-    :adoption(role) => chronology.parent_birth(from.birth, to, role, true, limits)
+    :parentage(role, is_adoption) =>
+      chronology.parent_birth(from.birth, to, role, is_adoption, limits)
     :marriage(date, _) => {
-      days = days_until_applied(date, tree, limits)
+      days = tree.days_of(date, limits.about_years)
       if days.is_empty() { return :married_after_application }
       chronology.wedding(days, from, to, limits)
     }
@@ -126,10 +139,6 @@ fn own_fault(link: Link, people: [Screened], tree: Tree, limits: chronology.Limi
   }
 
   none
-}
-
-fn days_until_applied(date: dates.Date?, tree: Tree, limits: chronology.Limits) -> Span {
-  dates.span_of(date, limits.about_years).overlap(Span { last: dates.day_of(tree.applied) })
 }
 
 // Groups the people who are each other's ancestors. Other ancestors are in lower-numbered groups.

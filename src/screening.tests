@@ -79,3 +79,32 @@ test "the register's dates count when the tree gives none" {
   people = [person("me", "1980"), person("x", approved_as: "B")]
   expect screened(people, [mother("me", "x")]).faults == [:conflict(:parent_dead)]
 }
+
+fn clash(conflict: LinkConflict, origin: Size) -> Fault? { :clash(Clash { conflict, origin }) }
+
+test "undated people can't hide skipped generations" {
+  people = [person("me", "1980"), person("dad"), person("x", approved_as: "B")]
+  expect screened(people, [father("me", "dad"), mother("dad", "x")]).faults
+    == [none, clash(:parent_dead, 0)]
+}
+
+test "undated people can't hide too many generations" {
+  people = [person("me", "1980-01-01"), person("a"), person("b"), person("c", "1944-01-01")]
+  parentages = [father("me", "a"), father("a", "b"), father("b", "c")]
+  expect screened(people, parentages).faults == [none, none, none]
+
+  later = people[..3] + [person("c", "1944-01-02")]
+  expect screened(later, parentages).faults == [none, none, clash(:parent_too_young, 0)]
+}
+
+test "a marriage dates an undated spouse" {
+  people = [person("me", "1980"), person("wife"), person("x", "1700")]
+  expect screened(people, [father("wife", "x")], [marriage("wife", "me", "2005")]).faults
+    == [clash(:parent_too_old, 1), none]
+}
+
+test "a slip in a side branch doesn't cost the applicant a line" {
+  people = [person("me", "1980"), person("dad"), person("gran", "1920"), person("sister", "1882")]
+  parentages = [father("me", "dad"), mother("dad", "gran"), father("sister", "dad")]
+  expect screened(people, parentages).faults == [none, none, none]
+}

@@ -1,7 +1,7 @@
 // An applicant's family tree. People are told apart by their ids, and never by their names.
 import json { Json }
 import time
-import ./dates { Date }
+import ./dates { Date, Span }
 
 // A tree as it's sent in.
 pub data Submission {
@@ -44,9 +44,14 @@ pub data Evidence { kind: Text, source: Text? = none }
 // A parentage leads from the child to the parent. A marriage's spouses are in no special order.
 // `from` and `to` are positions in the tree's people.
 pub data Link { from: Size, to: Size, bond: Bond, evidence: List<Evidence> }
-pub type Bond = birth(Role) | adoption(Role) | marriage(date: Date?, is_divorced: Bool)
+pub type Bond = parentage(role: Role, is_adoption: Bool) | marriage(date: Date?, is_divorced: Bool)
 
-pub fn Link.is_parentage(self) -> Bool { @bond is :birth(_) | :adoption(_) }
+pub fn Link.is_parentage(self) -> Bool { @bond is :parentage(_, _) }
+
+// Who is at the other end of the link from `person`, or none if they aren't at either.
+pub fn Link.other_than(self, person: Size) -> Size? {
+  if @from == person { @to } else if @to == person { @from } else { none }
+}
 
 // A submission whose ids have been looked up. Its links are the parentages and then the marriages.
 pub type Tree {
@@ -54,6 +59,11 @@ pub type Tree {
   pub readonly applied: time.Date,
   pub readonly people: List<Person>,
   pub readonly links: List<Link>,
+}
+
+// The days that a date in the tree allows, up to the application.
+pub fn Tree.days_of(self, date: Date?, about_years: u8) -> Span {
+  dates.span_of(date, about_years).overlap(Span { last: dates.day_of(@applied) })
 }
 
 // Faults that leave it unclear who is meant.
@@ -106,7 +116,7 @@ pub fn Tree.of(submission: Submission) -> Tree {
     links.push(Link {
       from: position_of(positions, parentage.child),
       to: position_of(positions, parentage.parent),
-      bond: if parentage.adopted { :adoption(parentage.role) } else { :birth(parentage.role) },
+      bond: :parentage(parentage.role, parentage.adopted),
       evidence: parentage.evidence,
     })
   }

@@ -5,13 +5,13 @@ test "the example is read" {
   expect tree.applicant == 0
   expect tree.links.map(link => (link.from, link.to))
     == [(0, 2), (2, 3), (3, 4), (4, 5), (3, 6), (0, 1)]
-  expect tree.links[0].bond == :birth(:mother)
+  expect tree.links[0].bond == :parentage(:mother, false)
   expect tree.links[5].bond == :marriage(dates.parse("1992-06-13"), false)
 }
 
 test "an adoption is told from a birth" {
   adopted = example.replace(`"role": "mother"`, `"role": "mother", "adopted": true`)
-  expect read(adopted).links[0].bond == :adoption(:mother)
+  expect read(adopted).links[0].bond == :parentage(:mother, true)
   expect read(adopted.replace("adopted", "adoptive")) fails json.Error { .. }
 }
 
