@@ -32,3 +32,5 @@ Each is decided for now as it says.
   such lines has to fit both. In a side branch, each link is checked by itself.
 - An adoptive parent only has to be older than the child, and to have lived until the child's birth.
 - 29 February is a date in every fourth year before 1752, as it was in Scotland.
+- An applicant who is in the register isn't their own approved ancestor. A spouse who is in it counts
+  on a route through marriage.

@@ -1,0 +1,115 @@
+// A screened tree as the society sees it, and what makes a line through it qualify.
+import ./screening { Screening }
+import ./society { Route, Society, Spellings, Standing, Strength }
+import ./tree { Evidence, Link, Role, Tree }
+
+// `marks` and `steps` have an item for each person.
+pub data Pedigree { applicant: Size, marks: List<Marks>, steps: List<List<Step>> }
+
+pub data Marks { is_approved: Bool, has_clan_surname: Bool, has_associated_surname: Bool }
+
+// A usable link, followed away from the applicant. `link` is its position in the tree's links.
+pub data Step { link: Size, from: Size, to: Size, tie: Tie, strength: Strength }
+pub type Tie = parent(role: Role, is_adoption: Bool) | spouse(Standing)
+
+pub fn Pedigree.of(society: Society, tree: Tree, screening: Screening) -> Pedigree {
+  clan = Spellings.of(society.clan_surnames)
+  associated = Spellings.of(society.associated_surnames)
+  marks = List.filled_by(tree.people.size, at => Marks {
+    is_approved: screening.people[at].approval is :confirmed(_),
+    has_clan_surname: clan.has(tree.people[at].surname),
+    has_associated_surname: associated.has(tree.people[at].surname),
+  })
+
+  var steps = List.filled(tree.people.size, List<Step>())
+  for at in 0..tree.links.size {
+    if screening.faults[at] is none and step_along(society, tree, at) is some(step) {
+      steps[step.from].push(step)
+    }
+  }
+
+  Pedigree { applicant: tree.applicant, marks, steps }
+}
+
+// Of the marriages, only the applicant's own lead anywhere.
+fn step_along(society: Society, tree: Tree, at: Size) -> Step? {
+  link = tree.links[at]
+  strength = strength_of(society, link.evidence)
+  match link.bond {
+    :parentage(role, is_adoption) => Step {
+      link: at,
+      from: link.from,
+      to: link.to,
+      tie: :parent(role, is_adoption),
+      strength,
+    }
+    :marriage(_, is_divorced) => {
+      to = try link.other_than(tree.applicant)
+      tie = Tie.spouse(standing(is_divorced, tree.people[to].died is not none))
+      Step { link: at, from: tree.applicant, to, tie, strength }
+    }
+  }
+}
+
+table standing(is_divorced: Bool, has_spouse_died: Bool) -> Standing {
+  true  | _     => :divorced
+  false | true  => :widowed
+  false | false => :current
+}
+
+// A link is as strong as its best evidence. Weak records don't add up to a strong one, and a kind
+// that the society doesn't list counts for nothing.
+pub fn strength_of(society: Society, evidence: [Evidence]) -> Strength {
+  claim every item in evidence {
+    if society.evidence.get(item.kind) is some(strength) { strength <= result }
+  }
+
+  claim result == 0 or any item in evidence { society.evidence.get(item.kind) == result }
+
+  var best: Strength = 0
+  for item in evidence {
+    if society.evidence.get(item.kind) is some(strength) { best = max(best, strength) }
+  }
+
+  best
+}
+
+// Whether a line by this route, of `links_so_far` links that end at `person`, may go on by `step`.
+pub fn Pedigree.allows(self, route: Route, person: Size, links_so_far: Size, step: Step) -> Bool {
+  needs_marriage = not route.through_marriage.is_empty()
+  if step.to == @applicant { return false }
+
+  match step.tie {
+    :spouse(standing) => person == @applicant and route.through_marriage.has(standing)
+    :parent(role, is_adoption) => {
+      generation = if needs_marriage { links_so_far } else { links_so_far + 1 }
+      not (needs_marriage and person == @applicant)
+        and follows(route.parents, role)
+        and (route.adoption or not is_adoption)
+        and not (route.max_generations is some(limit) and generation > limit)
+    }
+  }
+}
+
+table follows(parents: society.Parents, role: Role) -> Bool {
+  :either       | _       => true
+  :fathers_only | :father => true
+  :mothers_only | :mother => true
+  _             | _       => false
+}
+
+// Whether a line by this route may end at `person`. The applicant's own surname can count, but they
+// aren't their own ancestor or their own spouse.
+pub fn Pedigree.is_goal(self, route: Route, person: Size) -> Bool {
+  marks = @marks.get(person) else return false
+  if person == @applicant
+      and (route.to == :approved_ancestor or not route.through_marriage.is_empty()) {
+    return false
+  }
+
+  match route.to {
+    :approved_ancestor => marks.is_approved
+    :clan_surname => marks.has_clan_surname
+    :associated_surname => marks.has_associated_surname
+  }
+}
