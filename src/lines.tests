@@ -1,0 +1,65 @@
+import ./screening
+import ./samples { father, marriage, mother, person, society_with, tree_of }
+import ./tree { Marriage, Parentage }
+
+const descent = Route { to: :clan_surname, parents: :either, adoption: true }
+
+// Only "Gunn" and "Gun" bear the name.
+fn family(parentages: [Parentage], marriages: [Marriage] = []) -> Pedigree {
+  people = ["me", "a", "b", "c", "Gunn", "Gun"].map(id => person(id, surname: id))
+  tree = tree_of(people, parentages, marriages)
+  rules = society_with([])
+  Pedigree.of(rules, tree, screening.screen(rules, tree))
+}
+
+fn links(line: Line?) -> List<Size> {
+  (line else panic("there's a line")).steps.map(step => step.link)
+}
+
+test "the line whose weakest link is strongest wins, however strong the rest of another is" {
+  pedigree = family([
+    father("me", "a", 9),
+    father("a", "Gunn", 3),
+    mother("me", "b", 5),
+    mother("b", "c", 4),
+    father("c", "Gun", 4),
+  ])
+  line = strongest(pedigree, [descent]) else panic("there's a line")
+  expect links(line) == [2, 3, 4]
+  expect line.weakest()?.link == 3
+}
+
+test "of equally strong lines the shortest wins, by whichever route" {
+  pedigree =
+    family([father("me", "a", 9), father("a", "Gunn", 5)], [marriage("me", "Gun", strength: 5)])
+  line = strongest(pedigree, [descent, Route { ..descent, through_marriage: [:current] }])
+  expect links(line) == [2] and line?.route == 1
+}
+
+test "a weaker way to an ancestor is kept when the stronger is too long" {
+  pedigree = family([
+    father("me", "a", 2),
+    mother("me", "b", 9),
+    father("b", "a", 9),
+    father("a", "Gunn", 9),
+  ])
+  expect links(strongest(pedigree, [descent])) == [1, 2, 3]
+  expect links(strongest(pedigree, [Route { ..descent, max_generations: 2 }])) == [0, 3]
+  expect strongest(pedigree, [Route { ..descent, max_generations: 1 }]) is none
+}
+
+test "the line that needs the fewest records may not be the strongest" {
+  pedigree = family([
+    father("me", "a", 5),
+    father("a", "Gunn", 5),
+    mother("me", "b", 9),
+    father("b", "Gun", 0),
+  ])
+  expect links(strongest(pedigree, [descent])) == [0, 1]
+  expect links(nearest(pedigree, [descent], 6)) == [2, 3]
+}
+
+test "a line never runs down to a child or across an ancestor's marriage" {
+  pedigree = family([father("me", "a"), father("Gunn", "a")], [marriage("a", "Gun")])
+  expect strongest(pedigree, [descent, Route { ..descent, through_marriage: [:current] }]) is none
+}
