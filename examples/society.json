@@ -2,7 +2,7 @@
   "name": "Clan MacFarlane Society",
   "evidence": {
     "statutory register": 90,
-    "adoption order": 90,
+    "court record": 90,
     "parish register": 70,
     "testament": 60,
     "census": 50,

@@ -19,7 +19,13 @@ type Bound { day: Int, origin: Size? = none }
 
 // Returns the clash, if any, for each link. The links that are `is_usable` have to be possible each
 // by itself, and `order` has to list their parents before their children.
-pub fn clashes(tree: Tree, lives: [Life?], is_usable: [Bool], order: [u32], limits: Limits) -> List<Clash?> {
+pub fn clashes(
+  tree: Tree,
+  lives: [Life?],
+  is_usable: [Bool],
+  order: [u32],
+  limits: Limits,
+) -> List<Clash?> {
   claim result.size == tree.links.size
 
   var found = List<Clash?>.filled(tree.links.size, none)
@@ -35,11 +41,20 @@ pub fn clashes(tree: Tree, lives: [Life?], is_usable: [Bool], order: [u32], limi
     if link.is_parentage() { parentages[link.from].push(at) }
     if link.bond is :marriage(date, _) and link.other_than(tree.applicant) is some(person) {
       spouse = life_of(lives, person)
-      days = chronology.wedding(tree.days_of(date, limits.about_years), applicant, spouse, limits) catch _ {
+      days = chronology.wedding(
+        tree.days_of(date, limits.about_years),
+        applicant,
+        spouse,
+        limits,
+      ) catch _ {
         panic("a usable marriage is possible")
       }
 
-      narrow(edit births[person], spouse, Birth.within(chronology.spouse_birth(days, spouse, limits), at))
+      narrow(
+        edit births[person],
+        spouse,
+        Birth.within(chronology.spouse_birth(days, spouse, limits), at),
+      )
     }
   }
 
@@ -74,12 +89,24 @@ fn Birth.carried_up(self, link: Link, at: Size, lives: [Life?], limits: Limits) 
   :parentage(role, is_adoption) = link.bond else panic("only a parentage carries a birth up")
 
   from_earliest = @earliest.origin else at
-  early = chronology.parent_birth(Span { ..own, first: @earliest.day }, parent, role, is_adoption, limits) catch conflict {
+  early = chronology.parent_birth(
+    Span { ..own, first: @earliest.day },
+    parent,
+    role,
+    is_adoption,
+    limits,
+  ) catch conflict {
     fail Clash { conflict, origin: from_earliest }
   }
 
   from_latest = @latest.origin else at
-  late = chronology.parent_birth(Span { ..own, last: @latest.day }, parent, role, is_adoption, limits) catch conflict {
+  late = chronology.parent_birth(
+    Span { ..own, last: @latest.day },
+    parent,
+    role,
+    is_adoption,
+    limits,
+  ) catch conflict {
     fail Clash { conflict, origin: from_latest }
   }
 

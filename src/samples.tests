@@ -13,14 +13,25 @@ pub fn society_with(classes: List<Class>) -> Society {
     associated_surnames: ["Wilson"],
     approved_ancestors: [
       ApprovedAncestor { id: "A", name: "George Gunn" },
-      ApprovedAncestor { id: "B", name: "Ann Gunn", born: dates.parse("1700"), died: dates.parse("1746") },
+      ApprovedAncestor {
+        id: "B",
+        name: "Ann Gunn",
+        born: dates.parse("1700"),
+        died: dates.parse("1746"),
+      },
     ],
     classes,
   }
 }
 
 // A blank is a missing date.
-pub fn person(id: Str, born: Str = "", died: Str = "", surname: Str = "", approved_as: Text? = none) -> Person {
+pub fn person(
+  id: Str,
+  born: Str = "",
+  died: Str = "",
+  surname: Str = "",
+  approved_as: Text? = none,
+) -> Person {
   Person { id, name: id, surname, born: date(born), died: date(died), approved_as }
 }
 

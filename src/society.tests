@@ -4,8 +4,7 @@ test "the example is read" {
   society = read(example)
   expect society.classes.map(class => class.name) == ["Lineal", "Full", "Associate"]
   expect society.classes[2].routes[1].through_marriage == [:current, :widowed]
-  expect society.kinds_of_at_least(70)
-    == ["statutory register", "adoption order", "parish register"]
+  expect society.kinds_of_at_least(70) == ["statutory register", "court record", "parish register"]
 }
 
 test "a rule that's missing or misspelled is refused" {

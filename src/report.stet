@@ -1,0 +1,166 @@
+// An assessment in words, for the genealogist.
+import printf
+import ./lines { Line }
+import ./membership { Assessment, Verdict }
+import ./pedigree { Step }
+import ./screening { Fault }
+import ./society { Class, Society }
+import ./tree { Tree }
+
+type Report { society: read Society, tree: read Tree, assessment: read Assessment, text: Text = "" }
+
+// `assessment` has to be the one for this society and tree.
+pub fn write(society: Society, tree: Tree, assessment: Assessment) -> Text {
+  var report = Report { society, tree, assessment }
+  report.say("{society.name}: application of {report.person(tree.applicant)}")
+  if assessment.recommended is some(at) {
+    report.say("Recommended class: {society.classes[at].name}")
+  } else {
+    report.say("No class is supported.")
+  }
+
+  for at, verdict in assessment.verdicts { report.say_verdict(society.classes[at], verdict) }
+  report.say_section("Set aside", report.set_aside())
+  report.text
+}
+
+// Control characters are replaced, so that a name in a tree can't forge a line of the report.
+fn Report.say(edit self, line: Str) { @text.add("{printf.replace_control_chars(line)}\n") }
+
+fn Report.say_section(edit self, title: Str, items: [Text]) {
+  if items.is_empty() { return }
+  @say("")
+  @say("{title}:")
+  for item in items { @say("  {item}") }
+}
+
+fn Report.say_verdict(edit self, class: Class, verdict: Verdict) {
+  outcome = if verdict is :supported(_) { "supported" } else { "not supported" }
+  @say("")
+  @say("{class.name} (needs strength {class.minimum_strength}): {outcome}")
+  match verdict {
+    :supported(line) => @say_line("Strongest line", class, line)
+    :too_weak(strongest, nearest) => {
+      @say_line("Strongest line", class, strongest)
+      if nearest != strongest {
+        @say_line("Line that needs the fewest records", class, nearest)
+      }
+
+      @say_records_needed(class, nearest.links_below(class.minimum_strength))
+    }
+    :no_line => @say("  No line in this tree fits its rules.")
+  }
+}
+
+fn Report.say_line(edit self, title: Str, class: Class, line: Line) {
+  end = line.steps.last()?.to else @tree.applicant
+  goal = @goal(class.routes[line.route].to, end)
+  weakest =
+    line.weakest() else return @say("  The applicant was born with {goal}, which needs no link.")
+
+  @say("  {title}, rated {weakest.strength}, to {goal}:")
+  for step in line.steps {
+    mark = if step.link == weakest.link { "  <- weakest link" } else { "" }
+    @say("    {"{step.strength}".pad_start(3)}  {@link(step.link)}: {@evidence(step)}{mark}")
+  }
+}
+
+fn Report.say_records_needed(edit self, class: Class, steps: [Step]) {
+  @say(
+    if steps.size == 1 {
+      "  This record would support it:"
+    } else {
+      "  These records together would support it:"
+    }
+  )
+  for step in steps { @say("    {@dated_link(step.link)}") }
+  @say(
+    "  Evidence that is strong enough: {@society.kinds_of_at_least(class.minimum_strength).join(", ")}"
+  )
+}
+
+fn Report.set_aside(self) -> List<Text> {
+  var items = List<Text>()
+  for at, screened in @assessment.screening.people {
+    if screened.lifetime is :impossible(conflict) {
+      items.push("The dates of {@dated_person(at)}: {conflict.explanation}.")
+    }
+
+    id = @tree.people[at].approved_as else continue
+    assertion = "{@dated_person(at)} as approved ancestor {id}"
+    match screened.approval {
+      :not_in_register => items.push("{assertion}: the register has no such id.")
+      :dates_disagree => items.push("{assertion}: the dates don't fit the register's.")
+      :unclaimed | :confirmed(_) => {}
+    }
+  }
+
+  for at, found in @assessment.screening.faults {
+    if found is some(fault) { items.push("{@dated_link(at)}: {@reason(fault)}.") }
+  }
+
+  items
+}
+
+fn Report.reason(self, fault: Fault) -> Text {
+  match fault {
+    :impossible_life(person) => "the dates of {@person(person)} are impossible"
+    :conflict(conflict) => conflict.explanation
+    :clash(clash) => "{clash.conflict.explanation}, counting back from {@dated_link(clash.origin)}"
+    :own_ancestor => "it's part of a loop that makes someone their own ancestor"
+    :own_spouse => "nobody is their own spouse"
+    :married_after_application => "the date is after the application"
+  }
+}
+
+fn Report.goal(self, target: society.Target, person: Size) -> Text {
+  match target {
+    :clan_surname => "the clan surname {@tree.people[person].surname}"
+    :associated_surname => "the associated surname {@tree.people[person].surname}"
+    :approved_ancestor => {
+      entry = @register_entry(person) else panic("a line ends at an ancestor who is confirmed")
+      "approved ancestor {entry.id}, {entry.name}"
+    }
+  }
+}
+
+fn Report.register_entry(self, person: Size) -> read society.ApprovedAncestor? {
+  :confirmed(at) = @assessment.screening.people[person].approval else return none
+  @society.approved_ancestors[at]
+}
+
+// The evidence that gives the step its strength.
+fn Report.evidence(self, step: Step) -> Text {
+  best = @tree.links[step.link].evidence.first_where(
+    item => @society.evidence.get(item.kind) == step.strength
+  ) else return "undocumented"
+  if best.source is some(source) { "{best.kind} ({source})" } else { best.kind }
+}
+
+fn Report.link(self, at: Size) -> Text { describe(@tree.links[at], person => @person(person)) }
+
+fn Report.dated_link(self, at: Size) -> Text {
+  describe(@tree.links[at], person => @dated_person(person))
+}
+
+fn describe(link: tree.Link, name: fn(Size) -> Text) -> Text {
+  match link.bond {
+    :parentage(role, false) => "{name(link.to)} as {role.name} of {name(link.from)}"
+    :parentage(role, true) => "{name(link.to)} as adoptive {role.name} of {name(link.from)}"
+    :marriage(some(date), _) => "marriage ({date}) of {name(link.from)} and {name(link.to)}"
+    :marriage(none, _) => "marriage of {name(link.from)} and {name(link.to)}"
+  }
+}
+
+// The id is always given, since a name may be shared.
+fn Report.person(self, at: Size) -> Text { "{@tree.people[at].name} [{@tree.people[at].id}]" }
+
+// Where the tree lacks a date, the register's is given.
+fn Report.dated_person(self, at: Size) -> Text {
+  person = @tree.people[at]
+  entry = @register_entry(at)
+  var parts: List<Text> = [person.id]
+  if (person.born else entry?.born) is some(date) { parts.push("b. {date}") }
+  if (person.died else entry?.died) is some(date) { parts.push("d. {date}") }
+  "{person.name} [{parts.join(", ")}]"
+}
