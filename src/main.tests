@@ -87,3 +87,14 @@ test "a reader that goes away ends the tool with 141" with scenarios {
     expect process.wait_for_exit(1m) == 141
   })
 }
+
+test "the link that blocks a class is named" with scenarios {
+  expect_report(example_tree.replace("about 1853", "1825"), 0, [
+    """
+      Lineal (needs strength 60): not supported
+        A line to approved ancestor A-17, Walter MacFarlane in Arrochar would fit its rules, but for:
+          Duncan MacFarlane [duncan, b. 1825] as father of John McFarlane [john, b. 1894, d. 1960]: needs a stronger record
+          Walter MacFarlane [walter, b. about 1822, d. 1889] as father of Duncan MacFarlane [duncan, b. 1825]: set aside
+      """,
+  ])
+}

@@ -16,19 +16,27 @@ pub type Verdict =
   | supported(Line)
   // Better records for the links of `nearest` that are below the minimum would support the class.
   | too_weak(strongest: Line, nearest: Line)
+  // Every line that fits the rules has a link that was set aside. This one needs the least work.
+  | blocked(Line)
   | no_line
 
 pub fn assess(society: Society, tree: Tree) -> Assessment {
   screened = screening.screen(society, tree)
   pedigree = Pedigree.of(society, tree, screened)
-  verdicts = society.classes.map(class => judge(pedigree, class))
+  unscreened = pedigree.with_set_aside(society, tree, screened)
+  verdicts = society.classes.map(class => judge(pedigree, unscreened, class))
   recommended = verdicts.find_where(verdict => verdict is :supported(_))
   Assessment { recommended, verdicts, screening: screened }
 }
 
-fn judge(pedigree: Pedigree, class: Class) -> Verdict {
+fn judge(pedigree: Pedigree, unscreened: Pedigree, class: Class) -> Verdict {
   minimum = class.minimum_strength
-  strongest = lines.strongest(pedigree, class.routes) else return :no_line
+  strongest = lines.strongest(pedigree, class.routes) else {
+    // A link that was set aside needs work even where the class asks for no evidence.
+    line = lines.nearest(unscreened, class.routes, max(minimum, 1)) else return :no_line
+    return :blocked(line)
+  }
+
   needed = strongest.links_below(minimum).size
   if needed == 0 { return :supported(strongest) }
 

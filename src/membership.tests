@@ -76,3 +76,10 @@ test "a namesake's parents aren't borrowed" {
   people = family() + [tree.Person { ..person("other"), name: "dad" }]
   expect assessed(people, [father("me", "dad"), father("other", "george")]).recommended is none
 }
+
+test "a line through an impossible link supports nothing, and is named" {
+  people = [person("me", "1980"), person("dad"), person("ann", surname: "Gunn", approved_as: "B")]
+  assessment = assessed(people, [father("me", "dad"), mother("dad", "ann")])
+  expect assessment.recommended is none
+  expect assessment.verdicts[0] is :blocked(line) and line.steps.map(step => step.link) == [0, 1]
+}

@@ -31,6 +31,24 @@ pub fn Pedigree.of(society: Society, tree: Tree, screening: Screening) -> Pedigr
   Pedigree { applicant: tree.applicant, marks, steps }
 }
 
+// Puts back the links that were set aside, with no strength. This is only for showing what stands
+// in an applicant's way, and no class is ever supported from it.
+pub fn Pedigree.with_set_aside(
+  self,
+  society: Society,
+  tree: Tree,
+  screening: Screening,
+) -> Pedigree {
+  var steps = @steps
+  for at, fault in screening.faults {
+    if fault is not none and step_along(society, tree, at) is some(step) {
+      steps[step.from].push(Step { ..step, strength: 0 })
+    }
+  }
+
+  Pedigree { ..self, steps }
+}
+
 // Of the marriages, only the applicant's own lead anywhere.
 fn step_along(society: Society, tree: Tree, at: Size) -> Step? {
   link = tree.links[at]

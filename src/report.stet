@@ -48,13 +48,13 @@ fn Report.say_verdict(edit self, class: Class, verdict: Verdict) {
 
       @say_records_needed(class, nearest.links_below(class.minimum_strength))
     }
+    :blocked(line) => @say_blocked(class, line)
     :no_line => @say("  No line in this tree fits its rules.")
   }
 }
 
 fn Report.say_line(edit self, title: Str, class: Class, line: Line) {
-  end = line.steps.last()?.to else @tree.applicant
-  goal = @goal(class.routes[line.route].to, end)
+  goal = @goal(class, line)
   weakest =
     line.weakest() else return @say("  The applicant was born with {goal}, which needs no link.")
 
@@ -77,6 +77,17 @@ fn Report.say_records_needed(edit self, class: Class, steps: [Step]) {
   @say(
     "  Evidence that is strong enough: {@society.kinds_of_at_least(class.minimum_strength).join(", ")}"
   )
+}
+
+fn Report.say_blocked(edit self, class: Class, line: Line) {
+  @say("  A line to {@goal(class, line)} would fit its rules, but for:")
+  for step in line.steps {
+    if @assessment.screening.faults[step.link] is not none {
+      @say("    {@dated_link(step.link)}: set aside")
+    } else if step.strength < class.minimum_strength {
+      @say("    {@dated_link(step.link)}: needs a stronger record")
+    }
+  }
 }
 
 fn Report.set_aside(self) -> List<Text> {
@@ -113,8 +124,9 @@ fn Report.reason(self, fault: Fault) -> Text {
   }
 }
 
-fn Report.goal(self, target: society.Target, person: Size) -> Text {
-  match target {
+fn Report.goal(self, class: Class, line: Line) -> Text {
+  person = line.steps.last()?.to else @tree.applicant
+  match class.routes[line.route].to {
     :clan_surname => "the clan surname {@tree.people[person].surname}"
     :associated_surname => "the associated surname {@tree.people[person].surname}"
     :approved_ancestor => {
