@@ -98,3 +98,19 @@ test "the link that blocks a class is named" with scenarios {
       """,
   ])
 }
+
+test "cautions come last" with scenarios {
+  family = example_tree
+    .replace("census", "Census")
+    .replace(
+      `MacFarlane", "surname": "MacFarlane", "approved_as": "A-17"`,
+      `MacFarlane in Arrochar"`,
+    )
+  expect_report(family, 0, [
+    """
+      To check:
+        Duncan MacFarlane [duncan] as father of John McFarlane [john]: the society gives no strength to "Census".
+        Walter MacFarlane in Arrochar [walter] has the name of approved ancestor A-17, but a name alone doesn't count.
+      """,
+  ])
+}

@@ -1,4 +1,5 @@
 // The library's entry: `assess` judges a tree by a society's rules.
+import ./cautions { Caution }
 import ./lines { Line }
 import ./pedigree { Pedigree }
 import ./screening { Screening }
@@ -9,6 +10,7 @@ pub data Assessment {
   recommended: Size?,       // a position in the society's classes, or none if no class is supported
   verdicts: List<Verdict>,  // for each class
   screening: Screening,
+  cautions: List<Caution>,
 }
 
 pub type Verdict =
@@ -26,7 +28,12 @@ pub fn assess(society: Society, tree: Tree) -> Assessment {
   unscreened = pedigree.with_set_aside(society, tree, screened)
   verdicts = society.classes.map(class => judge(pedigree, unscreened, class))
   recommended = verdicts.find_where(verdict => verdict is :supported(_))
-  Assessment { recommended, verdicts, screening: screened }
+  Assessment {
+    recommended,
+    verdicts,
+    screening: screened,
+    cautions: cautions.find(society, tree, screened),
+  }
 }
 
 fn judge(pedigree: Pedigree, unscreened: Pedigree, class: Class) -> Verdict {

@@ -1,5 +1,6 @@
 // An assessment in words, for the genealogist.
 import printf
+import ./cautions { Caution }
 import ./lines { Line }
 import ./membership { Assessment, Verdict }
 import ./pedigree { Step }
@@ -21,6 +22,7 @@ pub fn write(society: Society, tree: Tree, assessment: Assessment) -> Text {
 
   for at, verdict in assessment.verdicts { report.say_verdict(society.classes[at], verdict) }
   report.say_section("Set aside", report.set_aside())
+  report.say_section("To check", assessment.cautions.map(caution => report.caution(caution)))
   report.text
 }
 
@@ -121,6 +123,19 @@ fn Report.reason(self, fault: Fault) -> Text {
     :own_ancestor => "it's part of a loop that makes someone their own ancestor"
     :own_spouse => "nobody is their own spouse"
     :married_after_application => "the date is after the application"
+  }
+}
+
+fn Report.caution(self, caution: Caution) -> Text {
+  match caution {
+    :unknown_evidence(link, kind) => "{@link(link)}: the society gives no strength to \"{kind}\"."
+    :rival_parents(link, other) => "{@link(link)} conflicts with {@link(other)}."
+    :father_and_mother(link, other) =>
+      "One person is both a father and a mother: {@link(other)}, and {@link(link)}."
+    :namesake(person, entry) => {
+      id = @society.approved_ancestors[entry].id
+      "{@dated_person(person)} has the name of approved ancestor {id}, but a name alone doesn't count."
+    }
   }
 }
 

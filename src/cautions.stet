@@ -1,0 +1,67 @@
+// Things in a tree that the genealogist should look at, though they set nothing aside.
+import unicode
+import ./screening { Screening }
+import ./society { Society }
+import ./tree { Role, Tree }
+
+// The numbers are positions in the tree's links or people, or in the society's register.
+pub type Caution =
+  | unknown_evidence(link: Size, kind: Text)
+  | rival_parents(link: Size, other: Size)
+  | father_and_mother(link: Size, other: Size)
+  | namesake(person: Size, entry: Size)
+
+pub fn find(society: Society, tree: Tree, screening: Screening) -> List<Caution> {
+  unknown_evidence(society, tree) + parent_conflicts(tree, screening) + namesakes(society, tree)
+}
+
+fn unknown_evidence(society: Society, tree: Tree) -> List<Caution> {
+  var cautions = List<Caution>()
+  for at, link in tree.links {
+    for item in link.evidence {
+      if not society.evidence.has(item.kind) { cautions.push(:unknown_evidence(at, item.kind)) }
+    }
+  }
+
+  cautions
+}
+
+// Compares each usable parentage with the first for the same child, and the first for that parent.
+fn parent_conflicts(tree: Tree, screening: Screening) -> List<Caution> {
+  var cautions = List<Caution>()
+  var by_child = Map<(Size, Role), Size>(), by_parent = Map<Size, (Role, Size)>()
+  for at, link in tree.links {
+    :parentage(role, is_adoption) = link.bond else continue
+    if screening.faults[at] is not none { continue }
+
+    (first_role, first_link) = by_parent.get_or_insert(link.to, (role, at))
+    if first_role != role { cautions.push(:father_and_mother(at, first_link)) }
+    if is_adoption { continue }
+
+    rival = by_child.get_or_insert((link.from, role), at)
+    if tree.links[rival].to != link.to { cautions.push(:rival_parents(at, rival)) }
+  }
+
+  cautions
+}
+
+// People who have an approved ancestor's name, where the tree doesn't say who that ancestor is.
+// Where several in the register share the name, the first is given.
+fn namesakes(society: Society, tree: Tree) -> List<Caution> {
+  claimed = Set.of(tree.people.filter_map(person => person.approved_as))
+  var entries = Map<Text, Size>()
+  for at, ancestor in society.approved_ancestors {
+    if not claimed.has(ancestor.id) {
+      _ = entries.get_or_insert(unicode.name_key(ancestor.name), at)
+    }
+  }
+
+  var cautions = List<Caution>()
+  for at, person in tree.people {
+    if person.approved_as is not none { continue }
+    same_name = entries.get(unicode.name_key(person.name)) else continue
+    cautions.push(:namesake(at, same_name))
+  }
+
+  cautions
+}
