@@ -1,0 +1,113 @@
+// Compares screening with a model, on single lines with vague and missing dates. The model writes
+// each rule as an inequality between days, and asks whether they can all hold together.
+import random
+import ./samples { father, marriage, person, society_with, tree_of }
+import ./screening
+import ./tree { Marriage, Parentage, Person }
+
+const year = 372  // twelve months of 31 days
+const today = 2027 * year + 7
+
+// Each rule (a, b, n) says that day a is at most n days after day b. Day 0 is the origin.
+type Rules { count: Size = 1, rules: List<(Size, Size, Int)> = [] }
+
+fn Rules.at_most(edit self, later: Size, earlier: Size, days: Int) {
+  @rules.push((later, earlier, days))
+}
+
+fn Rules.between(edit self, later: Size, earlier: Size, least: Int, most: Int) {
+  @at_most(later, earlier, most)
+  @at_most(earlier, later, -least)
+}
+
+// Adds an unknown day, and returns it with a date near `near` that it has to fit, or a blank.
+fn Rules.new_day(edit self, edit rng: random.Rng, near: Int) -> (Size, Text) {
+  day = @count
+  @count += 1
+  start = near * year
+  written: Text = match rng.below(9) {
+    0 | 1 => {
+      @between(day, 0, start, start + year - 1)
+      "{near}"
+    }
+    2 => {
+      @between(day, 0, start - 5 * year, start + 6 * year - 1)
+      "about {near}"
+    }
+    3 => {
+      @at_most(day, 0, start - 1)
+      "before {near}"
+    }
+    4 => {
+      @at_most(0, day, -start - year)
+      "after {near}"
+    }
+    else => ""
+  }
+
+  if written != "" { @at_most(day, 0, today) }
+  (day, written)
+}
+
+// Lowers days until every rule holds. If that never ends, they contradict each other.
+fn Rules.can_all_hold(self) -> Bool {
+  var days = List.filled(@count, 0)
+  for _ in 0..@count {
+    for (later, earlier, most) in @rules { days[later] = min(days[later], days[earlier] + most) }
+  }
+
+  @rules.all(((later, earlier, most)) => days[later] <= days[earlier] + most)
+}
+
+fn check_random_line(edit rng: random.Rng) {
+  var rules = Rules {}
+  var people = List<Person>()
+  var parentages = List<Parentage>()
+  var marriages = List<Marriage>()
+  var lives = List<(Size, Size)>(), near = 1900 + rng.below(120)
+  for at in 0..2 + rng.below(4) {
+    (birth, born) = rules.new_day(edit rng, near)
+    (death, died) = rules.new_day(edit rng, near + rng.below(110))
+    people.push(person("{at}", born, died))
+    lives.push((birth, death))
+    rules.at_most(birth, 0, today)
+    rules.between(death, birth, 0, 121 * year - 1)
+
+    if at == 0 {
+      rules.at_most(0, death, -today)
+    } else if at == 1 and rng.below(3) == 0 {
+      (wedding, date) = rules.new_day(edit rng, near + 20 + rng.below(60))
+      marriages.push(marriage("0", "1", date))
+      rules.at_most(wedding, 0, today)
+      for (spouse_birth, spouse_death) in lives {
+        rules.at_most(spouse_birth, wedding, -12 * year)
+        rules.at_most(wedding, spouse_death, 0)
+      }
+    } else {
+      is_father = rng.below(2) == 0
+      adopted = rng.below(5) == 0
+      parentages.push(Parentage {
+        ..father("{at - 1}", "{at}"),
+        role: if is_father { :father } else { :mother },
+        adopted,
+      })
+
+      child = lives[at - 1].0
+      rules.at_most(birth, child, -1)
+      rules.at_most(child, death, if is_father and not adopted { 310 } else { 0 })
+      if not adopted {
+        rules.between(child, birth, 12 * year, (if is_father { 101 } else { 61 }) * year - 1)
+      }
+    }
+
+    near -= rng.below(if rng.below(2) == 0 { 20 } else { 100 })
+  }
+
+  faults = screening.screen(society_with([]), tree_of(people, parentages, marriages)).faults
+  expect faults.all(fault => fault is none) == rules.can_all_hold()
+}
+
+test "a line is left whole exactly when some choice of days fits all of it" (seed: u64) {
+  var rng = random.new(seed)
+  for _ in 0..30 { check_random_line(edit rng) }
+}
