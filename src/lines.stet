@@ -1,4 +1,6 @@
 // Lines from the applicant, and the search for the best of them.
+part proofs/lines
+
 import ./pedigree { Pedigree, Step }
 import ./society { Route }
 
@@ -30,40 +32,110 @@ pub spec fn count_below(steps: [Step], minimum: Int) -> Int {
   steps.count(step => step.strength < minimum)
 }
 
+pub spec fn Line.qualifies(self, pedigree: Pedigree, routes: [Route]) -> Bool {
+  @route < routes.size and pedigree.qualifies(routes[@route], @steps)
+}
+
+// Whether no line by the route has fewer links below `minimum` than the one that was found.
+pub spec fn is_nearest(pedigree: Pedigree, route: Route, minimum: Int, found: Line?) -> Bool {
+  every other: [Step] {
+    if pedigree.qualifies(route, other) {
+      found is some(line) and count_below(line.steps, minimum) <= count_below(other, minimum)
+    }
+  }
+}
+
+// Whether every line by the route has a link as weak as any in the one that was found.
+pub spec fn is_strongest(pedigree: Pedigree, route: Route, found: Line?) -> Bool {
+  every other: [Step] {
+    if pedigree.qualifies(route, other) {
+      found is some(line) and every step in line.steps { not holds_to(other, step.strength + 1) }
+    }
+  }
+}
+
 // The search reached `person` by `links` links, `weak` of which are below the minimum. `came` has
 // the position of the visit before, and the step from there.
 type Visit { person: Size, links: Size, weak: Size, came: (Size, Step)? }
 
 // Returns a qualifying line with the fewest links below `minimum`, and of those the shortest.
 pub fn fewest_below(pedigree: Pedigree, route: Route, minimum: Int) -> List<Step>? {
+  claim if result is some(steps) { pedigree.qualifies(route, steps) }
+  claim every other: [Step] {
+    if pedigree.qualifies(route, other) {
+      result is some(steps) and count_below(steps, minimum) <= count_below(other, minimum)
+    }
+  }
+
   visits = explore(pedigree, route, minimum)
   var best: Size? = none
   for at, visit in visits {
+    invariant if best is some(found) {
+      found < visits.size and pedigree.may_end_at(route, visits[found].person)
+    }
+
+    invariant every i in 0..at {
+      if pedigree.may_end_at(route, visits[i].person) {
+        best is some(found) and visits[found].weak <= visits[i].weak
+      }
+    }
+
     if pedigree.is_goal(route, visit.person)
         and not (best is some(other) and visits[other].weak <= visit.weak) {
       best = at
     }
   }
 
-  trace_back(visits, try best)
+  prove every other: [Step] {
+    if pedigree.is_walk(route, other) {
+      matches(visits, pedigree.end_of(other), other.size, count_below(other, minimum))
+    }
+  } by {
+    every_walk_is_matched(pedigree, route, minimum, visits, other)
+  }
+
+  end = try best
+  proof path_is_a_walk(pedigree, route, minimum, visits, end)
+  trace_back(visits, end)
 }
 
 // Goes out breadth first. A person is visited again only by a line with fewer weak links, and the
 // earlier visit is kept too, since its shorter line may be the only one within the generation
 // limit.
 fn explore(pedigree: Pedigree, route: Route, minimum: Int) -> List<Visit> {
+  claim result.size > 0 and are_sound(pedigree, route, minimum, result)
+  claim are_followed(pedigree, route, minimum, result, result.size)
+
   var visits: List<Visit> = [Visit { person: pedigree.applicant, links: 0, weak: 0, came: none }]
   var latest = List<Size?>.filled(pedigree.steps.size, none)
   var at = 0
   while at < visits.size {
+    invariant visits.size > 0 and 0 <= at <= visits.size
+    invariant are_sound(pedigree, route, minimum, visits)
+    invariant are_followed(pedigree, route, minimum, visits, at)
+    invariant points_to_visits(latest, visits)
+    invariant is_by_length(visits)
+    invariant if at < visits.size { visits[visits.size - 1].links <= visits[at].links + 1 }
+
     visit = visits[at]
-    for step in pedigree.steps[visit.person] {
+    for done, step in pedigree.steps[visit.person] {
+      invariant at < visits.size and visits[at] == visit
+      invariant are_sound(pedigree, route, minimum, visits)
+      invariant are_followed(pedigree, route, minimum, visits, at)
+      invariant points_to_visits(latest, visits)
+      invariant is_by_length(visits) and visits[visits.size - 1].links <= visit.links + 1
+      invariant every i in 0..done {
+        is_followed(pedigree, route, minimum, visits, visit, pedigree.steps[visit.person][i])
+      }
+
       if not pedigree.allows(route, visit.person, visit.links, step) { continue }
       weak = if step.strength < minimum { visit.weak + 1 } else { visit.weak }
       if latest[step.to] is some(earlier) and visits[earlier].weak <= weak { continue }
 
+      next = Visit { person: step.to, links: visit.links + 1, weak, came: (at, step) }
+      proof another_visit(pedigree, route, minimum, visits, next, at)
       latest[step.to] = visits.size
-      visits.push(Visit { person: step.to, links: visit.links + 1, weak, came: (at, step) })
+      visits.push(next)
     }
 
     at += 1
@@ -73,8 +145,14 @@ fn explore(pedigree: Pedigree, route: Route, minimum: Int) -> List<Visit> {
 }
 
 fn trace_back(visits: [Visit], end: Size) -> List<Step> {
+  claim if leads_back(visits) { result == path_to(visits, end) }
+
   var steps = List<Step>(), at = end
   while visits[at].came is some((before, step)) {
+    invariant if leads_back(visits) {
+      path_to(visits, at) + steps.reversed() == path_to(visits, end)
+    }
+
     steps.push(step)
     at = before
   }
@@ -84,8 +162,14 @@ fn trace_back(visits: [Visit], end: Size) -> List<Step> {
 
 // Returns a line by any of the routes with the fewest links below `minimum`.
 pub fn nearest(pedigree: Pedigree, routes: [Route], minimum: Int) -> Line? {
+  claim if result is some(line) { line.qualifies(pedigree, routes) }
+  claim every route in routes { is_nearest(pedigree, route, minimum, result) }
+
   var best: Line? = none
   for at, route in routes {
+    invariant if best is some(found) { found.qualifies(pedigree, routes) }
+    invariant every i in 0..at { is_nearest(pedigree, routes[i], minimum, best) }
+
     line = Line { route: at, steps: fewest_below(pedigree, route, minimum) else continue }
     if best is some(other) and other.shortfall(minimum) <= line.shortfall(minimum) { continue }
     best = line
@@ -99,8 +183,13 @@ fn Line.shortfall(self, minimum: Int) -> (Int, Int) { (@links_below(minimum).siz
 // Returns a line whose weakest link is strongest, and of those the shortest. It asks for a line
 // that beats the best so far until there's none, so it searches at most once for each strength.
 pub fn strongest(pedigree: Pedigree, routes: [Route]) -> Line? {
+  claim if result is some(line) { line.qualifies(pedigree, routes) }
+  claim every route in routes { is_strongest(pedigree, route, result) }
+
   var best = try nearest(pedigree, routes, 0)
   while best.weakest() is some(weakest) {
+    invariant best.qualifies(pedigree, routes)
+
     higher = Int(weakest.strength) + 1
     rival = nearest(pedigree, routes, higher) else panic("some line qualifies")
     if not rival.links_below(higher).is_empty() { break }

@@ -94,6 +94,8 @@ pub fn strength_of(society: Society, evidence: [Evidence]) -> Strength {
 
 // Whether a line by this route, of `links_so_far` links that end at `person`, may go on by `step`.
 pub fn Pedigree.allows(self, route: Route, person: Size, links_so_far: Size, step: Step) -> Bool {
+  claim result == @permits(route, person, links_so_far, step)
+
   needs_marriage = not route.through_marriage.is_empty()
   if step.to == @applicant { return false }
 
@@ -119,6 +121,8 @@ table follows(parents: society.Parents, role: Role) -> Bool {
 // Whether a line by this route may end at `person`. The applicant's own surname can count, but they
 // aren't their own ancestor or their own spouse.
 pub fn Pedigree.is_goal(self, route: Route, person: Size) -> Bool {
+  claim result == @may_end_at(route, person)
+
   marks = @marks.get(person) else return false
   if person == @applicant
       and (route.to == :approved_ancestor or not route.through_marriage.is_empty()) {
@@ -130,4 +134,58 @@ pub fn Pedigree.is_goal(self, route: Route, person: Size) -> Bool {
     :clan_surname => marks.has_clan_surname
     :associated_surname => marks.has_associated_surname
   }
+}
+
+// The rest of this file says what a qualifying line is, for the claims.
+
+pub spec fn Pedigree.permits(
+  self,
+  route: Route,
+  person: Size,
+  links_so_far: Int,
+  step: Step,
+) -> Bool {
+  marriages = if route.through_marriage.size > 0 { 1 } else { 0 }
+  is_marriage_due = marriages == 1 and person == @applicant
+  step.to != @applicant and match step.tie {
+    :spouse(standing) => is_marriage_due and route.through_marriage.has(standing)
+    :parent(role, is_adoption) => not is_marriage_due
+      and if is_adoption { route.adoption }
+      and if route.parents == :fathers_only { role == :father }
+      and if route.parents == :mothers_only { role == :mother }
+      and if route.max_generations is some(limit) { links_so_far + 1 - marriages <= limit }
+  }
+}
+
+pub spec fn Pedigree.may_end_at(self, route: Route, person: Size) -> Bool {
+  person < @marks.size
+    and if route.through_marriage.size > 0 { person != @applicant }
+    and if route.to == :approved_ancestor { person != @applicant and @marks[person].is_approved }
+    and if route.to == :clan_surname { @marks[person].has_clan_surname }
+    and if route.to == :associated_surname { @marks[person].has_associated_surname }
+}
+
+pub spec fn Pedigree.end_of(self, steps: [Step]) -> Size {
+  if steps.size == 0 { @applicant } else { steps[steps.size - 1].to }
+}
+
+pub spec fn Pedigree.leads_on(
+  self,
+  route: Route,
+  person: Size,
+  links_so_far: Int,
+  step: Step,
+) -> Bool {
+  person < @steps.size and @steps[person].has(step) and @permits(route, person, links_so_far, step)
+}
+
+// Whether the steps run unbroken from the applicant, and the route permits each of them.
+pub spec fn Pedigree.is_walk(self, route: Route, steps: [Step]) -> Bool {
+  last = steps.last() else return true
+  before = steps[..steps.size - 1]
+  @is_walk(route, before) and @leads_on(route, @end_of(before), before.size, last)
+}
+
+pub spec fn Pedigree.qualifies(self, route: Route, steps: [Step]) -> Bool {
+  @is_walk(route, steps) and @may_end_at(route, @end_of(steps))
 }
