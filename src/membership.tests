@@ -1,5 +1,4 @@
 import ./samples { adoptive, father, marriage, mother, person, society_with, tree_of }
-import ./society { Route }
 import ./tree { Marriage, Parentage }
 
 const lineal = Route { to: :approved_ancestor, parents: :either, adoption: false }

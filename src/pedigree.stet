@@ -13,6 +13,21 @@ pub data Step { link: Size, from: Size, to: Size, tie: Tie, strength: Strength }
 pub type Tie = parent(role: Role, is_adoption: Bool) | spouse(Standing)
 
 pub fn Pedigree.of(society: Society, tree: Tree, screening: Screening) -> Pedigree {
+  claim result.applicant == tree.applicant
+  claim result.has_only_usable_steps(society, tree, screening)
+
+  // No usable link is left out.
+  claim every at in 0..tree.links.size {
+    if screening.faults[at] is none and step_along(society, tree, at) is some(step) {
+      step.from < result.steps.size and result.steps[step.from].has(step)
+    }
+  }
+
+  // A name never makes anyone an approved ancestor.
+  claim every at, marks in result.marks {
+    marks.is_approved == (screening.people[at].approval is :confirmed(_))
+  }
+
   clan = Spellings.of(society.clan_surnames)
   associated = Spellings.of(society.associated_surnames)
   marks = List.filled_by(tree.people.size, at => Marks {
@@ -51,6 +66,12 @@ pub fn Pedigree.with_set_aside(
 
 // Of the marriages, only the applicant's own lead anywhere.
 fn step_along(society: Society, tree: Tree, at: Size) -> Step? {
+  claim if result is some(step) { step.link == at and step.is_faithful(society, tree) }
+  claim (result is not none)
+    == (tree.links[at].is_parentage()
+      or tree.links[at].from == tree.applicant
+      or tree.links[at].to == tree.applicant)
+
   link = tree.links[at]
   strength = strength_of(society, link.evidence)
   match link.bond {
@@ -78,11 +99,7 @@ table standing(is_divorced: Bool, has_spouse_died: Bool) -> Standing {
 // A link is as strong as its best evidence. Weak records don't add up to a strong one, and a kind
 // that the society doesn't list counts for nothing.
 pub fn strength_of(society: Society, evidence: [Evidence]) -> Strength {
-  claim every item in evidence {
-    if society.evidence.get(item.kind) is some(strength) { strength <= result }
-  }
-
-  claim result == 0 or any item in evidence { society.evidence.get(item.kind) == result }
+  claim is_rated(society, evidence, result)
 
   var best: Strength = 0
   for item in evidence {
@@ -138,6 +155,45 @@ pub fn Pedigree.is_goal(self, route: Route, person: Size) -> Bool {
 
 // The rest of this file says what a qualifying line is, for the claims.
 
+// Whether the step says just what its link in the tree says.
+pub spec fn Step.is_faithful(self, society: Society, tree: Tree) -> Bool {
+  link = tree.links.get(@link) else return false
+  is_rated(society, link.evidence, @strength) and match link.bond {
+    :parentage(role, is_adoption) =>
+      @from == link.from and @to == link.to and @tie == :parent(role, is_adoption)
+    :marriage(_, is_divorced) => @from == tree.applicant
+      and ((@from, @to) == (link.from, link.to) or (@from, @to) == (link.to, link.from))
+      and @to < tree.people.size
+      and @tie is :spouse(standing)
+      and (standing == :divorced) == is_divorced
+      and if not is_divorced { (standing == :current) == (tree.people[@to].died is none) }
+  }
+}
+
+// Whether `strength` is that of the best evidence, or 0 if the society lists none of it.
+pub spec fn is_rated(society: Society, evidence: [Evidence], strength: Strength) -> Bool {
+  every item in evidence {
+    if society.evidence.get(item.kind) is some(each) { each <= strength }
+  } and (strength == 0 or any item in evidence { society.evidence.get(item.kind) == strength })
+}
+
+pub spec fn Step.is_usable(self, society: Society, tree: Tree, screening: Screening) -> Bool {
+  @is_faithful(society, tree) and @link < screening.faults.size and screening.faults[@link] is none
+}
+
+pub spec fn Pedigree.has_only_usable_steps(
+  self,
+  society: Society,
+  tree: Tree,
+  screening: Screening,
+) -> Bool {
+  every person, steps in @steps {
+    every step in steps {
+      step.from == person and step.is_usable(society, tree, screening)
+    }
+  }
+}
+
 pub spec fn Pedigree.permits(
   self,
   route: Route,
@@ -188,4 +244,19 @@ pub spec fn Pedigree.is_walk(self, route: Route, steps: [Step]) -> Bool {
 
 pub spec fn Pedigree.qualifies(self, route: Route, steps: [Step]) -> Bool {
   @is_walk(route, steps) and @may_end_at(route, @end_of(steps))
+}
+
+// In a walk, each step starts where the one before it ended, and the route permits it there.
+pub proof fn each_step_leads_on(pedigree: Pedigree, route: Route, steps: [Step], at: Size) {
+  require pedigree.is_walk(route, steps), at < steps.size
+  claim pedigree.leads_on(
+    route,
+    if at == 0 { pedigree.applicant } else { steps[at - 1].to },
+    at,
+    steps[at],
+  )
+
+  if at < steps.size - 1 {
+    each_step_leads_on(pedigree, route, steps[..steps.size - 1], at)
+  }
 }

@@ -35,9 +35,15 @@ pub fn screen(society: Society, tree: Tree) -> Screening {
   claim result.people.size == tree.people.size
   claim result.ranks_parents_lower(tree.links)
 
-  register = Map.of_pairs(
-    List.filled_by(society.approved_ancestors.size, at => (society.approved_ancestors[at].id, at))
-  )
+  // Someone is an approved ancestor only if the tree gives that ancestor's id for them.
+  claim every at, person in result.people {
+    if person.approval is :confirmed(entry) {
+      entry < society.approved_ancestors.size
+        and tree.people[at].approved_as == society.approved_ancestors[entry].id
+    }
+  }
+
+  register = positions_by_id(society.approved_ancestors)
   people = List.filled_by(tree.people.size, at => screen_person(society, register, tree, at))
   var faults = tree.links.map(link => own_fault(link, people, tree, society.date_limits))
 
@@ -84,8 +90,20 @@ pub proof fn nobody_is_their_own_ancestor(society: Society, tree: Tree, chain: [
   }
 }
 
+fn positions_by_id(ancestors: [ApprovedAncestor]) -> Map<Text, Size> {
+  claim every id, at in result { at < ancestors.size and ancestors[at].id == id }
+
+  var positions = Map<Text, Size>()
+  for at, ancestor in ancestors { positions[ancestor.id] = at }
+  positions
+}
+
 // An approved ancestor's dates are those that both the tree and the register allow.
-fn screen_person(society: Society, register: Map<Text, Int>, tree: Tree, at: Size) -> Screened {
+fn screen_person(society: Society, register: Map<Text, Size>, tree: Tree, at: Size) -> Screened {
+  claim if result.approval is :confirmed(entry) {
+    tree.people[at].approved_as is some(id) and register.get(id) == entry
+  }
+
   own = lifetime(tree, at, none, society.date_limits)
   id = tree.people[at].approved_as else return Screened { lifetime: own, approval: :unclaimed }
   entry = register.get(id) else return Screened { lifetime: own, approval: :not_in_register }

@@ -60,6 +60,8 @@ pub type Tree {
   pub readonly people: List<Person>,
   pub readonly links: List<Link>,
 }
+  claim @applicant < @people.size
+  claim every link in @links { link.from < @people.size and link.to < @people.size }
 
 // The days that a date in the tree allows, up to the application.
 pub fn Tree.days_of(self, date: Date?, about_years: u8) -> Span {
