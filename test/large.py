@@ -1,0 +1,65 @@
+#!/usr/bin/env python3
+# Runs the built program on trees far larger and deeper than any real one.
+import json
+import os
+import subprocess
+
+SOCIETY = os.path.join(os.path.dirname(os.path.abspath(__file__)), "../examples/society.json")
+
+
+def person(id, **more):
+    return {"id": str(id), "name": f"Person {id}", **more}
+
+
+def link(child, parent, kind="statutory register", role="father"):
+    return {"child": str(child), "parent": str(parent), "role": role, "evidence": [{"kind": kind}]}
+
+
+def assess(people, parentages):
+    with open(SOCIETY) as file:
+        society = json.load(file)
+    society["approved_ancestors"] = [{"id": "A", "name": "The Founder"}]
+    tree = {"applicant": "1", "applied": "2027-01-08", "people": people, "parentages": parentages}
+    for name, value in [("society.json", society), ("tree.json", tree)]:
+        with open(name, "w") as file:
+            json.dump(value, file)
+    command = [os.environ["PROGRAM"], "society.json", "tree.json"]
+    run = subprocess.run(command, capture_output=True, text=True, timeout=120)
+    assert run.returncode in (0, 1), run.stderr
+    return run.stdout
+
+
+def ending_at_founder(count):
+    return [person(n) for n in range(1, count)] + [person(count, approved_as="A")]
+
+
+# Every ancestor for 17 generations, with one weak link on the way to the founder.
+count = 2**17 - 1
+links = [
+    link(n // 2, n, "census" if n == 7 else "testament", "mother" if n % 2 else "father")
+    for n in range(2, count + 1)
+]
+report = assess(ending_at_founder(count), links)
+assert "This record would support it:\n    Person 7 [7] as mother of Person 3 [3]\n" in report
+
+# One line of 100,000 generations, and then the same line closed into a loop.
+count = 100_000
+links = [link(n, n + 1) for n in range(1, count)]
+assert "Recommended class: Lineal" in assess(ending_at_founder(count), links)
+assert assess(ending_at_founder(count), links + [link(count, 1)]).count("own ancestor") == count
+
+# Brothers and sisters who marry for 1,000 generations make 2^999 lines.
+count = 2001
+links = [link(1, 2), link(1, 3, "census", "mother")]
+for n in range(2, count - 1):
+    father = n + 2 - n % 2
+    links += [link(n, father), link(n, father + 1, "parish register", "mother")]
+assert "Strongest line, rated 70, to approved" in assess(ending_at_founder(count), links)
+
+# The search's worst case, where every longer way to an ancestor has fewer weak links.
+count = 2000
+links = []
+for n in range(1, count):
+    links += [link(n, n + 1, "census"), link(n, f"{n}m", role="mother"), link(f"{n}m", n + 1)]
+people = ending_at_founder(count) + [person(f"{n}m") for n in range(1, count)]
+assert "Recommended class: Lineal" in assess(people, links)
