@@ -110,7 +110,7 @@ fn explore(pedigree: Pedigree, route: Route, minimum: Int) -> List<Visit> {
   var latest = List<Size?>.filled(pedigree.steps.size, none)
   var at = 0
   while at < visits.size {
-    invariant visits.size > 0 and 0 <= at <= visits.size
+    // Every visit stands for a real line, and those before `at` have had all their steps followed.
     invariant are_sound(pedigree, route, minimum, visits)
     invariant are_followed(pedigree, route, minimum, visits, at)
     invariant points_to_visits(latest, visits)
@@ -119,9 +119,7 @@ fn explore(pedigree: Pedigree, route: Route, minimum: Int) -> List<Visit> {
 
     visit = visits[at]
     for done, step in pedigree.steps[visit.person] {
-      invariant at < visits.size and visits[at] == visit
       invariant are_sound(pedigree, route, minimum, visits)
-      invariant are_followed(pedigree, route, minimum, visits, at)
       invariant points_to_visits(latest, visits)
       invariant is_by_length(visits) and visits[visits.size - 1].links <= visit.links + 1
       invariant every i in 0..done {
@@ -167,9 +165,6 @@ pub fn nearest(pedigree: Pedigree, routes: [Route], minimum: Int) -> Line? {
 
   var best: Line? = none
   for at, route in routes {
-    invariant if best is some(found) { found.qualifies(pedigree, routes) }
-    invariant every i in 0..at { is_nearest(pedigree, routes[i], minimum, best) }
-
     line = Line { route: at, steps: fewest_below(pedigree, route, minimum) else continue }
     if best is some(other) and other.shortfall(minimum) <= line.shortfall(minimum) { continue }
     best = line

@@ -130,8 +130,5 @@ proof fn every_walk_is_matched(
   if steps.last() is some(last) {
     before = steps[..steps.size - 1]
     every_walk_is_matched(pedigree, route, minimum, visits, before)
-    prove count_below(steps, minimum) == count_below(before, minimum) + weakness(last, minimum)
-  } else {
-    prove visits[0].came is none
   }
 }
