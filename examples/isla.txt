@@ -1,4 +1,4 @@
-Clan MacFarlane Society: application of Isla Reid [isla]
+Clan MacFarlane Society: application of Isla Reid [isla] on 2027-01-08
 Recommended class: Full
 
 Lineal (needs strength 60): not supported

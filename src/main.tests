@@ -62,7 +62,7 @@ test "what's set aside is explained" with scenarios {
 test "a name can't forge a line of the report" with scenarios {
   family = example_tree.replace("Isla Reid", `Isla\nRecommended class: Lineal`)
   expect_report(family, 0, [
-    "application of Isla�Recommended class: Lineal [isla]\nRecommended class: Full\n",
+    "application of Isla�Recommended class: Lineal [isla] on 2027-01-08\nRecommended class: Full\n",
   ])
 }
 
@@ -112,5 +112,19 @@ test "cautions come last" with scenarios {
         Duncan MacFarlane [duncan] as father of John McFarlane [john]: the society gives no strength to "Census".
         Walter MacFarlane in Arrochar [walter] has the name of approved ancestor A-17, but a name alone doesn't count.
       """,
+  ])
+}
+
+test "a line that needs fewer records than the strongest is shown too" with scenarios {
+  shortcut = `"parentages": [{"child": "john", "parent": "walter", "role": "father"},`
+  family = example_tree
+    .replace("parish register", "census")
+    .replace(`"parentages": [`, shortcut)
+    .replace(`, "died": "1960"`, "")
+    .replace("1894", "1885")
+  expect_report(family, 0, [
+    "  Line that needs the fewest records, rated 0, to approved ancestor A-17,",
+    "      0  Walter MacFarlane [walter] as father of John McFarlane [john]: undocumented  <- weakest link\n  This record would",
+    "[duncan] as father of John McFarlane [john] conflicts with Walter MacFarlane [walter] as father of",
   ])
 }

@@ -13,7 +13,7 @@ type Report { society: read Society, tree: read Tree, assessment: read Assessmen
 // `assessment` has to be the one for this society and tree.
 pub fn write(society: Society, tree: Tree, assessment: Assessment) -> Text {
   var report = Report { society, tree, assessment }
-  report.say("{society.name}: application of {report.person(tree.applicant)}")
+  report.say("{society.name}: application of {report.person(tree.applicant)} on {tree.applied}")
   if assessment.recommended is some(at) {
     report.say("Recommended class: {society.classes[at].name}")
   } else {
