@@ -77,10 +77,10 @@ A tree of 130,000 people takes about a quarter of a second. At worst, time and m
 people times generations: a tree contrived for that, 2,000 generations deep, takes 250 MB.
 
 ## What's proved
-These hold for every assessment that returns. They take as given which links the date checks left
-usable, and whose surnames were matched.
-- A line's weakest link is no stronger than any of its links, and each link is exactly as strong as
-  its best evidence.
+These hold for every assessment that returns. They take as given which links and approved ancestors
+passed the checks of dates and loops, and whose surnames were matched.
+- A line's weakest link is no stronger than any of its links, and each usable link is exactly as
+  strong as its best evidence.
 - A supported class has an unbroken line from the applicant, of usable links that all meet its
   minimum. That line keeps the route's rules on adoption, parents, marriage and generations, and
   no other qualifying line is stronger.

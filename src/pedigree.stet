@@ -13,7 +13,7 @@ pub data Step { link: Size, from: Size, to: Size, tie: Tie, strength: Strength }
 pub type Tie = parent(role: Role, is_adoption: Bool) | spouse(Standing)
 
 pub fn Pedigree.of(society: Society, tree: Tree, screening: Screening) -> Pedigree {
-  claim result.applicant == tree.applicant
+  claim result.applicant == tree.applicant and result.marks.size == tree.people.size
   claim result.has_only_usable_steps(society, tree, screening)
 
   // No usable link is left out.
