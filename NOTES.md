@@ -28,8 +28,10 @@ Each is decided for now as it says.
 ## Other rules
 - Every link of a loop of ancestry is set aside, unless the dates show which link is wrong.
 - Where several generations can't fit between two dates, the oldest link of that stretch is set
-  aside. Dates are carried up only the lines of the applicant and their spouses. An ancestor on two
-  such lines has to fit both. In a side branch, each link is checked by itself.
+  aside. Dates are carried up only the lines of the applicant and their spouses. In a side branch,
+  each link is checked by itself.
+- An ancestor on two such lines has to fit both. If no birthday of theirs does, both lines' links to
+  that ancestor are set aside, whatever their evidence, since nothing tells which is wrong.
 - An adoptive parent only has to be older than the child, and to have lived until the child's birth.
 - 29 February is a date in every fourth year before 1752, as it was in Scotland.
 - An applicant who is in the register isn't their own approved ancestor. A spouse who is in it counts

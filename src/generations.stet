@@ -7,15 +7,18 @@ import ./chronology { Life, Limits, LinkConflict }
 import ./dates { Span }
 import ./tree { Link, Tree }
 
-// A parentage that can't be true, counting back from the link `origin`.
-pub data Clash { conflict: LinkConflict, origin: Size }
+pub type Clash =
+  // The parentage can't be true, counting back from the link `origin`.
+  | along_line(conflict: LinkConflict, origin: Size)
+  // The link `other` leads to the same person, and no birthday of theirs fits both lines.
+  | between_lines(other: Size)
 
-// A birth is no earlier than `earliest` and no later than `latest`. The two may come from different
-// descendants, and so may cross. That's why each is carried up by itself.
-type Birth { earliest: Bound, latest: Bound }
+// The days on which someone may have been born. Each origin is the link whose dates gave that end
+// of the span, or none if the person's own did.
+type Birth { days: Span, first_origin: Size? = none, last_origin: Size? = none }
 
-// `origin` is the link whose dates gave the bound, or none if the person's own did.
-type Bound { day: Int, origin: Size? = none }
+// What the lines through `link` say of the birth of the person whom it leads to.
+type Arrival { link: Size, birth: Birth }
 
 // Returns the clash, if any, for each link. The links that are `is_usable` have to be possible each
 // by itself, and `order` has to list their parents before their children.
@@ -28,47 +31,38 @@ pub fn clashes(
 ) -> List<Clash?> {
   claim result.size == tree.links.size
 
-  var found = List<Clash?>.filled(tree.links.size, none)
-  applicant = lives[tree.applicant] else return found
+  var links_to = List.filled(tree.people.size, List<Size>())
+  for at, link in tree.links {
+    if is_usable[at] and tree.destination(link) is some(person) { links_to[person].push(at) }
+  }
 
   // Only those who have been reached have a Birth.
   var births = List<Birth?>.filled(tree.people.size, none)
-  births[tree.applicant] = Birth.within(applicant.birth, none)
-
-  var parentages = List.filled(tree.people.size, List<Size>())
-  for at, link in tree.links {
-    if not is_usable[at] { continue }
-    if link.is_parentage() { parentages[link.from].push(at) }
-    if link.bond is :marriage(date, _) and link.other_than(tree.applicant) is some(person) {
-      spouse = life_of(lives, person)
-      days = chronology.wedding(
-        tree.days_of(date, limits.about_years),
-        applicant,
-        spouse,
-        limits,
-      ) catch _ {
-        panic("a usable marriage is possible")
-      }
-
-      narrow(
-        edit births[person],
-        spouse,
-        Birth.within(chronology.spouse_birth(days, spouse, limits), at),
-      )
-    }
-  }
-
+  var found = List<Clash?>.filled(tree.links.size, none)
   for _, person in reverse order {
-    child = births[person] else continue
-    for at in parentages[person] {
-      link = tree.links[at]
-      birth = child.carried_up(link, at, lives, limits) catch clash {
+    life = lives[person] else continue
+    var arrivals = List<Arrival>()
+    for at in links_to[person] {
+      carried = carried_along(tree, lives, births, at, life, limits) catch clash {
         found[at] = clash
         continue
       }
 
-      narrow(edit births[link.to], life_of(lives, link.to), birth)
+      if carried is some(birth) { arrivals.push(Arrival { link: at, birth }) }
     }
+
+    // Nothing tells which of two lines that disagree is the wrong one, so neither is kept.
+    var birth = Birth { days: life.birth }, is_reached = person == tree.applicant
+    for at, rival in rivals(arrivals) {
+      if rival is some(other) {
+        found[arrivals[at].link] = :between_lines(other)
+      } else {
+        birth.narrow(arrivals[at].birth)
+        is_reached = true
+      }
+    }
+
+    if is_reached { births[person] = birth }
   }
 
   found
@@ -78,47 +72,55 @@ fn life_of(lives: [Life?], person: Size) -> Life {
   lives[person] else panic("a usable link joins two possible lives")
 }
 
-fn Birth.within(days: Span, origin: Size?) -> Birth {
-  Birth { earliest: Bound { day: days.first, origin }, latest: Bound { day: days.last, origin } }
-}
+// What the link at `at` says of the birth of the person whom it leads to, whose own dates allow
+// `life`. That's none if no line reaches the link.
+fn carried_along(
+  tree: Tree,
+  lives: [Life?],
+  births: [Birth?],
+  at: Size,
+  life: Life,
+  limits: Limits,
+) -> Birth? {
+  link = tree.links[at]
+  match link.bond {
+    :parentage(role, is_adoption) => {
+      child = try births[link.from]
+      first_origin = child.first_origin else at
+      last_origin = child.last_origin else at
+      days = chronology.parent_birth(child.days, life, role, is_adoption, limits) catch conflict {
+        origin = if conflict == :parent_too_young { last_origin } else { first_origin }
+        fail Clash.along_line(conflict, origin)
+      }
 
-// What a child's birth says of the parent's, along `link`, whose position is `at`.
-fn Birth.carried_up(self, link: Link, at: Size, lives: [Life?], limits: Limits) -> Birth {
-  own = life_of(lives, link.from).birth
-  parent = life_of(lives, link.to)
-  :parentage(role, is_adoption) = link.bond else panic("only a parentage carries a birth up")
+      Birth { days, first_origin, last_origin }
+    }
+    :marriage(date, _) => {
+      recorded = tree.days_of(date, limits.about_years)
+      days = chronology.wedding(recorded, life_of(lives, tree.applicant), life, limits) catch _ {
+        panic("a usable marriage is possible")
+      }
 
-  from_earliest = @earliest.origin else at
-  early = chronology.parent_birth(
-    Span { ..own, first: @earliest.day },
-    parent,
-    role,
-    is_adoption,
-    limits,
-  ) catch conflict {
-    fail Clash { conflict, origin: from_earliest }
-  }
-
-  from_latest = @latest.origin else at
-  late = chronology.parent_birth(
-    Span { ..own, last: @latest.day },
-    parent,
-    role,
-    is_adoption,
-    limits,
-  ) catch conflict {
-    fail Clash { conflict, origin: from_latest }
-  }
-
-  Birth {
-    earliest: Bound { day: early.first, origin: from_earliest },
-    latest: Bound { day: late.last, origin: from_latest },
+      Birth { days: chronology.spouse_birth(days, life, limits), first_origin: at, last_origin: at }
+    }
   }
 }
 
-fn narrow(edit known: Birth?, life: Life, news: Birth) {
-  var birth = known else Birth.within(life.birth, none)
-  if news.earliest.day > birth.earliest.day { birth.earliest = news.earliest }
-  if news.latest.day < birth.latest.day { birth.latest = news.latest }
-  known = birth
+// For each arrival, the link of another that has no day in common with it, if there is one.
+fn rivals(arrivals: [Arrival]) -> List<Size?> {
+  starts_last = arrivals.max_by(arrival => arrival.birth.days.first) else return []
+  ends_first = arrivals.min_by(arrival => arrival.birth.days.last) else return []
+  arrivals.map(arrival => if arrival.birth.days.last < starts_last.birth.days.first {
+    starts_last.link
+  } else if arrival.birth.days.first > ends_first.birth.days.last {
+    ends_first.link
+  } else {
+    none
+  })
+}
+
+fn Birth.narrow(edit self, news: Birth) {
+  if news.days.first > @days.first { @first_origin = news.first_origin }
+  if news.days.last < @days.last { @last_origin = news.last_origin }
+  @days = @days.overlap(news.days)
 }

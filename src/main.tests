@@ -128,3 +128,33 @@ test "a line that needs fewer records than the strongest is shown too" with scen
     "[duncan] as father of John McFarlane [john] conflicts with Walter MacFarlane [walter] as father of",
   ])
 }
+
+test "no class rests on a mother whose two children were born 75 years apart" with scenarios {
+  family = """
+    \{
+      "applicant": "me", "applied": "2027-01-08",
+      "people": [
+        \{"id": "me", "name": "Ann", "born": "1960"},
+        \{"id": "dad", "name": "Bob", "born": "1930"},
+        \{"id": "mum", "name": "Cat", "born": "1935"},
+        \{"id": "grandad", "name": "Dan", "born": "1860"},
+        \{"id": "x", "name": "Eve", "surname": "MacFarlane"}
+      ],
+      "parentages": [
+        \{"child": "me", "parent": "dad", "role": "father", RECORD},
+        \{"child": "me", "parent": "mum", "role": "mother", RECORD},
+        \{"child": "dad", "parent": "grandad", "role": "father", RECORD},
+        \{"child": "grandad", "parent": "x", "role": "mother", RECORD},
+        \{"child": "mum", "parent": "x", "role": "mother", RECORD}
+      ]
+    }
+    """
+  expect_report(family.replace("RECORD", `"evidence": [{"kind": "statutory register"}]`), 1, [
+    "No class is supported.\n",
+    """
+      Set aside:
+        Eve [x] as mother of Dan [grandad, b. 1860]: no birthday fits both this line and the one through Eve [x] as mother of Cat [mum, b. 1935].
+        Eve [x] as mother of Cat [mum, b. 1935]: no birthday fits both this line and the one through Eve [x] as mother of Dan [grandad, b. 1860].
+      """,
+  ])
+}

@@ -119,7 +119,10 @@ fn Report.reason(self, fault: Fault) -> Text {
   match fault {
     :impossible_life(person) => "the dates of {@person(person)} are impossible"
     :conflict(conflict) => conflict.explanation
-    :clash(clash) => "{clash.conflict.explanation}, counting back from {@dated_link(clash.origin)}"
+    :clash(:along_line(conflict, origin)) =>
+      "{conflict.explanation}, counting back from {@dated_link(origin)}"
+    :clash(:between_lines(other)) =>
+      "no birthday fits both this line and the one through {@dated_link(other)}"
     :own_ancestor => "it's part of a loop that makes someone their own ancestor"
     :own_spouse => "nobody is their own spouse"
     :married_after_application => "the date is after the application"

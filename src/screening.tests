@@ -80,7 +80,7 @@ test "the register's dates count when the tree gives none" {
   expect screened(people, [mother("me", "x")]).faults == [:conflict(:parent_dead)]
 }
 
-fn clash(conflict: LinkConflict, origin: Size) -> Fault? { :clash(Clash { conflict, origin }) }
+fn clash(conflict: LinkConflict, origin: Size) -> Fault? { :clash(:along_line(conflict, origin)) }
 
 test "undated people can't hide skipped generations" {
   people = [person("me", "1980"), person("dad"), person("x", approved_as: "B")]
@@ -107,4 +107,45 @@ test "a slip in a side branch doesn't cost the applicant a line" {
   people = [person("me", "1980"), person("dad"), person("gran", "1920"), person("sister", "1882")]
   parentages = [father("me", "dad"), mother("dad", "gran"), father("sister", "dad")]
   expect screened(people, parentages).faults == [none, none, none]
+}
+
+fn disagrees_with(other: Size) -> Fault? { :clash(:between_lines(other)) }
+
+// Links 3 and 4 make the undated x the mother of both "grandad" and "mum".
+fn lines_that_meet(grandad_born: Str, more: [tree.Parentage] = []) -> List<Fault?> {
+  people = [
+    person("me", "1960"),
+    person("dad", "1930"),
+    person("mum", "1935-01-01"),
+    person("grandad", grandad_born),
+    person("x"),
+    person("y"),
+  ]
+  parentages = [
+    father("me", "dad"),
+    mother("me", "mum"),
+    father("dad", "grandad"),
+    mother("grandad", "x"),
+    mother("mum", "x"),
+  ]
+  screened(people, parentages + more).faults
+}
+
+test "an ancestor on two lines has to fit both, to the day" {
+  expect lines_that_meet(each("1860", "1886-01-01"))
+    == [none, none, none, disagrees_with(4), disagrees_with(3)]
+  expect lines_that_meet("1886-01-02") == [none, none, none, none, none]
+}
+
+test "a third line that disagrees with neither is kept" {
+  expect lines_that_meet("1860", [mother("dad", "y"), mother("y", "x")])[3..]
+    == [disagrees_with(4), disagrees_with(3), none, none]
+}
+
+test "a spouse's line has to fit an ancestor whom the applicant shares" {
+  people = [person("me", "1990"), person("wife", "1930"), person("x")]
+  parentages = [mother("me", "x"), mother("wife", "x")]
+  expect screened(people, parentages).faults == [none, none]
+  expect screened(people, parentages, [marriage("me", "wife")]).faults
+    == [disagrees_with(1), disagrees_with(0), none]
 }

@@ -68,6 +68,11 @@ pub fn Tree.days_of(self, date: Date?, about_years: u8) -> Span {
   dates.span_of(date, about_years).overlap(Span { last: dates.day_of(@applied) })
 }
 
+// Whom a line from the applicant reaches by the link: the parent, or the applicant's own spouse.
+pub fn Tree.destination(self, link: Link) -> Size? {
+  if link.is_parentage() { link.to } else { link.other_than(@applicant) }
+}
+
 // Faults that leave it unclear who is meant.
 pub type Mistake = repeated_person(Text) | unknown_person(Text) | repeated_approval(Text)
 
