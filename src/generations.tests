@@ -1,24 +1,10 @@
 // Compares screening with a model, on single lines with vague and missing dates. The model writes
 // each rule as an inequality between days, and asks whether they can all hold together.
 import random
+import ./inequalities { Rules, today, year }
 import ./samples { father, marriage, person, society_with, tree_of }
 import ./screening
 import ./tree { Marriage, Parentage, Person }
-
-const year = 372  // twelve months of 31 days
-const today = 2027 * year + 7
-
-// Each rule (a, b, n) says that day a is at most n days after day b. Day 0 is the origin.
-type Rules { count: Size = 1, rules: List<(Size, Size, Int)> = [] }
-
-fn Rules.at_most(edit self, later: Size, earlier: Size, days: Int) {
-  @rules.push((later, earlier, days))
-}
-
-fn Rules.between(edit self, later: Size, earlier: Size, least: Int, most: Int) {
-  @at_most(later, earlier, most)
-  @at_most(earlier, later, -least)
-}
 
 // Adds an unknown day, and returns it with a date near `near` that it has to fit, or a blank.
 fn Rules.new_day(edit self, edit rng: random.Rng, near: Int) -> (Size, Text) {
@@ -47,16 +33,6 @@ fn Rules.new_day(edit self, edit rng: random.Rng, near: Int) -> (Size, Text) {
 
   if written != "" { @at_most(day, 0, today) }
   (day, written)
-}
-
-// Lowers days until every rule holds. If that never ends, they contradict each other.
-fn Rules.can_all_hold(self) -> Bool {
-  var days = List.filled(@count, 0)
-  for _ in 0..@count {
-    for (later, earlier, most) in @rules { days[later] = min(days[later], days[earlier] + most) }
-  }
-
-  @rules.all(((later, earlier, most)) => days[later] <= days[earlier] + most)
 }
 
 fn check_random_line(edit rng: random.Rng) {

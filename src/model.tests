@@ -1,81 +1,14 @@
 // Compares `assess` with a model that tries every line, on small undated trees. The model is
 // written from the rules' words, and shares no code with the library.
 import random
+import ./families { Family, random_class, random_family }
 import ./lines { Line }
 import ./membership { assess }
-import ./samples { evidence, father, marriage, person, society_with, tree_of }
-import ./society { Class, Parents, Route, Standing, Target }
-import ./tree { Marriage, Parentage, Person }
-
-// Person 0 is the applicant. Each id is the person's position.
-data Family { people: List<Person>, parentages: List<Parentage>, marriages: List<Marriage> }
+import ./samples { evidence }
+import ./society { Class, Route, Standing }
+import ./tree { Person }
 
 const no_links = 100  // The rating of a line that has no link to weaken it.
-
-fn pick<T: Copy + Owned>(edit rng: random.Rng, choices: [T]) -> T {
-  choices[rng.below(choices.size)]
-}
-
-fn random_family(edit rng: random.Rng) -> Family {
-  size = 3 + rng.below(6)
-  approved = rng.below(size)
-  var family = Family { people: [], parentages: [], marriages: [] }
-  for at in 0..size {
-    surname = if rng.below(size) < at { pick(edit rng, ["Gunn", "Wilson", "Gunne"]) } else { "" }
-    var member = person(
-      "{at}",
-      died: if at > 0 and rng.below(3) == 0 { "before 2027" } else { "" },
-      surname: surname,
-    )
-    member.name = "George Gunn"  // Everyone has the approved ancestor's name.
-    if at == approved { member.approved_as = "A" }
-    family.people.push(member)
-  }
-
-  for _ in 0..rng.below(3 * size) {
-    child = rng.below(size - 1)
-
-    // Most links lead to a later person, and the rest may make loops.
-    parent = if rng.below(15) == 0 {
-      rng.below(size)
-    } else {
-      min(child + 1 + rng.below(3), size - 1)
-    }
-
-    family.parentages.push(Parentage {
-      ..father("{child}", "{parent}", rng.below(10)),
-      role: pick(edit rng, tree.Role.all),
-      adopted: rng.below(5) == 0,
-    })
-  }
-
-  for _ in 0..rng.below(5) {
-    wedding = marriage("{rng.below(3)}", "{rng.below(3)}", strength: rng.below(10))
-    family.marriages.push(Marriage { ..wedding, divorced: rng.below(4) == 0 })
-  }
-
-  family
-}
-
-fn random_class(edit rng: random.Rng) -> Class {
-  var routes = List<Route>()
-  for _ in 0..=rng.below(2) {
-    var route = Route {
-      to: pick(edit rng, Target.all),
-      parents: if rng.below(2) == 0 { :either } else { pick(edit rng, Parents.all) },
-      adoption: rng.below(2) == 0,
-    }
-
-    if rng.below(2) == 0 { route.max_generations = u32(rng.below(4)) }
-    if rng.below(3) == 0 {
-      route.through_marriage = [pick(edit rng, Standing.all), pick(edit rng, Standing.all)]
-    }
-
-    routes.push(route)
-  }
-
-  Class { name: "class", minimum_strength: u32(rng.below(10)), routes }
-}
 
 fn Family.member(self, id: Str) -> Person {
   @people.first_where(each => each.id == id) else panic("{id} is in the family")
@@ -155,7 +88,7 @@ fn Family.lacking(self, line: [Int], class: Class) -> List<Int> {
 }
 
 fn Family.assessed(self, classes: [Class]) -> membership.Assessment {
-  assess(society_with(classes), tree_of(@people, @parentages, @marriages))
+  assess(@society(classes), @tree())
 }
 
 // Checks that the line is one that its route allows, and returns its links.

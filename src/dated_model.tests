@@ -1,0 +1,232 @@
+// Compares screening with a model, on dated families whose lines meet. The model lists every line,
+// writes its dates as inequalities, and shares no code with the library.
+import random
+import ./dates { Date }
+import ./families { Family, random_dated_family }
+import ./inequalities { Rules, today, year }
+import ./screening { Screening }
+
+// The unknown days of one life.
+data Days { birth: Size, death: Size }
+
+fn Rules.unknown(edit self) -> Size {
+  @count += 1
+  @count - 1
+}
+
+fn Family.fit_date(self, edit rules: Rules, day: Size, date: Date?) {
+  written = "{date else return}"
+  start = (written.last_bytes(4).to_int() else panic("a drawn date is a year")) * year
+  slack = if written.starts_with("about") { Int(@limits.about_years) * year } else { 0 }
+  rules.at_most(day, 0, today)
+  if written.starts_with("before") {
+    rules.at_most(day, 0, start - 1)
+  } else if written.starts_with("after") {
+    rules.at_most(0, day, -start - year)
+  } else {
+    rules.between(day, 0, start - slack, start + year - 1 + slack)
+  }
+}
+
+fn Family.add_life_with(self, edit rules: Rules, person: Int, has_register_dates: Bool) -> Days {
+  days = Days { birth: rules.unknown(), death: rules.unknown() }
+  rules.at_most(days.birth, 0, today)
+  rules.between(days.death, days.birth, 0, (Int(@limits.longest_life) + 1) * year - 1)
+  if person == 0 { rules.at_most(0, days.death, -today) }
+
+  @fit_date(edit rules, days.birth, @people[person].born)
+  @fit_date(edit rules, days.death, @people[person].died)
+  if has_register_dates {
+    @fit_date(edit rules, days.birth, @approved.born)
+    @fit_date(edit rules, days.death, @approved.died)
+  }
+
+  days
+}
+
+fn Family.could_live(self, person: Int, has_register_dates: Bool) -> Bool {
+  var rules = Rules {}
+  _ = @add_life_with(edit rules, person, has_register_dates)
+  rules.can_all_hold()
+}
+
+fn Family.is_approved(self, person: Int) -> Bool {
+  @people[person].approved_as == "A" and @could_live(person, true)
+}
+
+fn Family.add_life(self, edit rules: Rules, person: Int) -> Days {
+  @add_life_with(edit rules, person, @is_approved(person))
+}
+
+// A link, as a line follows it. `link` counts the parentages and then the marriages.
+data Hop { link: Int, from: Int, to: Int }
+
+fn position(id: Str) -> Int { id.to_int() else panic("an id is a position") }
+
+// Each link's hop. A marriage of the applicant's starts from the applicant.
+fn Family.hops(self) -> List<Hop> {
+  ends = @parentages.map(link => (position(link.child), position(link.parent)))
+    + @marriages.map(link => {
+      one = position(link.spouses.0)
+      other = position(link.spouses.1)
+      (min(one, other), max(one, other))
+    })
+
+  List.filled_by(ends.size, link => Hop { link, from: ends[link].0, to: ends[link].1 })
+}
+
+fn Family.is_marriage(self, hop: Hop) -> Bool { hop.link >= @parentages.size }
+
+fn Family.add_link(self, edit rules: Rules, hop: Hop, from: Days, to: Days) {
+  if @is_marriage(hop) {
+    wedding = rules.unknown()
+    rules.at_most(wedding, 0, today)
+    @fit_date(edit rules, wedding, @marriages[hop.link - @parentages.size].date)
+    for spouse in [from, to] {
+      rules.at_most(spouse.birth, wedding, -Int(@limits.youngest_spouse) * year)
+      rules.at_most(wedding, spouse.death, 0)
+    }
+
+    return
+  }
+
+  link = @parentages[hop.link]
+  rules.at_most(to.birth, from.birth, -1)
+  rules.at_most(
+    from.birth,
+    to.death,
+    if link.role == :father and not link.adopted { 310 } else { 0 },
+  )
+  if not link.adopted {
+    oldest = Int(if link.role == :father { @limits.oldest_father } else { @limits.oldest_mother })
+    rules.between(
+      from.birth,
+      to.birth,
+      Int(@limits.youngest_parent) * year,
+      (oldest + 1) * year - 1,
+    )
+  }
+}
+
+// Whether some life of the person at whom the lines all end would fit each of them.
+fn Family.could_end_alike(self, lines: [List<Hop>]) -> Bool {
+  var rules = Rules {}
+  end = @add_life(edit rules, lines[0][lines[0].size - 1].to)
+  for line in lines {
+    var to = end
+    for _, hop in reverse line {
+      from = @add_life(edit rules, hop.from)
+      @add_link(edit rules, hop, from, to)
+      to = from
+    }
+  }
+
+  rules.can_all_hold()
+}
+
+fn Family.is_possible(self, hop: Hop) -> Bool { hop.from != hop.to and @could_end_alike([[hop]]) }
+
+// Whether the hop is a parentage whose parent descends from the child, by some of `hops`.
+fn Family.closes_loop(self, hop: Hop, hops: [Hop]) -> Bool {
+  var ancestors = Set<Int>.of([hop.to])
+  for _ in @people {
+    for each in hops {
+      if not @is_marriage(each) and ancestors.has(each.from) { _ = ancestors.add(each.to) }
+    }
+  }
+
+  not @is_marriage(hop) and ancestors.has(hop.from)
+}
+
+// Every line from the applicant that ends with `last`, and uses only `kept` before that.
+fn Family.lines_ending(self, last: Hop, kept: [Hop]) -> List<List<Hop>> {
+  var lines = List<List<Hop>>()
+  if last.from == 0 { lines.push([last]) }
+  if @is_marriage(last) { return lines }
+
+  for hop in kept {
+    if hop.to != last.from { continue }
+    for line in @lines_ending(hop, kept) { lines.push(line + [last]) }
+  }
+
+  lines
+}
+
+type Finding = usable | impossible | in_a_loop | along_line | between_lines
+
+// What should become of each link. A link is judged by the lines that lead to it, so the younger
+// links in `kept` can be taken from the library: if it's wrong, it's wrong first about one of them.
+fn Family.findings(self, kept: [Hop]) -> List<Finding> {
+  hops = @hops()
+  possible = hops.filter(hop => @is_possible(hop))
+  sound = possible.filter(hop => not @closes_loop(hop, possible))
+  lines = hops.map(hop => @lines_ending(hop, kept))
+  fitting = sound.filter(hop => lines[hop.link].all(line => @could_end_alike([line])))
+  hops.map(hop => {
+    if not possible.has(hop) { return :impossible }
+    if not sound.has(hop) { return :in_a_loop }
+    if not fitting.has(hop) { return :along_line }
+
+    has_rival = fitting.any(
+      other => other != hop and other.to == hop.to and @disagree(lines[hop.link], lines[other.link])
+    )
+    if has_rival { :between_lines } else { :usable }
+  })
+}
+
+fn Family.disagree(self, lines: [List<Hop>], others: [List<Hop>]) -> Bool {
+  lines.any(line => others.any(other => not @could_end_alike([line, other])))
+}
+
+fn finding_in(screening: Screening, hop: Hop) -> Finding {
+  match screening.faults[hop.link] {
+    none => :usable
+    some(:own_ancestor) if hop.from != hop.to => :in_a_loop
+    some(:clash(:along_line(_, _))) => :along_line
+    some(:clash(:between_lines(_))) => :between_lines
+    else => :impossible
+  }
+}
+
+// Checks all that the screening says, and returns what became of each link.
+pub fn check_screening(family: Family, screening: Screening) -> List<Finding> {
+  for person, screened in screening.people {
+    expect (screened.lifetime is :possible(_)) == family.could_live(person, false)
+    expect (screened.approval is :confirmed(_)) == family.is_approved(person)
+  }
+
+  hops = family.hops()
+  kept = hops.filter(hop => screening.faults[hop.link] is none)
+  findings = family.findings(kept)
+  expect hops.map(hop => finding_in(screening, hop)) == findings
+
+  // The link that's named as the reason is to blame.
+  for hop in hops {
+    some(:clash(clash)) = screening.faults[hop.link] else continue
+    lines = family.lines_ending(hop, kept)
+    expect match clash {
+      :along_line(_, origin) =>
+        lines.any(line => line.has(hops[origin]) and not family.could_end_alike([line]))
+      :between_lines(other) =>
+        hops[other].to == hop.to and family.disagree(lines, family.lines_ending(hops[other], kept))
+    }
+  }
+
+  findings
+}
+
+fn check_random_family(edit rng: random.Rng) -> List<Finding> {
+  family = random_dated_family(edit rng)
+  check_screening(family, screening.screen(family.society([]), family.tree()))
+}
+
+test "just those links are set aside that the model can find no days for" (seed: u64) {
+  var rng = random.new(seed)
+  for _ in 0..10 { _ = check_random_family(edit rng) }
+}
+
+test "the drawn families have every kind of finding" {
+  var rng = random.new(1), findings = List<Finding>()
+  for _ in 0..1000 { findings += check_random_family(edit rng) }
+  for kind in Finding.all { expect findings.count(finding => finding == kind) >= 10 }
+}

@@ -1,0 +1,126 @@
+// Draws small families and classes for the tests that compare the library with a model.
+import random
+import ./chronology { Limits }
+import ./dates { Date }
+import ./samples { father, marriage, person, society_with, tree_of }
+import ./society { ApprovedAncestor, Class, Parents, Route, Society, Standing, Target }
+import ./tree { Marriage, Parentage, Person, Tree }
+
+// Person 0 is the applicant. Each id is the person's position. `approved` is the whole register.
+pub data Family {
+  people: List<Person>,
+  parentages: List<Parentage>,
+  marriages: List<Marriage>,
+  approved: ApprovedAncestor = ApprovedAncestor { id: "A", name: "George Gunn" },
+  limits: Limits = Limits {},
+}
+
+pub fn Family.society(self, classes: [Class]) -> Society {
+  Society { ..society_with(classes), approved_ancestors: [@approved], date_limits: @limits }
+}
+
+pub fn Family.tree(self) -> Tree { tree_of(@people, @parentages, @marriages) }
+
+fn pick<T: Copy + Owned>(edit rng: random.Rng, choices: [T]) -> T {
+  choices[rng.below(choices.size)]
+}
+
+pub fn random_family(edit rng: random.Rng) -> Family {
+  size = 3 + rng.below(6)
+  approved = rng.below(size)
+  var family = Family { people: [], parentages: [], marriages: [] }
+  for at in 0..size {
+    surname = if rng.below(size) < at { pick(edit rng, ["Gunn", "Wilson", "Gunne"]) } else { "" }
+    var member = person(
+      "{at}",
+      died: if at > 0 and rng.below(3) == 0 { "before 2027" } else { "" },
+      surname: surname,
+    )
+    member.name = "George Gunn"  // Everyone has the approved ancestor's name.
+    if at == approved { member.approved_as = "A" }
+    family.people.push(member)
+  }
+
+  for _ in 0..rng.below(3 * size) {
+    child = rng.below(size - 1)
+
+    // Most links lead to a later person, and the rest may make loops.
+    parent = if rng.below(15) == 0 {
+      rng.below(size)
+    } else {
+      min(child + 1 + rng.below(3), size - 1)
+    }
+
+    family.parentages.push(Parentage {
+      ..father("{child}", "{parent}", rng.below(10)),
+      role: pick(edit rng, tree.Role.all),
+      adopted: rng.below(5) == 0,
+    })
+  }
+
+  for _ in 0..rng.below(5) {
+    wedding = marriage("{rng.below(3)}", "{rng.below(3)}", strength: rng.below(10))
+    family.marriages.push(Marriage { ..wedding, divorced: rng.below(4) == 0 })
+  }
+
+  family
+}
+
+pub fn random_class(edit rng: random.Rng) -> Class {
+  var routes = List<Route>()
+  for _ in 0..=rng.below(2) {
+    var route = Route {
+      to: pick(edit rng, Target.all),
+      parents: if rng.below(2) == 0 { :either } else { pick(edit rng, Parents.all) },
+      adoption: rng.below(2) == 0,
+    }
+
+    if rng.below(2) == 0 { route.max_generations = u32(rng.below(4)) }
+    if rng.below(3) == 0 {
+      route.through_marriage = [pick(edit rng, Standing.all), pick(edit rng, Standing.all)]
+    }
+
+    routes.push(route)
+  }
+
+  Class { name: "class", minimum_strength: u32(rng.below(10)), routes }
+}
+
+// A family with vague, missing and wrong dates. Its lines often meet, since it has few people.
+pub fn random_dated_family(edit rng: random.Rng) -> Family {
+  var family = random_family(edit rng), near = 1920 + rng.below(110)
+  for edit wedding in family.marriages {
+    wedding.date = random_date(edit rng, near + rng.below(50), 3)
+  }
+
+  for edit member in family.people {
+    member.born = random_date(edit rng, near, 2)
+    member.died = random_date(edit rng, near + rng.below(130) - 5, 6)
+    if member.approved_as is not none {
+      family.approved.born = random_date(edit rng, near + rng.below(3), 3)
+      family.approved.died = random_date(edit rng, near + rng.below(100), 3)
+    }
+
+    near -= rng.below(55)
+  }
+
+  if rng.below(3) == 0 {
+    family.limits = Limits {
+      about_years: u8(rng.below(10)),
+      youngest_parent: u8(rng.below(20)),
+      oldest_mother: u8(35 + rng.below(20)),
+      oldest_father: u8(45 + rng.below(50)),
+      youngest_spouse: u8(rng.below(20)),
+      longest_life: u8(70 + rng.below(50)),
+    }
+  }
+
+  family
+}
+
+// Gives a date one time in `odds`.
+fn random_date(edit rng: random.Rng, year: Int, odds: Int) -> Date? {
+  if rng.below(odds) > 0 { return none }
+  qualifier = pick(edit rng, ["", "", "", "about ", "before ", "after "])
+  dates.parse("{qualifier}{year}") else panic("that's a date")
+}
