@@ -54,6 +54,11 @@ fn Family.is_approved(self, person: Int) -> Bool {
   @people[person].approved_as == "A" and @could_live(person, true)
 }
 
+// Who is rightly given as the approved ancestor, if anyone is.
+pub fn approved_id(family: Family) -> Text? {
+  family.people.first_where(person => family.is_approved(position(person.id)))?.id
+}
+
 fn Family.add_life(self, edit rules: Rules, person: Int) -> Days {
   @add_life_with(edit rules, person, @is_approved(person))
 }
@@ -152,7 +157,7 @@ fn Family.lines_ending(self, last: Hop, kept: [Hop]) -> List<List<Hop>> {
   lines
 }
 
-type Finding = usable | impossible | in_a_loop | along_line | between_lines
+pub type Finding = usable | impossible | in_a_loop | along_line | between_lines
 
 // What should become of each link. A link is judged by the lines that lead to it, so the younger
 // links in `kept` can be taken from the library: if it's wrong, it's wrong first about one of them.

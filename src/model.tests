@@ -1,12 +1,26 @@
-// Compares `assess` with a model that tries every line, on small undated trees. The model is
-// written from the rules' words, and shares no code with the library.
+// Compares `assess` with a model that tries every line, on small trees. The model is written from
+// the rules' words, and shares no code with the library.
 import random
-import ./families { Family, random_class, random_family }
+import ./dated_model
+import ./families { Family, random_class, random_dated_family, random_family }
 import ./lines { Line }
 import ./membership { assess }
 import ./samples { evidence }
+import ./screening { Screening }
 import ./society { Class, Route, Standing }
 import ./tree { Person }
+
+// A family, with what the model of dates says of its links and its approved ancestor.
+data Model { family: Family, is_usable: List<Bool>, approved: Text? }
+
+fn Model.of(family: Family, screening: Screening) -> Model {
+  findings = dated_model.check_screening(family, screening)
+  Model {
+    family,
+    is_usable: findings.map(finding => finding == :usable),
+    approved: dated_model.approved_id(family),
+  }
+}
 
 const no_links = 100  // The rating of a line that has no link to weaken it.
 
@@ -26,14 +40,14 @@ fn Family.descends_from(self, id: Str, ancestor: Str) -> Bool {
 }
 
 // Every line by the route, as the positions of its links: the parentages and then the marriages.
-fn Family.all_lines(self, route: Route) -> List<List<Int>> {
-  if route.through_marriage.is_empty() { return @lines_from("0", route, 0) }
+fn Model.all_lines(self, route: Route) -> List<List<Int>> {
+  if route.through_marriage.is_empty() { return @lines_from("0", route, []) }
 
   var found = List<List<Int>>()
-  for at, wedding in @marriages {
+  for at, wedding in @family.marriages {
     (one, other) = wedding.spouses
-    if (one == "0") == (other == "0") { continue }
-    spouse = @member(if one == "0" { other } else { one })
+    if (one == "0") == (other == "0") or not @is_usable[@family.parentages.size + at] { continue }
+    spouse = @family.member(if one == "0" { other } else { one })
     standing: Standing = if wedding.divorced {
       :divorced
     } else if spouse.died is none {
@@ -43,47 +57,51 @@ fn Family.all_lines(self, route: Route) -> List<List<Int>> {
     }
 
     if not route.through_marriage.has(standing) { continue }
-    for rest in @lines_from(spouse.id, route, 0) { found.push([@parentages.size + at] + rest) }
+    for rest in @lines_from(spouse.id, route, []) {
+      found.push([@family.parentages.size + at] + rest)
+    }
   }
 
   found
 }
 
-fn Family.lines_from(self, id: Str, route: Route, generations: Int) -> List<List<Int>> {
+// `below` has the line's earlier generations, to which it never comes back.
+fn Model.lines_from(self, id: Str, route: Route, below: List<Text>) -> List<List<Int>> {
   var found = List<List<Int>>()
   is_goal = match route.to {
-    :approved_ancestor => id != "0" and @member(id).approved_as == "A"
-    :clan_surname => @member(id).surname == "Gunn"
-    :associated_surname => @member(id).surname == "Wilson"
+    :approved_ancestor => id != "0" and @approved == id
+    :clan_surname => @family.member(id).surname == "Gunn"
+    :associated_surname => @family.member(id).surname == "Wilson"
   }
 
   if is_goal { found.push([]) }
-  if route.max_generations is some(limit) and generations == limit { return found }
+  if route.max_generations is some(limit) and below.size == limit { return found }
 
-  for at, link in @parentages {
-    if link.child != id or link.parent == "0" or @descends_from(link.parent, id) { continue }
+  for at, link in @family.parentages {
+    if link.child != id or link.parent == "0" or not @is_usable[at] { continue }
+    if link.parent == id or below.has(link.parent) { continue }
     if link.adopted and not route.adoption { continue }
     if route.parents == :fathers_only and link.role == :mother { continue }
     if route.parents == :mothers_only and link.role == :father { continue }
-    for rest in @lines_from(link.parent, route, generations + 1) { found.push([at] + rest) }
+    for rest in @lines_from(link.parent, route, below + [id]) { found.push([at] + rest) }
   }
 
   found
 }
 
-fn Family.strength(self, link: Int) -> Int {
-  items = if link < @parentages.size {
-    @parentages[link].evidence
+fn Model.strength(self, link: Int) -> Int {
+  items = if link < @family.parentages.size {
+    @family.parentages[link].evidence
   } else {
-    @marriages[link - @parentages.size].evidence
+    @family.marriages[link - @family.parentages.size].evidence
   }
 
   items.first()?.kind.to_int() else 0
 }
 
-fn Family.rating(self, line: [Int]) -> Int { line.map(link => @strength(link)).min() else no_links }
+fn Model.rating(self, line: [Int]) -> Int { line.map(link => @strength(link)).min() else no_links }
 
-fn Family.lacking(self, line: [Int], class: Class) -> List<Int> {
+fn Model.lacking(self, line: [Int], class: Class) -> List<Int> {
   line.filter(link => @strength(link) < class.minimum_strength)
 }
 
@@ -92,18 +110,29 @@ fn Family.assessed(self, classes: [Class]) -> membership.Assessment {
 }
 
 // Checks that the line is one that its route allows, and returns its links.
-fn Family.checked(self, line: Line, class: Class) -> List<Int> {
+fn Model.checked(self, line: Line, class: Class) -> List<Int> {
   links = line.steps.map(step => Int(step.link))
   expect @all_lines(class.routes[line.route]).has(links)
   expect (line.weakest().map(step => Int(step.strength)) else no_links) == @rating(links)
   links
 }
 
+// A class is called blocked just when it would have a line if nothing were set aside.
+fn Model.check_no_usable_line(self, class: Class, verdict: membership.Verdict) {
+  unscreened = Model { ..self, is_usable: @is_usable.map(_ => true) }
+  if verdict is :blocked(line) {
+    expect unscreened.all_lines(class.routes[line.route])
+      .has(line.steps.map(step => Int(step.link)))
+  } else {
+    expect verdict == :no_line and class.routes.all(route => unscreened.all_lines(route).is_empty())
+  }
+}
+
 // Returns whether the class is supported.
-fn Family.check_verdict(self, class: Class, verdict: membership.Verdict) -> Bool {
+fn Model.check_verdict(self, class: Class, verdict: membership.Verdict) -> Bool {
   candidates = class.routes.flat_map(route => @all_lines(route))
   best = candidates.map(line => (@rating(line), -line.size)).max() else {
-    expect verdict is :no_line | :blocked(_)
+    @check_no_usable_line(class, verdict)
     return false
   }
 
@@ -120,13 +149,13 @@ fn Family.check_verdict(self, class: Class, verdict: membership.Verdict) -> Bool
   expect needed.size == candidates.map(line => @lacking(line, class).size).min()
 
   // The records that were named do earn the class.
-  var mended = self
+  var mended = @family
   for link in needed {
     record = evidence(class.minimum_strength)
-    if link < @parentages.size {
+    if link < @family.parentages.size {
       mended.parentages[link].evidence += record
     } else {
-      mended.marriages[link - @parentages.size].evidence += record
+      mended.marriages[link - @family.parentages.size].evidence += record
     }
   }
 
@@ -134,19 +163,32 @@ fn Family.check_verdict(self, class: Class, verdict: membership.Verdict) -> Bool
   false
 }
 
+fn check_verdicts(edit rng: random.Rng, family: Family) -> membership.Assessment {
+  classes = [random_class(edit rng), random_class(edit rng), random_class(edit rng)]
+  assessment = family.assessed(classes)
+  model = Model.of(family, assessment.screening)
+  supported =
+    List.filled_by(classes.size, at => model.check_verdict(classes[at], assessment.verdicts[at]))
+  expect assessment.recommended == supported.find(true)
+  assessment
+}
+
 test "every verdict agrees with trying every line" (seed: u64) {
   var rng = random.new(seed)
   for _ in 0..5 {
     family = random_family(edit rng)
-    classes = [random_class(edit rng), random_class(edit rng), random_class(edit rng)]
-    assessment = family.assessed(classes)
-    supported =
-      List.filled_by(classes.size, at => family.check_verdict(classes[at], assessment.verdicts[at]))
-    expect assessment.recommended == supported.find(true)
-
+    assessment = check_verdicts(edit rng, family)
     for at, link in family.parentages {
       expect (assessment.screening.faults[at] is not none)
         == family.descends_from(link.parent, link.child)
     }
+  }
+}
+
+test "on dated trees, every verdict agrees with trying every line that's possible" (seed: u64) {
+  var rng = random.new(seed)
+  for _ in 0..5 {
+    family = random_dated_family(edit rng)
+    _ = check_verdicts(edit rng, family)
   }
 }
