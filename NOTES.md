@@ -11,6 +11,10 @@ Each is decided for now as it says.
   The dates have to agree, and the report gives the register's name for the genealogist to compare.
 - **What if a child has two birth fathers, or two birth mothers?** Both links keep their own
   strength, and the report points out the conflict. They may be one person entered twice.
+- **What if lines are each possible, but not all at once?** That happens when they need different
+  birthdays for a descendant whose own is vague, as when an undated child's mother died before the
+  father was 12. Dates are only carried up, so the links keep their strength. The report names one
+  set of them that can't all be true.
 - **Does adoption end a child's birth line?** No. A rule on adoption only says whether the adoptive
   line counts as well.
 

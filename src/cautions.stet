@@ -1,5 +1,6 @@
 // Things in a tree that the genealogist should look at, though they set nothing aside.
 import unicode
+import ./contradictions
 import ./screening { Screening }
 import ./society { Society }
 import ./tree { Role, Tree }
@@ -10,9 +11,16 @@ pub type Caution =
   | rival_parents(link: Size, other: Size)
   | father_and_mother(link: Size, other: Size)
   | namesake(person: Size, entry: Size)
+  | contradiction(links: List<Size>)
 
 pub fn find(society: Society, tree: Tree, screening: Screening) -> List<Caution> {
-  unknown_evidence(society, tree) + parent_conflicts(tree, screening) + namesakes(society, tree)
+  var cautions =
+    unknown_evidence(society, tree) + parent_conflicts(tree, screening) + namesakes(society, tree)
+  if contradictions.find(tree, screening, society.date_limits) is some(links) {
+    cautions.push(:contradiction(links))
+  }
+
+  cautions
 }
 
 fn unknown_evidence(society: Society, tree: Tree) -> List<Caution> {

@@ -25,3 +25,31 @@ test "a namesake is pointed out, unless the tree says who the ancestor is" {
   expect found(people, []) == [:namesake(1, 0)]
   expect found(people + [person("x", approved_as: "A")], []) == []
 }
+
+test "two lines that meet are pointed out if they need different birthdays for someone below" {
+  // The line through "dad" needs an applicant born after 1941, and then "mum" is too young for x.
+  people = [
+    person("me"),
+    person("dad", "1930"),
+    person("mum"),
+    person("grandad", "1830"),
+    person("x"),
+  ]
+  parentages = [
+    father("me", "dad"),
+    mother("me", "mum"),
+    father("dad", "grandad"),
+    mother("grandad", "x"),
+    mother("mum", "x"),
+  ]
+  expect found(people, parentages) == [:contradiction([0, 1, 3, 4])]
+  expect found(people, parentages[..4]) == []
+}
+
+test "a mother who is also an ancestor six generations up is pointed out, with no dates at all" {
+  people = List.filled_by(7, at => person("{at}"))
+  line = List.filled_by(6, at => mother("{at}", "{at + 1}"))
+  expect found(people, line + [mother("0", "5")]) == [:rival_parents(6, 0)]
+  expect found(people, line + [mother("0", "6")])
+    == [:rival_parents(6, 0), :contradiction([0, 1, 2, 3, 4, 5, 6])]
+}

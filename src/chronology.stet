@@ -40,6 +40,29 @@ pub table LinkConflict | explanation: Str {
 fn first_day_at(age: u8) -> Int { Int(age) * year }
 fn last_day_at(age: u8) -> Int { (Int(age) + 1) * year - 1 }
 
+fn after_death(role: Role, is_adoption: Bool) -> Int {
+  if role == :father and not is_adoption { pregnancy } else { 0 }
+}
+
+// The last day on which a child of such a parent may have been born.
+pub fn Life.last_child(self, role: Role, is_adoption: Bool) -> Int {
+  @last_day + after_death(role, is_adoption)
+}
+
+// How many days after such a parent's birth the child's may be.
+pub fn Limits.parent_ages(self, role: Role, is_adoption: Bool) -> Span {
+  ages = Span { first: 1, last: last_day_at(@longest_life) + after_death(role, is_adoption) }
+  if is_adoption { return ages }
+
+  oldest = if role == :father { @oldest_father } else { @oldest_mother }
+  ages.overlap(Span { first: first_day_at(@youngest_parent), last: last_day_at(oldest) })
+}
+
+// How many days after someone's birth they may marry.
+pub fn Limits.spouse_ages(self) -> Span {
+  Span { first: first_day_at(@youngest_spouse), last: last_day_at(@longest_life) }
+}
+
 // `died` is none if no death is recorded.
 pub fn life(born: Span, died: Span?, is_applicant: Bool, applied: Int, limits: Limits) -> Life {
   until_applied = Span { last: applied }
@@ -112,18 +135,11 @@ pub fn parent_birth(
     }
   }
 
-  after_death = if role == :father and not is_adoption { pregnancy } else { 0 }
-  child = Span { ..child_birth, last: min(child_birth.last, parent.last_day + after_death) }
+  child = Span { ..child_birth, last: min(child_birth.last, parent.last_child(role, is_adoption)) }
   if child.is_empty() { fail LinkConflict.parent_dead }
 
-  var least_gap = 1, greatest_gap = last_day_at(limits.longest_life) + after_death
-  if not is_adoption {
-    oldest = if role == :father { limits.oldest_father } else { limits.oldest_mother }
-    least_gap = max(least_gap, first_day_at(limits.youngest_parent))
-    greatest_gap = min(greatest_gap, last_day_at(oldest))
-  }
-
-  birth = Span { first: child.first - greatest_gap, last: child.last - least_gap }
+  ages = limits.parent_ages(role, is_adoption)
+  birth = Span { first: child.first - ages.last, last: child.last - ages.first }
   if birth.last < parent.birth.first { fail LinkConflict.parent_too_young }
   if birth.first > parent.birth.last { fail LinkConflict.parent_too_old }
 
@@ -131,7 +147,7 @@ pub fn parent_birth(
     could_be_parent(
       born,
       parent.last_day,
-      max(child.first, born + least_gap),
+      max(child.first, born + ages.first),
       role,
       is_adoption,
       limits,
@@ -149,16 +165,12 @@ pub fn wedding(date: Span, one: Life, other: Life, limits: Limits) -> Span {
 }
 
 fn Life.marriageable(self, limits: Limits) -> Span {
-  Span {
-    first: @birth.first + first_day_at(limits.youngest_spouse),
-    last: min(@last_day, @birth.last + last_day_at(limits.longest_life)),
-  }
+  ages = limits.spouse_ages()
+  Span { first: @birth.first + ages.first, last: min(@last_day, @birth.last + ages.last) }
 }
 
 // Narrows a spouse's birth to the days that fit a marriage within `days`, which `wedding` gave.
 pub fn spouse_birth(days: Span, spouse: Life, limits: Limits) -> Span {
-  spouse.birth.overlap(Span {
-    first: days.first - last_day_at(limits.longest_life),
-    last: days.last - first_day_at(limits.youngest_spouse),
-  })
+  ages = limits.spouse_ages()
+  spouse.birth.overlap(Span { first: days.first - ages.last, last: days.last - ages.first })
 }

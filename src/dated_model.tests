@@ -1,6 +1,7 @@
 // Compares screening with a model, on dated families whose lines meet. The model lists every line,
 // writes its dates as inequalities, and shares no code with the library.
 import random
+import ./cautions
 import ./dates { Date }
 import ./families { Family, random_dated_family }
 import ./inequalities { Rules, today, year }
@@ -129,6 +130,22 @@ fn Family.could_end_alike(self, lines: [List<Hop>]) -> Bool {
   rules.can_all_hold()
 }
 
+// Whether one life for each person would fit all the hops.
+fn Family.could_all_hold(self, hops: [Hop]) -> Bool {
+  var rules = Rules {}, lives = Map<Int, Days>()
+  for hop in hops {
+    for person in [hop.from, hop.to] {
+      if not lives.has(person) { lives[person] = @add_life(edit rules, person) }
+    }
+
+    [from, to] =
+      [hop.from, hop.to].filter_map(person => lives.get(person)) else panic("both were added")
+    @add_link(edit rules, hop, from, to)
+  }
+
+  rules.can_all_hold()
+}
+
 fn Family.is_possible(self, hop: Hop) -> Bool { hop.from != hop.to and @could_end_alike([[hop]]) }
 
 // Whether the hop is a parentage whose parent descends from the child, by some of `hops`.
@@ -234,4 +251,35 @@ test "the drawn families have every kind of finding" {
   var rng = random.new(1), findings = List<Finding>()
   for _ in 0..1000 { findings += check_random_family(edit rng) }
   for kind in Finding.all { expect findings.count(finding => finding == kind) >= 10 }
+}
+
+// Returns whether a contradiction was found.
+fn check_contradictions(edit rng: random.Rng) -> Bool {
+  family = random_dated_family(edit rng)
+  screened = screening.screen(family.society([]), family.tree())
+  kept = family.hops().filter(hop => screened.faults[hop.link] is none)
+  on_lines = kept.filter(hop => not family.lines_ending(hop, kept).is_empty())
+  for caution in cautions.find(family.society([]), family.tree(), screened) {
+    :contradiction(links) = caution else continue
+    named = on_lines.filter(hop => links.has(hop.link))
+    expect named.size == links.size and not family.could_all_hold(named)
+    return true
+  }
+
+  expect family.could_all_hold(on_lines)
+  false
+}
+
+test "a contradiction is pointed out just when no days fit all the lines at once" (seed: u64) {
+  var rng = random.new(seed)
+  for _ in 0..10 { _ = check_contradictions(edit rng) }
+}
+
+test "the drawn families have contradictions" {
+  var rng = random.new(1), count = 0
+  for _ in 0..1000 {
+    if check_contradictions(edit rng) { count += 1 }
+  }
+
+  expect count >= 10
 }

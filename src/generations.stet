@@ -13,6 +13,11 @@ pub type Clash =
   // The link `other` leads to the same person, and no birthday of theirs fits both lines.
   | between_lines(other: Size)
 
+pub data Dating {
+  births: List<Span?>,    // for each person on the applicant's lines, the days that fit those lines
+  clashes: List<Clash?>,  // for each link
+}
+
 // The days on which someone may have been born. Each origin is the link whose dates gave that end
 // of the span, or none if the person's own did.
 type Birth { days: Span, first_origin: Size? = none, last_origin: Size? = none }
@@ -20,16 +25,16 @@ type Birth { days: Span, first_origin: Size? = none, last_origin: Size? = none }
 // What the lines through `link` say of the birth of the person whom it leads to.
 type Arrival { link: Size, birth: Birth }
 
-// Returns the clash, if any, for each link. The links that are `is_usable` have to be possible each
-// by itself, and `order` has to list their parents before their children.
-pub fn clashes(
+// The links that are `is_usable` have to be possible each by itself, and their parents have to have
+// lower `ranks` than their children.
+pub fn carry_up(
   tree: Tree,
   lives: [Life?],
   is_usable: [Bool],
-  order: [u32],
+  ranks: [u32],
   limits: Limits,
-) -> List<Clash?> {
-  claim result.size == tree.links.size
+) -> Dating {
+  claim result.clashes.size == tree.links.size
 
   var links_to = List.filled(tree.people.size, List<Size>())
   for at, link in tree.links {
@@ -39,7 +44,7 @@ pub fn clashes(
   // Only those who have been reached have a Birth.
   var births = List<Birth?>.filled(tree.people.size, none)
   var found = List<Clash?>.filled(tree.links.size, none)
-  for _, person in reverse order {
+  for person in children_first(ranks) {
     life = lives[person] else continue
     var arrivals = List<Arrival>()
     for at in links_to[person] {
@@ -65,7 +70,14 @@ pub fn clashes(
     if is_reached { births[person] = birth }
   }
 
-  found
+  Dating { births: births.map(birth => birth?.days), clashes: found }
+}
+
+// Everyone, from the highest rank to the lowest.
+pub fn children_first(ranks: [u32]) -> List<Size> {
+  var people = List<Size>.filled_by(ranks.size, person => person)
+  people.sort_by_int(person => -Int(ranks[person]))
+  people
 }
 
 fn life_of(lives: [Life?], person: Size) -> Life {

@@ -158,3 +158,16 @@ test "no class rests on a mother whose two children were born 75 years apart" wi
       """,
   ])
 }
+
+test "parents who can't have had a child together are pointed out" with scenarios {
+  family = example_tree
+    .replace(`, "born": "1894", "died": "1960"`, "")
+    .replace(`"born": "about 1853"`, `"born": "1870"`)
+    .replace("1888", "1880")
+  expect_report(family, 0, [
+    """
+      To check:
+        The dates don't allow all of these at once: Duncan MacFarlane [duncan, b. 1870] as father of John McFarlane [john]; Mary Spruell [mary, d. 1880] as mother of John McFarlane [john].
+      """,
+  ])
+}

@@ -139,6 +139,7 @@ fn Report.caution(self, caution: Caution) -> Text {
       id = @society.approved_ancestors[entry].id
       "{@dated_person(person)} has the name of approved ancestor {id}, but a name alone doesn't count."
     }
+    :contradiction(links) => "The dates don't allow all of these at once: {links.map(link => @dated_link(link)).join("; ")}."
   }
 }
 

@@ -11,12 +11,13 @@ pub data Screening {
   people: List<Screened>,
   faults: List<Fault?>,  // for each link, or none if it can be used
   ranks: List<u32>,      // for each person, lower for a parent than for their child
+  births: List<Span?>,   // for each person on the applicant's lines, the days that fit those lines
 }
 
 pub data Screened { lifetime: Lifetime, approval: Approval }
 pub type Lifetime = possible(Life) | impossible(LifeConflict)
 
-fn Screened.life(self) -> Life? {
+pub fn Screened.life(self) -> Life? {
   if @lifetime is :possible(life) { life } else { none }
 }
 
@@ -48,8 +49,7 @@ pub fn screen(society: Society, tree: Tree) -> Screening {
   var faults = tree.links.map(link => own_fault(link, people, tree, society.date_limits))
 
   // The dates have had their say, so nothing tells which link of a loop is the wrong one.
-  groups = loop_groups(tree, faults)
-  ranks = groups.labels
+  ranks = loop_groups(tree, faults).labels
   for at, link in tree.links {
     if link.is_parentage() and faults[at] is none and ranks[link.to] >= ranks[link.from] {
       faults[at] = :own_ancestor
@@ -58,11 +58,12 @@ pub fn screen(society: Society, tree: Tree) -> Screening {
 
   lives = people.map(person => person.life())
   is_usable = faults.map(fault => fault is none)
-  for at, found in generations.clashes(tree, lives, is_usable, groups.order, society.date_limits) {
+  dating = generations.carry_up(tree, lives, is_usable, ranks, society.date_limits)
+  for at, found in dating.clashes {
     if found is some(clash) { faults[at] = :clash(clash) }
   }
 
-  Screening { people, faults, ranks }
+  Screening { people, faults, ranks, births: dating.births }
 }
 
 pub spec fn Screening.ranks_parents_lower(self, links: [Link]) -> Bool {

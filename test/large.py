@@ -15,7 +15,7 @@ def link(child, parent, kind="statutory register", role="father"):
     return {"child": str(child), "parent": str(parent), "role": role, "evidence": [{"kind": kind}]}
 
 
-def assess(people, parentages):
+def assess(people, parentages, timeout=120):
     with open(SOCIETY) as file:
         society = json.load(file)
     society["approved_ancestors"] = [{"id": "A", "name": "The Founder"}]
@@ -24,7 +24,7 @@ def assess(people, parentages):
         with open(name, "w") as file:
             json.dump(value, file)
     command = [os.environ["PROGRAM"], "society.json", "tree.json"]
-    run = subprocess.run(command, capture_output=True, text=True, timeout=120)
+    run = subprocess.run(command, capture_output=True, text=True, timeout=timeout)
     assert run.returncode in (0, 1), run.stderr
     return run.stdout
 
@@ -47,6 +47,10 @@ count = 100_000
 links = [link(n, n + 1) for n in range(1, count)]
 assert "Recommended class: Lineal" in assess(ending_at_founder(count), links)
 assert assess(ending_at_founder(count), links + [link(count, 1)]).count("own ancestor") == count
+
+# The same line listed from its oldest end, with a vague date for everyone.
+people = [{**each, "born": "before 2000"} for each in reversed(ending_at_founder(count))]
+assert "Recommended class: Lineal" in assess(people, links[::-1], timeout=15)
 
 # Brothers and sisters who marry for 1,000 generations make 2^999 lines.
 count = 2001

@@ -1,0 +1,89 @@
+// Finds usable links on the applicant's lines that can't all be true. Carrying dates up the lines
+// misses these, where two lines need different birthdays for a descendant whom they share.
+import graph
+import ./chronology { Life, Limits }
+import ./dates { Span }
+import ./generations
+import ./screening { Screening }
+import ./tree { Tree }
+
+// A graph of unknown days: each person's birth, then each link's wedding, and last day 0 itself. An
+// edge says that its end is at most `cost` days after its start, so the rules contradict each other
+// just when some cycle costs less than nothing.
+type Rules {
+  day_zero: Size,
+  edges: List<(Int, Int)> = [],
+  costs: List<i32> = [],
+  links: List<Size?> = [],  // for each edge, the link that asks for it, if any
+}
+
+// Returns the positions of one such set of links, in order.
+pub fn find(tree: Tree, screening: Screening, limits: Limits) -> List<Size>? {
+  rules = Rules.of(tree, screening, limits)
+  network = graph.Network.from_edges(rules.day_zero + 1, rules.edges) else {
+    panic("the rules join only their own days")
+  }
+
+  _ = network.bellman_ford([rules.day_zero], rules.costs) catch cycle {
+    var links = cycle.edges.filter_map(edge => rules.links[edge]).sorted()
+    links.dedup()
+    return links
+  }
+
+  none
+}
+
+fn Rules.of(tree: Tree, screening: Screening, limits: Limits) -> Rules {
+  var rules = Rules { day_zero: tree.people.size + tree.links.size }
+
+  // In another order, the search can take a pass over the whole tree for each generation.
+  for person in generations.children_first(screening.ranks) {
+    if screening.births[person] is not none {
+      rules.on(person, life_of(screening, person).birth, none)
+    }
+  }
+
+  for at, link in tree.links {
+    if screening.faults[at] is not none { continue }
+    match link.bond {
+      :parentage(role, is_adoption) if screening.births[link.from] is not none => {
+        rules.after(link.from, link.to, limits.parent_ages(role, is_adoption), at)
+        rules.on(
+          link.from,
+          Span { last: life_of(screening, link.to).last_child(role, is_adoption) },
+          at,
+        )
+      }
+      :marriage(date, _) if link.other_than(tree.applicant) is not none => {
+        wedding = tree.people.size + at
+        rules.on(wedding, tree.days_of(date, limits.about_years), at)
+        for spouse in [link.from, link.to] {
+          rules.after(wedding, spouse, limits.spouse_ages(), at)
+          rules.on(wedding, Span { last: life_of(screening, spouse).last_day }, at)
+        }
+      }
+      else => {}
+    }
+  }
+
+  rules
+}
+
+fn life_of(screening: Screening, person: Size) -> Life {
+  screening.people[person].life() else panic("everyone on a line has a possible life")
+}
+
+fn Rules.on(edit self, day: Size, days: Span, link: Size?) { @after(day, @day_zero, days, link) }
+
+fn Rules.after(edit self, later: Size, earlier: Size, days: Span, link: Size?) {
+  @at_most(later, earlier, days.last, link)
+  @at_most(earlier, later, -days.first, link)
+}
+
+fn Rules.at_most(edit self, later: Size, earlier: Size, days: Int, link: Size?) {
+  // Only the open end of a span is too large, and that's no limit.
+  cost = i32.of(days) else return
+  @edges.push((earlier, later))
+  @costs.push(cost)
+  @links.push(link)
+}
