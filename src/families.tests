@@ -30,7 +30,12 @@ pub fn random_family(edit rng: random.Rng) -> Family {
   approved = rng.below(size)
   var family = Family { people: [], parentages: [], marriages: [] }
   for at in 0..size {
-    surname = if rng.below(size) < at { pick(edit rng, ["Gunn", "Wilson", "Gunne"]) } else { "" }
+    surname = if rng.below(size) < max(at, 1) {
+      pick(edit rng, ["Gunn", "Wilson", "Gunne"])
+    } else {
+      ""
+    }
+
     var member = person(
       "{at}",
       died: if at > 0 and rng.below(3) == 0 { "before 2027" } else { "" },
@@ -66,7 +71,11 @@ pub fn random_family(edit rng: random.Rng) -> Family {
   family
 }
 
-pub fn random_class(edit rng: random.Rng) -> Class {
+pub fn random_classes(edit rng: random.Rng) -> List<Class> {
+  ["First", "Second", "Third"].map(name => random_class(edit rng, name))
+}
+
+fn random_class(edit rng: random.Rng, name: Str) -> Class {
   var routes = List<Route>()
   for _ in 0..=rng.below(2) {
     var route = Route {
@@ -83,7 +92,7 @@ pub fn random_class(edit rng: random.Rng) -> Class {
     routes.push(route)
   }
 
-  Class { name: "class", minimum_strength: u32(rng.below(10)), routes }
+  Class { name, minimum_strength: u32(rng.below(10)), routes }
 }
 
 // A family with vague, missing and wrong dates. Its lines often meet, since it has few people.

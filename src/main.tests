@@ -1,5 +1,8 @@
 // These tests run the real main on a simulated machine.
+import json
+import random
 import server/scenarios { CommandResult, run_command, start_command }
+import ./families { random_classes, random_dated_family }
 
 const example_society: Str = embed "../examples/society.json"
 const example_tree: Str = embed "../examples/isla.json"
@@ -170,4 +173,32 @@ test "parents who can't have had a child together are pointed out" with scenario
         The dates don't allow all of these at once: Duncan MacFarlane [duncan, b. 1870] as father of John McFarlane [john]; Mary Spruell [mary, d. 1880] as mother of John McFarlane [john].
       """,
   ])
+}
+
+test "drawn files give their assessment's report and exit code" (seed: u64) with scenarios {
+  var rng = random.new(seed)
+  family = random_dated_family(edit rng)
+  rules = family.society(random_classes(edit rng))
+  assessment = membership.assess(rules, family.tree())
+  submission = tree.Submission {
+    applicant: "0",
+    applied: family.tree().applied,
+    people: family.people,
+    parentages: family.parentages,
+    marriages: family.marriages,
+  }
+
+  society_file = json.encode(rules)
+  tree_file = json.encode(submission)
+  scenarios.run(
+    main,
+    autostart: false,
+    files: [("society", society_file), ("tree", tree_file)],
+    () => {
+      expect run_command("society tree") == CommandResult {
+        exit_code: if assessment.verdicts.any(verdict => verdict is :supported(_)) { 0 } else { 1 },
+        stdout: report.write(rules, family.tree(), assessment),
+      }
+    },
+  )
 }

@@ -2,7 +2,7 @@
 // the rules' words, and shares no code with the library.
 import random
 import ./dated_model
-import ./families { Family, random_class, random_dated_family, random_family }
+import ./families { Family, random_classes, random_dated_family, random_family }
 import ./lines { Line }
 import ./membership { assess }
 import ./samples { evidence }
@@ -164,7 +164,7 @@ fn Model.check_verdict(self, class: Class, verdict: membership.Verdict) -> Bool 
 }
 
 fn check_verdicts(edit rng: random.Rng, family: Family) -> membership.Assessment {
-  classes = [random_class(edit rng), random_class(edit rng), random_class(edit rng)]
+  classes = random_classes(edit rng)
   assessment = family.assessed(classes)
   model = Model.of(family, assessment.screening)
   supported =
