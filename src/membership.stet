@@ -3,7 +3,7 @@ import ./cautions { Caution }
 import ./lines { Line }
 import ./pedigree { Pedigree, Step }
 import ./screening { Screening }
-import ./society { Class, Route, Society }
+import ./society { Class, Route, Society, is_listed }
 import ./tree { Tree }
 
 pub data Assessment {
@@ -156,5 +156,24 @@ pub proof fn no_bad_link_is_relied_on(
   pedigree.each_step_leads_on(Pedigree.of(society, tree, screened), route, line.steps, at)
   if at > 0 {
     pedigree.each_step_leads_on(Pedigree.of(society, tree, screened), route, line.steps, at - 1)
+  }
+}
+
+// Nobody is admitted by a surname from the wrong list, or by an ancestor who isn't the approved
+// one.
+pub proof fn no_line_ends_at_the_wrong_person(
+  society: Society,
+  tree: Tree,
+  class: Size,
+  line: Line,
+) {
+  require class < society.classes.size, assess(society, tree).verdicts[class] == :supported(line)
+
+  spec end = tree.people[line.steps.last()?.to else tree.applicant]
+  claim match society.classes[class].routes[line.route].to {
+    :clan_surname => is_listed(society.clan_surnames, end.surname)
+    :associated_surname => is_listed(society.associated_surnames, end.surname)
+    :approved_ancestor => line.steps.size > 0
+      and any ancestor in society.approved_ancestors { end.approved_as == ancestor.id }
   }
 }

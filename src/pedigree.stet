@@ -1,6 +1,6 @@
 // A screened tree as the society sees it, and what makes a line through it qualify.
 import ./screening { Screening }
-import ./society { Route, Society, Spellings, Standing, Strength }
+import ./society { Route, Society, Spellings, Standing, Strength, is_listed }
 import ./tree { Evidence, Link, Role, Tree }
 
 // `marks` and `steps` have an item for each person.
@@ -26,6 +26,13 @@ pub fn Pedigree.of(society: Society, tree: Tree, screening: Screening) -> Pedigr
   // A name never makes anyone an approved ancestor.
   claim every at, marks in result.marks {
     marks.is_approved == (screening.people[at].approval is :confirmed(_))
+  }
+
+  // Each person's own surname is looked up in each of the society's lists.
+  claim every at, marks in result.marks {
+    marks.has_clan_surname == is_listed(society.clan_surnames, tree.people[at].surname)
+      and marks.has_associated_surname
+        == is_listed(society.associated_surnames, tree.people[at].surname)
   }
 
   clan = Spellings.of(society.clan_surnames)

@@ -99,7 +99,13 @@ pub fn Society.kinds_of_at_least(self, minimum: Strength) -> List<Text> {
 pub type Spellings { keys: Set<Text> }
 
 pub fn Spellings.of(surnames: [Text]) -> Spellings {
+  claim every surname: Text { result.has(surname) == is_listed(surnames, surname) }
+
   Spellings { keys: Set.of(surnames.map(surname => unicode.name_key(surname))) }
 }
 
 pub fn Spellings.has(self, surname: Str) -> Bool { @keys.has(unicode.name_key(surname)) }
+
+pub spec fn is_listed(spellings: [Text], surname: Text) -> Bool {
+  any spelling in spellings { unicode.name_key(spelling) == unicode.name_key(surname) }
+}

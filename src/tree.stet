@@ -115,6 +115,17 @@ pub fn Tree.of(submission: Submission) -> Tree {
       }
   }
 
+  // No link gains or loses an adoption, a divorce, a date or a record, or changes its role.
+  claim if succeeds {
+    result.applied == submission.applied
+      and every at, parentage in submission.parentages {
+        result.links[at].is_as_parentage(parentage)
+      }
+      and every at, marriage in submission.marriages {
+        result.links[submission.parentages.size + at].is_as_marriage(marriage)
+      }
+  }
+
   positions = positions_by_id(submission.people)
   refuse_repeated_approvals(submission.people)
 
@@ -139,6 +150,14 @@ pub fn Tree.of(submission: Submission) -> Tree {
 
   applicant = position_of(positions, submission.applicant)
   Tree { applicant, applied: submission.applied, people: submission.people, links }
+}
+
+pub spec fn Link.is_as_parentage(self, parentage: Parentage) -> Bool {
+  @bond == :parentage(parentage.role, parentage.adopted) and @evidence == parentage.evidence
+}
+
+pub spec fn Link.is_as_marriage(self, marriage: Marriage) -> Bool {
+  @bond == :marriage(marriage.date, marriage.divorced) and @evidence == marriage.evidence
 }
 
 pub spec fn has_id(people: [Person], position: Int, id: Text) -> Bool {
