@@ -63,8 +63,55 @@ pub fn Limits.spouse_ages(self) -> Span {
   Span { first: first_day_at(@youngest_spouse), last: last_day_at(@longest_life) }
 }
 
+// The end of the longest life that begins on `birth`.
+pub spec fn Life.last_day_from(self, birth: Int, limits: Limits) -> Int {
+  min(@last_day, birth + (limits.longest_life + 1) * year - 1)
+}
+
+// Whether someone could be born on `birth` and die on `death`, whatever their records say.
+pub spec fn could_live(
+  birth: Int,
+  death: Int,
+  is_applicant: Bool,
+  applied: Int,
+  limits: Limits,
+) -> Bool {
+  dates.is_day(birth)
+    and dates.is_day(death)
+    and birth <= applied
+    and birth <= death
+    and (death - birth) / year <= limits.longest_life
+    and if is_applicant { applied <= death }
+}
+
 // `died` is none if no death is recorded.
 pub fn life(born: Span, died: Span?, is_applicant: Bool, applied: Int, limits: Limits) -> Life {
+  proved require dates.is_day(applied)
+
+  spec deaths = if died is some(span) {
+    Span { ..span, last: min(span.last, applied) }
+  } else {
+    Span {}
+  }
+
+  // No life that would fit is ever ruled out.
+  claim every birth in born.first..=born.last {
+    every death in deaths.first..=deaths.last {
+      if could_live(birth, death, is_applicant, applied, limits) {
+        succeeds and result.birth.has(birth) and death <= result.last_day
+      }
+    }
+  }
+
+  // Each birthday that's allowed begins a life that fits.
+  claim if succeeds {
+    not result.birth.is_empty() and every birth in result.birth.first..=result.birth.last {
+      born.has(birth)
+        and deaths.has(result.last_day_from(birth, limits))
+        and could_live(birth, result.last_day_from(birth, limits), is_applicant, applied, limits)
+    }
+  }
+
   until_applied = Span { last: applied }
   birth = born.overlap(until_applied)
   var death = if died is some(span) { span.overlap(until_applied) } else { Span {} }
@@ -157,20 +204,57 @@ pub fn parent_birth(
   birth.overlap(parent.birth)
 }
 
+// Whether someone born on `born`, who lived no later than `last_day`, could marry on `day`.
+pub spec fn could_marry(born: Int, last_day: Int, day: Int, limits: Limits) -> Bool {
+  born <= day <= last_day and limits.youngest_spouse <= (day - born) / year <= limits.longest_life
+}
+
+pub spec fn Life.could_marry_on(self, day: Int, limits: Limits) -> Bool {
+  any born in @birth.first..=@birth.last { could_marry(born, @last_day, day, limits) }
+}
+
 // Narrows a marriage's date to the days on which both spouses could have married.
 pub fn wedding(date: Span, one: Life, other: Life, limits: Limits) -> Span {
+  require not one.birth.is_empty(), not other.birth.is_empty()
+  claim if succeeds { not result.is_empty() }
+  claim every day: Int {
+    (succeeds and result.has(day))
+      == (date.has(day) and one.could_marry_on(day, limits) and other.could_marry_on(day, limits))
+  }
+
   days = date.overlap(one.marriageable(limits)).overlap(other.marriageable(limits))
   if days.is_empty() { fail LinkConflict.no_day_to_marry }
   days
 }
 
 fn Life.marriageable(self, limits: Limits) -> Span {
+  require not @birth.is_empty()
+  claim every day: Int { result.has(day) == @could_marry_on(day, limits) }
+
   ages = limits.spouse_ages()
+  prove every day in @birth.first + ages.first..=min(@last_day, @birth.last + ages.last) {
+    could_marry(max(@birth.first, day - ages.last), @last_day, day, limits)
+  }
+
   Span { first: @birth.first + ages.first, last: min(@last_day, @birth.last + ages.last) }
 }
 
 // Narrows a spouse's birth to the days that fit a marriage within `days`, which `wedding` gave.
 pub fn spouse_birth(days: Span, spouse: Life, limits: Limits) -> Span {
+  claim if not days.is_empty() and days.last <= spouse.last_day {
+    every born: Int {
+      result.has(born)
+        == (spouse.birth.has(born)
+          and any day in days.first..=days.last { could_marry(born, spouse.last_day, day, limits) })
+    }
+  }
+
   ages = limits.spouse_ages()
+  prove if not days.is_empty() and days.last <= spouse.last_day {
+    every born in days.first - ages.last..=days.last - ages.first {
+      could_marry(born, spouse.last_day, max(days.first, born + ages.first), limits)
+    }
+  }
+
   spouse.birth.overlap(Span { first: days.first - ages.last, last: days.last - ages.first })
 }

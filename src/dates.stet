@@ -10,6 +10,8 @@ pub const year = 12 * month
 const long_ago = -(1 << 60)
 const far_ahead = 1 << 60
 
+pub spec fn is_day(day: Int) -> Bool { long_ago <= day <= far_ahead }
+
 // The days from `first` to `last`, including both.
 pub data Span { first: Int = long_ago, last: Int = far_ahead }
 
@@ -58,7 +60,15 @@ pub fn Date.span(self, about_years: u8) -> Span {
 
 // A missing date allows any day.
 pub fn span_of(date: Date?, about_years: u8) -> Span {
+  claim every day: Int { result.has(day) == allows(date, about_years, day) }
+
   if date is some(known) { known.span(about_years) } else { Span {} }
+}
+
+pub spec fn allows(date: Date?, about_years: u8, day: Int) -> Bool {
+  known = date else return is_day(day)
+  slack = if known.is_approximate { about_years * year } else { 0 }
+  known.days.first - slack <= day <= known.days.last + slack
 }
 
 pub fn day_of(date: time.Date) -> Int { day_number(date.year, date.month, date.day) }
