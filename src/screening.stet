@@ -1,11 +1,14 @@
 // Sets aside the links that can't be true, before any line is looked for. Evidence plays no part
 // here, so finding a better record never changes what's set aside.
+part proofs/screening
+
 import graph
 import ./chronology { Life, LifeConflict, LinkConflict }
 import ./dates { Span }
 import ./generations { Clash }
 import ./society { ApprovedAncestor, Society }
 import ./tree { Link, Person, Tree }
+import ./truth { Days, fits_link, fits_person, longest }
 
 pub data Screening {
   people: List<Screened>,
@@ -44,9 +47,18 @@ pub fn screen(society: Society, tree: Tree) -> Screening {
     }
   }
 
+  claim are_exact(result.people, society, tree)
+
+  // Some two lives fit each usable link, and none fit a link that's blamed for its own dates.
+  claim every at, link in tree.links {
+    if not needs_other_links(result.faults[at], link) {
+      (result.faults[at] is none) == is_possible(link, result.people, society, tree)
+    }
+  }
+
   register = positions_by_id(society.approved_ancestors)
   people = List.filled_by(tree.people.size, at => screen_person(society, register, tree, at))
-  var faults = tree.links.map(link => own_fault(link, people, tree, society.date_limits))
+  var faults = tree.links.map(link => own_fault(link, people, society, tree))
 
   // The dates have had their say, so nothing tells which link of a loop is the wrong one.
   ranks = loop_groups(tree, faults).labels
@@ -64,6 +76,75 @@ pub fn screen(society: Society, tree: Tree) -> Screening {
   }
 
   Screening { people, faults, ranks, births: dating.births }
+}
+
+// Whether a life is called impossible just when no days fit it.
+pub spec fn Lifetime.is_exact(
+  self,
+  tree: Tree,
+  person: Size,
+  entry: ApprovedAncestor?,
+  limits: chronology.Limits,
+) -> Bool {
+  match self {
+    :possible(life) => truth.sums_up(life, tree, person, entry, limits)
+    :impossible(_) => every days: Days { not fits_person(tree, person, entry, days, limits) }
+  }
+}
+
+// The entry in the register whose dates count for this person.
+pub spec fn Screened.entry(self, society: Society) -> ApprovedAncestor? {
+  :confirmed(at) = @approval else return none
+  society.approved_ancestors.get(at)
+}
+
+// Whether the lifetime is exact, and an approval is refused only for the reason that's given.
+pub spec fn Screened.is_exact(self, society: Society, tree: Tree, person: Size) -> Bool {
+  given = tree.people.get(person) else return false
+  register = society.approved_ancestors
+  @lifetime.is_exact(tree, person, @entry(society), society.date_limits) and match @approval {
+    :unclaimed => given.approved_as is none
+    :confirmed(at) =>
+      at < register.size and given.approved_as == register[at].id and @lifetime is :possible(_)
+    :not_in_register => every entry in register { given.approved_as != entry.id }
+    :dates_disagree => any entry in register {
+      given.approved_as == entry.id and every days: Days {
+        not fits_person(tree, person, entry, days, society.date_limits)
+      }
+    }
+  }
+}
+
+pub spec fn are_exact(people: [Screened], society: Society, tree: Tree) -> Bool {
+  people.size == tree.people.size
+    and every at, person in people { person.is_exact(society, tree, at) }
+}
+
+pub spec fn could_have_lived(
+  person: Size,
+  days: Days,
+  people: [Screened],
+  society: Society,
+  tree: Tree,
+) -> Bool {
+  person < people.size
+    and fits_person(tree, person, people[person].entry(society), days, society.date_limits)
+}
+
+// Whether some two lives fit the link and the dates of its people.
+pub spec fn is_possible(link: Link, people: [Screened], society: Society, tree: Tree) -> Bool {
+  any from: Days {
+    any to: Days {
+      could_have_lived(link.from, from, people, society, tree)
+        and could_have_lived(link.to, to, people, society, tree)
+        and fits_link(tree, link, from, to, society.date_limits)
+    }
+  }
+}
+
+// Whether the fault lies in how the link goes with others, and not in the link by itself.
+pub spec fn needs_other_links(fault: Fault?, link: Link) -> Bool {
+  fault is some(:clash(_)) or (fault == :own_ancestor and link.from != link.to)
 }
 
 pub spec fn Screening.ranks_parents_lower(self, links: [Link]) -> Bool {
@@ -91,8 +172,13 @@ pub proof fn nobody_is_their_own_ancestor(society: Society, tree: Tree, chain: [
   }
 }
 
+spec fn is_index(positions: Map<Text, Size>, ancestors: [ApprovedAncestor]) -> Bool {
+  every id, at in positions { at < ancestors.size and ancestors[at].id == id }
+    and every ancestor in ancestors { positions.has(ancestor.id) }
+}
+
 fn positions_by_id(ancestors: [ApprovedAncestor]) -> Map<Text, Size> {
-  claim every id, at in result { at < ancestors.size and ancestors[at].id == id }
+  claim is_index(result, ancestors)
 
   var positions = Map<Text, Size>()
   for at, ancestor in ancestors { positions[ancestor.id] = at }
@@ -101,9 +187,8 @@ fn positions_by_id(ancestors: [ApprovedAncestor]) -> Map<Text, Size> {
 
 // An approved ancestor's dates are those that both the tree and the register allow.
 fn screen_person(society: Society, register: Map<Text, Size>, tree: Tree, at: Size) -> Screened {
-  claim if result.approval is :confirmed(entry) {
-    tree.people[at].approved_as is some(id) and register.get(id) == entry
-  }
+  proved require is_index(register, society.approved_ancestors)
+  claim result.is_exact(society, tree, at)
 
   own = lifetime(tree, at, none, society.date_limits)
   id = tree.people[at].approved_as else return Screened { lifetime: own, approval: :unclaimed }
@@ -115,6 +200,8 @@ fn screen_person(society: Society, register: Map<Text, Size>, tree: Tree, at: Si
 }
 
 fn lifetime(tree: Tree, at: Size, entry: ApprovedAncestor?, limits: chronology.Limits) -> Lifetime {
+  claim result.is_exact(tree, at, entry, limits)
+
   person = tree.people[at]
   born = both_allow(person.born, entry?.born, limits) else Span {}
   died = both_allow(person.died, entry?.died, limits)
@@ -137,21 +224,30 @@ fn both_allow(one: dates.Date?, other: dates.Date?, limits: chronology.Limits) -
 }
 
 // What's wrong with a link by itself, given the dates of its two people.
-fn own_fault(link: Link, people: [Screened], tree: Tree, limits: chronology.Limits) -> Fault? {
+fn own_fault(link: Link, people: [Screened], society: Society, tree: Tree) -> Fault? {
+  proved require are_exact(people, society, tree), link.from < people.size, link.to < people.size
+  claim (result is none) == is_possible(link, people, society, tree)
+  claim not needs_other_links(result, link)
+
+  limits = society.date_limits
   if link.from == link.to {
     return if link.is_parentage() { :own_ancestor } else { :own_spouse }
   }
 
   :possible(from) = people[link.from].lifetime else return :impossible_life(link.from)
   :possible(to) = people[link.to].lifetime else return :impossible_life(link.to)
+  proof lives_decide(link, from, to, people, society, tree)
 
   _ = match link.bond {
     :parentage(role, is_adoption) =>
       chronology.parent_birth(from.birth, to, role, is_adoption, limits)
     :marriage(date, _) => {
-      days = tree.days_of(date, limits.about_years)
-      if days.is_empty() { return :married_after_application }
-      chronology.wedding(days, from, to, limits)
+      recorded = tree.days_of(date, limits.about_years)
+      if recorded.is_empty() { return :married_after_application }
+      days = chronology.wedding(recorded, from, to, limits)
+      prove days.has(days.first) and dates.allows(date, limits.about_years, days.first)
+      prove from.could_marry_on(days.first, limits) and to.could_marry_on(days.first, limits)
+      days
     }
   } catch conflict {
     return :conflict(conflict)
