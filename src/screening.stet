@@ -2,10 +2,10 @@
 // here, so finding a better record never changes what's set aside.
 part proofs/screening
 
-import graph
 import ./chronology { Life, LifeConflict, LinkConflict }
 import ./dates { Span }
 import ./generations { Clash }
+import ./loops
 import ./society { ApprovedAncestor, Society }
 import ./tree { Link, Person, Tree }
 import ./truth { Days, fits_link, fits_person, longest }
@@ -56,12 +56,17 @@ pub fn screen(society: Society, tree: Tree) -> Screening {
     }
   }
 
+  // A link is blamed for a loop only if it's in one.
+  claim every at, link in tree.links {
+    if result.faults[at] == :own_ancestor { closes_loop(link, result.people, society, tree) }
+  }
+
   register = positions_by_id(society.approved_ancestors)
   people = List.filled_by(tree.people.size, at => screen_person(society, register, tree, at))
   var faults = tree.links.map(link => own_fault(link, people, society, tree))
 
   // The dates have had their say, so nothing tells which link of a loop is the wrong one.
-  ranks = loop_groups(tree, faults).labels
+  ranks = rank_people(society, tree, people, faults)
   for at, link in tree.links {
     if link.is_parentage() and faults[at] is none and ranks[link.to] >= ranks[link.from] {
       faults[at] = :own_ancestor
@@ -140,6 +145,36 @@ pub spec fn is_possible(link: Link, people: [Screened], society: Society, tree: 
         and fits_link(tree, link, from, to, society.date_limits)
     }
   }
+}
+
+pub spec fn is_possible_parent(
+  parent: Int,
+  child: Int,
+  people: [Screened],
+  society: Society,
+  tree: Tree,
+) -> Bool {
+  any link in tree.links {
+    link.is_parentage()
+      and link.from == child
+      and link.to == parent
+      and is_possible(link, people, society, tree)
+  }
+}
+
+// Whether the tree gives each person in `line` the next as a parent, with dates that allow it.
+pub spec fn is_descent(line: [Int], people: [Screened], society: Society, tree: Tree) -> Bool {
+  line.size > 0 and every i in 1..line.size {
+    is_possible_parent(line[i], line[i - 1], people, society, tree)
+  }
+}
+
+// Whether the link is a parentage whose parent is the child, or descends from the child.
+pub spec fn closes_loop(link: Link, people: [Screened], society: Society, tree: Tree) -> Bool {
+  link.is_parentage()
+    and (link.to == link.from or any path: loops.Path {
+      is_descent(path.people, people, society, tree) and path.joins(link.to, link.from)
+    })
 }
 
 // Whether the fault lies in how the link goes with others, and not in the link by itself.
@@ -227,6 +262,7 @@ fn both_allow(one: dates.Date?, other: dates.Date?, limits: chronology.Limits) -
 fn own_fault(link: Link, people: [Screened], society: Society, tree: Tree) -> Fault? {
   proved require are_exact(people, society, tree), link.from < people.size, link.to < people.size
   claim (result is none) == is_possible(link, people, society, tree)
+  claim if result == :own_ancestor { link.is_parentage() }
   claim not needs_other_links(result, link)
 
   limits = society.date_limits
@@ -256,14 +292,38 @@ fn own_fault(link: Link, people: [Screened], society: Society, tree: Tree) -> Fa
   none
 }
 
-// Groups the people who are each other's ancestors. Other ancestors are in lower-numbered groups.
-fn loop_groups(tree: Tree, faults: [Fault?]) -> graph.Components {
+// Ranks each parent below their child, except in a loop of the links that have no fault.
+fn rank_people(society: Society, tree: Tree, people: [Screened], faults: [Fault?]) -> List<u32> {
+  proved require faults.size == tree.links.size
+  proved require every at, link in tree.links {
+    if faults[at] is none { is_possible(link, people, society, tree) }
+  }
+
+  claim result.size == tree.people.size
+  claim every at, link in tree.links {
+    if link.is_parentage() and faults[at] is none and result[link.to] >= result[link.from] {
+      closes_loop(link, people, society, tree)
+    }
+  }
+
   var edges = List<(Int, Int)>()
   for at, link in tree.links {
+    invariant every (child, parent) in edges {
+      is_possible_parent(parent, child, people, society, tree)
+    }
+
+    invariant every i in 0..at {
+      if tree.links[i].is_parentage() and faults[i] is none {
+        edges.has((tree.links[i].from, tree.links[i].to))
+      }
+    }
+
     if link.is_parentage() and faults[at] is none { edges.push((link.from, link.to)) }
   }
 
-  parents =
-    graph.Graph.from_edges(tree.people.size, edges) else panic("a tree's links join its own people")
-  parents.strongly_connected_components()
+  prove every path: loops.Path {
+    if loops.is_path(edges, path.people) { is_descent(path.people, people, society, tree) }
+  }
+
+  loops.ranks(tree.people.size, edges)
 }
