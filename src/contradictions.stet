@@ -1,7 +1,7 @@
 // Finds usable links on the applicant's lines that can't all be true. Carrying dates up the lines
 // misses these, where two lines need different birthdays for a descendant whom they share.
 import graph
-import ./chronology { Life, Limits }
+import ./chronology { Limits }
 import ./dates { Span }
 import ./generations
 import ./screening { Screening }
@@ -34,23 +34,22 @@ pub fn find(tree: Tree, screening: Screening, limits: Limits) -> List<Size>? {
 }
 
 fn Rules.of(tree: Tree, screening: Screening, limits: Limits) -> Rules {
+  dating = screening.dating
   var rules = Rules { day_zero: tree.people.size + tree.links.size }
 
   // In another order, the search can take a pass over the whole tree for each generation.
   for person in generations.children_first(screening.ranks) {
-    if screening.births[person] is not none {
-      rules.on(person, life_of(screening, person).birth, none)
-    }
+    if dating.births[person] is not none { rules.on(person, dating.life_of(person).birth, none) }
   }
 
   for at, link in tree.links {
     if screening.faults[at] is not none { continue }
     match link.bond {
-      :parentage(role, is_adoption) if screening.births[link.from] is not none => {
+      :parentage(role, is_adoption) if dating.births[link.from] is not none => {
         rules.after(link.from, link.to, limits.parent_ages(role, is_adoption), at)
         rules.on(
           link.from,
-          Span { last: life_of(screening, link.to).last_child(role, is_adoption) },
+          Span { last: dating.life_of(link.to).last_child(role, is_adoption) },
           at,
         )
       }
@@ -59,7 +58,7 @@ fn Rules.of(tree: Tree, screening: Screening, limits: Limits) -> Rules {
         rules.on(wedding, tree.days_of(date, limits.about_years), at)
         for spouse in [link.from, link.to] {
           rules.after(wedding, spouse, limits.spouse_ages(), at)
-          rules.on(wedding, Span { last: life_of(screening, spouse).last_day }, at)
+          rules.on(wedding, Span { last: dating.life_of(spouse).last_day }, at)
         }
       }
       else => {}
@@ -67,10 +66,6 @@ fn Rules.of(tree: Tree, screening: Screening, limits: Limits) -> Rules {
   }
 
   rules
-}
-
-fn life_of(screening: Screening, person: Size) -> Life {
-  screening.people[person].life() else panic("everyone on a line has a possible life")
 }
 
 fn Rules.on(edit self, day: Size, days: Span, link: Size?) { @after(day, @day_zero, days, link) }

@@ -4,7 +4,7 @@ part proofs/screening
 
 import ./chronology { Life, LifeConflict, LinkConflict }
 import ./dates { Span }
-import ./generations { Clash }
+import ./generations { Clash, Dating }
 import ./loops
 import ./society { ApprovedAncestor, Society }
 import ./tree { Link, Person, Tree }
@@ -14,7 +14,7 @@ pub data Screening {
   people: List<Screened>,
   faults: List<Fault?>,  // for each link, or none if it can be used
   ranks: List<u32>,      // for each person, lower for a parent than for their child
-  births: List<Span?>,   // for each person on the applicant's lines, the days that fit those lines
+  dating: Dating,        // how the dates were carried up the lines
 }
 
 pub data Screened { lifetime: Lifetime, approval: Approval }
@@ -61,6 +61,9 @@ pub fn screen(society: Society, tree: Tree) -> Screening {
     if result.faults[at] == :own_ancestor { closes_loop(link, result.people, society, tree) }
   }
 
+  // Every other fault is a clash that the days call for, and no such clash is dropped.
+  claim result.dating.is_exact(tree, society.date_limits) and result.follows_dating(tree)
+
   register = positions_by_id(society.approved_ancestors)
   people = List.filled_by(tree.people.size, at => screen_person(society, register, tree, at))
   var faults = tree.links.map(link => own_fault(link, people, society, tree))
@@ -74,13 +77,13 @@ pub fn screen(society: Society, tree: Tree) -> Screening {
   }
 
   lives = people.map(person => person.life())
-  is_usable = faults.map(fault => fault is none)
-  dating = generations.carry_up(tree, lives, is_usable, ranks, society.date_limits)
+  is_checked = faults.map(fault => fault is none)
+  dating = generations.carry_up(tree, lives, is_checked, ranks, society.date_limits)
   for at, found in dating.clashes {
     if found is some(clash) { faults[at] = :clash(clash) }
   }
 
-  Screening { people, faults, ranks, births: dating.births }
+  Screening { people, faults, ranks, dating }
 }
 
 // Whether a life is called impossible just when no days fit it.
@@ -180,6 +183,22 @@ pub spec fn closes_loop(link: Link, people: [Screened], society: Society, tree: 
 // Whether the fault lies in how the link goes with others, and not in the link by itself.
 pub spec fn needs_other_links(fault: Fault?, link: Link) -> Bool {
   fault is some(:clash(_)) or (fault == :own_ancestor and link.from != link.to)
+}
+
+// Whether the dating began from these people and faults, and its clashes are the only faults since.
+pub spec fn Screening.follows_dating(self, tree: Tree) -> Bool {
+  generations.are_ready(tree, @dating.lives, @dating.is_checked, @ranks)
+    and @people.size == @dating.lives.size
+    and every at, person in @people { @dating.lives[at] == person.life() }
+    and @faults.size == @dating.is_checked.size
+    and @faults.size == @dating.clashes.size
+    and every at, fault in @faults {
+      match fault {
+        none => @dating.is_checked[at] and @dating.clashes[at] is none
+        some(:clash(clash)) => @dating.clashes[at] == clash
+        else => not @dating.is_checked[at]
+      }
+    }
 }
 
 pub spec fn Screening.ranks_parents_lower(self, links: [Link]) -> Bool {

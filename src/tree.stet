@@ -68,6 +68,11 @@ pub fn Tree.days_of(self, date: Date?, about_years: u8) -> Span {
   dates.span_of(date, about_years).overlap(Span { last: dates.day_of(@applied) })
 }
 
+// From whom a line follows the link: the child, or for a marriage, the applicant.
+pub spec fn Tree.source(self, link: Link) -> Size {
+  if link.is_parentage() { link.from } else { @applicant }
+}
+
 // Whom a line from the applicant reaches by the link: the parent, or the applicant's own spouse.
 pub fn Tree.destination(self, link: Link) -> Size? {
   if link.is_parentage() { link.to } else { link.other_than(@applicant) }
