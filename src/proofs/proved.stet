@@ -1,0 +1,232 @@
+// From what holds of each person to what holds of whole lines, by induction along the lines.
+part of proved
+
+import ../chronology
+
+// What `screen` claims.
+spec fn Case.is_screened(self) -> Bool {
+  screening.are_exact(@screening.people, @society, @tree)
+    and @screening.dating.is_exact(@tree, @society.date_limits)
+    and @screening.follows_dating(@tree)
+}
+
+proof fn reaches_its_end(case: Case, links: [Size]) {
+  require case.is_screened(), case.is_line(links), links.size > 0
+  claim case.screening.dating.keeps(links[links.size - 1], case.end_of(links), case.tree)
+  claim case.screening.dating.births[case.end_of(links)] is not none
+
+  dating = case.screening.dating
+  prove dating.is_settled(case.tree.applicant, case.tree, case.society.date_limits)
+  prove dating.is_settled(case.end_of(links), case.tree, case.society.date_limits)
+  if links.size > 1 { reaches_its_end(case, links[..links.size - 1]) }
+}
+
+proof fn fits_each_birthday(case: Case, links: [Size], born: Int, life: chronology.Life) {
+  require case.is_screened(),
+    case.is_line(links),
+    case.screening.dating.lives[case.end_of(links)] == life
+  require links.size == 0
+    or case.screening.dating.births[case.end_of(links)] is some(birth) and birth.days.has(born)
+  claim case.could_end_with(links, longest(life, born, case.society.date_limits))
+  decreases (links.size, 0)
+
+  if links.last() is some(last) {
+    reaches_its_end(case, links)
+    prove case.screening.dating.is_judged(
+      last,
+      case.end_of(links),
+      case.tree,
+      case.society.date_limits,
+    )
+    fits_what_is_allowed(case, links[..links.size - 1], last, born, life)
+    prove links[..links.size - 1] + [last] == links
+  } else {
+    no_links_always_fit(case, links, longest(life, born, case.society.date_limits))
+  }
+}
+
+proof fn no_links_always_fit(case: Case, links: [Size], end: Days) {
+  require links.size == 0
+  claim case.could_end_with(links, end)
+
+  prove case.fits_story(links, Story { lives: [end] }, end)
+}
+
+proof fn one_more_link_fits(case: Case, links: [Size], at: Size, near: Days, far: Days) {
+  require case.could_end_with(links, near), case.fits(at, near, far)
+  claim case.could_end_with(links + [at], far)
+
+  prove every story: Story {
+    if case.fits_story(links, story, near) { case.could_end_with(links + [at], far) }
+  } by {
+    prove case.fits_story(links + [at], Story { lives: story.lives + [far] }, far)
+  }
+}
+
+proof fn fits_what_is_allowed(
+  case: Case,
+  links: [Size],
+  at: Size,
+  born: Int,
+  life: chronology.Life,
+) {
+  require case.is_screened(), case.is_line(links), case.follows(links, at)
+  require case.screening.dating.allows(at, born, case.tree, case.society.date_limits)
+  require case.screening.dating.lives[case.end_of(links + [at])] == life
+  claim case.could_end_with(links + [at], longest(life, born, case.society.date_limits))
+  decreases (links.size, 1)
+
+  dating = case.screening.dating
+  limits = case.society.date_limits
+  prove (links + [at])[..links.size] == links
+  if dating.start_of(at, case.tree) is some(start)
+      and dating.lives[case.end_of(links)] is some(near) {
+    prove every day in start.first..=start.last {
+      if fits_link(
+        case.tree,
+        case.tree.links[at],
+        Days { birth: day, death: near.last_day },
+        Days { birth: born, death: life.last_day },
+        limits,
+      ) {
+        case.could_end_with(links + [at], longest(life, born, limits))
+      }
+    } by {
+      fits_each_birthday(case, links, day, near)
+      prove fits_link(
+        case.tree,
+        case.tree.links[at],
+        longest(near, day, limits),
+        longest(life, born, limits),
+        limits,
+      )
+      one_more_link_fits(case, links, at, longest(near, day, limits), longest(life, born, limits))
+    }
+  }
+}
+
+// Falls as a line is followed back toward the applicant.
+spec fn Case.height(self, at: Size) -> Int {
+  link = @tree.links.get(at) else return 0
+  if link.is_parentage() { (1 << 32) - (@screening.ranks.get(link.from) else 0) } else { 0 }
+}
+
+proof fn is_reached_by_a_line(case: Case, at: Size) {
+  require case.is_screened(), case.screening.dating.start_of(at, case.tree) is not none
+  require case.tree.destination(case.tree.links[at]) is not none
+  claim any chain: Chain { case.is_line(chain.links) and case.follows(chain.links, at) }
+  decreases case.height(at)
+
+  person = case.tree.source(case.tree.links[at])
+  if person == case.tree.applicant {
+    begins_a_line(case, Chain { links: [] }, at)
+  } else {
+    prove case.screening.dating.is_settled(person, case.tree, case.society.date_limits)
+    prove every earlier in 0..case.tree.links.size {
+      if case.screening.dating.keeps(earlier, person, case.tree) {
+        any chain: Chain { case.is_line(chain.links) and case.follows(chain.links, at) }
+      }
+    } by {
+      is_reached_by_a_line(case, earlier)
+      prove every before: Chain {
+        if case.is_line(before.links) and case.follows(before.links, earlier) {
+          any chain: Chain { case.is_line(chain.links) and case.follows(chain.links, at) }
+        }
+      } by {
+        grows(case, before.links, earlier, person)
+        begins_a_line(case, Chain { links: before.links + [earlier] }, at)
+      }
+    }
+  }
+}
+
+proof fn begins_a_line(case: Case, line: Chain, at: Size) {
+  require case.is_line(line.links), case.follows(line.links, at)
+  claim any chain: Chain { case.is_line(chain.links) and case.follows(chain.links, at) }
+}
+
+proof fn grows(case: Case, links: [Size], at: Size, person: Size) {
+  require case.is_screened(), case.is_line(links), case.follows(links, at)
+  require case.screening.dating.keeps(at, person, case.tree)
+  claim case.is_line(links + [at]) and case.end_of(links + [at]) == person
+
+  prove (links + [at])[..links.size] == links
+}
+
+// A link that's kept before a sound parentage is sound too.
+proof fn earlier_is_sound(case: Case, earlier: Size, at: Size, history: [Days]) {
+  require case.is_screened(), case.is_sound(at, history), case.tree.links[at].is_parentage()
+  require case.screening.dating.keeps(earlier, case.tree.links[at].from, case.tree)
+  claim case.is_sound(earlier, history)
+
+  is_reached_by_a_line(case, earlier)
+  prove every chain: Chain {
+    if case.is_line(chain.links) and case.follows(chain.links, earlier) {
+      case.is_true(earlier, history) and every each in chain.links { case.is_true(each, history) }
+    }
+  } by {
+    grows(case, chain.links, earlier, case.tree.links[at].from)
+    fits_the_chain(case, Chain { links: chain.links + [earlier] }, at, history)
+  }
+}
+
+proof fn fits_the_chain(case: Case, chain: Chain, at: Size, history: [Days]) {
+  require case.is_sound(at, history), case.is_line(chain.links), case.follows(chain.links, at)
+  claim every each in chain.links { case.is_true(each, history) }
+}
+
+proof fn allows_the_true_birthday(case: Case, at: Size, person: Size, history: [Days]) {
+  require case.is_screened(), case.is_sound(at, history)
+  require generations.leads_to(at, person, case.tree, case.screening.dating.is_checked)
+  require case.screening.dating.start_of(at, case.tree) is not none
+  claim case.screening.dating.allows(at, history[person].birth, case.tree, case.society.date_limits)
+  decreases case.height(at)
+
+  dating = case.screening.dating
+  limits = case.society.date_limits
+  link = case.tree.links[at]
+  source = case.tree.source(link)
+  if link.is_parentage() {
+    prove dating.is_settled(source, case.tree, limits)
+    prove every earlier in 0..case.tree.links.size {
+      if dating.keeps(earlier, source, case.tree) {
+        dating.allows(earlier, history[source].birth, case.tree, limits)
+      }
+    } by {
+      earlier_is_sound(case, earlier, at, history)
+      allows_the_true_birthday(case, earlier, source, history)
+    }
+  }
+
+  if dating.lives[source] is some(near) and dating.lives[person] is some(far) {
+    prove near.birth.has(history[source].birth) and history[source].death <= near.last_day
+    prove far.birth.has(history[person].birth) and history[person].death <= far.last_day
+    prove dating.start_of(at, case.tree) is some(start) and start.has(history[source].birth)
+    prove fits_link(
+      case.tree,
+      link,
+      Days { ..history[source], death: near.last_day },
+      Days { ..history[person], death: far.last_day },
+      limits,
+    )
+  }
+}
+
+proof fn a_walk_is_a_line(
+  case: Case,
+  family: Pedigree,
+  route: society.Route,
+  steps: [pedigree.Step],
+) {
+  require family.applicant == case.tree.applicant, family.is_walk(route, steps)
+  require family.has_only_usable_steps(case.society, case.tree, case.screening)
+  claim case.is_line(steps.map(step => step.link))
+  claim case.end_of(steps.map(step => step.link)) == family.end_of(steps)
+  claim steps.size == 0 or family.end_of(steps) != family.applicant
+
+  if steps.size > 0 {
+    before = steps[..steps.size - 1]
+    a_walk_is_a_line(case, family, route, before)
+    prove steps.map(step => step.link)[..steps.size - 1] == before.map(step => step.link)
+  }
+}
