@@ -52,9 +52,7 @@ pub fn carry_up(
 
   order = children_first(ranks)
   for done, person in order {
-    invariant dating.lives == old lives
-      and dating.is_checked == old is_checked
-      and dating.is_whole(tree)
+    // Children come first, so settling a person never unsettles anyone before them.
     invariant every i in 0..done { dating.is_settled(order[i], tree, limits) }
     invariant every i in done..order.size { dating.is_untouched(order[i], tree) }
 
@@ -78,8 +76,6 @@ fn links_by_destination(tree: Tree, is_checked: [Bool]) -> List<List<Size>> {
 
   var links_to = List.filled(tree.people.size, List<Size>())
   for at, link in tree.links {
-    invariant every person, links in links_to { are_links_to(links, person, tree, is_checked, at) }
-
     if is_checked[at] and tree.destination(link) is some(person) { links_to[person].push(at) }
   }
 
@@ -117,15 +113,11 @@ fn Dating.settle(edit self, person: Size, links: [Size], tree: Tree, limits: Lim
   life = @lives[person] else return
   var arrivals = List<Arrival>()
   for done, at in links {
-    invariant @is_whole(tree)
-      and @births == old @births
-      and @differs_only_at(person, old self, tree)
     invariant every i in done..links.size { @clashes[links[i]] is none }
     invariant every arrival in arrivals {
       links[..done].has(arrival.link) and @clashes[arrival.link] is none
     }
 
-    invariant @are_arrivals(arrivals, person, tree, limits)
     invariant every i in 0..done { @is_weighed(links[i], arrivals, tree, limits) }
 
     carried = @carried_along(at, life, tree, limits) catch clash {
@@ -244,9 +236,7 @@ fn narrowed(life: Life, arrivals: [Arrival]) -> Birth {
   claim is_overlap(result.days, life, arrivals)
 
   var birth = Birth { days: life.birth }
-  for done, arrival in arrivals {
-    invariant is_overlap(birth.days, life, arrivals[..done])
-
+  for arrival in arrivals {
     news = arrival.birth
     if news.days.first > birth.days.first { birth.first_origin = news.first_origin }
     if news.days.last < birth.days.last { birth.last_origin = news.last_origin }

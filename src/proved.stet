@@ -80,7 +80,10 @@ pub proof fn an_ancestor_fits_both_lines(case: Case, one: [Size], other: [Size])
   dating = case.screening.dating
   if dating.births[case.end_of(one)] is some(birth)
       and dating.lives[case.end_of(one)] is some(life) {
+    // Any birthday that was kept will do for the first line.
     fits_each_birthday(case, one, birth.days.first, life)
+
+    // The same one does for the second.
     fits_each_birthday(case, other, birth.days.first, life)
   }
 }

@@ -301,7 +301,6 @@ fn own_fault(link: Link, people: [Screened], society: Society, tree: Tree) -> Fa
       if recorded.is_empty() { return :married_after_application }
       days = chronology.wedding(recorded, from, to, limits)
       prove days.has(days.first) and dates.allows(date, limits.about_years, days.first)
-      prove from.could_marry_on(days.first, limits) and to.could_marry_on(days.first, limits)
       days
     }
   } catch conflict {
@@ -327,10 +326,6 @@ fn rank_people(society: Society, tree: Tree, people: [Screened], faults: [Fault?
 
   var edges = List<(Int, Int)>()
   for at, link in tree.links {
-    invariant every (child, parent) in edges {
-      is_possible_parent(parent, child, people, society, tree)
-    }
-
     invariant every i in 0..at {
       if tree.links[i].is_parentage() and faults[i] is none {
         edges.has((tree.links[i].from, tree.links[i].to))

@@ -42,10 +42,6 @@ proof fn more_edges_lead_as_far(some_edges: [(Int, Int)], edges: [(Int, Int)]) {
       if leads(some_edges, from, to) { leads(edges, from, to) }
     }
   }
-
-  prove every path: Path {
-    if is_path(some_edges, path.people) { is_path(edges, path.people) }
-  }
 }
 
 proof fn reached_from_its_root(

@@ -15,9 +15,6 @@ proof fn reaches_its_end(case: Case, links: [Size]) {
   claim case.screening.dating.keeps(links[links.size - 1], case.end_of(links), case.tree)
   claim case.screening.dating.births[case.end_of(links)] is not none
 
-  dating = case.screening.dating
-  prove dating.is_settled(case.tree.applicant, case.tree, case.society.date_limits)
-  prove dating.is_settled(case.end_of(links), case.tree, case.society.date_limits)
   if links.size > 1 { reaches_its_end(case, links[..links.size - 1]) }
 }
 
@@ -32,14 +29,7 @@ proof fn fits_each_birthday(case: Case, links: [Size], born: Int, life: chronolo
 
   if links.last() is some(last) {
     reaches_its_end(case, links)
-    prove case.screening.dating.is_judged(
-      last,
-      case.end_of(links),
-      case.tree,
-      case.society.date_limits,
-    )
     fits_what_is_allowed(case, links[..links.size - 1], last, born, life)
-    prove links[..links.size - 1] + [last] == links
   } else {
     no_links_always_fit(case, links, longest(life, born, case.society.date_limits))
   }
@@ -78,7 +68,6 @@ proof fn fits_what_is_allowed(
 
   dating = case.screening.dating
   limits = case.society.date_limits
-  prove (links + [at])[..links.size] == links
   if dating.start_of(at, case.tree) is some(start)
       and dating.lives[case.end_of(links)] is some(near) {
     prove every day in start.first..=start.last {
@@ -93,13 +82,6 @@ proof fn fits_what_is_allowed(
       }
     } by {
       fits_each_birthday(case, links, day, near)
-      prove fits_link(
-        case.tree,
-        case.tree.links[at],
-        longest(near, day, limits),
-        longest(life, born, limits),
-        limits,
-      )
       one_more_link_fits(case, links, at, longest(near, day, limits), longest(life, born, limits))
     }
   }
@@ -149,8 +131,6 @@ proof fn grows(case: Case, links: [Size], at: Size, person: Size) {
   require case.is_screened(), case.is_line(links), case.follows(links, at)
   require case.screening.dating.keeps(at, person, case.tree)
   claim case.is_line(links + [at]) and case.end_of(links + [at]) == person
-
-  prove (links + [at])[..links.size] == links
 }
 
 // A link that's kept before a sound parentage is sound too.
@@ -187,7 +167,6 @@ proof fn allows_the_true_birthday(case: Case, at: Size, person: Size, history: [
   link = case.tree.links[at]
   source = case.tree.source(link)
   if link.is_parentage() {
-    prove dating.is_settled(source, case.tree, limits)
     prove every earlier in 0..case.tree.links.size {
       if dating.keeps(earlier, source, case.tree) {
         dating.allows(earlier, history[source].birth, case.tree, limits)
@@ -196,19 +175,6 @@ proof fn allows_the_true_birthday(case: Case, at: Size, person: Size, history: [
       earlier_is_sound(case, earlier, at, history)
       allows_the_true_birthday(case, earlier, source, history)
     }
-  }
-
-  if dating.lives[source] is some(near) and dating.lives[person] is some(far) {
-    prove near.birth.has(history[source].birth) and history[source].death <= near.last_day
-    prove far.birth.has(history[person].birth) and history[person].death <= far.last_day
-    prove dating.start_of(at, case.tree) is some(start) and start.has(history[source].birth)
-    prove fits_link(
-      case.tree,
-      link,
-      Days { ..history[source], death: near.last_day },
-      Days { ..history[person], death: far.last_day },
-      limits,
-    )
   }
 }
 
@@ -227,6 +193,5 @@ proof fn a_walk_is_a_line(
   if steps.size > 0 {
     before = steps[..steps.size - 1]
     a_walk_is_a_line(case, family, route, before)
-    prove steps.map(step => step.link)[..steps.size - 1] == before.map(step => step.link)
   }
 }

@@ -32,13 +32,4 @@ proof fn lives_decide(
   require link.to < people.size, people[link.to].lifetime == :possible(to)
   claim is_possible(link, people, society, tree)
     == can_join(link, from, to, tree, society.date_limits)
-
-  limits = society.date_limits
-  prove every one in from.birth.first..=from.birth.last {
-    every other in to.birth.first..=to.birth.last {
-      if fits_link(tree, link, longest(from, one, limits), longest(to, other, limits), limits) {
-        is_possible(link, people, society, tree)
-      }
-    }
-  }
 }
