@@ -75,6 +75,15 @@ pub spec fn Tree.source(self, link: Link) -> Size {
 
 // Whom a line from the applicant reaches by the link: the parent, or the applicant's own spouse.
 pub fn Tree.destination(self, link: Link) -> Size? {
+  claim match link.bond {
+    :parentage(_, _) => result == link.to
+    :marriage(_, _) => match result {
+      some(spouse) =>
+        (link.from, link.to) == (@applicant, spouse) or (link.from, link.to) == (spouse, @applicant)
+      none => link.from != @applicant and link.to != @applicant
+    }
+  }
+
   if link.is_parentage() { link.to } else { link.other_than(@applicant) }
 }
 
