@@ -67,3 +67,15 @@ for n in range(1, count):
     links += [link(n, n + 1, "census"), link(n, f"{n}m", role="mother"), link(f"{n}m", n + 1)]
 people = ending_at_founder(count) + [person(f"{n}m") for n in range(1, count)]
 assert "Recommended class: Lineal" in assess(people, links)
+
+# 50,000 lines meet at the founder, and then one more that disagrees with them all.
+count = 50_000
+people = [person(1, born="1960")] + [person(n, born="1935") for n in range(2, count)]
+people += [person(count, approved_as="A")]
+links = [each for n in range(2, count) for each in (link(1, n), link(n, count))]
+assert "Recommended class: Lineal" in assess(people, links, timeout=15)
+people += [person("old", born="1861"), person("older", born="1790")]
+links += [link(2, "old"), link("old", "older"), link("older", count)]
+report = assess(people, links, timeout=15)
+assert "No class is supported." in report
+assert report.count("no birthday fits both") == count - 1
