@@ -11,10 +11,13 @@ Each is decided for now as it says.
   The dates have to agree, and the report gives the register's name for the genealogist to compare.
 - **What if a child has two birth fathers, or two birth mothers?** Both links keep their own
   strength, and the report points out the conflict. They may be one person entered twice.
+- **Which of two lines is wrong, if their shared ancestor can't fit both?** Nothing tells, so both
+  lines' links to that ancestor are set aside. As in a loop, evidence plays no part, so a link that's
+  only suspected can block one that's well documented.
 - **What if lines are each possible, but not all at once?** That happens when they need different
-  birthdays for a descendant whose own is vague, as when an undated child's mother died before the
-  father was 12. Dates are only carried up, so the links keep their strength. The report names one
-  set of them that can't all be true.
+  birthdays for a descendant whose own is vague, whether or not they meet again. An undated child's
+  mother may have died before the father was 12. Dates are only carried up, so the links keep their
+  strength. The report names one set of them that can't all be true.
 - **Does adoption end a child's birth line?** No. A rule on adoption only says whether the adoptive
   line counts as well.
 
@@ -34,8 +37,8 @@ Each is decided for now as it says.
 - Where several generations can't fit between two dates, the oldest link of that stretch is set
   aside. Dates are carried up only the lines of the applicant and their spouses. In a side branch,
   each link is checked by itself.
-- An ancestor on two such lines has to fit both. If no birthday of theirs does, both lines' links to
-  that ancestor are set aside, whatever their evidence, since nothing tells which is wrong.
+- An ancestor on two such lines has to fit both, with one birthday. A third line to them is kept if
+  it disagrees with neither.
 - An adoptive parent only has to be older than the child, and to have lived until the child's birth.
 - 29 February is a date in every fourth year before 1752, as it was in Scotland.
 - An applicant who is in the register isn't their own approved ancestor. A spouse who is in it counts

@@ -73,12 +73,15 @@ An `Assessment` also has a verdict and its lines for each class, what was set as
 `report.write` puts it in words. Without JSON, build a `Society` and call its `validate`, and pass a
 `Submission` to `Tree.of`.
 
-A tree of 130,000 people takes about a quarter of a second. At worst, time and memory grow with
-people times generations: a tree contrived for that, 2,000 generations deep, takes 250 MB.
+A tree of 130,000 people takes about a quarter of a second. At worst, the search for lines takes time
+and memory that grow with people times generations: a tree contrived for that, 2,000 generations
+deep, takes 250 MB. The search for contradictions could at worst take people times links, though it
+added only about a fifth to the time of the largest trees that were tried.
 
 ## What's proved
-These hold for every assessment that returns. They take as given which links and approved ancestors
-passed the checks of dates and loops, and whose surnames were matched.
+These hold for every assessment that returns. A link is *usable* if it isn't set aside.
+
+Of lines and classes:
 - A line's weakest link is no stronger than any of its links, and each usable link is exactly as
   strong as its best evidence.
 - A supported class has an unbroken line from the applicant, of usable links that all meet its
@@ -88,19 +91,52 @@ passed the checks of dates and loops, and whose surnames were matched.
   always a supported one.
 - Where a class's lines are too weak, the line whose records are asked for qualifies, and no other
   has fewer links below the minimum.
-- Everyone in a tree stays a separate person, and each link joins the people whose ids it gave.
-  Nobody is an approved ancestor unless the tree gives the register's id for them.
+
+Of people and names:
+- Everyone in a tree stays a separate person. Each link joins the people whose ids it gave, and keeps
+  its role, adoption, divorce, date and evidence.
+- A person has a clan surname, or an associated one, exactly when their own is in that list of the
+  society's. A supported line ends at someone from the list that its route names.
+- A person is an approved ancestor exactly when the tree gives the register's id for them, and some
+  life fits the dates of both.
 - No chain of usable parentages makes anyone their own ancestor.
-- Given the possible birthdays of a child and a parent, and the parent's last possible day, the
-  check of that parentage passes exactly when some pair of birthdays fits.
+
+Of dates, where days of birth, death and marriage *fit* if they keep to the dates that are given and
+to the society's limits:
+- A person's dates are called impossible exactly when no life fits them.
+- A link is set aside for its own dates only if no two lives fit it.
+- Some days fit the whole of every usable line, and so of every supported one. Where two usable lines
+  lead to the same person, one life of that person fits both.
+- If some days fit a link together with the usable lines that it carries on from, it isn't set aside
+  for dates across generations, whatever is wrong elsewhere in the tree. The one exception is where
+  another link ends a possible line to the same person, and no days fit both links with their lines.
+
+The proofs stop here:
+- They begin with the files already read, and each date already a span of days. Every month counts
+  as 31 days, so a vague date can be met by a day such as 30 February.
+- Two spellings are the same if Stet's `unicode.name_key` says so.
+- Two lines that meet may need different days for someone younger. That's left to a caution, which is
+  only tested.
+- They end at the `Assessment`, and don't cover the report or the exit code. Nor do they cover which
+  reason is given where a person or a link is impossible, or the link that it's counted back from.
+
+## What's checked on every call
+A link is set aside as part of a loop only if it's really in one, of links that their dates allow. A
+library without proofs finds the loops, and a proved check stops the program if it's wrong.
 
 ## What's only tested
-- The other date checks: of a life, of a marriage and across generations. On random single lines,
-  they're compared with a model that asks whether any choice of days fits.
-- That only the links of a loop are set aside as one, that the shortest of equally strong lines is
-  chosen, and that adding the named records earns the class. These are compared with a model that
-  tries every line.
-- Reading the files and their dates, matching surnames, the cautions, the choice of a line to show
-  when all are blocked by links that were set aside, and the report's text.
+On drawn trees with vague and missing dates, loops and lines that meet:
+- That the report's class, ratings, marked weakest links, records and set-aside links are the
+  assessment's, and that the command prints that report and gives the right exit code.
+- That a contradiction is pointed out exactly when no days fit all the applicant's usable lines at
+  once, and that the link which a reason names is to blame. These, and all that's set aside, are
+  compared with a model that asks whether any choice of days fits.
+- That the shortest of equally strong lines is chosen, that adding the named records earns the class,
+  and that a line is shown when all are blocked by links that were set aside. These are compared with
+  a model that tries every line.
+
+By examples:
+- Reading the files and their dates, which spellings are the same, the other cautions, and the rest
+  of the report's text.
 
 Nothing checks that a cited record exists, or says what the applicant says it does.
