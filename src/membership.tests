@@ -1,3 +1,4 @@
+import ./dates
 import ./samples { adoptive, father, marriage, mother, person, society_with, tree_of }
 import ./tree { Marriage, Parentage }
 
@@ -81,4 +82,32 @@ test "a line through an impossible link supports nothing, and is named" {
   assessment = assessed(people, [father("me", "dad"), mother("dad", "ann")])
   expect assessment.recommended is none
   expect assessment.verdicts[0] is :blocked(line) and line.steps.map(step => step.link) == [0, 1]
+}
+
+// The class of an applicant, born in 1935, who married in 1955. The register's "W" died in 1990.
+fn class_by_marriage_to(spouse: tree.Person) -> Text? {
+  var rules = society_with(society.Standing.all.map(standing => Class {
+    name: standing.name,
+    minimum_strength: 1,
+    routes: [Route { ..named, through_marriage: [standing] }],
+  }))
+
+  rules.approved_ancestors.push(society.ApprovedAncestor {
+    id: "W",
+    name: "William Gunn",
+    died: dates.parse("1990"),
+  })
+
+  couple = tree_of([person("me", "1935"), spouse], [], [marriage("me", spouse.id, "1955")])
+  rules.classes[try assess(rules, couple).recommended].name
+}
+
+test "a death in the register ends a marriage" {
+  expect class_by_marriage_to(person("x", surname: "Gunn")) == "current"
+  expect class_by_marriage_to(person("x", surname: "Gunn", approved_as: "W")) == "widowed"
+}
+
+test "a spouse who is too old to be alive has died, though no death is given" {
+  expect class_by_marriage_to(person("x", "1906", surname: "Gunn")) == "current"
+  expect class_by_marriage_to(person("x", "1905", surname: "Gunn")) == "widowed"
 }
