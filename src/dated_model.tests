@@ -64,6 +64,16 @@ fn Family.add_life(self, edit rules: Rules, person: Int) -> Days {
   @add_life_with(edit rules, person, @is_approved(person))
 }
 
+// Whether the person may outlive the application. If no life fits them, a given death decides.
+pub fn is_living(family: Family, id: Str) -> Bool {
+  if not family.could_live(position(id), false) { return family.people[position(id)].died is none }
+
+  var rules = Rules {}
+  days = family.add_life(edit rules, position(id))
+  rules.at_most(0, days.death, -today - 1)
+  rules.can_all_hold()
+}
+
 // A link, as a line follows it. `link` counts the parentages and then the marriages.
 data Hop { link: Int, from: Int, to: Int }
 

@@ -50,7 +50,7 @@ fn Model.all_lines(self, route: Route) -> List<List<Int>> {
     spouse = @family.member(if one == "0" { other } else { one })
     standing: Standing = if wedding.divorced {
       :divorced
-    } else if spouse.died is none {
+    } else if dated_model.is_living(@family, spouse.id) {
       :current
     } else {
       :widowed

@@ -3,10 +3,11 @@
 // up.
 part proofs/proved
 
+import ./dates { day_of }
 import ./generations { Clash }
 import ./lines { Line }
 import ./membership { assess }
-import ./pedigree { Pedigree }
+import ./pedigree { Pedigree, Step }
 import ./screening { Screening, screen }
 import ./society { Society }
 import ./tree { Tree }
@@ -102,6 +103,20 @@ pub proof fn a_supported_line_could_be_true(case: Case, class: Size, line: Line)
   } else {
     no_links_always_fit(case, links, Days { birth: 0, death: 0 })
   }
+}
+
+// Nobody counts as married to someone who must have died, or as widowed by someone who may be
+// alive.
+pub proof fn a_spouse_is_dead_just_if_the_dates_say_so(case: Case, step: Step) {
+  require case.screening == screen(case.society, case.tree)
+  require Pedigree.of(case.society, case.tree, case.screening).steps[case.tree.applicant].has(step)
+
+  spec could_be_alive = any days: Days {
+    case.could_have_lived(step.to, days) and days.death > day_of(case.tree.applied)
+  }
+
+  claim if step.tie == :spouse(:current) { could_be_alive }
+  claim if step.tie == :spouse(:widowed) { not could_be_alive }
 }
 
 // Whether the link fits a history, which gives the days of each person.
