@@ -46,7 +46,7 @@ See [examples/isla.json](examples/isla.json).
 | `applicant`, `applied` | The applicant's id, and the day of the application. |
 | `people` | Each has an `id`, a `name`, a `surname`? at birth, `born`?, `died`?, and `approved_as`?, which is an id in the register. |
 | `parentages`? | Each has a `child`, a `parent`, a `role` (`father` or `mother`), `adopted`? and `evidence`?. |
-| `marriages`? | Each has two `spouses`, a `date`?, `divorced`? and `evidence`?. The applicant is widowed if the spouse has a `died`. |
+| `marriages`? | Each has two `spouses`, a `date`?, `divorced`? and `evidence`?. The applicant is widowed if the spouse has a `died`, here or in the register, or was born too long ago to be alive. |
 
 Evidence is a list, and each item has a `kind` and a `source`?. Enter a link that's only suspected
 with no evidence, and the report will name it if it's the one to look for.

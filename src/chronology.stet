@@ -49,6 +49,12 @@ pub fn Life.last_child(self, role: Role, is_adoption: Bool) -> Int {
   @last_day + after_death(role, is_adoption)
 }
 
+pub fn Life.could_outlive(self, day: Int, limits: Limits) -> Bool {
+  claim result == (@last_day_from(@birth.last, limits) > day)
+
+  day < @last_day and day < @birth.last + last_day_at(limits.longest_life)
+}
+
 // How many days after such a parent's birth the child's may be.
 pub fn Limits.parent_ages(self, role: Role, is_adoption: Bool) -> Span {
   ages = Span { first: 1, last: last_day_at(@longest_life) + after_death(role, is_adoption) }

@@ -18,7 +18,7 @@ pub fn Pedigree.of(society: Society, tree: Tree, screening: Screening) -> Pedigr
 
   // No usable link is left out.
   claim every at in 0..tree.links.size {
-    if screening.faults[at] is none and step_along(society, tree, at) is some(step) {
+    if screening.faults[at] is none and step_along(society, tree, screening, at) is some(step) {
       step.from < result.steps.size and result.steps[step.from].has(step)
     }
   }
@@ -45,7 +45,7 @@ pub fn Pedigree.of(society: Society, tree: Tree, screening: Screening) -> Pedigr
 
   var steps = List.filled(tree.people.size, List<Step>())
   for at in 0..tree.links.size {
-    if screening.faults[at] is none and step_along(society, tree, at) is some(step) {
+    if screening.faults[at] is none and step_along(society, tree, screening, at) is some(step) {
       steps[step.from].push(step)
     }
   }
@@ -63,7 +63,7 @@ pub fn Pedigree.with_set_aside(
 ) -> Pedigree {
   var steps = @steps
   for at, fault in screening.faults {
-    if fault is not none and step_along(society, tree, at) is some(step) {
+    if fault is not none and step_along(society, tree, screening, at) is some(step) {
       steps[step.from].push(Step { ..step, strength: 0 })
     }
   }
@@ -72,8 +72,11 @@ pub fn Pedigree.with_set_aside(
 }
 
 // Of the marriages, only the applicant's own lead anywhere.
-fn step_along(society: Society, tree: Tree, at: Size) -> Step? {
-  claim if result is some(step) { step.link == at and step.is_faithful(society, tree) }
+fn step_along(society: Society, tree: Tree, screening: Screening, at: Size) -> Step? {
+  claim if result is some(step) {
+    step.link == at and step.is_faithful(society, tree, screening)
+  }
+
   claim (result is not none)
     == (tree.links[at].is_parentage()
       or tree.links[at].from == tree.applicant
@@ -91,7 +94,7 @@ fn step_along(society: Society, tree: Tree, at: Size) -> Step? {
     }
     :marriage(_, is_divorced) => {
       to = try link.other_than(tree.applicant)
-      tie = Tie.spouse(standing(is_divorced, tree.people[to].died is not none))
+      tie = Tie.spouse(standing(is_divorced, not screening.people[to].is_living))
       Step { link: at, from: tree.applicant, to, tie, strength }
     }
   }
@@ -163,17 +166,17 @@ pub fn Pedigree.is_goal(self, route: Route, person: Size) -> Bool {
 // The rest of this file says what a qualifying line is, for the claims.
 
 // Whether the step says just what its link in the tree says.
-pub spec fn Step.is_faithful(self, society: Society, tree: Tree) -> Bool {
+pub spec fn Step.is_faithful(self, society: Society, tree: Tree, screening: Screening) -> Bool {
   link = tree.links.get(@link) else return false
   is_rated(society, link.evidence, @strength) and match link.bond {
     :parentage(role, is_adoption) =>
       @from == link.from and @to == link.to and @tie == :parent(role, is_adoption)
     :marriage(_, is_divorced) => @from == tree.applicant
       and ((@from, @to) == (link.from, link.to) or (@from, @to) == (link.to, link.from))
-      and @to < tree.people.size
+      and @to < screening.people.size
       and @tie is :spouse(standing)
       and (standing == :divorced) == is_divorced
-      and if not is_divorced { (standing == :current) == (tree.people[@to].died is none) }
+      and if not is_divorced { (standing == :current) == screening.people[@to].is_living }
   }
 }
 
@@ -185,7 +188,9 @@ pub spec fn is_rated(society: Society, evidence: [Evidence], strength: Strength)
 }
 
 pub spec fn Step.is_usable(self, society: Society, tree: Tree, screening: Screening) -> Bool {
-  @is_faithful(society, tree) and @link < screening.faults.size and screening.faults[@link] is none
+  @is_faithful(society, tree, screening)
+    and @link < screening.faults.size
+    and screening.faults[@link] is none
 }
 
 pub spec fn Pedigree.has_only_usable_steps(

@@ -17,7 +17,8 @@ pub data Screening {
   dating: Dating,        // how the dates were carried up the lines
 }
 
-pub data Screened { lifetime: Lifetime, approval: Approval }
+// `is_living` says whether they may outlive the day of the application.
+pub data Screened { lifetime: Lifetime, approval: Approval, is_living: Bool }
 pub type Lifetime = possible(Life) | impossible(LifeConflict)
 
 pub fn Screened.life(self) -> Life? {
@@ -48,6 +49,7 @@ pub fn screen(society: Society, tree: Tree) -> Screening {
   }
 
   claim are_exact(result.people, society, tree)
+  claim every at, person in result.people { person.knows_if_living(society, tree, at) }
 
   // Some two lives fit each usable link, and none fit a link that's blamed for its own dates.
   claim every at, link in tree.links {
@@ -119,6 +121,15 @@ pub spec fn Screened.is_exact(self, society: Society, tree: Tree, person: Size) 
       given.approved_as == entry.id and every days: Days {
         not fits_person(tree, person, entry, days, society.date_limits)
       }
+    }
+  }
+}
+
+pub spec fn Screened.knows_if_living(self, society: Society, tree: Tree, person: Size) -> Bool {
+  if @lifetime is :possible(_) {
+    @is_living == any days: Days {
+      fits_person(tree, person, @entry(society), days, society.date_limits)
+        and days.death > dates.day_of(tree.applied)
     }
   }
 }
@@ -239,18 +250,31 @@ fn positions_by_id(ancestors: [ApprovedAncestor]) -> Map<Text, Size> {
   positions
 }
 
-// An approved ancestor's dates are those that both the tree and the register allow.
 fn screen_person(society: Society, register: Map<Text, Size>, tree: Tree, at: Size) -> Screened {
   proved require is_index(register, society.approved_ancestors)
-  claim result.is_exact(society, tree, at)
+  claim result.is_exact(society, tree, at) and result.knows_if_living(society, tree, at)
 
+  (found, approval) = with_approval(society, register, tree, at)
+  is_living = match found {
+    :possible(life) => life.could_outlive(dates.day_of(tree.applied), society.date_limits)
+    :impossible(_) => tree.people[at].died is none
+  }
+
+  Screened { lifetime: found, approval, is_living }
+}
+
+// An approved ancestor's dates are those that both the tree and the register allow.
+fn with_approval(
+  society: Society,
+  register: Map<Text, Size>,
+  tree: Tree,
+  at: Size,
+) -> (Lifetime, Approval) {
   own = lifetime(tree, at, none, society.date_limits)
-  id = tree.people[at].approved_as else return Screened { lifetime: own, approval: :unclaimed }
-  entry = register.get(id) else return Screened { lifetime: own, approval: :not_in_register }
+  id = tree.people[at].approved_as else return (own, :unclaimed)
+  entry = register.get(id) else return (own, :not_in_register)
   joint = lifetime(tree, at, society.approved_ancestors[entry], society.date_limits)
-  if joint is :impossible(_) { return Screened { lifetime: own, approval: :dates_disagree } }
-
-  Screened { lifetime: joint, approval: :confirmed(entry) }
+  if joint is :impossible(_) { (own, :dates_disagree) } else { (joint, :confirmed(entry)) }
 }
 
 fn lifetime(tree: Tree, at: Size, entry: ApprovedAncestor?, limits: chronology.Limits) -> Lifetime {
