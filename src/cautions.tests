@@ -53,3 +53,12 @@ test "a mother who is also an ancestor six generations up is pointed out, with n
   expect found(people, line + [mother("0", "6")])
     == [:rival_parents(6, 0), :contradiction([0, 1, 2, 3, 4, 5, 6])]
 }
+
+test "a spouse who counts as living is pointed out if their father died too long ago" {
+  died = each("", "1970")
+  people = [person("me", "1935"), person("husband", died: died), person("x", died: "1880")]
+  rules = society_with([])
+  family = tree_of(people, [father("husband", "x")], [samples.marriage("me", "husband", "1955")])
+  expect find(rules, family, screening.screen(rules, family))
+    == if died == "" { [:contradiction([0, 1])] } else { [] }
+}
