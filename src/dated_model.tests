@@ -151,9 +151,17 @@ fn Family.could_all_hold(self, hops: [Hop]) -> Bool {
     [from, to] =
       [hop.from, hop.to].filter_map(person => lives.get(person)) else panic("both were added")
     @add_link(edit rules, hop, from, to)
+    if @is_current_marriage(hop) { rules.at_most(0, to.death, -today - 1) }
   }
 
   rules.can_all_hold()
+}
+
+fn Family.is_current_marriage(self, hop: Hop) -> Bool {
+  @is_marriage(hop)
+    and hop.from == 0
+    and not @marriages[hop.link - @parentages.size].divorced
+    and is_living(self, "{hop.to}")
 }
 
 fn Family.is_possible(self, hop: Hop) -> Bool { hop.from != hop.to and @could_end_alike([[hop]]) }
