@@ -52,8 +52,10 @@ pub fn Life.last_child(self, role: Role, is_adoption: Bool) -> Int {
 pub fn Life.could_outlive(self, day: Int, limits: Limits) -> Bool {
   claim result == (@last_day_from(@birth.last, limits) > day)
 
-  day < @last_day and day < @birth.last + last_day_at(limits.longest_life)
+  day < @last_day and limits.first_birth_to_outlive(day) <= @birth.last
 }
+
+pub fn Limits.first_birth_to_outlive(self, day: Int) -> Int { day + 1 - last_day_at(@longest_life) }
 
 // How many days after such a parent's birth the child's may be.
 pub fn Limits.parent_ages(self, role: Role, is_adoption: Bool) -> Span {

@@ -63,6 +63,14 @@ fn Rules.of(tree: Tree, screening: Screening, limits: Limits) -> Rules {
       }
       else => {}
     }
+
+    if screening.current_spouse(tree, link) is some(spouse) {
+      rules.on(
+        spouse,
+        Span { first: limits.first_birth_to_outlive(dates.day_of(tree.applied)) },
+        at,
+      )
+    }
   }
 
   rules

@@ -175,6 +175,13 @@ test "parents who can't have had a child together are pointed out" with scenario
   ])
 }
 
+test "a contradiction says that a spouse was taken to be alive" with scenarios {
+  family = example_tree
+    .replace(`, "born": "1966"`, "")
+    .replace(`"child": "john", "parent": "mary"`, `"child": "tom", "parent": "mary"`)
+  expect_report(family, 0, ["and Tom Weaver [tom], with Tom Weaver [tom] still living.\n"])
+}
+
 test "drawn files give their assessment's report and exit code" (seed: u64) with scenarios {
   var rng = random.new(seed)
   family = random_dated_family(edit rng)

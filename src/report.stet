@@ -139,8 +139,15 @@ fn Report.caution(self, caution: Caution) -> Text {
       id = @society.approved_ancestors[entry].id
       "{@dated_person(person)} has the name of approved ancestor {id}, but a name alone doesn't count."
     }
-    :contradiction(links) => "The dates don't allow all of these at once: {links.map(link => @dated_link(link)).join("; ")}."
+    :contradiction(links) =>
+      "The dates don't allow all of these at once: {links.map(link => @premise(link)).join("; ")}."
   }
+}
+
+// What a link is taken to say, in a contradiction.
+fn Report.premise(self, at: Size) -> Text {
+  spouse = @assessment.screening.current_spouse(@tree, @tree.links[at]) else return @dated_link(at)
+  "{@dated_link(at)}, with {@person(spouse)} still living"
 }
 
 fn Report.goal(self, class: Class, line: Line) -> Text {

@@ -88,6 +88,13 @@ pub fn screen(society: Society, tree: Tree) -> Screening {
   Screening { people, faults, ranks, dating }
 }
 
+// The applicant's spouse by this link, if it's a marriage that counts as current.
+pub fn Screening.current_spouse(self, tree: Tree, link: Link) -> Size? {
+  if link.bond is not :marriage(_, false) { return none }
+  spouse = try link.other_than(tree.applicant)
+  if @people[spouse].is_living { spouse } else { none }
+}
+
 // Whether a life is called impossible just when no days fit it.
 pub spec fn Lifetime.is_exact(
   self,
