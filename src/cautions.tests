@@ -1,9 +1,9 @@
-import ./samples { adoptive, father, mother, person, society_with, tree_of }
-import ./tree { Parentage, Person }
+import ./samples { adoptive, father, marriage, mother, person, society_with, tree_of }
+import ./tree { Marriage, Parentage, Person }
 
-fn found(people: [Person], parentages: [Parentage]) -> List<Caution> {
+fn found(people: [Person], parentages: [Parentage], marriages: [Marriage] = []) -> List<Caution> {
   rules = society_with([])
-  family = tree_of(people, parentages)
+  family = tree_of(people, parentages, marriages)
   find(rules, family, screening.screen(rules, family))
 }
 
@@ -57,8 +57,17 @@ test "a mother who is also an ancestor six generations up is pointed out, with n
 test "a spouse who counts as living is pointed out if their father died too long ago" {
   died = each("", "1970")
   people = [person("me", "1935"), person("husband", died: died), person("x", died: "1880")]
-  rules = society_with([])
-  family = tree_of(people, [father("husband", "x")], [samples.marriage("me", "husband", "1955")])
-  expect find(rules, family, screening.screen(rules, family))
+  expect found(people, [father("husband", "x")], [marriage("me", "husband", "1955")])
     == if died == "" { [:contradiction([0, 1])] } else { [] }
+}
+
+test "a mother is pointed out if a side branch gives her a child 130 years earlier" {
+  people = [person("me", "1980"), person("mum"), person("sister", "1850")]
+  expect found(people, [mother("me", "mum"), mother("sister", "mum")]) == [:contradiction([0, 1])]
+}
+
+test "a mother is pointed out if she married 180 years before the birth" {
+  people = [person("me", "1980"), person("mum"), person("x")]
+  expect found(people, [mother("me", "mum")], [marriage("mum", "x", "1800")])
+    == [:contradiction([0, 1])]
 }
