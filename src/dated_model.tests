@@ -271,33 +271,35 @@ test "the drawn families have every kind of finding" {
   for kind in Finding.all { expect findings.count(finding => finding == kind) >= 10 }
 }
 
-// Returns whether a contradiction was found.
-fn check_contradictions(edit rng: random.Rng) -> Bool {
+type Contradiction = nowhere | on_the_lines | with_a_side_branch
+
+fn check_contradictions(edit rng: random.Rng) -> Contradiction {
   family = random_dated_family(edit rng)
   screened = screening.screen(family.society([]), family.tree())
   kept = family.hops().filter(hop => screened.faults[hop.link] is none)
   on_lines = kept.filter(hop => not family.lines_ending(hop, kept).is_empty())
   for caution in cautions.find(family.society([]), family.tree(), screened) {
     :contradiction(links) = caution else continue
-    named = on_lines.filter(hop => links.has(hop.link))
+    named = kept.filter(hop => links.has(hop.link))
     expect named.size == links.size and not family.could_all_hold(named)
-    return true
+    if family.could_all_hold(on_lines) { return :with_a_side_branch }
+
+    // A side branch never hides a contradiction in the applicant's own lines.
+    expect named.all(hop => on_lines.has(hop))
+    return :on_the_lines
   }
 
-  expect family.could_all_hold(on_lines)
-  false
+  expect family.could_all_hold(kept)
+  :nowhere
 }
 
-test "a contradiction is pointed out just when no days fit all the lines at once" (seed: u64) {
+test "a contradiction is pointed out just when no days fit all the usable links" (seed: u64) {
   var rng = random.new(seed)
   for _ in 0..10 { _ = check_contradictions(edit rng) }
 }
 
 test "the drawn families have contradictions" {
-  var rng = random.new(1), count = 0
-  for _ in 0..1000 {
-    if check_contradictions(edit rng) { count += 1 }
-  }
-
-  expect count >= 10
+  var rng = random.new(1), found = List<Contradiction>()
+  for _ in 0..1000 { found.push(check_contradictions(edit rng)) }
+  for kind in Contradiction.all { expect found.count(each => each == kind) >= 10 }
 }
