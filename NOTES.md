@@ -36,7 +36,7 @@ Each is decided for now as it says.
 - Every link of a loop of ancestry is set aside, unless the dates show which link is wrong.
 - Where several generations can't fit between two dates, the oldest link of that stretch is set
   aside. Dates are carried up only the lines of the applicant and their spouses. In a side branch,
-  each link is checked by itself.
+  a link is set aside only for its own dates or a loop, and a wider contradiction is pointed out.
 - An ancestor on two such lines has to fit both, with one birthday. A third line to them is kept if
   it disagrees with neither.
 - An adoptive parent only has to be older than the child, and to have lived until the child's birth.

@@ -128,7 +128,7 @@ library without proofs finds the loops, and a proved check stops the program if 
 On drawn trees with vague and missing dates, loops and lines that meet:
 - That the report's class, ratings, marked weakest links, records and set-aside links are the
   assessment's, and that the command prints that report and gives the right exit code.
-- That a contradiction is pointed out exactly when no days fit all the applicant's usable lines at
+- That a contradiction is pointed out exactly when no days fit all the tree's usable links at
   once, and that the link which a reason names is to blame. These, and all that's set aside, are
   compared with a model that asks whether any choice of days fits.
 - That the shortest of equally strong lines is chosen, that adding the named records earns the class,

@@ -1,11 +1,11 @@
-// Finds usable links on the applicant's lines that can't all be true. Carrying dates up the lines
-// misses these, where two lines need different birthdays for a descendant whom they share.
+// Finds usable links that can't all be true. Carrying dates up the applicant's lines misses those
+// in side branches, and two lines that need different birthdays for a descendant whom they share.
 import graph
 import ./chronology { Limits }
 import ./dates { Span }
 import ./generations
 import ./screening { Screening }
-import ./tree { Tree }
+import ./tree { Link, Tree }
 
 // A graph of unknown days: each person's birth, then each link's wedding, and last day 0 itself. An
 // edge says that its end is at most `cost` days after its start, so the rules contradict each other
@@ -17,9 +17,27 @@ type Rules {
   links: List<Size?> = [],  // for each edge, the link that asks for it, if any
 }
 
-// Returns the positions of one such set of links, in order.
+// Returns the positions of one such set of links, in order. It's on the applicant's own lines, if
+// any is.
 pub fn find(tree: Tree, screening: Screening, limits: Limits) -> List<Size>? {
-  rules = Rules.of(tree, screening, limits)
+  usable =
+    List<Size>.filled_by(tree.links.size, at => at).filter(at => screening.faults[at] is none)
+  anywhere = try find_among(usable, tree, screening, limits)
+  on_lines = usable.filter(at => is_on_a_line(tree.links[at], tree, screening))
+  if on_lines.size == usable.size { return anywhere }
+  find_among(on_lines, tree, screening, limits) else anywhere
+}
+
+fn is_on_a_line(link: Link, tree: Tree, screening: Screening) -> Bool {
+  if link.is_parentage() {
+    screening.dating.births[link.from] is not none
+  } else {
+    link.other_than(tree.applicant) is not none
+  }
+}
+
+fn find_among(usable: [Size], tree: Tree, screening: Screening, limits: Limits) -> List<Size>? {
+  rules = Rules.of(usable, tree, screening, limits)
   network = graph.Network.from_edges(rules.day_zero + 1, rules.edges) else {
     panic("the rules join only their own days")
   }
@@ -33,19 +51,19 @@ pub fn find(tree: Tree, screening: Screening, limits: Limits) -> List<Size>? {
   none
 }
 
-fn Rules.of(tree: Tree, screening: Screening, limits: Limits) -> Rules {
+fn Rules.of(usable: [Size], tree: Tree, screening: Screening, limits: Limits) -> Rules {
   dating = screening.dating
   var rules = Rules { day_zero: tree.people.size + tree.links.size }
 
   // In another order, the search can take a pass over the whole tree for each generation.
   for person in generations.children_first(screening.ranks) {
-    if dating.births[person] is not none { rules.on(person, dating.life_of(person).birth, none) }
+    if dating.lives[person] is some(life) { rules.on(person, life.birth, none) }
   }
 
-  for at, link in tree.links {
-    if screening.faults[at] is not none { continue }
+  for at in usable {
+    link = tree.links[at]
     match link.bond {
-      :parentage(role, is_adoption) if dating.births[link.from] is not none => {
+      :parentage(role, is_adoption) => {
         rules.after(link.from, link.to, limits.parent_ages(role, is_adoption), at)
         rules.on(
           link.from,
@@ -53,7 +71,7 @@ fn Rules.of(tree: Tree, screening: Screening, limits: Limits) -> Rules {
           at,
         )
       }
-      :marriage(date, _) if link.other_than(tree.applicant) is not none => {
+      :marriage(date, _) => {
         wedding = tree.people.size + at
         rules.on(wedding, tree.days_of(date, limits.about_years), at)
         for spouse in [link.from, link.to] {
@@ -61,7 +79,6 @@ fn Rules.of(tree: Tree, screening: Screening, limits: Limits) -> Rules {
           rules.on(wedding, Span { last: dating.life_of(spouse).last_day }, at)
         }
       }
-      else => {}
     }
 
     if screening.current_spouse(tree, link) is some(spouse) {
