@@ -1,13 +1,16 @@
 import ./screening
 import ./samples { father, marriage, mother, person, society_with, tree_of }
-import ./tree { Marriage, Parentage }
+import ./tree { Marriage, Parentage, Tree }
 
 const descent = Route { to: :clan_surname, parents: :either, adoption: true }
 
 // Only "Gunn" and "Gun" bear the name.
 fn family(parentages: [Parentage], marriages: [Marriage] = []) -> Pedigree {
   people = ["me", "a", "b", "c", "Gunn", "Gun"].map(id => person(id, surname: id))
-  tree = tree_of(people, parentages, marriages)
+  pedigree_of(tree_of(people, parentages, marriages))
+}
+
+fn pedigree_of(tree: Tree) -> Pedigree {
   rules = society_with([])
   Pedigree.of(rules, tree, screening.screen(rules, tree))
 }
@@ -62,4 +65,11 @@ test "the line that needs the fewest records may not be the strongest" {
 test "a line never runs down to a child or across an ancestor's marriage" {
   pedigree = family([father("me", "a"), father("Gunn", "a")], [marriage("a", "Gun")])
   expect strongest(pedigree, [descent, Route { ..descent, through_marriage: [:current] }]) is none
+}
+
+test "a ladder, where each longer way has fewer weak links, doesn't swell the search" {
+  people = List.filled_by(201, at => person("{at}"))
+  parentages = List.filled_by(200, at => mother("{at}", "{at + 1}", 9))
+    + List.filled_by(100, at => father("{2 * at}", "{2 * at + 2}", 1))
+  expect explore(pedigree_of(tree_of(people, parentages)), descent, 5).size <= 2 * people.size
 }
