@@ -1,3 +1,4 @@
+import random
 import ./screening
 import ./samples { father, marriage, mother, person, society_with, tree_of }
 import ./tree { Marriage, Parentage, Tree }
@@ -72,4 +73,19 @@ test "a ladder, where each longer way has fewer weak links, doesn't swell the se
   parentages = List.filled_by(200, at => mother("{at}", "{at + 1}", 9))
     + List.filled_by(100, at => father("{2 * at}", "{2 * at + 2}", 1))
   expect explore(pedigree_of(tree_of(people, parentages)), descent, 5).size <= 2 * people.size
+}
+
+test "nobody is visited more than twice, or than once for each generation allowed" (seed: u64) {
+  var rng = random.new(seed), parentages = List<Parentage>()
+  for _ in 0..80 {
+    child = rng.below(27)
+    parentages.push(father("{child}", "{child + 1 + rng.below(3)}", rng.below(10)))
+  }
+
+  pedigree = pedigree_of(tree_of(List.filled_by(30, at => person("{at}")), parentages))
+  limit: u32? = if rng.below(2) == 0 { none } else { u32(1 + rng.below(12)) }
+  visits = explore(pedigree, Route { ..descent, max_generations: limit }, rng.below(10))
+  for at in 0..30 {
+    expect visits.count(visit => visit.person == at) <= (limit else 2)
+  }
 }
