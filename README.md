@@ -73,10 +73,9 @@ An `Assessment` also has a verdict and its lines for each class, what was set as
 `report.write` puts it in words. Without JSON, build a `Society` and call its `validate`, and pass a
 `Submission` to `Tree.of`.
 
-A tree of 130,000 people takes about a quarter of a second. At worst, the search for lines takes time
-and memory that grow with people times generations: a tree contrived for that, 2,000 generations
-deep, takes 250 MB. The search for contradictions could at worst take people times links, though it
-added only about a fifth to the time of the largest trees that were tried.
+A tree of 130,000 people takes under half a second. The search for lines grows in step with the tree,
+times a route's `max_generations` at worst. The search for contradictions can take people times
+links: a tree of 40,000 people that's contrived for that takes 3 seconds.
 
 ## What's proved
 These hold for every assessment that returns. A link is *usable* if it isn't set aside.

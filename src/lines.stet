@@ -81,14 +81,14 @@ pub fn fewest_below(pedigree: Pedigree, route: Route, minimum: Int) -> List<Step
     }
 
     if pedigree.is_goal(route, visit.person)
-        and not (best is some(other) and visits[other].weak <= visit.weak) {
+        and not (best is some(other) and visits[other].shortfall() <= visit.shortfall()) {
       best = at
     }
   }
 
   prove every other: [Step] {
     if pedigree.is_walk(route, other) {
-      matches(visits, pedigree.end_of(other), other.size, count_below(other, minimum))
+      matches(route, visits, pedigree.end_of(other), other.size, count_below(other, minimum))
     }
   } by {
     every_walk_is_matched(pedigree, route, minimum, visits, other)
@@ -99,47 +99,68 @@ pub fn fewest_below(pedigree: Pedigree, route: Route, minimum: Int) -> List<Step
   trace_back(visits, end)
 }
 
-// Goes out breadth first. A person is visited again only by a line with fewer weak links, and the
-// earlier visit is kept too, since its shorter line may be the only one within the generation
-// limit.
+// A person is visited again only by a line that improves on their latest visit. In the order that
+// `comes_first` gives, that's at most twice, or twice for each generation if the route has a limit.
 fn explore(pedigree: Pedigree, route: Route, minimum: Int) -> List<Visit> {
   claim result.size > 0 and are_sound(pedigree, route, minimum, result)
-  claim are_followed(pedigree, route, minimum, result, result.size)
+  claim every visit in result { is_done(pedigree, route, minimum, result, visit) }
 
   var visits: List<Visit> = [Visit { person: pedigree.applicant, links: 0, weak: 0, came: none }]
   var latest = List<Size?>.filled(pedigree.steps.size, none)
-  var at = 0
-  while at < visits.size {
-    // Every visit stands for a real line, and those before `at` have had all their steps followed.
-    invariant are_sound(pedigree, route, minimum, visits)
-    invariant are_followed(pedigree, route, minimum, visits, at)
+  var waiting = Heap<Size>()
+  waiting.push(0, (a, b) => comes_first(a, b, visits, route))
+  while waiting.pop((a, b) => comes_first(a, b, visits, route)) is some(at) {
+    // Every visit stands for a real line, and has had all its steps followed unless it's waiting.
+    invariant visits.size > 0 and are_sound(pedigree, route, minimum, visits)
     invariant points_to_visits(latest, visits)
-    invariant is_by_length(visits)
-    invariant if at < visits.size { visits[visits.size - 1].links <= visits[at].links + 1 }
+    invariant every i in 0..visits.size {
+      waiting.items().has(i) or is_done(pedigree, route, minimum, visits, visits[i])
+    }
 
     visit = visits[at]
     for done, step in pedigree.steps[visit.person] {
+      invariant at < visits.size and visits[at] == visit
       invariant are_sound(pedigree, route, minimum, visits)
       invariant points_to_visits(latest, visits)
-      invariant is_by_length(visits) and visits[visits.size - 1].links <= visit.links + 1
+      invariant every i in 0..visits.size {
+        i == at or waiting.items().has(i) or is_done(pedigree, route, minimum, visits, visits[i])
+      }
+
       invariant every i in 0..done {
         is_followed(pedigree, route, minimum, visits, visit, pedigree.steps[visit.person][i])
       }
 
       if not pedigree.allows(route, visit.person, visit.links, step) { continue }
       weak = if step.strength < minimum { visit.weak + 1 } else { visit.weak }
-      if latest[step.to] is some(earlier) and visits[earlier].weak <= weak { continue }
-
       next = Visit { person: step.to, links: visit.links + 1, weak, came: (at, step) }
-      proof another_visit(pedigree, route, minimum, visits, next, at)
+      if latest[step.to] is some(earlier) and not next.improves_on(visits[earlier], route) {
+        continue
+      }
+
+      proof another_visit(pedigree, route, minimum, visits, next)
       latest[step.to] = visits.size
       visits.push(next)
+      waiting.push(visits.size - 1, (a, b) => comes_first(a, b, visits, route))
     }
-
-    at += 1
   }
 
   visits
+}
+
+fn Visit.shortfall(self) -> (Size, Size) { (@weak, @links) }
+
+// A shorter line may be the only one within a generation limit, however weak it is.
+fn Visit.improves_on(self, other: Visit, route: Route) -> Bool {
+  @shortfall() < other.shortfall() or (route.max_generations is not none and @links < other.links)
+}
+
+// Under a generation limit, the shortest lines go first. Otherwise those with fewest weak links do.
+fn comes_first(one: Size, other: Size, visits: [Visit], route: Route) -> Bool {
+  if route.max_generations is not none and visits[one].links != visits[other].links {
+    return visits[one].links < visits[other].links
+  }
+
+  (visits[one].shortfall(), one) < (visits[other].shortfall(), other)
 }
 
 fn trace_back(visits: [Visit], end: Size) -> List<Step> {

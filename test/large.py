@@ -60,13 +60,13 @@ for n in range(2, count - 1):
     links += [link(n, father), link(n, father + 1, "parish register", "mother")]
 assert "Strongest line, rated 70, to approved" in assess(ending_at_founder(count), links)
 
-# The search's worst case, where every longer way to an ancestor has fewer weak links.
-count = 2000
+# Every longer way to an ancestor has fewer weak links.
+count = 20_000
 links = []
 for n in range(1, count):
     links += [link(n, n + 1, "census"), link(n, f"{n}m", role="mother"), link(f"{n}m", n + 1)]
 people = ending_at_founder(count) + [person(f"{n}m") for n in range(1, count)]
-assert "Recommended class: Lineal" in assess(people, links)
+assert "Recommended class: Lineal" in assess(people, links, timeout=15)
 
 # 50,000 lines meet at the founder, and then one more that disagrees with them all.
 count = 50_000

@@ -1,5 +1,6 @@
 // Why the search is right. Each visit stands for a real line, and every step out of a visit is
-// matched by another visit that's no longer and no weaker. So every line is matched.
+// matched by another visit that's no weaker, nor longer if the route has a limit. So every line is
+// matched.
 part of lines
 
 spec fn weakness(step: Step, minimum: Int) -> Int {
@@ -44,9 +45,11 @@ spec fn are_sound(pedigree: Pedigree, route: Route, minimum: Int, visits: [Visit
   }
 }
 
-spec fn matches(visits: [Visit], person: Size, links: Int, weak: Int) -> Bool {
+spec fn matches(route: Route, visits: [Visit], person: Size, links: Int, weak: Int) -> Bool {
   any visit in visits {
-    visit.person == person and visit.links <= links and visit.weak <= weak
+    visit.person == person
+      and visit.weak <= weak
+      and (route.max_generations is none or visit.links <= links)
   }
 }
 
@@ -59,22 +62,20 @@ spec fn is_followed(
   step: Step,
 ) -> Bool {
   if pedigree.permits(route, from.person, from.links, step) {
-    matches(visits, step.to, from.links + 1, from.weak + weakness(step, minimum))
+    matches(route, visits, step.to, from.links + 1, from.weak + weakness(step, minimum))
   }
 }
 
-// Whether every step out of the first `count` visits is matched.
-spec fn are_followed(
+// Whether every step out of the visit is matched.
+spec fn is_done(
   pedigree: Pedigree,
   route: Route,
   minimum: Int,
   visits: [Visit],
-  count: Int,
+  visit: Visit,
 ) -> Bool {
-  count <= visits.size and every at in 0..count {
-    visits[at].person < pedigree.steps.size and every step in pedigree.steps[visits[at].person] {
-      is_followed(pedigree, route, minimum, visits, visits[at], step)
-    }
+  visit.person < pedigree.steps.size and every step in pedigree.steps[visit.person] {
+    is_followed(pedigree, route, minimum, visits, visit, step)
   }
 }
 
@@ -84,22 +85,18 @@ spec fn points_to_visits(latest: [Size?], visits: [Visit]) -> Bool {
   }
 }
 
-spec fn is_by_length(visits: [Visit]) -> Bool {
-  every later in 0..visits.size {
-    every earlier in 0..=later { visits[earlier].links <= visits[later].links }
-  }
-}
-
 proof fn another_visit(
   pedigree: Pedigree,
   route: Route,
   minimum: Int,
   visits: [Visit],
   next: Visit,
-  count: Int,
 ) {
-  require are_followed(pedigree, route, minimum, visits, count)
-  claim are_followed(pedigree, route, minimum, visits + [next], count)
+  claim every visit in visits {
+    if is_done(pedigree, route, minimum, visits, visit) {
+      is_done(pedigree, route, minimum, visits + [next], visit)
+    }
+  }
 }
 
 proof fn path_is_a_walk(pedigree: Pedigree, route: Route, minimum: Int, visits: [Visit], at: Size) {
@@ -123,9 +120,9 @@ proof fn every_walk_is_matched(
   steps: [Step],
 ) {
   require visits.size > 0, are_sound(pedigree, route, minimum, visits)
-  require are_followed(pedigree, route, minimum, visits, visits.size)
+  require every visit in visits { is_done(pedigree, route, minimum, visits, visit) }
   require pedigree.is_walk(route, steps)
-  claim matches(visits, pedigree.end_of(steps), steps.size, count_below(steps, minimum))
+  claim matches(route, visits, pedigree.end_of(steps), steps.size, count_below(steps, minimum))
 
   if steps.last() is some(last) {
     before = steps[..steps.size - 1]
