@@ -97,6 +97,12 @@ test "undated people can't hide too many generations" {
   expect screened(later, parentages).faults == [none, none, clash(:parent_too_young, 0)]
 }
 
+test "a clash is counted back from a death, if that's what leaves no room" {
+  people = [person("me", "1980"), person("a"), person("b", died: "1900"), person("c", "1885")]
+  expect screened(people, [father("me", "a"), father("a", "b"), father("b", "c")]).faults
+    == [none, none, clash(:parent_too_young, 1)]
+}
+
 test "a marriage dates an undated spouse" {
   people = [person("me", "1980"), person("wife"), person("x", "1700")]
   expect screened(people, [father("wife", "x")], [marriage("wife", "me", "2005")]).faults
