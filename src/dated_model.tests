@@ -2,6 +2,7 @@
 // writes its dates as inequalities, and shares no code with the library.
 import random
 import ./cautions
+import ./chronology { LinkConflict }
 import ./dates { Date }
 import ./families { Family, random_dated_family }
 import ./inequalities { Rules, today, year }
@@ -128,16 +129,39 @@ fn Family.add_link(self, edit rules: Rules, hop: Hop, from: Days, to: Days) {
 fn Family.could_end_alike(self, lines: [List<Hop>]) -> Bool {
   var rules = Rules {}
   end = @add_life(edit rules, lines[0][lines[0].size - 1].to)
-  for line in lines {
-    var to = end
-    for _, hop in reverse line {
-      from = @add_life(edit rules, hop.from)
-      @add_link(edit rules, hop, from, to)
-      to = from
-    }
-  }
-
+  for line in lines { @add_line(edit rules, line, end) }
   rules.can_all_hold()
+}
+
+fn Family.add_line(self, edit rules: Rules, line: [Hop], end: Days) {
+  var to = end
+  for _, hop in reverse line {
+    from = @add_life(edit rules, hop.from)
+    @add_link(edit rules, hop, from, to)
+    to = from
+  }
+}
+
+// Whether the stretch is impossible, and its first link pushes the last child's birth toward the
+// conflict.
+fn Family.explains(self, stretch: [Hop], conflict: LinkConflict) -> Bool {
+  child = stretch[stretch.size - 1].from
+  below = stretch[..stretch.size - 1]
+  not @could_end_alike([stretch])
+    and @kindest_birth(child, below, conflict) != @kindest_birth(child, below[1..], conflict)
+}
+
+// Of the birthdays that the line allows the child, the one that comes nearest to avoiding the
+// conflict.
+fn Family.kindest_birth(self, child: Int, line: [Hop], conflict: LinkConflict) -> Int? {
+  var rules = Rules {}
+  days = @add_life(edit rules, child)
+  @add_line(edit rules, line, days)
+  if conflict == :parent_too_young {
+    rules.most_after(days.birth, 0)
+  } else {
+    -(try rules.most_after(0, days.birth))
+  }
 }
 
 // Whether one life for each person would fit all the hops.
@@ -245,8 +269,9 @@ pub fn check_screening(family: Family, screening: Screening) -> List<Finding> {
     some(:clash(clash)) = screening.faults[hop.link] else continue
     lines = family.lines_ending(hop, kept)
     expect match clash {
-      :along_line(_, origin) =>
-        lines.any(line => line.has(hops[origin]) and not family.could_end_alike([line]))
+      :along_line(conflict, origin) => lines.any(
+        line => line.find(hops[origin]) is some(at) and family.explains(line[at..], conflict)
+      )
       :between_lines(other) =>
         hops[other].to == hop.to and family.disagree(lines, family.lines_ending(hops[other], kept))
     }
@@ -263,6 +288,14 @@ fn check_random_family(edit rng: random.Rng) -> List<Finding> {
 test "just those links are set aside that the model can find no days for" (seed: u64) {
   var rng = random.new(seed)
   for _ in 0..10 { _ = check_random_family(edit rng) }
+}
+
+test "a clash is counted back from a link whose dates make it so" (seed: u64) {
+  var rng = random.new(seed)
+  for _ in 0..10 {
+    family = families.random_dated_line(edit rng)
+    _ = check_screening(family, screening.screen(family.society([]), family.tree()))
+  }
 }
 
 test "the drawn families have every kind of finding" {

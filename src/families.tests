@@ -127,6 +127,26 @@ pub fn random_dated_family(edit rng: random.Rng) -> Family {
   family
 }
 
+// A single line with few dates, often only a death, so that its clashes span several generations.
+pub fn random_dated_line(edit rng: random.Rng) -> Family {
+  var family = Family { people: [person("0", "1980")], parentages: [], marriages: [] }, near = 1980
+  for at in 1..6 {
+    near -= rng.below(70) - 10
+    family.people.push(Person {
+      ..person("{at}"),
+      born: random_date(edit rng, near, 3),
+      died: random_date(edit rng, near + rng.below(30), 3),
+    })
+
+    family.parentages.push(Parentage {
+      ..father("{at - 1}", "{at}"),
+      role: pick(edit rng, tree.Role.all),
+    })
+  }
+
+  family
+}
+
 // Gives a date one time in `odds`.
 fn random_date(edit rng: random.Rng, year: Int, odds: Int) -> Date? {
   if rng.below(odds) > 0 { return none }

@@ -23,3 +23,17 @@ pub fn Rules.can_all_hold(self) -> Bool {
 
   @rules.all(((later, earlier, most)) => days[later] <= days[earlier] + most)
 }
+
+// The most days by which `later` can follow `earlier`, or none if there's no limit.
+pub fn Rules.most_after(self, later: Size, earlier: Size) -> Int? {
+  var limits = List<Int?>.filled(@count, none)
+  limits[earlier] = 0
+  for _ in 0..@count {
+    for (to, from, most) in @rules {
+      limit = most + (limits[from] else continue)
+      limits[to] = min(limits[to] else limit, limit)
+    }
+  }
+
+  limits[later]
+}
