@@ -191,7 +191,8 @@ fn Dating.carried_along(self, at: Size, life: Life, tree: Tree, limits: Limits) 
     :parentage(role, is_adoption) => {
       child = try @births[link.from]
       first_origin = child.first_origin else at
-      last_origin = child.last_origin else at
+      is_limited_by_death = life.last_child(role, is_adoption) <= child.days.last
+      last_origin = if is_limited_by_death { at } else { child.last_origin else at }
       days = chronology.parent_birth(child.days, life, role, is_adoption, limits) catch conflict {
         origin = if conflict == :parent_too_young { last_origin } else { first_origin }
         fail Clash.along_line(conflict, origin)
