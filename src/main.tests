@@ -62,6 +62,24 @@ test "what's set aside is explained" with scenarios {
   ])
 }
 
+test "a date in the register is shown when it's why a link is set aside" with scenarios {
+  family = example_tree
+    .replace(`"approved_as"`, `"died": "after 1860", "approved_as"`)
+    .replace(`"child": "duncan"`, `"child": "john"`)
+  expect_report(family, 0, [
+    "Walter MacFarlane [walter, b. about 1822, d. after 1860 (register: 1889)] as father of John",
+  ])
+}
+
+test "a slip in the register isn't blamed on the tree" with scenarios {
+  rules = example_society.replace("1889", "1789")
+  scenarios.run(main, autostart: false, files: [("society", rules), ("tree", example_tree)], () => {
+    expect run_command("society tree").stdout.contains(
+      "A-17: the register's own dates (b. about 1822, d. 1789) are impossible: the death is before the birth.\n"
+    )
+  })
+}
+
 test "a name can't forge a line of the report" with scenarios {
   family = example_tree.replace("Isla Reid", `Isla\nRecommended class: Lineal`)
   expect_report(family, 0, [
