@@ -148,7 +148,7 @@ pub fn random_dated_line(edit rng: random.Rng) -> Family {
 }
 
 // Gives a date one time in `odds`.
-fn random_date(edit rng: random.Rng, year: Int, odds: Int) -> Date? {
+pub fn random_date(edit rng: random.Rng, year: Int, odds: Int) -> Date? {
   if rng.below(odds) > 0 { return none }
   qualifier = pick(edit rng, ["", "", "", "about ", "before ", "after "])
   dates.parse("{qualifier}{year}") else panic("that's a date")

@@ -2,8 +2,12 @@
 // assessments. What a link is called, and how strong it is, comes from the family as it was sent
 // in.
 import random
-import ./families { Family, random_classes, random_dated_family }
-import ./tree { Evidence }
+import ./dated_model
+import ./dates { Date }
+import ./families { Family, random_classes, random_date, random_dated_family }
+import ./samples { father, person }
+import ./society { ApprovedAncestor }
+import ./tree { Evidence, Person }
 
 // The lines of one part of a report that are still to be read.
 type Reader { lines: List<Text> }
@@ -201,4 +205,54 @@ test "the drawn reports have every kind of verdict" {
     "needs a stronger record",
   ]
   for phrase in phrases { expect reports.contains(phrase) }
+}
+
+data Dates { born: Date? = none, died: Date? = none }
+
+fn random_dates(edit rng: random.Rng) -> Dates {
+  Dates {
+    born: random_date(edit rng, 1900 + rng.below(20), 2),
+    died: random_date(edit rng, 1890 + rng.below(150), 2),
+  }
+}
+
+// The ancestor is given as their own father, so that the report always mentions them.
+fn with_ancestor(in_tree: Dates, in_register: Dates) -> Family {
+  Family {
+    people: [
+      person("0"),
+      Person { ..person("1", approved_as: "A"), born: in_tree.born, died: in_tree.died },
+    ],
+    parentages: [father("1", "1")],
+    marriages: [],
+    approved: ApprovedAncestor {
+      id: "A",
+      name: "George Gunn",
+      born: in_register.born,
+      died: in_register.died,
+    },
+  }
+}
+
+fn could_both_hold(in_tree: Dates, in_register: Dates) -> Bool {
+  dated_model.approved_id(with_ancestor(in_tree, in_register)) is not none
+}
+
+test "all of an ancestor's dates are shown, and only a file that's at fault is blamed" (seed: u64) {
+  var rng = random.new(seed)
+  in_tree = random_dates(edit rng)
+  in_register = random_dates(edit rng)
+  family = with_ancestor(in_tree, in_register)
+  rules = family.society([])
+  report = write(rules, family.tree(), membership.assess(rules, family.tree()))
+  for given in [in_tree.born, in_tree.died, in_register.born, in_register.died] {
+    if given is some(date) { expect report.contains("{date}") }
+  }
+
+  is_tree_possible = could_both_hold(in_tree, Dates {})
+  is_register_possible = could_both_hold(Dates {}, in_register)
+  expect report.contains("The dates of 1") == not is_tree_possible
+  expect report.contains("the register's own dates") == not is_register_possible
+  expect report.contains("don't fit the register's")
+    == (is_tree_possible and is_register_possible and not could_both_hold(in_tree, in_register))
 }
