@@ -1,11 +1,12 @@
 // An assessment in words, for the genealogist.
 import printf
 import ./cautions { Caution }
+import ./dates { Date }
 import ./lines { Line }
 import ./membership { Assessment, Verdict }
 import ./pedigree { Step }
 import ./screening { Fault }
-import ./society { Class, Society }
+import ./society { ApprovedAncestor, Class, Society }
 import ./tree { Tree }
 
 type Report { society: read Society, tree: read Tree, assessment: read Assessment, text: Text = "" }
@@ -103,7 +104,8 @@ fn Report.set_aside(self) -> List<Text> {
     assertion = "{@dated_person(at)} as approved ancestor {id}"
     match screened.approval {
       :not_in_register => items.push("{assertion}: the register has no such id.")
-      :dates_disagree => items.push("{assertion}: the dates don't fit the register's.")
+      :dates_disagree(entry) =>
+        items.push("{assertion}: {@mismatch(at, @society.approved_ancestors[entry])}.")
       :unclaimed | :confirmed(_) => {}
     }
   }
@@ -113,6 +115,18 @@ fn Report.set_aside(self) -> List<Text> {
   }
 
   items
+}
+
+// Why no life fits both the person and the register's entry.
+fn Report.mismatch(self, person: Size, entry: ApprovedAncestor) -> Text {
+  registered = (event("b.", none, entry.born) + event("d.", none, entry.died)).join(", ")
+  if screening.entry_conflict(entry, @tree, @society.date_limits) is some(conflict) {
+    "the register's own dates ({registered}) are impossible: {conflict.explanation}"
+  } else if @assessment.screening.people[person].lifetime is :impossible(_) {
+    "the tree's own dates are impossible, and the register has {if registered == "" { "none" } else { registered }}"
+  } else {
+    "the dates don't fit the register's ({registered})"
+  }
 }
 
 fn Report.reason(self, fault: Fault) -> Text {
@@ -162,7 +176,7 @@ fn Report.goal(self, class: Class, line: Line) -> Text {
   }
 }
 
-fn Report.register_entry(self, person: Size) -> read society.ApprovedAncestor? {
+fn Report.register_entry(self, person: Size) -> read ApprovedAncestor? {
   :confirmed(at) = @assessment.screening.people[person].approval else return none
   @society.approved_ancestors[at]
 }
@@ -193,12 +207,18 @@ fn describe(link: tree.Link, name: fn(Size) -> Text) -> Text {
 // The id is always given, since a name may be shared.
 fn Report.person(self, at: Size) -> Text { "{@tree.people[at].name} [{@tree.people[at].id}]" }
 
-// Where the tree lacks a date, the register's is given.
+// The register's dates are given too, since they count as much as the tree's.
 fn Report.dated_person(self, at: Size) -> Text {
   person = @tree.people[at]
   entry = @register_entry(at)
-  var parts: List<Text> = [person.id]
-  if (person.born else entry?.born) is some(date) { parts.push("b. {date}") }
-  if (person.died else entry?.died) is some(date) { parts.push("d. {date}") }
+  parts =
+    [person.id] + event("b.", person.born, entry?.born) + event("d.", person.died, entry?.died)
   "{person.name} [{parts.join(", ")}]"
+}
+
+// A birth or a death in words, or nothing if it has no date.
+fn event(label: Str, in_tree: Date?, in_register: Date?) -> List<Text> {
+  date = (in_tree else in_register) else return []
+  if in_register is some(other) and other != date { return ["{label} {date} (register: {other})"] }
+  ["{label} {date}"]
 }

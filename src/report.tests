@@ -3,10 +3,8 @@
 // in.
 import random
 import ./dated_model
-import ./dates { Date }
 import ./families { Family, random_classes, random_date, random_dated_family }
 import ./samples { father, person }
-import ./society { ApprovedAncestor }
 import ./tree { Evidence, Person }
 
 // The lines of one part of a report that are still to be read.
@@ -130,7 +128,7 @@ fn check_set_aside(items: [Text], family: Family, screening: screening.Screening
   var expected = List<Text>()
   for at, screened in screening.people {
     if screened.lifetime is :impossible(_) { expected.push("  The dates of George Gunn [{at}]") }
-    if screened.approval == :dates_disagree {
+    if screened.approval is :dates_disagree(_) {
       expected.push("  George Gunn [{at}] as approved ancestor A")
     }
   }

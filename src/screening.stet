@@ -25,8 +25,8 @@ pub fn Screened.life(self) -> Life? {
   if @lifetime is :possible(life) { life } else { none }
 }
 
-// What became of a person's `approved_as`. `confirmed` holds a position in the register.
-pub type Approval = unclaimed | confirmed(Size) | not_in_register | dates_disagree
+// What became of a person's `approved_as`. A number is a position in the register.
+pub type Approval = unclaimed | confirmed(Size) | not_in_register | dates_disagree(Size)
 
 pub type Fault =
   | impossible_life(person: Size)
@@ -124,11 +124,11 @@ pub spec fn Screened.is_exact(self, society: Society, tree: Tree, person: Size) 
     :confirmed(at) =>
       at < register.size and given.approved_as == register[at].id and @lifetime is :possible(_)
     :not_in_register => every entry in register { given.approved_as != entry.id }
-    :dates_disagree => any entry in register {
-      given.approved_as == entry.id and every days: Days {
-        not fits_person(tree, person, entry, days, society.date_limits)
+    :dates_disagree(at) => at < register.size
+      and given.approved_as == register[at].id
+      and every days: Days {
+        not fits_person(tree, person, register[at], days, society.date_limits)
       }
-    }
   }
 }
 
@@ -281,7 +281,7 @@ fn with_approval(
   id = tree.people[at].approved_as else return (own, :unclaimed)
   entry = register.get(id) else return (own, :not_in_register)
   joint = lifetime(tree, at, society.approved_ancestors[entry], society.date_limits)
-  if joint is :impossible(_) { (own, :dates_disagree) } else { (joint, :confirmed(entry)) }
+  if joint is :impossible(_) { (own, :dates_disagree(entry)) } else { (joint, :confirmed(entry)) }
 }
 
 fn lifetime(tree: Tree, at: Size, entry: ApprovedAncestor?, limits: chronology.Limits) -> Lifetime {
@@ -301,6 +301,21 @@ fn lifetime(tree: Tree, at: Size, entry: ApprovedAncestor?, limits: chronology.L
   }
 
   :possible(life)
+}
+
+// What's wrong with an entry's dates on the day of this application, whoever it's said to be.
+pub fn entry_conflict(
+  entry: ApprovedAncestor,
+  tree: Tree,
+  limits: chronology.Limits,
+) -> LifeConflict? {
+  born = dates.span_of(entry.born, limits.about_years)
+  died = entry.died.map(date => date.span(limits.about_years))
+  _ = chronology.life(born, died, false, dates.day_of(tree.applied), limits) catch conflict {
+    return conflict
+  }
+
+  none
 }
 
 fn both_allow(one: dates.Date?, other: dates.Date?, limits: chronology.Limits) -> Span? {
