@@ -71,3 +71,9 @@ test "a mother is pointed out if she married 180 years before the birth" {
   expect found(people, [mother("me", "mum")], [marriage("mum", "x", "1800")])
     == [:contradiction([0, 1])]
 }
+
+test "an adoption or a divorce can't be hidden by entering the link again without it" {
+  expect found(trio(), [adoptive(father("me", "a")), father("me", "a")]).size == 1
+  divorce = Marriage { ..marriage("me", "a"), divorced: true }
+  expect found(trio(), [], [divorce, marriage("a", "me")]).size == 1
+}
