@@ -10,6 +10,7 @@ pub type Caution =
   | unknown_evidence(link: Size, kind: Text)
   | rival_parents(link: Size, other: Size)
   | father_and_mother(link: Size, other: Size)
+  | entered_twice(link: Size, other: Size)
   | namesake(person: Size, entry: Size)
   | contradiction(links: List<Size>)
 

@@ -1,3 +1,5 @@
+import random
+import ./families
 import ./samples { adoptive, father, marriage, mother, person, society_with, tree_of }
 import ./tree { Marriage, Parentage, Person }
 
@@ -76,4 +78,38 @@ test "an adoption or a divorce can't be hidden by entering the link again withou
   expect found(trio(), [adoptive(father("me", "a")), father("me", "a")]).size == 1
   divorce = Marriage { ..marriage("me", "a"), divorced: true }
   expect found(trio(), [], [divorce, marriage("a", "me")]).size == 1
+}
+
+fn join_the_same_people(one: tree.Link, other: tree.Link) -> Bool {
+  one.is_parentage() == other.is_parentage()
+    and ((one.from, one.to) == (other.from, other.to)
+      or (not one.is_parentage() and (one.from, one.to) == (other.to, other.from)))
+}
+
+fn disagree(one: tree.Link, other: tree.Link) -> Bool {
+  join_the_same_people(one, other) and match (one.bond, other.bond) {
+    (:parentage(_, is_adoption), :parentage(_, is_other)) => is_adoption != is_other
+    (:marriage(_, is_divorced), :marriage(_, is_other)) => is_divorced != is_other
+    else => false
+  }
+}
+
+test "two people's links are pointed out just when they disagree on adoption or divorce" (
+  seed: u64,
+) {
+  var rng = random.new(seed)
+  family = families.random_family(edit rng)
+  links = family.tree().links
+  pairs = found(family.people, family.parentages, family.marriages)
+    .filter_map(caution => if caution is :entered_twice(link, other) {
+      (link, other)
+    } else {
+      none
+    })
+
+  expect pairs.all(((link, other)) => disagree(links[link], links[other]))
+  for link in links {
+    expect links.any(other => disagree(link, other))
+      == pairs.any(pair => join_the_same_people(link, links[pair.0]))
+  }
 }

@@ -149,6 +149,10 @@ fn Report.caution(self, caution: Caution) -> Text {
     :rival_parents(link, other) => "{@link(link)} conflicts with {@link(other)}."
     :father_and_mother(link, other) =>
       "One person is both a father and a mother: {@link(other)}, and {@link(link)}."
+    :entered_twice(link, _) => {
+      detail = if @tree.links[link].is_parentage() { "an adoption" } else { "a divorce" }
+      "{@link(link)} is entered both with and without {detail}."
+    }
     :namesake(person, entry) => {
       id = @society.approved_ancestors[entry].id
       "{@dated_person(person)} has the name of approved ancestor {id}, but a name alone doesn't count."
