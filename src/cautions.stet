@@ -15,8 +15,10 @@ pub type Caution =
   | contradiction(links: List<Size>)
 
 pub fn find(society: Society, tree: Tree, screening: Screening) -> List<Caution> {
-  var cautions =
-    unknown_evidence(society, tree) + parent_conflicts(tree, screening) + namesakes(society, tree)
+  var cautions = unknown_evidence(society, tree)
+    + parent_conflicts(tree, screening)
+    + links_entered_twice(tree)
+    + namesakes(society, tree)
   if contradictions.find(tree, screening, society.date_limits) is some(links) {
     cautions.push(:contradiction(links))
   }
@@ -49,6 +51,27 @@ fn parent_conflicts(tree: Tree, screening: Screening) -> List<Caution> {
 
     rival = by_child.get_or_insert((link.from, role), at)
     if tree.links[rival].to != link.to { cautions.push(:rival_parents(at, rival)) }
+  }
+
+  cautions
+}
+
+// Compares each link with the first of its kind between the same people, on adoption or divorce.
+fn links_entered_twice(tree: Tree) -> List<Caution> {
+  var cautions = List<Caution>()
+  var parentages = Map<(Size, Size), (Bool, Size)>(), marriages = Map<(Size, Size), (Bool, Size)>()
+  for at, link in tree.links {
+    match link.bond {
+      :parentage(_, is_adoption) => {
+        (was_adoption, first) = parentages.get_or_insert((link.from, link.to), (is_adoption, at))
+        if was_adoption != is_adoption { cautions.push(:entered_twice(at, first)) }
+      }
+      :marriage(_, is_divorced) => {
+        couple = (min(link.from, link.to), max(link.from, link.to))
+        (was_divorced, first) = marriages.get_or_insert(couple, (is_divorced, at))
+        if was_divorced != is_divorced { cautions.push(:entered_twice(at, first)) }
+      }
+    }
   }
 
   cautions

@@ -75,9 +75,9 @@ test "a mother is pointed out if she married 180 years before the birth" {
 }
 
 test "an adoption or a divorce can't be hidden by entering the link again without it" {
-  expect found(trio(), [adoptive(father("me", "a")), father("me", "a")]).size == 1
+  expect found(trio(), [adoptive(father("me", "a")), father("me", "a")]) == [:entered_twice(1, 0)]
   divorce = Marriage { ..marriage("me", "a"), divorced: true }
-  expect found(trio(), [], [divorce, marriage("a", "me")]).size == 1
+  expect found(trio(), [], [divorce, marriage("a", "me")]) == [:entered_twice(1, 0)]
 }
 
 fn join_the_same_people(one: tree.Link, other: tree.Link) -> Bool {

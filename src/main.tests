@@ -136,6 +136,14 @@ test "cautions come last" with scenarios {
   ])
 }
 
+test "an adoption is mentioned even if the link is also given as a birth" with scenarios {
+  adoption =
+    `"parentages": [{"child": "isla", "parent": "jean", "role": "mother", "adopted": true},`
+  expect_report(example_tree.replace(`"parentages": [`, adoption), 0, [
+    "[jean] as mother of Isla Reid [isla] is entered both with and without an adoption.\n",
+  ])
+}
+
 test "a line that needs fewer records than the strongest is shown too" with scenarios {
   shortcut = `"parentages": [{"child": "john", "parent": "walter", "role": "father"},`
   family = example_tree
