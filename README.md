@@ -55,22 +55,21 @@ A date is `1820`, `1820-03` or `1820-03-14`, by itself or as in `about 1820`, `b
 `after 1820` and `between 1818 and 1822`. A birth father may have died ten months before the birth.
 
 ## The library
-From a module in src/:
+In another project, run `stet add DIR clan/clan_evidence`, where DIR is this folder.
+[clan_evidence.stet](clan_evidence.stet) lists what you can then use.
 
 ```stet
-import ./membership
-import ./society
-import ./tree
+import clan/clan_evidence
 
 pub fn recommended_class(society_json: [u8], tree_json: [u8]) -> Text? {
-  rules = society.read(society_json)
-  assessment = membership.assess(rules, tree.read(tree_json))
-  rules.classes[try assessment.recommended].name
+  society = clan_evidence.read_society(society_json)
+  assessment = clan_evidence.assess(society, clan_evidence.read_tree(tree_json))
+  society.classes[try assessment.recommended].name
 }
 ```
 
 An `Assessment` also has a verdict and its lines for each class, what was set aside, and cautions.
-`report.write` puts it in words. Without JSON, build a `Society` and call its `validate`, and pass a
+`write_report` puts it in words. Without JSON, build a `Society` and call its `validate`, and pass a
 `Submission` to `Tree.of`.
 
 A tree of 130,000 people takes under half a second. The search for lines grows in step with the tree,

@@ -32,7 +32,7 @@ pub spec fn count_below(steps: [Step], minimum: Int) -> Int {
   steps.count(step => step.strength < minimum)
 }
 
-pub spec fn Line.qualifies(self, pedigree: Pedigree, routes: [Route]) -> Bool {
+internal spec fn Line.qualifies(self, pedigree: Pedigree, routes: [Route]) -> Bool {
   @route < routes.size and pedigree.qualifies(routes[@route], @steps)
 }
 

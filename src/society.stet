@@ -67,7 +67,7 @@ pub fn read(source: [u8]) -> Society {
   society
 }
 
-pub fn Society.validate(self) {
+pub fn Society.validate(self) fails Mistake {
   if @classes.is_empty() { fail Mistake.no_classes }
 
   var names = Set<Text>()

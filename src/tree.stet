@@ -103,7 +103,7 @@ pub Mistake is Shown {
 // An unknown field is refused, since a misspelled "adopted" would otherwise pass for a birth.
 pub fn read(source: [u8]) -> Tree { Tree.of(json.decode_strict<Submission>(source)) }
 
-pub fn Tree.of(submission: Submission) -> Tree {
+pub fn Tree.of(submission: Submission) -> Tree fails Mistake {
   // Everyone who was sent in stays a separate person, whatever they're called.
   claim if succeeds { result.people == submission.people }
 

@@ -1,0 +1,80 @@
+// Judges a family tree by a clan society's rules. This is what other projects import.
+pub module
+
+import json
+import ./src/cautions
+import ./src/chronology
+import ./src/dates
+import ./src/generations
+import ./src/lines
+import ./src/membership
+import ./src/pedigree
+import ./src/report
+import ./src/screening
+import ./src/society
+import ./src/tree
+
+// README.md describes both files.
+pub fn read_society(source: [u8]) -> Society fails json.Error | SocietyMistake {
+  society.read(source)
+}
+
+pub fn read_tree(source: [u8]) -> Tree fails json.Error | TreeMistake { tree.read(source) }
+
+// Reads a date such as "1820-03" or "about 1820", for a Society or a Submission that's built by
+// hand.
+pub fn parse_date(text: Str) -> Date? { dates.parse(text) }
+
+// A Society that's built by hand has to pass its `validate` first.
+pub fn assess(rules: Society, family: Tree) -> Assessment { membership.assess(rules, family) }
+
+// `assessment` has to be the one for these rules and this family.
+pub fn write_report(rules: Society, family: Tree, assessment: Assessment) -> Text {
+  report.write(rules, family, assessment)
+}
+
+// What the genealogist supplies.
+pub type Society = society.Society
+pub type ApprovedAncestor = society.ApprovedAncestor
+pub type Class = society.Class
+pub type Route = society.Route
+pub type Target = society.Target
+pub type Parents = society.Parents
+pub type Standing = society.Standing
+pub type Limits = chronology.Limits
+pub type SocietyMistake = society.Mistake
+
+// What an applicant sends.
+pub type Submission = tree.Submission
+pub type Person = tree.Person
+pub type Parentage = tree.Parentage
+pub type Marriage = tree.Marriage
+pub type Role = tree.Role
+pub type Evidence = tree.Evidence
+pub type Date = dates.Date
+pub type Tree = tree.Tree
+pub type Link = tree.Link
+pub type Bond = tree.Bond
+pub type TreeMistake = tree.Mistake
+
+// What's found.
+pub type Assessment = membership.Assessment
+pub type Verdict = membership.Verdict
+pub type Line = lines.Line
+pub type Step = pedigree.Step
+pub type Tie = pedigree.Tie
+pub type Caution = cautions.Caution
+
+// What's set aside, and why.
+pub type Screening = screening.Screening
+pub type Screened = screening.Screened
+pub type Lifetime = screening.Lifetime
+pub type Approval = screening.Approval
+pub type Fault = screening.Fault
+pub type Clash = generations.Clash
+pub type Dating = generations.Dating
+pub type Birth = generations.Birth
+pub type Life = chronology.Life
+pub type LifeConflict = chronology.LifeConflict
+pub type LinkConflict = chronology.LinkConflict
+pub type Span = dates.Span
