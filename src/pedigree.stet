@@ -150,7 +150,7 @@ table follows(parents: society.Parents, role: Role) -> Bool {
 pub fn Pedigree.is_goal(self, route: Route, person: Size) -> Bool {
   claim result == @may_end_at(route, person)
 
-  marks = @marks.get(person) else return false
+  marks = @marks[person]
   if person == @applicant
       and (route.to == :approved_ancestor or not route.through_marriage.is_empty()) {
     return false
