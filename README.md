@@ -49,7 +49,8 @@ See [examples/isla.json](examples/isla.json).
 | `marriages`? | Each has two `spouses`, a `date`?, `divorced`? and `evidence`?. The applicant is widowed if the spouse has a `died`, here or in the register, or was born too long ago to be alive. |
 
 Evidence is a list, and each item has a `kind` and a `source`?. Enter a link that's only suspected
-with no evidence, and the report will name it if it's the one to look for.
+with no evidence, and the report will name it if it's the one to look for. But if a documented link is
+set aside, try again without the guesses, since a wrong one can block it.
 
 A date is `1820`, `1820-03` or `1820-03-14`, by itself or as in `about 1820`, `before 1820`,
 `after 1820` and `between 1818 and 1822`. A birth father may have died ten months before the birth.
@@ -97,14 +98,16 @@ Of people and names:
   society's. A supported line ends at someone from the list that its route names.
 - A person is an approved ancestor exactly when the tree gives the register's id for them, and some
   life fits the dates of both.
+- Unless they divorced, a usable marriage counts as current exactly when some life that fits the
+  spouse's own dates, in the tree and the register, outlasts the day of the application.
 - No chain of usable parentages makes anyone their own ancestor.
 
 Of dates, where days of birth, death and marriage *fit* if they keep to the dates that are given and
 to the society's limits:
 - A person's dates are called impossible exactly when no life fits them.
 - A link is set aside for its own dates only if no two lives fit it.
-- Some days fit the whole of every usable line, and so of every supported one. Where two usable lines
-  lead to the same person, one life of that person fits both.
+- Some days fit the whole of every usable line that has a link, and so of every such supported one.
+  Where two usable lines lead to the same person, one life of that person fits both.
 - If some days fit a link together with the usable lines that it carries on from, it isn't set aside
   for dates across generations, whatever is wrong elsewhere in the tree. The one exception is where
   another link ends a possible line to the same person, and no days fit both links with their lines.
@@ -113,8 +116,12 @@ The proofs stop here:
 - They begin with the files already read, and each date already a span of days. Every month counts
   as 31 days, so a vague date can be met by a day such as 30 February.
 - Two spellings are the same if Stet's `unicode.name_key` says so.
-- Two lines that meet may need different days for someone younger. That's left to a caution, which is
+- Two lines may need different days for someone younger, a side branch may contradict a line, and a
+  current spouse's ancestors may make them too old to be alive. Those are left to a caution, which is
   only tested.
+- The applicant's own surname counts even if the applicant's dates are impossible.
+- A link's evidence plays no part in setting it aside. So a line that's documented and possible by
+  itself may not be usable, because of a wrong link that makes a loop with it or meets it.
 - They end at the `Assessment`, and don't cover the report or the exit code. Nor do they cover which
   reason is given where a person or a link is impossible, or the link that it's counted back from.
 
@@ -132,9 +139,12 @@ On drawn trees with vague and missing dates, loops and lines that meet:
 - That the shortest of equally strong lines is chosen, that adding the named records earns the class,
   and that a line is shown when all are blocked by links that were set aside. These are compared with
   a model that tries every line.
+- That a link is pointed out if it's entered both with and without an adoption or a divorce.
+- That the report shows the register's dates, and blames the right file for impossible ones.
+- That the search for lines visits nobody more than twice, or twice for each generation of a limit.
 
 By examples:
-- Reading the files and their dates, which spellings are the same, the other cautions, and the rest
-  of the report's text.
+- Reading the files and their dates, which spellings are the same, the other cautions, the rest of
+  the report's text, and calling the library from another project.
 
 Nothing checks that a cited record exists, or says what the applicant says it does.
