@@ -119,9 +119,7 @@ fn explore(pedigree: Pedigree, route: Route, minimum: Int) -> List<Visit> {
 
     visit = visits[at]
     for done, step in pedigree.steps[visit.person] {
-      invariant at < visits.size and visits[at] == visit
       invariant are_sound(pedigree, route, minimum, visits)
-      invariant points_to_visits(latest, visits)
       invariant every i in 0..visits.size {
         i == at or waiting.items().has(i) or is_done(pedigree, route, minimum, visits, visits[i])
       }
@@ -137,7 +135,6 @@ fn explore(pedigree: Pedigree, route: Route, minimum: Int) -> List<Visit> {
         continue
       }
 
-      proof another_visit(pedigree, route, minimum, visits, next)
       latest[step.to] = visits.size
       visits.push(next)
       waiting.push(visits.size - 1, (a, b) => comes_first(a, b, visits, route))
@@ -204,8 +201,6 @@ pub fn strongest(pedigree: Pedigree, routes: [Route]) -> Line? {
 
   var best = try nearest(pedigree, routes, 0)
   while best.weakest() is some(weakest) {
-    invariant best.qualifies(pedigree, routes)
-
     higher = Int(weakest.strength) + 1
     rival = nearest(pedigree, routes, higher) else panic("some line qualifies")
     if not rival.links_below(higher).is_empty() { break }

@@ -107,6 +107,7 @@ proof fn stays_settled(
   require before.is_settled(settled, tree, limits), after.differs_only_at(changed, before, tree)
   claim after.is_settled(settled, tree, limits)
 
+  // The links to the settled person start from the same days, and keep their clashes.
   prove every at in 0..tree.links.size {
     if leads_to(at, settled, tree, before.is_checked) {
       after.start_of(at, tree) == before.start_of(at, tree)

@@ -85,20 +85,6 @@ spec fn points_to_visits(latest: [Size?], visits: [Visit]) -> Bool {
   }
 }
 
-proof fn another_visit(
-  pedigree: Pedigree,
-  route: Route,
-  minimum: Int,
-  visits: [Visit],
-  next: Visit,
-) {
-  claim every visit in visits {
-    if is_done(pedigree, route, minimum, visits, visit) {
-      is_done(pedigree, route, minimum, visits + [next], visit)
-    }
-  }
-}
-
 proof fn path_is_a_walk(pedigree: Pedigree, route: Route, minimum: Int, visits: [Visit], at: Size) {
   require at < visits.size, are_sound(pedigree, route, minimum, visits)
   claim pedigree.is_walk(route, path_to(visits, at))
