@@ -8,32 +8,13 @@ Each is decided for now as it says.
   ancestor's own parent doesn't fit (only the parent's link goes). The applicant can lose every class.
   The alternative is that the weaker link yields. A new record could then set other links aside, and
   rule 7 below would have to allow for that.
-- **What do applicants send?** A JSON tree, as README.md describes. GEDCOM isn't read.
-- **Whose marriage counts?** Only the applicant's own, as the first link of a line. An ancestor's
-  marriage passes nothing down, so a step-parent isn't a parent.
 - **Does the applicant's own surname need a record?** No. That line has no links, so it has no
   weakest link and meets any minimum. The society is taken to check who the applicant is. So it
   counts even if the report calls the applicant's dates impossible, as when they died before
   applying. The alternative is to support no class then.
-- **Who says that a person in a tree is an approved ancestor?** The tree does, by the register's id.
-  The dates have to agree, and the report gives the register's name for the genealogist to compare.
-- **What if a child has two birth fathers, or two birth mothers?** Both links keep their own
-  strength, and the report points out the conflict. They may be one person entered twice. It's the
-  same for a link that's entered both with and without an adoption or a divorce. The alternative is
-  to count only the better documented link.
 - **What if the applicant has two current marriages, or their spouse has married again?** Each marriage
   counts as it's entered, and the report says nothing. The alternative is that a later marriage ends
   an earlier one.
-- **What if someone dies after the application?** The day of the application is taken as today, so a
-  later date in either file is impossible, and the report says so. To judge an old application by a
-  newer register, change its `applied`. The alternative is to count that person as then alive.
-- **What if lines are each possible, but not all at once?** That happens when they need different
-  birthdays for a descendant whose own is vague, whether or not they meet again. An undated child's
-  mother may have died before the father was 12. Dates are only carried up, so the links keep their
-  strength. The report names just one set of them that can't all be true, so there may be others. The
-  alternative is to set them aside, which would cost some applicants a sound line.
-- **Does adoption end a child's birth line?** No. A rule on adoption only says whether the adoptive
-  line counts as well.
 
 ## Rules that must always hold
 1. A line is never rated stronger than its weakest link.
@@ -47,6 +28,20 @@ Each is decided for now as it says.
 7. The records named for another class would really earn it, and no fewer would.
 
 ## Other rules
+- Applicants send a JSON tree. GEDCOM isn't read.
+- Only the applicant's own marriage counts, as the first link of a line. An ancestor's marriage passes
+  nothing down, so a step-parent isn't a parent.
+- Adoption doesn't end a child's birth line. A rule on adoption only says whether the adoptive line
+  counts as well.
+- The tree says who is an approved ancestor, by the register's id. The dates have to agree, and the
+  report gives the register's name for the genealogist to compare.
+- If a child has two birth fathers, or two birth mothers, both links keep their own strength, and the
+  report points out the conflict. It's the same for a link that's entered both with and without an
+  adoption or a divorce.
+- The day of the application is taken as today, so a later date in either file is impossible, even a
+  death. To judge an old application by a newer register, change its `applied`.
+- Lines that are each possible, but need different birthdays for a descendant whose own is vague, keep
+  their strength. The report names just one set of links that can't all be true, so there may be others.
 - Every link of a loop of ancestry is set aside, unless the dates show which link is wrong.
 - Where several generations can't fit between two dates, the oldest link of that stretch is set
   aside. Dates are carried up only the lines of the applicant and their spouses. In a side branch,
