@@ -3,6 +3,8 @@ import json
 import random
 import server/scenarios { CommandResult, run_command, start_command }
 import ./families { random_classes, random_dated_family }
+import ./samples
+import ./tree { Evidence, Marriage, Parentage, Person, Role }
 
 const example_society: Str = embed "../examples/society.json"
 const example_tree: Str = embed "../examples/isla.json"
@@ -234,4 +236,212 @@ test "drawn files give their assessment's report and exit code" (seed: u64) with
       }
     },
   )
+}
+
+// The owner's cases, each with its whole report.
+
+const macfarlanes: Str = """
+  \{
+    "name": "Clan MacFarlane Society",
+    "evidence": \{"statutory register": 90, "parish register": 70, "census": 50, "family tradition": 10},
+    "clan_surnames": ["MacFarlane"],
+    "approved_ancestors": [
+      \{"id": "A-17", "name": "Walter MacFarlane in Arrochar", "born": "about 1822", "died": "1889"}
+    ],
+    "classes": [
+      \{"name": "Lineal", "minimum_strength": 60, "routes": [
+        \{"to": "approved_ancestor", "parents": "either", "adoption": false}
+      ]},
+      \{"name": "Full", "minimum_strength": 50, "routes": [
+        \{"to": "clan_surname", "parents": "either", "adoption": true}
+      ]},
+      \{"name": "Associate", "minimum_strength": 50, "routes": [
+        \{"to": "clan_surname", "parents": "either", "adoption": true, "max_generations": 0,
+          "through_marriage": ["current"]}
+      ]}
+    ]
+  }
+  """
+
+const statutory: List<Evidence> = [Evidence { kind: "statutory register" }]
+
+// The id is the first name, in lower case.
+fn named(name: Str, born: Str = "", died: Str = "") -> Person {
+  (first, surname) = name.cut(' ')
+  Person { ..samples.person(first.lower_ascii(), born, died, surname else ""), name }
+}
+
+fn parent_of(child: Str, role: Role, parent: Str, evidence: [Evidence] = statutory) -> Parentage {
+  Parentage { child, parent, role, evidence }
+}
+
+// Runs the command on Ann's tree, and expects `report` after the heading.
+fn expect_anns_report(
+  people: [Person],
+  parentages: [Parentage],
+  marriages: [Marriage] = [],
+  exit_code: u8 = 0,
+  report: Str = "",
+) {
+  applied = samples.tree_of(people, []).applied
+  family = json.encode(tree.Submission { applicant: "ann", applied, people, parentages, marriages })
+  heading = "Clan MacFarlane Society: application of {people[0].name} [ann] on 2027-01-08"
+  scenarios.run(main, autostart: false, files: [("society", macfarlanes), ("tree", family)], () => {
+    expect run_command("society tree")
+      == CommandResult { exit_code, stdout: "{heading}\n{report}\n" }
+  })
+}
+
+// Effie is the mother of both Jean and Hugh, who were born 75 years apart.
+fn expect_report_on_effie(
+  of_jean: [Evidence],
+  of_tom: [Evidence],
+  of_hugh: [Evidence],
+  exit_code: u8,
+  report: Str,
+) {
+  people = [
+    named("Ann Reid", "1960"),
+    named("Jean Kerr", "1935"),
+    named("Tom Reid", "1930"),
+    named("Hugh Reid", "1860"),
+    named("Effie MacFarlane"),
+  ]
+  parentages = [
+    parent_of("ann", :mother, "jean"),
+    parent_of("jean", :mother, "effie", of_jean),
+    parent_of("ann", :father, "tom"),
+    parent_of("tom", :father, "hugh", of_tom),
+    parent_of("hugh", :mother, "effie", of_hugh),
+  ]
+  expect_anns_report(people, parentages, exit_code: exit_code, report: report)
+}
+
+test "a guess that leaves an ancestor no birthday yields to a documented line" with scenarios {
+  report = """
+    Recommended class: Full
+
+    Lineal (needs strength 60): not supported
+      No line in this tree fits its rules.
+
+    Full (needs strength 50): supported
+      Strongest line, rated 90, to the clan surname MacFarlane:
+         90  Jean Kerr [jean] as mother of Ann Reid [ann]: statutory register  <- weakest link
+         90  Effie MacFarlane [effie] as mother of Jean Kerr [jean]: statutory register
+
+    Associate (needs strength 50): not supported
+      No line in this tree fits its rules.
+
+    Set aside:
+      Effie MacFarlane [effie] as mother of Hugh Reid [hugh, b. 1860]: no birthday fits both this line and the one through Effie MacFarlane [effie] as mother of Jean Kerr [jean, b. 1935].
+    """
+  expect_report_on_effie(statutory, statutory, [], 0, report)
+}
+
+test "a guess that makes an ancestor too young for her documented father yields" with scenarios {
+  people = [
+    named("Ann Reid", "1980"),
+    named("Jean Kerr", "1955"),
+    named("Tom Reid", "1930"),
+    named("Effie MacFarlane"),
+    Person { ..named("Walter MacFarlane"), approved_as: "A-17" },
+  ]
+  parentages = [
+    parent_of("ann", :father, "tom"),
+    parent_of("tom", :mother, "effie"),
+    parent_of("effie", :father, "walter"),
+    parent_of("ann", :mother, "jean"),
+    parent_of("jean", :mother, "effie", []),
+  ]
+  report = """
+    Recommended class: Lineal
+
+    Lineal (needs strength 60): supported
+      Strongest line, rated 90, to approved ancestor A-17, Walter MacFarlane in Arrochar:
+         90  Tom Reid [tom] as father of Ann Reid [ann]: statutory register  <- weakest link
+         90  Effie MacFarlane [effie] as mother of Tom Reid [tom]: statutory register
+         90  Walter MacFarlane [walter] as father of Effie MacFarlane [effie]: statutory register
+
+    Full (needs strength 50): supported
+      Strongest line, rated 90, to the clan surname MacFarlane:
+         90  Tom Reid [tom] as father of Ann Reid [ann]: statutory register  <- weakest link
+         90  Effie MacFarlane [effie] as mother of Tom Reid [tom]: statutory register
+
+    Associate (needs strength 50): not supported
+      No line in this tree fits its rules.
+
+    Set aside:
+      Effie MacFarlane [effie] as mother of Jean Kerr [jean, b. 1955]: no birthday fits both this line and the one through Effie MacFarlane [effie] as mother of Tom Reid [tom, b. 1930].
+    """
+  expect_anns_report(people, parentages, report: report)
+}
+
+test "a family tradition that closes a loop yields" with scenarios {
+  people = [named("Ann Reid", "1960"), named("Jean Kerr"), named("Effie MacFarlane")]
+  parentages = [
+    parent_of("ann", :mother, "jean"),
+    parent_of("jean", :mother, "effie"),
+    parent_of("effie", :mother, "jean", [Evidence { kind: "family tradition" }]),
+  ]
+  report = """
+    Recommended class: Full
+
+    Lineal (needs strength 60): not supported
+      No line in this tree fits its rules.
+
+    Full (needs strength 50): supported
+      Strongest line, rated 90, to the clan surname MacFarlane:
+         90  Jean Kerr [jean] as mother of Ann Reid [ann]: statutory register  <- weakest link
+         90  Effie MacFarlane [effie] as mother of Jean Kerr [jean]: statutory register
+
+    Associate (needs strength 50): not supported
+      No line in this tree fits its rules.
+
+    Set aside:
+      Jean Kerr [jean] as mother of Effie MacFarlane [effie]: it's part of a loop that makes someone their own ancestor.
+    """
+  expect_anns_report(people, parentages, report: report)
+}
+
+test "lines that disagree are rated by their weakest links, and not their last" with scenarios {
+  report = """
+    Recommended class: Full
+
+    Lineal (needs strength 60): not supported
+      No line in this tree fits its rules.
+
+    Full (needs strength 50): supported
+      Strongest line, rated 70, to the clan surname MacFarlane:
+         90  Jean Kerr [jean] as mother of Ann Reid [ann]: statutory register
+         70  Effie MacFarlane [effie] as mother of Jean Kerr [jean]: parish register  <- weakest link
+
+    Associate (needs strength 50): not supported
+      No line in this tree fits its rules.
+
+    Set aside:
+      Effie MacFarlane [effie] as mother of Hugh Reid [hugh, b. 1860]: no birthday fits both this line and the one through Effie MacFarlane [effie] as mother of Jean Kerr [jean, b. 1935].
+    """
+  parish = [Evidence { kind: "parish register" }]
+  expect_report_on_effie(parish, [Evidence { kind: "census" }], statutory, 0, report)
+}
+
+test "equal lines that disagree both lose their links" with scenarios {
+  report = """
+    No class is supported.
+
+    Lineal (needs strength 60): not supported
+      No line in this tree fits its rules.
+
+    Full (needs strength 50): not supported
+      A line to the clan surname MacFarlane would fit its rules, but for:
+        Effie MacFarlane [effie] as mother of Jean Kerr [jean, b. 1935]: set aside
+
+    Associate (needs strength 50): not supported
+      No line in this tree fits its rules.
+
+    Set aside:
+      Effie MacFarlane [effie] as mother of Jean Kerr [jean, b. 1935]: no birthday fits both this line and the one through Effie MacFarlane [effie] as mother of Hugh Reid [hugh, b. 1860].
+      Effie MacFarlane [effie] as mother of Hugh Reid [hugh, b. 1860]: no birthday fits both this line and the one through Effie MacFarlane [effie] as mother of Jean Kerr [jean, b. 1935].
+    """
+  expect_report_on_effie(statutory, statutory, statutory, 1, report)
 }
