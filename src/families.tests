@@ -21,6 +21,13 @@ pub fn Family.society(self, classes: [Class]) -> Society {
 
 pub fn Family.tree(self) -> Tree { tree_of(@people, @parentages, @marriages) }
 
+// `link` counts the parentages and then the marriages. Each kind of evidence is named for its
+// strength.
+pub fn Family.strength(self, link: Int) -> Int {
+  evidence = @parentages.get(link)?.evidence else @marriages[link - @parentages.size].evidence
+  evidence.filter_map(item => item.kind.to_int()).max() else 0
+}
+
 fn pick<T: Copy + Owned>(edit rng: random.Rng, choices: [T]) -> T {
   choices[rng.below(choices.size)]
 }
@@ -145,6 +152,49 @@ pub fn random_dated_line(edit rng: random.Rng) -> Family {
   }
 
   family
+}
+
+// A family whose lines cross and meet, with few dates and few strengths, so that they often
+// disagree and often tie.
+pub fn random_tangle(edit rng: random.Rng) -> Family {
+  size = 5 + rng.below(5)
+  var family = Family { people: [], parentages: [], marriages: [] }
+  for at in 0..size {
+    born = random_date(edit rng, 1990 - 22 * at - rng.below(30), if at < 4 { 2 } else { 4 })
+    family.people.push(Person {
+      ..person("{at}", surname: ["", "", "Gunn", "Wilson"][rng.below(4)]),
+      name: "George Gunn",
+      born,
+    })
+  }
+
+  family.people[0].surname = ""
+  family.people[size - 1].approved_as = "A"
+  for _ in 0..size + rng.below(size) {
+    child = rng.below(size - 1)
+    parent = if rng.below(25) == 0 {
+      rng.below(size)
+    } else {
+      min(child + 1 + rng.below(3), size - 1)
+    }
+
+    family.parentages.push(Parentage {
+      ..father("{child}", "{parent}", pick(edit rng, [0, 3, 6, 9, 9])),
+      role: pick(edit rng, [tree.Role.father, :mother, :mother]),
+    })
+  }
+
+  for _ in 0..rng.below(3) {
+    wedding = marriage("0", "{1 + rng.below(3)}", strength: pick(edit rng, [0, 3, 6, 9]))
+    family.marriages.push(Marriage { ..wedding, date: random_date(edit rng, 2000, 2) })
+  }
+
+  family
+}
+
+// A dated family or a tangle.
+pub fn random_conflicts(edit rng: random.Rng) -> Family {
+  if rng.below(2) == 0 { random_dated_family(edit rng) } else { random_tangle(edit rng) }
 }
 
 // Gives a date one time in `odds`.

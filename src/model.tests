@@ -89,20 +89,12 @@ fn Model.lines_from(self, id: Str, route: Route, below: List<Text>) -> List<List
   found
 }
 
-fn Model.strength(self, link: Int) -> Int {
-  items = if link < @family.parentages.size {
-    @family.parentages[link].evidence
-  } else {
-    @family.marriages[link - @family.parentages.size].evidence
-  }
-
-  items.first()?.kind.to_int() else 0
+fn Model.rating(self, line: [Int]) -> Int {
+  line.map(link => @family.strength(link)).min() else no_links
 }
 
-fn Model.rating(self, line: [Int]) -> Int { line.map(link => @strength(link)).min() else no_links }
-
 fn Model.lacking(self, line: [Int], class: Class) -> List<Int> {
-  line.filter(link => @strength(link) < class.minimum_strength)
+  line.filter(link => @family.strength(link) < class.minimum_strength)
 }
 
 fn Family.assessed(self, classes: [Class]) -> membership.Assessment {

@@ -45,12 +45,6 @@ fn Family.called(self, link: Int) -> Text {
   "marriage{on} of George Gunn [{marriage.spouses.0}] and George Gunn [{marriage.spouses.1}]"
 }
 
-// Each kind of evidence is named for its strength.
-fn Family.strength(self, link: Int) -> Int {
-  evidence = @parentages.get(link)?.evidence else @marriages[link - @parentages.size].evidence
-  evidence.filter_map(item => item.kind.to_int()).max() else 0
-}
-
 fn Family.goal(self, class: Class, line: Line) -> Text {
   surname = @people[line.steps.last()?.to else 0].surname
   match class.routes[line.route].to {
