@@ -1,7 +1,7 @@
 // A screened tree as the society sees it, and what makes a line through it qualify.
 import ./screening { Screening }
-import ./society { Route, Society, Spellings, Standing, Strength, is_listed }
-import ./tree { Evidence, Link, Role, Tree }
+import ./society { Route, Society, Spellings, Standing, Strength, is_listed, is_rated, strength_of }
+import ./tree { Link, Role, Tree }
 
 // `marks` and `steps` have an item for each person.
 pub data Pedigree { applicant: Size, marks: List<Marks>, steps: List<List<Step>> }
@@ -106,19 +106,6 @@ table standing(is_divorced: Bool, has_spouse_died: Bool) -> Standing {
   false | false => :current
 }
 
-// A link is as strong as its best evidence. Weak records don't add up to a strong one, and a kind
-// that the society doesn't list counts for nothing.
-pub fn strength_of(society: Society, evidence: [Evidence]) -> Strength {
-  claim is_rated(society, evidence, result)
-
-  var best: Strength = 0
-  for item in evidence {
-    if society.evidence.get(item.kind) is some(strength) { best = max(best, strength) }
-  }
-
-  best
-}
-
 // Whether a line by this route, of `links_so_far` links that end at `person`, may go on by `step`.
 pub fn Pedigree.allows(self, route: Route, person: Size, links_so_far: Size, step: Step) -> Bool {
   claim result == @permits(route, person, links_so_far, step)
@@ -178,13 +165,6 @@ pub spec fn Step.is_faithful(self, society: Society, tree: Tree, screening: Scre
       and (standing == :divorced) == is_divorced
       and if not is_divorced { (standing == :current) == screening.people[@to].is_living }
   }
-}
-
-// Whether `strength` is that of the best evidence, or 0 if the society lists none of it.
-pub spec fn is_rated(society: Society, evidence: [Evidence], strength: Strength) -> Bool {
-  every item in evidence {
-    if society.evidence.get(item.kind) is some(each) { each <= strength }
-  } and (strength == 0 or any item in evidence { society.evidence.get(item.kind) == strength })
 }
 
 pub spec fn Step.is_usable(self, society: Society, tree: Tree, screening: Screening) -> Bool {

@@ -12,13 +12,6 @@ fn Pedigree.onward(self, route: Route, from: Size = 0, links: Size = 0) -> List<
   @steps[from].filter(step => @allows(route, from, links, step)).map(step => step.to)
 }
 
-test "a link is as strong as its best evidence, and no stronger" {
-  kinds = ["3", "5", "hearsay", "5"].map(kind => Evidence { kind })
-  expect strength_of(society_with([]), kinds) == 5
-  expect strength_of(society_with([]), kinds[2..3]) == 0
-  expect strength_of(society_with([]), []) == 0
-}
-
 test "the rules say which parents count" {
   people = ["me", "dad", "mum", "new dad", "new mum", "impossible"].map(
     id => person(id, died: if id == "impossible" { "1800" } else { "" })

@@ -3,6 +3,7 @@ import json { Json }
 import unicode
 import ./chronology
 import ./dates { Date }
+import ./tree { Evidence }
 
 // Higher is stronger. A link with no evidence has strength 0.
 pub type Strength = u32
@@ -86,6 +87,26 @@ pub fn Society.validate(self) fails Mistake {
 
   // A blank spelling would match everyone whose surname is unknown.
   if Spellings.of(@clan_surnames + @associated_surnames).has("") { fail Mistake.blank_surname }
+}
+
+// A link is as strong as its best evidence. Weak records don't add up to a strong one, and a kind
+// that the society doesn't list counts for nothing.
+pub fn strength_of(society: Society, evidence: [Evidence]) -> Strength {
+  claim is_rated(society, evidence, result)
+
+  var best: Strength = 0
+  for item in evidence {
+    if society.evidence.get(item.kind) is some(strength) { best = max(best, strength) }
+  }
+
+  best
+}
+
+// Whether `strength` is that of the best evidence, or 0 if the society lists none of it.
+pub spec fn is_rated(society: Society, evidence: [Evidence], strength: Strength) -> Bool {
+  every item in evidence {
+    if society.evidence.get(item.kind) is some(each) { each <= strength }
+  } and (strength == 0 or any item in evidence { society.evidence.get(item.kind) == strength })
 }
 
 // The kinds of evidence that would bring a link up to `minimum`, strongest first.

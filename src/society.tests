@@ -1,3 +1,5 @@
+import ./samples
+
 const example: [u8] = embed "../examples/society.json"
 
 test "the example is read" {
@@ -33,4 +35,11 @@ test "only the listed spellings are accepted, in any case" {
   spellings = Spellings.of(["MacFarlane", "MacPhàrlain"])
   expect spellings.has(" MACFARLANE") and spellings.has("MACPHÀRLAIN")
   expect not spellings.has(each("McFarlane", "Mac Farlane", "MacPharlain", ""))
+}
+
+test "a link is as strong as its best evidence, and no stronger" {
+  kinds = ["3", "5", "hearsay", "5"].map(kind => Evidence { kind })
+  expect strength_of(samples.society_with([]), kinds) == 5
+  expect strength_of(samples.society_with([]), kinds[2..3]) == 0
+  expect strength_of(samples.society_with([]), []) == 0
 }
