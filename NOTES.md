@@ -42,7 +42,8 @@ Each is decided for now as it says.
   death. To judge an old application by a newer register, change its `applied`.
 - Lines that are each possible, but need different birthdays for a descendant whose own is vague, keep
   their strength. The report names just one set of links that can't all be true, so there may be others.
-- Every link of a loop of ancestry is set aside, unless the dates show which link is wrong.
+- Each loop of ancestry loses its weakest link, or all that tie for weakest, unless the dates show
+  which link is wrong. That's so even if another loop has cost it a stronger link too.
 - Where several generations can't fit between two dates, the oldest link of that stretch is set
   aside. Dates are carried up only the lines of the applicant and their spouses. In a side branch,
   a link is set aside only for its own dates or a loop, and a wider contradiction is pointed out.

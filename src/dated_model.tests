@@ -223,7 +223,12 @@ pub type Finding = usable | impossible | in_a_loop | along_line | between_lines
 fn Family.findings(self, kept: [Hop]) -> List<Finding> {
   hops = @hops()
   possible = hops.filter(hop => @is_possible(hop))
-  sound = possible.filter(hop => not @closes_loop(hop, possible))
+  sound = possible.filter(
+    hop => not @closes_loop(
+      hop,
+      possible.filter(other => @strength(other.link) >= @strength(hop.link)),
+    )
+  )
   lines = hops.map(hop => @lines_ending(hop, kept))
   fitting = sound.filter(hop => lines[hop.link].all(line => @could_end_alike([line])))
   hops.map(hop => {

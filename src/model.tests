@@ -28,11 +28,12 @@ fn Family.member(self, id: Str) -> Person {
   @people.first_where(each => each.id == id) else panic("{id} is in the family")
 }
 
-fn Family.descends_from(self, id: Str, ancestor: Str) -> Bool {
+// Whether they do by links of at least the minimum strength.
+fn Family.descends_from(self, id: Str, ancestor: Str, minimum: Int) -> Bool {
   var found = Set<Text>.of([id])
   for _ in @people {
-    for link in @parentages {
-      if found.has(link.child) { _ = found.add(link.parent) }
+    for at, link in @parentages {
+      if found.has(link.child) and @strength(at) >= minimum { _ = found.add(link.parent) }
     }
   }
 
@@ -172,7 +173,7 @@ test "every verdict agrees with trying every line" (seed: u64) {
     assessment = check_verdicts(edit rng, family)
     for at, link in family.parentages {
       expect (assessment.screening.faults[at] is not none)
-        == family.descends_from(link.parent, link.child)
+        == family.descends_from(link.parent, link.child, family.strength(at))
     }
   }
 }

@@ -1,12 +1,12 @@
-// Sets aside the links that can't be true, before any line is looked for. Evidence plays no part
-// here, so finding a better record never changes what's set aside.
+// Sets aside the links that can't be true, before any line is looked for. Evidence never rescues a
+// link that's impossible by itself, but where links conflict, the weaker yields.
 part proofs/screening
 
 import ./chronology { Life, LifeConflict, LinkConflict }
 import ./dates { Span }
 import ./generations { Clash, Dating }
 import ./loops
-import ./society { ApprovedAncestor, Society }
+import ./society { ApprovedAncestor, Society, Strength, is_rated, strength_of }
 import ./tree { Link, Person, Tree }
 import ./truth { Days, fits_link, fits_person, longest }
 
@@ -58,7 +58,7 @@ pub fn screen(society: Society, tree: Tree) -> Screening {
     }
   }
 
-  // A link is blamed for a loop only if it's in one.
+  // A link is blamed for a loop only if it's in one that has no weaker link.
   claim every at, link in tree.links {
     if result.faults[at] == :own_ancestor { closes_loop(link, result.people, society, tree) }
   }
@@ -70,13 +70,9 @@ pub fn screen(society: Society, tree: Tree) -> Screening {
   people = List.filled_by(tree.people.size, at => screen_person(society, register, tree, at))
   var faults = tree.links.map(link => own_fault(link, people, society, tree))
 
-  // The dates have had their say, so nothing tells which link of a loop is the wrong one.
-  ranks = rank_people(society, tree, people, faults)
-  for at, link in tree.links {
-    if link.is_parentage() and faults[at] is none and ranks[link.to] >= ranks[link.from] {
-      faults[at] = :own_ancestor
-    }
-  }
+  // The dates have had their say, so only evidence tells which link of a loop is the wrong one.
+  strengths = tree.links.map(link => strength_of(society, link.evidence))
+  ranks = break_loops(edit faults, strengths, people, society, tree)
 
   lives = people.map(person => person.life())
   is_checked = faults.map(fault => fault is none)
@@ -171,6 +167,7 @@ pub spec fn is_possible(link: Link, people: [Screened], society: Society, tree: 
 pub spec fn is_possible_parent(
   parent: Int,
   child: Int,
+  minimum: Int,
   people: [Screened],
   society: Society,
   tree: Tree,
@@ -179,22 +176,32 @@ pub spec fn is_possible_parent(
     link.is_parentage()
       and link.from == child
       and link.to == parent
+      and strength_of(society, link.evidence) >= minimum
       and is_possible(link, people, society, tree)
   }
 }
 
-// Whether the tree gives each person in `line` the next as a parent, with dates that allow it.
-pub spec fn is_descent(line: [Int], people: [Screened], society: Society, tree: Tree) -> Bool {
+// Whether the tree gives each person in `line` the next as a parent, with dates that allow it and
+// at least the minimum strength.
+pub spec fn is_descent(
+  line: [Int],
+  minimum: Int,
+  people: [Screened],
+  society: Society,
+  tree: Tree,
+) -> Bool {
   line.size > 0 and every i in 1..line.size {
-    is_possible_parent(line[i], line[i - 1], people, society, tree)
+    is_possible_parent(line[i], line[i - 1], minimum, people, society, tree)
   }
 }
 
-// Whether the link is a parentage whose parent is the child, or descends from the child.
+// Whether the link is a parentage whose parent is the child, or descends from the child by links
+// that are no weaker.
 pub spec fn closes_loop(link: Link, people: [Screened], society: Society, tree: Tree) -> Bool {
   link.is_parentage()
     and (link.to == link.from or any path: loops.Path {
-      is_descent(path.people, people, society, tree) and path.joins(link.to, link.from)
+      is_descent(path.people, strength_of(society, link.evidence), people, society, tree)
+        and path.joins(link.to, link.from)
     })
 }
 
@@ -356,34 +363,33 @@ fn own_fault(link: Link, people: [Screened], society: Society, tree: Tree) -> Fa
   none
 }
 
-// Ranks each parent below their child, except in a loop of the links that have no fault.
-fn rank_people(society: Society, tree: Tree, people: [Screened], faults: [Fault?]) -> List<u32> {
-  proved require faults.size == tree.links.size
-  proved require every at, link in tree.links {
-    if faults[at] is none { is_possible(link, people, society, tree) }
-  }
+// Sets aside the weakest links of each loop of the links that have no fault. Returns ranks that put
+// each parent below their child by the rest.
+fn break_loops(
+  edit faults: List<Fault?>,
+  strengths: [Strength],
+  people: [Screened],
+  society: Society,
+  tree: Tree,
+) -> List<u32> {
+  loop {
+    parentages = List<Size>
+      .filled_by(tree.links.size, at => at)
+      .filter(at => tree.links[at].is_parentage() and faults[at] is none)
+    edges = parentages.map(at => (Int(tree.links[at].from), Int(tree.links[at].to)))
+    ranks = loops.ranks(tree.people.size, edges)
+    in_loops = parentages.filter(at => ranks[tree.links[at].to] >= ranks[tree.links[at].from])
+    if in_loops.is_empty() { return ranks }
 
-  claim result.size == tree.people.size
-  claim every at, link in tree.links {
-    if link.is_parentage() and faults[at] is none and result[link.to] >= result[link.from] {
-      closes_loop(link, people, society, tree)
+    // Loops that touch share a rank. Those that outlast its weakest links are found next time.
+    var weakest = Map<u32, Strength>()
+    for at in in_loops {
+      edit least = weakest.get_or_insert(ranks[tree.links[at].from], strengths[at])
+      least = min(least, strengths[at])
+    }
+
+    for at in in_loops {
+      if weakest.get(ranks[tree.links[at].from]) == strengths[at] { faults[at] = :own_ancestor }
     }
   }
-
-  var edges = List<(Int, Int)>()
-  for at, link in tree.links {
-    invariant every i in 0..at {
-      if tree.links[i].is_parentage() and faults[i] is none {
-        edges.has((tree.links[i].from, tree.links[i].to))
-      }
-    }
-
-    if link.is_parentage() and faults[at] is none { edges.push((link.from, link.to)) }
-  }
-
-  prove every path: loops.Path {
-    if loops.is_path(edges, path.people) { is_descent(path.people, people, society, tree) }
-  }
-
-  loops.ranks(tree.people.size, edges)
 }

@@ -33,7 +33,7 @@ test "impossible marriages are set aside" {
     == [:own_spouse, :married_after_application, :conflict(:no_day_to_marry), none]
 }
 
-test "every link of a loop is set aside, even an adoption, and no other" {
+test "every link of a loop of equals is set aside, even an adoption, and no other" {
   people = [person("me"), person("a"), person("b"), person("c")]
   parentages = [
     father("me", "a"),
@@ -46,9 +46,17 @@ test "every link of a loop is set aside, even an adoption, and no other" {
     == [none, :own_ancestor, :own_ancestor, none, :own_ancestor]
 }
 
+test "each loop loses just its weakest links, even if it shares a link with another" {
+  people = [person("me"), person("a"), person("b"), person("c")]
+  parentages = [father("a", "b", 5), father("b", "c", 3), father("c", "a", 3)]
+  expect screened(people, parentages).faults == [none, :own_ancestor, :own_ancestor]
+  expect screened(people, parentages + [father("b", "a", 9)]).faults
+    == [:own_ancestor, :own_ancestor, :own_ancestor, none]
+}
+
 test "a loop that the dates break keeps its other links" {
   people = [person("me", "1980"), person("a", "1950"), person("b", "1920")]
-  parentages = [father("me", "a"), father("a", "b"), father("b", "me")]
+  parentages = [father("me", "a"), father("a", "b", each(0, 9)), father("b", "me")]
   expect screened(people, parentages).faults == [none, none, :conflict(:parent_too_young)]
 }
 
