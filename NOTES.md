@@ -2,12 +2,10 @@
 
 ## Open questions about the spec
 Each is decided for now as it says.
-- **Should a guess be able to block a documented line?** It can, since evidence plays no part in what's
-  set aside. A link with no evidence does so if it closes a loop, if it leaves a shared ancestor no
-  birthday (both lines' links to that ancestor go), or if it narrows that birthday until the
-  ancestor's own parent doesn't fit (only the parent's link goes). The applicant can lose every class.
-  The alternative is that the weaker link yields. A new record could then set other links aside, and
-  rule 7 below would have to allow for that.
+- **Does a line that has lost its link still count against others?** Yes, against any that's no
+  stronger, since the ticket compares lines two at a time. So a guess can't win because two records
+  cancel out. The alternative is to compare only with usable lines, and then the records named for a
+  class might not earn it.
 - **Does the applicant's own surname need a record?** No. That line has no links, so it has no
   weakest link and meets any minimum. The society is taken to check who the applicant is. So it
   counts even if the report calls the applicant's dates impossible, as when they died before
@@ -25,7 +23,10 @@ Each is decided for now as it says.
    missing never counts against anyone.
 6. An applicant gets the best class that their tree supports, by its strongest line, and never a
    class that it doesn't support.
-7. The records named for another class would really earn it, and no fewer would.
+7. The records named for another class would really earn it, and no fewer on a usable line would.
+   That needn't hold where they would also strengthen a line that was set aside.
+8. Adding a link never costs the applicant a line that's stronger than that link. A line that's usable
+   with every link weaker than its rating taken out stays usable with them in.
 
 ## Other rules
 - Applicants send a JSON tree. GEDCOM isn't read.
@@ -47,8 +48,16 @@ Each is decided for now as it says.
 - Where several generations can't fit between two dates, the oldest link of that stretch is set
   aside. Dates are carried up only the lines of the applicant and their spouses. In a side branch,
   a link is set aside only for its own dates or a loop, and a wider contradiction is pointed out.
-- An ancestor on two such lines has to fit both, with one birthday. A third line to them is kept if
-  it disagrees with neither.
+- An ancestor on two such lines has to fit both, with one birthday. If none does, the weaker line loses
+  its link to them, and equal lines both do. Each is rated by its weakest link up to there. A third
+  line to them is kept if it disagrees with no line that's at least as strong.
+- A weaker line also loses that link if it would leave the ancestor no birthday that fits the rest of
+  a stronger line, further up.
+- Where weaker lines are to blame only together, the weakest yields, or all that tie for weakest. Each
+  loses the link by which it joins a stronger line.
+- A line that loses for what's further up is given the same reason as one that leaves no birthday. It
+  names the strongest line's link to the ancestor where they join, even if a third line shares the blame.
+- Evidence never rescues a link or a line that's impossible by itself.
 - An adoptive parent only has to be older than the child, and to have lived until the child's birth.
 - 29 February is a date in every fourth year before 1752, as it was in Scotland.
 - An applicant who is in the register isn't their own approved ancestor. A spouse who is in it counts

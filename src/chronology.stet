@@ -212,6 +212,31 @@ pub fn parent_birth(
   birth.overlap(parent.birth)
 }
 
+// Limits on a parent's birth, from those on the child's. Each end comes from the same end, even if
+// the two have crossed.
+pub fn limits_on_parent(
+  child: Span,
+  parent: Life,
+  role: Role,
+  is_adoption: Bool,
+  limits: Limits,
+) -> Span {
+  ages = limits.parent_ages(role, is_adoption)
+  Span {
+    first: child.first - ages.last,
+    last: min(child.last, parent.last_child(role, is_adoption)) - ages.first,
+  }
+}
+
+// The same, the other way.
+pub fn limits_on_child(parent: Life, role: Role, is_adoption: Bool, limits: Limits) -> Span {
+  ages = limits.parent_ages(role, is_adoption)
+  Span {
+    first: parent.birth.first + ages.first,
+    last: min(parent.birth.last + ages.last, parent.last_child(role, is_adoption)),
+  }
+}
+
 // Whether someone born on `born`, who lived no later than `last_day`, could marry on `day`.
 pub spec fn could_marry(born: Int, last_day: Int, day: Int, limits: Limits) -> Bool {
   born <= day <= last_day and limits.youngest_spouse <= (day - born) / year <= limits.longest_life

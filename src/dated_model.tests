@@ -4,7 +4,8 @@ import random
 import ./cautions
 import ./chronology { LinkConflict }
 import ./dates { Date }
-import ./families { Family, random_dated_family }
+import ./families { Family, random_conflicts, random_dated_family }
+import ./generations { Clash }
 import ./inequalities { Rules, today, year }
 import ./screening { Screening }
 
@@ -216,11 +217,73 @@ fn Family.lines_ending(self, last: Hop, kept: [Hop]) -> List<List<Hop>> {
   lines
 }
 
-pub type Finding = usable | impossible | in_a_loop | along_line | between_lines
+fn Family.rating(self, line: [Hop]) -> Int {
+  line.map(hop => @strength(hop.link)).min() else panic("a line has a link")
+}
 
-// What should become of each link. A link is judged by the lines that lead to it, so the younger
-// links in `kept` can be taken from the library: if it's wrong, it's wrong first about one of them.
-fn Family.findings(self, kept: [Hop]) -> List<Finding> {
+// The lines that end with each link, given the links that were kept.
+data Lines { kept: List<Hop>, ending: List<List<List<Hop>>>, ratings: List<Int> }
+
+// A link that no line reaches is rated -1.
+fn Family.lines(self, kept: [Hop]) -> Lines {
+  ending = @hops().map(hop => @lines_ending(hop, kept))
+  Lines {
+    kept,
+    ending,
+    ratings: ending.map(lines => lines.map(line => @rating(line)).max() else -1),
+  }
+}
+
+fn Family.at_least(self, rating: Int, lines: [List<Hop>]) -> List<List<Hop>> {
+  lines.filter(line => @rating(line) >= rating)
+}
+
+// A link is judged by the strongest lines that end with it.
+fn Family.strongest(self, hop: Hop, lines: Lines) -> List<List<Hop>> {
+  @at_least(lines.ratings[hop.link], lines.ending[hop.link])
+}
+
+// The lines that end with `other`, and that the hop has to agree with: the stronger ones if it's
+// kept, and otherwise its strongest, unless those are weaker.
+fn Family.opposing(self, hop: Hop, other: Hop, lines: Lines) -> List<List<Hop>> {
+  rating = lines.ratings[hop.link]
+  if other == hop or other.to != hop.to or lines.ratings[other.link] < rating { return [] }
+  if lines.kept.has(other) and lines.ratings[other.link] > rating {
+    @at_least(rating + 1, lines.ending[other.link])
+  } else {
+    @strongest(other, lines)
+  }
+}
+
+// The line, and every way that it can go on by some of `hops`.
+fn Family.continued(self, line: List<Hop>, hops: [Hop]) -> List<List<Hop>> {
+  onward = hops.filter(hop => not @is_marriage(hop) and hop.from == line[line.size - 1].to)
+  [line] + onward.flat_map(hop => @continued(line + [hop], hops))
+}
+
+// Whether a line that ends with the hop, and goes on by the links of stronger lines, is impossible,
+// or disagrees with a stronger line that's usable, or with one that such a link has to agree with.
+fn Family.spoils_the_rest(self, hop: Hop, lines: Lines, fitting: [Hop]) -> Bool {
+  rating = lines.ratings[hop.link]
+  stronger = lines.kept.filter(other => lines.ratings[other.link] > rating)
+  @strongest(hop, lines).flat_map(line => @continued(line, stronger)).any(line => {
+    last = line[line.size - 1]
+    usable = stronger
+      .filter(other => other.to == last.to)
+      .flat_map(other => @at_least(rating + 1, lines.ending[other.link]))
+    lost = fitting
+      .filter(other => last != hop and not lines.kept.has(other))
+      .flat_map(other => @opposing(last, other, lines))
+    @disagree([line], usable + lost)
+  })
+}
+
+pub type Finding = usable | impossible | in_a_loop | along_line | between_lines | further_up
+
+// What should become of each link, but for lines that are only to blame together. A link is judged
+// by the lines that lead to it and by stronger ones, so `lines` can be taken from the library: if
+// it's wrong, it's wrong first about a younger or a stronger link.
+fn Family.findings(self, lines: Lines) -> List<Finding> {
   hops = @hops()
   possible = hops.filter(hop => @is_possible(hop))
   sound = possible.filter(
@@ -229,18 +292,35 @@ fn Family.findings(self, kept: [Hop]) -> List<Finding> {
       possible.filter(other => @strength(other.link) >= @strength(hop.link)),
     )
   )
-  lines = hops.map(hop => @lines_ending(hop, kept))
-  fitting = sound.filter(hop => lines[hop.link].all(line => @could_end_alike([line])))
+  fitting = sound.filter(hop => @strongest(hop, lines).all(line => @could_end_alike([line])))
   hops.map(hop => {
     if not possible.has(hop) { return :impossible }
     if not sound.has(hop) { return :in_a_loop }
     if not fitting.has(hop) { return :along_line }
 
-    has_rival = fitting.any(
-      other => other != hop and other.to == hop.to and @disagree(lines[hop.link], lines[other.link])
-    )
-    if has_rival { :between_lines } else { :usable }
+    rivals =
+      fitting.filter(other => @disagree(@strongest(hop, lines), @opposing(hop, other, lines)))
+    if rivals.any(other => lines.kept.has(other)) { return :between_lines }
+    if @spoils_the_rest(hop, lines, fitting) { return :further_up }
+    if rivals.is_empty() { :usable } else { :between_lines }
   })
+}
+
+// Whether the hop joins a stronger line, and some way on from there disagrees with a line through a
+// link, this or another, that's at least as strong and has also yielded.
+fn Family.shares_the_blame(self, hop: Hop, lines: Lines, findings: [Finding]) -> Bool {
+  rating = lines.ratings[hop.link]
+  stronger = lines.kept.filter(other => lines.ratings[other.link] > rating)
+  yielded = @hops()
+    .filter(other => findings[other.link] == :further_up and lines.ratings[other.link] >= rating)
+  onward = lines.kept.filter(other => lines.ratings[other.link] >= rating) + yielded
+  ours = @strongest(hop, lines).flat_map(line => @continued(line, stronger))
+  theirs =
+    yielded.flat_map(other => @strongest(other, lines)).flat_map(line => @continued(line, onward))
+  (hop.to == 0 or stronger.any(other => other.to == hop.to))
+    and ours.any(
+      line => @disagree([line], theirs.filter(other => other.last()?.to == line.last()?.to))
+    )
 }
 
 fn Family.disagree(self, lines: [List<Hop>], others: [List<Hop>]) -> Bool {
@@ -253,6 +333,7 @@ fn finding_in(screening: Screening, hop: Hop) -> Finding {
     some(:own_ancestor) if hop.from != hop.to => :in_a_loop
     some(:clash(:along_line(_, _))) => :along_line
     some(:clash(:between_lines(_))) => :between_lines
+    some(:clash(:further_up(_))) => :further_up
     else => :impossible
   }
 }
@@ -265,34 +346,62 @@ pub fn check_screening(family: Family, screening: Screening) -> List<Finding> {
   }
 
   hops = family.hops()
-  kept = hops.filter(hop => screening.faults[hop.link] is none)
-  findings = family.findings(kept)
-  expect hops.map(hop => finding_in(screening, hop)) == findings
+  lines = family.lines(hops.filter(hop => screening.faults[hop.link] is none))
+  findings = hops.map(hop => finding_in(screening, hop))
+  for at, expected in family.findings(lines) {
+    if findings[at] == :further_up and expected is :usable | :between_lines {
+      expect family.shares_the_blame(hops[at], lines, findings)
+    } else {
+      expect findings[at] == expected
+    }
+  }
 
-  // The link that's named as the reason is to blame.
+  // Whatever their ratings, the usable lines to anyone are possible, and agree.
+  for person in 0..family.people.size {
+    usable = lines.kept.filter(hop => hop.to == person).flat_map(hop => lines.ending[hop.link])
+    expect usable.is_empty() or family.could_end_alike(usable)
+  }
+
   for hop in hops {
-    some(:clash(clash)) = screening.faults[hop.link] else continue
-    lines = family.lines_ending(hop, kept)
-    expect match clash {
-      :along_line(conflict, origin) => lines.any(
-        line => line.find(hops[origin]) is some(at) and family.explains(line[at..], conflict)
-      )
-      :between_lines(other) =>
-        hops[other].to == hop.to and family.disagree(lines, family.lines_ending(hops[other], kept))
+    if screening.faults[hop.link] is some(:clash(clash)) {
+      expect family.names_the_right_link(hop, clash, lines)
     }
   }
 
   findings
 }
 
+fn Family.names_the_right_link(self, hop: Hop, clash: Clash, lines: Lines) -> Bool {
+  hops = @hops()
+  rating = lines.ratings[hop.link]
+  stronger = lines.kept.filter(other => lines.ratings[other.link] > rating)
+  match clash {
+    :along_line(conflict, origin) => @strongest(hop, lines)
+      .any(line => line.find(hops[origin]) is some(at) and @explains(line[at..], conflict))
+    :between_lines(other) => {
+      rivals =
+        stronger.filter(each => @disagree(@strongest(hop, lines), @opposing(hop, each, lines)))
+      @disagree(@strongest(hop, lines), @opposing(hop, hops[other], lines))
+        and (rivals.is_empty() or rivals.has(hops[other]))
+    }
+    :further_up(other) => {
+      joined = stronger.filter(each => each.to == hop.to)
+      strongest = joined.max_by(each => lines.ratings[each.link])
+        else return hop.to == 0 and hops[other].from == 0 and stronger.has(hops[other])
+
+      strongest.link == other
+    }
+  }
+}
+
 fn check_random_family(edit rng: random.Rng) -> List<Finding> {
-  family = random_dated_family(edit rng)
+  family = random_conflicts(edit rng)
   check_screening(family, screening.screen(family.society([]), family.tree()))
 }
 
 test "just those links are set aside that the model can find no days for" (seed: u64) {
   var rng = random.new(seed)
-  for _ in 0..10 { _ = check_random_family(edit rng) }
+  for _ in 0..20 { _ = check_random_family(edit rng) }
 }
 
 test "a clash is counted back from a link whose dates make it so" (seed: u64) {
@@ -305,8 +414,43 @@ test "a clash is counted back from a link whose dates make it so" (seed: u64) {
 
 test "the drawn families have every kind of finding" {
   var rng = random.new(1), findings = List<Finding>()
-  for _ in 0..1000 { findings += check_random_family(edit rng) }
+  for _ in 0..2000 { findings += check_random_family(edit rng) }
   for kind in Finding.all { expect findings.count(finding => finding == kind) >= 10 }
+}
+
+// Whether a line that's usable up to its last link, which was set aside, is stronger in `mended`.
+pub fn strengthens_a_lost_line(family: Family, mended: Family, is_usable: [Bool]) -> Bool {
+  lines = family.lines(family.hops().filter(hop => is_usable[hop.link]))
+  family.hops().any(
+    hop => not is_usable[hop.link]
+      and lines.ending[hop.link].any(line => mended.rating(line) > family.rating(line))
+  )
+}
+
+fn usable_links(family: Family) -> List<Bool> {
+  screening.screen(family.society([]), family.tree()).faults.map(fault => fault is none)
+}
+
+fn check_better_records(edit rng: random.Rng, family: Family) {
+  is_usable = usable_links(family)
+  lines = family.lines(family.hops().filter(hop => is_usable[hop.link]))
+  for line in lines.kept.flat_map(hop => lines.ending[hop.link]) {
+    links = line.map(hop => hop.link)
+    mended = family.with_records(links, 3 + 3 * rng.below(3))
+    if strengthens_a_lost_line(family, mended, is_usable) { continue }
+    is_still_usable = usable_links(mended)
+    expect links.all(link => is_still_usable[link])
+  }
+}
+
+test "better records leave a line usable, unless they strengthen one that was set aside" (
+  seed: u64,
+) {
+  var rng = random.new(seed)
+  for _ in 0..10 {
+    family = random_conflicts(edit rng)
+    check_better_records(edit rng, family)
+  }
 }
 
 type Contradiction = nowhere | on_the_lines | with_a_side_branch

@@ -2,7 +2,7 @@
 import random
 import ./chronology { Limits }
 import ./dates { Date }
-import ./samples { father, marriage, person, society_with, tree_of }
+import ./samples { evidence, father, marriage, mother, person, society_with, tree_of }
 import ./society { ApprovedAncestor, Class, Parents, Route, Society, Standing, Target }
 import ./tree { Marriage, Parentage, Person, Tree }
 
@@ -26,6 +26,20 @@ pub fn Family.tree(self) -> Tree { tree_of(@people, @parentages, @marriages) }
 pub fn Family.strength(self, link: Int) -> Int {
   evidence = @parentages.get(link)?.evidence else @marriages[link - @parentages.size].evidence
   evidence.filter_map(item => item.kind.to_int()).max() else 0
+}
+
+// The family once a record of this strength is found for each of `links`.
+pub fn Family.with_records(self, links: [Int], strength: Int) -> Family {
+  var mended = self
+  for link in links {
+    if link < @parentages.size {
+      mended.parentages[link].evidence += evidence(strength)
+    } else {
+      mended.marriages[link - @parentages.size].evidence += evidence(strength)
+    }
+  }
+
+  mended
 }
 
 fn pick<T: Copy + Owned>(edit rng: random.Rng, choices: [T]) -> T {
@@ -192,9 +206,39 @@ pub fn random_tangle(edit rng: random.Rng) -> Family {
   family
 }
 
-// A dated family or a tangle.
+// Well-documented lines of undated people, which guesses join by way of dated ones. Those are often
+// only to blame together.
+pub fn random_guesses(edit rng: random.Rng) -> Family {
+  size = 5 + rng.below(3)
+  var family = Family { people: [], parentages: [], marriages: [] }
+  for at in 0..size {
+    family.people.push(Person { ..person("{at}"), name: "George Gunn" })
+    if at == 0 { continue }
+    for _ in 0..=rng.below(2) {
+      family.parentages.push(
+        mother("{max(at - 1 - rng.below(3), 0)}", "{at}", 6 + 3 * rng.below(2))
+      )
+    }
+  }
+
+  family.people[size - 1].surname = "Gunn"
+  for at in size..size + 2 + rng.below(3) {
+    family.people.push(Person { ..person("{at}", "{1850 + rng.below(160)}"), name: "George Gunn" })
+    family.parentages += [
+      father("0", "{at}", 3 * rng.below(3)),
+      mother("{at}", "{1 + rng.below(size - 1)}", 3 + 3 * rng.below(3)),
+    ]
+  }
+
+  family
+}
+
 pub fn random_conflicts(edit rng: random.Rng) -> Family {
-  if rng.below(2) == 0 { random_dated_family(edit rng) } else { random_tangle(edit rng) }
+  match rng.below(4) {
+    0 => random_tangle(edit rng)
+    1 => random_guesses(edit rng)
+    else => random_dated_family(edit rng)
+  }
 }
 
 // Gives a date one time in `odds`.

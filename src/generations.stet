@@ -2,11 +2,13 @@
 // 1980, though each link looks possible if the person between them has no dates.
 //
 // Dates are carried up only from the applicant and their spouses, so that a slip in a side branch
-// can't cost the applicant a line.
-part proofs/generations
+// can't cost the applicant a line. The strongest lines are carried first, and what's decided for
+// them stands, so that a weaker link can't either.
+part yielding, proofs/generations
 
 import ./chronology { Life, Limits, LinkConflict }
 import ./dates { Span }
+import ./society { Strength }
 import ./tree { Link, Tree }
 import ./truth { Days, fits_link }
 
@@ -15,26 +17,40 @@ pub type Clash =
   | along_line(conflict: LinkConflict, origin: Size)
   // The link `other` leads to the same person, and no birthday of theirs fits both lines.
   | between_lines(other: Size)
+  // No birthday fits both this line and the rest of a stronger one, which runs through `other`.
+  | further_up(other: Size)
 
 pub data Dating {
-  lives: List<Life?>,      // for each person, what their own dates allow
-  is_checked: List<Bool>,  // for each link, whether it passed the earlier checks
-  births: List<Birth?>,    // for each person on the applicant's lines, what fits those lines
-  clashes: List<Clash?>,   // for each link
+  // For each person:
+  lives: List<Life?>,       // what their own dates allow
+  births: List<Birth?>,     // what fits their lines, if they're on any of the applicant's
+  ratings: List<Strength>,  // that of the strongest of those lines
+
+  // For each link:
+  is_checked: List<Bool>,  // whether it passed the earlier checks
+  strengths: List<Strength>,
+  allowed: List<Span?>,  // the birthdays that it last allowed, if it ends a possible line
+  agreed: List<Span>,  // what the lines that it was compared with allow, though they may have lost
+  clashes: List<Clash?>,
 }
 
 // The days on which someone may have been born. Each origin is the link whose dates gave that end
 // of the span, or none if the person's own did.
 pub data Birth { days: Span, first_origin: Size? = none, last_origin: Size? = none }
 
-// What the lines through `link` say of the birth of the person whom it leads to.
-type Arrival { link: Size, birth: Birth }
+// What the lines through `link` say of the birth of the person whom it leads to, and the rating of
+// the strongest of them.
+type Arrival { link: Size, birth: Birth, rating: Strength }
+
+// Everyone, children first, and for each person the checked links that lead to them.
+type Plan { order: List<Size>, links_to: List<List<Size>> }
 
 // The links that are `is_checked` have to be possible each by itself.
 pub fn carry_up(
   tree: Tree,
   take lives: List<Life?>,
   take is_checked: List<Bool>,
+  take strengths: List<Strength>,
   ranks: [u32],
   limits: Limits,
 ) -> Dating {
@@ -42,28 +58,70 @@ pub fn carry_up(
   claim result.lives == old lives and result.is_checked == old is_checked
   claim result.is_exact(tree, limits)
 
-  links_to = links_by_destination(tree, is_checked)
-  var dating = Dating {
-    lives,
-    is_checked,
-    births: List.filled(tree.people.size, none),
-    clashes: List.filled(tree.links.size, none),
-  }
-
-  order = children_first(ranks)
-  for done, person in order {
-    // Children come first, so settling a person never unsettles anyone before them.
-    invariant every i in 0..done { dating.is_settled(order[i], tree, limits) }
-    invariant every i in done..order.size { dating.is_untouched(order[i], tree) }
-
-    spec before = dating
-    dating.settle(person, links_to[person], tree, limits)
-    prove every i in 0..done { dating.is_settled(order[i], tree, limits) } by {
-      stays_settled(before, dating, order[i], person, ranks, tree, limits)
+  plan = Plan { order: children_first(ranks), links_to: links_by_destination(tree, is_checked) }
+  levels = Set.of(strengths).keys().sorted().reversed()
+  var dating = Dating.of_applicant(tree, lives, is_checked, strengths)
+  var rooms = List<Birth?>.filled(tree.people.size, none)
+  var done = 0
+  while done < levels.size {
+    dating.find_rooms(edit rooms, plan, tree, limits)
+    var trial = dating
+    disputes = trial.admit(levels[done], rooms, plan, tree, limits)
+    if disputes.is_empty() {
+      dating = trial
+      done += 1
+    } else {
+      dating.shut_out(edit rooms, trial.births, disputes, plan, tree, limits)
     }
   }
 
   dating
+}
+
+// What's known before any link is followed.
+fn Dating.of_applicant(
+  tree: Tree,
+  take lives: List<Life?>,
+  take is_checked: List<Bool>,
+  take strengths: List<Strength>,
+) -> Dating {
+  var births = List<Birth?>.filled(tree.people.size, none)
+  births[tree.applicant] = lives[tree.applicant].map(life => Birth { days: life.birth })
+  var ratings = List<Strength>.filled(tree.people.size, 0)
+  ratings[tree.applicant] = u32.max_value()
+  Dating {
+    lives,
+    is_checked,
+    strengths,
+    births,
+    ratings,
+    allowed: List.filled(tree.links.size, none),
+    agreed: List.filled(tree.links.size, Span {}),
+    clashes: List.filled(tree.links.size, none),
+  }
+}
+
+// Judges the lines that are rated at least `minimum`, where they haven't been judged yet. Unless it
+// returns no disputes, the dating is of no further use.
+fn Dating.admit(
+  edit self,
+  minimum: Strength,
+  rooms: [Birth?],
+  plan: Plan,
+  tree: Tree,
+  limits: Limits,
+) -> List<Dispute> {
+  var disputes = List<Dispute>()
+  for person in plan.order {
+    life = @lives[person] else continue
+    arrivals = @arrive(plan.links_to[person], minimum, life, tree, limits)
+    if arrivals.is_empty() { continue }
+
+    @judge(arrivals, @rivals(plan.links_to[person], arrivals, life, rooms[person]))
+    if @meet(person, life, arrivals) is some(dispute) { disputes.push(dispute) }
+  }
+
+  disputes
 }
 
 // For each person, the checked links that lead to them.
@@ -103,75 +161,61 @@ pub fn Dating.life_of(self, person: Size) -> Life {
   @lives[person] else panic("everyone on a line has a possible life")
 }
 
-// Finds the person's birth, and the clashes of `links`, which lead to them.
-fn Dating.settle(edit self, person: Size, links: [Size], tree: Tree, limits: Limits) {
-  proved require @is_whole(tree), person < tree.people.size, @is_untouched(person, tree)
-  proved require are_links_to(links, person, tree, @is_checked, tree.links.size)
-  claim @is_whole(tree) and @is_settled(person, tree, limits)
-  claim @differs_only_at(person, old self, tree)
-
-  life = @lives[person] else return
+// Follows those of `links` that meet the minimum and aren't set aside, to a person whose own dates
+// allow `life`. Any that ends an impossible line is set aside.
+fn Dating.arrive(
+  edit self,
+  links: [Size],
+  minimum: Strength,
+  life: Life,
+  tree: Tree,
+  limits: Limits,
+) -> List<Arrival> {
   var arrivals = List<Arrival>()
-  for done, at in links {
-    invariant every i in done..links.size { @clashes[links[i]] is none }
-    invariant every arrival in arrivals {
-      links[..done].has(arrival.link) and @clashes[arrival.link] is none
-    }
-
-    invariant every i in 0..done { @is_weighed(links[i], arrivals, tree, limits) }
-
+  for at in links {
+    if @strengths[at] < minimum or @clashes[at] is not none { continue }
     carried = @carried_along(at, life, tree, limits) catch clash {
+      if @allowed[at] is not none { panic("a weaker line leaves room for a stronger one") }
       @clashes[at] = clash
       continue
     }
 
-    if carried is some(birth) { arrivals.push(Arrival { link: at, birth }) }
+    if carried is some(birth) {
+      arrivals.push(Arrival { link: at, birth, rating: @rating_through(at, tree) })
+    }
   }
 
-  @meet(person, life, arrivals, tree, limits)
+  arrivals
 }
 
-// Narrows the person's birth by each arrival that agrees with all the others. Nothing tells which
-// of two lines that disagree is the wrong one, so neither is kept.
-fn Dating.meet(
-  edit self,
-  person: Size,
-  life: Life,
-  arrivals: [Arrival],
-  tree: Tree,
-  limits: Limits,
-) {
-  proved require @is_whole(tree),
-    person < tree.people.size,
-    @lives[person] == life,
-    @births[person] is none
-  proved require @are_arrivals(arrivals, person, tree, limits)
-  proved require every arrival in arrivals { @clashes[arrival.link] is none }
-  proved require every at in 0..tree.links.size {
-    if leads_to(at, person, tree, @is_checked) { @is_weighed(at, arrivals, tree, limits) }
-  }
+fn Dating.rating_through(self, at: Size, tree: Tree) -> Strength {
+  link = tree.links[at]
+  if link.is_parentage() { min(@ratings[link.from], @strengths[at]) } else { @strengths[at] }
+}
 
-  claim @is_whole(tree) and @is_settled(person, tree, limits)
-  claim @differs_only_at(person, old self, tree)
-
-  others = rivals(arrivals)
-  for done, arrival in arrivals {
-    invariant @is_whole(tree)
-      and @births == old @births
-      and @differs_only_at(person, old self, tree)
-    invariant every at in 0..tree.links.size {
-      @clashes[at] == (old @clashes)[at] or any i in 0..done { arrivals[i].link == at }
+// Sets aside the new arrivals that have to yield.
+fn Dating.judge(edit self, arrivals: [Arrival], rivals: Rivals) {
+  for arrival in arrivals {
+    if @allowed[arrival.link] is none {
+      @clashes[arrival.link] = rivals.clash_with(arrival.birth.days)
+      @agreed[arrival.link] = rivals.lost.days.overlap(rivals.equal.days)
     }
 
-    invariant every i in 0..done {
-      @clashes[arrivals[i].link] == others[i].map(other => Clash.between_lines(other))
-    }
-
-    if others[done] is some(other) { @clashes[arrival.link] = :between_lines(other) }
+    @allowed[arrival.link] = arrival.birth.days
   }
+}
 
+// Narrows the person's birth by the arrivals that are kept, unless that would leave no day.
+fn Dating.meet(edit self, person: Size, life: Life, arrivals: [Arrival]) -> Dispute? {
   kept = arrivals.filter(arrival => @clashes[arrival.link] is none)
-  if person == tree.applicant or not kept.is_empty() { @births[person] = narrowed(life, kept) }
+  strongest = try kept.max_by(arrival => arrival.rating)
+  var birth = @births[person] else Birth { days: life.birth }
+  for arrival in kept { birth = birth.within(arrival.birth) }
+  if birth.days.is_empty() { return Dispute { person, birth } }
+
+  @births[person] = birth
+  @ratings[person] = max(@ratings[person], strongest.rating)
+  none
 }
 
 // What the link at `at` says of the birth of the person whom it leads to, whose own dates allow
@@ -211,40 +255,13 @@ fn Dating.carried_along(self, at: Size, life: Life, tree: Tree, limits: Limits) 
   }
 }
 
-// For each arrival, the link of another that has no day in common with it, if there is one.
-fn rivals(arrivals: [Arrival]) -> List<Size?> {
-  claim result.size == arrivals.size
-  claim every at, rival in result {
-    match rival {
-      some(link) => any other in arrivals { other.link == link and are_apart(arrivals[at], other) }
-      none => every other in arrivals { not are_apart(arrivals[at], other) }
-    }
+// The days that both allow, each end with its origin.
+fn Birth.within(self, other: Birth) -> Birth {
+  Birth {
+    days: @days.overlap(other.days),
+    first_origin: if other.days.first > @days.first { other.first_origin } else { @first_origin },
+    last_origin: if other.days.last < @days.last { other.last_origin } else { @last_origin },
   }
-
-  starts_last = arrivals.max_by(arrival => arrival.birth.days.first) else return []
-  ends_first = arrivals.min_by(arrival => arrival.birth.days.last) else return []
-  arrivals.map(arrival => if arrival.birth.days.last < starts_last.birth.days.first {
-    starts_last.link
-  } else if arrival.birth.days.first > ends_first.birth.days.last {
-    ends_first.link
-  } else {
-    none
-  })
-}
-
-// The days of the life that all the arrivals allow.
-fn narrowed(life: Life, arrivals: [Arrival]) -> Birth {
-  claim is_overlap(result.days, life, arrivals)
-
-  var birth = Birth { days: life.birth }
-  for arrival in arrivals {
-    news = arrival.birth
-    if news.days.first > birth.days.first { birth.first_origin = news.first_origin }
-    if news.days.last < birth.days.last { birth.last_origin = news.last_origin }
-    birth.days = birth.days.overlap(news.days)
-  }
-
-  birth
 }
 
 // The rest of this file says what a right Dating is, for the claims.
@@ -363,6 +380,7 @@ pub spec fn Dating.is_judged(self, at: Size, person: Size, tree: Tree, limits: L
       and every born: Int {
         not (@allows(at, born, tree, limits) and @allows(other, born, tree, limits))
       }
+    some(:further_up(_)) => true
   }
 }
 

@@ -2,10 +2,9 @@
 // the rules' words, and shares no code with the library.
 import random
 import ./dated_model
-import ./families { Family, random_classes, random_dated_family, random_family }
+import ./families { Family, random_classes, random_conflicts, random_family }
 import ./lines { Line }
 import ./membership { assess }
-import ./samples { evidence }
 import ./screening { Screening }
 import ./society { Class, Route, Standing }
 import ./tree { Person }
@@ -141,18 +140,11 @@ fn Model.check_verdict(self, class: Class, verdict: membership.Verdict) -> Bool 
   expect nearest.links_below(class.minimum_strength).map(step => Int(step.link)) == needed
   expect needed.size == candidates.map(line => @lacking(line, class).size).min()
 
-  // The records that were named do earn the class.
-  var mended = @family
-  for link in needed {
-    record = evidence(class.minimum_strength)
-    if link < @family.parentages.size {
-      mended.parentages[link].evidence += record
-    } else {
-      mended.marriages[link - @family.parentages.size].evidence += record
-    }
-  }
-
+  // The records that were named do earn the class, unless they also strengthen a line that was set
+  // aside.
+  mended = @family.with_records(needed, class.minimum_strength)
   expect mended.assessed([class]).recommended == 0
+    or dated_model.strengthens_a_lost_line(@family, mended, @is_usable)
   false
 }
 
@@ -180,8 +172,8 @@ test "every verdict agrees with trying every line" (seed: u64) {
 
 test "on dated trees, every verdict agrees with trying every line that's possible" (seed: u64) {
   var rng = random.new(seed)
-  for _ in 0..5 {
-    family = random_dated_family(edit rng)
+  for _ in 0..10 {
+    family = random_conflicts(edit rng)
     _ = check_verdicts(edit rng, family)
   }
 }

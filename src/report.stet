@@ -135,7 +135,7 @@ fn Report.reason(self, fault: Fault) -> Text {
     :conflict(conflict) => conflict.explanation
     :clash(:along_line(conflict, origin)) =>
       "{conflict.explanation}, counting back from {@dated_link(origin)}"
-    :clash(:between_lines(other)) =>
+    :clash(:between_lines(other) | :further_up(other)) =>
       "no birthday fits both this line and the one through {@dated_link(other)}"
     :own_ancestor => "it's part of a loop that makes someone their own ancestor"
     :own_spouse => "nobody is their own spouse"

@@ -72,11 +72,11 @@ pub fn screen(society: Society, tree: Tree) -> Screening {
 
   // The dates have had their say, so only evidence tells which link of a loop is the wrong one.
   strengths = tree.links.map(link => strength_of(society, link.evidence))
-  ranks = break_loops(edit faults, strengths, people, society, tree)
+  ranks = break_loops(edit faults, strengths, tree)
 
   lives = people.map(person => person.life())
   is_checked = faults.map(fault => fault is none)
-  dating = generations.carry_up(tree, lives, is_checked, ranks, society.date_limits)
+  dating = generations.carry_up(tree, lives, is_checked, strengths, ranks, society.date_limits)
   for at, found in dating.clashes {
     if found is some(clash) { faults[at] = :clash(clash) }
   }
@@ -365,13 +365,7 @@ fn own_fault(link: Link, people: [Screened], society: Society, tree: Tree) -> Fa
 
 // Sets aside the weakest links of each loop of the links that have no fault. Returns ranks that put
 // each parent below their child by the rest.
-fn break_loops(
-  edit faults: List<Fault?>,
-  strengths: [Strength],
-  people: [Screened],
-  society: Society,
-  tree: Tree,
-) -> List<u32> {
+fn break_loops(edit faults: List<Fault?>, strengths: [Strength], tree: Tree) -> List<u32> {
   loop {
     parentages = List<Size>
       .filled_by(tree.links.size, at => at)

@@ -90,9 +90,9 @@ test "the register's dates count when the tree gives none" {
 
 fn clash(conflict: LinkConflict, origin: Size) -> Fault? { :clash(:along_line(conflict, origin)) }
 
-test "undated people can't hide skipped generations" {
+test "undated people can't hide skipped generations, and nor can strong evidence" {
   people = [person("me", "1980"), person("dad"), person("x", approved_as: "B")]
-  expect screened(people, [father("me", "dad"), mother("dad", "x")]).faults
+  expect screened(people, [father("me", "dad", each(0, 9)), mother("dad", "x")]).faults
     == [none, clash(:parent_dead, 0)]
 }
 
@@ -162,4 +162,61 @@ test "a spouse's line has to fit an ancestor whom the applicant shares" {
   expect screened(people, parentages).faults == [none, none]
   expect screened(people, parentages, [marriage("me", "wife")]).faults
     == [disagrees_with(1), disagrees_with(0), none]
+}
+
+fn yields_to(other: Size) -> Fault? { :clash(:further_up(other)) }
+
+// Statutory records give "me" undated parents who share the undated mother x. Each of `guesses` is
+// born in its year, and is a further parent of "me" and a child of someone else, by these
+// strengths.
+fn with_guesses(guesses: [(Str, Str, Int)], more: [tree.Parentage] = []) -> List<Fault?> {
+  var people = ["me", "mum", "dad", "x"].map(id => person(id)) + [person("y", "1800")]
+  var parentages: List<tree.Parentage> = [
+    mother("me", "mum"),
+    father("me", "dad"),
+    mother("mum", "x"),
+    mother("dad", "x"),
+  ]
+  for (born, parent, strength) in guesses {
+    people.push(person(born, born))
+    parentages += [father("me", born, strength), mother(born, parent)]
+  }
+
+  faults = screened(people, parentages + more).faults
+  expect faults[..4].all(fault => fault is none)
+  List.filled_by(guesses.size, at => faults[5 + 2 * at]) + faults[4 + 2 * guesses.size..]
+}
+
+test "a weaker line that disagrees with a stronger one yields, even if that one has lost" {
+  expect with_guesses([("1900", "x", 7), ("1960", "x", 5), ("1940", "x", 3), ("1905", "x", 3)])
+    == [none, disagrees_with(5), none, disagrees_with(7)]
+}
+
+test "a weaker line yields to the rest of a line only if that's stronger all the way up" {
+  guess = [("1990", "x", 5)]
+  expect with_guesses(guess, [mother("x", "y", 6)]) == [yields_to(2), none]
+  expect with_guesses(guess, [mother("x", "y", each(4, 5))]) == [none, clash(:parent_too_old, 5)]
+}
+
+test "weaker lines that are only to blame together all yield, or just the weakest" {
+  expect with_guesses([("1990", "mum", 3)]) == [none]
+  expect with_guesses([("1850", "dad", 3)]) == [none]
+  expect with_guesses([("1990", "mum", 3), ("1850", "dad", 3)]) == [yields_to(0), yields_to(1)]
+  expect with_guesses([("1990", "mum", 3), ("1850", "dad", 4)]) == [yields_to(0), none]
+  expect with_guesses([("1990", "mum", 3), ("1850", "x", 3)]) == [yields_to(0), yields_to(2)]
+}
+
+test "a guess that only pulls two stronger lines apart yields" {
+  // Person 1 has 12 as a mother, and also as an ancestor 11 generations up.
+  people = List.filled_by(13, at => person("{at}")) + [person("guess", "1950")]
+  lines = List.filled_by(12, at => mother("{at}", "{at + 1}")) + [mother("1", "12")]
+  faults = screened(people, lines + [father("0", "guess", 0), mother("guess", "1")]).faults
+  expect faults == List<Fault?>.filled(14, none) + [yields_to(0)]
+}
+
+test "a line back to the applicant yields to the applicant's own" {
+  people = [person("me"), person("spouse", "2000"), person("mum", "1870")]
+  parentages = [mother("me", "mum"), mother("spouse", "me")]
+  expect screened(people, parentages, [marriage("me", "spouse", strength: 1)]).faults
+    == [none, yields_to(0), none]
 }
