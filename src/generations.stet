@@ -62,17 +62,28 @@ pub fn carry_up(
   levels = Set.of(strengths).keys().sorted().reversed()
   var dating = Dating.of_applicant(tree, lives, is_checked, strengths)
   var rooms = List<Birth?>.filled(tree.people.size, none)
-  var done = 0
+
+  // Order only matters where something is set aside, so levels are tried together until then.
+  var done = 0, stride = levels.size
   while done < levels.size {
-    dating.find_rooms(edit rooms, plan, tree, limits)
+    stride = min(stride, levels.size - done)
     var trial = dating
-    disputes = trial.admit(levels[done], rooms, plan, tree, limits)
+    disputes = trial.admit(levels[done + stride - 1], rooms, plan, tree, limits)
+    is_peaceful = disputes.is_empty() and trial.clashes == dating.clashes
+    if stride > 1 and not is_peaceful {
+      stride /= 2
+      continue
+    }
+
     if disputes.is_empty() {
       dating = trial
-      done += 1
+      done += stride
+      if is_peaceful { stride *= 2 }
     } else {
       dating.shut_out(edit rooms, trial.births, disputes, plan, tree, limits)
     }
+
+    if done < levels.size { dating.find_rooms(edit rooms, plan, tree, limits) }
   }
 
   dating

@@ -15,10 +15,11 @@ def link(child, parent, kind="statutory register", role="father"):
     return {"child": str(child), "parent": str(parent), "role": role, "evidence": [{"kind": kind}]}
 
 
-def assess(people, parentages, timeout=120):
+def assess(people, parentages, timeout=120, evidence={}):
     with open(SOCIETY) as file:
         society = json.load(file)
     society["approved_ancestors"] = [{"id": "A", "name": "The Founder"}]
+    society["evidence"].update(evidence)
     tree = {"applicant": "1", "applied": "2027-01-08", "people": people, "parentages": parentages}
     for name, value in [("society.json", society), ("tree.json", tree)]:
         with open(name, "w") as file:
@@ -79,3 +80,25 @@ links += [link(2, "old"), link("old", "older"), link("older", count)]
 report = assess(people, links, timeout=15)
 assert "No class is supported." in report
 assert report.count("no birthday fits both") == count - 1
+
+# The same 50,000 lines are guesses, and all yield to the one.
+links = [link(1, 2)] + links[-3:]
+links += [each for n in range(3, count) for each in (link(1, n, "family tradition"), link(n, count))]
+report = assess(people, links, timeout=15)
+assert "Recommended class: Lineal" in report
+assert report.count("no birthday fits both") == count - 3
+
+# Every link of 100,000 generations has a strength of its own, and a guess closes the loop.
+count = 100_000
+kinds = {f"kind {n}": 2 * count - n for n in range(1, count)}
+links = [link(n, n + 1, f"kind {n}") for n in range(1, count)] + [link(count, 1, "family tradition")]
+report = assess(ending_at_founder(count), links, timeout=15, evidence=kinds)
+assert "Recommended class: Lineal" in report and report.count("own ancestor") == 1
+
+# 20,000 guesses join that line, and are only to blame together.
+people = ending_at_founder(count)
+for n in range(2, 20_002):
+    people.append(person(f"guess {n}", born="2000" if n % 2 else "1850"))
+    links += [link(1, f"guess {n}", "census"), link(f"guess {n}", 2 + n % 2, role="mother")]
+report = assess(people, links, timeout=15, evidence=kinds)
+assert "Recommended class: Lineal" in report and report.count("no birthday fits both") == 20_000
