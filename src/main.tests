@@ -445,3 +445,30 @@ test "equal lines that disagree both lose their links" with scenarios {
     """
   expect_report_on_effie(statutory, statutory, statutory, 1, report)
 }
+
+test "an applicant who has died isn't recommended by her own surname" with scenarios {
+  report = """
+    No class is supported.
+
+    Lineal (needs strength 60): not supported
+      No line in this tree fits its rules.
+
+    Full (needs strength 50): not supported
+      The applicant was born with the clan surname MacFarlane, but their dates are impossible.
+
+    Associate (needs strength 50): not supported
+      No line in this tree fits its rules.
+
+    Set aside:
+      The dates of Ann MacFarlane [ann, b. 1960, d. 2001]: the applicant had died before applying.
+    """
+  expect_anns_report([named("Ann MacFarlane", "1960", "2001")], [], exit_code: 1, report: report)
+}
+
+test "an associated surname doesn't count either, and is named before any line" with scenarios {
+  family =
+    example_tree.replace(`"surname": "Reid"`, `"surname": "Spruell"`).replace("1968-05-02", "2030")
+  expect_report(family, 1, [
+    "Associate (needs strength 40): not supported\n  The applicant was born with the associated surname Spruell, but their dates are impossible.\n\n",
+  ])
+}
