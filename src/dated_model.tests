@@ -53,6 +53,8 @@ fn Family.could_live(self, person: Int, has_register_dates: Bool) -> Bool {
   rules.can_all_hold()
 }
 
+pub fn could_apply(family: Family) -> Bool { family.could_live(0, false) }
+
 fn Family.is_approved(self, person: Int) -> Bool {
   @people[person].approved_as == "A" and @could_live(person, true)
 }

@@ -155,6 +155,7 @@ fn check_verdicts(edit rng: random.Rng, family: Family) -> membership.Assessment
   supported =
     List.filled_by(classes.size, at => model.check_verdict(classes[at], assessment.verdicts[at]))
   expect assessment.recommended == supported.find(true)
+  expect assessment.recommended is none or dated_model.could_apply(family)
   assessment
 }
 

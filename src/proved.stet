@@ -106,6 +106,13 @@ pub proof fn a_supported_line_could_be_true(case: Case, class: Size, line: Line)
   }
 }
 
+// Nobody is recommended for a class unless some life fits their own dates.
+pub proof fn an_impossible_applicant_gets_no_class(case: Case) {
+  require case.screening == screen(case.society, case.tree)
+  require assess(case.society, case.tree).recommended is not none
+  claim any days: Days { case.could_have_lived(case.tree.applicant, days) }
+}
+
 // Nobody counts as married to someone who must have died, or as widowed by someone who may be
 // alive.
 pub proof fn a_spouse_is_dead_just_if_the_dates_say_so(case: Case, step: Step) {
