@@ -6,10 +6,6 @@ Each is decided for now as it says.
   stronger, since the ticket compares lines two at a time. So a guess can't win because two records
   cancel out. The alternative is to compare only with usable lines, and then the records named for a
   class might not earn it.
-- **Does the applicant's own surname need a record?** No. That line has no links, so it has no
-  weakest link and meets any minimum. The society is taken to check who the applicant is. So it
-  counts even if the report calls the applicant's dates impossible, as when they died before
-  applying. The alternative is to support no class then.
 - **What if the applicant has two current marriages, or their spouse has married again?** Each marriage
   counts as it's entered, and the report says nothing. The alternative is that a later marriage ends
   an earlier one.
@@ -27,9 +23,13 @@ Each is decided for now as it says.
    That needn't hold where they would also strengthen a line that was set aside.
 8. Adding a link never costs the applicant a line that's stronger than that link. A line that's usable
    with every link weaker than its rating taken out stays usable with them in.
+9. An applicant whose own dates are impossible is never recommended for a class.
 
 ## Other rules
 - Applicants send a JSON tree. GEDCOM isn't read.
+- The applicant's own surname needs no record. That line has no links, so it has no weakest link and
+  meets any minimum. The society is taken to check who the applicant is. If their dates are impossible,
+  a class that the surname would have earned says just that.
 - Only the applicant's own marriage counts, as the first link of a line. An ancestor's marriage passes
   nothing down, so a step-parent isn't a parent.
 - Adoption doesn't end a child's birth line. A rule on adoption only says whether the adoptive line

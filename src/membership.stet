@@ -18,7 +18,8 @@ pub type Verdict =
   | supported(Line)
   // Better records for the links of `nearest` that are below the minimum would support the class.
   | too_weak(strongest: Line, nearest: Line)
-  // Every line that fits the rules has a link that was set aside. This one needs the least work.
+  // Every line that fits the rules has a link that was set aside. This one needs the least work. It
+  // has no links if only the applicant's own dates keep their surname from counting.
   | blocked(Line)
   | no_line
 

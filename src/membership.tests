@@ -84,10 +84,11 @@ test "a line through an impossible link supports nothing, and is named" {
   expect assessment.verdicts[0] is :blocked(line) and line.steps.map(step => step.link) == [0, 1]
 }
 
-test "an applicant whose own dates are impossible keeps only their own surname" {
+test "an applicant whose own dates are impossible gets no class, even by their own surname" {
   people = [person("me", "1800", "1850", surname: "Gunn")] + family()[1..]
   assessment = assessed(people, [father("me", "george")])
-  expect assessment.verdicts[0] is :blocked(_) and assessment.recommended == 1
+  expect assessment.verdicts[0] is :blocked(_) and assessment.recommended is none
+  expect assessment.verdicts[1] == :blocked(Line { route: 0, steps: [] })
 }
 
 // The class of an applicant, born in 1935, who married in 1955. The register's "W" died in 1990.

@@ -10,12 +10,13 @@ import ./society { Class, Route, Standing }
 import ./tree { Person }
 
 // A family, with what the model of dates says of its links and its approved ancestor.
-data Model { family: Family, is_usable: List<Bool>, approved: Text? }
+data Model { family: Family, could_apply: Bool, is_usable: List<Bool>, approved: Text? }
 
 fn Model.of(family: Family, screening: Screening) -> Model {
   findings = dated_model.check_screening(family, screening)
   Model {
     family,
+    could_apply: dated_model.could_apply(family),
     is_usable: findings.map(finding => finding == :usable),
     approved: dated_model.approved_id(family),
   }
@@ -41,6 +42,7 @@ fn Family.descends_from(self, id: Str, ancestor: Str, minimum: Int) -> Bool {
 
 // Every line by the route, as the positions of its links: the parentages and then the marriages.
 fn Model.all_lines(self, route: Route) -> List<List<Int>> {
+  if not @could_apply { return [] }
   if route.through_marriage.is_empty() { return @lines_from("0", route, []) }
 
   var found = List<List<Int>>()
@@ -111,10 +113,11 @@ fn Model.checked(self, line: Line, class: Class) -> List<Int> {
 
 // A class is called blocked just when it would have a line if nothing were set aside.
 fn Model.check_no_usable_line(self, class: Class, verdict: membership.Verdict) {
-  unscreened = Model { ..self, is_usable: @is_usable.map(_ => true) }
+  unscreened = Model { ..self, could_apply: true, is_usable: @is_usable.map(_ => true) }
   if verdict is :blocked(line) {
     expect unscreened.all_lines(class.routes[line.route])
       .has(line.steps.map(step => Int(step.link)))
+    expect line.steps.is_empty() == class.routes.any(route => unscreened.all_lines(route).has([]))
   } else {
     expect verdict == :no_line and class.routes.all(route => unscreened.all_lines(route).is_empty())
   }

@@ -4,7 +4,12 @@ import ./society { Route, Society, Spellings, Standing, Strength, is_listed, is_
 import ./tree { Link, Role, Tree }
 
 // `marks` and `steps` have an item for each person.
-pub data Pedigree { applicant: Size, marks: List<Marks>, steps: List<List<Step>> }
+pub data Pedigree {
+  applicant: Size,
+  is_applicant_possible: Bool,
+  marks: List<Marks>,
+  steps: List<List<Step>>,
+}
 
 pub data Marks { is_approved: Bool, has_clan_surname: Bool, has_associated_surname: Bool }
 
@@ -14,6 +19,7 @@ pub type Tie = parent(role: Role, is_adoption: Bool) | spouse(Standing)
 
 pub fn Pedigree.of(society: Society, tree: Tree, screening: Screening) -> Pedigree {
   claim result.applicant == tree.applicant and result.marks.size == tree.people.size
+  claim result.is_applicant_possible == (screening.people[tree.applicant].lifetime is :possible(_))
   claim result.has_only_usable_steps(society, tree, screening)
 
   // No usable link is left out.
@@ -50,11 +56,13 @@ pub fn Pedigree.of(society: Society, tree: Tree, screening: Screening) -> Pedigr
     }
   }
 
-  Pedigree { applicant: tree.applicant, marks, steps }
+  is_applicant_possible = screening.people[tree.applicant].lifetime is :possible(_)
+  Pedigree { applicant: tree.applicant, is_applicant_possible, marks, steps }
 }
 
-// Puts back the links that were set aside, with no strength. This is only for showing what stands
-// in an applicant's way, and no class is ever supported from it.
+// Puts back the links that were set aside, with no strength, and overlooks the applicant's dates.
+// This is only for showing what stands in an applicant's way, and no class is ever supported from
+// it.
 pub fn Pedigree.with_set_aside(
   self,
   society: Society,
@@ -68,7 +76,7 @@ pub fn Pedigree.with_set_aside(
     }
   }
 
-  Pedigree { ..self, steps }
+  Pedigree { ..self, is_applicant_possible: true, steps }
 }
 
 // Of the marriages, only the applicant's own lead anywhere.
@@ -132,14 +140,16 @@ table follows(parents: society.Parents, role: Role) -> Bool {
   _             | _       => false
 }
 
-// Whether a line by this route may end at `person`. The applicant's own surname can count, but they
-// aren't their own ancestor or their own spouse.
+// Whether a line by this route may end at `person`. The applicant's own surname can count if their
+// dates are possible, but they aren't their own ancestor or their own spouse.
 pub fn Pedigree.is_goal(self, route: Route, person: Size) -> Bool {
   claim result == @may_end_at(route, person)
 
   marks = @marks[person]
   if person == @applicant
-      and (route.to == :approved_ancestor or not route.through_marriage.is_empty()) {
+      and (not @is_applicant_possible
+        or route.to == :approved_ancestor
+        or not route.through_marriage.is_empty()) {
     return false
   }
 
@@ -207,6 +217,7 @@ pub spec fn Pedigree.permits(
 
 pub spec fn Pedigree.may_end_at(self, route: Route, person: Size) -> Bool {
   person < @marks.size
+    and if person == @applicant { @is_applicant_possible }
     and if route.through_marriage.size > 0 { person != @applicant }
     and if route.to == :approved_ancestor { person != @applicant and @marks[person].is_approved }
     and if route.to == :clan_surname { @marks[person].has_clan_surname }

@@ -89,8 +89,8 @@ pub proof fn an_ancestor_fits_both_lines(case: Case, one: [Size], other: [Size])
   }
 }
 
-// Nobody is admitted by links whose dates can't all be true. This says nothing of a line without
-// links, which is the applicant's own surname.
+// Nobody is admitted by links whose dates can't all be true. A line without links is left to the
+// next law.
 pub proof fn a_supported_line_could_be_true(case: Case, class: Size, line: Line) {
   require case.screening == screen(case.society, case.tree), class < case.society.classes.size
   require assess(case.society, case.tree).verdicts[class] == :supported(line)

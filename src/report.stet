@@ -83,7 +83,12 @@ fn Report.say_records_needed(edit self, class: Class, steps: [Step]) {
 }
 
 fn Report.say_blocked(edit self, class: Class, line: Line) {
-  @say("  A line to {@goal(class, line)} would fit its rules, but for:")
+  goal = @goal(class, line)
+  if line.steps.is_empty() {
+    return @say("  The applicant was born with {goal}, but their dates are impossible.")
+  }
+
+  @say("  A line to {goal} would fit its rules, but for:")
   for step in line.steps {
     if @assessment.screening.faults[step.link] is not none {
       @say("    {@dated_link(step.link)}: set aside")

@@ -81,7 +81,13 @@ fn Reader.check_records(edit self, family: Family, class: Class, line: Line) {
 }
 
 fn Reader.check_obstacles(edit self, family: Family, class: Class, line: Line, faults: [Fault?]) {
-  expect @next() == "  A line to {family.goal(class, line)} would fit its rules, but for:"
+  goal = family.goal(class, line)
+  if line.steps.is_empty() {
+    expect @next() == "  The applicant was born with {goal}, but their dates are impossible."
+    return
+  }
+
+  expect @next() == "  A line to {goal} would fit its rules, but for:"
   obstacles = @items()
   expect obstacles.any(item => item.ends_with(": set aside"))
   expect obstacles == line.steps.filter_map(step => if faults[step.link] is not none {
@@ -191,6 +197,7 @@ test "the drawn reports have every kind of verdict" {
   phrases = [
     "Recommended class: Third",
     "which needs no link",
+    "but their dates are impossible",
     "Line that needs the fewest records",
     "These records together",
     "support it:\n    marriage",
