@@ -472,3 +472,48 @@ test "an associated surname doesn't count either, and is named before any line" 
     "Associate (needs strength 40): not supported\n  The applicant was born with the associated surname Spruell, but their dates are impossible.\n\n",
   ])
 }
+
+fn wedding(one: Str, other: Str, year: Str) -> Marriage {
+  Marriage { ..samples.marriage(one, other, year), evidence: statutory }
+}
+
+fn expect_caution_on_marriage_to_rob(others: [Person], marriages: [Marriage], caution: Str) {
+  report = """
+    Recommended class: Associate
+
+    Lineal (needs strength 60): not supported
+      No line in this tree fits its rules.
+
+    Full (needs strength 50): not supported
+      No line in this tree fits its rules.
+
+    Associate (needs strength 50): supported
+      Strongest line, rated 90, to the clan surname MacFarlane:
+         90  marriage (1985) of Ann Reid [ann] and Rob MacFarlane [rob]: statutory register  <- weakest link
+
+    To check:
+      {caution}
+    """
+  people = [named("Ann Reid", "1960"), named("Rob MacFarlane", "1958")] + others
+  expect_anns_report(people, [], marriages, report: report)
+}
+
+test "an applicant's two current marriages are pointed out" with scenarios {
+  expect_caution_on_marriage_to_rob(
+    [named("Ian Kerr", "1955"), named("Neil Gow", "1961")],
+    [
+      Marriage { ..wedding("ann", "ian", "1980"), divorced: true },
+      wedding("ann", "rob", "1985"),
+      wedding("ann", "neil", "2004"),
+    ],
+    "Ann Reid [ann] has more than one current marriage: marriage (1985) of Ann Reid [ann] and Rob MacFarlane [rob]; marriage (2004) of Ann Reid [ann] and Neil Gow [neil].",
+  )
+}
+
+test "a spouse's two current marriages are pointed out" with scenarios {
+  expect_caution_on_marriage_to_rob(
+    [named("Kate Kerr", "1959", "1983"), named("Una Gow", "1970")],
+    [wedding("rob", "kate", "1980"), wedding("ann", "rob", "1985"), wedding("rob", "una", "2004")],
+    "Rob MacFarlane [rob] has more than one current marriage: marriage (1985) of Ann Reid [ann] and Rob MacFarlane [rob]; marriage (2004) of Rob MacFarlane [rob] and Una Gow [una].",
+  )
+}
