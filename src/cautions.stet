@@ -13,6 +13,7 @@ pub type Caution =
   | entered_twice(link: Size, other: Size)
   | namesake(person: Size, entry: Size)
   | contradiction(links: List<Size>)
+  | current_marriages(person: Size, links: List<Size>)
 
 pub fn find(society: Society, tree: Tree, screening: Screening) -> List<Caution> {
   var cautions = unknown_evidence(society, tree)

@@ -1,5 +1,6 @@
 import random
-import ./families
+import ./dated_model
+import ./families { Family }
 import ./samples { adoptive, father, marriage, mother, person, society_with, tree_of }
 import ./tree { Marriage, Parentage, Person }
 
@@ -112,4 +113,60 @@ test "two people's links are pointed out just when they disagree on adoption or 
     expect links.any(other => disagree(link, other))
       == pairs.any(pair => join_the_same_people(link, links[pair.0]))
   }
+}
+
+// The person's usable marriages to living people, with no divorce, each with that spouse.
+fn Family.marriages_of(self, id: Str, screened: Screening) -> List<(Size, Text)> {
+  var current = List<(Size, Text)>()
+  for at, wedding in @marriages {
+    link = @parentages.size + at
+    (one, other) = wedding.spouses
+    if wedding.divorced or screened.faults[link] is not none or (id != one and id != other) {
+      continue
+    }
+
+    spouse = if id == one { other } else { one }
+    if dated_model.is_living(self, spouse) { current.push((link, spouse)) }
+  }
+
+  current
+}
+
+// Returns the people who were pointed out.
+fn check_random_marriages(edit rng: random.Rng) -> List<Size> {
+  var family = families.random_dated_family(edit rng)
+  size = min(family.people.size, 5)
+  for _ in 0..rng.below(5) {
+    family.marriages.push(marriage("{rng.below(size)}", "{rng.below(size)}"))
+  }
+
+  screened = screening.screen(family.society([]), family.tree())
+  spouses = family.marriages_of("0", screened).map(((_, spouse)) => spouse)
+  var people = List<Size>(), expected = List<Caution>()
+  for at, member in family.people {
+    current = family.marriages_of(member.id, screened)
+    if (at == 0 or spouses.has(member.id)) and Set.of(current.map(each => each.1)).size > 1 {
+      people.push(at)
+      expected.push(:current_marriages(at, current.map(each => each.0)))
+    }
+  }
+
+  cautions = find(family.society([]), family.tree(), screened)
+  expect cautions == cautions.filter(each => each is not :current_marriages(_, _)) + expected
+  people
+}
+
+test "the applicant and their spouses are pointed out, last, just if married to several" (
+  seed: u64,
+) {
+  var rng = random.new(seed)
+  for _ in 0..20 { _ = check_random_marriages(edit rng) }
+}
+
+test "the drawn marriages point out applicants, spouses and both" {
+  var rng = random.new(1), pointed_out = List<List<Size>>()
+  for _ in 0..1000 { pointed_out.push(check_random_marriages(edit rng)) }
+  expect pointed_out.count(people => people == [0]) >= 10
+  expect pointed_out.count(people => people.size == 1 and people != [0]) >= 10
+  expect pointed_out.count(people => people.size > 1) >= 10
 }

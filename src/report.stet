@@ -164,6 +164,7 @@ fn Report.caution(self, caution: Caution) -> Text {
     }
     :contradiction(links) =>
       "The dates don't allow all of these at once: {links.map(link => @premise(link)).join("; ")}."
+    :current_marriages(person, links) => "{@person(person)} has more than one current marriage: {links.map(link => @link(link)).join("; ")}."
   }
 }
 
