@@ -6,9 +6,6 @@ Each is decided for now as it says.
   stronger, since the ticket compares lines two at a time. So a guess can't win because two records
   cancel out. The alternative is to compare only with usable lines, and then the records named for a
   class might not earn it.
-- **What if the applicant has two current marriages, or their spouse has married again?** Each marriage
-  counts as it's entered, and the report says nothing. The alternative is that a later marriage ends
-  an earlier one.
 
 ## Rules that must always hold
 1. A line is never rated stronger than its weakest link.
@@ -64,4 +61,7 @@ Each is decided for now as it says.
   on a route through marriage.
 - A spouse whose own dates let them be alive counts as living. If their ancestors' dates rule that
   out, it's pointed out as a contradiction.
+- Each marriage counts as it's entered. If the applicant, or a current spouse of theirs, has usable
+  marriages with no divorce to two or more people who count as living, that's pointed out. These
+  cautions come last, in the order of the tree's people, and list the marriages in the tree's order.
 - A tree is refused if two of its people have the same `id`, or the same `approved_as`.

@@ -24,7 +24,7 @@ pub fn find(society: Society, tree: Tree, screening: Screening) -> List<Caution>
     cautions.push(:contradiction(links))
   }
 
-  cautions
+  cautions + current_marriages(tree, screening)
 }
 
 fn unknown_evidence(society: Society, tree: Tree) -> List<Caution> {
@@ -94,6 +94,34 @@ fn namesakes(society: Society, tree: Tree) -> List<Caution> {
     if person.approved_as is not none { continue }
     same_name = entries.get(unicode.name_key(person.name)) else continue
     cautions.push(:namesake(at, same_name))
+  }
+
+  cautions
+}
+
+type CurrentMarriage { link: Size, spouse: Size }
+
+// The applicant and their current spouses, where they're still married to more than one person.
+fn current_marriages(tree: Tree, screening: Screening) -> List<Caution> {
+  var marriages = Map<Size, List<CurrentMarriage>>()
+  for at, link in tree.links {
+    if screening.faults[at] is not none { continue }
+    for person in [link.from, link.to] {
+      spouse = screening.current_spouse(person, link) else continue
+      marriages.get_or_insert(person, []).push(CurrentMarriage { link: at, spouse })
+    }
+  }
+
+  applicants = marriages.get(tree.applicant) else return []
+  var people = (applicants.map(marriage => marriage.spouse) + [tree.applicant]).sorted()
+  people.dedup()
+
+  var cautions = List<Caution>()
+  for person in people {
+    own = marriages.get(person) else continue
+    if own.any(marriage => marriage.spouse != own[0].spouse) {
+      cautions.push(:current_marriages(person, own.map(marriage => marriage.link)))
+    }
   }
 
   cautions

@@ -81,7 +81,7 @@ fn Rules.of(usable: [Size], tree: Tree, screening: Screening, limits: Limits) ->
       }
     }
 
-    if screening.current_spouse(tree, link) is some(spouse) {
+    if screening.current_spouse(tree.applicant, link) is some(spouse) {
       rules.on(
         spouse,
         Span { first: limits.first_birth_to_outlive(dates.day_of(tree.applied)) },

@@ -170,7 +170,8 @@ fn Report.caution(self, caution: Caution) -> Text {
 
 // What a link is taken to say, in a contradiction.
 fn Report.premise(self, at: Size) -> Text {
-  spouse = @assessment.screening.current_spouse(@tree, @tree.links[at]) else return @dated_link(at)
+  spouse = @assessment.screening.current_spouse(@tree.applicant, @tree.links[at])
+    else return @dated_link(at)
   "{@dated_link(at)}, with {@person(spouse)} still living"
 }
 

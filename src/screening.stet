@@ -84,10 +84,10 @@ pub fn screen(society: Society, tree: Tree) -> Screening {
   Screening { people, faults, ranks, dating }
 }
 
-// The applicant's spouse by this link, if it's a marriage that counts as current.
-pub fn Screening.current_spouse(self, tree: Tree, link: Link) -> Size? {
+// The person's spouse by this link, if it's a marriage that counts as current.
+pub fn Screening.current_spouse(self, person: Size, link: Link) -> Size? {
   if link.bond is not :marriage(_, false) { return none }
-  spouse = try link.other_than(tree.applicant)
+  spouse = try link.other_than(person)
   if @people[spouse].is_living { spouse } else { none }
 }
 

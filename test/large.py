@@ -15,12 +15,13 @@ def link(child, parent, kind="statutory register", role="father"):
     return {"child": str(child), "parent": str(parent), "role": role, "evidence": [{"kind": kind}]}
 
 
-def assess(people, parentages, timeout=120, evidence={}):
+def assess(people, parentages, timeout=120, marriages=(), evidence={}):
     with open(SOCIETY) as file:
         society = json.load(file)
     society["approved_ancestors"] = [{"id": "A", "name": "The Founder"}]
     society["evidence"].update(evidence)
     tree = {"applicant": "1", "applied": "2027-01-08", "people": people, "parentages": parentages}
+    tree["marriages"] = marriages
     for name, value in [("society.json", society), ("tree.json", tree)]:
         with open(name, "w") as file:
             json.dump(value, file)
@@ -102,3 +103,11 @@ for n in range(2, 20_002):
     links += [link(1, f"guess {n}", "census"), link(f"guess {n}", 2 + n % 2, role="mother")]
 report = assess(people, links, timeout=15, evidence=kinds)
 assert "Recommended class: Lineal" in report and report.count("no birthday fits both") == 20_000
+
+# The applicant has 50,000 spouses, each of whom has another.
+count = 50_000
+people = [person(n) for n in range(1, 2 * count + 2)]
+couples = [each for n in range(2, count + 2) for each in ((1, n), (n, n + count))]
+marriages = [{"spouses": [str(one), str(other)]} for one, other in couples]
+report = assess(people, [], timeout=15, marriages=marriages)
+assert report.count("has more than one current marriage") == count + 1
