@@ -22,9 +22,10 @@ pub type Clash =
 
 pub data Dating {
   // For each person:
-  lives: List<Life?>,       // what their own dates allow
-  births: List<Birth?>,     // what fits their lines, if they're on any of the applicant's
-  ratings: List<Strength>,  // that of the strongest of those lines
+  lives: List<Life?>,             // what their own dates allow
+  births: List<Birth?>,           // what fits their lines, if they're on any of the applicant's
+  ratings: List<Strength>,        // that of the strongest of those lines
+  widest: ProofOnly<List<Span>>,  // what fitted when a line first reached them
 
   // For each link:
   is_checked: List<Bool>,  // whether it passed the earlier checks
@@ -43,7 +44,7 @@ pub data Birth { days: Span, first_origin: Size? = none, last_origin: Size? = no
 type Arrival { link: Size, birth: Birth, rating: Strength }
 
 // Everyone, children first, and for each person the checked links that lead to them.
-type Plan { order: List<Size>, links_to: List<List<Size>> }
+type Plan { ranks: List<u32>, order: List<Size>, links_to: List<List<Size>> }
 
 // The links that are `is_checked` have to be possible each by itself.
 pub fn carry_up(
@@ -54,18 +55,32 @@ pub fn carry_up(
   ranks: [u32],
   limits: Limits,
 ) -> Dating {
-  proved require are_ready(tree, lives, is_checked, ranks)
-  claim result.lives == old lives and result.is_checked == old is_checked
+  proved require are_ready(tree, lives, is_checked, ranks), strengths.size == tree.links.size
+  claim result.lives == old lives
+    and result.is_checked == old is_checked
+    and result.strengths == old strengths
   claim result.is_exact(tree, limits)
 
-  plan = Plan { order: children_first(ranks), links_to: links_by_destination(tree, is_checked) }
-  levels = Set.of(strengths).keys().sorted().reversed()
+  plan = Plan {
+    ranks,
+    order: children_first(ranks),
+    links_to: links_by_destination(tree, is_checked),
+  }
+
+  levels = strongest_first(strengths)
   var dating = Dating.of_applicant(tree, lives, is_checked, strengths)
   var rooms = List<Birth?>.filled(tree.people.size, none)
 
   // Order only matters where something is set aside, so levels are tried together until then.
   var done = 0, stride = levels.size
   while done < levels.size {
+    invariant 0 <= done <= levels.size and (done == levels.size or stride >= 1)
+    invariant dating.lives == old lives
+      and dating.is_checked == old is_checked
+      and dating.strengths == old strengths
+    invariant dating.is_sound(tree, limits)
+    invariant done == 0 or dating.is_complete(levels[done - 1], tree, limits)
+
     stride = min(stride, levels.size - done)
     var trial = dating
     disputes = trial.admit(levels[done + stride - 1], rooms, plan, tree, limits)
@@ -89,6 +104,18 @@ pub fn carry_up(
   dating
 }
 
+// Each of the strengths, once.
+fn strongest_first(strengths: [Strength]) -> List<Strength> {
+  claim every strength in strengths { result.has(strength) }
+  claim every later in 0..result.size {
+    every earlier in 0..later { result[earlier] > result[later] }
+  }
+
+  var levels = strengths.sorted()
+  levels.dedup()
+  levels.reversed()
+}
+
 // What's known before any link is followed.
 fn Dating.of_applicant(
   tree: Tree,
@@ -96,6 +123,12 @@ fn Dating.of_applicant(
   take is_checked: List<Bool>,
   take strengths: List<Strength>,
 ) -> Dating {
+  proved require have_lives(tree, lives, is_checked), strengths.size == tree.links.size
+  claim result.lives == old lives
+    and result.is_checked == old is_checked
+    and result.strengths == old strengths
+  claim every limits: Limits { result.is_sound(tree, limits) }
+
   var births = List<Birth?>.filled(tree.people.size, none)
   births[tree.applicant] = lives[tree.applicant].map(life => Birth { days: life.birth })
   var ratings = List<Strength>.filled(tree.people.size, 0)
@@ -106,6 +139,7 @@ fn Dating.of_applicant(
     strengths,
     births,
     ratings,
+    widest: proof_only(lives.map(life => life?.birth else Span {})),
     allowed: List.filled(tree.links.size, none),
     agreed: List.filled(tree.links.size, Span {}),
     clashes: List.filled(tree.links.size, none),
@@ -122,17 +156,69 @@ fn Dating.admit(
   tree: Tree,
   limits: Limits,
 ) -> List<Dispute> {
-  var disputes = List<Dispute>()
-  for person in plan.order {
-    life = @lives[person] else continue
-    arrivals = @arrive(plan.links_to[person], minimum, life, tree, limits)
-    if arrivals.is_empty() { continue }
+  proved require @is_sound(tree, limits), plan.suits(self, tree)
+  claim @is_sound(tree, limits) and @follows_from(old self)
+  claim if result.is_empty() { @is_complete(minimum, tree, limits) }
 
-    @judge(arrivals, @rivals(plan.links_to[person], arrivals, life, rooms[person]))
-    if @meet(person, life, arrivals) is some(dispute) { disputes.push(dispute) }
+  var disputes = List<Dispute>()
+  for done, person in plan.order {
+    invariant @is_sound(tree, limits) and @follows_from(old self)
+
+    // Children come first, so settling a person never unsettles anyone before them.
+    invariant if disputes.is_empty() {
+      every i in 0..done { @is_settled(plan.order[i], minimum, tree, limits) }
+    }
+
+    spec before = self
+    found = @settle(person, plan.links_to[person], minimum, rooms[person], tree, limits)
+    prove every i in 0..done {
+      if disputes.is_empty() { @is_settled(plan.order[i], minimum, tree, limits) }
+    } by {
+      stays_settled(before, self, plan.order[i], person, minimum, plan.ranks, tree, limits)
+    }
+
+    if found is some(birth) { disputes.push(Dispute { person, birth }) }
   }
 
   disputes
+}
+
+// Judges the new ones of `links`, which lead to the person, and narrows the person's birth. If that
+// would leave no day, it returns the crossed ends instead.
+fn Dating.settle(
+  edit self,
+  person: Size,
+  links: [Size],
+  minimum: Strength,
+  room: Birth?,
+  tree: Tree,
+  limits: Limits,
+) -> Birth? {
+  proved require @is_sound(tree, limits), person < tree.people.size
+  proved require are_links_to(links, person, tree, @is_checked, tree.links.size)
+  claim @is_sound(tree, limits)
+    and @follows_from(old self)
+    and @differs_only_at(person, old self, tree)
+  claim if result is none { @is_settled(person, minimum, tree, limits) }
+
+  life = @lives[person] else return none
+  arrivals = @arrive(person, links, minimum, life, tree, limits)
+  if arrivals.is_empty() { return none }
+
+  rivals = @rivals(person, links, arrivals, life, room, tree, limits)
+  @judge(person, arrivals, rivals, tree, limits)
+  kept = arrivals.filter(arrival => @clashes[arrival.link] is none)
+  prove every at in links { @is_weighed(at, kept, minimum, tree) }
+  crossed = @meet(person, life, kept, tree, limits)
+  prove every at in links { @start_of(at, tree) == (old self).start_of(at, tree) }
+  prove every at in links { @is_weighed(at, kept, minimum, tree) }
+  prove every arrival in kept {
+    every born: Int {
+      arrival.birth.days.has(born) == @allows(arrival.link, born, tree, limits)
+    }
+  }
+
+  crossed
 }
 
 // For each person, the checked links that lead to them.
@@ -176,14 +262,46 @@ pub fn Dating.life_of(self, person: Size) -> Life {
 // allow `life`. Any that ends an impossible line is set aside.
 fn Dating.arrive(
   edit self,
+  person: Size,
   links: [Size],
   minimum: Strength,
   life: Life,
   tree: Tree,
   limits: Limits,
 ) -> List<Arrival> {
+  proved require @is_sound(tree, limits), person < tree.people.size, @lives[person] == life
+  proved require are_links_to(links, person, tree, @is_checked, tree.links.size)
+  claim @is_sound(tree, limits)
+    and @follows_from(old self)
+    and @differs_only_at(person, old self, tree)
+  claim self == Dating { ..old self, clashes: @clashes }
+  claim @are_arrivals(result, person, tree, limits)
+  claim every arrival in result {
+    @clashes[arrival.link] is none and @strengths[arrival.link] >= minimum
+  }
+
+  claim every at in links { @is_weighed(at, result, minimum, tree) }
+
   var arrivals = List<Arrival>()
-  for at in links {
+  for done, at in links {
+    invariant self == Dating { ..old self, clashes: @clashes } and @clashes.size == tree.links.size
+    invariant every i in 0..tree.links.size {
+      @clashes[i] == (old @clashes)[i]
+        or (links[..done].has(i)
+          and (old @clashes)[i] is none
+          and @allowed[i] is none
+          and (old self).is_fair(i, none, @clashes[i], tree, limits))
+    }
+
+    invariant (old self).are_arrivals(arrivals, person, tree, limits)
+    invariant every arrival in arrivals {
+      links[..done].has(arrival.link)
+        and @clashes[arrival.link] is none
+        and @strengths[arrival.link] >= minimum
+    }
+
+    invariant every i in 0..done { @is_weighed(links[i], arrivals, minimum, tree) }
+
     if @strengths[at] < minimum or @clashes[at] is not none { continue }
     carried = @carried_along(at, life, tree, limits) catch clash {
       if @allowed[at] is not none { panic("a weaker line leaves room for a stronger one") }
@@ -196,6 +314,7 @@ fn Dating.arrive(
     }
   }
 
+  proof stays_sound(old self, self, tree, limits)
   arrivals
 }
 
@@ -205,8 +324,47 @@ fn Dating.rating_through(self, at: Size, tree: Tree) -> Strength {
 }
 
 // Sets aside the new arrivals that have to yield.
-fn Dating.judge(edit self, arrivals: [Arrival], rivals: Rivals) {
-  for arrival in arrivals {
+fn Dating.judge(
+  edit self,
+  person: Size,
+  arrivals: [Arrival],
+  rivals: Rivals,
+  tree: Tree,
+  limits: Limits,
+) {
+  proved require @is_sound(tree, limits), @are_arrivals(arrivals, person, tree, limits)
+  proved require @are_rivals(rivals, person, tree, limits)
+  proved require every arrival in arrivals { @clashes[arrival.link] is none }
+  claim @is_sound(tree, limits)
+    and @follows_from(old self)
+    and @differs_only_at(person, old self, tree)
+  claim @births == old @births and @widest == old @widest
+  claim every arrival in arrivals { @allowed[arrival.link] is not none }
+
+  for done, arrival in arrivals {
+    invariant self == Dating { ..old self, allowed: @allowed, agreed: @agreed, clashes: @clashes }
+    invariant @allowed.size == tree.links.size
+      and @clashes.size == tree.links.size
+      and @agreed.size == tree.links.size
+    invariant every at in 0..tree.links.size {
+      (@clashes[at] == (old @clashes)[at]
+          and @allowed[at] == (old @allowed)[at]
+          and @agreed[at] == (old @agreed)[at])
+        or any i in 0..done { arrivals[i].link == at }
+    }
+
+    invariant every i in 0..done {
+      @allowed[arrivals[i].link] == arrivals[i].birth.days
+        and (old self).is_fair(
+          arrivals[i].link,
+          arrivals[i].birth.days,
+          @clashes[arrivals[i].link],
+          tree,
+          limits,
+        )
+        and ((old @allowed)[arrivals[i].link] is none or @clashes[arrivals[i].link] is none)
+    }
+
     if @allowed[arrival.link] is none {
       @clashes[arrival.link] = rivals.clash_with(arrival.birth.days)
       @agreed[arrival.link] = rivals.lost.days.overlap(rivals.equal.days)
@@ -214,19 +372,53 @@ fn Dating.judge(edit self, arrivals: [Arrival], rivals: Rivals) {
 
     @allowed[arrival.link] = arrival.birth.days
   }
+
+  proof stays_sound(old self, self, tree, limits)
 }
 
-// Narrows the person's birth by the arrivals that are kept, unless that would leave no day.
-fn Dating.meet(edit self, person: Size, life: Life, arrivals: [Arrival]) -> Dispute? {
-  kept = arrivals.filter(arrival => @clashes[arrival.link] is none)
-  strongest = try kept.max_by(arrival => arrival.rating)
-  var birth = @births[person] else Birth { days: life.birth }
-  for arrival in kept { birth = birth.within(arrival.birth) }
-  if birth.days.is_empty() { return Dispute { person, birth } }
+// Narrows the person's birth by the arrivals that are `kept`. If that would leave no day, it
+// returns the crossed ends instead.
+fn Dating.meet(
+  edit self,
+  person: Size,
+  life: Life,
+  kept: [Arrival],
+  tree: Tree,
+  limits: Limits,
+) -> Birth? {
+  proved require @is_sound(tree, limits), person < tree.people.size, @lives[person] == life
+  proved require @are_arrivals(kept, person, tree, limits)
+  proved require every arrival in kept { @holds(arrival.link) }
+  claim @is_sound(tree, limits)
+    and @follows_from(old self)
+    and @differs_only_at(person, old self, tree)
+  claim @allowed == old @allowed and @agreed == old @agreed and @clashes == old @clashes
+  claim if result is none {
+    every arrival in kept {
+      @births[person] is some(birth) and is_within(birth.days, arrival.birth.days)
+    }
+  }
 
+  strongest = try kept.max_by(arrival => arrival.rating)
+  birth = narrowed(@births[person] else Birth { days: life.birth }, kept)
+  if birth.days.is_empty() { return birth }
+
+  @widest = proof_only(
+    if @births[person] is none { @widest.with_item_at(person, birth.days) } else { @widest }
+  )
   @births[person] = birth
   @ratings[person] = max(@ratings[person], strongest.rating)
+  proof is_dated_by(old self, self, person, life, kept, tree, limits)
+  proof stays_sound(old self, self, tree, limits)
   none
+}
+
+fn narrowed(known: Birth, arrivals: [Arrival]) -> Birth {
+  claim is_overlap(result.days, known.days, arrivals)
+
+  var birth = known
+  for arrival in arrivals { birth = birth.within(arrival.birth) }
+  birth
 }
 
 // What the link at `at` says of the birth of the person whom it leads to, whose own dates allow
@@ -308,19 +500,29 @@ pub spec fn have_lives(tree: Tree, lives: [Life?], is_checked: [Bool]) -> Bool {
     }
 }
 
+pub spec fn is_within(inner: Span, outer: Span) -> Bool {
+  outer.first <= inner.first and inner.last <= outer.last
+}
+
 // Whether the lists are complete, and each birth is a part of its life.
 pub spec fn Dating.is_whole(self, tree: Tree) -> Bool {
   have_lives(tree, @lives, @is_checked)
     and @births.size == tree.people.size
+    and @widest.size == tree.people.size
+    and @strengths.size == tree.links.size
+    and @allowed.size == tree.links.size
+    and @agreed.size == tree.links.size
     and @clashes.size == tree.links.size
     and every person, found in @births {
       if found is some(birth) {
         @lives[person] is some(life)
-          and life.birth.first <= birth.days.first <= birth.days.last <= life.birth.last
+          and not birth.days.is_empty()
+          and is_within(birth.days, @widest[person])
+          and is_within(@widest[person], life.birth)
       }
     }
     and every at, clash in @clashes {
-      if clash is not none {
+      if clash is not none or @allowed[at] is not none {
         @is_checked[at] and tree.destination(tree.links[at]) is not none
       }
     }
@@ -368,55 +570,112 @@ pub spec fn Dating.allows(self, at: Int, born: Int, tree: Tree, limits: Limits) 
   @start_of(at, tree) is some(start) and carries(at, start, born, @lives, tree, limits)
 }
 
+// The same as `start_of`, before any weaker line narrowed it.
+pub spec fn Dating.widest_start(self, at: Int, tree: Tree) -> Span? {
+  link = try tree.links.get(at)
+  start = try @start_of(at, tree)
+  if link.is_parentage() { @widest.get(link.from) } else { start }
+}
+
+pub spec fn Dating.once_allowed(self, at: Int, born: Int, tree: Tree, limits: Limits) -> Bool {
+  @widest_start(at, tree) is some(start) and carries(at, start, born, @lives, tree, limits)
+}
+
+pub spec fn Dating.ends_a_possible_line(self, at: Int, tree: Tree, limits: Limits) -> Bool {
+  any born: Int { @once_allowed(at, born, tree, limits) }
+}
+
 // Whether a line reaches `person` by the link, and it isn't set aside.
 pub spec fn Dating.keeps(self, at: Int, person: Int, tree: Tree) -> Bool {
   leads_to(at, person, tree, @is_checked)
-    and @start_of(at, tree) is not none
+    and @allowed.get(at) is some(some(_))
     and @clashes.get(at) is some(none)
 }
 
-// Whether the link, which leads to `person`, has just the clash that the days call for.
-pub spec fn Dating.is_judged(self, at: Size, person: Size, tree: Tree, limits: Limits) -> Bool {
-  clash = @clashes.get(at) else return false
-  match clash {
-    none => if @start_of(at, tree) is not none {
-      @births.get(person) is some(some(birth))
-        and every born in birth.days.first..=birth.days.last { @allows(at, born, tree, limits) }
+// Whether this is all that the link can allow, and a clash that the days call for.
+pub spec fn Dating.is_fair(
+  self,
+  at: Int,
+  allowed: Span?,
+  clash: Clash?,
+  tree: Tree,
+  limits: Limits,
+) -> Bool {
+  opaque
+
+  is_confined = if allowed is some(days) {
+    @ends_a_possible_line(at, tree, limits) and every born: Int {
+      if @allows(at, born, tree, limits) { days.has(born) }
     }
+  } else {
+    true
+  }
+
+  is_confined and match clash {
+    none => true
     some(:along_line(_, _)) => @start_of(at, tree) is not none
       and every born: Int { not @allows(at, born, tree, limits) }
-    some(:between_lines(other)) => leads_to(other, person, tree, @is_checked)
-      and any born: Int { @allows(at, born, tree, limits) }
-      and any born: Int { @allows(other, born, tree, limits) }
+    some(:between_lines(other)) => allowed is not none
+      and tree.links.get(at) is some(link)
+      and tree.destination(link) is some(person)
+      and leads_to(other, person, tree, @is_checked)
+      and @ends_a_possible_line(other, tree, limits)
       and every born: Int {
         not (@allows(at, born, tree, limits) and @allows(other, born, tree, limits))
       }
-    some(:further_up(_)) => true
+    some(:further_up(_)) => allowed is not none
   }
 }
 
-// Whether the links to the person are judged, and only those that are kept narrow the person's
-// birth.
-pub spec fn Dating.is_settled(self, person: Size, tree: Tree, limits: Limits) -> Bool {
+// Whether a kept link brought the person their birth, and only such links narrow it.
+pub spec fn Dating.is_dated(self, person: Int, tree: Tree, limits: Limits) -> Bool {
   opaque
 
-  found = @births.get(person) else return false
-  every at in 0..tree.links.size {
-    if leads_to(at, person, tree, @is_checked) { @is_judged(at, person, tree, limits) }
-  }
-    and match (found, @lives.get(person)) {
-      (some(birth), some(some(life))) => (person == tree.applicant
-          or any at in 0..tree.links.size { @keeps(at, person, tree) })
-        and every born in life.birth.first..=life.birth.last {
-          birth.days.has(born) or any at in 0..tree.links.size {
-            @keeps(at, person, tree) and not @allows(at, born, tree, limits)
-          }
+  match (@births.get(person), @lives.get(person), @widest.get(person)) {
+    (some(some(birth)), some(some(life)), some(widest)) => (person == tree.applicant
+        or any at in 0..tree.links.size {
+          @keeps(at, person, tree)
+            and every born in widest.first..=widest.last { @once_allowed(at, born, tree, limits) }
+        })
+      and every born in life.birth.first..=life.birth.last {
+        birth.days.has(born) or any at in 0..tree.links.size {
+          @keeps(at, person, tree) and not @allows(at, born, tree, limits)
         }
-      (none, some(some(_))) => person != tree.applicant
-      else => found is none
+      }
+    (some(none), some(some(_)), _) => person != tree.applicant
+    else => true
+  }
+}
+
+// Whether all that's been decided so far is right. It stays so, however births are narrowed.
+pub spec fn Dating.is_sound(self, tree: Tree, limits: Limits) -> Bool {
+  @is_whole(tree)
+    and every at in 0..tree.links.size { @is_fair(at, @allowed[at], @clashes[at], tree, limits) }
+    and every person in 0..tree.people.size { @is_dated(person, tree, limits) }
+}
+
+// Whether each link to the person that meets the minimum, and that a line reaches, is either set
+// aside or fits all their birthdays.
+pub spec fn Dating.is_settled(self, person: Int, minimum: Int, tree: Tree, limits: Limits) -> Bool {
+  opaque
+
+  every at in 0..tree.links.size {
+    if leads_to(at, person, tree, @is_checked)
+        and @strengths.get(at) is some(strength)
+        and strength >= minimum
+        and @start_of(at, tree) is not none
+        and @clashes.get(at) is some(none) {
+      @keeps(at, person, tree)
+        and @births.get(person) is some(some(birth))
+        and every born in birth.days.first..=birth.days.last { @allows(at, born, tree, limits) }
     }
+  }
+}
+
+pub spec fn Dating.is_complete(self, minimum: Int, tree: Tree, limits: Limits) -> Bool {
+  every person in 0..tree.people.size { @is_settled(person, minimum, tree, limits) }
 }
 
 pub spec fn Dating.is_exact(self, tree: Tree, limits: Limits) -> Bool {
-  @is_whole(tree) and every person in 0..tree.people.size { @is_settled(person, tree, limits) }
+  @is_sound(tree, limits) and @is_complete(0, tree, limits)
 }

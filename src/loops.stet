@@ -19,12 +19,21 @@ pub spec fn leads(edges: [(Int, Int)], from: Int, to: Int) -> Bool {
   any path: Path { is_path(edges, path.people) and path.joins(from, to) }
 }
 
+// The same, by way of people who all share a rank.
+pub spec fn leads_within_rank(edges: [(Int, Int)], ranks: [u32], from: Int, to: Int) -> Bool {
+  any path: Path {
+    is_path(edges, path.people)
+      and path.joins(from, to)
+      and every person in path.people { ranks.get(person) == ranks.get(from) }
+  }
+}
+
 // Returns a rank for each person. A parent's is lower than their child's, unless the parent also
 // descends from that child.
 pub fn ranks(person_count: Size, edges: [(Int, Int)]) -> List<u32> {
   claim result.size == person_count
   claim every (child, parent) in edges {
-    if result[parent] >= result[child] { leads(edges, parent, child) }
+    if result[parent] >= result[child] { leads_within_rank(edges, result, parent, child) }
   }
 
   groups = graph_of(person_count, edges).strongly_connected_components()
@@ -34,7 +43,11 @@ pub fn ranks(person_count: Size, edges: [(Int, Int)]) -> List<u32> {
   if not suspects.is_empty() {
     roots = List.filled_by(person_count, person => Int(groups.root_of(person)))
     if not are_in_loops(suspects, roots) { panic("the people of a group descend from each other") }
-    proof more_edges_lead_as_far(suspects, edges)
+    prove every (child, parent) in suspects {
+      leads_within_rank(edges, groups.labels, parent, child)
+    } by {
+      a_loop_keeps_its_rank(suspects, edges, groups.labels, child, parent)
+    }
   }
 
   groups.labels

@@ -111,6 +111,14 @@ pub proof fn an_impossible_applicant_gets_no_class(case: Case) {
   require case.screening == screen(case.society, case.tree)
   require assess(case.society, case.tree).recommended is not none
   claim any days: Days { case.could_have_lived(case.tree.applicant, days) }
+
+  assessment = assess(case.society, case.tree)
+  family = Pedigree.of(case.society, case.tree, case.screening)
+  if assessment.recommended is some(class) and assessment.verdicts[class] is :supported(line) {
+    route = case.society.classes[class].routes[line.route]
+    prove family.qualifies(route, line.steps)
+    a_line_starts_from_a_life(case, family, route, line.steps)
+  }
 }
 
 // Nobody counts as married to someone who must have died, or as widowed by someone who may be
@@ -147,14 +155,14 @@ pub spec fn Case.is_sound(self, at: Size, history: [Days]) -> Bool {
 }
 
 // Dates across generations never cost an applicant a sound link, unless a link that isn't sound
-// leads to the same person.
+// leads to the same person, or it yields to what a stronger line needs further up.
 pub proof fn no_sound_link_is_blamed(case: Case, at: Size, clash: Clash, history: [Days]) {
   require case.screening == screen(case.society, case.tree), at < case.tree.links.size
   require case.screening.faults[at] == :clash(clash), case.is_sound(at, history)
-  claim clash is :between_lines(other) and not case.is_sound(other, history)
+  claim clash is :further_up(_)
+    or (clash is :between_lines(other) and not case.is_sound(other, history))
 
   if case.tree.destination(case.tree.links[at]) is some(person) {
-    prove case.screening.dating.is_judged(at, person, case.tree, case.society.date_limits)
     allows_the_true_birthday(case, at, person, history)
     if clash is :between_lines(other) and case.is_sound(other, history) {
       allows_the_true_birthday(case, other, person, history)
@@ -177,18 +185,19 @@ pub proof fn a_rival_ends_a_possible_line(case: Case, at: Size, other: Size) {
   dating = case.screening.dating
   if case.tree.destination(case.tree.links[at]) is some(person)
       and dating.lives[person] is some(life) {
-    prove dating.is_judged(at, person, case.tree, case.society.date_limits)
-    is_reached_by_a_line(case, other)
-    prove every chain: Chain {
-      every born: Int {
-        if case.is_line(chain.links)
-            and case.follows(chain.links, other)
-            and dating.allows(other, born, case.tree, case.society.date_limits) {
-          case.could_end_with(chain.links + [other], longest(life, born, case.society.date_limits))
-        }
+    prove dating.is_fair(
+      at,
+      dating.allowed[at],
+      dating.clashes[at],
+      case.tree,
+      case.society.date_limits,
+    )
+    prove every born: Int {
+      if dating.once_allowed(other, born, case.tree, case.society.date_limits) {
+        case.ends_a_line(other, longest(life, born, case.society.date_limits))
       }
     } by {
-      fits_what_is_allowed(case, chain.links, other, born, life)
+      fits_what_was_allowed(case, other, person, born, life)
     }
   }
 }

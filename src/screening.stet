@@ -59,8 +59,14 @@ pub fn screen(society: Society, tree: Tree) -> Screening {
   }
 
   // A link is blamed for a loop only if it's in one that has no weaker link.
-  claim every at, link in tree.links {
-    if result.faults[at] == :own_ancestor { closes_loop(link, result.people, society, tree) }
+  claim every at in 0..tree.links.size {
+    if result.faults[at] == :own_ancestor {
+      closes_loop(at, result.dating.strengths, result.people, society, tree)
+    }
+  }
+
+  claim result.dating.strengths.size == tree.links.size and every at, link in tree.links {
+    is_rated(society, link.evidence, result.dating.strengths[at])
   }
 
   // Every other fault is a clash that the days call for, and no such clash is dropped.
@@ -72,7 +78,7 @@ pub fn screen(society: Society, tree: Tree) -> Screening {
 
   // The dates have had their say, so only evidence tells which link of a loop is the wrong one.
   strengths = tree.links.map(link => strength_of(society, link.evidence))
-  ranks = break_loops(edit faults, strengths, tree)
+  ranks = break_loops(edit faults, strengths, people, society, tree)
 
   lives = people.map(person => person.life())
   is_checked = faults.map(fault => fault is none)
@@ -168,15 +174,17 @@ pub spec fn is_possible_parent(
   parent: Int,
   child: Int,
   minimum: Int,
+  strengths: [Strength],
   people: [Screened],
   society: Society,
   tree: Tree,
 ) -> Bool {
-  any link in tree.links {
+  any at, link in tree.links {
     link.is_parentage()
       and link.from == child
       and link.to == parent
-      and strength_of(society, link.evidence) >= minimum
+      and at < strengths.size
+      and strengths[at] >= minimum
       and is_possible(link, people, society, tree)
   }
 }
@@ -186,21 +194,30 @@ pub spec fn is_possible_parent(
 pub spec fn is_descent(
   line: [Int],
   minimum: Int,
+  strengths: [Strength],
   people: [Screened],
   society: Society,
   tree: Tree,
 ) -> Bool {
   line.size > 0 and every i in 1..line.size {
-    is_possible_parent(line[i], line[i - 1], minimum, people, society, tree)
+    is_possible_parent(line[i], line[i - 1], minimum, strengths, people, society, tree)
   }
 }
 
 // Whether the link is a parentage whose parent is the child, or descends from the child by links
 // that are no weaker.
-pub spec fn closes_loop(link: Link, people: [Screened], society: Society, tree: Tree) -> Bool {
+pub spec fn closes_loop(
+  at: Int,
+  strengths: [Strength],
+  people: [Screened],
+  society: Society,
+  tree: Tree,
+) -> Bool {
+  link = tree.links.get(at) else return false
+  strength = strengths.get(at) else return false
   link.is_parentage()
     and (link.to == link.from or any path: loops.Path {
-      is_descent(path.people, strength_of(society, link.evidence), people, society, tree)
+      is_descent(path.people, strength, strengths, people, society, tree)
         and path.joins(link.to, link.from)
     })
 }
@@ -365,25 +382,75 @@ fn own_fault(link: Link, people: [Screened], society: Society, tree: Tree) -> Fa
 
 // Sets aside the weakest links of each loop of the links that have no fault. Returns ranks that put
 // each parent below their child by the rest.
-fn break_loops(edit faults: List<Fault?>, strengths: [Strength], tree: Tree) -> List<u32> {
+fn break_loops(
+  edit faults: List<Fault?>,
+  strengths: [Strength],
+  people: [Screened],
+  society: Society,
+  tree: Tree,
+) -> List<u32> {
+  proved require faults.size == tree.links.size, strengths.size == tree.links.size
+  proved require every at, link in tree.links {
+    if faults[at] is none { is_possible(link, people, society, tree) }
+  }
+
+  claim adds_only_loops(faults, old faults, strengths, people, society, tree)
+  claim result.size == tree.people.size and every at, link in tree.links {
+    if link.is_parentage() and faults[at] is none { result[link.to] < result[link.from] }
+  }
+
   loop {
+    invariant adds_only_loops(faults, old faults, strengths, people, society, tree)
+
     parentages = List<Size>
       .filled_by(tree.links.size, at => at)
       .filter(at => tree.links[at].is_parentage() and faults[at] is none)
     edges = parentages.map(at => (Int(tree.links[at].from), Int(tree.links[at].to)))
     ranks = loops.ranks(tree.people.size, edges)
+    prove every at in parentages { edges.has((tree.links[at].from, tree.links[at].to)) }
     in_loops = parentages.filter(at => ranks[tree.links[at].to] >= ranks[tree.links[at].from])
     if in_loops.is_empty() { return ranks }
 
     // Loops that touch share a rank. Those that outlast its weakest links are found next time.
-    var weakest = Map<u32, Strength>()
-    for at in in_loops {
-      edit least = weakest.get_or_insert(ranks[tree.links[at].from], strengths[at])
-      least = min(least, strengths[at])
+    weakest = weakest_of_each_rank(in_loops, ranks, strengths, tree)
+    prove every at in weakest { closes_loop(at, strengths, people, society, tree) } by {
+      the_weakest_closes_a_loop(at, parentages, edges, ranks, strengths, people, society, tree)
     }
 
-    for at in in_loops {
-      if weakest.get(ranks[tree.links[at].from]) == strengths[at] { faults[at] = :own_ancestor }
+    for at in weakest {
+      invariant adds_only_loops(faults, old faults, strengths, people, society, tree)
+
+      faults[at] = :own_ancestor
     }
   }
+}
+
+// Those of `links` that are no stronger than any other whose child has the same rank.
+fn weakest_of_each_rank(
+  links: [Size],
+  ranks: [u32],
+  strengths: [Strength],
+  tree: Tree,
+) -> List<Size> {
+  proved require ranks.size == tree.people.size, strengths.size == tree.links.size
+  proved require every at in links { at < tree.links.size }
+  claim every at in result {
+    links.has(at) and every other in links {
+      if ranks[tree.links[other].from] == ranks[tree.links[at].from] {
+        strengths[other] >= strengths[at]
+      }
+    }
+  }
+
+  var least = Map<u32, Strength>()
+  for done, at in links {
+    invariant every other in links[..done] {
+      least.get(ranks[tree.links[other].from]) is some(strength) and strength <= strengths[other]
+    }
+
+    rank = ranks[tree.links[at].from]
+    least[rank] = min(least.get(rank) else strengths[at], strengths[at])
+  }
+
+  links.filter(at => least.get(ranks[tree.links[at].from]) == strengths[at])
 }

@@ -13,9 +13,24 @@ type Rivals {
 }
 
 // `links` lead to a person whose own dates allow `life`.
-fn Dating.rivals(self, links: [Size], arrivals: [Arrival], life: Life, room: Birth?) -> Rivals {
+fn Dating.rivals(
+  self,
+  person: Size,
+  links: [Size],
+  arrivals: [Arrival],
+  life: Life,
+  room: Birth?,
+  tree: Tree,
+  limits: Limits,
+) -> Rivals {
+  proved require @is_sound(tree, limits), @are_arrivals(arrivals, person, tree, limits)
+  proved require every at in links { leads_to(at, person, tree, @is_checked) }
+  claim @are_rivals(result, person, tree, limits)
+
   var kept = Birth { days: life.birth }, lost = kept, equal = kept
   for at in links {
+    invariant @are_origins(kept, person, tree, limits) and @are_origins(lost, person, tree, limits)
+
     days = @allowed[at] else continue
     if @clashes[at] is none {
       kept = kept.within(Birth.by(at, days))
@@ -26,6 +41,8 @@ fn Dating.rivals(self, links: [Size], arrivals: [Arrival], life: Life, room: Bir
 
   var strongest: Arrival? = none
   for arrival in arrivals {
+    invariant @are_origins(equal, person, tree, limits)
+
     if @allowed[arrival.link] is none {
       equal = equal.within(Birth.by(arrival.link, arrival.birth.days))
     } else if not (strongest is some(other) and other.rating >= arrival.rating) {

@@ -1,5 +1,6 @@
-// Why carrying dates up is right. Each person is settled once, after their children, and settling
-// someone changes only their birth and the clashes of the links that lead to them.
+// Why carrying dates up is right. In each trial a person is settled once, after their children, and
+// that changes only their birth and the links that lead to them. Births only narrow, so what was
+// rightly decided stays right.
 part of generations
 
 // Whether `links` has, in order, just those of the first `count` links that lead to the person.
@@ -23,10 +24,277 @@ spec fn are_links_to(
 spec fn Dating.is_arrival(self, at: Size, days: Span, tree: Tree, limits: Limits) -> Bool {
   not days.is_empty()
     and @allows(at, days.first, tree, limits)
+    and @once_allowed(at, days.first, tree, limits)
     and tree.links.get(at) is some(link)
     and tree.destination(link) is some(person)
     and @lives.get(person) is some(some(life))
     and life.birth.first <= days.first
     and days.last <= life.birth.last
     and every born: Int { days.has(born) == @allows(at, born, tree, limits) }
+}
+
+spec fn Plan.suits(self, dating: Dating, tree: Tree) -> Bool {
+  are_ready(tree, dating.lives, dating.is_checked, @ranks)
+    and @links_to.size == tree.people.size
+    and every person, links in @links_to {
+      are_links_to(links, person, tree, dating.is_checked, tree.links.size)
+    }
+    and every person in @order { person < tree.people.size }
+    and every person in 0..tree.people.size { @order.has(person) }
+    and every later in 0..@order.size {
+      every earlier in 0..later {
+        @order[earlier] != @order[later] and @ranks[@order[earlier]] >= @ranks[@order[later]]
+      }
+    }
+}
+
+// Whether births have only narrowed since `before`, and no decision has been undone.
+spec fn Dating.follows_from(self, before: Dating) -> Bool {
+  @lives == before.lives
+    and @is_checked == before.is_checked
+    and @strengths == before.strengths
+    and every person, found in before.births {
+      if found is some(earlier) {
+        @births.get(person) is some(some(birth))
+          and is_within(birth.days, earlier.days)
+          and @widest.get(person) == before.widest.get(person)
+      }
+    }
+    and every at, clash in before.clashes {
+      if clash is not none or before.allowed.get(at) is some(some(_)) {
+        @clashes.get(at) == before.clashes.get(at)
+      }
+    }
+    and every at, days in before.allowed {
+      if days is not none { @allowed.get(at) is some(some(_)) }
+    }
+}
+
+spec fn Dating.differs_only_at(self, person: Size, before: Dating, tree: Tree) -> Bool {
+  every other in 0..tree.people.size {
+    other == person or @births.get(other) == before.births.get(other)
+  }
+    and every at in 0..tree.links.size {
+      leads_to(at, person, tree, @is_checked)
+        or (@clashes.get(at) == before.clashes.get(at)
+          and @allowed.get(at) == before.allowed.get(at)
+          and @agreed.get(at) == before.agreed.get(at))
+    }
+}
+
+spec fn Dating.are_arrivals(
+  self,
+  arrivals: [Arrival],
+  person: Size,
+  tree: Tree,
+  limits: Limits,
+) -> Bool {
+  every arrival in arrivals {
+    leads_to(arrival.link, person, tree, @is_checked)
+      and @is_arrival(arrival.link, arrival.birth.days, tree, limits)
+  }
+    and every later in 0..arrivals.size {
+      every earlier in 0..later { arrivals[earlier].link < arrivals[later].link }
+    }
+}
+
+// Whether the link is among the arrivals, unless it's too weak, set aside or reached by no line.
+spec fn Dating.is_weighed(self, at: Size, arrivals: [Arrival], minimum: Int, tree: Tree) -> Bool {
+  if @strengths.get(at) is some(strength)
+      and strength >= minimum
+      and @clashes.get(at) is some(none)
+      and @start_of(at, tree) is not none {
+    any arrival in arrivals { arrival.link == at }
+  }
+}
+
+// Whether each origin ends a possible line to the person, and allows no day beyond its end.
+spec fn Dating.are_origins(self, birth: Birth, person: Size, tree: Tree, limits: Limits) -> Bool {
+  (birth.first_origin is none
+      or birth.first_origin is some(first)
+        and leads_to(first, person, tree, @is_checked)
+        and @ends_a_possible_line(first, tree, limits)
+        and every born: Int {
+          if @allows(first, born, tree, limits) { born >= birth.days.first }
+        })
+    and (birth.last_origin is none
+      or birth.last_origin is some(last)
+        and leads_to(last, person, tree, @is_checked)
+        and @ends_a_possible_line(last, tree, limits)
+        and every born: Int {
+          if @allows(last, born, tree, limits) { born <= birth.days.last }
+        })
+}
+
+spec fn Dating.are_rivals(self, rivals: Rivals, person: Size, tree: Tree, limits: Limits) -> Bool {
+  @are_origins(rivals.kept, person, tree, limits)
+    and @are_origins(rivals.lost, person, tree, limits)
+    and @are_origins(rivals.equal, person, tree, limits)
+}
+
+spec fn is_overlap(days: Span, known: Span, arrivals: [Arrival]) -> Bool {
+  is_within(days, known)
+    and every arrival in arrivals { is_within(days, arrival.birth.days) }
+    and (days.first == known.first
+      or any arrival in arrivals { arrival.birth.days.first == days.first })
+    and (days.last == known.last
+      or any arrival in arrivals { arrival.birth.days.last == days.last })
+}
+
+proof fn a_wider_start_carries_more(
+  at: Int,
+  inner: Span,
+  outer: Span,
+  lives: [Life?],
+  tree: Tree,
+  limits: Limits,
+) {
+  require is_within(inner, outer)
+  claim every born: Int {
+    if carries(at, inner, born, lives, tree, limits) {
+      carries(at, outer, born, lives, tree, limits)
+    }
+  }
+}
+
+proof fn allows_no_more(before: Dating, after: Dating, at: Int, tree: Tree, limits: Limits) {
+  require before.is_whole(tree), after.is_whole(tree), after.follows_from(before)
+  claim if before.start_of(at, tree) is not none {
+    after.start_of(at, tree) is not none
+      and after.widest_start(at, tree) == before.widest_start(at, tree)
+      and every born: Int {
+        if after.allows(at, born, tree, limits) { before.allows(at, born, tree, limits) }
+      }
+  }
+
+  if before.start_of(at, tree) is some(outer) and after.start_of(at, tree) is some(inner) {
+    a_wider_start_carries_more(at, inner, outer, before.lives, tree, limits)
+  }
+}
+
+proof fn stays_fair(
+  before: Dating,
+  after: Dating,
+  at: Int,
+  allowed: Span?,
+  clash: Clash?,
+  tree: Tree,
+  limits: Limits,
+) {
+  require before.is_whole(tree), after.is_whole(tree), after.follows_from(before)
+  require before.is_fair(at, allowed, clash, tree, limits)
+  claim after.is_fair(at, allowed, clash, tree, limits)
+
+  allows_no_more(before, after, at, tree, limits)
+  if clash is some(:between_lines(other)) { allows_no_more(before, after, other, tree, limits) }
+}
+
+proof fn stays_dated(before: Dating, after: Dating, person: Size, tree: Tree, limits: Limits) {
+  require before.is_sound(tree, limits), after.is_whole(tree), after.follows_from(before)
+  require person < tree.people.size, after.births[person] == before.births[person]
+  claim after.is_dated(person, tree, limits)
+
+  prove before.is_dated(person, tree, limits)
+
+  kept_links_stay(before, after, person, tree, limits)
+}
+
+proof fn kept_links_stay(before: Dating, after: Dating, person: Size, tree: Tree, limits: Limits) {
+  require before.is_sound(tree, limits), after.is_whole(tree), after.follows_from(before)
+  claim every at in 0..tree.links.size {
+    if before.keeps(at, person, tree) {
+      after.keeps(at, person, tree)
+        and after.widest_start(at, tree) == before.widest_start(at, tree)
+        and every born: Int {
+          if after.allows(at, born, tree, limits) { before.allows(at, born, tree, limits) }
+        }
+    }
+  } by {
+    prove before.is_fair(at, before.allowed[at], before.clashes[at], tree, limits)
+    prove before.start_of(at, tree) is not none
+    allows_no_more(before, after, at, tree, limits)
+  }
+}
+
+proof fn stays_sound(before: Dating, after: Dating, tree: Tree, limits: Limits) {
+  require before.is_sound(tree, limits), after.is_whole(tree), after.follows_from(before)
+  require every at in 0..tree.links.size {
+    before.is_fair(at, after.allowed[at], after.clashes[at], tree, limits)
+  }
+
+  require every person in 0..tree.people.size {
+    after.births[person] == before.births[person] or after.is_dated(person, tree, limits)
+  }
+
+  claim after.is_sound(tree, limits)
+
+  prove every at in 0..tree.links.size {
+    after.is_fair(at, after.allowed[at], after.clashes[at], tree, limits)
+  } by {
+    stays_fair(before, after, at, after.allowed[at], after.clashes[at], tree, limits)
+  }
+
+  prove every person in 0..tree.people.size {
+    if after.births[person] == before.births[person] { after.is_dated(person, tree, limits) }
+  } by {
+    stays_dated(before, after, person, tree, limits)
+  }
+}
+
+proof fn is_dated_by(
+  before: Dating,
+  after: Dating,
+  person: Size,
+  life: Life,
+  kept: [Arrival],
+  tree: Tree,
+  limits: Limits,
+) {
+  require before.is_sound(tree, limits), after.is_whole(tree), after.follows_from(before)
+  require person < tree.people.size, before.lives[person] == life, kept.size > 0
+  require before.are_arrivals(kept, person, tree, limits)
+  require every arrival in kept { before.keeps(arrival.link, person, tree) }
+  require after.births[person] is some(birth)
+    and is_overlap(birth.days, before.births[person]?.days else life.birth, kept)
+    and if before.births[person] is none { after.widest[person] == birth.days }
+  claim after.is_dated(person, tree, limits)
+
+  prove before.is_dated(person, tree, limits)
+
+  kept_links_stay(before, after, person, tree, limits)
+  if before.start_of(kept[0].link, tree) is some(inner)
+      and before.widest_start(kept[0].link, tree) is some(outer) {
+    a_wider_start_carries_more(kept[0].link, inner, outer, before.lives, tree, limits)
+  }
+}
+
+proof fn stays_settled(
+  before: Dating,
+  after: Dating,
+  settled: Size,
+  changed: Size,
+  minimum: Int,
+  ranks: [u32],
+  tree: Tree,
+  limits: Limits,
+) {
+  require before.is_whole(tree),
+    after.is_whole(tree),
+    are_ready(tree, before.lives, before.is_checked, ranks)
+  require settled < ranks.size,
+    changed < ranks.size,
+    settled != changed,
+    ranks[settled] >= ranks[changed]
+  require before.is_settled(settled, minimum, tree, limits)
+  require after.follows_from(before), after.differs_only_at(changed, before, tree)
+  claim after.is_settled(settled, minimum, tree, limits)
+
+  // The links to the settled person start from the same days, and keep their clashes.
+  prove every at in 0..tree.links.size {
+    if leads_to(at, settled, tree, before.is_checked) {
+      after.start_of(at, tree) == before.start_of(at, tree)
+        and after.clashes[at] == before.clashes[at]
+        and after.allowed[at] == before.allowed[at]
+    }
+  }
 }

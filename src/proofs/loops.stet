@@ -35,13 +35,54 @@ proof fn leads_back(edges: [(Int, Int)], backward: [(Int, Int)], from: Int, to: 
   }
 }
 
-proof fn more_edges_lead_as_far(some_edges: [(Int, Int)], edges: [(Int, Int)]) {
-  require every edge in some_edges { edges.has(edge) }
-  claim every from: Int {
-    every to: Int {
-      if leads(some_edges, from, to) { leads(edges, from, to) }
-    }
+// Ranks never fall along the suspects, so they can't rise on the way around a loop of them either.
+proof fn a_loop_keeps_its_rank(
+  suspects: [(Int, Int)],
+  edges: [(Int, Int)],
+  ranks: [u32],
+  child: Int,
+  parent: Int,
+) {
+  require every edge in suspects { edges.has(edge) }
+  require every (from, to) in suspects {
+    0 <= from < ranks.size and 0 <= to < ranks.size and ranks[to] >= ranks[from]
   }
+
+  require suspects.has((child, parent)), leads(suspects, parent, child)
+  claim leads_within_rank(edges, ranks, parent, child)
+
+  prove every path: Path {
+    if is_path(suspects, path.people) and path.joins(parent, child) {
+      leads_within_rank(edges, ranks, parent, child)
+    }
+  } by {
+    prove every at, person in path.people { ranks.get(person) == ranks.get(parent) } by {
+      ranks_never_fall(suspects, ranks, path.people, 0, at)
+      ranks_never_fall(suspects, ranks, path.people, at, path.people.size - 1)
+    }
+
+    prove is_path(edges, path.people)
+  }
+}
+
+proof fn ranks_never_fall(
+  edges: [(Int, Int)],
+  ranks: [u32],
+  people: [Int],
+  earlier: Int,
+  later: Int,
+) {
+  require every (from, to) in edges {
+    0 <= from < ranks.size and 0 <= to < ranks.size and ranks[to] >= ranks[from]
+  }
+
+  require is_path(edges, people),
+    0 <= earlier <= later < people.size,
+    0 <= people[earlier] < ranks.size
+  claim 0 <= people[later] < ranks.size and ranks[people[later]] >= ranks[people[earlier]]
+  decreases later
+
+  if earlier < later { ranks_never_fall(edges, ranks, people, earlier, later - 1) }
 }
 
 proof fn reached_from_its_root(

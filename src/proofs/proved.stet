@@ -103,7 +103,7 @@ proof fn is_reached_by_a_line(case: Case, at: Size) {
   if person == case.tree.applicant {
     begins_a_line(case, Chain { links: [] }, at)
   } else {
-    prove case.screening.dating.is_settled(person, case.tree, case.society.date_limits)
+    prove case.screening.dating.is_dated(person, case.tree, case.society.date_limits)
     prove every earlier in 0..case.tree.links.size {
       if case.screening.dating.keeps(earlier, person, case.tree) {
         any chain: Chain { case.is_line(chain.links) and case.follows(chain.links, at) }
@@ -119,6 +119,99 @@ proof fn is_reached_by_a_line(case: Case, at: Size) {
         begins_a_line(case, Chain { links: before.links + [earlier] }, at)
       }
     }
+  }
+}
+
+// Whether the link carries on from a usable line, and some days fit them, of which `end` are the
+// last.
+spec fn Case.ends_a_line(self, at: Size, end: Days) -> Bool {
+  any chain: Chain {
+    @is_line(chain.links) and @follows(chain.links, at) and @could_end_with(chain.links + [at], end)
+  }
+}
+
+proof fn ends_this_line(case: Case, chain: Chain, at: Size, near: Days, far: Days) {
+  require case.is_line(chain.links), case.follows(chain.links, at)
+  require case.could_end_with(chain.links, near), case.fits(at, near, far)
+  claim case.ends_a_line(at, far)
+
+  one_more_link_fits(case, chain.links, at, near, far)
+}
+
+proof fn fits_what_was_allowed(
+  case: Case,
+  at: Size,
+  person: Size,
+  born: Int,
+  life: chronology.Life,
+) {
+  require case.is_screened(),
+    generations.leads_to(at, person, case.tree, case.screening.dating.is_checked)
+  require case.screening.dating.once_allowed(at, born, case.tree, case.society.date_limits)
+  require case.screening.dating.lives[person] == life
+  claim case.ends_a_line(at, longest(life, born, case.society.date_limits))
+  decreases case.height(at)
+
+  dating = case.screening.dating
+  limits = case.society.date_limits
+  source = case.tree.source(case.tree.links[at])
+  far = longest(life, born, limits)
+  if dating.widest_start(at, case.tree) is some(start) and dating.lives[source] is some(near) {
+    prove every day in start.first..=start.last {
+      if fits_link(
+        case.tree,
+        case.tree.links[at],
+        Days { birth: day, death: near.last_day },
+        Days { birth: born, death: life.last_day },
+        limits,
+      ) {
+        case.ends_a_line(at, far)
+      }
+    } by {
+      prove case.fits(at, longest(near, day, limits), far)
+      if source == case.tree.applicant {
+        no_links_always_fit(case, [], longest(near, day, limits))
+        ends_this_line(case, Chain { links: [] }, at, longest(near, day, limits), far)
+      } else {
+        prove dating.is_dated(source, case.tree, limits)
+        prove every earlier in 0..case.tree.links.size {
+          if dating.keeps(earlier, source, case.tree)
+              and dating.once_allowed(earlier, day, case.tree, limits) {
+            case.ends_a_line(at, far)
+          }
+        } by {
+          fits_what_was_allowed(case, earlier, source, day, near)
+          ends_the_next_line(case, earlier, at, source, longest(near, day, limits), far)
+        }
+      }
+    }
+  }
+}
+
+proof fn ends_the_next_line(
+  case: Case,
+  earlier: Size,
+  at: Size,
+  person: Size,
+  near: Days,
+  far: Days,
+) {
+  require case.is_screened(), case.screening.dating.keeps(earlier, person, case.tree)
+  require case.fits(at, near, far),
+    case.tree.links[at].is_parentage(),
+    case.tree.links[at].from == person
+  require case.ends_a_line(earlier, near)
+  claim case.ends_a_line(at, far)
+
+  prove every chain: Chain {
+    if case.is_line(chain.links)
+        and case.follows(chain.links, earlier)
+        and case.could_end_with(chain.links + [earlier], near) {
+      case.ends_a_line(at, far)
+    }
+  } by {
+    grows(case, chain.links, earlier, person)
+    ends_this_line(case, Chain { links: chain.links + [earlier] }, at, near, far)
   }
 }
 
@@ -193,5 +286,29 @@ proof fn a_walk_is_a_line(
   if steps.size > 0 {
     before = steps[..steps.size - 1]
     a_walk_is_a_line(case, family, route, before)
+  }
+}
+
+proof fn a_line_starts_from_a_life(
+  case: Case,
+  family: Pedigree,
+  route: society.Route,
+  steps: [pedigree.Step],
+) {
+  require case.is_screened(),
+    family.applicant == case.tree.applicant,
+    family.qualifies(route, steps)
+  require family.has_only_usable_steps(case.society, case.tree, case.screening)
+  require family.is_applicant_possible
+    == (case.screening.people[case.tree.applicant].lifetime is :possible(_))
+  claim any days: Days { case.could_have_lived(case.tree.applicant, days) }
+
+  if steps.size > 0 { pedigree.each_step_leads_on(family, route, steps, 0) }
+  prove case.screening.people[case.tree.applicant].lifetime is :possible(_)
+  if case.screening.people[case.tree.applicant].lifetime is :possible(life) {
+    prove case.could_have_lived(
+      case.tree.applicant,
+      longest(life, life.birth.first, case.society.date_limits),
+    )
   }
 }

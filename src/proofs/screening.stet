@@ -33,3 +33,61 @@ proof fn lives_decide(
   claim is_possible(link, people, society, tree)
     == can_join(link, from, to, tree, society.date_limits)
 }
+
+spec fn adds_only_loops(
+  faults: [Fault?],
+  before: [Fault?],
+  strengths: [Strength],
+  people: [Screened],
+  society: Society,
+  tree: Tree,
+) -> Bool {
+  faults.size == before.size and every at, fault in faults {
+    fault == before[at]
+      or (before[at] is none
+        and fault == :own_ancestor
+        and closes_loop(at, strengths, people, society, tree))
+  }
+}
+
+proof fn the_weakest_closes_a_loop(
+  at: Size,
+  parentages: [Size],
+  edges: [(Int, Int)],
+  ranks: [u32],
+  strengths: [Strength],
+  people: [Screened],
+  society: Society,
+  tree: Tree,
+) {
+  require ranks.size == tree.people.size,
+    strengths.size == tree.links.size,
+    edges.size == parentages.size
+  require every i, each in parentages {
+    each < tree.links.size
+      and tree.links[each].is_parentage()
+      and is_possible(tree.links[each], people, society, tree)
+      and edges[i].0 == tree.links[each].from
+      and edges[i].1 == tree.links[each].to
+  }
+
+  require at < tree.links.size, tree.links[at].is_parentage()
+  require loops.leads_within_rank(edges, ranks, tree.links[at].to, tree.links[at].from)
+  require every other in parentages {
+    if ranks[tree.links[other].to] == ranks[tree.links[at].from]
+        and ranks[tree.links[other].from] == ranks[tree.links[at].from] {
+      strengths[other] >= strengths[at]
+    }
+  }
+
+  claim closes_loop(at, strengths, people, society, tree)
+
+  link = tree.links[at]
+  prove every path: loops.Path {
+    if loops.is_path(edges, path.people)
+        and path.joins(link.to, link.from)
+        and every person in path.people { ranks.get(person) == ranks.get(link.to) } {
+      is_descent(path.people, strengths[at], strengths, people, society, tree)
+    }
+  }
+}
