@@ -230,6 +230,14 @@ pub fn limits_on_parent(
 
 // The same, the other way.
 pub fn limits_on_child(parent: Life, role: Role, is_adoption: Bool, limits: Limits) -> Span {
+  claim every born in parent.birth.first..=parent.birth.last {
+    every child_born: Int {
+      if could_be_parent(born, parent.last_day, child_born, role, is_adoption, limits) {
+        result.has(child_born)
+      }
+    }
+  }
+
   ages = limits.parent_ages(role, is_adoption)
   Span {
     first: parent.birth.first + ages.first,

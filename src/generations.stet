@@ -61,6 +61,11 @@ pub fn carry_up(
     and result.strengths == old strengths
   claim result.is_exact(tree, limits)
 
+  // No weaker link costs anything to lines that could all be true.
+  claim every history: History {
+    if history.fits(result, tree, limits) { result.spares(history.minimum, tree) }
+  }
+
   plan = Plan {
     ranks,
     order: children_first(ranks),
@@ -80,6 +85,12 @@ pub fn carry_up(
       and dating.strengths == old strengths
     invariant dating.is_sound(tree, limits)
     invariant done == 0 or dating.is_complete(levels[done - 1], tree, limits)
+    invariant every history: History {
+      if history.fits(dating, tree, limits) {
+        dating.spares(history.minimum, tree)
+          or (history.agrees_with(dating, tree) and history.fits_rooms(rooms))
+      }
+    }
 
     stride = min(stride, levels.size - done)
     var trial = dating
@@ -88,6 +99,29 @@ pub fn carry_up(
     if stride > 1 and not is_peaceful {
       stride /= 2
       continue
+    }
+
+    prove every history: History {
+      if history.fits(dating, tree, limits) {
+        (dating.spares(history.minimum, tree) and trial.spares(history.minimum, tree))
+          or (disputes.is_empty() and trial.spares(history.minimum, tree))
+          or (disputes.is_empty()
+            and history.agrees_with(trial, tree)
+            and history.fits_rooms(rooms))
+      }
+    } by {
+      if dating.spares(history.minimum, tree) {
+        stays_spared(dating, trial, history.minimum, tree)
+      } else if levels[done + stride - 1] < history.minimum {
+        if stride == 1 {
+          has_reached(dating, levels, done, history.minimum, tree, limits)
+          spares_what_it_has_reached(dating, history, tree, limits)
+          stays_spared(dating, trial, history.minimum, tree)
+        } else {
+          has_reached(trial, levels, done + stride, history.minimum, tree, limits)
+          spares_what_it_has_reached(trial, history, tree, limits)
+        }
+      }
     }
 
     if disputes.is_empty() {
@@ -99,6 +133,15 @@ pub fn carry_up(
     }
 
     if done < levels.size { dating.find_rooms(edit rooms, plan, tree, limits) }
+  }
+
+  prove every history: History {
+    if history.fits(dating, tree, limits) and history.agrees_with(dating, tree) {
+      dating.spares(history.minimum, tree)
+    }
+  } by {
+    has_reached(dating, levels, done, history.minimum, tree, limits)
+    spares_what_it_has_reached(dating, history, tree, limits)
   }
 
   dating
@@ -128,6 +171,9 @@ fn Dating.of_applicant(
     and result.is_checked == old is_checked
     and result.strengths == old strengths
   claim every limits: Limits { result.is_sound(tree, limits) }
+  claim every history: History {
+    if history.begins_with(result.lives, tree) { history.agrees_with(result, tree) }
+  }
 
   var births = List<Birth?>.filled(tree.people.size, none)
   births[tree.applicant] = lives[tree.applicant].map(life => Birth { days: life.birth })
@@ -159,10 +205,21 @@ fn Dating.admit(
   proved require @is_sound(tree, limits), plan.suits(self, tree)
   claim @is_sound(tree, limits) and @follows_from(old self)
   claim if result.is_empty() { @is_complete(minimum, tree, limits) }
+  claim every history: History {
+    if history.foretells(old self, minimum, rooms, tree, limits) {
+      result.is_empty() and history.agrees_with(self, tree)
+    }
+  }
 
   var disputes = List<Dispute>()
   for done, person in plan.order {
     invariant @is_sound(tree, limits) and @follows_from(old self)
+
+    invariant every history: History {
+      if history.foretells(old self, minimum, rooms, tree, limits) {
+        disputes.is_empty() and history.agrees_with(self, tree)
+      }
+    }
 
     // Children come first, so settling a person never unsettles anyone before them.
     invariant if disputes.is_empty() {
@@ -200,9 +257,28 @@ fn Dating.settle(
     and @follows_from(old self)
     and @differs_only_at(person, old self, tree)
   claim if result is none { @is_settled(person, minimum, tree, limits) }
+  claim every history: History {
+    if history.fits(old self, tree, limits)
+        and history.minimum <= minimum
+        and history.agrees_with(old self, tree)
+        and history.fits_room(room, person) {
+      result is none and history.agrees_with(self, tree)
+    }
+  }
 
   life = @lives[person] else return none
   arrivals = @arrive(person, links, minimum, life, tree, limits)
+  prove every history: History {
+    if history.fits(old self, tree, limits)
+        and history.minimum <= minimum
+        and history.agrees_with(old self, tree) {
+      @clashes == (old @clashes)
+        and every arrival in arrivals { history.is_in(arrival.birth.days, person) }
+    }
+  } by {
+    allows_the_history(old self, history, tree, limits)
+  }
+
   if arrivals.is_empty() { return none }
 
   rivals = @rivals(person, links, arrivals, life, room, tree, limits)
@@ -281,6 +357,12 @@ fn Dating.arrive(
   }
 
   claim every at in links { @is_weighed(at, result, minimum, tree) }
+  claim every at, clash in @clashes {
+    clash == (old @clashes)[at]
+      or (@strengths[at] >= minimum
+        and clash is some(:along_line(_, _))
+        and (old self).is_fair(at, none, clash, tree, limits))
+  }
 
   var arrivals = List<Arrival>()
   for done, at in links {
@@ -290,6 +372,8 @@ fn Dating.arrive(
         or (links[..done].has(i)
           and (old @clashes)[i] is none
           and @allowed[i] is none
+          and @strengths[i] >= minimum
+          and @clashes[i] is some(:along_line(_, _))
           and (old self).is_fair(i, none, @clashes[i], tree, limits))
     }
 
@@ -340,6 +424,15 @@ fn Dating.judge(
     and @differs_only_at(person, old self, tree)
   claim @births == old @births and @widest == old @widest
   claim every arrival in arrivals { @allowed[arrival.link] is not none }
+  claim every history: History {
+    if history.agrees_with(old self, tree)
+        and history.fits_rivals(rivals, person)
+        and every arrival in arrivals {
+          history.is_in(arrival.birth.days, person) and @strengths[arrival.link] >= history.minimum
+        } {
+      history.agrees_with(self, tree)
+    }
+  }
 
   for done, arrival in arrivals {
     invariant self == Dating { ..old self, allowed: @allowed, agreed: @agreed, clashes: @clashes }
@@ -363,6 +456,16 @@ fn Dating.judge(
           limits,
         )
         and ((old @allowed)[arrivals[i].link] is none or @clashes[arrivals[i].link] is none)
+    }
+
+    invariant every history: History {
+      if history.agrees_with(old self, tree)
+          and history.fits_rivals(rivals, person)
+          and every each in arrivals {
+            history.is_in(each.birth.days, person) and @strengths[each.link] >= history.minimum
+          } {
+        history.agrees_with(self, tree)
+      }
     }
 
     if @allowed[arrival.link] is none {
@@ -396,6 +499,13 @@ fn Dating.meet(
   claim if result is none {
     every arrival in kept {
       @births[person] is some(birth) and is_within(birth.days, arrival.birth.days)
+    }
+  }
+
+  claim every history: History {
+    if history.agrees_with(old self, tree)
+        and every arrival in kept { history.is_in(arrival.birth.days, person) } {
+      result is none and history.agrees_with(self, tree)
     }
   }
 
@@ -678,4 +788,54 @@ pub spec fn Dating.is_complete(self, minimum: Int, tree: Tree, limits: Limits) -
 
 pub spec fn Dating.is_exact(self, tree: Tree, limits: Limits) -> Bool {
   @is_sound(tree, limits) and @is_complete(0, tree, limits)
+}
+
+// The birthdays of some people.
+pub spec data History { minimum: Int, births: List<Int?> }
+
+pub spec fn History.is_in(self, days: Span, person: Int) -> Bool {
+  @births.get(person) is some(some(day)) and days.has(day)
+}
+
+pub spec fn History.begins_with(self, lives: [Life?], tree: Tree) -> Bool {
+  lives.get(tree.applicant) is some(some(life)) and @is_in(life.birth, tree.applicant)
+}
+
+// Whether it has the applicant, and fits each checked link that meets its minimum and leads on from
+// someone whom it has.
+pub spec fn History.fits(self, dating: Dating, tree: Tree, limits: Limits) -> Bool {
+  @begins_with(dating.lives, tree) and every at, link in tree.links {
+    if tree.destination(link) is some(person)
+        and leads_to(at, person, tree, dating.is_checked)
+        and dating.strengths.get(at) is some(strength)
+        and strength >= @minimum
+        and @births.get(tree.source(link)) is some(some(day)) {
+      dates.is_day(day)
+        and @births.get(person) is some(some(born))
+        and carries(at, Span { first: day, last: day }, born, dating.lives, tree, limits)
+    }
+  }
+}
+
+pub spec data Reached { flags: List<Bool> }
+
+// Whether the applicant is reached, and each checked link that meets the minimum and leads on from
+// someone reached is kept, and reaches another.
+pub spec fn Reached.is_kept_by(self, dating: Dating, minimum: Int, tree: Tree) -> Bool {
+  @flags.get(tree.applicant) == true and every at, link in tree.links {
+    if tree.destination(link) is some(person)
+        and leads_to(at, person, tree, dating.is_checked)
+        and dating.strengths.get(at) is some(strength)
+        and strength >= minimum
+        and @flags.get(tree.source(link)) == true {
+      dating.keeps(at, person, tree) and @flags.get(person) == true
+    }
+  }
+}
+
+// Whether no line of checked links that meet the minimum has a clash.
+pub spec fn Dating.spares(self, minimum: Int, tree: Tree) -> Bool {
+  opaque
+
+  any reached: Reached { reached.is_kept_by(self, minimum, tree) }
 }

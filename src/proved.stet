@@ -170,6 +170,56 @@ pub proof fn no_sound_link_is_blamed(case: Case, at: Size, clash: Clash, history
   }
 }
 
+// Whether the link's evidence meets the minimum, and some two lives fit it.
+pub spec fn Case.is_strong(self, at: Size, minimum: Int) -> Bool {
+  link = @tree.links.get(at) else return false
+  @screening.dating.strengths.get(at) is some(strength)
+    and strength >= minimum
+    and screening.is_possible(link, @screening.people, @society, @tree)
+}
+
+// Whether the links run unbroken from the applicant, and each is strong. They may have been set
+// aside.
+pub spec fn Case.is_strong_line(self, links: [Size], minimum: Int) -> Bool {
+  last = links.last() else return true
+  before = links[..links.size - 1]
+  @is_strong_line(before, minimum) and @follows(before, last) and @is_strong(last, minimum)
+}
+
+// Whether the days, which are given for some people, fit the applicant and every strong line.
+pub spec fn Case.fits_strong_lines(self, lives: [Days?], minimum: Int) -> Bool {
+  lives.get(@tree.applicant) is some(some(days))
+    and @could_have_lived(@tree.applicant, days)
+    and every at, link in @tree.links {
+      if @is_strong(at, minimum)
+          and @tree.destination(link) is some(person)
+          and lives.get(@tree.source(link)) is some(some(near)) {
+        lives.get(person) is some(some(far)) and @fits(at, near, far)
+      }
+    }
+}
+
+// If the lines of some strength could all be true, they're all usable. It doesn't matter how wrong
+// the weaker links are, or the side branches.
+pub proof fn no_weaker_link_costs_a_sound_line(
+  case: Case,
+  minimum: Int,
+  lives: [Days?],
+  links: [Size],
+) {
+  require case.screening == screen(case.society, case.tree)
+  require case.fits_strong_lines(lives, minimum), case.is_strong_line(links, minimum)
+  claim case.is_line(links)
+
+  history = generations.History { minimum, births: lives.map(days => days?.birth) }
+  fits_the_dating(case, lives, history)
+  prove every reached: generations.Reached {
+    if reached.is_kept_by(case.screening.dating, minimum, case.tree) { case.is_line(links) }
+  } by {
+    a_strong_line_is_kept(case, minimum, lives, reached, links)
+  }
+}
+
 // The other link is never an idle excuse. It ends a line to the same person, and that line is
 // possible.
 pub proof fn a_rival_ends_a_possible_line(case: Case, at: Size, other: Size) {

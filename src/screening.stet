@@ -71,6 +71,15 @@ pub fn screen(society: Society, tree: Tree) -> Screening {
 
   // Every other fault is a clash that the days call for, and no such clash is dropped.
   claim result.dating.is_exact(tree, society.date_limits) and result.follows_dating(tree)
+  claim every at, link in tree.links {
+    if result.dating.is_checked[at] { is_possible(link, result.people, society, tree) }
+  }
+
+  claim every history: generations.History {
+    if history.fits(result.dating, tree, society.date_limits) {
+      result.dating.spares(history.minimum, tree)
+    }
+  }
 
   register = positions_by_id(society.approved_ancestors)
   people = List.filled_by(tree.people.size, at => screen_person(society, register, tree, at))

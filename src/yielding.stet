@@ -26,10 +26,23 @@ fn Dating.rivals(
   proved require @is_sound(tree, limits), @are_arrivals(arrivals, person, tree, limits)
   proved require every at in links { leads_to(at, person, tree, @is_checked) }
   claim @are_rivals(result, person, tree, limits)
+  claim every history: History {
+    if history.agrees_with(self, tree)
+        and history.fits_room(room, person)
+        and history.is_in(life.birth, person)
+        and every arrival in arrivals { history.is_in(arrival.birth.days, person) } {
+      history.fits_rivals(result, person)
+    }
+  }
 
   var kept = Birth { days: life.birth }, lost = kept, equal = kept
   for at in links {
     invariant @are_origins(kept, person, tree, limits) and @are_origins(lost, person, tree, limits)
+    invariant every history: History {
+      if history.agrees_with(self, tree) and history.is_in(life.birth, person) {
+        history.is_in(kept.days, person) and history.is_in(lost.days, person)
+      }
+    }
 
     days = @allowed[at] else continue
     if @clashes[at] is none {
@@ -42,6 +55,12 @@ fn Dating.rivals(
   var strongest: Arrival? = none
   for arrival in arrivals {
     invariant @are_origins(equal, person, tree, limits)
+    invariant every history: History {
+      if history.is_in(life.birth, person)
+          and every each in arrivals { history.is_in(each.birth.days, person) } {
+        history.is_in(equal.days, person)
+      }
+    }
 
     if @allowed[arrival.link] is none {
       equal = equal.within(Birth.by(arrival.link, arrival.birth.days))
@@ -83,15 +102,47 @@ fn Birth.obstacle_to(self, days: Span) -> Size? {
 // Narrows the room of each person on a line to the birthdays that fit all the usable lines from
 // there up. A weaker line has to leave them one of those.
 fn Dating.find_rooms(self, edit rooms: List<Birth?>, plan: Plan, tree: Tree, limits: Limits) {
+  proved require @is_sound(tree, limits), plan.suits(self, tree)
+  claim every history: History {
+    if history.foretells(self, history.minimum, old rooms, tree, limits) {
+      history.fits_rooms(rooms)
+    }
+  }
+
   for _, person in reverse plan.order {
+    invariant every history: History {
+      if history.foretells(self, history.minimum, old rooms, tree, limits) {
+        history.fits_rooms(rooms)
+      }
+    }
+
     birth = @births[person] else continue
     room = narrow(edit rooms[person], birth)
     for at in plan.links_to[person] {
+      invariant every history: History {
+        if history.foretells(self, history.minimum, old rooms, tree, limits) {
+          history.fits_rooms(rooms) and history.is_in(room.days, person)
+        }
+      }
+
       :parentage(role, is_adoption) = tree.links[at].bond else continue
       if not @holds(at) { continue }
 
       parent = Life { ..@life_of(person), birth: room.days.overlap(@agreed[at]) }
       days = chronology.limits_on_child(parent, role, is_adoption, limits)
+      prove every history: History {
+        if history.foretells(self, history.minimum, old rooms, tree, limits) {
+          history.is_in(days, tree.links[at].from)
+        }
+      } by {
+        prove @is_fair(at, @allowed[at], @clashes[at], tree, limits)
+        prove @births[tree.links[at].from] is not none
+        prove history.births.get(tree.links[at].from) is some(some(day))
+          and history.births.get(person) is some(some(born))
+          and parent.birth.has(born)
+          and chronology.could_be_parent(born, parent.last_day, day, role, is_adoption, limits)
+      }
+
       _ = narrow(edit rooms[tree.links[at].from], Birth.by(at, days))
     }
   }

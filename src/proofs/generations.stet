@@ -298,3 +298,133 @@ proof fn stays_settled(
     }
   }
 }
+
+// While only links that a history fits are followed, every span keeps its days, so nothing clashes.
+
+spec fn History.agrees_with(self, dating: Dating, tree: Tree) -> Bool {
+  every person, found in dating.births {
+    if found is some(birth) { @is_in(birth.days, person) }
+  }
+    and every clash in dating.clashes { clash is none }
+    and every at, link in tree.links {
+      if dating.allowed.get(at) is some(some(days)) and tree.destination(link) is some(person) {
+        @is_in(days, person)
+          and dating.agreed.get(at) is some(agreed)
+          and @is_in(agreed, person)
+          and dating.strengths.get(at) is some(strength)
+          and strength >= @minimum
+      }
+    }
+}
+
+spec fn History.fits_room(self, room: Birth?, person: Int) -> Bool {
+  if room is some(birth) { @is_in(birth.days, person) }
+}
+
+spec fn History.fits_rooms(self, rooms: [Birth?]) -> Bool {
+  every person, room in rooms { @fits_room(room, person) }
+}
+
+spec fn History.fits_rivals(self, rivals: Rivals, person: Int) -> Bool {
+  @is_in(rivals.kept.days, person)
+    and @is_in(rivals.lost.days, person)
+    and @is_in(rivals.equal.days, person)
+    and @fits_room(rivals.room, person)
+}
+
+// Whether the history fits all that a trial at this minimum starts from, and all that it may
+// follow.
+spec fn History.foretells(
+  self,
+  dating: Dating,
+  minimum: Int,
+  rooms: [Birth?],
+  tree: Tree,
+  limits: Limits,
+) -> Bool {
+  @minimum <= minimum
+    and @fits(dating, tree, limits)
+    and @agrees_with(dating, tree)
+    and @fits_rooms(rooms)
+}
+
+proof fn allows_the_history(dating: Dating, history: History, tree: Tree, limits: Limits) {
+  require dating.is_whole(tree),
+    history.fits(dating, tree, limits),
+    history.agrees_with(dating, tree)
+  claim every at, link in tree.links {
+    if tree.destination(link) is some(person)
+        and dating.is_checked[at]
+        and dating.strengths[at] >= history.minimum
+        and dating.start_of(at, tree) is not none {
+      history.births.get(person) is some(some(born)) and dating.allows(at, born, tree, limits)
+    }
+  } by {
+    if dating.start_of(at, tree) is some(start)
+        and history.births.get(tree.source(link)) is some(some(day)) {
+      a_wider_start_carries_more(
+        at,
+        Span { first: day, last: day },
+        start,
+        dating.lives,
+        tree,
+        limits,
+      )
+    }
+  }
+}
+
+proof fn has_reached(
+  dating: Dating,
+  levels: [Strength],
+  done: Int,
+  minimum: Int,
+  tree: Tree,
+  limits: Limits,
+) {
+  require dating.is_whole(tree),
+    0 <= done <= levels.size,
+    done == levels.size or levels[done] < minimum
+  require every strength in dating.strengths { levels.has(strength) }
+  require every later in 0..levels.size {
+    every earlier in 0..later { levels[earlier] > levels[later] }
+  }
+
+  require done == 0 or dating.is_complete(levels[done - 1], tree, limits)
+  claim dating.is_complete(minimum, tree, limits)
+
+  prove every strength in dating.strengths {
+    strength < minimum or (done > 0 and strength >= levels[done - 1])
+  }
+}
+
+proof fn spares_by(dating: Dating, reached: Reached, minimum: Int, tree: Tree) {
+  require reached.is_kept_by(dating, minimum, tree)
+  claim dating.spares(minimum, tree)
+}
+
+proof fn spares_what_it_has_reached(dating: Dating, history: History, tree: Tree, limits: Limits) {
+  require dating.is_sound(tree, limits), dating.is_complete(history.minimum, tree, limits)
+  require history.fits(dating, tree, limits), every clash in dating.clashes { clash is none }
+  claim dating.spares(history.minimum, tree)
+
+  prove dating.is_dated(tree.applicant, tree, limits)
+
+  spares_by(
+    dating,
+    Reached { flags: dating.births.map(birth => birth is not none) },
+    history.minimum,
+    tree,
+  )
+}
+
+proof fn stays_spared(before: Dating, after: Dating, minimum: Int, tree: Tree) {
+  require before.spares(minimum, tree), after.follows_from(before)
+  claim after.spares(minimum, tree)
+
+  prove every reached: Reached {
+    if reached.is_kept_by(before, minimum, tree) { after.spares(minimum, tree) }
+  } by {
+    spares_by(after, reached, minimum, tree)
+  }
+}

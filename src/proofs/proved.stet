@@ -2,6 +2,7 @@
 part of proved
 
 import ../chronology
+import ../loops
 
 // What `screen` claims.
 spec fn Case.is_screened(self) -> Bool {
@@ -310,5 +311,121 @@ proof fn a_line_starts_from_a_life(
       case.tree.applicant,
       longest(life, life.birth.first, case.society.date_limits),
     )
+  }
+}
+
+// What `screen` claims of each link by itself, and of loops.
+spec fn Case.has_fair_faults(self) -> Bool {
+  every at, link in @tree.links {
+    @screening.faults.get(at) is some(fault)
+      and if fault is some(:clash(_)) {
+        screening.is_possible(link, @screening.people, @society, @tree)
+      }
+      and if not screening.needs_other_links(fault, link) {
+        (fault is none) == screening.is_possible(link, @screening.people, @society, @tree)
+      }
+      and if fault == :own_ancestor {
+        screening.closes_loop(at, @screening.dating.strengths, @screening.people, @society, @tree)
+      }
+  }
+}
+
+proof fn fits_the_dating(case: Case, lives: [Days?], history: generations.History) {
+  require case.is_screened(), case.has_fair_faults(), case.fits_strong_lines(lives, history.minimum)
+  require history.births.size == lives.size,
+    every person, days in lives { history.births[person] == days?.birth }
+  claim history.fits(case.screening.dating, case.tree, case.society.date_limits)
+
+  prove every at, link in case.tree.links {
+    if case.screening.dating.is_checked[at]
+        and case.screening.dating.strengths[at] >= history.minimum
+        and case.tree.destination(link) is some(person)
+        and lives.get(case.tree.source(link)) is some(some(near)) {
+      dates.is_day(near.birth)
+        and lives.get(person) is some(some(far))
+        and generations.carries(
+          at,
+          dates.Span { first: near.birth, last: near.birth },
+          far.birth,
+          case.screening.dating.lives,
+          case.tree,
+          case.society.date_limits,
+        )
+    }
+  } by {
+    prove screening.is_possible(link, case.screening.people, case.society, case.tree)
+    prove case.is_strong(at, history.minimum)
+  }
+}
+
+proof fn a_strong_line_is_kept(
+  case: Case,
+  minimum: Int,
+  lives: [Days?],
+  reached: generations.Reached,
+  links: [Size],
+) {
+  require case.is_screened(), case.has_fair_faults(), case.fits_strong_lines(lives, minimum)
+  require reached.is_kept_by(case.screening.dating, minimum, case.tree),
+    case.is_strong_line(links, minimum)
+  claim case.is_line(links)
+  claim reached.flags.get(case.end_of(links)) == true
+    and lives.get(case.end_of(links)) is some(some(_))
+
+  if links.last() is some(last) {
+    a_strong_line_is_kept(case, minimum, lives, reached, links[..links.size - 1])
+    is_in_no_loop(case, minimum, lives, last)
+    prove case.screening.dating.is_checked[last]
+  }
+}
+
+// Each parent is born before their child, so no loop is true.
+proof fn is_in_no_loop(case: Case, minimum: Int, lives: [Days?], at: Size) {
+  require case.fits_strong_lines(lives, minimum), case.is_strong(at, minimum)
+  require lives.get(case.tree.source(case.tree.links[at])) is some(some(_))
+  claim not screening.closes_loop(
+    at, case.screening.dating.strengths, case.screening.people, case.society, case.tree,
+  )
+
+  link = case.tree.links[at]
+  strengths = case.screening.dating.strengths
+  prove every path: loops.Path {
+    if link.is_parentage()
+        and path.people.first() == link.to
+        and screening.is_descent(
+          path.people,
+          strengths[at],
+          strengths,
+          case.screening.people,
+          case.society,
+          case.tree,
+        ) {
+      not path.joins(link.to, link.from)
+    }
+  } by {
+    is_born_no_later(case, minimum, strengths[at], lives, path.people, path.people.size - 1)
+  }
+}
+
+proof fn is_born_no_later(
+  case: Case,
+  minimum: Int,
+  strength: Int,
+  lives: [Days?],
+  line: [Int],
+  at: Int,
+) {
+  require case.fits_strong_lines(lives, minimum), strength >= minimum, 0 <= at < line.size
+  require screening.is_descent(
+    line, strength, case.screening.dating.strengths, case.screening.people, case.society, case.tree,
+  )
+  require lives.get(line[0]) is some(some(_))
+  claim lives.get(line[0]) is some(some(first))
+    and lives.get(line[at]) is some(some(last))
+    and last.birth <= first.birth
+  decreases at
+
+  if at > 0 {
+    is_born_no_later(case, minimum, strength, lives, line, at - 1)
   }
 }
