@@ -76,7 +76,7 @@ pub fn carry_up(
   var dating = Dating.of_applicant(tree, lives, is_checked, strengths)
   var rooms = List<Birth?>.filled(tree.people.size, none)
 
-  // Order only matters where something is set aside, so levels are tried together until then.
+  // Order only matters in a conflict, so levels are tried together until there is one.
   var done = 0, stride = levels.size
   while done < levels.size {
     invariant 0 <= done <= levels.size and (done == levels.size or stride >= 1)
@@ -95,7 +95,7 @@ pub fn carry_up(
     stride = min(stride, levels.size - done)
     var trial = dating
     disputes = trial.admit(levels[done + stride - 1], rooms, plan, tree, limits)
-    is_peaceful = disputes.is_empty() and trial.clashes == dating.clashes
+    is_peaceful = disputes.is_empty() and trial.is_peaceful_since(dating, plan, tree, limits)
     if stride > 1 and not is_peaceful {
       stride /= 2
       continue
@@ -115,11 +115,10 @@ pub fn carry_up(
       } else if levels[done + stride - 1] < history.minimum {
         if stride == 1 {
           has_reached(dating, levels, done, history.minimum, tree, limits)
-          spares_what_it_has_reached(dating, history, tree, limits)
+          spares_what_it_has_reached(dating, history, [], tree, limits)
           stays_spared(dating, trial, history.minimum, tree)
         } else {
           has_reached(trial, levels, done + stride, history.minimum, tree, limits)
-          spares_what_it_has_reached(trial, history, tree, limits)
         }
       }
     }
@@ -141,7 +140,7 @@ pub fn carry_up(
     }
   } by {
     has_reached(dating, levels, done, history.minimum, tree, limits)
-    spares_what_it_has_reached(dating, history, tree, limits)
+    spares_what_it_has_reached(dating, history, [], tree, limits)
   }
 
   dating
@@ -157,6 +156,68 @@ fn strongest_first(strengths: [Strength]) -> List<Strength> {
   var levels = strengths.sorted()
   levels.dedup()
   levels.reversed()
+}
+
+// Whether each clash since `before` just ends an impossible line, which no other has met.
+fn Dating.is_peaceful_since(self, before: Dating, plan: Plan, tree: Tree, limits: Limits) -> Bool {
+  proved require @is_sound(tree, limits),
+    plan.suits(self, tree),
+    before.clashes.size == tree.links.size
+  claim every history: History {
+    if result
+        and history.fits(self, tree, limits)
+        and history.agrees_with(before, tree)
+        and @is_complete(history.minimum, tree, limits) {
+      @spares(history.minimum, tree)
+    }
+  }
+
+  has_one_line = if @clashes == before.clashes { [] } else { @on_single_lines(plan, tree) }
+  is_peaceful = List<Size>
+    .filled_by(tree.links.size, at => at)
+    .all(
+      at => @clashes[at] == before.clashes[at]
+        or (@clashes[at] is some(:along_line(_, _)) and has_one_line[tree.links[at].from])
+    )
+  prove every history: History {
+    if is_peaceful
+        and history.fits(self, tree, limits)
+        and history.agrees_with(before, tree)
+        and @is_complete(history.minimum, tree, limits) {
+      @spares(history.minimum, tree)
+    }
+  } by {
+    spares_what_it_has_reached(self, history, has_one_line, tree, limits)
+  }
+
+  is_peaceful
+}
+
+// For each person, whether at most one usable line reaches them.
+fn Dating.on_single_lines(self, plan: Plan, tree: Tree) -> List<Bool> {
+  proved require @is_whole(tree), plan.suits(self, tree)
+  claim result.size == tree.people.size and @are_on_single_lines(result, tree)
+
+  var has_one_line = List.filled(tree.people.size, false)
+  for person in plan.order {
+    invariant has_one_line.size == tree.people.size and @are_on_single_lines(has_one_line, tree)
+
+    held = plan.links_to[person].filter(at => @holds(at))
+    prove every at in 0..tree.links.size {
+      if @keeps(at, person, tree) { held.has(at) }
+    }
+
+    is_single = match held {
+      [] => true
+      [at] => person != tree.applicant
+        and (not tree.links[at].is_parentage() or has_one_line[tree.links[at].from])
+      else => false
+    }
+
+    if is_single { has_one_line[person] = true }
+  }
+
+  has_one_line
 }
 
 // What's known before any link is followed.

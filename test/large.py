@@ -96,6 +96,14 @@ links = [link(n, n + 1, f"kind {n}") for n in range(1, count)] + [link(count, 1,
 report = assess(ending_at_founder(count), links, timeout=15, evidence=kinds)
 assert "Recommended class: Lineal" in report and report.count("own ancestor") == 1
 
+# Beside that line are 2,000 impossible ones, each of a different strength.
+people, more = ending_at_founder(count), []
+for n in range(1, 2001):
+    people += [person(f"{n}a", born="after 2000"), person(f"{n}b"), person(f"{n}c", born="2000")]
+    more += [link(1, f"{n}a", f"kind {n}"), link(f"{n}a", f"{n}b"), link(f"{n}b", f"{n}c")]
+report = assess(people, links + more, timeout=15, evidence=kinds)
+assert "Recommended class: Lineal" in report and report.count("counting back from") == 2000
+
 # 20,000 guesses join that line, and are only to blame together.
 people = ending_at_founder(count)
 for n in range(2, 20_002):

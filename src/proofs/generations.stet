@@ -403,19 +403,75 @@ proof fn spares_by(dating: Dating, reached: Reached, minimum: Int, tree: Tree) {
   claim dating.spares(minimum, tree)
 }
 
-proof fn spares_what_it_has_reached(dating: Dating, history: History, tree: Tree, limits: Limits) {
+spec fn Dating.are_on_single_lines(self, flags: [Bool], tree: Tree) -> Bool {
+  every person, is_single in flags {
+    every at, link in tree.links {
+      if is_single and @keeps(at, person, tree) {
+        person != tree.applicant
+          and (not link.is_parentage() or flags.get(link.from) == true)
+          and every other in 0..tree.links.size { other == at or not @keeps(other, person, tree) }
+      }
+    }
+  }
+}
+
+// Whether a line reaches the person, and if it's the only one, allows the history's birthday.
+spec fn History.follows(self, dating: Dating, has_one_line: [Bool], person: Int) -> Bool {
+  dating.births.get(person) is some(some(birth))
+    and @births.get(person) is some(some(day))
+    and (has_one_line.get(person) != true or birth.days.has(day))
+}
+
+proof fn spares_what_it_has_reached(
+  dating: Dating,
+  history: History,
+  has_one_line: [Bool],
+  tree: Tree,
+  limits: Limits,
+) {
   require dating.is_sound(tree, limits), dating.is_complete(history.minimum, tree, limits)
-  require history.fits(dating, tree, limits), every clash in dating.clashes { clash is none }
+  require history.fits(dating, tree, limits), dating.are_on_single_lines(has_one_line, tree)
+  require every at, clash in dating.clashes {
+    clash is none
+      or (clash is some(:along_line(_, _)) and has_one_line.get(tree.links[at].from) == true)
+  }
+
   claim dating.spares(history.minimum, tree)
 
   prove dating.is_dated(tree.applicant, tree, limits)
+  prove history.follows(dating, has_one_line, tree.applicant)
+  prove every at, link in tree.links {
+    if tree.destination(link) is some(person)
+        and dating.is_checked[at]
+        and dating.strengths[at] >= history.minimum
+        and history.follows(dating, has_one_line, tree.source(link)) {
+      dating.keeps(at, person, tree) and history.follows(dating, has_one_line, person)
+    }
+  } by {
+    if dating.start_of(at, tree) is some(start)
+        and history.births.get(tree.source(link)) is some(some(day))
+        and start.has(day)
+        and dates.is_day(day) {
+      a_wider_start_carries_more(
+        at,
+        Span { first: day, last: day },
+        start,
+        dating.lives,
+        tree,
+        limits,
+      )
+    }
 
-  spares_by(
-    dating,
-    Reached { flags: dating.births.map(birth => birth is not none) },
-    history.minimum,
-    tree,
-  )
+    prove dating.is_fair(at, dating.allowed[at], dating.clashes[at], tree, limits)
+    prove dating.clashes[at] is none
+    prove tree.destination(link) is some(next)
+      and dating.is_settled(next, history.minimum, tree, limits)
+      and dating.is_dated(next, tree, limits)
+  }
+
+  flags =
+    range_list(0, tree.people.size).map(person => history.follows(dating, has_one_line, person))
+  spares_by(dating, Reached { flags }, history.minimum, tree)
 }
 
 proof fn stays_spared(before: Dating, after: Dating, minimum: Int, tree: Tree) {
