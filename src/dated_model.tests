@@ -420,13 +420,14 @@ test "the drawn families have every kind of finding" {
   for kind in Finding.all { expect findings.count(finding => finding == kind) >= 10 }
 }
 
-// Whether a line that's usable up to its last link, which was set aside, is stronger in `mended`.
+// Whether a line that has one link set aside, and is otherwise usable, is stronger in `mended`.
 pub fn strengthens_a_lost_line(family: Family, mended: Family, is_usable: [Bool]) -> Bool {
   lines = family.lines(family.hops().filter(hop => is_usable[hop.link]))
-  family.hops().any(
-    hop => not is_usable[hop.link]
-      and lines.ending[hop.link].any(line => mended.rating(line) > family.rating(line))
-  )
+  family.hops()
+    .filter(hop => not is_usable[hop.link])
+    .flat_map(hop => lines.ending[hop.link])
+    .flat_map(line => family.continued(line, lines.kept))
+    .any(line => mended.rating(line) > family.rating(line))
 }
 
 fn usable_links(family: Family) -> List<Bool> {

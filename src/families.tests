@@ -215,9 +215,9 @@ pub fn random_guesses(edit rng: random.Rng) -> Family {
     family.people.push(Person { ..person("{at}"), name: "George Gunn" })
     if at == 0 { continue }
     for _ in 0..=rng.below(2) {
-      family.parentages.push(
-        mother("{max(at - 1 - rng.below(3), 0)}", "{at}", 6 + 3 * rng.below(2))
-      )
+      family.parentages.push(mother("{max(at - 1 - rng.below(3), 0)}", "{at}", pick(edit rng, [
+        1, 6, 6, 6, 9, 9, 9,
+      ])))
     }
   }
 

@@ -206,6 +206,11 @@ test "weaker lines that are only to blame together all yield, or just the weakes
   expect with_guesses([("1990", "mum", 3), ("1850", "x", 3)]) == [yields_to(0), yields_to(2)]
 }
 
+test "a guess yields if it would turn a stronger line against one that has lost" {
+  expect with_guesses([("1950", "x", 9), ("2003", "x", 9), ("1862", "mum", 3)])
+    == [disagrees_with(7), disagrees_with(5), yields_to(0)]
+}
+
 test "a guess that only pulls two stronger lines apart yields" {
   // Person 1 has 12 as a mother, and also as an ancestor 11 generations up.
   people = List.filled_by(13, at => person("{at}")) + [person("guess", "1950")]
