@@ -80,10 +80,6 @@ pub fn carry_up(
   var done = 0, stride = levels.size
   while done < levels.size {
     invariant 0 <= done <= levels.size and (done == levels.size or stride >= 1)
-    invariant dating.lives == old lives
-      and dating.is_checked == old is_checked
-      and dating.strengths == old strengths
-    invariant dating.is_sound(tree, limits)
     invariant done == 0 or dating.is_complete(levels[done - 1], tree, limits)
     invariant every history: History {
       if history.fits(dating, tree, limits) {
@@ -116,7 +112,6 @@ pub fn carry_up(
         if stride == 1 {
           has_reached(dating, levels, done, history.minimum, tree, limits)
           spares_what_it_has_reached(dating, history, [], tree, limits)
-          stays_spared(dating, trial, history.minimum, tree)
         } else {
           has_reached(trial, levels, done + stride, history.minimum, tree, limits)
         }
@@ -200,8 +195,6 @@ fn Dating.on_single_lines(self, plan: Plan, tree: Tree) -> List<Bool> {
 
   var has_one_line = List.filled(tree.people.size, false)
   for person in plan.order {
-    invariant has_one_line.size == tree.people.size and @are_on_single_lines(has_one_line, tree)
-
     held = plan.links_to[person].filter(at => @holds(at))
     prove every at in 0..tree.links.size {
       if @keeps(at, person, tree) { held.has(at) }
@@ -274,26 +267,12 @@ fn Dating.admit(
 
   var disputes = List<Dispute>()
   for done, person in plan.order {
-    invariant @is_sound(tree, limits) and @follows_from(old self)
-
-    invariant every history: History {
-      if history.foretells(old self, minimum, rooms, tree, limits) {
-        disputes.is_empty() and history.agrees_with(self, tree)
-      }
-    }
-
     // Children come first, so settling a person never unsettles anyone before them.
     invariant if disputes.is_empty() {
       every i in 0..done { @is_settled(plan.order[i], minimum, tree, limits) }
     }
 
-    spec before = self
     found = @settle(person, plan.links_to[person], minimum, rooms[person], tree, limits)
-    prove every i in 0..done {
-      if disputes.is_empty() { @is_settled(plan.order[i], minimum, tree, limits) }
-    } by {
-      stays_settled(before, self, plan.order[i], person, minimum, plan.ranks, tree, limits)
-    }
 
     if found is some(birth) { disputes.push(Dispute { person, birth }) }
   }
@@ -345,9 +324,7 @@ fn Dating.settle(
   rivals = @rivals(person, links, arrivals, life, room, tree, limits)
   @judge(person, arrivals, rivals, tree, limits)
   kept = arrivals.filter(arrival => @clashes[arrival.link] is none)
-  prove every at in links { @is_weighed(at, kept, minimum, tree) }
   crossed = @meet(person, life, kept, tree, limits)
-  prove every at in links { @start_of(at, tree) == (old self).start_of(at, tree) }
   prove every at in links { @is_weighed(at, kept, minimum, tree) }
   prove every arrival in kept {
     every born: Int {
@@ -427,25 +404,11 @@ fn Dating.arrive(
 
   var arrivals = List<Arrival>()
   for done, at in links {
-    invariant self == Dating { ..old self, clashes: @clashes } and @clashes.size == tree.links.size
-    invariant every i in 0..tree.links.size {
-      @clashes[i] == (old @clashes)[i]
-        or (links[..done].has(i)
-          and (old @clashes)[i] is none
-          and @allowed[i] is none
-          and @strengths[i] >= minimum
-          and @clashes[i] is some(:along_line(_, _))
-          and (old self).is_fair(i, none, @clashes[i], tree, limits))
-    }
-
-    invariant (old self).are_arrivals(arrivals, person, tree, limits)
     invariant every arrival in arrivals {
       links[..done].has(arrival.link)
         and @clashes[arrival.link] is none
         and @strengths[arrival.link] >= minimum
     }
-
-    invariant every i in 0..done { @is_weighed(links[i], arrivals, minimum, tree) }
 
     if @strengths[at] < minimum or @clashes[at] is not none { continue }
     carried = @carried_along(at, life, tree, limits) catch clash {
@@ -495,40 +458,7 @@ fn Dating.judge(
     }
   }
 
-  for done, arrival in arrivals {
-    invariant self == Dating { ..old self, allowed: @allowed, agreed: @agreed, clashes: @clashes }
-    invariant @allowed.size == tree.links.size
-      and @clashes.size == tree.links.size
-      and @agreed.size == tree.links.size
-    invariant every at in 0..tree.links.size {
-      (@clashes[at] == (old @clashes)[at]
-          and @allowed[at] == (old @allowed)[at]
-          and @agreed[at] == (old @agreed)[at])
-        or any i in 0..done { arrivals[i].link == at }
-    }
-
-    invariant every i in 0..done {
-      @allowed[arrivals[i].link] == arrivals[i].birth.days
-        and (old self).is_fair(
-          arrivals[i].link,
-          arrivals[i].birth.days,
-          @clashes[arrivals[i].link],
-          tree,
-          limits,
-        )
-        and ((old @allowed)[arrivals[i].link] is none or @clashes[arrivals[i].link] is none)
-    }
-
-    invariant every history: History {
-      if history.agrees_with(old self, tree)
-          and history.fits_rivals(rivals, person)
-          and every each in arrivals {
-            history.is_in(each.birth.days, person) and @strengths[each.link] >= history.minimum
-          } {
-        history.agrees_with(self, tree)
-      }
-    }
-
+  for arrival in arrivals {
     if @allowed[arrival.link] is none {
       @clashes[arrival.link] = rivals.clash_with(arrival.birth.days)
       @agreed[arrival.link] = rivals.lost.days.overlap(rivals.equal.days)

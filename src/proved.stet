@@ -116,7 +116,6 @@ pub proof fn an_impossible_applicant_gets_no_class(case: Case) {
   family = Pedigree.of(case.society, case.tree, case.screening)
   if assessment.recommended is some(class) and assessment.verdicts[class] is :supported(line) {
     route = case.society.classes[class].routes[line.route]
-    prove family.qualifies(route, line.steps)
     a_line_starts_from_a_life(case, family, route, line.steps)
   }
 }

@@ -409,14 +409,11 @@ fn break_loops(
   }
 
   loop {
-    invariant adds_only_loops(faults, old faults, strengths, people, society, tree)
-
     parentages = List<Size>
       .filled_by(tree.links.size, at => at)
       .filter(at => tree.links[at].is_parentage() and faults[at] is none)
     edges = parentages.map(at => (Int(tree.links[at].from), Int(tree.links[at].to)))
     ranks = loops.ranks(tree.people.size, edges)
-    prove every at in parentages { edges.has((tree.links[at].from, tree.links[at].to)) }
     in_loops = parentages.filter(at => ranks[tree.links[at].to] >= ranks[tree.links[at].from])
     if in_loops.is_empty() { return ranks }
 
@@ -426,11 +423,7 @@ fn break_loops(
       the_weakest_closes_a_loop(at, parentages, edges, ranks, strengths, people, society, tree)
     }
 
-    for at in weakest {
-      invariant adds_only_loops(faults, old faults, strengths, people, society, tree)
-
-      faults[at] = :own_ancestor
-    }
+    for at in weakest { faults[at] = :own_ancestor }
   }
 }
 

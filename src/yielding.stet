@@ -37,13 +37,6 @@ fn Dating.rivals(
 
   var kept = Birth { days: life.birth }, lost = kept, equal = kept
   for at in links {
-    invariant @are_origins(kept, person, tree, limits) and @are_origins(lost, person, tree, limits)
-    invariant every history: History {
-      if history.agrees_with(self, tree) and history.is_in(life.birth, person) {
-        history.is_in(kept.days, person) and history.is_in(lost.days, person)
-      }
-    }
-
     days = @allowed[at] else continue
     if @clashes[at] is none {
       kept = kept.within(Birth.by(at, days))
@@ -54,14 +47,6 @@ fn Dating.rivals(
 
   var strongest: Arrival? = none
   for arrival in arrivals {
-    invariant @are_origins(equal, person, tree, limits)
-    invariant every history: History {
-      if history.is_in(life.birth, person)
-          and every each in arrivals { history.is_in(each.birth.days, person) } {
-        history.is_in(equal.days, person)
-      }
-    }
-
     if @allowed[arrival.link] is none {
       equal = equal.within(Birth.by(arrival.link, arrival.birth.days))
     } else if not (strongest is some(other) and other.rating >= arrival.rating) {

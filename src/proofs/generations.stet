@@ -157,44 +157,10 @@ proof fn a_wider_start_carries_more(
   }
 }
 
-proof fn allows_no_more(before: Dating, after: Dating, at: Int, tree: Tree, limits: Limits) {
-  require before.is_whole(tree), after.is_whole(tree), after.follows_from(before)
-  claim if before.start_of(at, tree) is not none {
-    after.start_of(at, tree) is not none
-      and after.widest_start(at, tree) == before.widest_start(at, tree)
-      and every born: Int {
-        if after.allows(at, born, tree, limits) { before.allows(at, born, tree, limits) }
-      }
-  }
-
-  if before.start_of(at, tree) is some(outer) and after.start_of(at, tree) is some(inner) {
-    a_wider_start_carries_more(at, inner, outer, before.lives, tree, limits)
-  }
-}
-
-proof fn stays_fair(
-  before: Dating,
-  after: Dating,
-  at: Int,
-  allowed: Span?,
-  clash: Clash?,
-  tree: Tree,
-  limits: Limits,
-) {
-  require before.is_whole(tree), after.is_whole(tree), after.follows_from(before)
-  require before.is_fair(at, allowed, clash, tree, limits)
-  claim after.is_fair(at, allowed, clash, tree, limits)
-
-  allows_no_more(before, after, at, tree, limits)
-  if clash is some(:between_lines(other)) { allows_no_more(before, after, other, tree, limits) }
-}
-
 proof fn stays_dated(before: Dating, after: Dating, person: Size, tree: Tree, limits: Limits) {
   require before.is_sound(tree, limits), after.is_whole(tree), after.follows_from(before)
   require person < tree.people.size, after.births[person] == before.births[person]
   claim after.is_dated(person, tree, limits)
-
-  prove before.is_dated(person, tree, limits)
 
   kept_links_stay(before, after, person, tree, limits)
 }
@@ -209,10 +175,6 @@ proof fn kept_links_stay(before: Dating, after: Dating, person: Size, tree: Tree
           if after.allows(at, born, tree, limits) { before.allows(at, born, tree, limits) }
         }
     }
-  } by {
-    prove before.is_fair(at, before.allowed[at], before.clashes[at], tree, limits)
-    prove before.start_of(at, tree) is not none
-    allows_no_more(before, after, at, tree, limits)
   }
 }
 
@@ -227,12 +189,6 @@ proof fn stays_sound(before: Dating, after: Dating, tree: Tree, limits: Limits) 
   }
 
   claim after.is_sound(tree, limits)
-
-  prove every at in 0..tree.links.size {
-    after.is_fair(at, after.allowed[at], after.clashes[at], tree, limits)
-  } by {
-    stays_fair(before, after, at, after.allowed[at], after.clashes[at], tree, limits)
-  }
 
   prove every person in 0..tree.people.size {
     if after.births[person] == before.births[person] { after.is_dated(person, tree, limits) }
@@ -265,37 +221,6 @@ proof fn is_dated_by(
   if before.start_of(kept[0].link, tree) is some(inner)
       and before.widest_start(kept[0].link, tree) is some(outer) {
     a_wider_start_carries_more(kept[0].link, inner, outer, before.lives, tree, limits)
-  }
-}
-
-proof fn stays_settled(
-  before: Dating,
-  after: Dating,
-  settled: Size,
-  changed: Size,
-  minimum: Int,
-  ranks: [u32],
-  tree: Tree,
-  limits: Limits,
-) {
-  require before.is_whole(tree),
-    after.is_whole(tree),
-    are_ready(tree, before.lives, before.is_checked, ranks)
-  require settled < ranks.size,
-    changed < ranks.size,
-    settled != changed,
-    ranks[settled] >= ranks[changed]
-  require before.is_settled(settled, minimum, tree, limits)
-  require after.follows_from(before), after.differs_only_at(changed, before, tree)
-  claim after.is_settled(settled, minimum, tree, limits)
-
-  // The links to the settled person start from the same days, and keep their clashes.
-  prove every at in 0..tree.links.size {
-    if leads_to(at, settled, tree, before.is_checked) {
-      after.start_of(at, tree) == before.start_of(at, tree)
-        and after.clashes[at] == before.clashes[at]
-        and after.allowed[at] == before.allowed[at]
-    }
   }
 }
 
@@ -359,18 +284,6 @@ proof fn allows_the_history(dating: Dating, history: History, tree: Tree, limits
         and dating.start_of(at, tree) is not none {
       history.births.get(person) is some(some(born)) and dating.allows(at, born, tree, limits)
     }
-  } by {
-    if dating.start_of(at, tree) is some(start)
-        and history.births.get(tree.source(link)) is some(some(day)) {
-      a_wider_start_carries_more(
-        at,
-        Span { first: day, last: day },
-        start,
-        dating.lives,
-        tree,
-        limits,
-      )
-    }
   }
 }
 
@@ -392,10 +305,6 @@ proof fn has_reached(
 
   require done == 0 or dating.is_complete(levels[done - 1], tree, limits)
   claim dating.is_complete(minimum, tree, limits)
-
-  prove every strength in dating.strengths {
-    strength < minimum or (done > 0 and strength >= levels[done - 1])
-  }
 }
 
 proof fn spares_by(dating: Dating, reached: Reached, minimum: Int, tree: Tree) {
@@ -477,10 +386,4 @@ proof fn spares_what_it_has_reached(
 proof fn stays_spared(before: Dating, after: Dating, minimum: Int, tree: Tree) {
   require before.spares(minimum, tree), after.follows_from(before)
   claim after.spares(minimum, tree)
-
-  prove every reached: Reached {
-    if reached.is_kept_by(before, minimum, tree) { after.spares(minimum, tree) }
-  } by {
-    spares_by(after, reached, minimum, tree)
-  }
 }

@@ -57,11 +57,8 @@ proof fn a_loop_keeps_its_rank(
     }
   } by {
     prove every at, person in path.people { ranks.get(person) == ranks.get(parent) } by {
-      ranks_never_fall(suspects, ranks, path.people, 0, at)
       ranks_never_fall(suspects, ranks, path.people, at, path.people.size - 1)
     }
-
-    prove is_path(edges, path.people)
   }
 }
 

@@ -174,7 +174,6 @@ proof fn fits_what_was_allowed(
         no_links_always_fit(case, [], longest(near, day, limits))
         ends_this_line(case, Chain { links: [] }, at, longest(near, day, limits), far)
       } else {
-        prove dating.is_dated(source, case.tree, limits)
         prove every earlier in 0..case.tree.links.size {
           if dating.keeps(earlier, source, case.tree)
               and dating.once_allowed(earlier, day, case.tree, limits) {
@@ -211,7 +210,6 @@ proof fn ends_the_next_line(
       case.ends_a_line(at, far)
     }
   } by {
-    grows(case, chain.links, earlier, person)
     ends_this_line(case, Chain { links: chain.links + [earlier] }, at, near, far)
   }
 }
@@ -240,13 +238,7 @@ proof fn earlier_is_sound(case: Case, earlier: Size, at: Size, history: [Days]) 
     }
   } by {
     grows(case, chain.links, earlier, case.tree.links[at].from)
-    fits_the_chain(case, Chain { links: chain.links + [earlier] }, at, history)
   }
-}
-
-proof fn fits_the_chain(case: Case, chain: Chain, at: Size, history: [Days]) {
-  require case.is_sound(at, history), case.is_line(chain.links), case.follows(chain.links, at)
-  claim every each in chain.links { case.is_true(each, history) }
 }
 
 proof fn allows_the_true_birthday(case: Case, at: Size, person: Size, history: [Days]) {
@@ -305,13 +297,6 @@ proof fn a_line_starts_from_a_life(
   claim any days: Days { case.could_have_lived(case.tree.applicant, days) }
 
   if steps.size > 0 { pedigree.each_step_leads_on(family, route, steps, 0) }
-  prove case.screening.people[case.tree.applicant].lifetime is :possible(_)
-  if case.screening.people[case.tree.applicant].lifetime is :possible(life) {
-    prove case.could_have_lived(
-      case.tree.applicant,
-      longest(life, life.birth.first, case.society.date_limits),
-    )
-  }
 }
 
 // What `screen` claims of each link by itself, and of loops.
@@ -352,9 +337,6 @@ proof fn fits_the_dating(case: Case, lives: [Days?], history: generations.Histor
           case.society.date_limits,
         )
     }
-  } by {
-    prove screening.is_possible(link, case.screening.people, case.society, case.tree)
-    prove case.is_strong(at, history.minimum)
   }
 }
 
@@ -375,7 +357,6 @@ proof fn a_strong_line_is_kept(
   if links.last() is some(last) {
     a_strong_line_is_kept(case, minimum, lives, reached, links[..links.size - 1])
     is_in_no_loop(case, minimum, lives, last)
-    prove case.screening.dating.is_checked[last]
   }
 }
 

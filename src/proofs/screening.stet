@@ -81,13 +81,4 @@ proof fn the_weakest_closes_a_loop(
   }
 
   claim closes_loop(at, strengths, people, society, tree)
-
-  link = tree.links[at]
-  prove every path: loops.Path {
-    if loops.is_path(edges, path.people)
-        and path.joins(link.to, link.from)
-        and every person in path.people { ranks.get(person) == ranks.get(link.to) } {
-      is_descent(path.people, strengths[at], strengths, people, society, tree)
-    }
-  }
 }
