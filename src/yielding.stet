@@ -85,7 +85,8 @@ fn Birth.obstacle_to(self, days: Span) -> Size? {
 }
 
 // Narrows the room of each person on a line to the birthdays that fit all the usable lines from
-// there up. A weaker line has to leave them one of those.
+// there up, and keep those agreeing with the lines that they were judged against. A weaker line has
+// to leave them one of those.
 fn Dating.find_rooms(self, edit rooms: List<Birth?>, plan: Plan, tree: Tree, limits: Limits) {
   proved require @is_sound(tree, limits), plan.suits(self, tree)
   claim every history: History {
