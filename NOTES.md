@@ -3,7 +3,7 @@
 ## Open questions about the spec
 Each is decided for now as it says.
 - **Does a line that has lost its link still count against others?** Yes, against any that's no
-  stronger, since the ticket compares lines two at a time. So a guess can't win because two records
+  stronger, since lines are compared two at a time. So a guess can't win because two records
   cancel out. The alternative is to compare only with usable lines, and then the records named for a
   class might not earn it.
 
@@ -49,7 +49,7 @@ Each is decided for now as it says.
   its link to them, and equal lines both do. Each is rated by its weakest link up to there. A third
   line to them is kept if it disagrees with no line that's at least as strong.
 - A weaker line also loses that link if it would leave the ancestor no birthday that fits the rest of
-  a stronger line, further up.
+  a stronger line, further up, or would make that line disagree with one that's at least as strong.
 - Where weaker lines are to blame only together, the weakest yields, or all that tie for weakest. Each
   loses the link by which it joins a stronger line.
 - A line that loses for what's further up is given the same reason as one that leaves no birthday. It

@@ -49,8 +49,11 @@ See [examples/isla.json](examples/isla.json).
 | `marriages`? | Each has two `spouses`, a `date`?, `divorced`? and `evidence`?. The applicant is widowed if the spouse has a `died`, here or in the register, or was born too long ago to be alive. |
 
 Evidence is a list, and each item has a `kind` and a `source`?. Enter a link that's only suspected
-with no evidence, and the report will name it if it's the one to look for. But if a documented link is
-set aside, try again without the guesses, since a wrong one can block it.
+with no evidence, and the report will name it if it's the one to look for. A guess can't cost a
+documented line: where lines conflict, the weaker yields, and equal lines both do.
+
+So a better record can change what's set aside. The records named for a class are the fewest on a usable
+line, and may not earn it if they also strengthen a line that was set aside.
 
 A date is `1820`, `1820-03` or `1820-03-14`, by itself or as in `about 1820`, `before 1820`,
 `after 1820` and `between 1818 and 1822`. A birth father may have died ten months before the birth.
@@ -74,8 +77,10 @@ An `Assessment` also has a verdict and its lines for each class, what was set as
 `Submission` to `Tree.of`.
 
 A tree of 130,000 people takes under half a second. The search for lines grows in step with the tree,
-times a route's `max_generations` at worst. The search for contradictions can take people times
-links: a tree of 40,000 people that's contrived for that takes 3 seconds.
+times a route's `max_generations` at worst. Each strength at which lines conflict takes a further pass
+or two: with 10 such strengths that tree takes 1 second, and with 100 it takes 5. The search for
+contradictions can take people times links: a tree of 40,000 people that's contrived for that takes 3
+seconds.
 
 ## What's proved
 These hold for every assessment that returns. A link is *usable* if it isn't set aside.
@@ -88,8 +93,9 @@ Of lines and classes:
   no other qualifying line is stronger.
 - If any line supports a class, that class or a better one is recommended. The recommended class is
   always a supported one.
+- No class is recommended unless some life fits the applicant's own dates.
 - Where a class's lines are too weak, the line whose records are asked for qualifies, and no other
-  has fewer links below the minimum.
+  usable line has fewer links below the minimum.
 
 Of people and names:
 - Everyone in a tree stays a separate person. Each link joins the people whose ids it gave, and keeps
@@ -109,8 +115,10 @@ to the society's limits:
 - Some days fit the whole of every usable line that has a link, and so of every such supported one.
   Where two usable lines lead to the same person, one life of that person fits both.
 - If some days fit a link together with the usable lines that it carries on from, it isn't set aside
-  for dates across generations, whatever is wrong elsewhere in the tree. The one exception is where
+  for dates across generations, whatever is wrong elsewhere in the tree. One exception is where
   another link ends a possible line to the same person, and no days fit both links with their lines.
+  The other is where it's said to leave no room for a stronger line further up, which only the rule
+  on weaker links, below, limits.
 
 The proofs stop here:
 - They begin with the files already read, and each date already a span of days. Every month counts
@@ -119,15 +127,19 @@ The proofs stop here:
 - Two lines may need different days for someone younger, a side branch may contradict a line, and a
   current spouse's ancestors may make them too old to be alive. Those are left to a caution, which is
   only tested.
-- The applicant's own surname counts even if the applicant's dates are impossible.
-- A link's evidence plays no part in setting it aside. So a line that's documented and possible by
-  itself may not be usable, because of a wrong link that makes a loop with it or meets it.
+- Where lines of some strength contradict each other, they don't say which of those, or of the weaker
+  lines, has to yield. That's only tested.
 - They end at the `Assessment`, and don't cover the report or the exit code. Nor do they cover which
   reason is given where a person or a link is impossible, or the link that it's counted back from.
 
 ## What's checked on every call
-A link is set aside as part of a loop only if it's really in one, of links that their dates allow. A
-library without proofs finds the loops, and a proved check stops the program if it's wrong.
+- A link is set aside as part of a loop only if it's really in one, of links that their dates allow and
+  that are no weaker. A library without proofs finds the loops, and a proved check stops the program if
+  it's wrong.
+- The rule on weaker links: if some days fit all of the applicant's lines that have at least some
+  rating, each of those lines is usable, however wrong the weaker links and the side branches are. A
+  link that's impossible by itself is left out of that. It's proved, but rests on a check that stops
+  the program if a weaker line ever makes a kept link impossible.
 
 ## What's only tested
 On drawn trees with vague and missing dates, loops and lines that meet:
@@ -135,11 +147,15 @@ On drawn trees with vague and missing dates, loops and lines that meet:
   assessment's, and that the command prints that report and gives the right exit code.
 - That a contradiction is pointed out exactly when no days fit all the tree's usable links at
   once, and that the link which a reason names is to blame. These, and all that's set aside, are
-  compared with a model that asks whether any choice of days fits.
-- That the shortest of equally strong lines is chosen, that adding the named records earns the class,
-  and that a line is shown when all are blocked by links that were set aside. These are compared with
-  a model that tries every line.
-- That a link is pointed out if it's entered both with and without an adoption or a divorce.
+  compared with a model that asks whether any choice of days fits. Of lines that are only to blame
+  together, it checks that what's left is possible, and that each one which yields shares the blame.
+- That adding a link never changes which lines stronger than it are usable, and that a line is usable
+  just if it would be with every weaker link taken out.
+- That the shortest of equally strong lines is chosen, that adding the named records earns the class
+  unless they strengthen a line that was set aside, and that a line is shown when all are blocked by
+  links that were set aside. These are compared with a model that tries every line.
+- That a link is pointed out if it's entered both with and without an adoption or a divorce, and a
+  person just if they're the applicant or a current spouse, and have more than one current marriage.
 - That the report shows the register's dates, and blames the right file for impossible ones.
 - That the search for lines visits nobody more than twice, or twice for each generation of a limit.
 
