@@ -2,10 +2,12 @@
 
 ## Open questions about the spec
 Each is decided for now as it says.
-- **Does a line that has lost its link still count against others?** Yes, against any that's no
-  stronger, since lines are compared two at a time. So a guess can't win because two records
-  cancel out. The alternative is to compare only with usable lines, and then the records named for a
-  class might not earn it.
+- **Does an event's FAMC put a child in that family?** An ADOP's does, for the parents who adopt. A
+  birth's or a baptism's only says where its citations go, so they're dropped if the child isn't there.
+- **If an ADOP is by only the HUSB, do its citations support an adoption by the WIFE too?** No, by rule
+  11, though the ticket gives them to the adoptive links "in the family". It's the same the other way round.
+- **Do marks in one family outrank those in another?** No. A mother keeps her birth link when she and a
+  new husband adopt the child, and the report points out that she's entered both ways.
 
 ## Rules that must always hold
 1. A line is never rated stronger than its weakest link.
@@ -21,9 +23,11 @@ Each is decided for now as it says.
 8. Adding a link never costs the applicant a line that's stronger than that link. A line that's usable
    with every link weaker than its rating taken out stays usable with them in.
 9. An applicant whose own dates are impossible is never recommended for a class.
+10. A GEDCOM tree is judged exactly as the same tree in JSON.
+11. A record strengthens only the links that it's cited for.
+12. Nothing marked adopted, step, foster or married passes for a birth link or a birth surname.
 
 ## Other rules
-- Applicants send a JSON tree. GEDCOM isn't read.
 - The applicant's own surname needs no record. That line has no links, so it has no weakest link and
   meets any minimum. The society is taken to check who the applicant is. If their dates are impossible,
   a class that the surname would have earned says just that.
@@ -54,6 +58,8 @@ Each is decided for now as it says.
   loses the link by which it joins a stronger line.
 - A line that loses for what's further up is given the same reason as one that leaves no birthday. It
   names the strongest line's link to the ancestor where they join, even if a third line shares the blame.
+- A line that has lost its link still counts against any that's no stronger, since lines are compared
+  two at a time. So a guess can't win because two records cancel out.
 - Evidence never rescues a link or a line that's impossible by itself.
 - An adoptive parent only has to be older than the child, and to have lived until the child's birth.
 - 29 February is a date in every fourth year before 1752, as it was in Scotland.
@@ -65,3 +71,24 @@ Each is decided for now as it says.
   marriages with no divorce to two or more people who count as living, that's pointed out. These
   cautions come last, in the order of the tree's people, and list the marriages in the tree's order.
 - A tree is refused if two of its people have the same `id`, or the same `approved_as`.
+
+In a GEDCOM file:
+- Blank lines and indentation are ignored. Tags and ids keep their case. CONT joins with a space, and
+  `@@` is `@`.
+- A line is malformed if it isn't UTF-8, skips a level, is an INDI or a FAM with no id, or follows TRLR.
+- `--approved` is refused if it names nobody, or gives one person two ids.
+- Someone with no NAME has a blank name. A NAME needs both slashes to give a surname, and a blank TYPE
+  is no TYPE.
+- An event whose date is unreadable counts as undated, so a later one can give the date. Every unreadable
+  date of a BIRT, CHR, BAPM, DEAT, BURI or MARR is listed, even if it wasn't needed.
+- A year has three or four digits, and in `1699/00` the second year has to follow the first.
+- PEDI, _FREL and _MREL count under any CHIL or FAMC.
+- A family has one HUSB and one WIFE: the first that points to a person. One that names someone else is
+  listed as not used.
+- A pointer to the wrong sort of record points to nothing. If an event's FAMC points to nothing, its
+  citations are dropped, and don't go to the child's only family.
+- Only the pointers and citations that would be read are listed, so not a FAMS or the SOUR of a death.
+- A word is a run of letters and digits. Spacing is ignored in a title, but a phrase's punctuation has
+  to match, so "parish-register" isn't "parish register".
+- A citation whose title is of no kind is listed by that title even if it has no link either. If its source
+  has no TITL, the citation is listed.
