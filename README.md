@@ -56,7 +56,8 @@ So a better record can change what's set aside. The records named for a class ar
 line, and may not earn it if they also strengthen a line that was set aside.
 
 A date is `1820`, `1820-03` or `1820-03-14`, by itself or as in `about 1820`, `before 1820`,
-`after 1820` and `between 1818 and 1822`. A birth father may have died ten months before the birth.
+`after 1820`, `between 1818 and 1822` and `by 1820-03`, which means then or earlier. A birth father may
+have died ten months before the birth.
 
 ## The library
 In another project, run `stet add DIR clan/clan_evidence`, where DIR is this folder.

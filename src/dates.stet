@@ -30,7 +30,7 @@ pub Date is Shown {
 }
 
 pub Date is FromText {
-  misfit = "must be a date such as 1820, 1820-03, 1820-03-14, about 1820, before 1820, after 1820 or between 1818 and 1822"
+  misfit = "must be a date such as 1820, 1820-03, 1820-03-14, about 1820, before 1820, by 1820, after 1820 or between 1818 and 1822"
 
   fn read(text: Str) -> Date? { parse(text) }
 }
@@ -41,6 +41,7 @@ pub fn parse(text: Str) -> Date? {
     [date] => try period(date)
     ["about", date] => return Date { written: text, days: try period(date), is_approximate: true }
     ["before", date] => Span { last: (try period(date)).first - 1 }
+    ["by", date] => Span { last: (try period(date)).last }
     ["after", date] => Span { first: (try period(date)).last + 1 }
     ["between", from, "and", to] => Span {
       first: (try period(from)).first,

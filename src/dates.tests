@@ -18,6 +18,12 @@ test "a qualified date stands for all that it allows" {
   expect span_of(none, 5) == Span {}
 }
 
+test "\"by\" means then or earlier" {
+  expect days("by 1820") == days("before 1821")
+  expect days("By 1820-03") == days("before 1820-04")
+  expect days("by 1820-03-14") == days("before 1820-03-15")
+}
+
 test "days are numbered in the calendar's order" (a: time.Date, b: time.Date) {
   expect (day_of(a) < day_of(b)) == (a < b)
 }
@@ -29,6 +35,7 @@ test "anything else is refused" {
   text = each(
     "",
     "about",
+    "by",
     "82",
     "+820",
     "1820-13",
