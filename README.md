@@ -25,6 +25,7 @@ See [examples/society.json](examples/society.json). A `?` marks what can be left
 |-|-|
 | `name` | The society's name. |
 | `evidence` | A whole-number strength for each kind of evidence. A link is as strong as its best evidence, and has strength 0 with none. |
+| `source_words`? | For a kind of evidence, other phrases that mark a GEDCOM source's title as that kind, as in `{"parish register": ["OPR"]}`. An unknown kind or a blank phrase is refused. |
 | `clan_surnames`?, `associated_surnames`? | The accepted spellings. Case and surrounding space are ignored, and nothing else is guessed. |
 | `approved_ancestors`? | The register. Each has an `id`, a `name`, `born`? and `died`?. |
 | `classes` | Best first. Each has a `name`, a `minimum_strength` for every link, and `routes`, any one of which will do. |

@@ -9,6 +9,11 @@
     "gravestone": 40,
     "family tradition": 10
   },
+  "source_words": {
+    "statutory register": ["Statutory Births", "Statutory Marriages"],
+    "parish register": ["OPR"],
+    "family tradition": ["recollections"]
+  },
   "clan_surnames": ["MacFarlane", "McFarlane", "MacFarland", "MacPhàrlain"],
   "associated_surnames": ["Spruell", "Weaver", "MacNider"],
   "approved_ancestors": [

@@ -16,6 +16,8 @@ pub data Society {
   approved_ancestors: List<ApprovedAncestor> = [],
   classes: List<Class>,  // best first
   date_limits: chronology.Limits = chronology.Limits {},
+  // For a kind of evidence, other phrases that show a GEDCOM source's title to be of that kind.
+  source_words: Map<Text, List<Text>> = Map(),
 }
 
 pub Society is Json
@@ -47,6 +49,8 @@ pub type Mistake =
   | minimum_out_of_reach(Text)
   | repeated_ancestor(Text)
   | blank_surname
+  | unknown_kind(Text)
+  | blank_phrase(Text)
 
 pub Mistake is Shown {
   fn text(self) -> Text {
@@ -57,6 +61,8 @@ pub Mistake is Shown {
       :minimum_out_of_reach(name) => "no kind of evidence meets the minimum of the class \"{name}\""
       :repeated_ancestor(id) => "two approved ancestors have the id \"{id}\""
       :blank_surname => "an accepted surname is blank"
+      :unknown_kind(kind) => "source_words has \"{kind}\", which isn't a kind of evidence"
+      :blank_phrase(kind) => "source_words has a blank phrase for \"{kind}\""
     }
   }
 }
@@ -87,6 +93,11 @@ pub fn Society.validate(self) fails Mistake {
 
   // A blank spelling would match everyone whose surname is unknown.
   if Spellings.of(@clan_surnames + @associated_surnames).has("") { fail Mistake.blank_surname }
+
+  for kind, phrases in @source_words {
+    if not @evidence.has(kind) { fail Mistake.unknown_kind(kind) }
+    if phrases.any(phrase => unicode.trim(phrase).is_empty()) { fail Mistake.blank_phrase(kind) }
+  }
 }
 
 // A link is as strong as its best evidence. Weak records don't add up to a strong one, and a kind

@@ -31,6 +31,16 @@ test "rules that can't be meant are refused" {
   }.validate() fails Mistake.repeated_ancestor("A-17")
 }
 
+test "source words need a known kind, and can't be blank" {
+  expect read(example).source_words.get("parish register") == ["OPR"]
+  expect read(
+    example.replace(`"parish register": [`, `"Parish Register": [`)
+  ) fails Mistake.unknown_kind("Parish Register")
+  expect read(example.replace("OPR", each("", " ", "\u{a0}"))) fails Mistake.blank_phrase(
+    "parish register"
+  )
+}
+
 test "only the listed spellings are accepted, in any case" {
   spellings = Spellings.of(["MacFarlane", "MacPhàrlain"])
   expect spellings.has(" MACFARLANE") and spellings.has("MACPHÀRLAIN")
