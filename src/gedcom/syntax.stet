@@ -133,3 +133,5 @@ pub fn Item.first(self, tag: Str) -> read Item? { @items.first_where(item => ite
 pub fn Item.is_event(self, tags: [Str]) -> Bool {
   tags.has(@tag) and not @value.trim().equals_no_case_ascii("N")
 }
+
+pub fn Item.has_event(self, tags: [Str]) -> Bool { @items.any(item => item.is_event(tags)) }

@@ -1,0 +1,68 @@
+// The person that an INDI record describes.
+import time
+import unicode
+import ../dates { Date }
+import ../tree { Person }
+import ./event_dates
+import ./syntax { Item }
+import ./unused { Unused }
+
+pub fn read(record: Item, applied: time.Date, edit unused: Unused) -> Person {
+  var person = Person {
+    id: record.record,
+    name: "",
+    born: born(record, edit unused),
+    died: died(record, applied, edit unused),
+  }
+
+  if name_at_birth(record) is some(name) {
+    person.name = without_slashes(name.text())
+    person.surname = between_slashes(name.text())
+  } else if record.first("NAME") is some(name) {
+    person.name = without_slashes(name.text())
+  }
+
+  person
+}
+
+fn name_at_birth(record: Item) -> read Item? {
+  record.items.first_where(item => item.tag == "NAME" and use_of(item) == :at_birth)
+    else record.items.first_where(item => item.tag == "NAME" and use_of(item) == :unsaid)
+}
+
+type NameUse = at_birth | unsaid | other
+
+// If a name has several types, any but birth or maiden rules it out.
+fn use_of(name: Item) -> NameUse {
+  var use = NameUse.unsaid
+  for item in name.items {
+    if item.tag != "TYPE" { continue }
+    match item.keyword() {
+      "" => {}
+      "birth" | "maiden" => use = :at_birth
+      else => return :other
+    }
+  }
+
+  use
+}
+
+fn without_slashes(name: Str) -> Text { unicode.words(name.replace("/", " ")).join(" ") }
+
+fn between_slashes(name: Str) -> Text {
+  [_, surname, _, ..] = name.split('/').list() else return ""
+  unicode.words(surname).join(" ")
+}
+
+// Here and for a death, both sorts of event are always read, so that unreadable dates are listed.
+fn born(record: Item, edit unused: Unused) -> Date? {
+  by_baptism = event_dates.by_first_plain(record, ["CHR", "BAPM"], edit unused)
+  event_dates.first(record, ["BIRT"], edit unused) else by_baptism
+}
+
+fn died(record: Item, applied: time.Date, edit unused: Unused) -> Date? {
+  by_burial = event_dates.by_first_plain(record, ["BURI"], edit unused)
+  date = event_dates.first(record, ["DEAT"], edit unused) else by_burial
+  if date is not none or not record.has_event(["DEAT", "BURI"]) { return date }
+  dates.parse("before {applied}") else panic("a time.Date is written as a tree's dates are")
+}
