@@ -238,6 +238,57 @@ test "drawn files give their assessment's report and exit code" (seed: u64) with
   )
 }
 
+const ann_in_gedcom = "0 HEAD\n0 @I1@ INDI\n1 NAME Ann /MacFarlane/\n0 @I2@ INDI\n0 TRLR\n"
+const as_ann = "society tree --applicant I1 --applied 2027-01-08"
+
+fn expect_refusal(family: Str, arguments: Str, message: Str) {
+  with_files(family, () => {
+    outcome = run_command(arguments)
+    expect outcome.exit_code == 2 and outcome.stdout == "" and outcome.stderr.contains(message)
+  })
+}
+
+test "a GEDCOM tree needs an applicant and a day" with scenarios {
+  arguments = "society tree{each("", " --applicant I1", " --applied 2027-01-08")}"
+  expect_refusal(ann_in_gedcom, arguments, "a GEDCOM tree needs --applicant and --applied")
+}
+
+test "a JSON tree refuses the options for GEDCOM" with scenarios {
+  option = each("--applicant isla", "--applied 2027-01-08", "--approved walter=A-17")
+  expect_refusal(example_tree, "society tree {option}", "are only for a GEDCOM tree")
+}
+
+test "options that leave it unclear what's meant are refused" with scenarios {
+  (arguments, message) = each(
+    (as_ann.replace("I1", "I3"), `nobody has the id "I3"`),
+    (as_ann.replace("01-08", "02-30"), "--applied"),
+    ("{as_ann} --applicant I2", "was given twice"),
+    ("{as_ann} --approved I2", "as in I6=A-17"),
+    ("{as_ann} --approved I2=", "as in I6=A-17"),
+    ("{as_ann} --approved I3=A-17", `nobody has the id "I3"`),
+    ("{as_ann} --approved I2=A-17 --approved I2=A-18", "two different approved ancestors"),
+    ("{as_ann} --approved I1=A-17 --approved I2=A-17", "two people are both said to be"),
+  )
+  expect_refusal(ann_in_gedcom, arguments, message)
+}
+
+test "a GEDCOM tree's report ends with the lines that weren't used" with scenarios {
+  dates = "1 NAME Rob\n1 DEAT\n2 DATE young\u{1b}\n1 BIRT\n2 DATE Whitsun 1850\n0 TRLR"
+  with_files(ann_in_gedcom.replace("0 TRLR", dates), () => {
+    outcome = run_command("{as_ann} --approved I2=A-1 --approved I1=A-2 --approved I2=A-1")
+    expect outcome.exit_code == 0 and outcome.stdout.ends_with("""
+      Set aside:
+        Ann MacFarlane [I1] as approved ancestor A-2: the register has no such id.
+        Rob [I2, d. before 2027-01-08] as approved ancestor A-1: the register has no such id.
+
+      Not used from the file:
+        line 7 [I2]: 2 DATE young�
+        line 9 [I2]: 2 DATE Whitsun 1850
+
+      """)
+  })
+}
+
 // The owner's cases, each with its whole report.
 
 const macfarlanes: Str = """

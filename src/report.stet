@@ -2,6 +2,7 @@
 import printf
 import ./cautions { Caution }
 import ./dates { Date }
+import ./gedcom/unused { UnusedLine }
 import ./lines { Line }
 import ./membership { Assessment, Verdict }
 import ./pedigree { Step }
@@ -11,8 +12,13 @@ import ./tree { Tree }
 
 type Report { society: read Society, tree: read Tree, assessment: read Assessment, text: Text = "" }
 
-// `assessment` has to be the one for this society and tree.
-pub fn write(society: Society, tree: Tree, assessment: Assessment) -> Text {
+// `assessment` has to be the one for this society and tree. `unused` is from a GEDCOM file.
+pub fn write(
+  society: Society,
+  tree: Tree,
+  assessment: Assessment,
+  unused: [UnusedLine] = [],
+) -> Text {
   var report = Report { society, tree, assessment }
   report.say("{society.name}: application of {report.person(tree.applicant)} on {tree.applied}")
   if assessment.recommended is some(at) {
@@ -24,6 +30,10 @@ pub fn write(society: Society, tree: Tree, assessment: Assessment) -> Text {
   for at, verdict in assessment.verdicts { report.say_verdict(society.classes[at], verdict) }
   report.say_section("Set aside", report.set_aside())
   report.say_section("To check", assessment.cautions.map(caution => report.caution(caution)))
+  report.say_section(
+    "Not used from the file",
+    unused.map(line => "line {line.number} [{line.record}]: {line.written}"),
+  )
   report.text
 }
 
