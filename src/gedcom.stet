@@ -1,6 +1,8 @@
 // Reads a GEDCOM 5.5.1 file into the Submission that a JSON tree would give, so that both are
 // judged alike.
 import time
+import ./gedcom/file { File }
+import ./gedcom/parentages
 import ./gedcom/people
 import ./gedcom/syntax
 import ./gedcom/unused { Unused, UnusedLine }
@@ -39,10 +41,12 @@ pub data Reading { tree: Tree, unused: List<UnusedLine> }
 pub fn read(source: [u8], application: Application) -> Reading {
   records = syntax.read(source)
   var unused = Unused.new()
+  contents = File.of(records, edit unused)
   var submission = Submission {
     applicant: application.applicant,
     applied: application.applied,
     people: [],
+    parentages: parentages.read(contents, edit unused),
   }
 
   for record in records {

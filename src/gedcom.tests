@@ -1,0 +1,87 @@
+// Reads these lines, which are separated by semicolons. The file also has a man M and a woman W,
+// and C is the applicant.
+fn reading_of(lines: Str) -> Reading {
+  source = "0 HEAD; {lines}; 0 @M@ INDI; 0 @W@ INDI; 0 TRLR".replace("; ", "\n")
+  applied = time.Date.of(2027, 1, 8) else panic("that's a date")
+  read(source, Application { applicant: "C", applied })
+}
+
+fn links(lines: Str) -> Text {
+  family = reading_of(lines).tree
+  family.links.map(link => describe(family, link)).join(", ")
+}
+
+fn describe(family: Tree, link: tree.Link) -> Text {
+  bond = match link.bond {
+    :parentage(role, is_adoption) => "{if is_adoption { "adoptive " } else { "" }}{role.name}"
+    :marriage(_, _) => panic("marriages aren't read")
+  }
+
+  "{family.people[link.from].id} {bond} {family.people[link.to].id}"
+}
+
+fn unused_in(lines: Str) -> Text {
+  reading_of(lines).unused.map(line => line.written).join("; ")
+}
+
+const couple = "0 @F@ FAM; 1 WIFE @W@; 1 HUSB @M@"
+
+test "CHIL or FAMC puts a child in a family, once" {
+  lines = each(
+    "{couple}; 1 CHIL @C@; 0 @C@ INDI",
+    "{couple}; 0 @C@ INDI; 1 FAMC @F@",
+    "{couple}; 1 CHIL @C@; 1 CHIL @C@; 0 @C@ INDI; 1 FAMC @F@; 2 PEDI {each("Birth", "natural", "")}",
+  )
+  expect links(lines) == "C father M, C mother W" and unused_in(lines) == ""
+  expect links("{couple}; 0 @C@ INDI; 1 BIRT; 2 FAMC @F@") == ""
+}
+
+test "links follow the order of families, and then of people" {
+  lines =
+    "0 @G@ FAM; 1 HUSB @C@; {couple}; 1 CHIL @D@; 0 @C@ INDI; 1 FAMC @F@; 0 @D@ INDI; 1 FAMC @G@"
+  expect links(lines) == "D father C, C father M, C mother W, D father M, D mother W"
+}
+
+// The links of a child of M and W, with these lines under CHIL and after FAMC.
+fn marked(under_chil: Str, after_famc: Str) -> Text {
+  links("{couple}; 1 CHIL @C@; {under_chil}; 0 @C@ INDI; 1 FAMC @F@; {after_famc}")
+}
+
+test marked {
+  "", "2 PEDI ADOPTED"                                => "C adoptive father M, C adoptive mother W"
+  "", "2 PEDI sealing"                                => ""
+  "2 PEDI foster", ""                                 => ""
+  "2 _FREL Step; 2 _MREL Natural", ""                 => "C mother W"
+  "2 _MREL Adopted", "2 PEDI birth"                   => "C father M, C adoptive mother W"
+  "2 _FREL Unknown", "2 PEDI adopted"                 => "C adoptive mother W"
+  "", "2 _MREL Step"                                  => "C father M"
+  "", "1 ADOP; 2 FAMC @F@"                            => "C adoptive father M, C adoptive mother W"
+  "", "1 ADOP; 2 FAMC @F@; 3 ADOP BOTH"               => "C adoptive father M, C adoptive mother W"
+  "", "1 ADOP Y; 2 FAMC @F@; 3 ADOP Wife"             => "C father M, C adoptive mother W"
+  "2 _FREL Foster", "1 ADOP; 2 FAMC @F@; 3 ADOP HUSB" => "C mother W"
+  "", "1 ADOP N; 2 FAMC @F@"                          => "C father M, C mother W"
+  "", "1 CHR; 2 FAMC @F@; 3 PEDI foster"              => ""
+}
+
+test "an ADOP's FAMC alone links a child only to those who adopt" {
+  expect links("{couple}; 0 @C@ INDI; 1 ADOP; 2 FAMC @F@; 3 ADOP HUSB") == "C adoptive father M"
+}
+
+test "marks in one family don't change another" {
+  lines = "0 @G@ FAM; 1 WIFE @W@; {couple}; 0 @C@ INDI; 1 FAMC @G@; 1 FAMC @F@; 2 PEDI adopted"
+  expect links(lines) == "C mother W, C adoptive father M, C adoptive mother W"
+}
+
+test "pointers to nothing are listed, and so is a second husband" {
+  family = "0 @F@ FAM; 1 HUSB @X@; 1 HUSB @M@; 1 HUSB @M@; 1 HUSB @C@; 1 WIFE W; 1 CHIL @F@"
+  lines = "{family}; 0 @C@ INDI; 1 FAMC @F@; 1 FAMC @f@; 1 FAMS @X@; 1 BIRT; 2 FAMC @W@"
+  expect links(lines) == "C father M"
+  expect unused_in(lines) == "1 HUSB @X@; 1 HUSB @C@; 1 WIFE W; 1 CHIL @F@; 1 FAMC @f@; 2 FAMC @W@"
+}
+
+test "marks that give no link are listed, and so is an ADOP with no adoptive link" {
+  child = "{couple}; 0 @C@ INDI; 1 ADOP Y; 1 ADOP N; 1 FAMC @F@"
+  expect unused_in(child) == "1 ADOP Y"
+  expect unused_in("{child}; 2 PEDI adopted") == ""
+  expect unused_in("{child}; 2 PEDI adopted; 2 PEDI foster") == "1 ADOP Y; 2 PEDI foster"
+}

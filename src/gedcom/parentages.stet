@@ -1,0 +1,126 @@
+// The links between children and parents, from both the families' records and the children's.
+import ../tree { Parentage, Role }
+import ./file { File }
+import ./kinship { Mark, Place, Relationship }
+import ./syntax { Item }
+import ./unused { Unused }
+
+// In the file's order of families, and then of people, with the father first.
+pub fn read(file: File, edit unused: Unused) -> List<Parentage> {
+  in_families = marks_in_families(file, edit unused)
+  var links = List<(Place, Parentage)>()
+  for child, record in file.records {
+    if record.tag != "INDI" { continue }
+    settled = kinship.settle(in_families[child] + own_marks(file, child, edit unused))
+    if not settled.any((_, relationship) => relationship == :adoption) {
+      for event in record.items {
+        if event.is_event(["ADOP"]) { unused.add(event) }
+      }
+    }
+
+    for place, relationship in settled {
+      if relationship == :no_link { continue }
+      links.push(
+        (
+          place,
+          Parentage {
+            child: file.id(child),
+            parent: file.id(place.parent),
+            role: place.role,
+            adopted: relationship == :adoption,
+          },
+        )
+      )
+    }
+  }
+
+  links.sort_by(((place, _)) => (place.family, place.child, Int(place.role)))
+  links.map(((_, parentage)) => parentage)
+}
+
+// For each record, the marks of the CHIL lines that point to it.
+fn marks_in_families(file: File, edit unused: Unused) -> List<List<Mark>> {
+  var marks = List.filled(file.records.size, List<Mark>())
+  for family, record in file.records {
+    if record.tag != "FAM" { continue }
+    for item in record.items {
+      if item.tag != "CHIL" { continue }
+      child = file.follow(item, "INDI", edit unused) else continue
+      marks[child] += marks_of_member(item, places_in(file, family, child), edit unused)
+    }
+  }
+
+  marks
+}
+
+// The marks in the child's own record.
+fn own_marks(file: File, child: Size, edit unused: Unused) -> List<Mark> {
+  var marks = List<Mark>()
+  for item in file.records[child].items {
+    if item.tag == "FAMC" {
+      family = file.follow(item, "FAM", edit unused) else continue
+      marks += marks_of_member(item, places_in(file, family, child), edit unused)
+    } else if item.is_event(["BIRT", "CHR", "BAPM", "ADOP"]) {
+      for pointer in item.items {
+        if pointer.tag != "FAMC" { continue }
+        family = file.follow(pointer, "FAM", edit unused) else continue
+        places = places_in(file, family, child)
+        marks += marks_under(pointer, places, edit unused)
+        if item.tag == "ADOP" { marks += marked(adopters(pointer, places), :adoption) }
+      }
+    }
+  }
+
+  marks
+}
+
+// `pointer` is a CHIL or a FAMC that puts a child in a family.
+fn marks_of_member(pointer: Item, places: [Place], edit unused: Unused) -> List<Mark> {
+  marked(places, :birth) + marks_under(pointer, places, edit unused)
+}
+
+fn marks_under(pointer: Item, places: [Place], edit unused: Unused) -> List<Mark> {
+  var marks = List<Mark>()
+  for item in pointer.items {
+    about = match item.tag {
+      "PEDI" => copy places
+      "_FREL" => places.filter(place => place.role == :father)
+      "_MREL" => places.filter(place => place.role == :mother)
+      else => continue
+    }
+
+    relationship = relationship_of(item.keyword())
+    if relationship == :no_link { unused.add(item) }
+    marks += marked(about, relationship)
+  }
+
+  marks
+}
+
+table relationship_of(keyword: Str) -> Relationship {
+  "birth" or "natural" or "" => :birth
+  "adopted"                  => :adoption
+  else                       => :no_link
+}
+
+// Both parents adopt, unless the event's FAMC says that it's only the HUSB or only the WIFE.
+fn adopters(pointer: Item, places: [Place]) -> List<Place> {
+  said = pointer.items.filter_map(item => if item.tag == "ADOP" { item.keyword() } else { none })
+  places.filter(place => {
+    other = if place.role == :father { "wife" } else { "husb" }
+    said.is_empty() or said.any(word => word != other)
+  })
+}
+
+fn places_in(file: File, family: Size, child: Size) -> List<Place> {
+  Role.all.filter_map(role => Place {
+    family,
+    child,
+    role,
+    parent: try file.couple(family).parent(role),
+  })
+}
+
+fn marked(places: [Place], relationship: Relationship) -> List<Mark> {
+  places.map(place => Mark { place, relationship })
+}
