@@ -2,6 +2,7 @@
 // judged alike.
 import time
 import ./gedcom/file { File }
+import ./gedcom/marriages
 import ./gedcom/parentages
 import ./gedcom/people
 import ./gedcom/syntax
@@ -47,6 +48,7 @@ pub fn read(source: [u8], application: Application) -> Reading {
     applied: application.applied,
     people: [],
     parentages: parentages.read(contents, edit unused),
+    marriages: marriages.read(contents, edit unused),
   }
 
   for record in records {

@@ -14,7 +14,8 @@ fn links(lines: Str) -> Text {
 fn describe(family: Tree, link: tree.Link) -> Text {
   bond = match link.bond {
     :parentage(role, is_adoption) => "{if is_adoption { "adoptive " } else { "" }}{role.name}"
-    :marriage(_, _) => panic("marriages aren't read")
+    :marriage(date, is_divorced) =>
+      "{if is_divorced { "divorced" } else { "married" }} ({date?.written else ""})"
   }
 
   "{family.people[link.from].id} {bond} {family.people[link.to].id}"
@@ -84,4 +85,20 @@ test "marks that give no link are listed, and so is an ADOP with no adoptive lin
   expect unused_in(child) == "1 ADOP Y"
   expect unused_in("{child}; 2 PEDI adopted") == ""
   expect unused_in("{child}; 2 PEDI adopted; 2 PEDI foster") == "1 ADOP Y; 2 PEDI foster"
+}
+
+fn marriage_by(events: Str) -> Text { links("0 @C@ INDI; {couple}; {events}") }
+
+test marriage_by {
+  "1 ENGA"                         => ""
+  "1 MARR N; 2 DATE 1900; 1 DIV N" => ""
+  "1 MARR; 1 DIV n; 1 ANUL N"      => "M married () W"
+  "1 MARR Y; 1 MARR; 2 DATE ABT 1900; 1 MARR; 2 DATE 1901" => "M married (about 1900) W"
+  "1 DIV; 2 DATE 1910"             => "M divorced () W"
+  "1 ANUL Y; 1 MARR; 2 DATE 1900"  => "M divorced (1900) W"
+}
+
+test "a marriage needs both spouses" {
+  lines = "0 @C@ INDI; 0 @F@ FAM; 1 HUSB @C@; 1 WIFE @X@; 1 MARR; 2 DATE soon"
+  expect links(lines) == "" and unused_in(lines) == "1 WIFE @X@; 2 DATE soon"
 }
