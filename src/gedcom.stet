@@ -5,8 +5,10 @@ import ./gedcom/file { File }
 import ./gedcom/marriages
 import ./gedcom/parentages
 import ./gedcom/people
+import ./gedcom/sources { Sources }
 import ./gedcom/syntax
 import ./gedcom/unused { Unused, UnusedLine }
+import ./society { Society }
 import ./tree { Person, Submission, Tree }
 
 // What a JSON tree says of itself, and a GEDCOM file can't. Ids are written without their @s.
@@ -39,16 +41,18 @@ pub ApprovedTwice is Shown {
 
 pub data Reading { tree: Tree, unused: List<UnusedLine> }
 
-pub fn read(source: [u8], application: Application) -> Reading {
+// The society's kinds of evidence and source words say what each source is.
+pub fn read(society: Society, source: [u8], application: Application) -> Reading {
   records = syntax.read(source)
   var unused = Unused.new()
   contents = File.of(records, edit unused)
+  cited = Sources.of(contents, society)
   var submission = Submission {
     applicant: application.applicant,
     applied: application.applied,
     people: [],
-    parentages: parentages.read(contents, edit unused),
-    marriages: marriages.read(contents, edit unused),
+    parentages: parentages.read(contents, cited, edit unused),
+    marriages: marriages.read(contents, cited, edit unused),
   }
 
   for record in records {

@@ -1,9 +1,11 @@
+import ./samples
+
 // Reads these lines, which are separated by semicolons. The file also has a man M and a woman W,
 // and C is the applicant.
 fn reading_of(lines: Str) -> Reading {
   source = "0 HEAD; {lines}; 0 @M@ INDI; 0 @W@ INDI; 0 TRLR".replace("; ", "\n")
   applied = time.Date.of(2027, 1, 8) else panic("that's a date")
-  read(source, Application { applicant: "C", applied })
+  read(samples.society_with([]), source, Application { applicant: "C", applied })
 }
 
 fn links(lines: Str) -> Text {
@@ -18,7 +20,8 @@ fn describe(family: Tree, link: tree.Link) -> Text {
       "{if is_divorced { "divorced" } else { "married" }} ({date?.written else ""})"
   }
 
-  "{family.people[link.from].id} {bond} {family.people[link.to].id}"
+  evidence = link.evidence.map(item => " <{item.kind}: {item.source else ""}>").join("")
+  "{family.people[link.from].id} {bond} {family.people[link.to].id}{evidence}"
 }
 
 fn unused_in(lines: Str) -> Text {
@@ -101,4 +104,53 @@ test marriage_by {
 test "a marriage needs both spouses" {
   lines = "0 @C@ INDI; 0 @F@ FAM; 1 HUSB @C@; 1 WIFE @X@; 1 MARR; 2 DATE soon"
   expect links(lines) == "" and unused_in(lines) == "1 WIFE @X@; 2 DATE soon"
+}
+
+// The society's kinds of evidence are named "1" to "9".
+const mothers_child = "0 @F@ FAM; 1 WIFE @W@; 1 CHIL @C@; 0 @C@ INDI"
+
+test "a source is its title and then any page" {
+  lines = "0 @S@ SOUR; 1 TITL Book 7; {mothers_child}; 1 BIRT; 2 SOUR @S@; 3 PAGE no. 2; 2 SOUR @S@; 3 PAGE; 2 SOUR 9 or 3; 3 PAGE p. 1"
+  expect links(lines) == "C mother W <7: Book 7, no. 2> <7: Book 7> <3: 9 or 3, p. 1>"
+  expect unused_in(lines) == ""
+}
+
+test "only the citations of a birth, a baptism, an adoption or a marriage count" {
+  family = "{couple}; 1 SOUR 1; 1 MARR; 2 SOUR 2; 1 DIV; 2 SOUR 1; 1 MARR N; 2 SOUR 1; 1 CHIL @C@; 2 SOUR 1; 2 _FREL adopted"
+  others =
+    "1 SOUR 1; 1 NAME C; 2 SOUR 1; 1 DEAT; 2 SOUR @X@; 1 FAMC @F@; 2 SOUR 1; 1 CHR N; 2 SOUR 1"
+  events =
+    "1 BAPM; 2 SOUR 3; 1 ADOP; 2 SOUR 4; 1 BIRT; 2 SOUR 5; 2 PLAC Luss; 3 SOUR 1; 1 CHR; 2 SOUR 6"
+  lines = "{family}; 0 @C@ INDI; {others}; {events}"
+  expect links(lines)
+    == "C adoptive father M <4: 4>, C mother W <3: 3> <5: 5> <6: 6>, M divorced () W <2: 2>"
+  expect unused_in(lines) == ""
+}
+
+test "a child of two families needs the event to say which" {
+  child = "0 @G@ FAM; 1 HUSB @M@; 1 CHIL @C@; {mothers_child}; 1 BIRT; 2 SOUR 9"
+  expect links(child) == "C father M, C mother W" and unused_in(child) == "2 SOUR 9"
+  expect links("{child}; 2 FAMC @F@") == "C father M, C mother W <9: 9>"
+  expect links("{child}; 1 FAMC @F@; 2 PEDI adopted") == "C father M <9: 9>, C adoptive mother W"
+}
+
+test "a citation for a family that isn't the child's goes to no other" {
+  lines = "0 @G@ FAM; 1 HUSB @M@; {mothers_child}; 1 BIRT; 2 SOUR 9; 2 FAMC {each("@G@", "@X@")}"
+  expect links(lines) == "C mother W" and unused_in(lines).starts_with("2 SOUR 9")
+}
+
+test "the record of one parent's adoption doesn't support the other's" {
+  by_husband = "1 ADOP; 2 FAMC @F@; 3 ADOP HUSB; 2 SOUR 9"
+  by_wife = "1 ADOP; 2 FAMC @F@; 3 ADOP WIFE; 2 SOUR 1"
+  expect links("{couple}; 0 @C@ INDI; {by_husband}; {by_wife}")
+    == "C adoptive father M <9: 9>, C adoptive mother W <1: 1>"
+}
+
+test "a title of no kind is listed once, and other dropped citations each time" {
+  citations = "2 SOUR @S@; 2 SOUR @S@; 2 SOUR @T@; 2 SOUR @X@; 2 SOUR @W@; 2 SOUR Gran"
+  sources = "0 @S@ SOUR; 1 TITL Letters; 0 @T@ SOUR; 1 ABBR 9; 0 @U@ SOUR; 1 TITL Uncited"
+  lines = "0 @G@ FAM; 1 MARR; 2 SOUR 9; 2 SOUR @S@; {mothers_child}; 1 BIRT; {citations}; {sources}"
+  expect links(lines) == "C mother W"
+  expect unused_in(lines)
+    == "2 SOUR 9; 2 SOUR @T@; 2 SOUR @X@; 2 SOUR @W@; 2 SOUR Gran; 1 TITL Letters"
 }

@@ -7,7 +7,7 @@ import ./gedcom { Application, Approved, Reading }
 import ./gedcom/syntax
 import ./membership
 import ./report
-import ./society
+import ./society { Society }
 import ./tree
 
 // Recommends a clan society membership class for a family tree. SOCIETY is JSON, and TREE is JSON
@@ -37,7 +37,7 @@ fn main() -> u8 {
   rules_file = io.read(options.society.path()) catch e { return report_error(2, "{e}") }
   tree_file = io.read(options.tree.path()) catch e { return report_error(2, "{e}") }
   rules = society.read(rules_file) catch e { return report_error(2, "in the society's file: {e}") }
-  reading = read_tree(tree_file, options) catch e {
+  reading = read_tree(rules, tree_file, options) catch e {
     return match e {
       WrongOptions(wrong) => report_error(2, wrong.explanation)
       else => report_error(2, "in the tree: {e}")
@@ -59,11 +59,12 @@ table WrongOptions | explanation: Str {
   not_gedcom       | "--applicant, --applied and --approved are only for a GEDCOM tree, which is UTF-8 and begins with 0 HEAD"
 }
 
-fn read_tree(source: [u8], options: Options) -> Reading {
+fn read_tree(rules: Society, source: [u8], options: Options) -> Reading {
   if syntax.is_gedcom(source) {
     applicant = options.applicant else fail WrongOptions.missing
     applied = options.applied else fail WrongOptions.missing
-    return gedcom.read(source, Application { applicant, applied, approved: options.approved })
+    application = Application { applicant, applied, approved: options.approved }
+    return gedcom.read(rules, source, application)
   }
 
   if options.applicant is not none

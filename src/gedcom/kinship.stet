@@ -19,3 +19,22 @@ pub fn settle(marks: [Mark]) -> Map<Place, Relationship> {
 
   settled
 }
+
+// The links that a birth's or an adoption's citations support. `settled` has one child's places.
+// `named` has those that the event names by FAMC, or is none if it has no FAMC.
+pub fn supported(
+  settled: Map<Place, Relationship>,
+  event: Relationship,
+  named: List<Place>?,
+) -> List<Place> {
+  if named is some(places) { return places.filter(place => settled.get(place) == event) }
+
+  var places = List<Place>()
+  for place, relationship in settled {
+    if relationship != event { continue }
+    if places.first() is some(first) and first.family != place.family { return [] }
+    places.push(place)
+  }
+
+  places
+}

@@ -1,12 +1,16 @@
 // The links between children and parents, from both the families' records and the children's.
-import ../tree { Parentage, Role }
+import ../tree { Evidence, Parentage, Role }
 import ./file { File }
 import ./kinship { Mark, Place, Relationship }
+import ./sources { Sources }
 import ./syntax { Item }
 import ./unused { Unused }
 
+// The events of a child's whose FAMC and citations count.
+const child_events: List<Str> = ["BIRT", "CHR", "BAPM", "ADOP"]
+
 // In the file's order of families, and then of people, with the father first.
-pub fn read(file: File, edit unused: Unused) -> List<Parentage> {
+pub fn read(file: File, sources: Sources, edit unused: Unused) -> List<Parentage> {
   in_families = marks_in_families(file, edit unused)
   var links = List<(Place, Parentage)>()
   for child, record in file.records {
@@ -18,24 +22,57 @@ pub fn read(file: File, edit unused: Unused) -> List<Parentage> {
       }
     }
 
+    cited = evidence_by_place(file, sources, child, settled, edit unused)
     for place, relationship in settled {
       if relationship == :no_link { continue }
-      links.push(
-        (
-          place,
-          Parentage {
-            child: file.id(child),
-            parent: file.id(place.parent),
-            role: place.role,
-            adopted: relationship == :adoption,
-          },
-        )
-      )
+      parentage = Parentage {
+        child: file.id(child),
+        parent: file.id(place.parent),
+        role: place.role,
+        adopted: relationship == :adoption,
+        evidence: cited.get(place) else [],
+      }
+
+      links.push((place, parentage))
     }
   }
 
   links.sort_by(((place, _)) => (place.family, place.child, Int(place.role)))
   links.map(((_, parentage)) => parentage)
+}
+
+fn evidence_by_place(
+  file: File,
+  sources: Sources,
+  child: Size,
+  settled: Map<Place, Relationship>,
+  edit unused: Unused,
+) -> Map<Place, List<Evidence>> {
+  var cited = Map<Place, List<Evidence>>()
+  for event in file.records[child].items {
+    if not event.is_event(child_events) or event.first("SOUR") is none { continue }
+    relationship: Relationship = if event.tag == "ADOP" { :adoption } else { :birth }
+    places = kinship.supported(settled, relationship, named_by(file, child, event, edit unused))
+    evidence = sources.under(event, not places.is_empty(), edit unused)
+    for place in places { cited.get_or_insert(place, []).extend(evidence) }
+  }
+
+  cited
+}
+
+// The parents that an event names by FAMC, or none if it has no FAMC.
+fn named_by(file: File, child: Size, event: Item, edit unused: Unused) -> List<Place>? {
+  if event.first("FAMC") is none { return none }
+
+  var named = Set<Place>()
+  for pointer in event.items {
+    if pointer.tag != "FAMC" { continue }
+    family = file.follow(pointer, "FAM", edit unused) else continue
+    places = places_in(file, family, child)
+    named.extend(if event.tag == "ADOP" { adopters(pointer, places) } else { places })
+  }
+
+  named.keys()
 }
 
 // For each record, the marks of the CHIL lines that point to it.
@@ -60,7 +97,7 @@ fn own_marks(file: File, child: Size, edit unused: Unused) -> List<Mark> {
     if item.tag == "FAMC" {
       family = file.follow(item, "FAM", edit unused) else continue
       marks += marks_of_member(item, places_in(file, family, child), edit unused)
-    } else if item.is_event(["BIRT", "CHR", "BAPM", "ADOP"]) {
+    } else if item.is_event(child_events) {
       for pointer in item.items {
         if pointer.tag != "FAMC" { continue }
         family = file.follow(pointer, "FAM", edit unused) else continue
