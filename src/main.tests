@@ -289,7 +289,68 @@ test "a GEDCOM tree's report ends with the lines that weren't used" with scenari
   })
 }
 
-// The owner's cases, each with its whole report.
+// The owner's cases for GEDCOM. Each tree in cases/ has its whole report beside it.
+
+const example_gedcom: Str = embed "../examples/isla.ged"
+const example_gedcom_report: Str = embed "../examples/isla.ged.txt"
+const case_files = embed "cases/"
+
+fn case_file(name: Str) -> Str {
+  found = case_files.first_where(file => file.0 == name) else panic("{name} is in cases/")
+  found.1.utf8() else panic("{name} is UTF-8")
+}
+
+fn expect_case(name: Str, arguments: Str = as_ann, exit_code: u8 = 0) {
+  stdout = case_file("{name.cut('.').0}.txt")
+  with_files(case_file(name), () => {
+    expect run_command(arguments) == CommandResult { exit_code, stdout }
+  })
+}
+
+test "the example in GEDCOM" with scenarios {
+  with_files(example_gedcom, () => {
+    expect run_command("{as_ann} --approved I6=A-17")
+      == CommandResult { stdout: example_gedcom_report }
+  })
+}
+
+test "a married name earns nothing, in a file with a BOM and CR LF" with scenarios {
+  expect_case("names.ged")
+}
+
+test "a husband adopts, and step and foster fathers give no link" with scenarios {
+  expect_case("adoption.ged")
+}
+
+test "citations go to the family that the event names" with scenarios {
+  expect_case("citations.ged")
+}
+
+test "a divorce, a widowhood, a baptism and a burial" with scenarios {
+  expect_case("marriages.ged", exit_code: 1)
+}
+
+test "a death by the month of a birth allows it" with scenarios {
+  expect_case("by.json", "society tree")
+}
+
+const gedcom_head = "0 HEAD\n1 GEDC\n2 VERS 5.5.1\n2 FORM LINEAGE-LINKED\n1 CHAR UTF-8\n"
+
+test "a repeated id is refused by its line" with scenarios {
+  twice =
+    "{gedcom_head}0 @I1@ INDI\n1 NAME Ann /Reid/\n0 @I1@ INDI\n1 NAME Ann /MacFarlane/\n0 TRLR\n"
+  expect_refusal(twice, as_ann, "clan-evidence: in the tree: line 8 repeats the id \"I1\"\n")
+}
+
+test "a file that was cut short is refused" with scenarios {
+  expect_refusal(
+    "{gedcom_head}0 @I1@ INDI\n1 NAME Ann /MacFarlane/\n",
+    as_ann,
+    "there's no TRLR line",
+  )
+}
+
+// The owner's cases for JSON, each with its whole report.
 
 const macfarlanes: Str = """
   \{
