@@ -5,6 +5,9 @@ import json
 import ./src/cautions
 import ./src/chronology
 import ./src/dates
+import ./src/gedcom
+import ./src/gedcom/syntax
+import ./src/gedcom/unused
 import ./src/generations
 import ./src/lines
 import ./src/membership
@@ -21,6 +24,15 @@ pub fn read_society(source: [u8]) -> Society fails json.Error | SocietyMistake {
 
 pub fn read_tree(source: [u8]) -> Tree fails json.Error | TreeMistake { tree.read(source) }
 
+// Whether a tree is for `read_gedcom`, and not `read_tree`.
+pub fn is_gedcom(source: [u8]) -> Bool { syntax.is_gedcom(source) }
+
+// Assess the tree by the same rules, since they say what kind of evidence each source is.
+pub fn read_gedcom(rules: Society, source: [u8], application: Application) -> Reading
+    fails GedcomMistake | ApprovedTwice | TreeMistake {
+  gedcom.read(rules, source, application)
+}
+
 // Reads a date such as "1820-03" or "about 1820", for a Society or a Submission that's built by
 // hand.
 pub fn parse_date(text: Str) -> Date? { dates.parse(text) }
@@ -28,9 +40,15 @@ pub fn parse_date(text: Str) -> Date? { dates.parse(text) }
 // A Society that's built by hand has to pass its `validate` first.
 pub fn assess(rules: Society, family: Tree) -> Assessment { membership.assess(rules, family) }
 
-// `assessment` has to be the one for these rules and this family.
-pub fn write_report(rules: Society, family: Tree, assessment: Assessment) -> Text {
-  report.write(rules, family, assessment)
+// `assessment` has to be the one for these rules and this family. For a GEDCOM tree, pass its
+// Reading's `unused` too.
+pub fn write_report(
+  rules: Society,
+  family: Tree,
+  assessment: Assessment,
+  unused_lines: [UnusedLine] = [],
+) -> Text {
+  report.write(rules, family, assessment, unused_lines)
 }
 
 // What the genealogist supplies.
@@ -56,6 +74,14 @@ pub type Tree = tree.Tree
 pub type Link = tree.Link
 pub type Bond = tree.Bond
 pub type TreeMistake = tree.Mistake
+
+// What goes with a GEDCOM file, and what's read from it.
+pub type Application = gedcom.Application
+pub type Approved = gedcom.Approved
+pub type Reading = gedcom.Reading
+pub type UnusedLine = unused.UnusedLine
+pub type GedcomMistake = syntax.Mistake
+pub type ApprovedTwice = gedcom.ApprovedTwice
 
 // What's found.
 pub type Assessment = membership.Assessment

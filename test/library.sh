@@ -13,20 +13,28 @@ stet new caller tool empty > /dev/null
 cd caller
 stet add "$library" clan/clan_evidence
 cp "$library/examples/society.json" "$library/examples/isla.json" src/
+cp "$library/src/cases/citations.ged" src/
 
 cat > src/main.stet <<'END'
 import clan/clan_evidence
 
 const society_json: [u8] = embed "society.json"
 const tree_json: [u8] = embed "isla.json"
+const tree_gedcom: [u8] = embed "citations.ged"
 
 fn main() {
   society = clan_evidence.read_society(society_json)
   tree = clan_evidence.read_tree(tree_json)
   assessment = clan_evidence.assess(society, tree)
   Console.print(clan_evidence.write_report(society, tree, assessment).trim_end())
+
+  if not clan_evidence.is_gedcom(tree_gedcom) { panic("that's GEDCOM") }
+  application = clan_evidence.Application { applicant: "I1", applied: tree.applied }
+  reading = clan_evidence.read_gedcom(society, tree_gedcom, application)
+  found = clan_evidence.assess(society, reading.tree)
+  Console.print(clan_evidence.write_report(society, reading.tree, found, reading.unused).trim_end())
 }
 END
 
 stet run > report
-diff "$library/examples/isla.txt" report
+cat "$library/examples/isla.txt" "$library/src/cases/citations.txt" | diff - report

@@ -23,6 +23,10 @@ examples=$(dirname "$0")/../examples
 expect_exit 0 "$PROGRAM" "$examples/society.json" "$examples/isla.json"
 diff "$examples/isla.txt" out
 
+expect_exit 0 "$PROGRAM" "$examples/society.json" "$examples/isla.ged" \
+  --applicant I1 --applied 2027-01-08 --approved I6=A-17
+diff "$examples/isla.ged.txt" out
+
 sed 's/statutory register/family tradition/' "$examples/isla.json" > weak.json
 expect_exit 1 "$PROGRAM" "$examples/society.json" weak.json
 expect_text out 'No class is supported.'
