@@ -2,6 +2,7 @@
 import json
 import random
 import server/scenarios { CommandResult, run_command, start_command }
+import ./exports
 import ./families { random_classes, random_dated_family }
 import ./samples
 import ./tree { Evidence, Marriage, Parentage, Person, Role }
@@ -287,6 +288,38 @@ test "a GEDCOM tree's report ends with the lines that weren't used" with scenari
 
       """)
   })
+}
+
+test "a drawn GEDCOM tree is judged exactly as the same tree in JSON" (seed: u64) with scenarios {
+  var rng = random.new(seed)
+  family = exports.titled(random_dated_family(edit rng))
+  rules = family.society(random_classes(edit rng))
+  in_gedcom = exports.write(family)
+  in_json = json.encode(tree.Submission {
+    applicant: "0",
+    applied: family.tree().applied,
+    people: family.people,
+    parentages: family.parentages,
+    marriages: family.marriages,
+  })
+
+  ancestor =
+    family.people.find_where(person => person.approved_as == "A") else panic("one is drawn")
+  approved = Approved { person: "{ancestor}", register_id: "A" }
+  application = Application { applicant: "0", applied: family.tree().applied, approved: [approved] }
+  expect gedcom.read(rules, in_gedcom, application)
+    == Reading { tree: tree.read(in_json), unused: [] }
+
+  society_file = json.encode(rules)
+  scenarios.run(
+    main,
+    autostart: false,
+    files: [("society", society_file), ("json", in_json), ("ged", in_gedcom)],
+    () => {
+      expect run_command("society ged --applicant 0 --applied 2027-01-08 --approved {approved}")
+        == run_command("society json")
+    },
+  )
 }
 
 // The owner's cases for GEDCOM. Each tree in cases/ has its whole report beside it.
