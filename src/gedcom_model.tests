@@ -1,0 +1,211 @@
+// Draws tangled GEDCOM files, and compares their parentages and unused lines with a slow model of
+// the rules. Person n is In and family n is Fn. A pointer to `missing` points to nothing.
+import random
+import time
+import ./gedcom { Application }
+import ./samples
+import ./tree { Evidence, Role }
+
+const missing = 3
+
+// A CHIL or a FAMC, with the tags and values of its marks.
+data Pointer { to: Int, marks: List<(Text, Text)> }
+
+// Citation n is of a source titled n. Only 1 and 2 are of a kind, and 0 has a title of none.
+data Event { tag: Text, is_denied: Bool, family: Int?, by: Text, citations: List<Int> }
+
+data Individual { families: List<Pointer>, events: List<Event> }
+data Household { husband: Int?, wife: Int?, children: List<Pointer> }
+data Drawn { people: List<Individual>, families: List<Household> }
+
+fn pick(edit rng: random.Rng, choices: [Str]) -> Text { choices[rng.below(choices.size)] }
+
+fn random_id(edit rng: random.Rng) -> Int {
+  if rng.below(10) == 0 { missing } else { rng.below(missing) }
+}
+
+fn random_optional_id(edit rng: random.Rng) -> Int? {
+  if rng.below(3) == 0 { none } else { random_id(edit rng) }
+}
+
+fn random_pointers(edit rng: random.Rng) -> List<Pointer> {
+  values: List<Str> = ["birth", "Natural", "", "adopted", "Adopted", "ADOPTED", "Step", "foster"]
+  List.filled_by(rng.below(3), _ => Pointer {
+    to: random_id(edit rng),
+    marks: List.filled_by(
+      rng.below(3),
+      _ => (pick(edit rng, ["PEDI", "_FREL", "_MREL"]), pick(edit rng, values)),
+    ),
+  })
+}
+
+fn random_event(edit rng: random.Rng) -> Event {
+  Event {
+    tag: pick(edit rng, ["BIRT", "CHR", "BAPM", "ADOP", "ADOP", "DEAT"]),
+    is_denied: rng.below(8) == 0,
+    family: random_optional_id(edit rng),
+    by: pick(edit rng, ["", "BOTH", "HUSB", "WIFE"]),
+    citations: List.filled_by(rng.below(3), _ => random_id(edit rng)),
+  }
+}
+
+fn random_file(edit rng: random.Rng) -> Drawn {
+  Drawn {
+    people: List.filled_by(missing, _ => Individual {
+      families: random_pointers(edit rng),
+      events: List.filled_by(rng.below(4), _ => random_event(edit rng)),
+    }),
+    families: List.filled_by(missing, _ => Household {
+      husband: random_optional_id(edit rng),
+      wife: random_optional_id(edit rng),
+      children: random_pointers(edit rng),
+    }),
+  }
+}
+
+fn Event.counts(self) -> Bool { not @is_denied and @tag != "DEAT" }
+
+fn Event.names(self, family: Int, role: Role) -> Bool {
+  @family == family
+    and not (@tag == "ADOP" and @by == if role == :father { "WIFE" } else { "HUSB" })
+}
+
+fn gives_no_link(value: Str) -> Bool { value == "Step" or value == "foster" }
+
+fn Drawn.parent(self, family: Int, role: Role) -> Int? {
+  parent = if role == :father { @families[family].husband } else { @families[family].wife }
+  if parent == missing { none } else { parent }
+}
+
+// Whether the link is an adoption, or none if there's no link.
+fn Drawn.is_adoption(self, family: Int, child: Int, role: Role) -> Bool? {
+  _ = try @parent(family, role)
+  pointers = @families[family].children.filter(pointer => pointer.to == child)
+    + @people[child].families.filter(pointer => pointer.to == family)
+  own_tag = if role == :father { "_FREL" } else { "_MREL" }
+  marks = pointers
+    .flat_map(pointer => pointer.marks)
+    .filter(mark => mark.0 == "PEDI" or mark.0 == own_tag)
+  if marks.any(mark => gives_no_link(mark.1)) { return none }
+  if marks.any(mark => mark.1.lower_ascii() == "adopted") { return true }
+  if @people[child].events.any(
+    event => event.counts() and event.tag == "ADOP" and event.names(family, role)
+  ) {
+    return true
+  }
+
+  if pointers.is_empty() { none } else { false }
+}
+
+fn Drawn.families_with(self, child: Int, is_adoption: Bool) -> List<Int> {
+  [0, 1, 2].filter(family => Role.all.any(role => @is_adoption(family, child, role) == is_adoption))
+}
+
+fn Drawn.supports(self, event: Event, family: Int, child: Int, role: Role) -> Bool {
+  is_adoption = event.tag == "ADOP"
+  if not event.counts() or @is_adoption(family, child, role) != is_adoption { return false }
+  if event.family is none {
+    @families_with(child, is_adoption) == [family]
+  } else {
+    event.names(family, role)
+  }
+}
+
+fn Drawn.links(self) -> List<tree.Link> {
+  var links = List<tree.Link>()
+  for family in 0..missing {
+    for child in 0..missing {
+      for role in Role.all {
+        is_adoption = @is_adoption(family, child, role) else continue
+        parent = @parent(family, role) else panic("a link has a parent")
+        evidence = @people[child].events
+          .filter(event => @supports(event, family, child, role))
+          .flat_map(event => event.citations.filter(source => source == 1 or source == 2))
+          .map(source => Evidence { kind: "{source}", source: "{source}" })
+        links.push(tree.Link {
+          from: child,
+          to: Size(parent),
+          bond: :parentage(role, is_adoption),
+          evidence,
+        })
+      }
+    }
+  }
+
+  links
+}
+
+// A file's lines, and the numbers of those that the model lists as unused.
+data Written { lines: List<Text> = [], unused: List<Int> = [] }
+
+fn Written.add(edit self, line: Str, is_unused: Bool = false) {
+  @lines.push(line)
+  if is_unused { @unused.push(@lines.size) }
+}
+
+fn Written.add_pointers(edit self, start: Str, pointers: [Pointer]) {
+  for pointer in pointers {
+    @add("{start}{pointer.to}@", pointer.to == missing)
+    for (tag, value) in pointer.marks {
+      @add("2 {tag} {value}", pointer.to != missing and gives_no_link(value))
+    }
+  }
+}
+
+fn Written.add_event(edit self, drawn: Drawn, child: Int, event: Event) {
+  is_idle = event.counts() and event.tag == "ADOP" and drawn.families_with(child, true).is_empty()
+  @add("1 {event.tag}{if event.is_denied { " N" } else { "" }}", is_idle)
+  if event.family is some(family) {
+    @add("2 FAMC @F{family}@", event.counts() and family == missing)
+    if event.by != "" { @add("3 ADOP {event.by}") }
+  }
+
+  has_link =
+    [0, 1, 2].any(family => Role.all.any(role => drawn.supports(event, family, child, role)))
+  for source in event.citations {
+    @add(
+      "2 SOUR @S{source}@",
+      event.counts() and (source == missing or (source != 0 and not has_link)),
+    )
+  }
+}
+
+fn Drawn.written(self) -> Written {
+  var file = Written {}
+  file.add("0 HEAD")
+  for at in 0..missing {
+    file.add("0 @F{at}@ FAM")
+    file.add_pointers("1 CHIL @I", @families[at].children)
+    if @families[at].wife is some(wife) { file.add("1 WIFE @I{wife}@", wife == missing) }
+    if @families[at].husband is some(husband) {
+      file.add("1 HUSB @I{husband}@", husband == missing)
+    }
+
+    file.add("0 @I{at}@ INDI")
+    for event in @people[at].events { file.add_event(self, at, event) }
+    file.add_pointers("1 FAMC @F", @people[at].families)
+
+    file.add("0 @S{at}@ SOUR")
+    is_cited =
+      @people.any(person => person.events.any(event => event.counts() and event.citations.has(at)))
+    file.add("1 TITL {at}", at == 0 and is_cited)
+  }
+
+  file.add("0 TRLR")
+  file
+}
+
+test "parentages, their evidence and the unused lines agree with the model" (seed: u64) {
+  var rng = random.new(seed)
+  drawn = random_file(edit rng)
+  file = drawn.written()
+  applied = time.Date.of(2027, 1, 8) else panic("that's a date")
+  reading = gedcom.read(samples.society_with([]), file.lines.join("\n"), Application {
+    applicant: "I0",
+    applied,
+  })
+
+  expect reading.tree.links == drawn.links()
+  expect reading.unused.map(line => Int(line.number)) == file.unused
+  expect reading.unused.all(line => line.written == file.lines[line.number - 1])
+}
