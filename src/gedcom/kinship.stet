@@ -20,15 +20,18 @@ pub fn settle(marks: [Mark]) -> Map<Place, Relationship> {
   settled
 }
 
-// The links that a birth's or an adoption's citations support. `settled` has one child's places.
-// `named` has those that the event names by FAMC, or is none if it has no FAMC.
-pub fn supported(
+// The links that a birth's or an adoption's citations support, among those that its FAMC names.
+pub fn supported_among(
+  named: [Place],
   settled: Map<Place, Relationship>,
   event: Relationship,
-  named: List<Place>?,
 ) -> List<Place> {
-  if named is some(places) { return places.filter(place => settled.get(place) == event) }
+  named.filter(place => settled.get(place) == event)
+}
 
+// The same for an event with no FAMC: the child's links of that sort, if they're all in one family.
+// `settled` has just this child's places.
+pub fn supported_by_default(settled: Map<Place, Relationship>, event: Relationship) -> List<Place> {
   var places = List<Place>()
   for place, relationship in settled {
     if relationship != event { continue }

@@ -48,11 +48,17 @@ fn evidence_by_place(
   settled: Map<Place, Relationship>,
   edit unused: Unused,
 ) -> Map<Place, List<Evidence>> {
+  by_birth = kinship.supported_by_default(settled, :birth)
+  by_adoption = kinship.supported_by_default(settled, :adoption)
   var cited = Map<Place, List<Evidence>>()
   for event in file.records[child].items {
     if not event.is_event(child_events) or event.first("SOUR") is none { continue }
     relationship: Relationship = if event.tag == "ADOP" { :adoption } else { :birth }
-    places = kinship.supported(settled, relationship, named_by(file, child, event, edit unused))
+    places = match named_by(file, child, event, edit unused) {
+      some(named) => kinship.supported_among(named, settled, relationship)
+      none => if relationship == :adoption { copy by_adoption } else { copy by_birth }
+    }
+
     evidence = sources.under(event, not places.is_empty(), edit unused)
     for place in places { cited.get_or_insert(place, []).extend(evidence) }
   }
