@@ -122,7 +122,20 @@ fn marks_of_member(pointer: Item, places: [Place], edit unused: Unused) -> List<
   marked(places, :birth) + marks_under(pointer, places, edit unused)
 }
 
+spec fn is_about(tag: Str, role: Role) -> Bool {
+  tag == "PEDI" or (tag == "_FREL" and role == :father) or (tag == "_MREL" and role == :mother)
+}
+
 fn marks_under(pointer: Item, places: [Place], edit unused: Unused) -> List<Mark> {
+  // No line's mark is lost on any parent that it's about.
+  claim every item in pointer.items {
+    every place in places {
+      if is_about(item.tag, place.role) {
+        result.has(Mark { place, relationship: relationship_of(item.keyword()) })
+      }
+    }
+  }
+
   var marks = List<Mark>()
   for item in pointer.items {
     about = match item.tag {
@@ -144,6 +157,12 @@ table relationship_of(keyword: Str) -> Relationship {
   "birth" or "natural" or "" => :birth
   "adopted"                  => :adoption
   else                       => :no_link
+}
+
+claim every keyword: Text {
+  (relationship_of(keyword) == :birth)
+      == (keyword == "birth" or keyword == "natural" or keyword == "")
+    and (relationship_of(keyword) == :adoption) == (keyword == "adopted")
 }
 
 // Both parents adopt, unless the event's FAMC says that it's only the HUSB or only the WIFE.

@@ -8,6 +8,13 @@ import ./syntax { Item }
 import ./unused { Unused }
 
 pub fn read(record: Item, applied: time.Date, edit unused: Unused) -> Person {
+  // A married name, or any other that's marked as not from birth, never gives the surname.
+  claim result.surname == "" or any name in record.items {
+    name.tag == "NAME"
+      and may_be_from_birth(name)
+      and result.surname == between_slashes(name.text())
+  }
+
   var person = Person {
     id: record.record,
     name: "",
@@ -25,6 +32,14 @@ pub fn read(record: Item, applied: time.Date, edit unused: Unused) -> Person {
   person
 }
 
+spec fn may_be_from_birth(name: Item) -> Bool {
+  every item in name.items {
+    if item.tag == "TYPE" {
+      item.keyword() == "birth" or item.keyword() == "maiden" or item.keyword() == ""
+    }
+  }
+}
+
 fn name_at_birth(record: Item) -> read Item? {
   record.items.first_where(item => item.tag == "NAME" and use_of(item) == :at_birth)
     else record.items.first_where(item => item.tag == "NAME" and use_of(item) == :unsaid)
@@ -34,6 +49,8 @@ type NameUse = at_birth | unsaid | other
 
 // If a name has several types, any but birth or maiden rules it out.
 fn use_of(name: Item) -> NameUse {
+  claim (result != :other) == may_be_from_birth(name)
+
   var use = NameUse.unsaid
   for item in name.items {
     if item.tag != "TYPE" { continue }

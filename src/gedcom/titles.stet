@@ -19,6 +19,15 @@ pub fn kinds_of(society: Society) -> List<Kind> {
 
 // The position of the weakest kind that the title mentions, or of the first on a tie.
 pub fn weakest_in(title: Str, kinds: [Kind]) -> Size? {
+  claim if result is some(found) { found < kinds.size and kinds[found].is_in(spaced(title)) }
+  claim every at, kind in kinds {
+    if kind.is_in(spaced(title)) {
+      result is some(found)
+        and (kinds[found].strength < kind.strength
+          or (kinds[found].strength == kind.strength and found <= at))
+    }
+  }
+
   words = spaced(title)
   var weakest: Size? = none
   for at, kind in kinds {
