@@ -6,6 +6,8 @@ Each is decided for now as it says.
   birth's or a baptism's only says where its citations go, so they're dropped if the child isn't there.
 - **If an ADOP is by only the HUSB, do its citations support an adoption by the WIFE too?** No, by rule
   11, though the ticket gives them to the adoptive links "in the family". It's the same the other way round.
+- **Does an ADOP with no FAMC stop a child's unmarked links passing for births?** No, since it marks no
+  link. It's listed as not used, and the class is still recommended.
 - **Do marks in one family outrank those in another?** No. A mother keeps her birth link when she and a
   new husband adopt the child, and the report points out that she's entered both ways.
 

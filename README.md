@@ -15,8 +15,9 @@ Lineal:
       Duncan MacFarlane [duncan, b. about 1853] as father of John McFarlane [john, b. 1894, d. 1960]
     Evidence that is strong enough: statutory register, court record, parish register, testament
 
-The exit code is 0 if a class is supported, 1 if none is, 2 if a file can't be used, and 3 if output
-was lost. Both files are JSON, and a field that isn't listed below is refused.
+The exit code is 0 if a class is supported, 1 if none is, 2 if a file or an option can't be used, and 3
+if output was lost. The society's file is JSON, and the tree is JSON or GEDCOM. In JSON, a field that
+isn't listed below is refused.
 
 ## The society's file
 See [examples/society.json](examples/society.json). A `?` marks what can be left out.
@@ -60,6 +61,48 @@ A date is `1820`, `1820-03` or `1820-03-14`, by itself or as in `about 1820`, `b
 `after 1820`, `between 1818 and 1822` and `by 1820-03`, which means then or earlier. A birth father may
 have died ten months before the birth.
 
+## A tree in GEDCOM
+A tree that begins `0 HEAD` is read as GEDCOM 5.5.1, and gets the report of the same tree in JSON.
+
+    tmp/main examples/society.json examples/isla.ged --applicant I1 --applied 2027-01-08 --approved I6=A-17
+
+That prints [examples/isla.ged.txt](examples/isla.ged.txt). Ids lose their @s. `--applicant` and
+`--applied` are needed. `--approved` sets a person's `approved_as`, and can be repeated. A JSON tree
+refuses all three.
+
+The file is UTF-8, and may have a byte order mark, any line ending, CONC and CONT. A malformed line or a
+repeated id is refused by its line number. A file without TRLR is refused too. Tags that aren't below are
+ignored, as are events whose value is N, and the case of values.
+
+| What | How it's read |
+|-|-|
+| People | Each INDI, by its first NAME of TYPE birth or maiden, or else its first without a TYPE. The surname is between the slashes. Failing those, the first NAME gives a name but no surname. |
+| Dates | From the first dated BIRT, DEAT and MARR: a plain date, BEF, AFT, BET…AND, or ABT, EST and CAL as "about". `1699/00` is 1700. Any other is dropped. |
+| Missing dates | The first plain CHR or BAPM date gives a birth `by` then, and BURI a death. Otherwise a DEAT or a BURI means died `before` the application. |
+| Parents | A FAM's HUSB is the father, and its WIFE the mother, of each child that CHIL or FAMC puts there. Links follow the file's order of families, then of people, father first. |
+| Relationships | PEDI, or _FREL and _MREL for one parent: birth, natural or nothing is a birth, adopted is an adoption, and anything else gives no link. An ADOP's FAMC marks an adoption too, by only the HUSB or WIFE if it says so. No link outranks adoption, which outranks birth. |
+| Marriages | A couple with MARR, DIV or ANUL, HUSB first. The last two mean divorced. |
+| Citations | A SOUR under MARR supports that marriage. One under a child's BIRT, CHR or BAPM supports birth links, and under ADOP adoptive ones, in the family that the event's FAMC names. If it names none, that's the child's only family with such links. No others count. |
+| Kinds of evidence | A source is of a kind if its title (TITL, or the citation's own text) has that kind's name or one of its `source_words`, as whole words. Of several the weakest counts, and the society's first on a tie. Its `source` is the title, and then any PAGE. |
+
+If anything was dropped, the report ends with those lines:
+
+    Not used from the file:
+      line 12 [I3]: 2 DATE Whitsun 1850
+
+It lists unreadable dates, pointers to nothing, marks that give no link, citations with no link to
+support, the title of a cited source that's of no kind, a family's second HUSB or WIFE, and the ADOP of
+someone with no adoptive link.
+
+The genealogist should know its limits:
+- A birth's citation supports both birth parents in the family, though the record may name only one.
+- A kind goes by the title's words alone, so "Not in the parish register" is a parish register.
+- A link with no mark is a birth, and a NAME with no TYPE gives a birth surname, even if the program that
+  wrote the file left out an adoption or put a married name there. An ADOP with no FAMC marks no link.
+- Tags that are ignored aren't listed. So a note, a QUAY or a `STAT disproven` changes nothing, and a
+  source that's cited for a whole person or family, or for a death, supports no link.
+- A file in ANSEL or UTF-16 has to be exported again as UTF-8. A date that names its calendar is dropped.
+
 ## The library
 In another project, run `stet add DIR clan/clan_evidence`, where DIR is this folder.
 [clan_evidence.stet](clan_evidence.stet) lists what you can then use.
@@ -78,11 +121,14 @@ An `Assessment` also has a verdict and its lines for each class, what was set as
 `write_report` puts it in words. Without JSON, build a `Society` and call its `validate`, and pass a
 `Submission` to `Tree.of`.
 
-A tree of 130,000 people takes under half a second. The search for lines grows in step with the tree,
-times a route's `max_generations` at worst. Each strength at which lines conflict takes a further pass
-or two: with 10 such strengths that tree takes 1 second, and with 100 it takes 5. The search for
-contradictions can take people times links: a tree of 40,000 people that's contrived for that takes 3
-seconds.
+If `is_gedcom(source)`, call `read_gedcom(society, source, application)`, where the `Application` has
+what the three options give. Its `Reading` has the `tree`, and the `unused` lines for `write_report`.
+
+A tree of 130,000 people takes under half a second, or about a second from 23 MB of GEDCOM. The search
+for lines grows in step with the tree, times a route's `max_generations` at worst. Each strength at
+which lines conflict takes a further pass or two: with 10 such strengths that tree takes 1 second, and
+with 100 it takes 5. The search for contradictions can take people times links: a tree of 40,000 people
+that's contrived for that takes 3 seconds.
 
 ## What's proved
 These hold for every assessment that returns. A link is *usable* if it isn't set aside.
@@ -122,8 +168,19 @@ to the society's limits:
   The other is where it's said to leave no room for a stronger line further up, which only the rule
   on weaker links, below, limits.
 
+Of the steps in reading GEDCOM:
+- A person's surname only ever comes from a NAME of theirs that has no TYPE but birth or maiden.
+- Among the marks that were found for a parent and child in a family, no link outranks adoption, which
+  outranks birth. So it's a birth only if they all say so. Under a CHIL or a FAMC that's read, every PEDI,
+  _FREL and _MREL gives its mark, and only birth, natural or nothing gives that of a birth.
+- The links chosen for an event's citations are exactly those of its sort, birth or adoption, among the
+  ones that it was found to name. If it names none, they're those in the child's only family with such links.
+- Of the kinds that are found in a title, the weakest is chosen, and the first on a tie.
+
 The proofs stop here:
-- They begin with the files already read, and each date already a span of days. Every month counts
+- In GEDCOM, splitting the lines, following the pointers, gathering the marks and citations, matching a
+  title's words and putting those steps together into a tree are only tested.
+- The rest begin with the files already read, and each date already a span of days. Every month counts
   as 31 days, so a vague date can be met by a day such as 30 February.
 - Two spellings are the same if Stet's `unicode.name_key` says so.
 - Two lines may need different days for someone younger, a side branch may contradict a line, and a
@@ -161,8 +218,15 @@ On drawn trees with vague and missing dates, loops and lines that meet:
 - That the report shows the register's dates, and blames the right file for impossible ones.
 - That the search for lines visits nobody more than twice, or twice for each generation of a limit.
 
+On drawn GEDCOM files:
+- That a tree written as GEDCOM gives the same people, links, report and exit code as it does in JSON.
+- That nothing marked adopted, step or foster becomes a birth link, that a record strengthens only the
+  parentages that it's cited for, and which of those lines are listed as not used. These are compared with
+  a model, on files whose marks disagree and whose pointers may lead nowhere.
+
 By examples:
-- Reading the files and their dates, which spellings are the same, the other cautions, the rest of
+- GEDCOM's syntax, names, dates and marriages, the words of a title, and the command's options.
+- Reading the JSON files and their dates, which spellings are the same, the other cautions, the rest of
   the report's text, and calling the library from another project.
 
 Nothing checks that a cited record exists, or says what the applicant says it does.
