@@ -78,7 +78,8 @@ In a GEDCOM file:
 - Blank lines and indentation are ignored. Tags and ids keep their case. CONT joins with a space, and
   `@@` is `@`.
 - A line is malformed if it isn't UTF-8, skips a level, is an INDI or a FAM with no id, or follows TRLR.
-- `--approved` is refused if it names nobody, or gives one person two ids.
+- `--approved` is refused if it names nobody, or gives one person two ids. The other options can't be
+  given twice.
 - Someone with no NAME has a blank name. A NAME needs both slashes to give a surname, and a blank TYPE
   is no TYPE.
 - An event whose date is unreadable counts as undated, so a later one can give the date. Every unreadable
