@@ -2,14 +2,16 @@
 
 ## Open questions about the spec
 Each is decided for now as it says.
-- **Does an event's FAMC put a child in that family?** An ADOP's does, for the parents who adopt. A
-  birth's or a baptism's only says where its citations go, so they're dropped if the child isn't there.
-- **If an ADOP is by only the HUSB, do its citations support an adoption by the WIFE too?** No, by rule
-  11, though the ticket gives them to the adoptive links "in the family". It's the same the other way round.
-- **Does an ADOP with no FAMC stop a child's unmarked links passing for births?** No, since it marks no
-  link. It's listed as not used, and the class is still recommended.
-- **Do marks in one family outrank those in another?** No. A mother keeps her birth link when she and a
-  new husband adopt the child, and the report points out that she's entered both ways.
+- **How is a record given for an adoption?** As "I4 as father of I3", since the ticket refuses any other
+  form, and so "as adoptive father of". If the tree has him only as an adoptive father, the record joins
+  that link, which stays an adoption, by rule 12. If it has him both ways, the record joins the birth link.
+  A new parentage is always a birth, so an adoption that the tree lacks still has to be entered in the file.
+- **Which marriage does a record join, if the couple have several?** If they differ in date or divorce,
+  the record is refused, by rule 11, since it can't say which it's for. Of links that differ only in
+  their evidence, it joins the first.
+- **Can a record make a birth parent of someone whom a GEDCOM file marks as step or foster?** Yes. That
+  mark gives no link, so the record makes one, as it would in the same tree in JSON. The report shows
+  both the new link and, under "Not used from the file", the mark.
 
 ## Rules that must always hold
 1. A line is never rated stronger than its weakest link.
@@ -28,6 +30,9 @@ Each is decided for now as it says.
 10. A GEDCOM tree is judged exactly as the same tree in JSON.
 11. A record strengthens only the links that it's cited for.
 12. Nothing marked adopted, step, foster or married passes for a birth link or a birth surname.
+13. An added record is worth no more than the same record in the applicant's tree.
+14. Every record given is either listed in the report or refused.
+15. With no `--record`, the tree is judged just as the applicant sent it.
 
 ## Other rules
 - The applicant's own surname needs no record. That line has no links, so it has no weakest link and
@@ -74,18 +79,33 @@ Each is decided for now as it says.
   cautions come last, in the order of the tree's people, and list the marriages in the tree's order.
 - A tree is refused if two of its people have the same `id`, or the same `approved_as`.
 
+In an added record:
+- Space around an id is ignored too. The link's own words, such as "as father of", have to be exact.
+- An id may have spaces in it. An id or a kind that has a colon can't be given, nor can an id with
+  "and" between spaces be the first spouse.
+- A link that can't be true, such as someone's marriage to themselves, isn't refused. It's added and
+  listed, and then set aside like any other.
+- A record that's given twice is added and listed twice. Of several that can't be used, the first is quoted.
+
 In a GEDCOM file:
 - Blank lines and indentation are ignored. Tags and ids keep their case. CONT joins with a space, and
   `@@` is `@`.
 - A line is malformed if it isn't UTF-8, skips a level, is an INDI or a FAM with no id, or follows TRLR.
-- `--approved` is refused if it names nobody, or gives one person two ids. The other options can't be
-  given twice.
+- `--approved` is refused if it names nobody, or gives one person two ids. Only it and `--record` can
+  be given twice.
 - Someone with no NAME has a blank name. A NAME needs both slashes to give a surname, and a blank TYPE
   is no TYPE.
 - An event whose date is unreadable counts as undated, so a later one can give the date. Every unreadable
   date of a BIRT, CHR, BAPM, DEAT, BURI or MARR is listed, even if it wasn't needed.
 - A year has three or four digits, and in `1699/00` the second year has to follow the first.
 - PEDI, _FREL and _MREL count under any CHIL or FAMC.
+- An ADOP's FAMC puts a child in that family, for the parents who adopt. A birth's or a baptism's only
+  says where its citations go, so they're dropped if the child isn't there.
+- The citations of an ADOP by only the HUSB don't support an adoption by the WIFE, nor the other way round.
+- An ADOP with no FAMC marks no link, so the child's unmarked links are births. It's listed as not used,
+  and the class is still recommended.
+- Marks outrank each other only within a family. A mother keeps her birth link when she and a new
+  husband adopt the child, and the report points out that she's entered both ways.
 - A family has one HUSB and one WIFE: the first that points to a person. One that names someone else is
   listed as not used.
 - A pointer to the wrong sort of record points to nothing. If an event's FAMC points to nothing, its
