@@ -83,6 +83,9 @@ pub type UnusedLine = unused.UnusedLine
 pub type GedcomMistake = syntax.Mistake
 pub type ApprovedTwice = gedcom.ApprovedTwice
 
+// What the genealogist adds to a tree.
+pub type AddedRecord = tree.AddedRecord
+
 // What's found.
 pub type Assessment = membership.Assessment
 pub type Verdict = membership.Verdict

@@ -1,11 +1,83 @@
 // Records that the genealogist has found, which she adds to an applicant's tree.
 import unicode
-import ./tree { Evidence, Role }
+import ./society { Society }
+import ./tree { Evidence, Link, Role, Tree }
 
 data Record { link: LinkName, evidence: Evidence }
 
 // A link, by its people's ids.
 type LinkName = parentage(parent: Text, role: Role, child: Text) | marriage(Text, Text)
+
+// `record` is just as it was given.
+pub data Refusal { record: Text, reason: Reason }
+pub type Reason = wrong_form | unknown_person(Text) | unknown_kind(Text) | several_marriages
+
+pub Refusal is Shown {
+  fn text(self) -> Text {
+    why: Text = match @reason {
+      :wrong_form => "it must be \"ID as father of ID\", \"ID as mother of ID\" or \"marriage of ID and ID\", then a colon and a kind of evidence"
+      :unknown_person(id) => "nobody has the id \"{id}\""
+      :unknown_kind(kind) => "\"{kind}\" isn't one of the society's kinds of evidence"
+      :several_marriages => "the couple have marriages that differ in date or divorce, so enter it in the tree, under the one that it's for"
+    }
+
+    "can't use the record \"{@record}\": {why}"
+  }
+}
+
+pub fn add(society: Society, take family: Tree, records: [Text]) -> Tree fails Refusal {
+  for record in records {
+    add_one(society, edit family, record) catch reason { fail Refusal { record, reason } }
+  }
+
+  family
+}
+
+fn add_one(society: Society, edit family: Tree, written: Str) fails Reason {
+  Record { link, evidence } = parse(written) else fail Reason.wrong_form
+  if not society.evidence.has(evidence.kind) { fail Reason.unknown_kind(evidence.kind) }
+
+  match link {
+    :parentage(parent, role, child) =>
+      add_parentage(edit family, person(family, parent), role, person(family, child), evidence)
+    :marriage(one, other) =>
+      add_marriage(edit family, person(family, one), person(family, other), evidence)
+  }
+}
+
+fn person(family: Tree, id: Str) -> Size fails Reason {
+  family.people.find_where(each => each.id == id) else fail Reason.unknown_person(id)
+}
+
+// A record can't say that it's for an adoption. So it joins an adoptive link if there's no birth
+// link, since a new one would let the adoption pass for a birth.
+fn add_parentage(edit family: Tree, parent: Size, role: Role, child: Size, evidence: Evidence) {
+  for is_adoption in [false, true] {
+    at = family.links.find_where(
+      link => link.from == child
+        and link.to == parent
+        and link.bond == :parentage(role, is_adoption)
+    ) else continue
+    return family.add_record(at, evidence)
+  }
+
+  family.add_link(child, parent, :parentage(role, false), evidence)
+}
+
+// Nor can a record say which of a couple's marriages it's for, and it mustn't strengthen another.
+fn add_marriage(edit family: Tree, one: Size, other: Size, evidence: Evidence) fails Reason {
+  at = family.links.find_where(link => marries(link, one, other))
+    else return family.add_link(one, other, :marriage(none, false), evidence)
+  if family.links.any(link => marries(link, one, other) and link.bond != family.links[at].bond) {
+    fail Reason.several_marriages
+  }
+
+  family.add_record(at, evidence)
+}
+
+fn marries(link: Link, one: Size, other: Size) -> Bool {
+  link.other_than(one) == other and not link.is_parentage()
+}
 
 // Reads a record such as "I4 as father of I3: parish register: Luss baptisms, 1894".
 fn parse(written: Str) -> Record? {

@@ -53,15 +53,39 @@ pub fn Link.other_than(self, person: Size) -> Size? {
   if @from == person { @to } else if @to == person { @from } else { none }
 }
 
+// A record that didn't come from the applicant. `link` is a position in the tree's links.
+pub data AddedRecord { link: Size, evidence: Evidence, made_link: Bool }
+
 // A submission whose ids have been looked up. Its links are the parentages and then the marriages.
 pub type Tree {
   pub readonly applicant: Size,
   pub readonly applied: time.Date,
   pub readonly people: List<Person>,
   pub readonly links: List<Link>,
+  pub readonly added: List<AddedRecord> = [],  // in the order given
 }
   claim @applicant < @people.size
   claim every link in @links { link.from < @people.size and link.to < @people.size }
+
+// Adds a record to a link's evidence, after what's there.
+pub fn Tree.add_record(edit self, link: Size, evidence: Evidence) {
+  @links[link].evidence.push(evidence)
+  @added.push(AddedRecord { link, evidence, made_link: false })
+}
+
+// Adds a link that rests on this one record, after the other parentages or marriages.
+pub fn Tree.add_link(edit self, from: Size, to: Size, bond: Bond, evidence: Evidence) {
+  require from < @people.size, to < @people.size
+
+  link = Link { from, to, bond, evidence: [evidence] }
+  at = if link.is_parentage() { @links.count(other => other.is_parentage()) } else { @links.size }
+  @links.insert(at, link)
+  for edit record in @added {
+    if record.link >= at { record.link += 1 }
+  }
+
+  @added.push(AddedRecord { link: at, evidence, made_link: true })
+}
 
 // The days that a date in the tree allows, up to the application.
 pub fn Tree.days_of(self, date: Date?, about_years: u8) -> Span {
