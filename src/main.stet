@@ -6,19 +6,23 @@ import time
 import ./gedcom { Application, Approved, Reading }
 import ./gedcom/syntax
 import ./membership
+import ./records
 import ./report
 import ./society { Society }
 import ./tree
 
 // Recommends a clan society membership class for a family tree. SOCIETY is JSON, and TREE is JSON
-// or GEDCOM. Exits with 0 if a class is supported, 1 if none is, 2 if a file can't be used, and 3
-// if output was lost.
+// or GEDCOM. Exits with 0 if a class is supported, 1 if none is, 2 if a file or a record can't be
+// used, and 3 if output was lost.
 data Options {
   society: cli.File,
   tree: cli.File,
   applicant: Text?,          // for GEDCOM, the applicant's id, such as I1
   applied: time.Date?,       // for GEDCOM, the day of the application
   approved: List<Approved>,  // for GEDCOM, a person and their id in the register, such as I6=A-17
+  // a record that you've found, such as "I4 as father of I3: census: 1901, Luss" or "marriage of I1
+  // and I9: census"
+  records: List<cli.AnyText>,
 }
 
 Options is cli.Cli {
@@ -26,7 +30,8 @@ Options is cli.Cli {
   tree as "TREE",
   applicant as "--applicant ID",
   applied as "--applied DATE",
-  approved as "--approved ID=ANCESTOR"
+  approved as "--approved ID=ANCESTOR",
+  records as "--record RECORD"
 }
 
 fn main() -> u8 {
@@ -44,10 +49,10 @@ fn main() -> u8 {
     }
   }
 
-  assessment = membership.assess(rules, reading.tree)
-  io.with_stdout(
-    print => print(report.write(rules, reading.tree, assessment, reading.unused))
-  ) catch e {
+  found = options.records.map(record => record.text())
+  family = records.add(rules, take reading.tree, found) catch e { return report_error(2, "{e}") }
+  assessment = membership.assess(rules, family)
+  io.with_stdout(print => print(report.write(rules, family, assessment, reading.unused))) catch e {
     return report_error(3, "the output is incomplete: {e}")
   }
 

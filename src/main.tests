@@ -1,6 +1,7 @@
 // These tests run the real main on a simulated machine.
 import json
 import random
+import shlex
 import server/scenarios { CommandResult, run_command, start_command }
 import ./exports
 import ./families { random_classes, random_dated_family }
@@ -661,4 +662,70 @@ test "a spouse's two current marriages are pointed out" with scenarios {
     [wedding("rob", "kate", "1980"), wedding("ann", "rob", "1985"), wedding("rob", "una", "2004")],
     "Rob MacFarlane [rob] has more than one current marriage: marriage (1985) of Ann Reid [ann] and Rob MacFarlane [rob]; marriage (2004) of Rob MacFarlane [rob] and Una Gow [una].",
   )
+}
+
+// The owner's cases for added records.
+
+fn with_records(records: [Str], arguments: Str = "society tree") -> Text {
+  "{arguments} {shlex.join(records.flat_map(record => ["--record", record]))}"
+}
+
+test "the record that the report names earns the class" with scenarios {
+  expect_case("record.json", with_records([
+    "duncan as father of john: parish register: Luss baptisms, 1894",
+  ]))
+}
+
+test "a record is added to a GEDCOM tree" with scenarios {
+  record = "I3 as mother of I1: statutory register: Births 1980: Paisley, no. 7"
+  expect_case("record_gedcom.ged", with_records([record], as_ann))
+}
+
+test "a record joins up a broken line, and a later one joins its link" with scenarios {
+  records = ["kate as mother of ann: family tradition", " kate as mother of ann :census:  "]
+  expect_case("new_parentage.json", with_records(records))
+}
+
+test "records that are no better than the applicant's are only listed" with scenarios {
+  records = ["duncan as father of john: census: 1911, Luss", "john as father of jean: gravestone"]
+  expect_case("weak_records.json", with_records(records))
+}
+
+test "a marriage's record may give the spouses in either order" with scenarios {
+  expect_case("marriage_record.json", with_records([
+    "marriage of una and tom: statutory register: Marriages 2004, Luss",
+  ]))
+}
+
+test "a new marriage has its spouses in the order given" with scenarios {
+  arguments = with_records(["marriage of una and tom: family tradition"])
+  expect_case("new_marriage.json", arguments, exit_code: 1)
+}
+
+test "a record that can't be used is quoted, and there's no report" with scenarios {
+  good = "duncan as father of john: parish register"
+  (bad, why) = each(
+    ("duncan as father of john: Census", `"Census" isn't one of the society's kinds`),
+    ("donald as father of john: census", `nobody has the id "donald"`),
+    ("duncan is john's father: census", `it must be "ID as father of ID"`),
+    ("-x as father of john: census", `nobody has the id "-x"`),
+    ("", "it must be"),
+  )
+  arguments = with_records(each([bad][..], [good, bad][..], [bad, good][..]))
+  expect_refusal(case_file("record.json"), arguments, "can't use the record \"{bad}\": {why}")
+}
+
+test "added records come before what's set aside, and can't forge a line" with scenarios {
+  with_files(example_tree, () => {
+    outcome = run_command(with_records(["mary as mother of john: testament: a\nSet aside:"]))
+    expect outcome.stdout == example_report.replace(
+      "Set aside:",
+      """
+        Records added:
+          Mary Spruell [mary] as mother of John McFarlane [john]: testament (a�Set aside:)
+
+        Set aside:
+        """,
+    )
+  })
 }

@@ -8,7 +8,7 @@ import ./membership { Assessment, Verdict }
 import ./pedigree { Step }
 import ./screening { Fault }
 import ./society { ApprovedAncestor, Class, Society }
-import ./tree { Tree }
+import ./tree { AddedRecord, Evidence, Tree }
 
 type Report { society: read Society, tree: read Tree, assessment: read Assessment, text: Text = "" }
 
@@ -28,6 +28,7 @@ pub fn write(
   }
 
   for at, verdict in assessment.verdicts { report.say_verdict(society.classes[at], verdict) }
+  report.say_section("Records added", tree.added.map(record => report.added(record)))
   report.say_section("Set aside", report.set_aside())
   report.say_section("To check", assessment.cautions.map(caution => report.caution(caution)))
   report.say_section(
@@ -106,6 +107,11 @@ fn Report.say_blocked(edit self, class: Class, line: Line) {
       @say("    {@dated_link(step.link)}: needs a stronger record")
     }
   }
+}
+
+fn Report.added(self, record: AddedRecord) -> Text {
+  mark = if record.made_link { "  <- new link" } else { "" }
+  "{@link(record.link)}: {cite(record.evidence)}{mark}"
 }
 
 fn Report.set_aside(self) -> List<Text> {
@@ -207,7 +213,11 @@ fn Report.evidence(self, step: Step) -> Text {
   best = @tree.links[step.link].evidence.first_where(
     item => @society.evidence.get(item.kind) == step.strength
   ) else return "undocumented"
-  if best.source is some(source) { "{best.kind} ({source})" } else { best.kind }
+  cite(best)
+}
+
+fn cite(evidence: Evidence) -> Text {
+  if evidence.source is some(source) { "{evidence.kind} ({source})" } else { evidence.kind }
 }
 
 fn Report.link(self, at: Size) -> Text { describe(@tree.links[at], person => @person(person)) }

@@ -1,0 +1,10 @@
+{
+  "applicant": "tom",
+  "applied": "2027-01-08",
+  "people": [
+    {"id": "tom", "name": "Tom Kerr", "surname": "Kerr", "born": "1975"},
+    {"id": "una", "name": "Una MacFarlane", "surname": "MacFarlane", "born": "1977"}
+  ],
+  "parentages": [],
+  "marriages": []
+}
