@@ -9,9 +9,10 @@ Each is decided for now as it says.
 - **Which marriage does a record join, if the couple have several?** If they differ in date or divorce,
   the record is refused, by rule 11, since it can't say which it's for. Of links that differ only in
   their evidence, it joins the first.
-- **Can a record make a birth parent of someone whom a GEDCOM file marks as step or foster?** Yes. That
-  mark gives no link, so the record makes one, as it would in the same tree in JSON. The report shows
-  both the new link and, under "Not used from the file", the mark.
+- **Can a record make a birth parent of someone whom a GEDCOM file marks as step or foster?** No, by rule
+  12, though the ticket adds any link that the tree lacks. It's refused, as it is for any other mark that
+  gives no link, such as "unknown", and for an adoptive parent in the other role. If another family
+  gives those two the link, the record joins it.
 
 ## Rules that must always hold
 1. A line is never rated stronger than its weakest link.

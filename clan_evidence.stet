@@ -78,6 +78,7 @@ pub type TreeMistake = tree.Mistake
 // What goes with a GEDCOM file, and what's read from it.
 pub type Application = gedcom.Application
 pub type Approved = gedcom.Approved
+pub type UnlinkedParent = tree.UnlinkedParent
 pub type Reading = gedcom.Reading
 pub type UnusedLine = unused.UnusedLine
 pub type GedcomMistake = syntax.Mistake

@@ -47,11 +47,12 @@ pub fn read(society: Society, source: [u8], application: Application) -> Reading
   var unused = Unused.new()
   contents = File.of(records, edit unused)
   cited = Sources.of(contents, society)
+  parents = parentages.read(contents, cited, edit unused)
   var submission = Submission {
     applicant: application.applicant,
     applied: application.applied,
     people: [],
-    parentages: parentages.read(contents, cited, edit unused),
+    parentages: take parents.links,
     marriages: marriages.read(contents, cited, edit unused),
   }
 
@@ -61,7 +62,7 @@ pub fn read(society: Society, source: [u8], application: Application) -> Reading
   }
 
   approve(edit submission.people, application.approved)
-  Reading { tree: Tree.of(submission), unused: unused.list() }
+  Reading { tree: Tree.of(submission).with_unlinked(parents.unlinked), unused: unused.list() }
 }
 
 fn approve(edit everyone: List<Person>, approved: [Approved]) {

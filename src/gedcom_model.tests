@@ -3,6 +3,7 @@
 import random
 import time
 import ./gedcom { Application }
+import ./records
 import ./samples
 import ./tree { Evidence, Role }
 
@@ -77,15 +78,22 @@ fn Drawn.parent(self, family: Int, role: Role) -> Int? {
   if parent == missing { none } else { parent }
 }
 
+fn Drawn.pointers(self, family: Int, child: Int) -> List<Pointer> {
+  @families[family].children.filter(pointer => pointer.to == child)
+    + @people[child].families.filter(pointer => pointer.to == family)
+}
+
+fn Drawn.marks(self, family: Int, child: Int, role: Role) -> List<(Text, Text)> {
+  own_tag = if role == :father { "_FREL" } else { "_MREL" }
+  @pointers(family, child)
+    .flat_map(pointer => pointer.marks)
+    .filter(mark => mark.0 == "PEDI" or mark.0 == own_tag)
+}
+
 // Whether the link is an adoption, or none if there's no link.
 fn Drawn.is_adoption(self, family: Int, child: Int, role: Role) -> Bool? {
   _ = try @parent(family, role)
-  pointers = @families[family].children.filter(pointer => pointer.to == child)
-    + @people[child].families.filter(pointer => pointer.to == family)
-  own_tag = if role == :father { "_FREL" } else { "_MREL" }
-  marks = pointers
-    .flat_map(pointer => pointer.marks)
-    .filter(mark => mark.0 == "PEDI" or mark.0 == own_tag)
+  marks = @marks(family, child, role)
   if marks.any(mark => gives_no_link(mark.1)) { return none }
   if marks.any(mark => mark.1.lower_ascii() == "adopted") { return true }
   if @people[child].events.any(
@@ -94,7 +102,7 @@ fn Drawn.is_adoption(self, family: Int, child: Int, role: Role) -> Bool? {
     return true
   }
 
-  if pointers.is_empty() { none } else { false }
+  if @pointers(family, child).is_empty() { none } else { false }
 }
 
 fn Drawn.families_with(self, child: Int, is_adoption: Bool) -> List<Int> {
@@ -195,17 +203,48 @@ fn Drawn.written(self) -> Written {
   file
 }
 
+fn Written.reading(self) -> gedcom.Reading {
+  applied = time.Date.of(2027, 1, 8) else panic("that's a date")
+  gedcom.read(samples.society_with([]), @lines.join("\n"), Application { applicant: "I0", applied })
+}
+
 test "parentages, their evidence and the unused lines agree with the model" (seed: u64) {
   var rng = random.new(seed)
   drawn = random_file(edit rng)
   file = drawn.written()
-  applied = time.Date.of(2027, 1, 8) else panic("that's a date")
-  reading = gedcom.read(samples.society_with([]), file.lines.join("\n"), Application {
-    applicant: "I0",
-    applied,
-  })
-
+  reading = file.reading()
   expect reading.tree.links == drawn.links()
   expect reading.unused.map(line => Int(line.number)) == file.unused
   expect reading.unused.all(line => line.written == file.lines[line.number - 1])
+}
+
+fn Drawn.is_marked(self, parent: Int, child: Int) -> Bool {
+  [0, 1, 2].any(
+    family => Role.all.any(
+      role => @parent(family, role) == parent
+        and (@is_adoption(family, child, role) == true
+          or @marks(family, child, role).any(mark => gives_no_link(mark.1)))
+    )
+  )
+}
+
+test "a record makes a birth link just for a parent who isn't marked otherwise" (seed: u64) {
+  var rng = random.new(seed)
+  drawn = random_file(edit rng)
+  family = drawn.written().reading().tree
+  for parent in 0..missing {
+    for child in 0..missing {
+      is_linked = drawn.links().any(
+        link => link.from == child and link.to == parent and link.bond is :parentage(:mother, _)
+      )
+      record = "I{parent} as mother of I{child}: 1"
+      amended = records.add(samples.society_with([]), family, [record]) catch _ {
+        expect drawn.is_marked(parent, child) and not is_linked
+        continue
+      }
+
+      expect amended.links.size == family.links.size + if is_linked { 0 } else { 1 }
+      expect is_linked or not drawn.is_marked(parent, child)
+    }
+  }
 }

@@ -729,3 +729,27 @@ test "added records come before what's set aside, and can't forge a line" with s
     )
   })
 }
+
+test "a record doesn't make a birth parent of a step or foster father" with scenarios {
+  record = "{each("I4", "I5")} as {each("father", "mother")} of I1: census"
+  message = "\"{record}\": the tree marks that parent as step, foster"
+  expect_refusal(case_file("adoption.ged"), with_records([record], as_ann), message)
+}
+
+test "a mark bars only a new birth link between its own two people" with scenarios {
+  family =
+    case_file("adoption.ged").replace("0 TRLR", "0 @F4@ FAM\n1 HUSB @I5@\n1 CHIL @I1@\n0 TRLR")
+  records = [
+    "I2 as father of I1: census",
+    "I5 as father of I1: census",
+    "I4 as father of I3: census",
+  ]
+  with_files(family, () => {
+    expect run_command(with_records(records, as_ann)).stdout.contains("""
+      Records added:
+        Colin MacFarlane [I2] as adoptive father of Ann Reid [I1]: census
+        Peter McFarlane [I5] as father of Ann Reid [I1]: census
+        Walter MacFarlane [I4] as father of Jean Weaver [I3]: census  <- new link
+      """)
+  })
+}

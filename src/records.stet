@@ -1,7 +1,7 @@
 // Records that the genealogist has found, which she adds to an applicant's tree.
 import unicode
 import ./society { Society }
-import ./tree { Evidence, Link, Role, Tree }
+import ./tree { Evidence, Link, Role, Tree, UnlinkedParent }
 
 data Record { link: LinkName, evidence: Evidence }
 
@@ -10,7 +10,13 @@ type LinkName = parentage(parent: Text, role: Role, child: Text) | marriage(Text
 
 // `record` is just as it was given.
 pub data Refusal { record: Text, reason: Reason }
-pub type Reason = wrong_form | unknown_person(Text) | unknown_kind(Text) | several_marriages
+
+pub type Reason =
+  | wrong_form
+  | unknown_person(Text)
+  | unknown_kind(Text)
+  | not_by_birth
+  | several_marriages
 
 pub Refusal is Shown {
   fn text(self) -> Text {
@@ -18,6 +24,7 @@ pub Refusal is Shown {
       :wrong_form => "it must be \"ID as father of ID\", \"ID as mother of ID\" or \"marriage of ID and ID\", then a colon and a kind of evidence"
       :unknown_person(id) => "nobody has the id \"{id}\""
       :unknown_kind(kind) => "\"{kind}\" isn't one of the society's kinds of evidence"
+      :not_by_birth => "the tree marks that parent as step, foster, adoptive or the like, so a birth link has to be entered there"
       :several_marriages => "the couple have marriages that differ in date or divorce, so enter it in the tree, under the one that it's for"
     }
 
@@ -51,7 +58,8 @@ fn person(family: Tree, id: Str) -> Size fails Reason {
 
 // A record can't say that it's for an adoption. So it joins an adoptive link if there's no birth
 // link, since a new one would let the adoption pass for a birth.
-fn add_parentage(edit family: Tree, parent: Size, role: Role, child: Size, evidence: Evidence) {
+fn add_parentage(edit family: Tree, parent: Size, role: Role, child: Size, evidence: Evidence)
+    fails Reason {
   for is_adoption in [false, true] {
     at = family.links.find_where(
       link => link.from == child
@@ -61,7 +69,17 @@ fn add_parentage(edit family: Tree, parent: Size, role: Role, child: Size, evide
     return family.add_record(at, evidence)
   }
 
+  if is_other_parent(family, parent, child) { fail Reason.not_by_birth }
   family.add_link(child, parent, :parentage(role, false), evidence)
+}
+
+// Whether the tree has them, in either role, as a parent who isn't one by birth.
+fn is_other_parent(family: Tree, parent: Size, child: Size) -> Bool {
+  ids = UnlinkedParent { child: family.people[child].id, parent: family.people[parent].id }
+  family.unlinked.has(ids)
+    or family.links.any(
+      link => link.from == child and link.to == parent and link.bond is :parentage(_, true)
+    )
 }
 
 // Nor can a record say which of a couple's marriages it's for, and it mustn't strengthen another.

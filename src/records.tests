@@ -105,6 +105,13 @@ test "a record never turns an adoption into a birth, or undoes a divorce" {
     == links_of(parentages, marriages).map(link => link.bond)
 }
 
+test "nor does a record for the other role" {
+  expect with_records([adoptive(father("a", "b"))], [], ["b as mother of a: 1"]) fails Refusal {
+    reason: :not_by_birth,
+    ..,
+  }
+}
+
 test "of repeated links, a record joins the first birth, or the first of like marriages" {
   family = with_records(
     [adoptive(mother("a", "b")), mother("a", "b", 1), mother("a", "b")],

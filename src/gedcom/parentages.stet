@@ -1,5 +1,5 @@
 // The links between children and parents, from both the families' records and the children's.
-import ../tree { Evidence, Parentage, Role }
+import ../tree { Evidence, Parentage, Role, UnlinkedParent }
 import ./file { File }
 import ./kinship { Mark, Place, Relationship }
 import ./sources { Sources }
@@ -9,10 +9,12 @@ import ./unused { Unused }
 // The events of a child's whose FAMC and citations count.
 const child_events: List<Str> = ["BIRT", "CHR", "BAPM", "ADOP"]
 
-// In the file's order of families, and then of people, with the father first.
-pub fn read(file: File, sources: Sources, edit unused: Unused) -> List<Parentage> {
+// `links` are in the file's order of families, and then of people, with the father first.
+pub data Parentages { links: List<Parentage>, unlinked: List<UnlinkedParent> }
+
+pub fn read(file: File, sources: Sources, edit unused: Unused) -> Parentages {
   in_families = marks_in_families(file, edit unused)
-  var links = List<(Place, Parentage)>()
+  var links = List<(Place, Parentage)>(), unlinked = List<UnlinkedParent>()
   for child, record in file.records {
     if record.tag != "INDI" { continue }
     settled = kinship.settle(in_families[child] + own_marks(file, child, edit unused))
@@ -24,7 +26,11 @@ pub fn read(file: File, sources: Sources, edit unused: Unused) -> List<Parentage
 
     cited = evidence_by_place(file, sources, child, settled, edit unused)
     for place, relationship in settled {
-      if relationship == :no_link { continue }
+      if relationship == :no_link {
+        unlinked.push(UnlinkedParent { child: file.id(child), parent: file.id(place.parent) })
+        continue
+      }
+
       parentage = Parentage {
         child: file.id(child),
         parent: file.id(place.parent),
@@ -38,7 +44,7 @@ pub fn read(file: File, sources: Sources, edit unused: Unused) -> List<Parentage
   }
 
   links.sort_by(((place, _)) => (place.family, place.child, Int(place.role)))
-  links.map(((_, parentage)) => parentage)
+  Parentages { links: links.map(((_, parentage)) => parentage), unlinked }
 }
 
 fn evidence_by_place(
