@@ -12,6 +12,7 @@ import ./src/generations
 import ./src/lines
 import ./src/membership
 import ./src/pedigree
+import ./src/records
 import ./src/report
 import ./src/screening
 import ./src/society
@@ -36,6 +37,11 @@ pub fn read_gedcom(rules: Society, source: [u8], application: Application) -> Re
 // Reads a date such as "1820-03" or "about 1820", for a Society or a Submission that's built by
 // hand.
 pub fn parse_date(text: Str) -> Date? { dates.parse(text) }
+
+// Each record is written as for --record. The new tree remembers them, so its report lists them.
+pub fn add_records(rules: Society, take family: Tree, found: [Text]) -> Tree fails RecordRefusal {
+  records.add(rules, family, found)
+}
 
 // A Society that's built by hand has to pass its `validate` first.
 pub fn assess(rules: Society, family: Tree) -> Assessment { membership.assess(rules, family) }
@@ -86,6 +92,8 @@ pub type ApprovedTwice = gedcom.ApprovedTwice
 
 // What the genealogist adds to a tree.
 pub type AddedRecord = tree.AddedRecord
+pub type RecordRefusal = records.Refusal
+pub type RefusalReason = records.Reason
 
 // What's found.
 pub type Assessment = membership.Assessment

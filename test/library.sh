@@ -13,7 +13,7 @@ stet new caller tool empty > /dev/null
 cd caller
 stet add "$library" clan/clan_evidence
 cp "$library/examples/society.json" "$library/examples/isla.json" src/
-cp "$library/src/cases/citations.ged" src/
+cp "$library/src/cases/citations.ged" "$library/src/cases/new_parentage.json" src/
 
 cat > src/main.stet <<'END'
 import clan/clan_evidence
@@ -21,6 +21,7 @@ import clan/clan_evidence
 const society_json: [u8] = embed "society.json"
 const tree_json: [u8] = embed "isla.json"
 const tree_gedcom: [u8] = embed "citations.ged"
+const broken_json: [u8] = embed "new_parentage.json"
 
 fn main() {
   society = clan_evidence.read_society(society_json)
@@ -33,8 +34,21 @@ fn main() {
   reading = clan_evidence.read_gedcom(society, tree_gedcom, application)
   found = clan_evidence.assess(society, reading.tree)
   Console.print(clan_evidence.write_report(society, reading.tree, found, reading.unused).trim_end())
+
+  // Records that are added by separate calls are all listed.
+  var mended = clan_evidence.read_tree(broken_json)
+  mended = clan_evidence.add_records(society, mended, ["kate as mother of ann: family tradition"])
+  mended = clan_evidence.add_records(society, mended, ["kate as mother of ann: census"])
+  better = clan_evidence.assess(society, mended)
+  Console.print(clan_evidence.write_report(society, mended, better).trim_end())
+
+  _ = clan_evidence.add_records(society, mended, ["kate: census"]) catch refusal {
+    if refusal.record == "kate: census" and refusal.reason is :wrong_form { return }
+  }
+  panic("that record is refused")
 }
 END
 
 stet run > report
-cat "$library/examples/isla.txt" "$library/src/cases/citations.txt" | diff - report
+cases=$library/src/cases
+cat "$library/examples/isla.txt" "$cases/citations.txt" "$cases/new_parentage.txt" | diff - report
