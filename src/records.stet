@@ -1,7 +1,7 @@
 // Records that the genealogist has found, which she adds to an applicant's tree.
 import unicode
 import ./society { Society }
-import ./tree { Evidence, Link, Role, Tree, UnlinkedParent }
+import ./tree { Evidence, Link, Role, Tree, UnlinkedParent, has_id }
 
 data Record { link: LinkName, evidence: Evidence }
 
@@ -33,6 +33,17 @@ pub Refusal is Shown {
 }
 
 pub fn add(society: Society, take family: Tree, records: [Text]) -> Tree fails Refusal {
+  claim if records.is_empty() { succeeds and result == old family }
+
+  // No record is dropped: unless one is refused, each is kept with its own evidence, in order.
+  claim if succeeds {
+    result.has_same_people(old family)
+      and result.added.size == (old family).added.size + records.size
+      and every at, record in records {
+        result.added[(old family).added.size + at].evidence == parse(record)?.evidence
+      }
+  }
+
   for record in records {
     add_one(society, edit family, record) catch reason { fail Refusal { record, reason } }
   }
@@ -41,6 +52,20 @@ pub fn add(society: Society, take family: Tree, records: [Text]) -> Tree fails R
 }
 
 fn add_one(society: Society, edit family: Tree, written: Str) fails Reason {
+  claim if succeeds {
+    family.is_amendment(old family)
+      and parse(written) is some(record)
+      and family.added.last() is some(added)
+      and added.evidence == record.evidence
+      and is_named(family, family.links[added.link], record.link)
+  }
+
+  // A record never gives an adoptive, step or foster parent a birth link, nor a divorced couple a
+  // marriage that still stands.
+  claim if succeeds and family.added.last() is some(added) and added.made_link {
+    not overrules(family.links[added.link], old family)
+  }
+
   Record { link, evidence } = parse(written) else fail Reason.wrong_form
   if not society.evidence.has(evidence.kind) { fail Reason.unknown_kind(evidence.kind) }
 
@@ -49,6 +74,37 @@ fn add_one(society: Society, edit family: Tree, written: Str) fails Reason {
       add_parentage(edit family, person(family, parent), role, person(family, child), evidence)
     :marriage(one, other) =>
       add_marriage(edit family, person(family, one), person(family, other), evidence)
+  }
+}
+
+spec fn is_named(family: Tree, link: Link, name: LinkName) -> Bool {
+  to = family.people.get(link.to) else return false
+  from = family.people.get(link.from) else return false
+  ids = (to.id, from.id)
+  match name {
+    :parentage(parent, role, child) =>
+      ids == (parent, child) and link.bond is :parentage(own_role, _) and own_role == role
+    :marriage(one, other) =>
+      not link.is_parentage() and (ids == (one, other) or ids == (other, one))
+  }
+}
+
+// Whether a new link would get round what the tree already says of its two people.
+spec fn overrules(new: Link, family: Tree) -> Bool {
+  if new.is_parentage() {
+    any link in family.links {
+      (link.from, link.to) == (new.from, new.to) and link.bond is :parentage(_, true)
+    }
+      or any marked in family.unlinked {
+        has_id(family.people, new.from, marked.child)
+          and has_id(family.people, new.to, marked.parent)
+      }
+  } else {
+    any link in family.links {
+      not link.is_parentage()
+        and ((link.from, link.to) == (new.from, new.to)
+          or (link.to, link.from) == (new.from, new.to))
+    }
   }
 }
 

@@ -77,6 +77,9 @@ pub fn Tree.with_unlinked(take self, take unlinked: List<UnlinkedParent>) -> Tre
 
 // Adds a record to a link's evidence, after what's there.
 pub fn Tree.add_record(edit self, link: Size, evidence: Evidence) {
+  claim @is_amendment(old self)
+    and @added.last() == AddedRecord { link, evidence, made_link: false }
+
   @links[link].evidence.push(evidence)
   @added.push(AddedRecord { link, evidence, made_link: false })
 }
@@ -84,6 +87,11 @@ pub fn Tree.add_record(edit self, link: Size, evidence: Evidence) {
 // Adds a link that rests on this one record, after the other parentages or marriages.
 pub fn Tree.add_link(edit self, from: Size, to: Size, bond: Bond, evidence: Evidence) {
   require from < @people.size, to < @people.size
+  claim @is_amendment(old self)
+    and @added.last() is some(record)
+    and record.made_link
+    and record.evidence == evidence
+    and @links[record.link] == Link { from, to, bond, evidence: [evidence] }
 
   link = Link { from, to, bond, evidence: [evidence] }
   at = if link.is_parentage() { @links.count(other => other.is_parentage()) } else { @links.size }
@@ -93,6 +101,44 @@ pub fn Tree.add_link(edit self, from: Size, to: Size, bond: Bond, evidence: Evid
   }
 
   @added.push(AddedRecord { link: at, evidence, made_link: true })
+}
+
+// Whether this is `before` with one more added record, and no other change: a link gains just that
+// evidence, or is made with no other.
+pub spec fn Tree.is_amendment(self, before: Tree) -> Bool {
+  record = @added.last() else return false
+  link = @links.get(record.link) else return false
+  @has_same_people(before)
+    and @added.size == before.added.size + 1
+    and every i, earlier in before.added {
+      @added[i].evidence == earlier.evidence
+        and @added[i].made_link == earlier.made_link
+        and @added[i].link
+          == earlier.link + if record.made_link and earlier.link >= record.link { 1 } else { 0 }
+    }
+    and if record.made_link {
+      @links.size == before.links.size + 1
+        and link.evidence == [record.evidence]
+        and every at, was in before.links {
+          @links[if at < record.link { at } else { at + 1 }] == was
+        }
+    } else {
+      @links.size == before.links.size and every at, was in before.links {
+        if at == record.link {
+          (link.from, link.to, link.bond) == (was.from, was.to, was.bond)
+            and link.evidence == was.evidence + [record.evidence]
+        } else {
+          @links[at] == was
+        }
+      }
+    }
+}
+
+pub spec fn Tree.has_same_people(self, other: Tree) -> Bool {
+  @people == other.people
+    and @applicant == other.applicant
+    and @applied == other.applied
+    and @unlinked == other.unlinked
 }
 
 // The days that a date in the tree allows, up to the application.
