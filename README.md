@@ -103,6 +103,31 @@ The genealogist should know its limits:
   source that's cited for a whole person or family, or for a death, supports no link.
 - A file in ANSEL or UTF-16 has to be exported again as UTF-8. A date that names its calendar is dropped.
 
+## Adding a record that you've found
+To see what a record changes without editing the applicant's tree, give it by `--record`. That can be
+repeated, for a tree in JSON or GEDCOM.
+
+    tmp/main examples/society.json examples/isla.json \
+      --record "duncan as father of john: parish register: Luss baptisms, 1894"
+
+The link comes first, by ids: `A as father of B`, `A as mother of B`, or `marriage of A and B` in either
+order. After the first colon comes one of the society's kinds of evidence, spelt exactly. Anything after a
+second colon is the source, unless it's blank. Space around each part is ignored.
+
+The record joins that link's evidence, after what's there. If the tree lacks the link, it's added after the
+other parentages or marriages, as a birth, or as a marriage with no date or divorce. After the classes, the
+report lists the records in the order given, and marks one that made its link with `<- new link`:
+
+    Records added:
+      Duncan MacFarlane [duncan] as father of John McFarlane [john]: parish register (Luss baptisms, 1894)
+
+For a parent whom the tree has only by adoption, write `as father of` or `as mother of` too, and the link
+stays an adoption. A record for an adoption that the tree lacks has to be entered in the file.
+
+A record that can't be used is quoted, with exit code 2 and no report. That's one with another form, an
+unknown id or an unknown kind, one that would make a birth link for a parent who's marked as adoptive, step,
+foster or the like, and one for a couple whose marriages differ in date or divorce.
+
 ## The library
 In another project, run `stet add DIR clan/clan_evidence`, where DIR is this folder.
 [clan_evidence.stet](clan_evidence.stet) lists what you can then use.
@@ -124,11 +149,15 @@ An `Assessment` also has a verdict and its lines for each class, what was set as
 If `is_gedcom(source)`, call `read_gedcom(society, source, application)`, where the `Application` has
 what the three options give. Its `Reading` has the `tree`, and the `unused` lines for `write_report`.
 
+`add_records(society, tree, records)` takes records as they're written for `--record`, and returns the
+tree to assess, or fails with a `RecordRefusal`. That tree keeps them in `added`, and `write_report` lists them.
+
 A tree of 130,000 people takes under half a second, or about a second from 23 MB of GEDCOM. The search
 for lines grows in step with the tree, times a route's `max_generations` at worst. Each strength at
 which lines conflict takes a further pass or two: with 10 such strengths that tree takes 1 second, and
 with 100 it takes 5. The search for contradictions can take people times links: a tree of 40,000 people
-that's contrived for that takes 3 seconds.
+that's contrived for that takes 3 seconds. Each added record searches the tree, which takes about 2 ms
+with 130,000 people.
 
 ## What's proved
 These hold for every assessment that returns. A link is *usable* if it isn't set aside.
@@ -177,7 +206,17 @@ Of the steps in reading GEDCOM:
   ones that it was found to name. If it names none, they're those in the child's only family with such links.
 - Of the kinds that are found in a title, the weakest is chosen, and the first on a tie.
 
+Of added records, once their text has been read:
+- Unless one is refused, the tree keeps every record in its list of added ones, in order, with its kind and
+  source. The people are unchanged, and with no records so is the whole tree.
+- Each record changes just one link, which has the people and the role that it names. That link gains the
+  record after its other evidence and is otherwise as it was, or it's new and has no other evidence.
+- A record never makes a new parentage where the tree has that parent as adoptive, or as one whose GEDCOM
+  mark was found to give no link. It never makes a second marriage for a couple, so a divorce stands.
+
 The proofs stop here:
+- Reading a record's text, which records are refused, which of several like links one joins, that it joins
+  a birth link that's there, and a new link's place, date and spouses' order are only tested.
 - In GEDCOM, splitting the lines, following the pointers, gathering the marks and citations, matching a
   title's words and putting those steps together into a tree are only tested.
 - The rest begin with the files already read, and each date already a span of days. Every month counts
@@ -224,8 +263,14 @@ On drawn GEDCOM files:
   parentages that it's cited for, and which of those lines are listed as not used. These are compared with
   a model, on files whose marks disagree and whose pointers may lead nowhere.
 
+On drawn records:
+- That they give the links and the report that entering them in the file by hand would, for JSON and
+  GEDCOM, and that each is listed in that report or refused. These are compared with a model.
+- That on tangled GEDCOM files, a record makes a birth link just for a parent who isn't marked otherwise.
+
 By examples:
-- GEDCOM's syntax, names, dates and marriages, the words of a title, and the command's options.
+- GEDCOM's syntax, names, dates and marriages, the words of a title, the form of a record, and the
+  command's options.
 - Reading the JSON files and their dates, which spellings are the same, the other cautions, the rest of
   the report's text, and calling the library from another project.
 
