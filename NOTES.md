@@ -2,8 +2,8 @@
 
 ## Open questions about the spec
 Each is decided for now as it says.
-- **How is a record given for an adoption?** As "I4 as father of I3", since the ticket refuses any other
-  form, and so "as adoptive father of". If the tree has him only as an adoptive father, the record joins
+- **How is a record given for an adoption?** As "I4 as father of I3". The ticket has no form "as adoptive
+  father of", so that's refused. If the tree has him only as an adoptive father, the record joins
   that link, which stays an adoption, by rule 12. If it has him both ways, the record joins the birth link.
   A new parentage is always a birth, so an adoption that the tree lacks still has to be entered in the file.
 - **Which marriage does a record join, if the couple have several?** If they differ in date or divorce,
