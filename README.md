@@ -160,16 +160,17 @@ that's contrived for that takes 3 seconds. Each added record searches the tree, 
 with 130,000 people.
 
 ## What's proved
-These hold for every assessment that returns. A link is *usable* if it isn't set aside.
+These hold whenever the program gives an answer. That it always gives one isn't proved. A link is *usable*
+if it isn't set aside, and a line is usable if all its links are.
 
 Of lines and classes:
 - A line's weakest link is no stronger than any of its links, and each usable link is exactly as
   strong as its best evidence.
 - A supported class has an unbroken line from the applicant, of usable links that all meet its
   minimum. That line keeps the route's rules on adoption, parents, marriage and generations, and
-  no other qualifying line is stronger.
-- If any line supports a class, that class or a better one is recommended. The recommended class is
-  always a supported one.
+  no other usable line that keeps the class's rules is stronger.
+- If any usable line supports a class, that class or a better one is recommended. The recommended class
+  is always a supported one.
 - No class is recommended unless some life fits the applicant's own dates.
 - Where a class's lines are too weak, the line whose records are asked for qualifies, and no other
   usable line has fewer links below the minimum.
@@ -181,54 +182,62 @@ Of people and names:
   society's. A supported line ends at someone from the list that its route names.
 - A person is an approved ancestor exactly when the tree gives the register's id for them, and some
   life fits the dates of both.
-- Unless they divorced, a usable marriage counts as current exactly when some life that fits the
-  spouse's own dates, in the tree and the register, outlasts the day of the application.
+- Unless they divorced, the applicant's usable marriage counts as current exactly when the spouse's own
+  dates, in the tree and the register, let them be alive after the day of the application.
 - No chain of usable parentages makes anyone their own ancestor.
 
 Of dates, where days of birth, death and marriage *fit* if they keep to the dates that are given and
 to the society's limits:
 - A person's dates are called impossible exactly when no life fits them.
 - A link is set aside for its own dates only if no two lives fit it.
-- Some days fit the whole of every usable line that has a link, and so of every such supported one.
-  Where two usable lines lead to the same person, one life of that person fits both.
-- If some days fit a link together with the usable lines that it carries on from, it isn't set aside
-  for dates across generations, whatever is wrong elsewhere in the tree. One exception is where
-  another link ends a possible line to the same person, and no days fit both links with their lines.
-  The other is where it's said to leave no room for a stronger line further up, which only the rule
-  on weaker links, below, limits.
+- Some days fit the whole of each usable line of one or more links. Where two such lines lead to the
+  same person, one life of that person fits both.
+- A link is set aside for dates across generations in just three cases:
+  - No days fit it together with the usable lines that lead up to it.
+  - Another link ends a possible line to the same person, and no days fit both links with their lines.
+  - The program finds that it leaves no room for a stronger line further up. That finding isn't proved
+    right, beyond the rule on weaker links, below.
 
 Of the steps in reading GEDCOM:
 - A person's surname only ever comes from a NAME of theirs that has no TYPE but birth or maiden.
-- Among the marks that were found for a parent and child in a family, no link outranks adoption, which
-  outranks birth. So it's a birth only if they all say so. Under a CHIL or a FAMC that's read, every PEDI,
-  _FREL and _MREL gives its mark, and only birth, natural or nothing gives that of a birth.
+- Of the marks that were found for a parent and child in a family, one that gives no link, such as step,
+  outranks adoption, which outranks birth. So it's a birth only if they all say so.
+- Under a CHIL or a FAMC that's read, every PEDI, _FREL and _MREL gives its mark, and only birth, natural
+  or a blank marks a birth.
 - The links chosen for an event's citations are exactly those of its sort, birth or adoption, among the
   ones that it was found to name. If it names none, they're those in the child's only family with such links.
 - Of the kinds that are found in a title, the weakest is chosen, and the first on a tie.
 
 Of added records, once their text has been read:
 - Unless one is refused, the tree keeps every record in its list of added ones, in order, with its kind and
-  source. The people are unchanged, and with no records so is the whole tree.
+  source. The people are unchanged. With no records, the whole tree is unchanged.
 - Each record changes just one link, which has the people and the role that it names. That link gains the
   record after its other evidence and is otherwise as it was, or it's new and has no other evidence.
-- A record never makes a new parentage where the tree has that parent as adoptive, or as one whose GEDCOM
-  mark was found to give no link. It never makes a second marriage for a couple, so a divorce stands.
+- A record never makes a new parentage for a parent and child whom the tree, as it was read, marks as
+  adoptive, step, foster or the like. Nor does it make a second marriage for a couple who have one there,
+  even if they divorced.
 
 The proofs stop here:
-- Reading a record's text, which records are refused, which of several like links one joins, that it joins
-  a birth link that's there, and a new link's place, date and spouses' order are only tested.
-- In GEDCOM, splitting the lines, following the pointers, gathering the marks and citations, matching a
-  title's words and putting those steps together into a tree are only tested.
-- The rest begin with the files already read, and each date already a span of days. Every month counts
-  as 31 days, so a vague date can be met by a day such as 30 February.
+- They cover the tree as it was read, and not what was dropped from the file. A GEDCOM family's second HUSB
+  or WIFE is dropped, so a record can get round that person's adoption, fostering or divorce.
+- An added record should be worth no more than the same record in the tree, but that's only tested. So are
+  reading its text, which records are refused, and which link it joins if its two people have several. So is
+  the rest of a new link: that the tree lacked it, where it goes, the spouses' order, and that it has no
+  adoption, date or divorce.
+- All the rest of reading GEDCOM is only tested: its lines, pointers, dates and marriages, which NAME is
+  used, gathering the marks and citations, matching a title's words, and putting the steps together.
+- Reading JSON and turning a written date into a span of days are only tested. Every month counts as 31
+  days, so a vague date can be met by a day such as 30 February.
 - Two spellings are the same if Stet's `unicode.name_key` says so.
 - Two lines may need different days for someone younger, a side branch may contradict a line, and a
   current spouse's ancestors may make them too old to be alive. Those are left to a caution, which is
   only tested.
-- Where lines of some strength contradict each other, they don't say which of those, or of the weaker
-  lines, has to yield. That's only tested.
-- They end at the `Assessment`, and don't cover the report or the exit code. Nor do they cover which
-  reason is given where a person or a link is impossible, or the link that it's counted back from.
+- Where the applicant's lines contradict each other, it's only tested that the right ones yield, and that
+  equal or weaker lines with no part in the conflict are kept.
+- The report and the exit code are only tested. So is the reason that's given where a person or a link is
+  impossible, with the link that it's counted back from.
+
+[REVIEWS.md](REVIEWS.md) has two known bugs in what isn't proved of added records.
 
 ## What's checked on every call
 - A link is set aside as part of a loop only if it's really in one, of links that their dates allow and
