@@ -113,3 +113,80 @@ Against the applicant:
   3 seconds and 420 MB.
 - The library, from another project: records added together and one at a time give the same report, and a
   refusal leaves the caller's tree as it was.
+
+## 2027-01-08, of 421970d
+A second review of the same code, which looked where the first didn't. It found one more bug, and its numbers
+go on from the first's. Every case uses examples/society.json unless it says otherwise.
+
+### Bug 3: a loop costs a documented line, though the dates show that the mistake is above that line
+An applicant gives an undated ancestor the wrong John as his father. Add this person and these two parentages
+to examples/isla.json, and run it with `--record "duncan as father of john: parish register"`:
+
+    {"id": "old", "name": "Old MacFarlane"}
+
+    {"child": "walter", "parent": "old", "role": "father", "evidence": [{"kind": "parish register"}]}
+    {"child": "old", "parent": "john", "role": "father", "evidence": [{"kind": "parish register"}]}
+
+- **Right:** Lineal, rated 70, with John as father of Old set aside. John (b. 1894) can't be the grandfather of
+  Walter (b. about 1822), loop or no loop, and Isla's line to Walter uses neither new link. NOTES.md has a loop
+  lose its weakest links "unless the dates show which link is wrong", and where generations can't fit between
+  two dates, "the oldest link of that stretch is set aside". By rule 5, a missing date never counts against
+  anyone. Yet it takes only `"born": "before 1900"` on Old, which his son's birth already implies, to get
+  Lineal. So does making Old's father another John with the same dates.
+- **Seen:** "Recommended class: Full". All four links of the loop are set aside as "part of a loop", including
+  the sound ones from John to Duncan and from Duncan to Walter. Nothing says that John is too young.
+
+It doesn't need `--record` or a tie. With a testament (60) in the file for Duncan as father of John, that's the
+only link of the loop that's set aside, and Lineal is lost again. Both new links are kept, though "To check"
+then says that the dates don't allow them.
+
+### For the owner to decide
+Each of these follows a ticket, README.md, NOTES.md or a test, but could give someone the wrong class. Each was run.
+
+For the applicant, with no warning of it in the report:
+
+12. **Should one contradiction be able to hide another?** An undated Effie MacFarlane is the mother of Ann
+    (b. 1968) by a census, and of a son (b. 1820) by a statutory register. Ann gets Full, with a caution. Add
+    three strangers whose dates also contradict, and in 78 of 100 shuffles the report named only the strangers.
+13. **Should a vague baptism or burial count?** A father whose only dates are `CHR` `BEF 1750` and `BURI`
+    `ABT 1800` earns Full for a child born in 1968. Neither date is listed as not used.
+14. **Should an applicant with a vague death be pointed out?** One who died `about 2022` or `after 1990` gets
+    Full by their surname, since they might have died on the day that they applied. The death isn't in the report.
+15. **Should marks in other tags be read, or listed?** `_PEDI Step` under a FAMC passes for a birth, and earns
+    Full. So does `NAME Ann /MacFarlane/` with `SURN Reid` and `_MARNM MacFarlane`. A marriage earns Associate
+    despite `_STAT Divorced`, an `EVEN` of `TYPE Divorce`, or `TYPE unmarried` under its MARR.
+16. **Should an adoptee's NAME with no TYPE give a birth surname?** Ann /MacFarlane/, with `PEDI adopted` in a
+    MacFarlane's family, "was born with the clan surname", even on a route that doesn't allow adoption.
+17. **Should SEX be checked?** A HUSB with `SEX F` counts as a father on a `fathers_only` route.
+18. **Should a plural hide the weaker kind in a title?** "Family traditions about an OPR entry" is a parish
+    register and earns Full, while "Family tradition about an OPR entry" earns nothing.
+
+For the applicant, with a line listed as not used:
+
+19. **Should `PEDI foster` count wherever it's written?** A child whom a CHIL puts in the family still earns
+    Full by birth if the mark is under a mistyped `FAMC @f1@`, or is for a second FAM with the same father.
+
+Against the applicant:
+
+20. **Should a wrong guess at an approved ancestor cost the other classes?** Ann (b. 1968) has a statutory record
+    of an undated MacFarlane father, whom she marks as A-17 (d. 1889). The guess stands, the record is set aside,
+    and she gets no class. The register's dates are printed as if they were the tree's. If he's born in 1940,
+    only the guess is set aside, and she gets Full.
+21. **Should a divorced spouse's line be able to cost the applicant's own?** An undated Effie MacFarlane is the
+    mother of Ann (b. 1968), and of her former husband's father (b. 1900), all by statutory records. Both lines
+    yield and Ann gets no class, though no route of the society's goes through a divorce.
+22. **Should a NAME whose surname is unclear be listed?** An applicant named `Jean/Jane /MacFarlane/`, or
+    `Jean MacFarlane` with `SURN MacFarlane`, gets no class. The report calls her MacFarlane, and lists nothing.
+
+### What else was tried, with no bug found
+- 240,000 drawn societies, each with a drawn tree of up to 14 people. They had every sort of route, date limits
+  from 0 to 255, and strengths and generation limits from 0 to 4,294,967,295. None panicked or hung. Over the
+  links that were kept, the class, ratings, number of records asked for and exit code matched a separate model.
+- 80,000 of those trees were built from a true history on the real calendar, with ages at the limits and the
+  dates then blurred or left out. None had anything set aside or called a contradiction.
+- Nulls, wrong types, numbers out of range and malformed dates in the JSON files, and a repeated kind. Surnames
+  in capitals or with a combining accent, and a name with escapes and Unicode line breaks to forge a report's line.
+- Mostly undated trees of 100,000 people, up to 100 generations deep and with 200 links that point back down.
+  A register of 100,000 with 30 classes, 900 source words on 100,000 citations, and a note of 37 MB. Each took
+  under 2 seconds.
+- The library, from another project: README.md's example, and a society and a tree that are built without JSON.
