@@ -753,3 +753,9 @@ test "a mark bars only a new birth link between its own two people" with scenari
       """)
   })
 }
+
+// The owner's cases for trees and records that could be given the wrong class.
+
+test "a parent who was buried before the birth earns no class" with scenarios {
+  expect_case("burial.ged", exit_code: 1)
+}
