@@ -98,6 +98,8 @@ In a GEDCOM file:
   is no TYPE.
 - An event whose date is unreadable counts as undated, so a later one can give the date. Every unreadable
   date of a BIRT, CHR, BAPM, DEAT, BURI or MARR is listed, even if it wasn't needed.
+- A date that no baptism or burial narrows is written as it was. Of two that narrow it to the same day, the
+  first gives the precision. An undated death stays `before` the application, even if a burial allows later.
 - A year has three or four digits, and in `1699/00` the second year has to follow the first.
 - PEDI, _FREL and _MREL count under any CHIL or FAMC.
 - An ADOP's FAMC puts a child in that family, for the parents who adopt. A birth's or a baptism's only

@@ -78,7 +78,7 @@ ignored, as are events whose value is N, and the case of values.
 |-|-|
 | People | Each INDI, by its first NAME of TYPE birth or maiden, or else its first without a TYPE. The surname is between the slashes. Failing those, the first NAME gives a name but no surname. |
 | Dates | From the first dated BIRT, DEAT and MARR: a plain date, BEF, AFT, BET…AND, or ABT, EST and CAL as "about". `1699/00` is 1700. Any other is dropped. |
-| Missing dates | The first plain CHR or BAPM date gives a birth `by` then, and BURI a death. Otherwise a DEAT or a BURI means died `before` the application. |
+| Baptisms and burials | With no date of death, a DEAT or a BURI means died `before` the application. A birth that's undated or vague is no later than each CHR or BAPM allows, and such a death no later than each BURI. If that narrows it, it's written with `by` or `between`, each end as precise as the date that gave it. A plain date stands. |
 | Parents | A FAM's HUSB is the father, and its WIFE the mother, of each child that CHIL or FAMC puts there. Links follow the file's order of families, then of people, father first. |
 | Relationships | PEDI, or _FREL and _MREL for one parent: birth, natural or nothing is a birth, adopted is an adoption, and anything else gives no link. An ADOP's FAMC marks an adoption too, by only the HUSB or WIFE if it says so. No link outranks adoption, which outranks birth. |
 | Marriages | A couple with MARR, DIV or ANUL, HUSB first. The last two mean divorced. |
@@ -92,7 +92,8 @@ If anything was dropped, the report ends with those lines:
 
 It lists unreadable dates, pointers to nothing, marks that give no link, citations with no link to
 support, the title of a cited source that's of no kind, a family's second HUSB or WIFE, and the ADOP of
-someone with no adoptive link.
+someone with no adoptive link. It also lists a baptism's date that's wholly before the birth's, or a
+burial's wholly before the death's, which narrows nothing.
 
 The genealogist should know its limits:
 - A birth's citation supports both birth parents in the family, though the record may name only one.

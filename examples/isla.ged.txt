@@ -8,7 +8,7 @@ Lineal (needs strength 60): not supported
      50  Duncan MacFarlane [I4] as father of John McFarlane [I3]: census (1901 Scotland Census, Arrochar)  <- weakest link
      70  Walter MacFarlane [I6] as father of Duncan MacFarlane [I4]: parish register (OPR Baptisms, Arrochar)
   This record would support it:
-    Duncan MacFarlane [I4, b. about 1853] as father of John McFarlane [I3, b. 1894, d. 1960]
+    Duncan MacFarlane [I4, b. between 1848 and 1853] as father of John McFarlane [I3, b. 1894, d. 1960]
   Evidence that is strong enough: statutory register, court record, parish register, testament
 
 Full (needs strength 50): supported

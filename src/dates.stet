@@ -72,9 +72,68 @@ pub spec fn allows(date: Date?, about_years: u8, day: Int) -> Bool {
   known.days.first - slack <= day <= known.days.last + slack
 }
 
+// Whether it's a year, a month or a day by itself.
+pub fn Date.is_plain(self) -> Bool { @written.words().count() == 1 }
+
+pub fn Date.is_wholly_before(self, other: Date, about_years: u8) -> Bool {
+  @span(about_years).last < other.span(about_years).on_the_calendar().first
+}
+
+// What's left of `date` without the days after those that `limit` allows. Each end is written as
+// precisely as the date that gave it. `limit` mustn't be wholly before `date`.
+pub fn no_later_than(date: Date?, limit: Date, about_years: u8) -> Date? {
+  own = span_of(date, about_years).on_the_calendar()
+  until = limit.span(about_years)
+  if own.last <= until.last { return date }
+
+  precision = limit.precisions().1
+  last = if precision == :day { until.on_the_calendar().last } else { until.last }
+  written = if date is some(known) and own.first != long_ago {
+    "between {write_day(own.first, known.precisions().0)} and {write_day(last, precision)}"
+  } else {
+    "by {write_day(last, precision)}"
+  }
+
+  Date { written, days: Span { first: own.first, last } }
+}
+
+type Precision = year | month | day
+
+// How precisely its first and last days are written.
+fn Date.precisions(self) -> (Precision, Precision) {
+  periods = @written.words().filter(word => word[0].is_digit())
+  (Precision.all[periods[0].count("-")], Precision.all[periods[periods.size - 1].count("-")])
+}
+
+fn write_day(day: Int, precision: Precision) -> Text {
+  (y, m, d) = parts_of(day)
+  match precision {
+    :year => y.zero_pad(4)
+    :month => "{y.zero_pad(4)}-{m.zero_pad(2)}"
+    :day => "{y.zero_pad(4)}-{m.zero_pad(2)}-{d.zero_pad(2)}"
+  }
+}
+
+// The span without any days such as 30 February at its ends.
+fn Span.on_the_calendar(self) -> Span {
+  var first = @first, last = @last
+  while first != long_ago and not is_on_the_calendar(first) { first += 1 }
+  while last != far_ahead and not is_on_the_calendar(last) { last -= 1 }
+  Span { first, last }
+}
+
+fn is_on_the_calendar(day: Int) -> Bool {
+  (y, m, d) = parts_of(day)
+  is_real_day(y, m, d)
+}
+
 pub fn day_of(date: time.Date) -> Int { day_number(date.year, date.month, date.day) }
 
 fn day_number(y: Int, m: Int, d: Int) -> Int { y * year + (m - 1) * month + d - 1 }
+
+fn parts_of(day: Int) -> (Int, Int, Int) {
+  (day.floor_div(year), day.floor_mod(year) / month + 1, day.floor_mod(month) + 1)
+}
 
 // Reads YYYY, YYYY-MM or YYYY-MM-DD.
 fn period(text: Str) -> Span? {
@@ -102,5 +161,7 @@ fn number(digits: Str, width: Int) -> Int? {
 
 // Scotland kept the Julian leap years until 1752, so its registers have a 29 February 1700.
 fn is_real_day(y: Int, m: Int, d: Int) -> Bool {
-  time.Date.of(y, m, d) is not none or (y < 1752 and y % 4 == 0 and m == 2 and d == 29)
+  // The calendar repeats every 400 years, and "about" can reach years that a time.Date can't.
+  time.Date.of(y.floor_mod(400), m, d) is not none
+    or (y < 1752 and y % 4 == 0 and m == 2 and d == 29)
 }

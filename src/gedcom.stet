@@ -56,9 +56,10 @@ pub fn read(society: Society, source: [u8], application: Application) -> Reading
     marriages: marriages.read(contents, cited, edit unused),
   }
 
+  about_years = society.date_limits.about_years
   for record in records {
     if record.tag != "INDI" { continue }
-    submission.people.push(people.read(record, application.applied, edit unused))
+    submission.people.push(people.read(record, application.applied, about_years, edit unused))
   }
 
   approve(edit submission.people, application.approved)

@@ -8,13 +8,28 @@ pub fn first(record: Item, tags: [Str], edit unused: Unused) -> Date? {
   try readable(record, tags, edit unused).first()?.date
 }
 
-// What the first plain date of such events, such as baptisms, says of one that came before them.
-pub fn by_first_plain(record: Item, tags: [Str], edit unused: Unused) -> Date? {
-  found = try readable(record, tags, edit unused).first_where(each => each.is_plain)
-  dates.parse("by {found.date}") else panic("\"by\" goes with any plain date")
+// The date of a birth or a death, which is no later than those of the events with these tags, its
+// baptisms or burials. A plain date stands.
+pub fn narrowed(
+  own: Date?,
+  record: Item,
+  tags: [Str],
+  about_years: u8,
+  edit unused: Unused,
+) -> Date? {
+  var date = own
+  for later in readable(record, tags, edit unused) {
+    if own is some(known) and later.date.is_wholly_before(known, about_years) {
+      unused.add(later.line)
+    } else if own?.is_plain() != true {
+      date = dates.no_later_than(date, later.date, about_years)
+    }
+  }
+
+  date
 }
 
-type EventDate { date: Date, is_plain: Bool }
+type EventDate { date: Date, line: read Item }
 
 fn readable(record: Item, tags: [Str], edit unused: Unused) -> List<EventDate> {
   var found = List<EventDate>()
@@ -22,7 +37,11 @@ fn readable(record: Item, tags: [Str], edit unused: Unused) -> List<EventDate> {
     if not event.is_event(tags) { continue }
     for item in event.items {
       if item.tag != "DATE" { continue }
-      if parse(item.keyword()) is some(date) { found.push(date) } else { unused.add(item) }
+      if parse(item.keyword()) is some(date) {
+        found.push(EventDate { date, line: item })
+      } else {
+        unused.add(item)
+      }
     }
   }
 
@@ -30,11 +49,9 @@ fn readable(record: Item, tags: [Str], edit unused: Unused) -> List<EventDate> {
 }
 
 // `value` is in lower case.
-fn parse(value: Str) -> EventDate? {
+fn parse(value: Str) -> Date? {
   words = value.words().list()
-  if plain(words) is some(day) {
-    return EventDate { date: try dates.parse(day), is_plain: true }
-  }
+  if plain(words) is some(day) { return dates.parse(day) }
 
   written = match try words.first() {
     "abt" | "est" | "cal" => "about {try plain(words[1..])}"
@@ -47,7 +64,7 @@ fn parse(value: Str) -> EventDate? {
     else => return none
   }
 
-  EventDate { date: try dates.parse(written), is_plain: false }
+  dates.parse(written)
 }
 
 // Turns `2 may 1968` into 1968-05-02, and leaves it to `dates` whether there's such a day.

@@ -1,6 +1,6 @@
 import time
 
-fn shown(value: Str) -> Text? { (try parse(value.lower_ascii())).date.written }
+fn shown(value: Str) -> Text? { (try parse(value.lower_ascii())).written }
 
 test shown {
   "1850"                       => "1850"
@@ -76,6 +76,6 @@ test "the first date that can be read counts, and all that can't are listed" {
     """)[0]
   var unused = Unused.new()
   expect first(person, ["CHR", "BAPM"], edit unused)?.written == "about 1851"
-  expect by_first_plain(person, ["CHR", "BAPM"], edit unused)?.written == "by 1852-06"
+  expect narrowed(none, person, ["CHR", "BAPM"], 5, edit unused)?.written == "by 1852-06"
   expect unused.list().map(line => line.number) == [6, 14]
 }

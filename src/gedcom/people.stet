@@ -7,7 +7,7 @@ import ./event_dates
 import ./syntax { Item }
 import ./unused { Unused }
 
-pub fn read(record: Item, applied: time.Date, edit unused: Unused) -> Person {
+pub fn read(record: Item, applied: time.Date, about_years: u8, edit unused: Unused) -> Person {
   // A married name, or any other that's marked as not from birth, never gives the surname.
   claim result.surname == "" or any name in record.items {
     name.tag == "NAME"
@@ -18,8 +18,8 @@ pub fn read(record: Item, applied: time.Date, edit unused: Unused) -> Person {
   var person = Person {
     id: record.record,
     name: "",
-    born: born(record, edit unused),
-    died: died(record, applied, edit unused),
+    born: born(record, about_years, edit unused),
+    died: died(record, applied, about_years, edit unused),
   }
 
   if name_at_birth(record) is some(name) {
@@ -71,15 +71,15 @@ fn between_slashes(name: Str) -> Text {
   unicode.words(surname).join(" ")
 }
 
-// Here and for a death, both sorts of event are always read, so that unreadable dates are listed.
-fn born(record: Item, edit unused: Unused) -> Date? {
-  by_baptism = event_dates.by_first_plain(record, ["CHR", "BAPM"], edit unused)
-  event_dates.first(record, ["BIRT"], edit unused) else by_baptism
+fn born(record: Item, about_years: u8, edit unused: Unused) -> Date? {
+  date = event_dates.first(record, ["BIRT"], edit unused)
+  event_dates.narrowed(date, record, ["CHR", "BAPM"], about_years, edit unused)
 }
 
-fn died(record: Item, applied: time.Date, edit unused: Unused) -> Date? {
-  by_burial = event_dates.by_first_plain(record, ["BURI"], edit unused)
-  date = event_dates.first(record, ["DEAT"], edit unused) else by_burial
-  if date is not none or not record.has_event(["DEAT", "BURI"]) { return date }
-  dates.parse("before {applied}") else panic("a time.Date is written as a tree's dates are")
+fn died(record: Item, applied: time.Date, about_years: u8, edit unused: Unused) -> Date? {
+  if not record.has_event(["DEAT", "BURI"]) { return none }
+  date = event_dates.first(record, ["DEAT"], edit unused)
+    else dates.parse("before {applied}")
+    else panic("a time.Date is written as a tree's dates are")
+  event_dates.narrowed(date, record, ["BURI"], about_years, edit unused)
 }
