@@ -334,9 +334,15 @@ fn case_file(name: Str) -> Str {
   found.1.utf8() else panic("{name} is UTF-8")
 }
 
-fn expect_case(name: Str, arguments: Str = as_ann, exit_code: u8 = 0) {
+fn expect_case(
+  name: Str,
+  arguments: Str = as_ann,
+  exit_code: u8 = 0,
+  rules: Str = example_society,
+) {
   stdout = case_file("{name.cut('.').0}.txt")
-  with_files(case_file(name), () => {
+  family = case_file(name)
+  scenarios.run(main, autostart: false, files: [("society", rules), ("tree", family)], () => {
     expect run_command(arguments) == CommandResult { exit_code, stdout }
   })
 }
@@ -758,4 +764,25 @@ test "a mark bars only a new birth link between its own two people" with scenari
 
 test "a parent who was buried before the birth earns no class" with scenarios {
   expect_case("burial.ged", exit_code: 1)
+}
+
+// Blood bars adoption, and Full allows it.
+fn blood_and_full() -> Text {
+  classes = [("Blood", false), ("Full", true)].map(((name, adoption)) => society.Class {
+    name,
+    minimum_strength: 60,
+    routes: [society.Route { to: :clan_surname, parents: :either, adoption }],
+  })
+
+  json.encode(Society { ..society.read(example_society), classes })
+}
+
+test "an adoption order leaves the same mother's birth link alone" with scenarios {
+  arguments = with_records(["m as adoptive mother of a: court record: Adoption order"])
+  expect_case("adoption_order.json", arguments, rules: blood_and_full())
+}
+
+test "an adoption order makes an adoptive link for a foster father" with scenarios {
+  arguments = with_records(["I3 as adoptive father of I1: court record: Adoption order"], as_ann)
+  expect_case("new_adoption.ged", arguments, rules: blood_and_full())
 }
