@@ -248,3 +248,20 @@ test "a record makes a birth link just for a parent who isn't marked otherwise" 
     }
   }
 }
+
+test "a record of an adoption is never refused, and never changes a birth link" (seed: u64) {
+  var rng = random.new(seed)
+  family = random_file(edit rng).written().reading().tree
+  for parent in 0..missing {
+    for role in Role.all {
+      record = "I{parent} as adoptive {role.name} of I0: 1"
+      amended = records.add(samples.society_with([]), family, [record])
+      expect amended.links[amended.added[0].link].bond == :parentage(role, true)
+      expect births_in(amended) == births_in(family)
+    }
+  }
+}
+
+fn births_in(family: tree.Tree) -> List<tree.Link> {
+  family.links.filter(link => link.bond is :parentage(_, false))
+}

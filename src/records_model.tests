@@ -11,7 +11,7 @@ import ./society { Society }
 import ./tree { Evidence, Marriage, Parentage, Role, Tree }
 
 // With a role, `one` is the parent of `other`. With none, they're married.
-data Found { one: Text, other: Text, role: Role?, evidence: Evidence }
+data Found { one: Text, other: Text, role: Role?, is_adoption: Bool, evidence: Evidence }
 
 // Half are for the people of a link that's there.
 fn random_record(edit rng: random.Rng, family: Family) -> Found {
@@ -24,12 +24,13 @@ fn random_record(edit rng: random.Rng, family: Family) -> Found {
   (one, other) = pairs[rng.below(pairs.size)]
   source: Text? = if rng.below(2) == 0 { none } else { "Book: {rng.below(100)}" }
   evidence = Evidence { kind: "{1 + rng.below(9)}", source }
-  Found { one, other, role: Role.all.get(rng.below(3)), evidence }
+  Found { one, other, role: Role.all.get(rng.below(3)), is_adoption: rng.below(3) == 0, evidence }
 }
 
 fn Found.written(self) -> Text {
-  link =
-    @role.map(role => "{@one} as {role.name} of {@other}") else "marriage of {@one} and {@other}"
+  sort = if @is_adoption { "adoptive " } else { "" }
+  link = @role.map(role => "{@one} as {sort}{role.name} of {@other}")
+    else "marriage of {@one} and {@other}"
   "{link}: {@evidence.kind}{@evidence.source.map(source => ": {source}") else ""}"
 }
 
@@ -52,10 +53,12 @@ fn Family.enter_parentage(edit self, found: Found, role: Role) -> Text? {
     if link.adopted { adoptions.push(at) } else { births.push(at) }
   }
 
-  existing = (births + adoptions).first().map(at => Int(at))
+  fitting = if found.is_adoption { adoptions } else { births + adoptions }
+  existing = fitting.first().map(at => Int(at))
   if existing is none {
-    if is_adopter { return none }
-    @parentages.push(Parentage { child: found.other, parent: found.one, role })
+    if is_adopter and not found.is_adoption { return none }
+    adopted = found.is_adoption
+    @parentages.push(Parentage { child: found.other, parent: found.one, role, adopted })
   }
 
   at = existing else (@parentages.size - 1)
