@@ -2,10 +2,6 @@
 
 ## Open questions about the spec
 Each is decided for now as it says.
-- **How is a record given for an adoption?** As "I4 as father of I3". The ticket has no form "as adoptive
-  father of", so that's refused. If the tree has him only as an adoptive father, the record joins
-  that link, which stays an adoption, by rule 12. If it has him both ways, the record joins the birth link.
-  A new parentage is always a birth, so an adoption that the tree lacks still has to be entered in the file.
 - **Which marriage does a record join, if the couple have several?** If they differ in date or divorce,
   the record is refused, by rule 11, since it can't say which it's for. Of links that differ only in
   their evidence, it joins the first.
@@ -34,6 +30,7 @@ Each is decided for now as it says.
 13. An added record is worth no more than the same record in the applicant's tree.
 14. Every record given is either listed in the report or refused.
 15. With no `--record`, the tree is judged just as the applicant sent it.
+16. A record given for an adoption never strengthens or makes a birth link.
 
 ## Other rules
 - The applicant's own surname needs no record. That line has no links, so it has no weakest link and

@@ -111,19 +111,21 @@ repeated, for a tree in JSON or GEDCOM.
     tmp/main examples/society.json examples/isla.json \
       --record "duncan as father of john: parish register: Luss baptisms, 1894"
 
-The link comes first, by ids: `A as father of B`, `A as mother of B`, or `marriage of A and B` in either
-order. After the first colon comes one of the society's kinds of evidence, spelt exactly. Anything after a
+The link comes first, by ids: `A as father of B`, `A as mother of B`, `A as adoptive father of B`,
+`A as adoptive mother of B`, or `marriage of A and B` in either order.
+After the first colon comes one of the society's kinds of evidence, spelt exactly. Anything after a
 second colon is the source, unless it's blank. Space around each part is ignored.
 
 The record joins that link's evidence, after what's there. If the tree lacks the link, it's added after the
-other parentages or marriages, as a birth, or as a marriage with no date or divorce. After the classes, the
-report lists the records in the order given, and marks one that made its link with `<- new link`:
+other parentages or marriages, as a birth, an adoption, or a marriage with no date or divorce. After the classes,
+the report lists the records in the order given, and marks one that made its link with `<- new link`:
 
     Records added:
       Duncan MacFarlane [duncan] as father of John McFarlane [john]: parish register (Luss baptisms, 1894)
 
-For a parent whom the tree has only by adoption, write `as father of` or `as mother of` too, and the link
-stays an adoption. A record for an adoption that the tree lacks has to be entered in the file.
+The adoptive forms join only an adoptive link in that role. If there's none they add one, even for a step or
+foster parent, and leave any birth link alone. The plain forms mean the birth link, or the adoptive link if
+that's all the tree has, and it stays an adoption.
 
 A record that can't be used is quoted, with exit code 2 and no report. That's one with another form, an
 unknown id or an unknown kind, one that would make a birth link for a parent who's marked as adoptive, step,
@@ -214,8 +216,9 @@ Of added records, once their text has been read:
   source. The people are unchanged. With no records, the whole tree is unchanged.
 - Each record changes just one link, which has the people and the role that it names. That link gains the
   record after its other evidence and is otherwise as it was, or it's new and has no other evidence.
-- A record never makes a new parentage for a parent and child whom the tree, as it was read, marks as
-  adoptive, step, foster or the like. Nor does it make a second marriage for a couple who have one there,
+- A record given for an adoption changes only an adoptive link, so it never strengthens or makes a birth link.
+- No other record makes a new parentage for a parent and child whom the tree, as it was read, marks as
+  adoptive, step, foster or the like. Nor does one make a second marriage for a couple who have one there,
   even if they divorced.
 
 The proofs stop here:

@@ -1,12 +1,15 @@
 // Records that the genealogist has found, which she adds to an applicant's tree.
 import unicode
 import ./society { Society }
-import ./tree { Evidence, Link, Role, Tree, UnlinkedParent, has_id }
+import ./tree { Bond, Evidence, Link, Role, Tree, UnlinkedParent, has_id }
 
 data Record { link: LinkName, evidence: Evidence }
 
 // A link, by its people's ids.
-type LinkName = parentage(parent: Text, role: Role, child: Text) | marriage(Text, Text)
+type LinkName =
+  | parentage(parent: Text, role: Role, child: Text)
+  | adoption(parent: Text, role: Role, child: Text)
+  | marriage(Text, Text)
 
 // `record` is just as it was given.
 pub data Refusal { record: Text, reason: Reason }
@@ -21,7 +24,7 @@ pub type Reason =
 pub Refusal is Shown {
   fn text(self) -> Text {
     why: Text = match @reason {
-      :wrong_form => "it must be \"ID as father of ID\", \"ID as mother of ID\" or \"marriage of ID and ID\", then a colon and a kind of evidence"
+      :wrong_form => "it must be \"ID as father of ID\", \"ID as mother of ID\", \"ID as adoptive father of ID\", \"ID as adoptive mother of ID\" or \"marriage of ID and ID\", then a colon and a kind of evidence"
       :unknown_person(id) => "nobody has the id \"{id}\""
       :unknown_kind(kind) => "\"{kind}\" isn't one of the society's kinds of evidence"
       :not_by_birth => "the tree marks that parent as step, foster, adoptive or the like, so a birth link has to be entered there"
@@ -63,7 +66,8 @@ fn add_one(society: Society, edit family: Tree, written: Str) fails Reason {
   // A record never gives an adoptive, step or foster parent a birth link, nor a divorced couple a
   // marriage that still stands.
   claim if succeeds and family.added.last() is some(added) and added.made_link {
-    not overrules(family.links[added.link], old family)
+    parse(written)?.link is some(:adoption(_, _, _))
+      or not overrules(family.links[added.link], old family)
   }
 
   Record { link, evidence } = parse(written) else fail Reason.wrong_form
@@ -72,6 +76,8 @@ fn add_one(society: Society, edit family: Tree, written: Str) fails Reason {
   match link {
     :parentage(parent, role, child) =>
       add_parentage(edit family, person(family, parent), role, person(family, child), evidence)
+    :adoption(parent, role, child) =>
+      add_adoption(edit family, person(family, parent), role, person(family, child), evidence)
     :marriage(one, other) =>
       add_marriage(edit family, person(family, one), person(family, other), evidence)
   }
@@ -84,6 +90,7 @@ spec fn is_named(family: Tree, link: Link, name: LinkName) -> Bool {
   match name {
     :parentage(parent, role, child) =>
       ids == (parent, child) and link.bond is :parentage(own_role, _) and own_role == role
+    :adoption(parent, role, child) => ids == (parent, child) and link.bond == :parentage(role, true)
     :marriage(one, other) =>
       not link.is_parentage() and (ids == (one, other) or ids == (other, one))
   }
@@ -112,21 +119,28 @@ fn person(family: Tree, id: Str) -> Size fails Reason {
   family.people.find_where(each => each.id == id) else fail Reason.unknown_person(id)
 }
 
-// A record can't say that it's for an adoption. So it joins an adoptive link if there's no birth
-// link, since a new one would let the adoption pass for a birth.
+// A record that doesn't mention an adoption still joins an adoptive link if there's no birth link,
+// since a new one would let the adoption pass for a birth.
 fn add_parentage(edit family: Tree, parent: Size, role: Role, child: Size, evidence: Evidence)
     fails Reason {
   for is_adoption in [false, true] {
-    at = family.links.find_where(
-      link => link.from == child
-        and link.to == parent
-        and link.bond == :parentage(role, is_adoption)
-    ) else continue
+    at = find_link(family, child, parent, :parentage(role, is_adoption)) else continue
     return family.add_record(at, evidence)
   }
 
   if is_other_parent(family, parent, child) { fail Reason.not_by_birth }
   family.add_link(child, parent, :parentage(role, false), evidence)
+}
+
+fn add_adoption(edit family: Tree, parent: Size, role: Role, child: Size, evidence: Evidence) {
+  bond = Bond.parentage(role, true)
+  at = find_link(family, child, parent, bond)
+    else return family.add_link(child, parent, bond, evidence)
+  family.add_record(at, evidence)
+}
+
+fn find_link(family: Tree, from: Size, to: Size, bond: Bond) -> Size? {
+  family.links.find_where(link => link.from == from and link.to == to and link.bond == bond)
 }
 
 // Whether the tree has them, in either role, as a parent who isn't one by birth.
@@ -171,6 +185,11 @@ fn parse_link(written: Str) -> LinkName? {
   for role in Role.all {
     (parent, some(child)) = written.cut_text(" as {role.name} of ") else continue
     return :parentage(unicode.trim(parent), role, unicode.trim(child))
+  }
+
+  for role in Role.all {
+    (parent, some(child)) = written.cut_text(" as adoptive {role.name} of ") else continue
+    return :adoption(unicode.trim(parent), role, unicode.trim(child))
   }
 
   couple = try written.strip_prefix("marriage of ")

@@ -9,6 +9,7 @@ test "a record has a link, a kind and perhaps a source" {
 
   expect parse("I5 as mother of I3: census")
     == Record { link: :parentage("I5", :mother, "I3"), evidence: Evidence { kind: "census" } }
+  expect parse("I5 as adoptive mother of I3: census")?.link == :adoption("I5", :mother, "I3")
   expect parse("marriage of I9 and I1: census")?.link == :marriage("I9", "I1")
 }
 
@@ -37,7 +38,8 @@ test "no other form is read" {
     " as father of b: census",
     "a as parent of b: census",
     "a as Father of b: census",
-    "a as adoptive father of b: census",
+    "a as adoptive parent of b: census",
+    "a as foster father of b: census",
     "a and b: census",
     "marriage of a: census",
     "marriage of a and : census",
