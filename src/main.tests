@@ -786,3 +786,15 @@ test "an adoption order makes an adoptive link for a foster father" with scenari
   arguments = with_records(["I3 as adoptive father of I1: court record: Adoption order"], as_ann)
   expect_case("new_adoption.ged", arguments, rules: blood_and_full())
 }
+
+test "a record doesn't make a birth parent of a foster family's second husband" with scenarios {
+  record = "I3 as father of I1: court record"
+  message = "\"{record}\": the tree marks that parent as step, foster"
+  expect_refusal(case_file("two_husbands.ged"), with_records([record], as_ann), message)
+}
+
+test "a record doesn't undo the divorce of two wives" with scenarios {
+  record = "marriage of I1 and I3: statutory register"
+  message = "\"{record}\": the tree has those two in a family with a divorce"
+  expect_refusal(case_file("two_wives.ged"), with_records([record], as_ann), message)
+}
