@@ -16,7 +16,7 @@ data Pointer { to: Int, marks: List<(Text, Text)> }
 data Event { tag: Text, is_denied: Bool, family: Int?, by: Text, citations: List<Int> }
 
 data Individual { families: List<Pointer>, events: List<Event> }
-data Household { husband: Int?, wife: Int?, children: List<Pointer> }
+data Household { husbands: List<Int>, wives: List<Int>, event: Text, children: List<Pointer> }
 data Drawn { people: List<Individual>, families: List<Household> }
 
 fn pick(edit rng: random.Rng, choices: [Str]) -> Text { choices[rng.below(choices.size)] }
@@ -57,8 +57,9 @@ fn random_file(edit rng: random.Rng) -> Drawn {
       events: List.filled_by(rng.below(4), _ => random_event(edit rng)),
     }),
     families: List.filled_by(missing, _ => Household {
-      husband: random_optional_id(edit rng),
-      wife: random_optional_id(edit rng),
+      husbands: List.filled_by(rng.below(4), _ => random_id(edit rng)),
+      wives: List.filled_by(rng.below(3), _ => random_id(edit rng)),
+      event: pick(edit rng, ["ENGA", "MARR", "DIV", "ANUL", "DIV N"]),
       children: random_pointers(edit rng),
     }),
   }
@@ -73,10 +74,16 @@ fn Event.names(self, family: Int, role: Role) -> Bool {
 
 fn gives_no_link(value: Str) -> Bool { value == "Step" or value == "foster" }
 
-fn Drawn.parent(self, family: Int, role: Role) -> Int? {
-  parent = if role == :father { @families[family].husband } else { @families[family].wife }
-  if parent == missing { none } else { parent }
+fn Drawn.partners(self, family: Int, role: Role) -> List<Int> {
+  given = if role == :father { @families[family].husbands } else { @families[family].wives }
+  given.filter(person => person != missing)
 }
+
+fn Drawn.parent(self, family: Int, role: Role) -> Int? {
+  @partners(family, role).first().map(person => Int(person))
+}
+
+fn Household.is_divorced(self) -> Bool { @event == "DIV" or @event == "ANUL" }
 
 fn Drawn.pointers(self, family: Int, child: Int) -> List<Pointer> {
   @families[family].children.filter(pointer => pointer.to == child)
@@ -140,6 +147,14 @@ fn Drawn.links(self) -> List<tree.Link> {
     }
   }
 
+  for family, household in @families {
+    if household.event != "MARR" and not household.is_divorced() { continue }
+    husband = @parent(family, :father) else continue
+    wife = @parent(family, :mother) else continue
+    bond = tree.Bond.marriage(none, household.is_divorced())
+    links.push(tree.Link { from: Size(husband), to: Size(wife), bond, evidence: [] })
+  }
+
   links
 }
 
@@ -184,10 +199,12 @@ fn Drawn.written(self) -> Written {
   for at in 0..missing {
     file.add("0 @F{at}@ FAM")
     file.add_pointers("1 CHIL @I", @families[at].children)
-    if @families[at].wife is some(wife) { file.add("1 WIFE @I{wife}@", wife == missing) }
-    if @families[at].husband is some(husband) {
-      file.add("1 HUSB @I{husband}@", husband == missing)
+    for wife in @families[at].wives { file.add("1 WIFE @I{wife}@", wife != @parent(at, :mother)) }
+    for husband in @families[at].husbands {
+      file.add("1 HUSB @I{husband}@", husband != @parent(at, :father))
     }
+
+    file.add("1 {@families[at].event}")
 
     file.add("0 @I{at}@ INDI")
     for event in @people[at].events { file.add_event(self, at, event) }
@@ -221,7 +238,7 @@ test "parentages, their evidence and the unused lines agree with the model" (see
 fn Drawn.is_marked(self, parent: Int, child: Int) -> Bool {
   [0, 1, 2].any(
     family => Role.all.any(
-      role => @parent(family, role) == parent
+      role => @partners(family, role).has(parent)
         and (@is_adoption(family, child, role) == true
           or @marks(family, child, role).any(mark => gives_no_link(mark.1)))
     )
@@ -245,6 +262,38 @@ test "a record makes a birth link just for a parent who isn't marked otherwise" 
 
       expect amended.links.size == family.links.size + if is_linked { 0 } else { 1 }
       expect is_linked or not drawn.is_marked(parent, child)
+    }
+  }
+}
+
+fn Drawn.are_divorced(self, one: Int, other: Int) -> Bool {
+  one != other and [0, 1, 2].any(family => {
+    partners = @partners(family, :father) + @partners(family, :mother)
+    @families[family].is_divorced() and partners.has(one) and partners.has(other)
+  })
+}
+
+test "a record makes a marriage just for two who share no family with a divorce" (seed: u64) {
+  var rng = random.new(seed)
+  drawn = random_file(edit rng)
+  family = drawn.written().reading().tree
+  for one in 0..missing {
+    for other in 0..missing {
+      theirs =
+        drawn.links().filter(link => not link.is_parentage() and link.other_than(one) == other)
+      is_refused = if theirs.is_empty() {
+        drawn.are_divorced(one, other)
+      } else {
+        theirs.any(link => link.bond != theirs[0].bond)
+      }
+
+      record = "marriage of I{one} and I{other}: 1"
+      amended = records.add(samples.society_with([]), family, [record]) catch _ {
+        expect is_refused
+        continue
+      }
+
+      expect not is_refused and amended.added[0].made_link == theirs.is_empty()
     }
   }
 }
