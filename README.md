@@ -131,6 +131,9 @@ A record that can't be used is quoted, with exit code 2 and no report. That's on
 unknown id or an unknown kind, one that would make a birth link for a parent who's marked as adoptive, step,
 foster or the like, and one for a couple whose marriages differ in date or divorce.
 
+A GEDCOM family's further HUSB or WIFE has no link, but counts as marked just as if they had come first. A
+record is also refused if it would make a new marriage between any two HUSBs or WIFEs of a family with DIV or ANUL.
+
 ## The library
 In another project, run `stet add DIR clan/clan_evidence`, where DIR is this folder.
 [clan_evidence.stet](clan_evidence.stet) lists what you can then use.
@@ -219,11 +222,11 @@ Of added records, once their text has been read:
 - A record given for an adoption changes only an adoptive link, so it never strengthens or makes a birth link.
 - No other record makes a new parentage for a parent and child whom the tree, as it was read, marks as
   adoptive, step, foster or the like. Nor does one make a second marriage for a couple who have one there,
-  even if they divorced.
+  even if they divorced, or a marriage for two whom it has in a family with a divorce.
 
 The proofs stop here:
-- They cover the tree as it was read, and not what was dropped from the file. A GEDCOM family's second HUSB
-  or WIFE is dropped, so a record can get round that person's adoption, fostering or divorce.
+- They cover the tree as it was read. That it keeps the marks and the divorce of a GEDCOM family's further
+  HUSB or WIFE is only tested.
 - An added record should be worth no more than the same record in the tree, but that's only tested. So are
   reading its text, which records are refused, and which link it joins if its two people have several. So is
   the rest of a new link: that the tree lacked it, where it goes, the spouses' order, and that it has no
@@ -275,11 +278,14 @@ On drawn GEDCOM files:
 - That nothing marked adopted, step or foster becomes a birth link, that a record strengthens only the
   parentages that it's cited for, and which of those lines are listed as not used. These are compared with
   a model, on files whose marks disagree and whose pointers may lead nowhere.
+- That a birth or a death is narrowed to just the days that its baptisms or burials allow, how it's written,
+  and which dates are listed as not used. These are compared with a model on the real calendar.
 
 On drawn records:
 - That they give the links and the report that entering them in the file by hand would, for JSON and
   GEDCOM, and that each is listed in that report or refused. These are compared with a model.
-- That on tangled GEDCOM files, a record makes a birth link just for a parent who isn't marked otherwise.
+- That on tangled GEDCOM files, a record makes a birth link just for a parent who isn't marked otherwise, and
+  a marriage just for two who share no family with a divorce, however many HUSBs and WIFEs it has.
 
 By examples:
 - GEDCOM's syntax, names, dates and marriages, the words of a title, the form of a record, and the

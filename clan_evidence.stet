@@ -84,7 +84,8 @@ pub type TreeMistake = tree.Mistake
 // What goes with a GEDCOM file, and what's read from it.
 pub type Application = gedcom.Application
 pub type Approved = gedcom.Approved
-pub type UnlinkedParent = tree.UnlinkedParent
+pub type Unlinked = tree.Unlinked
+pub type UnlinkedParents = tree.UnlinkedParents
 pub type Reading = gedcom.Reading
 pub type UnusedLine = unused.UnusedLine
 pub type GedcomMistake = syntax.Mistake

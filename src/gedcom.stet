@@ -9,7 +9,7 @@ import ./gedcom/sources { Sources }
 import ./gedcom/syntax
 import ./gedcom/unused { Unused, UnusedLine }
 import ./society { Society }
-import ./tree { Person, Submission, Tree }
+import ./tree { Person, Submission, Tree, Unlinked }
 
 // What a JSON tree says of itself, and a GEDCOM file can't. Ids are written without their @s.
 pub data Application { applicant: Text, applied: time.Date, approved: List<Approved> = [] }
@@ -63,7 +63,8 @@ pub fn read(society: Society, source: [u8], application: Application) -> Reading
   }
 
   approve(edit submission.people, application.approved)
-  Reading { tree: Tree.of(submission).with_unlinked(parents.unlinked), unused: unused.list() }
+  unlinked = Unlinked { parents: parents.unlinked, divorced: marriages.unlinked_divorces(contents) }
+  Reading { tree: Tree.of(submission).with_unlinked(unlinked), unused: unused.list() }
 }
 
 fn approve(edit everyone: List<Person>, approved: [Approved]) {

@@ -1,7 +1,7 @@
 // Records that the genealogist has found, which she adds to an applicant's tree.
 import unicode
 import ./society { Society }
-import ./tree { Bond, Evidence, Link, Role, Tree, UnlinkedParent, has_id }
+import ./tree { Bond, Evidence, Link, Role, Tree }
 
 data Record { link: LinkName, evidence: Evidence }
 
@@ -20,6 +20,7 @@ pub type Reason =
   | unknown_kind(Text)
   | not_by_birth
   | several_marriages
+  | divorced
 
 pub Refusal is Shown {
   fn text(self) -> Text {
@@ -29,6 +30,7 @@ pub Refusal is Shown {
       :unknown_kind(kind) => "\"{kind}\" isn't one of the society's kinds of evidence"
       :not_by_birth => "the tree marks that parent as step, foster, adoptive or the like, so a birth link has to be entered there"
       :several_marriages => "the couple have marriages that differ in date or divorce, so enter it in the tree, under the one that it's for"
+      :divorced => "the tree has those two in a family with a divorce, so their marriage has to be entered there"
     }
 
     "can't use the record \"{@record}\": {why}"
@@ -98,13 +100,14 @@ spec fn is_named(family: Tree, link: Link, name: LinkName) -> Bool {
 
 // Whether a new link would get round what the tree already says of its two people.
 spec fn overrules(new: Link, family: Tree) -> Bool {
+  from = family.people.get(new.from) else return false
+  to = family.people.get(new.to) else return false
   if new.is_parentage() {
     any link in family.links {
       (link.from, link.to) == (new.from, new.to) and link.bond is :parentage(_, true)
     }
-      or any marked in family.unlinked {
-        has_id(family.people, new.from, marked.child)
-          and has_id(family.people, new.to, marked.parent)
+      or any marked in family.unlinked.parents {
+        marked.children.has(from.id) and marked.parents.has(to.id)
       }
   } else {
     any link in family.links {
@@ -112,6 +115,9 @@ spec fn overrules(new: Link, family: Tree) -> Bool {
         and ((link.from, link.to) == (new.from, new.to)
           or (link.to, link.from) == (new.from, new.to))
     }
+      or any partners in family.unlinked.divorced {
+        new.from != new.to and partners.has(from.id) and partners.has(to.id)
+      }
   }
 }
 
@@ -145,8 +151,10 @@ fn find_link(family: Tree, from: Size, to: Size, bond: Bond) -> Size? {
 
 // Whether the tree has them, in either role, as a parent who isn't one by birth.
 fn is_other_parent(family: Tree, parent: Size, child: Size) -> Bool {
-  ids = UnlinkedParent { child: family.people[child].id, parent: family.people[parent].id }
-  family.unlinked.has(ids)
+  family.unlinked.parents.any(
+    marked => marked.children.has(family.people[child].id)
+      and marked.parents.has(family.people[parent].id)
+  )
     or family.links.any(
       link => link.from == child and link.to == parent and link.bond is :parentage(_, true)
     )
@@ -154,13 +162,23 @@ fn is_other_parent(family: Tree, parent: Size, child: Size) -> Bool {
 
 // Nor can a record say which of a couple's marriages it's for, and it mustn't strengthen another.
 fn add_marriage(edit family: Tree, one: Size, other: Size, evidence: Evidence) fails Reason {
-  at = family.links.find_where(link => marries(link, one, other))
-    else return family.add_link(one, other, :marriage(none, false), evidence)
+  at = family.links.find_where(link => marries(link, one, other)) else {
+    if share_a_divorce(family, one, other) { fail Reason.divorced }
+    return family.add_link(one, other, :marriage(none, false), evidence)
+  }
+
   if family.links.any(link => marries(link, one, other) and link.bond != family.links[at].bond) {
     fail Reason.several_marriages
   }
 
   family.add_record(at, evidence)
+}
+
+fn share_a_divorce(family: Tree, one: Size, other: Size) -> Bool {
+  one != other
+    and family.unlinked.divorced.any(
+      partners => partners.has(family.people[one].id) and partners.has(family.people[other].id)
+    )
 }
 
 fn marries(link: Link, one: Size, other: Size) -> Bool {

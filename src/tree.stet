@@ -56,8 +56,12 @@ pub fn Link.other_than(self, person: Size) -> Size? {
 // A record that didn't come from the applicant. `link` is a position in the tree's links.
 pub data AddedRecord { link: Size, evidence: Evidence, made_link: Bool }
 
-// Someone whom a GEDCOM file marks as a child's step or foster parent, or the like, by their ids.
-pub data UnlinkedParent { child: Text, parent: Text }
+// What a GEDCOM file says of people whom it doesn't link, by their ids. Each list in `divorced` has
+// the HUSBs and WIFEs of a family with a divorce.
+pub data Unlinked { parents: List<UnlinkedParents> = [], divorced: List<List<Text>> = [] }
+
+// Each of the parents is marked as a step, foster or adoptive one of each child, or the like.
+pub data UnlinkedParents { parents: List<Text>, children: List<Text> }
 
 // A submission whose ids have been looked up. Its links are the parentages and then the marriages.
 pub type Tree {
@@ -66,14 +70,12 @@ pub type Tree {
   pub readonly people: List<Person>,
   pub readonly links: List<Link>,
   pub readonly added: List<AddedRecord> = [],  // in the order given
-  pub readonly unlinked: List<UnlinkedParent> = [],
+  pub readonly unlinked: Unlinked = Unlinked {},
 }
   claim @applicant < @people.size
   claim every link in @links { link.from < @people.size and link.to < @people.size }
 
-pub fn Tree.with_unlinked(take self, take unlinked: List<UnlinkedParent>) -> Tree {
-  Tree { ..self, unlinked }
-}
+pub fn Tree.with_unlinked(take self, take unlinked: Unlinked) -> Tree { Tree { ..self, unlinked } }
 
 // Adds a record to a link's evidence, after what's there.
 pub fn Tree.add_record(edit self, link: Size, evidence: Evidence) {

@@ -8,6 +8,7 @@ pub type File {
   pub readonly records: [Item],
   positions: Map<Str, Size>,
   couples: Map<Size, Couple>,
+  further: Map<(Size, Role), List<Size>>,  // a family's other HUSBs or WIFEs, if it has any
 }
 
 pub data Couple { husband: Size?, wife: Size? }
@@ -17,13 +18,13 @@ pub fn Couple.parent(self, role: Role) -> Size? {
 }
 
 pub fn File.of(records: [Item], edit unused: Unused) -> File {
-  var file = File { records, positions: Map(), couples: Map() }
+  var file = File { records, positions: Map(), couples: Map(), further: Map() }
   for at, record in records { file.positions[record.record] = at }
   for at, record in records {
     if record.tag != "FAM" { continue }
     couple = Couple {
-      husband: file.partner(record, "HUSB", edit unused),
-      wife: file.partner(record, "WIFE", edit unused),
+      husband: file.read_partners(at, :father, edit unused),
+      wife: file.read_partners(at, :mother, edit unused),
     }
 
     file.couples[at] = couple
@@ -48,13 +49,33 @@ pub fn File.couple(self, family: Size) -> Couple {
   @couples.get(family) else panic("every family has a Couple")
 }
 
-// GEDCOM allows a family one HUSB and one WIFE.
-fn File.partner(self, family: Item, tag: Str, edit unused: Unused) -> Size? {
+// The ids of a family's HUSBs or WIFEs.
+pub fn File.partners(self, family: Size, role: Role) -> List<Text> {
+  first = @couple(family).parent(role) else return []
+  var ids: List<Text> = [@id(first)]
+  ids += @further_partners(family, role)
+  ids
+}
+
+// The same without the first, who is the only one to be linked.
+pub fn File.further_partners(self, family: Size, role: Role) -> List<Text> {
+  people = @further.get((family, role)) else return []
+  people.map(person => copy @id(person))
+}
+
+// Returns the first, since GEDCOM allows a family one HUSB and one WIFE.
+fn File.read_partners(edit self, family: Size, role: Role, edit unused: Unused) -> Size? {
+  tag = if role == :father { "HUSB" } else { "WIFE" }
   var first: Size? = none
-  for item in family.items {
+  for item in @records[family].items {
     if item.tag != tag { continue }
     person = @follow(item, "INDI", edit unused) else continue
-    if first is none { first = person } else if first != person { unused.add(item) }
+    if first is none {
+      first = person
+    } else if first != person {
+      unused.add(item)
+      @further.get_or_insert((family, role), []).push(person)
+    }
   }
 
   first

@@ -1,8 +1,9 @@
 // The marriages that a file's families record.
-import ../tree { Evidence, Marriage }
+import ../tree { Evidence, Marriage, Role }
 import ./event_dates
 import ./file { Couple, File }
 import ./sources { Sources }
+import ./syntax { Item }
 import ./unused { Unused }
 
 pub fn read(file: File, sources: Sources, edit unused: Unused) -> List<Marriage> {
@@ -21,10 +22,24 @@ pub fn read(file: File, sources: Sources, edit unused: Unused) -> List<Marriage>
     marriages.push(Marriage {
       spouses: (file.id(husband), file.id(wife)),
       date,
-      divorced: record.has_event(["DIV", "ANUL"]),
+      divorced: has_divorce(record),
       evidence,
     })
   }
 
   marriages
 }
+
+// The HUSBs and WIFEs of each family that has a divorce, and more of them than its marriage shows.
+pub fn unlinked_divorces(file: File) -> List<List<Text>> {
+  var divorced = List<List<Text>>()
+  for family, record in file.records {
+    if record.tag != "FAM" or not has_divorce(record) { continue }
+    if Role.all.all(role => file.further_partners(family, role).is_empty()) { continue }
+    divorced.push(Role.all.flat_map(role => file.partners(family, role)))
+  }
+
+  divorced
+}
+
+fn has_divorce(family: Item) -> Bool { family.has_event(["DIV", "ANUL"]) }

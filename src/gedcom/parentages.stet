@@ -1,5 +1,5 @@
 // The links between children and parents, from both the families' records and the children's.
-import ../tree { Evidence, Parentage, Role, UnlinkedParent }
+import ../tree { Evidence, Parentage, Role, UnlinkedParents }
 import ./file { File }
 import ./kinship { Mark, Place, Relationship }
 import ./sources { Sources }
@@ -10,11 +10,12 @@ import ./unused { Unused }
 const child_events: List<Str> = ["BIRT", "CHR", "BAPM", "ADOP"]
 
 // `links` are in the file's order of families, and then of people, with the father first.
-pub data Parentages { links: List<Parentage>, unlinked: List<UnlinkedParent> }
+pub data Parentages { links: List<Parentage>, unlinked: List<UnlinkedParents> }
 
 pub fn read(file: File, sources: Sources, edit unused: Unused) -> Parentages {
   in_families = marks_in_families(file, edit unused)
-  var links = List<(Place, Parentage)>(), unlinked = List<UnlinkedParent>()
+  var links = List<(Place, Parentage)>()
+  var not_by_birth = Map<(Size, Role, Relationship), List<Text>>()
   for child, record in file.records {
     if record.tag != "INDI" { continue }
     settled = kinship.settle(in_families[child] + own_marks(file, child, edit unused))
@@ -26,11 +27,11 @@ pub fn read(file: File, sources: Sources, edit unused: Unused) -> Parentages {
 
     cited = evidence_by_place(file, sources, child, settled, edit unused)
     for place, relationship in settled {
-      if relationship == :no_link {
-        unlinked.push(UnlinkedParent { child: file.id(child), parent: file.id(place.parent) })
-        continue
+      if relationship != :birth {
+        not_by_birth.get_or_insert((place.family, place.role, relationship), []).push(record.record)
       }
 
+      if relationship == :no_link { continue }
       parentage = Parentage {
         child: file.id(child),
         parent: file.id(place.parent),
@@ -44,7 +45,21 @@ pub fn read(file: File, sources: Sources, edit unused: Unused) -> Parentages {
   }
 
   links.sort_by(((place, _)) => (place.family, place.child, Int(place.role)))
-  Parentages { links: links.map(((_, parentage)) => parentage), unlinked }
+
+  // A family's further HUSBs or WIFEs have the same marks as its first.
+  unlinked = not_by_birth.map(((family, role, relationship), children) => UnlinkedParents {
+    parents: if relationship == :no_link {
+      file.partners(family, role)
+    } else {
+      file.further_partners(family, role)
+    },
+    children,
+  })
+
+  Parentages {
+    links: links.map(((_, parentage)) => parentage),
+    unlinked: unlinked.filter(marked => not marked.parents.is_empty()),
+  }
 }
 
 fn evidence_by_place(
