@@ -798,3 +798,15 @@ test "a record doesn't undo the divorce of two wives" with scenarios {
   message = "\"{record}\": the tree has those two in a family with a divorce"
   expect_refusal(case_file("two_wives.ged"), with_records([record], as_ann), message)
 }
+
+test "a kind that begins with a stronger one counts as itself" with scenarios {
+  rules = example_society.replace(`"census": 50`, `"census": 50, "parish register: index only": 30`)
+  arguments = with_records([
+    "duncan as father of john: parish register: index only",
+    "john as father of jean: parish register: index only: Luss, 1931",
+    "walter as father of duncan: parish register: index only partly legible",
+  ])
+  scenarios.run(main, autostart: false, files: [("society", rules), ("tree", example_tree)], () => {
+    expect run_command(arguments) == CommandResult { stdout: case_file("index_only.txt") }
+  })
+}
