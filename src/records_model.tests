@@ -7,6 +7,7 @@ import ./gedcom { Application, Approved }
 import ./membership
 import ./records
 import ./report
+import ./samples
 import ./society { Society }
 import ./tree { Evidence, Marriage, Parentage, Role, Tree }
 
@@ -144,5 +145,30 @@ test "the drawn records have every outcome" {
   for _ in 0..300 { outcomes += check_random_records(edit rng) }
   for phrase in ["new link", "as adoptive", "marriage (", "marks that parent", "that differ"] {
     expect outcomes.contains(phrase)
+  }
+}
+
+// Few words, so that one phrase often begins with another.
+fn random_phrase(edit rng: random.Rng) -> Text {
+  var phrase: Text = ["a", "b", "ab"][rng.below(3)]
+  for _ in 0..rng.below(3) { phrase += [": a", ": b", ":a", " : a", " a"][rng.below(5)] }
+  phrase
+}
+
+test "a record is of the longest kind that's spelt up to a colon or its end" (seed: u64) {
+  var rng = random.new(seed)
+  kinds = List.filled_by(8, _ => random_phrase(edit rng))
+  rules = Society { ..samples.society_with([]), evidence: Map.of(kinds, kind => (kind, u32(1))) }
+  family = samples.tree_of([samples.person("me"), samples.person("dad")], [])
+  for given in kinds {
+    written = if rng.below(2) == 0 { copy given } else { "{given}: {random_phrase(edit rng)}" }
+    parts = written.split(':').list()
+    readings = List.filled_by(parts.size, at => Evidence {
+      kind: parts[..at + 1].join(":").trim(),
+      source: if at + 1 == parts.size { none } else { parts[at + 1..].join(":").trim() },
+    })
+
+    amended = records.add(rules, family, ["dad as father of me: {written}"])
+    expect amended.added[0].evidence == readings.last_where(reading => kinds.has(reading.kind))
   }
 }
