@@ -79,7 +79,7 @@ Each is decided for now as it says.
 
 In an added record:
 - Space around an id is ignored too. The link's own words, such as "as father of", have to be exact.
-- An id may have spaces in it. An id or a kind that has a colon can't be given, nor can an id with
+- An id may have spaces in it. An id that has a colon can't be given, nor can an id with
   "and" between spaces be the first spouse.
 - A link that can't be true, such as someone's marriage to themselves, isn't refused. It's added and
   listed, and then set aside like any other.

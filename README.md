@@ -113,8 +113,9 @@ repeated, for a tree in JSON or GEDCOM.
 
 The link comes first, by ids: `A as father of B`, `A as mother of B`, `A as adoptive father of B`,
 `A as adoptive mother of B`, or `marriage of A and B` in either order.
-After the first colon comes one of the society's kinds of evidence, spelt exactly. Anything after a
-second colon is the source, unless it's blank. Space around each part is ignored.
+After the first colon comes one of the society's kinds of evidence: the longest that's spelt there exactly, and
+ends at a colon or the record's end. Anything after that colon is the source, unless it's blank. Space around
+each part is ignored.
 
 The record joins that link's evidence, after what's there. If the tree lacks the link, it's added after the
 other parentages or marriages, as a birth, an adoption, or a marriage with no date or divorce. After the classes,
@@ -244,8 +245,6 @@ The proofs stop here:
 - The report and the exit code are only tested. So is the reason that's given where a person or a link is
   impossible, with the link that it's counted back from.
 
-[REVIEWS.md](REVIEWS.md) has two known bugs in what isn't proved of added records.
-
 ## What's checked on every call
 - A link is set aside as part of a loop only if it's really in one, of links that their dates allow and
   that are no weaker. A library without proofs finds the loops, and a proved check stops the program if
@@ -284,6 +283,7 @@ On drawn GEDCOM files:
 On drawn records:
 - That they give the links and the report that entering them in the file by hand would, for JSON and
   GEDCOM, and that each is listed in that report or refused. These are compared with a model.
+- That the longest kind is taken, where kinds have colons and begin with each other.
 - That on tangled GEDCOM files, a record makes a birth link just for a parent who isn't marked otherwise, and
   a marriage just for two who share no family with a divorce, however many HUSBs and WIFEs it has.
 

@@ -45,7 +45,7 @@ pub fn add(society: Society, take family: Tree, records: [Text]) -> Tree fails R
     result.has_same_people(old family)
       and result.added.size == (old family).added.size + records.size
       and every at, record in records {
-        result.added[(old family).added.size + at].evidence == parse(record)?.evidence
+        result.added[(old family).added.size + at].evidence == parse(society, record)?.evidence
       }
   }
 
@@ -59,7 +59,7 @@ pub fn add(society: Society, take family: Tree, records: [Text]) -> Tree fails R
 fn add_one(society: Society, edit family: Tree, written: Str) fails Reason {
   claim if succeeds {
     family.is_amendment(old family)
-      and parse(written) is some(record)
+      and parse(society, written) is some(record)
       and family.added.last() is some(added)
       and added.evidence == record.evidence
       and is_named(family, family.links[added.link], record.link)
@@ -68,11 +68,11 @@ fn add_one(society: Society, edit family: Tree, written: Str) fails Reason {
   // A record never gives an adoptive, step or foster parent a birth link, nor a divorced couple a
   // marriage that still stands.
   claim if succeeds and family.added.last() is some(added) and added.made_link {
-    parse(written)?.link is some(:adoption(_, _, _))
+    parse(society, written)?.link is some(:adoption(_, _, _))
       or not overrules(family.links[added.link], old family)
   }
 
-  Record { link, evidence } = parse(written) else fail Reason.wrong_form
+  Record { link, evidence } = parse(society, written) else fail Reason.wrong_form
   if not society.evidence.has(evidence.kind) { fail Reason.unknown_kind(evidence.kind) }
 
   match link {
@@ -186,17 +186,26 @@ fn marries(link: Link, one: Size, other: Size) -> Bool {
 }
 
 // Reads a record such as "I4 as father of I3: parish register: Luss baptisms, 1894".
-fn parse(written: Str) -> Record? {
+fn parse(society: Society, written: Str) -> Record? {
   (link, some(rest)) = written.cut(':') else return none
-  (kind, after_kind) = rest.cut(':')
-  source = unicode.trim(after_kind else "")
-  Record {
-    link: try parse_link(unicode.trim(link)),
-    evidence: Evidence {
-      kind: unicode.trim(kind),
-      source: if source.is_empty() { none } else { source },
-    },
-  }
+  Record { link: try parse_link(unicode.trim(link)), evidence: parse_evidence(society, rest) }
+}
+
+// A kind may have colons of its own. One that isn't the society's is taken to end at the first.
+fn parse_evidence(society: Society, written: Str) -> Evidence {
+  (_, text) = unicode.split_prefix_where(written, c => c.is_space())
+  society.evidence
+      .filter_map((kind, _) => as_kind(kind, text))
+      .max_by(evidence => evidence.kind.size)
+    else Evidence { kind: unicode.trim(text.cut(':').0) }
+}
+
+// Reads the kind, which has to be followed by a colon and any source, or else by nothing.
+fn as_kind(kind: Str, written: Str) -> Evidence? {
+  (gap, rest) = (try written.strip_prefix(kind)).cut(':')
+  if not unicode.trim(gap).is_empty() { return none }
+  source = unicode.trim(rest else "")
+  Evidence { kind, source: if source.is_empty() { none } else { source } }
 }
 
 fn parse_link(written: Str) -> LinkName? {

@@ -1,21 +1,26 @@
 import ./samples { adoptive, evidence, father, marriage, mother, society_with, tree_of }
 import ./tree { Marriage, Parentage }
 
+fn parsed(written: Str) -> Record? {
+  known: Map<Text, u32> = Map.of_pairs([("parish register", 70), ("census", 50)])
+  parse(Society { ..society_with([]), evidence: known }, written)
+}
+
 test "a record has a link, a kind and perhaps a source" {
-  expect parse("I4 as father of I3: parish register: Luss baptisms, 1894") == Record {
+  expect parsed("I4 as father of I3: parish register: Luss baptisms, 1894") == Record {
     link: :parentage("I4", :father, "I3"),
     evidence: Evidence { kind: "parish register", source: "Luss baptisms, 1894" },
   }
 
-  expect parse("I5 as mother of I3: census")
+  expect parsed("I5 as mother of I3: census")
     == Record { link: :parentage("I5", :mother, "I3"), evidence: Evidence { kind: "census" } }
-  expect parse("I5 as adoptive mother of I3: census")?.link == :adoption("I5", :mother, "I3")
-  expect parse("marriage of I9 and I1: census")?.link == :marriage("I9", "I1")
+  expect parsed("I5 as adoptive mother of I3: census")?.link == :adoption("I5", :mother, "I3")
+  expect parsed("marriage of I9 and I1: census")?.link == :marriage("I9", "I1")
 }
 
 test "a source keeps its own colons, and a blank one is none" {
-  expect parse("a as father of b: census: 1901: Luss:")?.evidence.source == "1901: Luss:"
-  expect parse("a as father of b: census:{each("", "  ", "\u{a0}\t")}")?.evidence
+  expect parsed("a as father of b: census: 1901: Luss:")?.evidence.source == "1901: Luss:"
+  expect parsed("a as father of b: census:{each("", "  ", "\u{a0}\t")}")?.evidence
     == Evidence { kind: "census" }
 }
 
@@ -23,9 +28,9 @@ test "space around each part is ignored, and space inside an id is kept" {
   space = each("", "  ", "\t", "\u{a0}")
   evidence = Evidence { kind: "parish register", source: "Luss,  1894" }
   rest = "{space}:{space}parish register{space}:{space}Luss,  1894{space}"
-  expect parse("{space}old tom{space} as father of {space}wee tom{rest}")
+  expect parsed("{space}old tom{space} as father of {space}wee tom{rest}")
     == Record { link: :parentage("old tom", :father, "wee tom"), evidence }
-  expect parse("{space}marriage of {space}old tom{space} and {space}una{rest}")
+  expect parsed("{space}marriage of {space}old tom{space} and {space}una{rest}")
     == Record { link: :marriage("old tom", "una"), evidence }
 }
 
@@ -46,7 +51,7 @@ test "no other form is read" {
     "marriage (1992) of a and b: census",
     "census: a as father of b",
   )
-  expect parse(written) is none
+  expect parsed(written) is none
 }
 
 // The kinds of evidence are "1" to "9".
