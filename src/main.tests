@@ -810,3 +810,29 @@ test "a kind that begins with a stronger one counts as itself" with scenarios {
     expect run_command(arguments) == CommandResult { stdout: case_file("index_only.txt") }
   })
 }
+
+// Walter has an undated father, whose father is Walter's own grandson John.
+fn example_with_a_loop() -> Text {
+  parish = `"role": "father", "evidence": [{"kind": "parish register"}]}`
+  links = `, {"child": "walter", "parent": "old", `
+    + parish
+    + `, {"child": "old", "parent": "john", `
+    + parish
+  example_tree
+    .replace(`"1888"}`, `"1888"}, {"id": "old", "name": "Old MacFarlane"}`)
+    .replace(`"family tradition"}]}`, `"family tradition"}]}` + links)
+}
+
+test "a loop above a documented line loses only the link that the dates blame" with scenarios {
+  with_files(example_with_a_loop(), () => {
+    expect run_command(with_records(["duncan as father of john: parish register"]))
+      == CommandResult { stdout: case_file("loop_tied.txt") }
+  })
+}
+
+test "a loop above a documented line doesn't cost that line's weaker link" with scenarios {
+  census = `"1901, Arrochar"}`
+  with_files(example_with_a_loop().replace(census, census + `, {"kind": "testament"}`), () => {
+    expect run_command("society tree") == CommandResult { stdout: case_file("loop_stronger.txt") }
+  })
+}
