@@ -193,16 +193,86 @@ fn Family.is_current_marriage(self, hop: Hop) -> Bool {
 
 fn Family.is_possible(self, hop: Hop) -> Bool { hop.from != hop.to and @could_end_alike([[hop]]) }
 
-// Whether the hop is a parentage whose parent descends from the child, by some of `hops`.
-fn Family.closes_loop(self, hop: Hop, hops: [Hop]) -> Bool {
-  var ancestors = Set<Int>.of([hop.to])
+// The person, and all whom they descend from by some of `hops`.
+fn Family.ancestors(self, person: Int, hops: [Hop]) -> Set<Int> {
+  var ancestors = Set<Int>.of([person])
   for _ in @people {
     for each in hops {
       if not @is_marriage(each) and ancestors.has(each.from) { _ = ancestors.add(each.to) }
     }
   }
 
-  not @is_marriage(hop) and ancestors.has(hop.from)
+  ancestors
+}
+
+// Whether the hop is a parentage whose parent descends from the child, by some of `hops`.
+fn Family.closes_loop(self, hop: Hop, hops: [Hop]) -> Bool {
+  not @is_marriage(hop) and @ancestors(hop.to, hops).has(hop.from)
+}
+
+// The rating of the strongest line of `hops` that ends with `last`, or -1 if there's none.
+fn Family.best_rating(self, last: Hop, hops: [Hop]) -> Int {
+  for rating in reverse 0..@strength(last.link) + 1 {
+    strong = hops.filter(hop => @strength(hop.link) >= rating)
+    if last.from == 0 { return rating }
+    if @is_marriage(last) { break }
+    if strong.any(first => first.from == 0 and @ancestors(first.to, strong).has(last.from)) {
+      return rating
+    }
+  }
+
+  -1
+}
+
+fn Family.is_dated(self, person: Int) -> Bool {
+  @kindest_birth(person, [], :parent_too_young) != today
+    or @kindest_birth(person, [], :parent_too_old) is not none
+}
+
+// The link that the dates blame, if the hop is the weakest of a loop that touches no other as
+// strong.
+fn Family.blamed_for_loop(self, weakest: Hop, possible: [Hop]) -> Hop? {
+  strength = @strength(weakest.link)
+  strong = possible.filter(hop => @strength(hop.link) >= strength)
+  if not @closes_loop(weakest, strong) { return none }
+  ring = strong.filter(
+    hop => not @is_marriage(hop)
+      and @ancestors(weakest.to, strong).has(hop.from)
+      and @ancestors(hop.to, strong).has(weakest.from)
+  )
+  if Set.of(ring.map(hop => hop.from)).size < ring.size { return none }
+  if ring.count(hop => @is_dated(hop.from)) < 2 { return none }
+
+  entries = possible.filter(
+    hop => not ring.has(hop)
+      and ring.any(each => each.to == hop.to)
+      and @best_rating(hop, possible) >= 0
+  )
+  entry = if ring.any(hop => hop.from == 0) {
+    0
+  } else {
+    (try entries.min_by(hop => (-@best_rating(hop, possible), "{hop.to}"))).to
+  }
+
+  stretch = try @first_impossible_stretch(entry, ring)
+  oldest = stretch[stretch.size - 1]
+  if @best_rating(oldest, possible.filter(hop => hop != stretch[0])) > strength { return none }
+  oldest
+}
+
+// Tries every stretch that has nobody twice, and the shortest first.
+fn Family.first_impossible_stretch(self, entry: Int, ring: [Hop]) -> List<Hop>? {
+  var walk = List<Hop>()
+  for _ in 0..2 * ring.size {
+    person = walk.last()?.to else entry
+    walk += ring.filter(hop => hop.from == person)
+    for size in 1..ring.size {
+      stretch = copy walk.last_items(size)
+      if not @could_end_alike([stretch]) { return stretch }
+    }
+  }
+
+  none
 }
 
 // Every line from the applicant that ends with `last`, and uses only `kept` before that.
@@ -280,7 +350,14 @@ fn Family.spoils_the_rest(self, hop: Hop, lines: Lines, fitting: [Hop]) -> Bool 
   })
 }
 
-pub type Finding = usable | impossible | in_a_loop | along_line | between_lines | further_up
+pub type Finding =
+  | usable
+  | impossible
+  | ends_a_stretch
+  | in_a_loop
+  | along_line
+  | between_lines
+  | further_up
 
 // What should become of each link, but for lines that are only to blame together. A link is judged
 // by the lines that lead to it and by stronger ones, so `lines` can be taken from the library: if
@@ -288,15 +365,15 @@ pub type Finding = usable | impossible | in_a_loop | along_line | between_lines 
 fn Family.findings(self, lines: Lines) -> List<Finding> {
   hops = @hops()
   possible = hops.filter(hop => @is_possible(hop))
-  sound = possible.filter(
-    hop => not @closes_loop(
-      hop,
-      possible.filter(other => @strength(other.link) >= @strength(hop.link)),
-    )
+  blamed = possible.filter_map(hop => @blamed_for_loop(hop, possible))
+  left = possible.filter(hop => not blamed.has(hop))
+  sound = left.filter(
+    hop => not @closes_loop(hop, left.filter(other => @strength(other.link) >= @strength(hop.link)))
   )
   fitting = sound.filter(hop => @strongest(hop, lines).all(line => @could_end_alike([line])))
   hops.map(hop => {
     if not possible.has(hop) { return :impossible }
+    if blamed.has(hop) { return :ends_a_stretch }
     if not sound.has(hop) { return :in_a_loop }
     if not fitting.has(hop) { return :along_line }
 
@@ -410,6 +487,14 @@ test "a clash is counted back from a link whose dates make it so" (seed: u64) {
   var rng = random.new(seed)
   for _ in 0..10 {
     family = families.random_dated_line(edit rng)
+    _ = check_screening(family, screening.screen(family.society([]), family.tree()))
+  }
+}
+
+test "a loop loses the link that its dates blame, or else its weakest" (seed: u64) {
+  var rng = random.new(seed)
+  for _ in 0..10 {
+    family = families.random_loops(edit rng)
     _ = check_screening(family, screening.screen(family.society([]), family.tree()))
   }
 }

@@ -233,10 +233,52 @@ pub fn random_guesses(edit rng: random.Rng) -> Family {
   family
 }
 
+// A line whose last link leads back to someone on it. Most of its dates are in order.
+pub fn random_loop(edit rng: random.Rng) -> Family {
+  size = 4 + rng.below(5)
+  var family = Family { people: [], parentages: [], marriages: [] }
+  for at in 0..size {
+    near = 1980 - 30 * if rng.below(6) == 0 { rng.below(size) } else { at }
+    family.people.push(Person {
+      ..person("{at}", surname: if at == size - 2 { "Gunn" } else { "" }),
+      name: "George Gunn",
+      born: random_date(edit rng, near - rng.below(15), 2),
+      died: if at == 0 { none } else { random_date(edit rng, near + 40, 8) },
+    })
+
+    parent = if at + 1 < size { at + 1 } else { rng.below(size - 2) }
+    family.parentages.push(Parentage {
+      ..father("{at}", "{parent}", pick(edit rng, [0, 3, 6, 6, 6, 9, 9, 9, 9])),
+      role: pick(edit rng, tree.Role.all),
+      adopted: rng.below(8) == 0,
+    })
+  }
+
+  family
+}
+
+// The same, perhaps with other ways into the loop and other loops.
+pub fn random_loops(edit rng: random.Rng) -> Family {
+  var family = random_loop(edit rng)
+  for _ in 0..rng.below(3) {
+    child = if rng.below(2) == 0 { 0 } else { rng.below(family.people.size) }
+    other = "{rng.below(family.people.size)}"
+    strength = 3 * rng.below(4)
+    if rng.below(5) == 0 {
+      family.marriages.push(marriage("0", other, strength: strength))
+    } else {
+      family.parentages.push(father("{child}", other, strength))
+    }
+  }
+
+  family
+}
+
 pub fn random_conflicts(edit rng: random.Rng) -> Family {
-  match rng.below(4) {
+  match rng.below(5) {
     0 => random_tangle(edit rng)
     1 => random_guesses(edit rng)
+    2 => random_loops(edit rng)
     else => random_dated_family(edit rng)
   }
 }
