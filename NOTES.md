@@ -49,8 +49,12 @@ Each is decided for now as it says.
   death. To judge an old application by a newer register, change its `applied`.
 - Lines that are each possible, but need different birthdays for a descendant whose own is vague, keep
   their strength. The report names just one set of links that can't all be true, so there may be others.
-- Each loop of ancestry loses its weakest link, or all that tie for weakest, unless the dates show
-  which link is wrong. That's so even if another loop has cost it a stronger link too.
+- A loop that the dates don't break loses its weakest links, even if it has lost a stronger link as the
+  weakest of another loop.
+- In a loop, someone counts as dated if more is known of their birth than that it wasn't after the
+  application. So the applicant, who has to be alive, always does.
+- The link that the dates blame for a loop is counted back along the usable lines to it, if those make it
+  impossible, and otherwise round the loop.
 - Where several generations can't fit between two dates, the oldest link of that stretch is set
   aside. Dates are carried up only the lines of the applicant and their spouses. In a side branch,
   a link is set aside only for its own dates or a loop, and a wider contradiction is pointed out.

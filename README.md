@@ -54,6 +54,16 @@ Evidence is a list, and each item has a `kind` and a `source`?. Enter a link tha
 with no evidence, and the report will name it if it's the one to look for. A guess can't cost a
 documented line: where lines conflict, the weaker yields, and equal lines both do.
 
+Where the applicant's line runs into a loop, and the generations between two dated people in it can't fit
+their dates, that stretch's oldest link is set aside, and the loop loses nothing more. Any other loop loses its
+weakest link, or all that tie for weakest. The limits are these:
+- Only one stretch is considered: the first to end, going round from where the strongest line enters, or from
+  the first id on a tie. A line counts here if each of its links is possible by itself.
+- If a line that's stronger than the loop's weakest link joins that stretch partway and goes on by its oldest
+  link, the loop loses its weakest links instead.
+- Of loops that share a person, only one whose weakest link is stronger than each other's is judged by its
+  dates. So a loop can still cost a sound line if another, such as a link entered twice makes, is as strong.
+
 So a better record can change what's set aside. The records named for a class are the fewest on a usable
 line, and may not earn it if they also strengthen a line that was set aside.
 

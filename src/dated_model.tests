@@ -410,6 +410,7 @@ fn finding_in(screening: Screening, hop: Hop) -> Finding {
   match screening.faults[hop.link] {
     none => :usable
     some(:own_ancestor) if hop.from != hop.to => :in_a_loop
+    some(:clash_in_loop(_)) => :ends_a_stretch
     some(:clash(:along_line(_, _))) => :along_line
     some(:clash(:between_lines(_))) => :between_lines
     some(:clash(:further_up(_))) => :further_up

@@ -9,7 +9,7 @@ part settling, yielding, exactness, proofs/generations
 import ./chronology { Life, Limits, LinkConflict }
 import ./dates { Span }
 import ./society { Strength }
-import ./tree { Link, Tree }
+import ./tree { Link, Role, Tree }
 import ./truth { Days, fits_link }
 
 pub type Clash =
@@ -280,7 +280,7 @@ fn Dating.admit(
 }
 
 // For each person, the checked links that lead to them.
-fn links_by_destination(tree: Tree, is_checked: [Bool]) -> List<List<Size>> {
+pub fn links_by_destination(tree: Tree, is_checked: [Bool]) -> List<List<Size>> {
   proved require is_checked.size == tree.links.size
   claim result.size == tree.people.size
   claim every person, links in result {

@@ -158,6 +158,7 @@ fn Report.reason(self, fault: Fault) -> Text {
       "{conflict.explanation}, counting back from {@dated_link(origin)}"
     :clash(:between_lines(other) | :further_up(other)) =>
       "no birthday fits both this line and the one through {@dated_link(other)}"
+    :clash_in_loop(clash) => @reason(:clash(clash))
     :own_ancestor => "it's part of a loop that makes someone their own ancestor"
     :own_spouse => "nobody is their own spouse"
     :married_after_application => "the date is after the application"

@@ -7,6 +7,7 @@ import ./dates { Span }
 import ./generations { Clash, Dating }
 import ./loops
 import ./society { ApprovedAncestor, Society, Strength, is_rated, strength_of }
+import ./stretches { Reach }
 import ./tree { Link, Person, Tree }
 import ./truth { Days, fits_link, fits_person, longest }
 
@@ -32,6 +33,7 @@ pub type Fault =
   | impossible_life(person: Size)
   | conflict(LinkConflict)
   | clash(Clash)
+  | clash_in_loop(Clash)  // the oldest link of a stretch of a loop that no days fit
   | own_ancestor
   | own_spouse
   | married_after_application
@@ -84,8 +86,6 @@ pub fn screen(society: Society, tree: Tree) -> Screening {
   register = positions_by_id(society.approved_ancestors)
   people = List.filled_by(tree.people.size, at => screen_person(society, register, tree, at))
   var faults = tree.links.map(link => own_fault(link, people, society, tree))
-
-  // The dates have had their say, so only evidence tells which link of a loop is the wrong one.
   strengths = tree.links.map(link => strength_of(society, link.evidence))
   ranks = break_loops(edit faults, strengths, people, society, tree)
 
@@ -93,7 +93,12 @@ pub fn screen(society: Society, tree: Tree) -> Screening {
   is_checked = faults.map(fault => fault is none)
   dating = generations.carry_up(tree, lives, is_checked, strengths, ranks, society.date_limits)
   for at, found in dating.clashes {
-    if found is some(clash) { faults[at] = :clash(clash) }
+    if found is some(clash) {
+      faults[at] = :clash(clash)
+    } else if faults[at] is some(:clash_in_loop(own)) {
+      // Without the loop, it would be counted back along the whole line and not just the stretch.
+      faults[at] = :clash_in_loop(dating.clash_beyond(at, tree, society.date_limits) else own)
+    }
   }
 
   Screening { people, faults, ranks, dating }
@@ -233,7 +238,7 @@ pub spec fn closes_loop(
 
 // Whether the fault lies in how the link goes with others, and not in the link by itself.
 pub spec fn needs_other_links(fault: Fault?, link: Link) -> Bool {
-  fault is some(:clash(_)) or (fault == :own_ancestor and link.from != link.to)
+  fault is some(:clash(_) | :clash_in_loop(_)) or (fault == :own_ancestor and link.from != link.to)
 }
 
 // Whether the dating began from these people and faults, and its clashes are the only faults since.
@@ -389,8 +394,8 @@ fn own_fault(link: Link, people: [Screened], society: Society, tree: Tree) -> Fa
   none
 }
 
-// Sets aside the weakest links of each loop of the links that have no fault. Returns ranks that put
-// each parent below their child by the rest.
+// Sets aside the link that the dates blame for each loop, or else its weakest. Returns ranks that
+// put each parent below their child by the rest.
 fn break_loops(
   edit faults: List<Fault?>,
   strengths: [Strength],
@@ -398,16 +403,63 @@ fn break_loops(
   society: Society,
   tree: Tree,
 ) -> List<u32> {
+  var by_strength = faults
+  found = set_aside_weakest(edit by_strength, strengths, people, society, tree)
+  if not set_aside_blamed(edit faults, found.lone_loops, strengths, people, society, tree) {
+    faults = by_strength
+    return found.ranks
+  }
+
+  set_aside_weakest(edit faults, strengths, people, society, tree).ranks
+}
+
+// Returns whether the dates blame any link for these loops.
+fn set_aside_blamed(
+  edit faults: List<Fault?>,
+  lone_loops: [List<Size>],
+  strengths: [Strength],
+  people: [Screened],
+  society: Society,
+  tree: Tree,
+) -> Bool {
+  if lone_loops.is_empty() { return false }
+
+  lives = people.map(person => person.life())
+  reach = Reach.of(tree, lives, faults.map(fault => fault is none), strengths)
+  var is_any_blamed = false
+  for links in lone_loops {
+    blame = reach.blame(links, tree, society.date_limits) else continue
+    faults[blame.link] = :clash_in_loop(blame.clash)
+    is_any_blamed = true
+  }
+
+  is_any_blamed
+}
+
+// A loop is *lone* if any other that shares a person with it has a link weaker than all of its own.
+type Loops { ranks: List<u32>, lone_loops: List<List<Size>> }
+
+// Sets aside the weakest links of each loop of the links that have no fault.
+fn set_aside_weakest(
+  edit faults: List<Fault?>,
+  strengths: [Strength],
+  people: [Screened],
+  society: Society,
+  tree: Tree,
+) -> Loops {
   proved require faults.size == tree.links.size, strengths.size == tree.links.size
   proved require every at, link in tree.links {
     if faults[at] is none { is_possible(link, people, society, tree) }
   }
 
   claim adds_only_loops(faults, old faults, strengths, people, society, tree)
-  claim result.size == tree.people.size and every at, link in tree.links {
-    if link.is_parentage() and faults[at] is none { result[link.to] < result[link.from] }
+  claim result.ranks.size == tree.people.size and every at, link in tree.links {
+    if link.is_parentage() and faults[at] is none {
+      result.ranks[link.to] < result.ranks[link.from]
+    }
   }
 
+  var lone_loops = List<List<Size>>()
   loop {
     parentages = List<Size>
       .filled_by(tree.links.size, at => at)
@@ -415,7 +467,8 @@ fn break_loops(
     edges = parentages.map(at => (Int(tree.links[at].from), Int(tree.links[at].to)))
     ranks = loops.ranks(tree.people.size, edges)
     in_loops = parentages.filter(at => ranks[tree.links[at].to] >= ranks[tree.links[at].from])
-    if in_loops.is_empty() { return ranks }
+    if in_loops.is_empty() { return Loops { ranks, lone_loops } }
+    lone_loops += alone_in_their_rank(in_loops, ranks, tree)
 
     // Loops that touch share a rank. Those that outlast its weakest links are found next time.
     weakest = weakest_of_each_rank(in_loops, ranks, strengths, tree)
@@ -425,6 +478,21 @@ fn break_loops(
 
     for at in weakest { faults[at] = :own_ancestor }
   }
+}
+
+// The links of each rank in which nobody has two of them as a child, so that they make one loop.
+fn alone_in_their_rank(links: [Size], ranks: [u32], tree: Tree) -> List<List<Size>> {
+  var has_parent = List.filled(ranks.size, false), is_tangled = List.filled(ranks.size, false)
+  for at in links {
+    child = tree.links[at].from
+    if has_parent[child] { is_tangled[ranks[child]] = true }
+    has_parent[child] = true
+  }
+
+  links
+    .filter(at => not is_tangled[ranks[tree.links[at].from]])
+    .group_by(at => ranks[tree.links[at].from])
+    .values()
 }
 
 // Those of `links` that are no stronger than any other whose child has the same rank.

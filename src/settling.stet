@@ -224,18 +224,8 @@ fn Dating.carried_along(self, at: Size, life: Life, tree: Tree, limits: Limits) 
 
   link = tree.links[at]
   match link.bond {
-    :parentage(role, is_adoption) => {
-      child = try @births[link.from]
-      first_origin = child.first_origin else at
-      is_limited_by_death = life.last_child(role, is_adoption) <= child.days.last
-      last_origin = if is_limited_by_death { at } else { child.last_origin else at }
-      days = chronology.parent_birth(child.days, life, role, is_adoption, limits) catch conflict {
-        origin = if conflict == :parent_too_young { last_origin } else { first_origin }
-        fail Clash.along_line(conflict, origin)
-      }
-
-      Birth { days, first_origin, last_origin }
-    }
+    :parentage(role, is_adoption) =>
+      (try @births[link.from]).of_parent(at, life, role, is_adoption, limits)
     :marriage(date, _) => {
       recorded = tree.days_of(date, limits.about_years)
       days = chronology.wedding(recorded, @life_of(tree.applicant), life, limits) catch _ {
@@ -247,8 +237,37 @@ fn Dating.carried_along(self, at: Size, life: Life, tree: Tree, limits: Limits) 
   }
 }
 
+// What a child's birth says of that of their parent by the link `at`, whose own dates allow `life`.
+internal fn Birth.of_parent(
+  self,
+  at: Size,
+  life: Life,
+  role: Role,
+  is_adoption: Bool,
+  limits: Limits,
+) -> Birth {
+  first_origin = @first_origin else at
+  is_limited_by_death = life.last_child(role, is_adoption) <= @days.last
+  last_origin = if is_limited_by_death { at } else { @last_origin else at }
+  days = chronology.parent_birth(@days, life, role, is_adoption, limits) catch conflict {
+    origin = if conflict == :parent_too_young { last_origin } else { first_origin }
+    fail Clash.along_line(conflict, origin)
+  }
+
+  Birth { days, first_origin, last_origin }
+}
+
+// Why a parentage that wasn't checked can't carry on from the usable lines, if it can't.
+internal fn Dating.clash_beyond(self, at: Size, tree: Tree, limits: Limits) -> Clash? {
+  link = tree.links[at]
+  :parentage(role, is_adoption) = link.bond else return none
+  child = try @births[link.from]
+  _ = child.of_parent(at, @life_of(link.to), role, is_adoption, limits) catch clash { return clash }
+  none
+}
+
 // The days that both allow, each end with its origin.
-fn Birth.within(self, other: Birth) -> Birth {
+internal fn Birth.within(self, other: Birth) -> Birth {
   Birth {
     days: @days.overlap(other.days),
     first_origin: if other.days.first > @days.first { other.first_origin } else { @first_origin },

@@ -149,7 +149,7 @@ pub fn Tree.days_of(self, date: Date?, about_years: u8) -> Span {
 }
 
 // From whom a line follows the link: the child, or for a marriage, the applicant.
-pub spec fn Tree.source(self, link: Link) -> Size {
+pub fn Tree.source(self, link: Link) -> Size {
   if link.is_parentage() { link.from } else { @applicant }
 }
 

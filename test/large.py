@@ -54,6 +54,20 @@ assert assess(ending_at_founder(count), links + [link(count, 1)]).count("own anc
 people = [{**each, "born": "before 2000"} for each in reversed(ending_at_founder(count))]
 assert "Recommended class: Lineal" in assess(people, links[::-1], timeout=15)
 
+# That line as a loop, which the dates break only once they've gone past where the applicant enters.
+people = [person(1), person(2), person(3, born="1900")]
+people += [person(n, born="before 2000") for n in range(4, count + 1)]
+report = assess(people, links + [link(count, 2)], timeout=15)
+assert report.count("counting back from") == 1 and "own ancestor" not in report
+
+# 25,000 lines each run into a loop that its dates break.
+people, links = [person(1)], []
+for n in range(25_000):
+    people += [person(f"{n}a", born="1894"), person(f"{n}b", born="1822"), person(f"{n}c")]
+    links += [link(1, f"{n}a")] + [link(f"{n}{one}", f"{n}{other}") for one, other in ("ab", "bc", "ca")]
+report = assess(people, links, timeout=15)
+assert report.count("counting back from") == 25_000 and "own ancestor" not in report
+
 # Brothers and sisters who marry for 1,000 generations make 2^999 lines.
 count = 2001
 links = [link(1, 2), link(1, 3, "census", "mother")]
