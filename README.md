@@ -209,11 +209,13 @@ to the society's limits:
 - A link is set aside for its own dates only if no two lives fit it.
 - Some days fit the whole of each usable line of one or more links. Where two such lines lead to the
   same person, one life of that person fits both.
-- A link is set aside for dates across generations in just three cases:
+- A link is set aside for dates across generations in just four cases:
   - No days fit it together with the usable lines that lead up to it.
   - Another link ends a possible line to the same person, and no days fit both links with their lines.
   - The program finds that it leaves no room for a stronger line further up. That finding isn't proved
     right, beyond the rule on weaker links, below.
+  - The program finds that it ends an impossible stretch of a loop. That too is proved no further than
+    the rule on weaker links.
 
 Of the steps in reading GEDCOM:
 - A person's surname only ever comes from a NAME of theirs that has no TYPE but birth or maiden.
@@ -261,8 +263,9 @@ The proofs stop here:
   it's wrong.
 - The rule on weaker links: if some days fit all of the applicant's lines that have at least some
   rating, each of those lines is usable, however wrong the weaker links and the side branches are. A
-  link that's impossible by itself is left out of that. It's proved, but rests on a check that stops
-  the program if a weaker line ever makes a kept link impossible.
+  link that's impossible by itself is left out of that. It's proved, but rests on checks that stop
+  the program if a weaker line ever makes a kept link impossible, or if the dates blame a link for a loop
+  without showing a contradiction among the lines that are as strong as the strongest through it.
 
 ## What's only tested
 On drawn trees with vague and missing dates, loops and lines that meet:
@@ -272,6 +275,8 @@ On drawn trees with vague and missing dates, loops and lines that meet:
   once, and that the link which a reason names is to blame. These, and all that's set aside, are
   compared with a model that asks whether any choice of days fits. Of lines that are only to blame
   together, it checks that what's left is possible, and that each one which yields shares the blame.
+- That a loop loses the link that its dates blame and nothing more, or else its weakest, by a model that tries
+  every stretch. Its reason is compared with that in the same tree without the loop.
 - That adding a link never changes which lines stronger than it are usable, and that a line is usable
   just if it would be with every weaker link taken out.
 - That the shortest of equally strong lines is chosen, that adding the named records earns the class

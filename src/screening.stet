@@ -67,6 +67,14 @@ pub fn screen(society: Society, tree: Tree) -> Screening {
     }
   }
 
+  // Nor do a loop's dates cost a link anything, if the lines as strong as its own could all be
+  // true.
+  claim every at in 0..tree.links.size {
+    if result.faults[at] is some(:clash_in_loop(_)) {
+      is_expendable(at, result.dating.strengths, result.people, society, tree)
+    }
+  }
+
   claim result.dating.strengths.size == tree.links.size and every at, link in tree.links {
     is_rated(society, link.evidence, result.dating.strengths[at])
   }
@@ -236,6 +244,35 @@ pub spec fn closes_loop(
     })
 }
 
+// Whether the link is possible by itself, but the lines as strong as its own can't all be true.
+pub spec fn is_expendable(
+  at: Int,
+  strengths: [Strength],
+  people: [Screened],
+  society: Society,
+  tree: Tree,
+) -> Bool {
+  any reach: Reach {
+    is_reach_of(reach, strengths, people, society, tree)
+      and reach.can_do_without(at, tree, society.date_limits)
+  }
+}
+
+pub spec fn is_reach_of(
+  reach: Reach,
+  strengths: [Strength],
+  people: [Screened],
+  society: Society,
+  tree: Tree,
+) -> Bool {
+  reach.strengths == strengths
+    and reach.lives.size == people.size
+    and every at, person in people { reach.lives[at] == person.life() }
+    and every at, link in tree.links {
+      reach.is_possible.get(at) == is_possible(link, people, society, tree)
+    }
+}
+
 // Whether the fault lies in how the link goes with others, and not in the link by itself.
 pub spec fn needs_other_links(fault: Fault?, link: Link) -> Bool {
   fault is some(:clash(_) | :clash_in_loop(_)) or (fault == :own_ancestor and link.from != link.to)
@@ -403,6 +440,13 @@ fn break_loops(
   society: Society,
   tree: Tree,
 ) -> List<u32> {
+  proved require are_exact(people, society, tree), strengths.size == tree.links.size
+  proved require are_own_faults(faults, people, society, tree)
+  claim adds_only_loops(faults, old faults, strengths, people, society, tree)
+  claim result.size == tree.people.size and every at, link in tree.links {
+    if link.is_parentage() and faults[at] is none { result[link.to] < result[link.from] }
+  }
+
   var by_strength = faults
   found = set_aside_weakest(edit by_strength, strengths, people, society, tree)
   if not set_aside_blamed(edit faults, found.lone_loops, strengths, people, society, tree) {
@@ -422,6 +466,10 @@ fn set_aside_blamed(
   society: Society,
   tree: Tree,
 ) -> Bool {
+  proved require are_exact(people, society, tree), strengths.size == tree.links.size
+  proved require are_own_faults(faults, people, society, tree)
+  claim adds_only_loops(faults, old faults, strengths, people, society, tree)
+
   if lone_loops.is_empty() { return false }
 
   lives = people.map(person => person.life())

@@ -3,6 +3,7 @@ part of proved
 
 import ../chronology
 import ../loops
+import ../stretches { Reach }
 
 // What `screen` claims.
 spec fn Case.is_screened(self) -> Bool {
@@ -309,6 +310,9 @@ spec fn Case.has_fair_faults(self) -> Bool {
       and if not screening.needs_other_links(fault, link) {
         (fault is none) == screening.is_possible(link, @screening.people, @society, @tree)
       }
+      and if fault is some(:clash_in_loop(_)) {
+        screening.is_expendable(at, @screening.dating.strengths, @screening.people, @society, @tree)
+      }
       and if fault == :own_ancestor {
         screening.closes_loop(at, @screening.dating.strengths, @screening.people, @society, @tree)
       }
@@ -357,6 +361,45 @@ proof fn a_strong_line_is_kept(
   if links.last() is some(last) {
     a_strong_line_is_kept(case, minimum, lives, reached, links[..links.size - 1])
     is_in_no_loop(case, minimum, lives, last)
+    is_not_expendable(case, minimum, lives, links)
+  }
+}
+
+proof fn is_not_expendable(case: Case, minimum: Int, lives: [Days?], links: [Size]) {
+  require screening.are_exact(case.screening.people, case.society, case.tree)
+  require case.fits_strong_lines(lives, minimum),
+    case.is_strong_line(links, minimum),
+    links.size > 0
+  claim not screening.is_expendable(
+    links[links.size - 1],
+    case.screening.dating.strengths,
+    case.screening.people,
+    case.society,
+    case.tree,
+  )
+
+  history = generations.History { minimum, births: lives.map(days => days?.birth) }
+  prove every reach: Reach {
+    if case.has_reach(reach) {
+      not reach.can_do_without(links[links.size - 1], case.tree, case.society.date_limits)
+    }
+  } by {
+    prove reach.is_true_of(history, case.tree, case.society.date_limits)
+    a_strong_line_is_rated(case, reach, minimum, links[..links.size - 1])
+  }
+}
+
+spec fn Case.has_reach(self, reach: Reach) -> Bool {
+  screening.is_reach_of(reach, @screening.dating.strengths, @screening.people, @society, @tree)
+    and reach.rates_every_line(@tree)
+}
+
+proof fn a_strong_line_is_rated(case: Case, reach: Reach, minimum: Int, links: [Size]) {
+  require case.has_reach(reach), case.is_strong_line(links, minimum), minimum <= u32.max_value()
+  claim reach.ratings[case.end_of(links)] >= minimum
+
+  if links.size > 0 {
+    a_strong_line_is_rated(case, reach, minimum, links[..links.size - 1])
   }
 }
 

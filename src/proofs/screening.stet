@@ -34,6 +34,12 @@ proof fn lives_decide(
     == can_join(link, from, to, tree, society.date_limits)
 }
 
+spec fn are_own_faults(faults: [Fault?], people: [Screened], society: Society, tree: Tree) -> Bool {
+  faults.size == tree.links.size and every at, link in tree.links {
+    (faults[at] is none) == is_possible(link, people, society, tree)
+  }
+}
+
 spec fn adds_only_loops(
   faults: [Fault?],
   before: [Fault?],
@@ -47,6 +53,9 @@ spec fn adds_only_loops(
       or (before[at] is none
         and fault == :own_ancestor
         and closes_loop(at, strengths, people, society, tree))
+      or (before[at] is none
+        and fault is some(:clash_in_loop(_))
+        and is_expendable(at, strengths, people, society, tree))
   }
 }
 
