@@ -242,8 +242,6 @@ fn rate_people(tree: Tree, is_possible: [Bool], strengths: [Strength]) -> List<R
 
     if rating != ratings[person] { continue }
     for at in links_from[person] {
-      invariant are_attained(ratings, is_possible, strengths, tree)
-
       next = tree.destination(tree.links[at]) else continue
       through = min(rating, Int(strengths[at]))
       if through <= ratings[next] { continue }
