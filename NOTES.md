@@ -2,13 +2,11 @@
 
 ## Open questions about the spec
 Each is decided for now as it says.
-- **Which marriage does a record join, if the couple have several?** If they differ in date or divorce,
-  the record is refused, by rule 11, since it can't say which it's for. Of links that differ only in
-  their evidence, it joins the first.
-- **Can a record make a birth parent of someone whom a GEDCOM file marks as step or foster?** No, by rule
-  12, though the ticket adds any link that the tree lacks. It's refused, as it is for any other mark that
-  gives no link, such as "unknown", and for an adoptive parent in the other role. If another family
-  gives those two the link, the record joins it.
+- **Does a loop's impossible stretch count if the applicant's line joins it partway?** Yes, since it's between
+  two people in the loop, unless rule 8 forbids it. So if John is undated and is wrongly made Walter's
+  grandfather, the stretch runs from Walter by way of John up to Duncan (b. 1853), and Duncan as father of John
+  is set aside. Her line needs that link, and would keep it without the loop. It's kept only if her line is
+  stronger, up to there, than the loop's weakest link.
 
 ## Rules that must always hold
 1. A line is never rated stronger than its weakest link.
@@ -85,6 +83,11 @@ In an added record:
 - Space around an id is ignored too. The link's own words, such as "as father of", have to be exact.
 - An id may have spaces in it. An id that has a colon can't be given, nor can an id with
   "and" between spaces be the first spouse.
+- Of links that differ only in their evidence, a record joins the first.
+- A mark such as step or "unknown", or an adoption in the other role, bars only a new birth link, and a divorce
+  only a new marriage. If another family gives those two the link, the record joins it.
+- Each record sees the links that earlier ones made. So once one has added an adoption, a plain form for the same
+  two joins it, unless they have a birth link.
 - A link that can't be true, such as someone's marriage to themselves, isn't refused. It's added and
   listed, and then set aside like any other.
 - A record that's given twice is added and listed twice. Of several that can't be used, the first is quoted.

@@ -173,8 +173,9 @@ A tree of 130,000 people takes under half a second, or about a second from 23 MB
 for lines grows in step with the tree, times a route's `max_generations` at worst. Each strength at
 which lines conflict takes a further pass or two: with 10 such strengths that tree takes 1 second, and
 with 100 it takes 5. The search for contradictions can take people times links: a tree of 40,000 people
-that's contrived for that takes 3 seconds. Each added record searches the tree, which takes about 2 ms
-with 130,000 people.
+that's contrived for that takes 3 seconds. The search of a loop can take its length squared: a loop of 30,000
+adoptions whose dates are contrived for that takes 11 seconds. Each added record searches the tree, which takes
+about 2 ms with 130,000 people.
 
 ## What's proved
 These hold whenever the program gives an answer. That it always gives one isn't proved. A link is *usable*

@@ -1,4 +1,6 @@
 # Reviews
+Bugs 1 to 3 have since been fixed. The owner has changed the rules for questions 1, 8 and 13, and README.md
+has the new ones. The other questions stand as the program answers them.
 
 ## 2027-01-08, of a0c7f08
 Two bugs, both with `--record`. Every case uses examples/society.json unless it says otherwise, and a
