@@ -1,13 +1,5 @@
 # Notes
 
-## Open questions about the spec
-Each is decided for now as it says.
-- **Does a loop's impossible stretch count if the applicant's line joins it partway?** Yes, since it's between
-  two people in the loop, unless rule 8 forbids it. So if John is undated and is wrongly made Walter's
-  grandfather, the stretch runs from Walter by way of John up to Duncan (b. 1853), and Duncan as father of John
-  is set aside. Her line needs that link, and would keep it without the loop. It's kept only if her line is
-  stronger, up to there, than the loop's weakest link.
-
 ## Rules that must always hold
 1. A line is never rated stronger than its weakest link.
 2. Sharing a name never merges two people.

@@ -60,7 +60,8 @@ weakest link, or all that tie for weakest. The limits are these:
 - Only one stretch is considered: the first to end, going round from where the strongest line enters, or from
   the first id on a tie. A line counts here if each of its links is possible by itself.
 - If a line that's stronger than the loop's weakest link joins that stretch partway and goes on by its oldest
-  link, the loop loses its weakest links instead.
+  link, the loop loses its weakest links instead. If that line is no stronger, it loses the link, though the
+  link may be sound. That can cost a class, and "To check" may then name the links that are really at fault.
 - Of loops that share a person, only one whose weakest link is stronger than each other's is judged by its
   dates. So a loop can still cost a sound line if another, such as a link entered twice makes, is as strong.
 
