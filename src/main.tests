@@ -3,9 +3,11 @@ import json
 import random
 import shlex
 import server/scenarios { CommandResult, run_command, start_command }
+import ./chronology { Limits }
 import ./exports
 import ./families { random_classes, random_dated_family }
 import ./samples
+import ./society { Class }
 import ./tree { Evidence, Marriage, Parentage, Person, Role }
 
 const example_society: Str = embed "../examples/society.json"
@@ -835,4 +837,68 @@ test "a loop above a documented line doesn't cost that line's weaker link" with 
   with_files(example_with_a_loop().replace(census, census + `, {"kind": "testament"}`), () => {
     expect run_command("society tree") == CommandResult { stdout: case_file("loop_stronger.txt") }
   })
+}
+
+fn class_by(name: Str, to: society.Target, parents: society.Parents, adoption: Bool) -> Class {
+  Class { name, minimum_strength: 60, routes: [society.Route { to, parents, adoption }] }
+}
+
+const lineal = class_by("Lineal", :approved_ancestor, :either, false)
+const full = class_by("Full", :clan_surname, :either, true)
+
+// A society with four kinds of evidence, one surname and one approved ancestor.
+fn small_society(classes: [Class], date_limits: Limits = Limits {}) -> Text {
+  example = society.read(example_society)
+  json.encode(Society {
+    name: example.name,
+    evidence: Map.of_pairs([
+      ("statutory register", 90),
+      ("parish register", 70),
+      ("testament", 60),
+      ("census", 50),
+    ]),
+    clan_surnames: ["MacFarlane"],
+    approved_ancestors: example.approved_ancestors.map(ancestor => society.ApprovedAncestor {
+      ..ancestor,
+      name: "Walter MacFarlane",
+    }),
+    classes,
+    date_limits,
+  })
+}
+
+test "the record that's asked for may be on a weaker line than the strongest" with scenarios {
+  expect_case("fewest_records.json", "society tree", 1, small_society([full]))
+}
+
+test "cautions of several kinds are listed in order, and cost no class" with scenarios {
+  expect_case("cautions.json", "society tree", rules: small_society([full]))
+}
+
+test "an approval that the register refutes costs no other class" with scenarios {
+  expect_case("approvals.json", "society tree", rules: small_society([lineal, full]))
+}
+
+test "the society's own date limits can block a line of mothers" with scenarios {
+  maternal = class_by("Maternal", :clan_surname, :mothers_only, false)
+  rules = small_society([maternal, full], Limits { oldest_mother: 50 })
+  expect_case("mothers_only.json", "society tree", rules: rules)
+}
+
+test "a line that joins a stretch partway keeps its link if the loop is weaker" with scenarios {
+  expect_case("joined_by_stronger.json", "society tree", rules: small_society([lineal]))
+}
+
+test "a line that joins a stretch partway loses its link if the loop is as strong" with scenarios {
+  expect_case("joined_by_equal.json", "society tree", 1, small_society([lineal]))
+}
+
+test "a record links a second husband, whose death a burial has narrowed" with scenarios {
+  arguments = with_records(["I3 as father of I1: census: 1971, Luss"], as_ann)
+  expect_case("narrowed_dates.ged", arguments, 1, small_society([full]))
+}
+
+test "a record is refused for a couple who married twice" with scenarios {
+  arguments = with_records(["marriage of ann and ian: statutory register"])
+  expect_refusal(case_file("remarried.json"), arguments, "marriages that differ in date or divorce")
 }
