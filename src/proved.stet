@@ -1,7 +1,7 @@
 // What the screening of whole lines promises, in terms of the very days of each life. These laws
 // are worded from the applicant's and the society's side, and say nothing of how dates are carried
 // up.
-part proofs/proved
+part proofs/whole_lines
 
 import ./dates { day_of }
 import ./generations { Clash }

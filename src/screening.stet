@@ -5,7 +5,7 @@ part proofs/screening
 import ./chronology { Life, LifeConflict, LinkConflict }
 import ./dates { Span }
 import ./generations { Clash, Dating }
-import ./loops
+import ./ranking
 import ./society { ApprovedAncestor, Society, Strength, is_rated, strength_of }
 import ./stretches { Reach }
 import ./tree { Link, Person, Tree }
@@ -238,7 +238,7 @@ pub spec fn closes_loop(
   link = tree.links.get(at) else return false
   strength = strengths.get(at) else return false
   link.is_parentage()
-    and (link.to == link.from or any path: loops.Path {
+    and (link.to == link.from or any path: ranking.Path {
       is_descent(path.people, strength, strengths, people, society, tree)
         and path.joins(link.to, link.from)
     })
@@ -513,7 +513,7 @@ fn set_aside_weakest(
       .filled_by(tree.links.size, at => at)
       .filter(at => tree.links[at].is_parentage() and faults[at] is none)
     edges = parentages.map(at => (Int(tree.links[at].from), Int(tree.links[at].to)))
-    ranks = loops.ranks(tree.people.size, edges)
+    ranks = ranking.ranks(tree.people.size, edges)
     in_loops = parentages.filter(at => ranks[tree.links[at].to] >= ranks[tree.links[at].from])
     if in_loops.is_empty() { return Loops { ranks, lone_loops } }
     lone_loops += alone_in_their_rank(in_loops, ranks, tree)

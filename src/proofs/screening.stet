@@ -81,7 +81,7 @@ proof fn the_weakest_closes_a_loop(
   }
 
   require at < tree.links.size, tree.links[at].is_parentage()
-  require loops.leads_within_rank(edges, ranks, tree.links[at].to, tree.links[at].from)
+  require ranking.leads_within_rank(edges, ranks, tree.links[at].to, tree.links[at].from)
   require every other in parentages {
     if ranks[tree.links[other].to] == ranks[tree.links[at].from]
         and ranks[tree.links[other].from] == ranks[tree.links[at].from] {

@@ -1,5 +1,6 @@
-// Finds the loops of ancestry. Each edge leads from a child to a parent.
-part proofs/loops
+// Ranks people so that parents come below their children, which shows the links that are in loops.
+// Each edge leads from a child to a parent.
+part proofs/ranking
 
 import graph
 

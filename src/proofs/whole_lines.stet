@@ -2,7 +2,7 @@
 part of proved
 
 import ../chronology
-import ../loops
+import ../ranking
 import ../stretches { Reach }
 
 // What `screen` claims.
@@ -413,7 +413,7 @@ proof fn is_in_no_loop(case: Case, minimum: Int, lives: [Days?], at: Size) {
 
   link = case.tree.links[at]
   strengths = case.screening.dating.strengths
-  prove every path: loops.Path {
+  prove every path: ranking.Path {
     if link.is_parentage()
         and path.people.first() == link.to
         and screening.is_descent(

@@ -1,5 +1,5 @@
 // How paths are extended, joined and turned around.
-part of loops
+part of ranking
 
 proof fn is_a_lead(edges: [(Int, Int)], path: Path, from: Int, to: Int) {
   require is_path(edges, path.people), path.joins(from, to)
