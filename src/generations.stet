@@ -4,13 +4,13 @@
 // Dates are carried up only from the applicant and their spouses, so that a slip in a side branch
 // can't cost the applicant a line. The strongest lines are carried first, and what's decided for
 // them stands, so that a weaker link can't either.
-part settling, yielding, exactness, proofs/generations
+part settling, yielding, proofs/exactness, proofs/generations
 
 import ./chronology { Life, Limits, LinkConflict }
 import ./dates { Span }
 import ./society { Strength }
 import ./tree { Link, Role, Tree }
-import ./truth { Days, fits_link }
+import ./proofs/truth { Days, fits_link }
 
 pub type Clash =
   // The parentage can't be true, counting back from the link `origin`.

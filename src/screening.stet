@@ -9,7 +9,7 @@ import ./ranking
 import ./society { ApprovedAncestor, Society, Strength, is_rated, strength_of }
 import ./stretches { Reach }
 import ./tree { Link, Person, Tree }
-import ./truth { Days, fits_link, fits_person, longest }
+import ./proofs/truth { Days, fits_link, fits_person, longest }
 
 pub data Screening {
   people: List<Screened>,

@@ -1,9 +1,9 @@
 // What may really have happened: the very days of each life, and whether they fit what a tree says.
 // Only claims use this. It says what the screening has to decide, and nothing of how.
-import ./chronology { Life, Limits, could_be_parent, could_live, could_marry }
-import ./dates { allows, day_of }
-import ./society { ApprovedAncestor }
-import ./tree { Link, Tree }
+import ../chronology { Life, Limits, could_be_parent, could_live, could_marry }
+import ../dates { allows, day_of }
+import ../society { ApprovedAncestor }
+import ../tree { Link, Tree }
 
 // The days on which someone was born, and died or will die.
 pub spec data Days { birth: Int, death: Int }

@@ -1,16 +1,16 @@
 // What the screening of whole lines promises, in terms of the very days of each life. These laws
 // are worded from the applicant's and the society's side, and say nothing of how dates are carried
 // up.
-part proofs/whole_lines
+part whole_lines
 
-import ./dates { day_of }
-import ./generations { Clash }
-import ./lines { Line }
-import ./membership { assess }
-import ./pedigree { Pedigree, Step }
-import ./screening { Screening, screen }
-import ./society { Society }
-import ./tree { Tree }
+import ../dates { day_of }
+import ../generations { Clash }
+import ../lines { Line }
+import ../membership { assess }
+import ../pedigree { Pedigree, Step }
+import ../screening { Screening, screen }
+import ../society { Society }
+import ../tree { Tree }
 import ./truth { Days, fits_link, longest }
 
 pub spec data Case { society: Society, tree: Tree, screening: Screening }
