@@ -9,6 +9,7 @@ import ./src/gedcom
 import ./src/gedcom/syntax
 import ./src/gedcom/unused
 import ./src/generations
+import ./src/lifetimes
 import ./src/lines
 import ./src/membership
 import ./src/pedigree
@@ -106,9 +107,9 @@ pub type Caution = cautions.Caution
 
 // What's set aside, and why.
 pub type Screening = screening.Screening
-pub type Screened = screening.Screened
-pub type Lifetime = screening.Lifetime
-pub type Approval = screening.Approval
+pub type Screened = lifetimes.Screened
+pub type Lifetime = lifetimes.Lifetime
+pub type Approval = lifetimes.Approval
 pub type Fault = screening.Fault
 pub type Clash = generations.Clash
 pub type Dating = generations.Dating

@@ -3,6 +3,7 @@ import printf
 import ./cautions { Caution }
 import ./dates { Date }
 import ./gedcom/unused { UnusedLine }
+import ./lifetimes
 import ./lines { Line }
 import ./membership { Assessment, Verdict }
 import ./pedigree { Step }
@@ -141,7 +142,7 @@ fn Report.set_aside(self) -> List<Text> {
 // Why no life fits both the person and the register's entry.
 fn Report.mismatch(self, person: Size, entry: ApprovedAncestor) -> Text {
   registered = (event("b.", none, entry.born) + event("d.", none, entry.died)).join(", ")
-  if screening.entry_conflict(entry, @tree, @society.date_limits) is some(conflict) {
+  if lifetimes.entry_conflict(entry, @tree, @society.date_limits) is some(conflict) {
     "the register's own dates ({registered}) are impossible: {conflict.explanation}"
   } else if @assessment.screening.people[person].lifetime is :impossible(_) {
     "the tree's own dates are impossible, and the register has {if registered == "" { "none" } else { registered }}"

@@ -2,14 +2,15 @@
 // link that's impossible by itself, but where links conflict, the weaker yields.
 part proofs/screening
 
-import ./chronology { Life, LifeConflict, LinkConflict }
-import ./dates { Span }
+import ./chronology { Life, LinkConflict }
+import ./dates
 import ./generations { Clash, Dating }
+import ./lifetimes { Screened, are_exact, could_have_lived }
 import ./ranking
-import ./society { ApprovedAncestor, Society, Strength, is_rated, strength_of }
+import ./society { Society, Strength, is_rated, strength_of }
 import ./stretches { Reach }
-import ./tree { Link, Person, Tree }
-import ./proofs/truth { Days, fits_link, fits_person, longest }
+import ./tree { Link, Tree }
+import ./proofs/truth { Days, fits_link }
 
 pub data Screening {
   people: List<Screened>,
@@ -17,17 +18,6 @@ pub data Screening {
   ranks: List<u32>,      // for each person, lower for a parent than for their child
   dating: Dating,        // how the dates were carried up the lines
 }
-
-// `is_living` says whether they may outlive the day of the application.
-pub data Screened { lifetime: Lifetime, approval: Approval, is_living: Bool }
-pub type Lifetime = possible(Life) | impossible(LifeConflict)
-
-pub fn Screened.life(self) -> Life? {
-  if @lifetime is :possible(life) { life } else { none }
-}
-
-// What became of a person's `approved_as`. A number is a position in the register.
-pub type Approval = unclaimed | confirmed(Size) | not_in_register | dates_disagree(Size)
 
 pub type Fault =
   | impossible_life(person: Size)
@@ -91,8 +81,7 @@ pub fn screen(society: Society, tree: Tree) -> Screening {
     }
   }
 
-  register = positions_by_id(society.approved_ancestors)
-  people = List.filled_by(tree.people.size, at => screen_person(society, register, tree, at))
+  people = lifetimes.screen_people(society, tree)
   var faults = tree.links.map(link => own_fault(link, people, society, tree))
   strengths = tree.links.map(link => strength_of(society, link.evidence))
   ranks = break_loops(edit faults, strengths, people, society, tree)
@@ -117,68 +106,6 @@ pub fn Screening.current_spouse(self, person: Size, link: Link) -> Size? {
   if link.bond is not :marriage(_, false) { return none }
   spouse = try link.other_than(person)
   if @people[spouse].is_living { spouse } else { none }
-}
-
-// Whether a life is called impossible just when no days fit it.
-pub spec fn Lifetime.is_exact(
-  self,
-  tree: Tree,
-  person: Size,
-  entry: ApprovedAncestor?,
-  limits: chronology.Limits,
-) -> Bool {
-  match self {
-    :possible(life) => truth.sums_up(life, tree, person, entry, limits)
-    :impossible(_) => every days: Days { not fits_person(tree, person, entry, days, limits) }
-  }
-}
-
-// The entry in the register whose dates count for this person.
-pub spec fn Screened.entry(self, society: Society) -> ApprovedAncestor? {
-  :confirmed(at) = @approval else return none
-  society.approved_ancestors.get(at)
-}
-
-// Whether the lifetime is exact, and an approval is refused only for the reason that's given.
-pub spec fn Screened.is_exact(self, society: Society, tree: Tree, person: Size) -> Bool {
-  given = tree.people.get(person) else return false
-  register = society.approved_ancestors
-  @lifetime.is_exact(tree, person, @entry(society), society.date_limits) and match @approval {
-    :unclaimed => given.approved_as is none
-    :confirmed(at) =>
-      at < register.size and given.approved_as == register[at].id and @lifetime is :possible(_)
-    :not_in_register => every entry in register { given.approved_as != entry.id }
-    :dates_disagree(at) => at < register.size
-      and given.approved_as == register[at].id
-      and every days: Days {
-        not fits_person(tree, person, register[at], days, society.date_limits)
-      }
-  }
-}
-
-pub spec fn Screened.knows_if_living(self, society: Society, tree: Tree, person: Size) -> Bool {
-  if @lifetime is :possible(_) {
-    @is_living == any days: Days {
-      fits_person(tree, person, @entry(society), days, society.date_limits)
-        and days.death > dates.day_of(tree.applied)
-    }
-  }
-}
-
-pub spec fn are_exact(people: [Screened], society: Society, tree: Tree) -> Bool {
-  people.size == tree.people.size
-    and every at, person in people { person.is_exact(society, tree, at) }
-}
-
-pub spec fn could_have_lived(
-  person: Size,
-  days: Days,
-  people: [Screened],
-  society: Society,
-  tree: Tree,
-) -> Bool {
-  person < people.size
-    and fits_person(tree, person, people[person].entry(society), days, society.date_limits)
 }
 
 // Whether some two lives fit the link and the dates of its people.
@@ -317,85 +244,6 @@ pub proof fn nobody_is_their_own_ancestor(society: Society, tree: Tree, chain: [
   prove every i in 0..chain.size {
     ranks[tree.links[chain[i]].to] < ranks[tree.links[chain[0]].from]
   }
-}
-
-spec fn is_index(positions: Map<Text, Size>, ancestors: [ApprovedAncestor]) -> Bool {
-  every id, at in positions { at < ancestors.size and ancestors[at].id == id }
-    and every ancestor in ancestors { positions.has(ancestor.id) }
-}
-
-fn positions_by_id(ancestors: [ApprovedAncestor]) -> Map<Text, Size> {
-  claim is_index(result, ancestors)
-
-  var positions = Map<Text, Size>()
-  for at, ancestor in ancestors { positions[ancestor.id] = at }
-  positions
-}
-
-fn screen_person(society: Society, register: Map<Text, Size>, tree: Tree, at: Size) -> Screened {
-  proved require is_index(register, society.approved_ancestors)
-  claim result.is_exact(society, tree, at) and result.knows_if_living(society, tree, at)
-
-  (found, approval) = with_approval(society, register, tree, at)
-  is_living = match found {
-    :possible(life) => life.could_outlive(dates.day_of(tree.applied), society.date_limits)
-    :impossible(_) => tree.people[at].died is none
-  }
-
-  Screened { lifetime: found, approval, is_living }
-}
-
-// An approved ancestor's dates are those that both the tree and the register allow.
-fn with_approval(
-  society: Society,
-  register: Map<Text, Size>,
-  tree: Tree,
-  at: Size,
-) -> (Lifetime, Approval) {
-  own = lifetime(tree, at, none, society.date_limits)
-  id = tree.people[at].approved_as else return (own, :unclaimed)
-  entry = register.get(id) else return (own, :not_in_register)
-  joint = lifetime(tree, at, society.approved_ancestors[entry], society.date_limits)
-  if joint is :impossible(_) { (own, :dates_disagree(entry)) } else { (joint, :confirmed(entry)) }
-}
-
-fn lifetime(tree: Tree, at: Size, entry: ApprovedAncestor?, limits: chronology.Limits) -> Lifetime {
-  claim result.is_exact(tree, at, entry, limits)
-
-  person = tree.people[at]
-  born = both_allow(person.born, entry?.born, limits) else Span {}
-  died = both_allow(person.died, entry?.died, limits)
-  life = chronology.life(
-    born,
-    died,
-    at == tree.applicant,
-    dates.day_of(tree.applied),
-    limits,
-  ) catch conflict {
-    return :impossible(conflict)
-  }
-
-  :possible(life)
-}
-
-// What's wrong with an entry's dates on the day of this application, whoever it's said to be.
-pub fn entry_conflict(
-  entry: ApprovedAncestor,
-  tree: Tree,
-  limits: chronology.Limits,
-) -> LifeConflict? {
-  born = dates.span_of(entry.born, limits.about_years)
-  died = entry.died.map(date => date.span(limits.about_years))
-  _ = chronology.life(born, died, false, dates.day_of(tree.applied), limits) catch conflict {
-    return conflict
-  }
-
-  none
-}
-
-fn both_allow(one: dates.Date?, other: dates.Date?, limits: chronology.Limits) -> Span? {
-  if one is none and other is none { return none }
-  dates.span_of(one, limits.about_years).overlap(dates.span_of(other, limits.about_years))
 }
 
 // What's wrong with a link by itself, given the dates of its two people.

@@ -1,6 +1,7 @@
 import random
 import ./families
 import ./samples { adoptive, father, marriage, mother, person, society_with, tree_of }
+import ./tree { Person }
 
 fn screened(
   people: [Person],
@@ -71,18 +72,6 @@ test "a marriage of cousins is no loop" {
     father("mum", "elder"),
   ]
   expect screened(people, parentages, [marriage("dad", "mum")]).faults.all(fault => fault is none)
-}
-
-fn approval(ancestor: Person) -> Approval {
-  screened([person("me"), ancestor], []).people[1].approval
-}
-
-test "an approved ancestor has to be in the register, with dates that agree" {
-  expect approval(person("x", "about 1703", approved_as: "B")) == :confirmed(1)
-  expect approval(person("x", "1703", approved_as: "B")) == :dates_disagree(1)
-  expect approval(person("x", "", "1747", approved_as: "B")) == :dates_disagree(1)
-  expect approval(person("x", approved_as: "C")) == :not_in_register
-  expect approval(person("Ann Gunn", "1700", "1746")) == :unclaimed
 }
 
 test "the register's dates count when the tree gives none" {

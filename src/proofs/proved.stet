@@ -5,6 +5,7 @@ part whole_lines
 
 import ../dates { day_of }
 import ../generations { Clash }
+import ../lifetimes
 import ../lines { Line }
 import ../membership { assess }
 import ../pedigree { Pedigree, Step }
@@ -40,7 +41,7 @@ pub spec fn Case.is_line(self, links: [Size]) -> Bool {
 }
 
 pub spec fn Case.could_have_lived(self, person: Size, days: Days) -> Bool {
-  screening.could_have_lived(person, days, @screening.people, @society, @tree)
+  lifetimes.could_have_lived(person, days, @screening.people, @society, @tree)
 }
 
 // Whether the days fit the link, and the dates of the person at each end of it.

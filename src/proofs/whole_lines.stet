@@ -7,7 +7,7 @@ import ../stretches { Reach }
 
 // What `screen` claims.
 spec fn Case.is_screened(self) -> Bool {
-  screening.are_exact(@screening.people, @society, @tree)
+  lifetimes.are_exact(@screening.people, @society, @tree)
     and @screening.dating.is_exact(@tree, @society.date_limits)
     and @screening.follows_dating(@tree)
 }
@@ -366,7 +366,7 @@ proof fn a_strong_line_is_kept(
 }
 
 proof fn is_not_expendable(case: Case, minimum: Int, lives: [Days?], links: [Size]) {
-  require screening.are_exact(case.screening.people, case.society, case.tree)
+  require lifetimes.are_exact(case.screening.people, case.society, case.tree)
   require case.fits_strong_lines(lives, minimum),
     case.is_strong_line(links, minimum),
     links.size > 0
