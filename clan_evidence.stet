@@ -5,6 +5,7 @@ import json
 import ./src/cautions
 import ./src/chronology
 import ./src/dates
+import ./src/faults
 import ./src/gedcom
 import ./src/gedcom/syntax
 import ./src/gedcom/unused
@@ -110,7 +111,7 @@ pub type Screening = screening.Screening
 pub type Screened = lifetimes.Screened
 pub type Lifetime = lifetimes.Lifetime
 pub type Approval = lifetimes.Approval
-pub type Fault = screening.Fault
+pub type Fault = faults.Fault
 pub type Clash = generations.Clash
 pub type Dating = generations.Dating
 pub type Birth = generations.Birth

@@ -2,12 +2,12 @@
 import printf
 import ./cautions { Caution }
 import ./dates { Date }
+import ./faults { Fault }
 import ./gedcom/unused { UnusedLine }
 import ./lifetimes
 import ./lines { Line }
 import ./membership { Assessment, Verdict }
 import ./pedigree { Step }
-import ./screening { Fault }
 import ./society { ApprovedAncestor, Class, Society }
 import ./tree { AddedRecord, Evidence, Tree }
 

@@ -5,6 +5,7 @@ import random
 import ./dated_model
 import ./families { Family, random_classes, random_date, random_dated_family }
 import ./samples { father, person }
+import ./screening
 import ./tree { Evidence, Person }
 
 // The lines of one part of a report that are still to be read.

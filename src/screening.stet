@@ -2,15 +2,13 @@
 // link that's impossible by itself, but where links conflict, the weaker yields.
 part proofs/screening
 
-import ./chronology { Life, LinkConflict }
-import ./dates
-import ./generations { Clash, Dating }
-import ./lifetimes { Screened, are_exact, could_have_lived }
+import ./faults { Fault, are_own_faults, is_possible, needs_other_links, own_fault }
+import ./generations { Dating }
+import ./lifetimes { Screened, are_exact }
 import ./ranking
 import ./society { Society, Strength, is_rated, strength_of }
 import ./stretches { Reach }
 import ./tree { Link, Tree }
-import ./proofs/truth { Days, fits_link }
 
 pub data Screening {
   people: List<Screened>,
@@ -18,15 +16,6 @@ pub data Screening {
   ranks: List<u32>,      // for each person, lower for a parent than for their child
   dating: Dating,        // how the dates were carried up the lines
 }
-
-pub type Fault =
-  | impossible_life(person: Size)
-  | conflict(LinkConflict)
-  | clash(Clash)
-  | clash_in_loop(Clash)  // the oldest link of a stretch of a loop that no days fit
-  | own_ancestor
-  | own_spouse
-  | married_after_application
 
 pub fn screen(society: Society, tree: Tree) -> Screening {
   claim result.people.size == tree.people.size
@@ -106,17 +95,6 @@ pub fn Screening.current_spouse(self, person: Size, link: Link) -> Size? {
   if link.bond is not :marriage(_, false) { return none }
   spouse = try link.other_than(person)
   if @people[spouse].is_living { spouse } else { none }
-}
-
-// Whether some two lives fit the link and the dates of its people.
-pub spec fn is_possible(link: Link, people: [Screened], society: Society, tree: Tree) -> Bool {
-  any from: Days {
-    any to: Days {
-      could_have_lived(link.from, from, people, society, tree)
-        and could_have_lived(link.to, to, people, society, tree)
-        and fits_link(tree, link, from, to, society.date_limits)
-    }
-  }
 }
 
 pub spec fn is_possible_parent(
@@ -200,11 +178,6 @@ pub spec fn is_reach_of(
     }
 }
 
-// Whether the fault lies in how the link goes with others, and not in the link by itself.
-pub spec fn needs_other_links(fault: Fault?, link: Link) -> Bool {
-  fault is some(:clash(_) | :clash_in_loop(_)) or (fault == :own_ancestor and link.from != link.to)
-}
-
 // Whether the dating began from these people and faults, and its clashes are the only faults since.
 pub spec fn Screening.follows_dating(self, tree: Tree) -> Bool {
   generations.are_ready(tree, @dating.lives, @dating.is_checked, @ranks)
@@ -244,39 +217,6 @@ pub proof fn nobody_is_their_own_ancestor(society: Society, tree: Tree, chain: [
   prove every i in 0..chain.size {
     ranks[tree.links[chain[i]].to] < ranks[tree.links[chain[0]].from]
   }
-}
-
-// What's wrong with a link by itself, given the dates of its two people.
-fn own_fault(link: Link, people: [Screened], society: Society, tree: Tree) -> Fault? {
-  proved require are_exact(people, society, tree), link.from < people.size, link.to < people.size
-  claim (result is none) == is_possible(link, people, society, tree)
-  claim if result == :own_ancestor { link.is_parentage() }
-  claim not needs_other_links(result, link)
-
-  limits = society.date_limits
-  if link.from == link.to {
-    return if link.is_parentage() { :own_ancestor } else { :own_spouse }
-  }
-
-  :possible(from) = people[link.from].lifetime else return :impossible_life(link.from)
-  :possible(to) = people[link.to].lifetime else return :impossible_life(link.to)
-  proof lives_decide(link, from, to, people, society, tree)
-
-  _ = match link.bond {
-    :parentage(role, is_adoption) =>
-      chronology.parent_birth(from.birth, to, role, is_adoption, limits)
-    :marriage(date, _) => {
-      recorded = tree.days_of(date, limits.about_years)
-      if recorded.is_empty() { return :married_after_application }
-      days = chronology.wedding(recorded, from, to, limits)
-      prove days.has(days.first) and dates.allows(date, limits.about_years, days.first)
-      days
-    }
-  } catch conflict {
-    return :conflict(conflict)
-  }
-
-  none
 }
 
 // Sets aside the link that the dates blame for each loop, or else its weakest. Returns ranks that

@@ -1,4 +1,5 @@
 import random
+import ./chronology { LinkConflict }
 import ./families
 import ./samples { adoptive, father, marriage, mother, person, society_with, tree_of }
 import ./tree { Person }

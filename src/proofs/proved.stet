@@ -4,6 +4,7 @@
 part whole_lines
 
 import ../dates { day_of }
+import ../faults
 import ../generations { Clash }
 import ../lifetimes
 import ../lines { Line }
@@ -175,7 +176,7 @@ pub spec fn Case.is_strong(self, at: Size, minimum: Int) -> Bool {
   link = @tree.links.get(at) else return false
   @screening.dating.strengths.get(at) is some(strength)
     and strength >= minimum
-    and screening.is_possible(link, @screening.people, @society, @tree)
+    and faults.is_possible(link, @screening.people, @society, @tree)
 }
 
 // Whether the links run unbroken from the applicant, and each is strong. They may have been set

@@ -305,10 +305,10 @@ spec fn Case.has_fair_faults(self) -> Bool {
   every at, link in @tree.links {
     @screening.faults.get(at) is some(fault)
       and if fault is some(:clash(_)) {
-        screening.is_possible(link, @screening.people, @society, @tree)
+        faults.is_possible(link, @screening.people, @society, @tree)
       }
-      and if not screening.needs_other_links(fault, link) {
-        (fault is none) == screening.is_possible(link, @screening.people, @society, @tree)
+      and if not faults.needs_other_links(fault, link) {
+        (fault is none) == faults.is_possible(link, @screening.people, @society, @tree)
       }
       and if fault is some(:clash_in_loop(_)) {
         screening.is_expendable(at, @screening.dating.strengths, @screening.people, @society, @tree)
