@@ -9,7 +9,7 @@ part settling, yielding, proofs/exactness, proofs/generations
 import ./chronology { Life, Limits, LinkConflict }
 import ./dates { Span }
 import ./society { Strength }
-import ./tree { Link, Role, Tree }
+import ./tree { Role, Tree }
 import ./proofs/truth { Days, fits_link }
 
 pub type Clash =
@@ -313,5 +313,9 @@ pub fn children_first(ranks: [u32]) -> List<Size> {
 pub fn Dating.life_of(self, person: Size) -> Life {
   claim @lives[person] == result
 
-  @lives[person] else panic("everyone on a line has a possible life")
+  life_in(@lives, person)
+}
+
+pub fn life_in(lives: [Life?], person: Size) -> Life {
+  lives[person] else panic("everyone on a possible link has a possible life")
 }

@@ -6,8 +6,9 @@ import ./faults { Fault, are_own_faults, is_possible, needs_other_links, own_fau
 import ./generations { Dating }
 import ./lifetimes { Screened, are_exact }
 import ./ranking
+import ./reach { Reach }
 import ./society { Society, Strength, is_rated, strength_of }
-import ./stretches { Reach }
+import ./stretches
 import ./tree { Link, Tree }
 
 pub data Screening {
@@ -159,7 +160,13 @@ pub spec fn is_expendable(
 ) -> Bool {
   any reach: Reach {
     is_reach_of(reach, strengths, people, society, tree)
-      and reach.can_do_without(at, tree, society.date_limits)
+      and stretches.can_do_without(
+        at,
+        reach,
+        people.map(person => person.life()),
+        tree,
+        society.date_limits,
+      )
   }
 }
 
@@ -170,12 +177,9 @@ pub spec fn is_reach_of(
   society: Society,
   tree: Tree,
 ) -> Bool {
-  reach.strengths == strengths
-    and reach.lives.size == people.size
-    and every at, person in people { reach.lives[at] == person.life() }
-    and every at, link in tree.links {
-      reach.is_possible.get(at) == is_possible(link, people, society, tree)
-    }
+  reach.strengths == strengths and every at, link in tree.links {
+    reach.is_possible.get(at) == is_possible(link, people, society, tree)
+  }
 }
 
 // Whether the dating began from these people and faults, and its clashes are the only faults since.
@@ -261,10 +265,10 @@ fn set_aside_blamed(
   if lone_loops.is_empty() { return false }
 
   lives = people.map(person => person.life())
-  reach = Reach.of(tree, lives, faults.map(fault => fault is none), strengths)
+  reach = Reach.of(tree, faults.map(fault => fault is none), strengths)
   var is_any_blamed = false
   for links in lone_loops {
-    blame = reach.blame(links, tree, society.date_limits) else continue
+    blame = stretches.blame(links, reach, lives, tree, society.date_limits) else continue
     faults[blame.link] = :clash_in_loop(blame.clash)
     is_any_blamed = true
   }

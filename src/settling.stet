@@ -106,17 +106,13 @@ fn Dating.arrive(
     }
 
     if carried is some(birth) {
-      arrivals.push(Arrival { link: at, birth, rating: @rating_through(at, tree) })
+      rating = min(@ratings[tree.source(tree.links[at])], @strengths[at])
+      arrivals.push(Arrival { link: at, birth, rating })
     }
   }
 
   proof stays_sound(old self, self, tree, limits)
   arrivals
-}
-
-fn Dating.rating_through(self, at: Size, tree: Tree) -> Strength {
-  link = tree.links[at]
-  if link.is_parentage() { min(@ratings[link.from], @strengths[at]) } else { @strengths[at] }
 }
 
 // Sets aside the new arrivals that have to yield.

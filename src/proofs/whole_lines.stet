@@ -3,7 +3,8 @@ part of proved
 
 import ../chronology
 import ../ranking
-import ../stretches { Reach }
+import ../reach { Reach }
+import ../stretches
 
 // What `screen` claims.
 spec fn Case.is_screened(self) -> Bool {
@@ -379,12 +380,19 @@ proof fn is_not_expendable(case: Case, minimum: Int, lives: [Days?], links: [Siz
   )
 
   history = generations.History { minimum, births: lives.map(days => days?.birth) }
+  own_lives = case.screening.people.map(person => person.life())
   prove every reach: Reach {
     if case.has_reach(reach) {
-      not reach.can_do_without(links[links.size - 1], case.tree, case.society.date_limits)
+      not stretches.can_do_without(
+        links[links.size - 1],
+        reach,
+        own_lives,
+        case.tree,
+        case.society.date_limits,
+      )
     }
   } by {
-    prove reach.is_true_of(history, case.tree, case.society.date_limits)
+    prove stretches.is_true_of(history, reach, own_lives, case.tree, case.society.date_limits)
     a_strong_line_is_rated(case, reach, minimum, links[..links.size - 1])
   }
 }
