@@ -253,15 +253,6 @@ internal fn Birth.of_parent(
   Birth { days, first_origin, last_origin }
 }
 
-// Why a parentage that wasn't checked can't carry on from the usable lines, if it can't.
-internal fn Dating.clash_beyond(self, at: Size, tree: Tree, limits: Limits) -> Clash? {
-  link = tree.links[at]
-  :parentage(role, is_adoption) = link.bond else return none
-  child = try @births[link.from]
-  _ = child.of_parent(at, @life_of(link.to), role, is_adoption, limits) catch clash { return clash }
-  none
-}
-
 // The days that both allow, each end with its origin.
 internal fn Birth.within(self, other: Birth) -> Birth {
   Birth {

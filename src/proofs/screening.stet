@@ -1,54 +1,43 @@
-// Why the screening is right.
+// What `screen` claims of its answer, and why nobody is then their own ancestor.
 part of screening
 
-spec fn adds_only_loops(
-  faults: [Fault?],
-  before: [Fault?],
-  strengths: [Strength],
-  people: [Screened],
-  society: Society,
-  tree: Tree,
-) -> Bool {
-  faults.size == before.size and every at, fault in faults {
-    fault == before[at]
-      or (before[at] is none
-        and fault == :own_ancestor
-        and closes_loop(at, strengths, people, society, tree))
-      or (before[at] is none
-        and fault is some(:clash_in_loop(_))
-        and is_expendable(at, strengths, people, society, tree))
+// Whether the dating began from these people and faults, and its clashes are the only faults since.
+pub spec fn Screening.follows_dating(self, tree: Tree) -> Bool {
+  generations.are_ready(tree, @dating.lives, @dating.is_checked, @ranks)
+    and @people.size == @dating.lives.size
+    and every at, person in @people { @dating.lives[at] == person.life() }
+    and @faults.size == @dating.is_checked.size
+    and @faults.size == @dating.clashes.size
+    and every at, fault in @faults {
+      match fault {
+        none => @dating.is_checked[at] and @dating.clashes[at] is none
+        some(:clash(clash)) => @dating.clashes[at] == clash
+        else => not @dating.is_checked[at]
+      }
+    }
+}
+
+pub spec fn Screening.ranks_parents_lower(self, links: [Link]) -> Bool {
+  @faults.size == links.size and every at, link in links {
+    if link.is_parentage() and @faults[at] is none {
+      link.from < @ranks.size and link.to < @ranks.size and @ranks[link.to] < @ranks[link.from]
+    }
   }
 }
 
-proof fn the_weakest_closes_a_loop(
-  at: Size,
-  parentages: [Size],
-  edges: [(Int, Int)],
-  ranks: [u32],
-  strengths: [Strength],
-  people: [Screened],
-  society: Society,
-  tree: Tree,
-) {
-  require ranks.size == tree.people.size,
-    strengths.size == tree.links.size,
-    edges.size == parentages.size
-  require every i, each in parentages {
-    each < tree.links.size
-      and tree.links[each].is_parentage()
-      and is_possible(tree.links[each], people, society, tree)
-      and edges[i].0 == tree.links[each].from
-      and edges[i].1 == tree.links[each].to
-  }
+// Whether `chain` lists usable parentages, each of whose parents is the child in the next.
+pub spec fn Screening.is_ancestry(self, links: [Link], chain: [Size]) -> Bool {
+  every at in chain {
+    at < links.size and at < @faults.size and links[at].is_parentage() and @faults[at] is none
+  } and every i in 1..chain.size { links[chain[i - 1]].to == links[chain[i]].from }
+}
 
-  require at < tree.links.size, tree.links[at].is_parentage()
-  require ranking.leads_within_rank(edges, ranks, tree.links[at].to, tree.links[at].from)
-  require every other in parentages {
-    if ranks[tree.links[other].to] == ranks[tree.links[at].from]
-        and ranks[tree.links[other].from] == ranks[tree.links[at].from] {
-      strengths[other] >= strengths[at]
-    }
-  }
+pub proof fn nobody_is_their_own_ancestor(society: Society, tree: Tree, chain: [Size]) {
+  require chain.size > 0, screen(society, tree).is_ancestry(tree.links, chain)
+  claim tree.links[chain[0]].from != tree.links[chain[chain.size - 1]].to
 
-  claim closes_loop(at, strengths, people, society, tree)
+  ranks = screen(society, tree).ranks
+  prove every i in 0..chain.size {
+    ranks[tree.links[chain[i]].to] < ranks[tree.links[chain[0]].from]
+  }
 }

@@ -2,9 +2,9 @@
 part of proved
 
 import ../chronology
+import ../loops
 import ../ranking
 import ../reach { Reach }
-import ../stretches
 
 // What `screen` claims.
 spec fn Case.is_screened(self) -> Bool {
@@ -312,10 +312,10 @@ spec fn Case.has_fair_faults(self) -> Bool {
         (fault is none) == faults.is_possible(link, @screening.people, @society, @tree)
       }
       and if fault is some(:clash_in_loop(_)) {
-        screening.is_expendable(at, @screening.dating.strengths, @screening.people, @society, @tree)
+        loops.is_expendable(at, @screening.dating.strengths, @screening.people, @society, @tree)
       }
       and if fault == :own_ancestor {
-        screening.closes_loop(at, @screening.dating.strengths, @screening.people, @society, @tree)
+        loops.closes_loop(at, @screening.dating.strengths, @screening.people, @society, @tree)
       }
   }
 }
@@ -371,7 +371,7 @@ proof fn is_not_expendable(case: Case, minimum: Int, lives: [Days?], links: [Siz
   require case.fits_strong_lines(lives, minimum),
     case.is_strong_line(links, minimum),
     links.size > 0
-  claim not screening.is_expendable(
+  claim not loops.is_expendable(
     links[links.size - 1],
     case.screening.dating.strengths,
     case.screening.people,
@@ -383,7 +383,7 @@ proof fn is_not_expendable(case: Case, minimum: Int, lives: [Days?], links: [Siz
   own_lives = case.screening.people.map(person => person.life())
   prove every reach: Reach {
     if case.has_reach(reach) {
-      not stretches.can_do_without(
+      not loops.can_do_without(
         links[links.size - 1],
         reach,
         own_lives,
@@ -392,13 +392,13 @@ proof fn is_not_expendable(case: Case, minimum: Int, lives: [Days?], links: [Siz
       )
     }
   } by {
-    prove stretches.is_true_of(history, reach, own_lives, case.tree, case.society.date_limits)
+    prove loops.is_true_of(history, reach, own_lives, case.tree, case.society.date_limits)
     a_strong_line_is_rated(case, reach, minimum, links[..links.size - 1])
   }
 }
 
 spec fn Case.has_reach(self, reach: Reach) -> Bool {
-  screening.is_reach_of(reach, @screening.dating.strengths, @screening.people, @society, @tree)
+  loops.is_reach_of(reach, @screening.dating.strengths, @screening.people, @society, @tree)
     and reach.rates_every_line(@tree)
 }
 
@@ -415,7 +415,7 @@ proof fn a_strong_line_is_rated(case: Case, reach: Reach, minimum: Int, links: [
 proof fn is_in_no_loop(case: Case, minimum: Int, lives: [Days?], at: Size) {
   require case.fits_strong_lines(lives, minimum), case.is_strong(at, minimum)
   require lives.get(case.tree.source(case.tree.links[at])) is some(some(_))
-  claim not screening.closes_loop(
+  claim not loops.closes_loop(
     at, case.screening.dating.strengths, case.screening.people, case.society, case.tree,
   )
 
@@ -424,7 +424,7 @@ proof fn is_in_no_loop(case: Case, minimum: Int, lives: [Days?], at: Size) {
   prove every path: ranking.Path {
     if link.is_parentage()
         and path.people.first() == link.to
-        and screening.is_descent(
+        and loops.is_descent(
           path.people,
           strengths[at],
           strengths,
@@ -448,7 +448,7 @@ proof fn is_born_no_later(
   at: Int,
 ) {
   require case.fits_strong_lines(lives, minimum), strength >= minimum, 0 <= at < line.size
-  require screening.is_descent(
+  require loops.is_descent(
     line, strength, case.screening.dating.strengths, case.screening.people, case.society, case.tree,
   )
   require lives.get(line[0]) is some(some(_))
