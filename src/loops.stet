@@ -1,5 +1,8 @@
-// Breaks the loops that would make someone their own ancestor. A *stretch* is a run of a loop's
-// links, youngest first, that has nobody twice. If no days fit one, its oldest link is to blame.
+// Breaks the loops that would make someone their own ancestor. The rule has three steps, which come
+// in this order below:
+// 1. Each loop loses its weakest links.
+// 2. But if the dates blame a link of a loop, it loses that one instead.
+// 3. Once dates have been carried up the lines that are left, each lost link is given its fault.
 part proofs/loops
 
 import ./chronology { Life, Limits }
@@ -12,64 +15,66 @@ import ./reach { Rating, Reach, unreached }
 import ./society { Society, Strength }
 import ./tree { Link, Tree }
 
-// Sets aside the link that the dates blame for each loop, or else its weakest. Returns ranks that
-// put each parent below their child by the rest.
-pub fn break_loops(
-  edit faults: List<Fault?>,
-  strengths: [Strength],
-  people: [Screened],
-  society: Society,
-  tree: Tree,
-) -> List<u32> {
-  proved require are_exact(people, society, tree), strengths.size == tree.links.size
-  proved require are_own_faults(faults, people, society, tree)
-  claim adds_only_loops(faults, old faults, strengths, people, society, tree)
-  claim result.size == tree.people.size and every at, link in tree.links {
-    if link.is_parentage() and faults[at] is none { result[link.to] < result[link.from] }
-  }
+// Why a loop loses a link.
+pub type Loss = weakest | blamed(Clash)
 
-  var by_strength = faults
-  found = set_aside_weakest(edit by_strength, strengths, people, society, tree)
-  if not set_aside_blamed(edit faults, found.lone_loops, strengths, people, society, tree) {
-    faults = by_strength
-    return found.ranks
-  }
-
-  set_aside_weakest(edit faults, strengths, people, society, tree).ranks
+pub data Breaks {
+  losses: List<Loss?>,  // for each link
+  ranks: List<u32>,     // for each person, lower for a parent than for their child by what's left
 }
 
-// A loop is *lone* if any other that shares a person with it has a link weaker than all of its own.
-type Loops { ranks: List<u32>, lone_loops: List<List<Size>> }
+// A loop's links, in any order. It's *lone* if any other loop that shares a person with it has a
+// link weaker than all of its own.
+type Loop = List<Size>
 
-// Sets aside the weakest links of each loop of the links that have no fault.
-fn set_aside_weakest(
-  edit faults: List<Fault?>,
+// Only links with no fault of their own can make a loop.
+pub fn break_loops(
+  own_faults: [Fault?],
   strengths: [Strength],
   people: [Screened],
   society: Society,
   tree: Tree,
-) -> Loops {
-  proved require faults.size == tree.links.size, strengths.size == tree.links.size
-  proved require every at, link in tree.links {
-    if faults[at] is none { is_possible(link, people, society, tree) }
-  }
+) -> Breaks {
+  proved require are_exact(people, society, tree), strengths.size == tree.links.size
+  proved require are_own_faults(own_faults, people, society, tree)
+  claim are_fair(result.losses, own_faults, strengths, people, society, tree)
+  claim result.leaves_no_loop(own_faults, tree)
 
-  claim adds_only_loops(faults, old faults, strengths, people, society, tree)
-  claim result.ranks.size == tree.people.size and every at, link in tree.links {
-    if link.is_parentage() and faults[at] is none {
-      result.ranks[link.to] < result.ranks[link.from]
-    }
-  }
+  // Only a lone loop is judged by its dates. It's step 1 that shows which those are, by taking away
+  // the weaker loops around them, so it comes first even though step 2 may overrule it.
+  no_losses = List<Loss?>.filled(tree.links.size, none)
+  (by_strength, lone_loops) = lose_weakest(no_losses, own_faults, strengths, people, society, tree)
+  by_dates =
+    lose_blamed(lone_loops, own_faults, strengths, people, society, tree) else return by_strength
 
-  var lone_loops = List<List<Size>>()
+  // A blamed link may break other loops too, so step 1 starts afresh on the loops that are left.
+  lose_weakest(by_dates, own_faults, strengths, people, society, tree).0
+}
+
+// Step 1. Adds the weakest links of each loop to `losses`. It also returns the lone loops.
+fn lose_weakest(
+  take losses: List<Loss?>,
+  own_faults: [Fault?],
+  strengths: [Strength],
+  people: [Screened],
+  society: Society,
+  tree: Tree,
+) -> (Breaks, List<Loop>) {
+  proved require are_own_faults(own_faults, people, society, tree),
+    strengths.size == tree.links.size
+  proved require are_fair(losses, own_faults, strengths, people, society, tree)
+  claim are_fair(result.0.losses, own_faults, strengths, people, society, tree)
+  claim result.0.leaves_no_loop(own_faults, tree)
+
+  var lone_loops = List<Loop>()
   loop {
     parentages = List<Size>
       .filled_by(tree.links.size, at => at)
-      .filter(at => tree.links[at].is_parentage() and faults[at] is none)
+      .filter(at => tree.links[at].is_parentage() and own_faults[at] is none and losses[at] is none)
     edges = parentages.map(at => (Int(tree.links[at].from), Int(tree.links[at].to)))
     ranks = ranking.ranks(tree.people.size, edges)
     in_loops = parentages.filter(at => ranks[tree.links[at].to] >= ranks[tree.links[at].from])
-    if in_loops.is_empty() { return Loops { ranks, lone_loops } }
+    if in_loops.is_empty() { return (Breaks { losses, ranks }, lone_loops) }
     lone_loops += alone_in_their_rank(in_loops, ranks, tree)
 
     // Loops that touch share a rank. Those that outlast its weakest links are found next time.
@@ -78,12 +83,12 @@ fn set_aside_weakest(
       the_weakest_closes_a_loop(at, parentages, edges, ranks, strengths, people, society, tree)
     }
 
-    for at in weakest { faults[at] = :own_ancestor }
+    for at in weakest { losses[at] = :weakest }
   }
 }
 
 // The links of each rank in which nobody has two of them as a child, so that they make one loop.
-fn alone_in_their_rank(links: [Size], ranks: [u32], tree: Tree) -> List<List<Size>> {
+fn alone_in_their_rank(links: [Size], ranks: [u32], tree: Tree) -> List<Loop> {
   var has_parent = List.filled(ranks.size, false), is_tangled = List.filled(ranks.size, false)
   for at in links {
     child = tree.links[at].from
@@ -127,38 +132,41 @@ fn weakest_of_each_rank(
   links.filter(at => least.get(ranks[tree.links[at].from]) == strengths[at])
 }
 
-// Returns whether the dates blame any link for these loops.
-fn set_aside_blamed(
-  edit faults: List<Fault?>,
-  lone_loops: [List<Size>],
+// Step 2. Returns the losses that the dates call for, or none if they blame no link.
+fn lose_blamed(
+  lone_loops: [Loop],
+  own_faults: [Fault?],
   strengths: [Strength],
   people: [Screened],
   society: Society,
   tree: Tree,
-) -> Bool {
-  proved require are_exact(people, society, tree), strengths.size == tree.links.size
-  proved require are_own_faults(faults, people, society, tree)
-  claim adds_only_loops(faults, old faults, strengths, people, society, tree)
+) -> List<Loss?>? {
+  proved require are_own_faults(own_faults, people, society, tree),
+    strengths.size == tree.links.size
+  claim if result is some(losses) {
+    are_fair(losses, own_faults, strengths, people, society, tree)
+  }
 
-  if lone_loops.is_empty() { return false }
+  if lone_loops.is_empty() { return none }
 
   lives = people.map(person => person.life())
-  reach = Reach.of(tree, faults.map(fault => fault is none), strengths)
-  var is_any_blamed = false
+  reach = Reach.of(tree, own_faults.map(fault => fault is none), strengths)
+  var losses = List<Loss?>.filled(tree.links.size, none), is_any_blamed = false
   for links in lone_loops {
-    blame = blame(links, reach, lives, tree, society.date_limits) else continue
-    faults[blame.link] = :clash_in_loop(blame.clash)
+    found = blame(links, reach, lives, tree, society.date_limits) else continue
+    losses[found.link] = :blamed(found.clash)
     is_any_blamed = true
   }
 
-  is_any_blamed
+  if is_any_blamed { losses } else { none }
 }
 
 data Blame { link: Size, clash: Clash }
 
-// `links` are those of one loop, in any order. Only the first impossible stretch is considered, on
-// the way round from where the strongest line enters.
-fn blame(links: [Size], reach: Reach, lives: [Life?], tree: Tree, limits: Limits) -> Blame? {
+// A *stretch* is a run of a loop's links, youngest first, that has nobody twice. If no days fit
+// one, its oldest link is to blame. Only the first such stretch is considered, on the way round
+// from where the strongest line enters.
+fn blame(links: Loop, reach: Reach, lives: [Life?], tree: Tree, limits: Limits) -> Blame? {
   proved require reach.is_exact(tree)
   claim if result is some(found) { can_do_without(found.link, reach, lives, tree, limits) }
 
@@ -317,8 +325,19 @@ fn end_of(run: [Size], tree: Tree) -> Size {
   person
 }
 
-// Why a parentage that wasn't checked can't carry on from the usable lines, if it can't.
-pub fn clash_beyond(at: Size, dating: Dating, tree: Tree, limits: Limits) -> Clash? {
+// Step 3. The fault of the link at `at`, where `dating` is of the links that no loop lost.
+pub fn Loss.fault(self, at: Size, dating: Dating, tree: Tree, limits: Limits) -> Fault {
+  match self {
+    :weakest => :own_ancestor
+    // The reason is the one that the link would be given with no loop, counted back along the whole
+    // line. The stretch's own is only for a link that the usable lines don't make impossible.
+    :blamed(in_stretch) =>
+      :clash_in_loop(clash_along_lines(at, dating, tree, limits) else in_stretch)
+  }
+}
+
+// Why the parentage can't carry on from the usable lines, if it can't.
+fn clash_along_lines(at: Size, dating: Dating, tree: Tree, limits: Limits) -> Clash? {
   link = tree.links[at]
   :parentage(role, is_adoption) = link.bond else return none
   child = try dating.births[link.from]

@@ -1,11 +1,14 @@
 // Sets aside the links that can't be true, before any line is looked for. Evidence never rescues a
 // link that's impossible by itself, but where links conflict, the weaker yields.
+//
+// There are four checks, and each sees only the links that passed those before it: each person's
+// own dates (`lifetimes`), each link by itself (`faults`), `loops`, and dates across `generations`.
 part proofs/screening
 
 import ./faults { Fault, is_possible, needs_other_links, own_fault }
 import ./generations { Dating }
 import ./lifetimes { Screened, are_exact }
-import ./loops { closes_loop, is_expendable }
+import ./loops { Breaks, closes_loop, is_expendable }
 import ./society { Society, is_rated, strength_of }
 import ./tree { Link, Tree }
 
@@ -69,21 +72,20 @@ pub fn screen(society: Society, tree: Tree) -> Screening {
     }
   }
 
+  limits = society.date_limits
   people = lifetimes.screen_people(society, tree)
   var faults = tree.links.map(link => own_fault(link, people, society, tree))
   strengths = tree.links.map(link => strength_of(society, link.evidence))
-  ranks = loops.break_loops(edit faults, strengths, people, society, tree)
+  Breaks { losses, ranks } = loops.break_loops(faults, strengths, people, society, tree)
 
   lives = people.map(person => person.life())
-  is_checked = faults.map(fault => fault is none)
-  dating = generations.carry_up(tree, lives, is_checked, strengths, ranks, society.date_limits)
-  for at, found in dating.clashes {
-    if found is some(clash) {
+  is_checked = List.filled_by(faults.size, at => faults[at] is none and losses[at] is none)
+  dating = generations.carry_up(tree, lives, is_checked, strengths, ranks, limits)
+  for at in 0..faults.size {
+    if losses[at] is some(loss) {
+      faults[at] = loss.fault(at, dating, tree, limits)
+    } else if dating.clashes[at] is some(clash) {
       faults[at] = :clash(clash)
-    } else if faults[at] is some(:clash_in_loop(own)) {
-      // Without the loop, it would be counted back along the whole line and not just the stretch.
-      faults[at] =
-        :clash_in_loop(loops.clash_beyond(at, dating, tree, society.date_limits) else own)
     }
   }
 

@@ -3,22 +3,31 @@ part of loops
 
 import ../reach { covers, has_birthday, is_followed }
 
-pub spec fn adds_only_loops(
-  faults: [Fault?],
-  before: [Fault?],
+// Whether each link that's lost has no fault of its own, and is lost for a true reason.
+pub spec fn are_fair(
+  losses: [Loss?],
+  own_faults: [Fault?],
   strengths: [Strength],
   people: [Screened],
   society: Society,
   tree: Tree,
 ) -> Bool {
-  faults.size == before.size and every at, fault in faults {
-    fault == before[at]
-      or (before[at] is none
-        and fault == :own_ancestor
-        and closes_loop(at, strengths, people, society, tree))
-      or (before[at] is none
-        and fault is some(:clash_in_loop(_))
-        and is_expendable(at, strengths, people, society, tree))
+  losses.size == own_faults.size and every at, loss in losses {
+    match loss {
+      none => true
+      some(:weakest) => own_faults[at] is none and closes_loop(at, strengths, people, society, tree)
+      some(:blamed(_)) =>
+        own_faults[at] is none and is_expendable(at, strengths, people, society, tree)
+    }
+  }
+}
+
+// Whether each parentage that's left puts the parent below the child.
+pub spec fn Breaks.leaves_no_loop(self, own_faults: [Fault?], tree: Tree) -> Bool {
+  @ranks.size == tree.people.size and every at, link in tree.links {
+    if link.is_parentage() and own_faults.get(at) is some(none) and @losses.get(at) is some(none) {
+      @ranks[link.to] < @ranks[link.from]
+    }
   }
 }
 
