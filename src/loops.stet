@@ -172,6 +172,7 @@ fn blame(links: Loop, reach: Reach, lives: [Life?], tree: Tree, limits: Limits) 
 
   if links.count(at => is_dated(tree.links[at].from, lives, tree)) < 2 { return none }
 
+  // It's entered by the strongest line, or on a tie at the first id. A side branch has no entry.
   members = Set.of(links)
   entry = try links
     .map(at => tree.links[at].from)
@@ -186,6 +187,8 @@ fn blame(links: Loop, reach: Reach, lives: [Life?], tree: Tree, limits: Limits) 
   weakest = try links.map(at => reach.strengths[at]).min()
   if joining(stretch, members, reach, tree) > weakest { return none }
 
+  // Lines as strong as the strongest through `oldest` either go all round the loop, or else follow
+  // the whole stretch.
   run = if reach.through(oldest, tree) > weakest { stretch } else { round }
   check_blame(oldest, run, reach, lives, tree, limits)
   Blame { link: oldest, clash }
@@ -196,6 +199,7 @@ fn is_dated(person: Size, lives: [Life?], tree: Tree) -> Bool {
   life_in(lives, person).birth != Span { last: dates.day_of(tree.applied) }
 }
 
+// The loop's links from child to parent, starting with the one whose child is `entry`.
 fn in_order_from(entry: Size, links: [Size], tree: Tree) -> List<Size> {
   by_child = Map.of(links, at => (tree.links[at].from, at))
   var round = List<Size>(), person = entry
@@ -209,7 +213,10 @@ fn in_order_from(entry: Size, links: [Size], tree: Tree) -> List<Size> {
 }
 
 // The impossible stretch that ends first, and the shortest if there are several. It may go on past
-// the end of `round` to its start.
+// the end of `round` to its start, so the search goes round twice.
+//
+// It needn't try every stretch, since a run that's impossible stays so if it starts earlier. So the
+// first clash on the way round shows where the stretch ends, and halving finds where it starts.
 fn first_impossible_stretch(
   round: [Size],
   lives: [Life?],
@@ -219,18 +226,19 @@ fn first_impossible_stretch(
   twice = round + round
   var start: Size = 0
   loop {
-    (count, clash) = try follow(twice[start..], lives, tree, limits)
-    if count >= round.size {
-      // Someone was passed twice, and may only clash with their own dates.
-      start += count - round.size + 1
+    (length, clash) = try follow(twice[start..], lives, tree, limits)
+    if length >= round.size {
+      // Someone was passed twice, and may only clash with their own dates. So it starts again, with
+      // the longest stretch that ends there.
+      start += length - round.size + 1
       continue
     }
 
-    longest = twice[start..start + count]
-    impossible = List<Size>
-      .filled_by(count, skipped => skipped)
-      .partition_point(skipped => follow(longest[skipped..], lives, tree, limits) is not none)
-    return (copy longest[impossible - 1..], clash)
+    longest = twice[start..start + length]
+    first_possible_start = List<Size>
+      .filled_by(length, at => at)
+      .partition_point(at => follow(longest[at..], lives, tree, limits) is not none)
+    return (copy longest[first_possible_start - 1..], clash)
   }
 }
 
@@ -310,6 +318,7 @@ fn check_blame(
   }
 }
 
+// The parent in the run's last link. It stops the program if the run is broken.
 fn end_of(run: [Size], tree: Tree) -> Size {
   claim is_run(run, tree) and result == tree.links[run[run.size - 1]].to
 
