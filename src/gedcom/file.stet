@@ -7,27 +7,22 @@ import ./unused { Unused }
 pub type File {
   pub readonly records: [Item],
   positions: Map<Str, Size>,
-  couples: Map<Size, Couple>,
-  further: Map<(Size, Role), List<Size>>,  // a family's other HUSBs or WIFEs, if it has any
+  families: Map<Size, Partners>,
 }
 
-pub data Couple { husband: Size?, wife: Size? }
-
-pub fn Couple.parent(self, role: Role) -> Size? {
-  if role == :father { @husband } else { @wife }
-}
+type Partners { husbands: List<Size>, wives: List<Size> }
 
 pub fn File.of(records: [Item], edit unused: Unused) -> File {
-  var file = File { records, positions: Map(), couples: Map(), further: Map() }
+  var file = File { records, positions: Map(), families: Map() }
   for at, record in records { file.positions[record.record] = at }
   for at, record in records {
     if record.tag != "FAM" { continue }
-    couple = Couple {
-      husband: file.read_partners(at, :father, edit unused),
-      wife: file.read_partners(at, :mother, edit unused),
+    partners = Partners {
+      husbands: file.read_partners(record, "HUSB", edit unused),
+      wives: file.read_partners(record, "WIFE", edit unused),
     }
 
-    file.couples[at] = couple
+    file.families[at] = partners
   }
 
   file
@@ -45,38 +40,29 @@ pub fn File.follow(self, item: Item, tag: Str, edit unused: Unused) -> Size? {
 
 pub fn File.id(self, at: Size) -> Str { @records[at].record }
 
-pub fn File.couple(self, family: Size) -> Couple {
-  @couples.get(family) else panic("every family has a Couple")
+pub fn File.ids(self, people: [Size]) -> List<Text> { people.map(at => copy @id(at)) }
+
+// A family's HUSBs or its WIFEs, in the file's order.
+pub fn File.partners(self, family: Size, role: Role) -> [Size] {
+  partners = @families.get(family) else panic("every family has its Partners")
+  if role == :father { partners.husbands } else { partners.wives }
 }
 
-// The ids of a family's HUSBs or WIFEs.
-pub fn File.partners(self, family: Size, role: Role) -> List<Text> {
-  first = @couple(family).parent(role) else return []
-  var ids: List<Text> = [@id(first)]
-  ids += @further_partners(family, role)
-  ids
+// Only the first is linked, since GEDCOM allows a family one HUSB and one WIFE.
+pub fn File.linked_partner(self, family: Size, role: Role) -> Size? {
+  @partners(family, role).first()
 }
 
-// The same without the first, who is the only one to be linked.
-pub fn File.further_partners(self, family: Size, role: Role) -> List<Text> {
-  people = @further.get((family, role)) else return []
-  people.map(person => copy @id(person))
-}
-
-// Returns the first, since GEDCOM allows a family one HUSB and one WIFE.
-fn File.read_partners(edit self, family: Size, role: Role, edit unused: Unused) -> Size? {
-  tag = if role == :father { "HUSB" } else { "WIFE" }
-  var first: Size? = none
-  for item in @records[family].items {
+// A line that repeats the first adds nothing. One that names someone else is unused.
+fn File.read_partners(self, family: Item, tag: Str, edit unused: Unused) -> List<Size> {
+  var people = List<Size>()
+  for item in family.items {
     if item.tag != tag { continue }
     person = @follow(item, "INDI", edit unused) else continue
-    if first is none {
-      first = person
-    } else if first != person {
-      unused.add(item)
-      @further.get_or_insert((family, role), []).push(person)
-    }
+    if people.first() == person { continue }
+    if not people.is_empty() { unused.add(item) }
+    people.push(person)
   }
 
-  first
+  people
 }

@@ -1,7 +1,7 @@
 // The marriages that a file's families record.
 import ../tree { Evidence, Marriage, Role }
 import ./event_dates
-import ./file { Couple, File }
+import ./file { File }
 import ./sources { Sources }
 import ./syntax { Item }
 import ./unused { Unused }
@@ -11,14 +11,14 @@ pub fn read(file: File, sources: Sources, edit unused: Unused) -> List<Marriage>
   for family, record in file.records {
     if record.tag != "FAM" or not record.has_event(["MARR", "DIV", "ANUL"]) { continue }
     date = event_dates.first(record, ["MARR"], edit unused)
-    couple = file.couple(family)
-    is_couple = couple.husband is not none and couple.wife is not none
+    couple = (file.linked_partner(family, :father), file.linked_partner(family, :mother))
+    is_couple = couple is (some(_), some(_))
     var evidence = List<Evidence>()
     for event in record.items {
       if event.is_event(["MARR"]) { evidence += sources.under(event, is_couple, edit unused) }
     }
 
-    Couple { husband: some(husband), wife: some(wife) } = couple else continue
+    (some(husband), some(wife)) = couple else continue
     marriages.push(Marriage {
       spouses: (file.id(husband), file.id(wife)),
       date,
@@ -35,8 +35,8 @@ pub fn unlinked_divorces(file: File) -> List<List<Text>> {
   var divorced = List<List<Text>>()
   for family, record in file.records {
     if record.tag != "FAM" or not has_divorce(record) { continue }
-    if Role.all.all(role => file.further_partners(family, role).is_empty()) { continue }
-    divorced.push(Role.all.flat_map(role => file.partners(family, role)))
+    if Role.all.all(role => file.partners(family, role).size <= 1) { continue }
+    divorced.push(Role.all.flat_map(role => file.ids(file.partners(family, role))))
   }
 
   divorced

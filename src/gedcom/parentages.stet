@@ -49,9 +49,9 @@ pub fn read(file: File, sources: Sources, edit unused: Unused) -> Parentages {
   // A family's further HUSBs or WIFEs have the same marks as its first.
   unlinked = not_by_birth.map(((family, role, relationship), children) => UnlinkedParents {
     parents: if relationship == :no_link {
-      file.partners(family, role)
+      file.ids(file.partners(family, role))
     } else {
-      file.further_partners(family, role)
+      file.ids(file.partners(family, role)[1..])
     },
     children,
   })
@@ -200,7 +200,7 @@ fn places_in(file: File, family: Size, child: Size) -> List<Place> {
     family,
     child,
     role,
-    parent: try file.couple(family).parent(role),
+    parent: try file.linked_partner(family, role),
   })
 }
 
