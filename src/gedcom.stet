@@ -7,9 +7,10 @@ import ./gedcom/parentages
 import ./gedcom/people
 import ./gedcom/sources { Sources }
 import ./gedcom/syntax
+import ./gedcom/unlinked
 import ./gedcom/unused { Unused, UnusedLine }
 import ./society { Society }
-import ./tree { Person, Submission, Tree, Unlinked }
+import ./tree { Person, Submission, Tree }
 
 // What a JSON tree says of itself, and a GEDCOM file can't. Ids are written without their @s.
 pub data Application { applicant: Text, applied: time.Date, approved: List<Approved> = [] }
@@ -63,8 +64,8 @@ pub fn read(society: Society, source: [u8], application: Application) -> Reading
   }
 
   approve(edit submission.people, application.approved)
-  unlinked = Unlinked { parents: parents.unlinked, divorced: marriages.unlinked_divorces(contents) }
-  Reading { tree: Tree.of(submission).with_unlinked(unlinked), unused: unused.list() }
+  family = Tree.of(submission).with_unlinked(unlinked.find(contents, parents.not_by_birth))
+  Reading { tree: family, unused: unused.list() }
 }
 
 fn approve(edit everyone: List<Person>, approved: [Approved]) {

@@ -56,8 +56,9 @@ pub fn Link.other_than(self, person: Size) -> Size? {
 // A record that didn't come from the applicant. `link` is a position in the tree's links.
 pub data AddedRecord { link: Size, evidence: Evidence, made_link: Bool }
 
-// What a GEDCOM file says of people whom it doesn't link, by their ids. Each list in `divorced` has
-// the HUSBs and WIFEs of a family with a divorce.
+// What a GEDCOM file says of people whom it doesn't link, by their ids. It's only for refusing an
+// added record that would overrule it. Each list in `divorced` has the HUSBs and WIFEs of a family
+// with a divorce.
 pub data Unlinked { parents: List<UnlinkedParents> = [], divorced: List<List<Text>> = [] }
 
 // Each of the parents is marked as a step, foster or adoptive one of each child, or the like.

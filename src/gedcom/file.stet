@@ -40,8 +40,6 @@ pub fn File.follow(self, item: Item, tag: Str, edit unused: Unused) -> Size? {
 
 pub fn File.id(self, at: Size) -> Str { @records[at].record }
 
-pub fn File.ids(self, people: [Size]) -> List<Text> { people.map(at => copy @id(at)) }
-
 // A family's HUSBs or its WIFEs, in the file's order.
 pub fn File.partners(self, family: Size, role: Role) -> [Size] {
   partners = @families.get(family) else panic("every family has its Partners")

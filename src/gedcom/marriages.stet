@@ -1,5 +1,5 @@
 // The marriages that a file's families record.
-import ../tree { Evidence, Marriage, Role }
+import ../tree { Evidence, Marriage }
 import ./event_dates
 import ./file { File }
 import ./sources { Sources }
@@ -30,16 +30,4 @@ pub fn read(file: File, sources: Sources, edit unused: Unused) -> List<Marriage>
   marriages
 }
 
-// The HUSBs and WIFEs of each family that has a divorce, and more of them than its marriage shows.
-pub fn unlinked_divorces(file: File) -> List<List<Text>> {
-  var divorced = List<List<Text>>()
-  for family, record in file.records {
-    if record.tag != "FAM" or not has_divorce(record) { continue }
-    if Role.all.all(role => file.partners(family, role).size <= 1) { continue }
-    divorced.push(Role.all.flat_map(role => file.ids(file.partners(family, role))))
-  }
-
-  divorced
-}
-
-fn has_divorce(family: Item) -> Bool { family.has_event(["DIV", "ANUL"]) }
+pub fn has_divorce(family: Item) -> Bool { family.has_event(["DIV", "ANUL"]) }

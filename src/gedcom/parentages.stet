@@ -1,5 +1,5 @@
 // The links between children and parents, from both the families' records and the children's.
-import ../tree { Evidence, Parentage, Role, UnlinkedParents }
+import ../tree { Evidence, Parentage, Role }
 import ./file { File }
 import ./kinship { Mark, Place, Relationship }
 import ./sources { Sources }
@@ -9,56 +9,46 @@ import ./unused { Unused }
 // The events of a child's whose FAMC and citations count.
 const child_events: List<Str> = ["BIRT", "CHR", "BAPM", "ADOP"]
 
-// `links` are in the file's order of families, and then of people, with the father first.
-pub data Parentages { links: List<Parentage>, unlinked: List<UnlinkedParents> }
+pub data Parentages {
+  links: List<Parentage>,    // in the file's order of families, then of people, father first
+  not_by_birth: List<Mark>,  // the settled mark of each parent who isn't one by birth
+}
 
 pub fn read(file: File, sources: Sources, edit unused: Unused) -> Parentages {
   in_families = marks_in_families(file, edit unused)
-  var links = List<(Place, Parentage)>()
-  var not_by_birth = Map<(Size, Role, Relationship), List<Text>>()
+  var links = List<(Place, Parentage)>(), not_by_birth = List<Mark>()
   for child, record in file.records {
     if record.tag != "INDI" { continue }
     settled = kinship.settle(in_families[child] + own_marks(file, child, edit unused))
-    if not settled.any((_, relationship) => relationship == :adoption) {
-      for event in record.items {
-        if event.is_event(["ADOP"]) { unused.add(event) }
-      }
-    }
-
+    list_idle_adoptions(record, settled, edit unused)
     cited = evidence_by_place(file, sources, child, settled, edit unused)
     for place, relationship in settled {
-      if relationship != :birth {
-        not_by_birth.get_or_insert((place.family, place.role, relationship), []).push(record.record)
-      }
-
-      if relationship == :no_link { continue }
-      parentage = Parentage {
-        child: file.id(child),
-        parent: file.id(place.parent),
-        role: place.role,
-        adopted: relationship == :adoption,
-        evidence: cited.get(place) else [],
-      }
-
-      links.push((place, parentage))
+      mark = Mark { place, relationship }
+      if link_for(mark, file, cited) is some(link) { links.push((place, link)) }
+      if relationship != :birth { not_by_birth.push(mark) }
     }
   }
 
   links.sort_by(((place, _)) => (place.family, place.child, Int(place.role)))
+  Parentages { links: links.map(((_, link)) => link), not_by_birth }
+}
 
-  // A family's further HUSBs or WIFEs have the same marks as its first.
-  unlinked = not_by_birth.map(((family, role, relationship), children) => UnlinkedParents {
-    parents: if relationship == :no_link {
-      file.ids(file.partners(family, role))
-    } else {
-      file.ids(file.partners(family, role)[1..])
-    },
-    children,
-  })
+// An ADOP is idle if the child ends up with no adoptive link.
+fn list_idle_adoptions(child: Item, settled: Map<Place, Relationship>, edit unused: Unused) {
+  if settled.any((_, relationship) => relationship == :adoption) { return }
+  for event in child.items {
+    if event.is_event(["ADOP"]) { unused.add(event) }
+  }
+}
 
-  Parentages {
-    links: links.map(((_, parentage)) => parentage),
-    unlinked: unlinked.filter(marked => not marked.parents.is_empty()),
+fn link_for(settled: Mark, file: File, cited: Map<Place, List<Evidence>>) -> Parentage? {
+  if settled.relationship == :no_link { return none }
+  Parentage {
+    child: file.id(settled.place.child),
+    parent: file.id(settled.place.parent),
+    role: settled.place.role,
+    adopted: settled.relationship == :adoption,
+    evidence: cited.get(settled.place) else [],
   }
 }
 
