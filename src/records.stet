@@ -5,10 +5,9 @@ import ./tree { Bond, Evidence, Link, Role, Tree }
 
 data Record { link: LinkName, evidence: Evidence }
 
-// A link, by its people's ids.
+// A link, by its people's ids. `is_adoption` is whether the record says "adoptive".
 type LinkName =
-  | parentage(parent: Text, role: Role, child: Text)
-  | adoption(parent: Text, role: Role, child: Text)
+  | parentage(parent: Text, role: Role, is_adoption: Bool, child: Text)
   | marriage(Text, Text)
 
 // `record` is just as it was given.
@@ -68,7 +67,7 @@ fn add_one(society: Society, edit family: Tree, written: Str) fails Reason {
   // A record never gives an adoptive, step or foster parent a birth link, nor a divorced couple a
   // marriage that still stands.
   claim if succeeds and family.added.last() is some(added) and added.made_link {
-    parse(society, written)?.link is some(:adoption(_, _, _))
+    parse(society, written)?.link is some(:parentage(_, _, true, _))
       or not overrules(family.links[added.link], old family)
   }
 
@@ -76,10 +75,14 @@ fn add_one(society: Society, edit family: Tree, written: Str) fails Reason {
   if not society.evidence.has(evidence.kind) { fail Reason.unknown_kind(evidence.kind) }
 
   match link {
-    :parentage(parent, role, child) =>
-      add_parentage(edit family, person(family, parent), role, person(family, child), evidence)
-    :adoption(parent, role, child) =>
-      add_adoption(edit family, person(family, parent), role, person(family, child), evidence)
+    :parentage(parent, role, is_adoption, child) => add_parentage(
+      edit family,
+      person(family, parent),
+      role,
+      is_adoption,
+      person(family, child),
+      evidence,
+    )
     :marriage(one, other) =>
       add_marriage(edit family, person(family, one), person(family, other), evidence)
   }
@@ -90,9 +93,10 @@ spec fn is_named(family: Tree, link: Link, name: LinkName) -> Bool {
   from = family.people.get(link.from) else return false
   ids = (to.id, from.id)
   match name {
-    :parentage(parent, role, child) =>
-      ids == (parent, child) and link.bond is :parentage(own_role, _) and own_role == role
-    :adoption(parent, role, child) => ids == (parent, child) and link.bond == :parentage(role, true)
+    :parentage(parent, role, is_adoption, child) => ids == (parent, child)
+      and link.bond is :parentage(own_role, is_adoptive)
+      and own_role == role
+      and if is_adoption { is_adoptive }
     :marriage(one, other) =>
       not link.is_parentage() and (ids == (one, other) or ids == (other, one))
   }
@@ -125,24 +129,26 @@ fn person(family: Tree, id: Str) -> Size fails Reason {
   family.people.find_where(each => each.id == id) else fail Reason.unknown_person(id)
 }
 
-// A record that doesn't mention an adoption still joins an adoptive link if there's no birth link,
-// since a new one would let the adoption pass for a birth.
-fn add_parentage(edit family: Tree, parent: Size, role: Role, child: Size, evidence: Evidence)
-    fails Reason {
-  for is_adoption in [false, true] {
-    at = find_link(family, child, parent, :parentage(role, is_adoption)) else continue
-    return family.add_record(at, evidence)
+fn add_parentage(
+  edit family: Tree,
+  parent: Size,
+  role: Role,
+  is_adoption: Bool,
+  child: Size,
+  evidence: Evidence,
+) fails Reason {
+  bond = Bond.parentage(role, is_adoption)
+  if find_link(family, child, parent, bond) is some(at) { return family.add_record(at, evidence) }
+
+  // A new birth link mustn't let an adoption or a fostering pass for a birth. So a record that
+  // doesn't say "adoptive" joins the adoptive link if there's one, and may otherwise be refused.
+  if not is_adoption {
+    adoptive = find_link(family, child, parent, :parentage(role, true))
+    if adoptive is some(at) { return family.add_record(at, evidence) }
+    if is_other_parent(family, parent, child) { fail Reason.not_by_birth }
   }
 
-  if is_other_parent(family, parent, child) { fail Reason.not_by_birth }
-  family.add_link(child, parent, :parentage(role, false), evidence)
-}
-
-fn add_adoption(edit family: Tree, parent: Size, role: Role, child: Size, evidence: Evidence) {
-  bond = Bond.parentage(role, true)
-  at = find_link(family, child, parent, bond)
-    else return family.add_link(child, parent, bond, evidence)
-  family.add_record(at, evidence)
+  family.add_link(child, parent, bond, evidence)
 }
 
 fn find_link(family: Tree, from: Size, to: Size, bond: Bond) -> Size? {
@@ -160,7 +166,8 @@ fn is_other_parent(family: Tree, parent: Size, child: Size) -> Bool {
     )
 }
 
-// Nor can a record say which of a couple's marriages it's for, and it mustn't strengthen another.
+// A record gives no date or divorce. So it's refused if it could be for either of two marriages
+// that differ in those, or if a new marriage would get round the couple's divorce.
 fn add_marriage(edit family: Tree, one: Size, other: Size, evidence: Evidence) fails Reason {
   at = family.links.find_where(link => marries(link, one, other)) else {
     if share_a_divorce(family, one, other) { fail Reason.divorced }
@@ -209,14 +216,11 @@ fn as_kind(kind: Str, written: Str) -> Evidence? {
 }
 
 fn parse_link(written: Str) -> LinkName? {
-  for role in Role.all {
-    (parent, some(child)) = written.cut_text(" as {role.name} of ") else continue
-    return :parentage(unicode.trim(parent), role, unicode.trim(child))
-  }
-
-  for role in Role.all {
-    (parent, some(child)) = written.cut_text(" as adoptive {role.name} of ") else continue
-    return :adoption(unicode.trim(parent), role, unicode.trim(child))
+  for (sort, is_adoption) in [("", false), ("adoptive ", true)] {
+    for role in Role.all {
+      (parent, some(child)) = written.cut_text(" as {sort}{role.name} of ") else continue
+      return :parentage(unicode.trim(parent), role, is_adoption, unicode.trim(child))
+    }
   }
 
   couple = try written.strip_prefix("marriage of ")

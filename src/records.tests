@@ -8,13 +8,17 @@ fn parsed(written: Str) -> Record? {
 
 test "a record has a link, a kind and perhaps a source" {
   expect parsed("I4 as father of I3: parish register: Luss baptisms, 1894") == Record {
-    link: :parentage("I4", :father, "I3"),
+    link: :parentage("I4", :father, false, "I3"),
     evidence: Evidence { kind: "parish register", source: "Luss baptisms, 1894" },
   }
 
-  expect parsed("I5 as mother of I3: census")
-    == Record { link: :parentage("I5", :mother, "I3"), evidence: Evidence { kind: "census" } }
-  expect parsed("I5 as adoptive mother of I3: census")?.link == :adoption("I5", :mother, "I3")
+  expect parsed("I5 as mother of I3: census") == Record {
+    link: :parentage("I5", :mother, false, "I3"),
+    evidence: Evidence { kind: "census" },
+  }
+
+  expect parsed("I5 as adoptive mother of I3: census")?.link
+    == :parentage("I5", :mother, true, "I3")
   expect parsed("marriage of I9 and I1: census")?.link == :marriage("I9", "I1")
 }
 
@@ -29,7 +33,7 @@ test "space around each part is ignored, and space inside an id is kept" {
   evidence = Evidence { kind: "parish register", source: "Luss,  1894" }
   rest = "{space}:{space}parish register{space}:{space}Luss,  1894{space}"
   expect parsed("{space}old tom{space} as father of {space}wee tom{rest}")
-    == Record { link: :parentage("old tom", :father, "wee tom"), evidence }
+    == Record { link: :parentage("old tom", :father, false, "wee tom"), evidence }
   expect parsed("{space}marriage of {space}old tom{space} and {space}una{rest}")
     == Record { link: :marriage("old tom", "una"), evidence }
 }
