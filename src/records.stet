@@ -41,10 +41,11 @@ pub fn add(society: Society, take family: Tree, records: [Text]) -> Tree fails R
 
   // No record is dropped: unless one is refused, each is kept with its own evidence, in order.
   claim if succeeds {
-    result.has_same_people(old family)
+    result.differs_only_in_links(old family)
       and result.added.size == (old family).added.size + records.size
       and every at, record in records {
-        result.added[(old family).added.size + at].evidence == parse(society, record)?.evidence
+        parse(society, record) returns parsed
+          and result.added[(old family).added.size + at].evidence == parsed.evidence
       }
   }
 
@@ -58,7 +59,7 @@ pub fn add(society: Society, take family: Tree, records: [Text]) -> Tree fails R
 fn add_one(society: Society, edit family: Tree, written: Str) fails Reason {
   claim if succeeds {
     family.is_amendment(old family)
-      and parse(society, written) is some(record)
+      and parse(society, written) returns record
       and family.added.last() is some(added)
       and added.evidence == record.evidence
       and is_named(family, family.links[added.link], record.link)
@@ -67,13 +68,11 @@ fn add_one(society: Society, edit family: Tree, written: Str) fails Reason {
   // A record never gives an adoptive, step or foster parent a birth link, nor a divorced couple a
   // marriage that still stands.
   claim if succeeds and family.added.last() is some(added) and added.made_link {
-    parse(society, written)?.link is some(:parentage(_, _, true, _))
+    parse(society, written) returns Record { link: :parentage(_, _, true, _), .. }
       or not overrules(family.links[added.link], old family)
   }
 
-  Record { link, evidence } = parse(society, written) else fail Reason.wrong_form
-  if not society.evidence.has(evidence.kind) { fail Reason.unknown_kind(evidence.kind) }
-
+  Record { link, evidence } = parse(society, written)
   match link {
     :parentage(parent, role, is_adoption, child) => add_parentage(
       edit family,
@@ -193,18 +192,20 @@ fn marries(link: Link, one: Size, other: Size) -> Bool {
 }
 
 // Reads a record such as "I4 as father of I3: parish register: Luss baptisms, 1894".
-fn parse(society: Society, written: Str) -> Record? {
-  (link, some(rest)) = written.cut(':') else return none
-  Record { link: try parse_link(unicode.trim(link)), evidence: parse_evidence(society, rest) }
+fn parse(society: Society, written: Str) -> Record fails Reason {
+  (name, some(rest)) = written.cut(':') else fail Reason.wrong_form
+  link = parse_link(unicode.trim(name)) else fail Reason.wrong_form
+  Record { link, evidence: parse_evidence(society, rest) }
 }
 
-// A kind may have colons of its own. One that isn't the society's is taken to end at the first.
-fn parse_evidence(society: Society, written: Str) -> Evidence {
+// A kind may have colons of its own, so the longest that fits is taken. If none does, the refusal
+// quotes up to the first colon.
+fn parse_evidence(society: Society, written: Str) -> Evidence fails Reason {
   (_, text) = unicode.split_prefix_where(written, c => c.is_space())
   society.evidence
       .filter_map((kind, _) => as_kind(kind, text))
       .max_by(evidence => evidence.kind.size)
-    else Evidence { kind: unicode.trim(text.cut(':').0) }
+    else fail Reason.unknown_kind(unicode.trim(text.cut(':').0))
 }
 
 // Reads the kind, which has to be followed by a colon and any source, or else by nothing.

@@ -1,7 +1,7 @@
 import ./samples { adoptive, evidence, father, marriage, mother, society_with, tree_of }
 import ./tree { Marriage, Parentage }
 
-fn parsed(written: Str) -> Record? {
+fn parsed(written: Str) -> Record {
   known: Map<Text, u32> = Map.of_pairs([("parish register", 70), ("census", 50)])
   parse(Society { ..society_with([]), evidence: known }, written)
 }
@@ -17,14 +17,13 @@ test "a record has a link, a kind and perhaps a source" {
     evidence: Evidence { kind: "census" },
   }
 
-  expect parsed("I5 as adoptive mother of I3: census")?.link
-    == :parentage("I5", :mother, true, "I3")
-  expect parsed("marriage of I9 and I1: census")?.link == :marriage("I9", "I1")
+  expect parsed("I5 as adoptive mother of I3: census").link == :parentage("I5", :mother, true, "I3")
+  expect parsed("marriage of I9 and I1: census").link == :marriage("I9", "I1")
 }
 
 test "a source keeps its own colons, and a blank one is none" {
-  expect parsed("a as father of b: census: 1901: Luss:")?.evidence.source == "1901: Luss:"
-  expect parsed("a as father of b: census:{each("", "  ", "\u{a0}\t")}")?.evidence
+  expect parsed("a as father of b: census: 1901: Luss:").evidence.source == "1901: Luss:"
+  expect parsed("a as father of b: census:{each("", "  ", "\u{a0}\t")}").evidence
     == Evidence { kind: "census" }
 }
 
@@ -55,7 +54,7 @@ test "no other form is read" {
     "marriage (1992) of a and b: census",
     "census: a as father of b",
   )
-  expect parsed(written) is none
+  expect parsed(written) fails Reason.wrong_form
 }
 
 // The kinds of evidence are "1" to "9".

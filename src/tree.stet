@@ -111,7 +111,7 @@ pub fn Tree.add_link(edit self, from: Size, to: Size, bond: Bond, evidence: Evid
 pub spec fn Tree.is_amendment(self, before: Tree) -> Bool {
   record = @added.last() else return false
   link = @links.get(record.link) else return false
-  @has_same_people(before)
+  @differs_only_in_links(before)
     and @added.size == before.added.size + 1
     and every i, earlier in before.added {
       @added[i].evidence == earlier.evidence
@@ -137,7 +137,8 @@ pub spec fn Tree.is_amendment(self, before: Tree) -> Bool {
     }
 }
 
-pub spec fn Tree.has_same_people(self, other: Tree) -> Bool {
+// Whether only the links differ, and the list of the records that were added to them.
+pub spec fn Tree.differs_only_in_links(self, other: Tree) -> Bool {
   @people == other.people
     and @applicant == other.applicant
     and @applied == other.applied
