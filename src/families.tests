@@ -2,9 +2,9 @@
 import random
 import ./chronology { Limits }
 import ./dates { Date }
-import ./samples { evidence, father, marriage, mother, person, society_with, tree_of }
+import ./samples { evidence, father, marriage, mother, person, society_with, submission_of }
 import ./society { ApprovedAncestor, Class, Parents, Route, Society, Standing, Target }
-import ./tree { Marriage, Parentage, Person, Tree }
+import ./tree { Marriage, Parentage, Person, Submission, Tree }
 
 // Person 0 is the applicant. Each id is the person's position. `approved` is the whole register.
 pub data Family {
@@ -19,7 +19,9 @@ pub fn Family.society(self, classes: [Class]) -> Society {
   Society { ..society_with(classes), approved_ancestors: [@approved], date_limits: @limits }
 }
 
-pub fn Family.tree(self) -> Tree { tree_of(@people, @parentages, @marriages) }
+pub fn Family.submission(self) -> Submission { submission_of(@people, @parentages, @marriages) }
+
+pub fn Family.tree(self) -> Tree { Tree.of(@submission()) }
 
 // `link` counts the parentages and then the marriages. Each kind of evidence is named for its
 // strength.

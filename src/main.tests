@@ -13,40 +13,59 @@ import ./tree { Evidence, Marriage, Parentage, Person, Role }
 const example_society: Str = embed "../examples/society.json"
 const example_tree: Str = embed "../examples/isla.json"
 const example_report: Str = embed "../examples/isla.txt"
+const case_files = embed "cases/"
 
-fn with_files(family: Str, scene: fn()) {
-  scenarios.run(
-    main,
-    autostart: false,
-    files: [("society", example_society), ("tree", family)],
-    scene,
-  )
+// The options that a GEDCOM tree needs, where I1 is the applicant.
+const as_ann = "--applicant I1 --applied 2027-01-08"
+
+// The scene's machine has the command, and the files "society" and "tree".
+fn on_a_machine(family: Str, rules: Str, scene: fn()) {
+  scenarios.run(main, autostart: false, files: [("society", rules), ("tree", family)], scene)
+}
+
+fn run(family: Str, options: Str = "", rules: Str = example_society) -> CommandResult {
+  var outcome = CommandResult {}
+  on_a_machine(family, rules, () => { outcome = run_command("society tree {options}") })
+  outcome
+}
+
+fn record_options(records: [Str], other_options: Str = "") -> Text {
+  "{other_options} {shlex.join(records.flat_map(record => ["--record", record]))}"
+}
+
+fn case_file(name: Str) -> Str {
+  found = case_files.first_where(file => file.0 == name) else panic("{name} is in cases/")
+  found.1.utf8() else panic("{name} is UTF-8")
+}
+
+// Expects this exit code, and the whole report that's in this file of cases/.
+fn expect_report(outcome: CommandResult, exit_code: u8, name: Str) {
+  expect outcome == CommandResult { exit_code, stdout: case_file(name) }
 }
 
 // Expects this exit code, and each of `parts` in the report.
-fn expect_report(family: Str, exit_code: u8, parts: [Str]) {
-  with_files(family, () => {
-    outcome = run_command("society tree")
-    expect outcome.exit_code == exit_code and outcome.stderr == ""
-    for part in parts { expect outcome.stdout.contains(part) }
-  })
+fn expect_parts(outcome: CommandResult, exit_code: u8, parts: [Str]) {
+  expect outcome.exit_code == exit_code and outcome.stderr == ""
+  for part in parts { expect outcome.stdout.contains(part) }
+}
+
+fn expect_refusal(outcome: CommandResult, message: Str) {
+  expect outcome.exit_code == 2 and outcome.stdout == "" and outcome.stderr.contains(message)
 }
 
 test "the example" with scenarios {
-  with_files(example_tree, () => {
-    expect run_command("society tree") == CommandResult { stdout: example_report }
-  })
+  expect run(example_tree) == CommandResult { stdout: example_report }
 }
 
 test "the record that the example names earns the better class" with scenarios {
-  expect_report(example_tree.replace("census", "testament"), 0, ["Recommended class: Lineal\n"])
+  expect_parts(run(example_tree.replace("census", "testament")), 0, ["Recommended class: Lineal\n"])
 }
 
 test "with no class supported, it exits with 1 and says what's needed" with scenarios {
   family = example_tree
     .replace("statutory register", "family tradition")
     .replace(`"surname": "Weaver"`, `"surname": "McFarlane"`)
-  expect_report(family, 1, [
+  expect_parts(run(family), 1, [
     "No class is supported.\n",
     "  These records together would support it:\n",
     "  This record would support it:\n    marriage (1992-06-13) of Isla Reid [isla, b. 1968-05-02] and Tom Weaver [tom, b. 1966]\n",
@@ -54,14 +73,14 @@ test "with no class supported, it exits with 1 and says what's needed" with scen
 }
 
 test "the applicant's own surname needs no link" with scenarios {
-  expect_report(example_tree.replace(`"surname": "Reid"`, `"surname": "Spruell"`), 0, [
+  expect_parts(run(example_tree.replace(`"surname": "Reid"`, `"surname": "Spruell"`)), 0, [
     "The applicant was born with the associated surname Spruell, which needs no link.\n",
   ])
 }
 
 test "what's set aside is explained" with scenarios {
   family = example_tree.replace("A-17", "A-71").replace(`"died": "1960"`, `"died": "1860"`)
-  expect_report(family, 0, [
+  expect_parts(run(family), 0, [
     "The dates of John McFarlane [john, b. 1894, d. 1860]: the death is before the birth.\n",
     "Walter MacFarlane [walter] as approved ancestor A-71: the register has no such id.\n",
     ": the dates of John McFarlane [john] are impossible.\n",
@@ -72,29 +91,27 @@ test "a date in the register is shown when it's why a link is set aside" with sc
   family = example_tree
     .replace(`"approved_as"`, `"died": "after 1860", "approved_as"`)
     .replace(`"child": "duncan"`, `"child": "john"`)
-  expect_report(family, 0, [
+  expect_parts(run(family), 0, [
     "Walter MacFarlane [walter, b. about 1822, d. after 1860 (register: 1889)] as father of John",
   ])
 }
 
 test "a slip in the register isn't blamed on the tree" with scenarios {
   rules = example_society.replace("1889", "1789")
-  scenarios.run(main, autostart: false, files: [("society", rules), ("tree", example_tree)], () => {
-    expect run_command("society tree").stdout.contains(
-      "A-17: the register's own dates (b. about 1822, d. 1789) are impossible: the death is before the birth.\n"
-    )
-  })
+  expect run(example_tree, rules: rules).stdout.contains(
+    "A-17: the register's own dates (b. about 1822, d. 1789) are impossible: the death is before the birth.\n"
+  )
 }
 
 test "a name can't forge a line of the report" with scenarios {
   family = example_tree.replace("Isla Reid", `Isla\nRecommended class: Lineal`)
-  expect_report(family, 0, [
+  expect_parts(run(family), 0, [
     "application of Isla�Recommended class: Lineal [isla] on 2027-01-08\nRecommended class: Full\n",
   ])
 }
 
 test "a file that can't be used exits with 2" with scenarios {
-  with_files(example_tree.replace(`"parent": "mary"`, `"parent": "may"`), () => {
+  on_a_machine(example_tree.replace(`"parent": "mary"`, `"parent": "may"`), example_society, () => {
     expect run_command("society tree") == CommandResult {
       exit_code: 2,
       stderr: "clan-evidence: in the tree: nobody has the id \"may\"\n",
@@ -108,7 +125,7 @@ test "a file that can't be used exits with 2" with scenarios {
 }
 
 test "a reader that goes away ends the tool with 141" with scenarios {
-  with_files(example_tree, () => {
+  on_a_machine(example_tree, example_society, () => {
     process = start_command("society tree")
     process.close_output()
     expect process.wait_for_exit(1m) == 141
@@ -116,7 +133,7 @@ test "a reader that goes away ends the tool with 141" with scenarios {
 }
 
 test "the link that blocks a class is named" with scenarios {
-  expect_report(example_tree.replace("about 1853", "1825"), 0, [
+  expect_parts(run(example_tree.replace("about 1853", "1825")), 0, [
     """
       Lineal (needs strength 60): not supported
         A line to approved ancestor A-17, Walter MacFarlane in Arrochar would fit its rules, but for:
@@ -126,14 +143,14 @@ test "the link that blocks a class is named" with scenarios {
   ])
 }
 
-test "cautions come last" with scenarios {
+test "an unknown kind of evidence and a namesake are listed to check" with scenarios {
   family = example_tree
     .replace("census", "Census")
     .replace(
       `MacFarlane", "surname": "MacFarlane", "approved_as": "A-17"`,
       `MacFarlane in Arrochar"`,
     )
-  expect_report(family, 0, [
+  expect_parts(run(family), 0, [
     """
       To check:
         Duncan MacFarlane [duncan] as father of John McFarlane [john]: the society gives no strength to "Census".
@@ -145,7 +162,7 @@ test "cautions come last" with scenarios {
 test "an adoption is mentioned even if the link is also given as a birth" with scenarios {
   adoption =
     `"parentages": [{"child": "isla", "parent": "jean", "role": "mother", "adopted": true},`
-  expect_report(example_tree.replace(`"parentages": [`, adoption), 0, [
+  expect_parts(run(example_tree.replace(`"parentages": [`, adoption)), 0, [
     "[jean] as mother of Isla Reid [isla] is entered both with and without an adoption.\n",
   ])
 }
@@ -157,7 +174,7 @@ test "a line that needs fewer records than the strongest is shown too" with scen
     .replace(`"parentages": [`, shortcut)
     .replace(`, "died": "1960"`, "")
     .replace("1894", "1885")
-  expect_report(family, 0, [
+  expect_parts(run(family), 0, [
     "  Line that needs the fewest records, rated 0, to approved ancestor A-17,",
     "      0  Walter MacFarlane [walter] as father of John McFarlane [john]: undocumented  <- weakest link\n  This record would",
     "[duncan] as father of John McFarlane [john] conflicts with Walter MacFarlane [walter] as father of",
@@ -184,7 +201,7 @@ test "no class rests on a mother whose two children were born 75 years apart" wi
       ]
     }
     """
-  expect_report(family.replace("RECORD", `"evidence": [{"kind": "statutory register"}]`), 1, [
+  expect_parts(run(family.replace("RECORD", `"evidence": [{"kind": "statutory register"}]`)), 1, [
     "No class is supported.\n",
     """
       Set aside:
@@ -199,7 +216,7 @@ test "parents who can't have had a child together are pointed out" with scenario
     .replace(`, "born": "1894", "died": "1960"`, "")
     .replace(`"born": "about 1853"`, `"born": "1870"`)
     .replace("1888", "1880")
-  expect_report(family, 0, [
+  expect_parts(run(family), 0, [
     """
       To check:
         The dates don't allow all of these at once: Duncan MacFarlane [duncan, b. 1870] as father of John McFarlane [john]; Mary Spruell [mary, d. 1880] as mother of John McFarlane [john].
@@ -211,7 +228,7 @@ test "a contradiction says that a spouse was taken to be alive" with scenarios {
   family = example_tree
     .replace(`, "born": "1966"`, "")
     .replace(`"child": "john", "parent": "mary"`, `"child": "tom", "parent": "mary"`)
-  expect_report(family, 0, ["and Tom Weaver [tom], with Tom Weaver [tom] still living.\n"])
+  expect_parts(run(family), 0, ["and Tom Weaver [tom], with Tom Weaver [tom] still living.\n"])
 }
 
 test "drawn files give their assessment's report and exit code" (seed: u64) with scenarios {
@@ -219,51 +236,26 @@ test "drawn files give their assessment's report and exit code" (seed: u64) with
   family = random_dated_family(edit rng)
   rules = family.society(random_classes(edit rng))
   assessment = membership.assess(rules, family.tree())
-  submission = tree.Submission {
-    applicant: "0",
-    applied: family.tree().applied,
-    people: family.people,
-    parentages: family.parentages,
-    marriages: family.marriages,
+  expect run(json.encode(family.submission()), rules: json.encode(rules)) == CommandResult {
+    exit_code: if assessment.verdicts.any(verdict => verdict is :supported(_)) { 0 } else { 1 },
+    stdout: report.write(rules, family.tree(), assessment),
   }
-
-  society_file = json.encode(rules)
-  tree_file = json.encode(submission)
-  scenarios.run(
-    main,
-    autostart: false,
-    files: [("society", society_file), ("tree", tree_file)],
-    () => {
-      expect run_command("society tree") == CommandResult {
-        exit_code: if assessment.verdicts.any(verdict => verdict is :supported(_)) { 0 } else { 1 },
-        stdout: report.write(rules, family.tree(), assessment),
-      }
-    },
-  )
 }
 
 const ann_in_gedcom = "0 HEAD\n0 @I1@ INDI\n1 NAME Ann /MacFarlane/\n0 @I2@ INDI\n0 TRLR\n"
-const as_ann = "society tree --applicant I1 --applied 2027-01-08"
-
-fn expect_refusal(family: Str, arguments: Str, message: Str) {
-  with_files(family, () => {
-    outcome = run_command(arguments)
-    expect outcome.exit_code == 2 and outcome.stdout == "" and outcome.stderr.contains(message)
-  })
-}
 
 test "a GEDCOM tree needs an applicant and a day" with scenarios {
-  arguments = "society tree{each("", " --applicant I1", " --applied 2027-01-08")}"
-  expect_refusal(ann_in_gedcom, arguments, "a GEDCOM tree needs --applicant and --applied")
+  options = each("", "--applicant I1", "--applied 2027-01-08")
+  expect_refusal(run(ann_in_gedcom, options), "a GEDCOM tree needs --applicant and --applied")
 }
 
 test "a JSON tree refuses the options for GEDCOM" with scenarios {
   option = each("--applicant isla", "--applied 2027-01-08", "--approved walter=A-17")
-  expect_refusal(example_tree, "society tree {option}", "are only for a GEDCOM tree")
+  expect_refusal(run(example_tree, option), "are only for a GEDCOM tree")
 }
 
 test "options that leave it unclear what's meant are refused" with scenarios {
-  (arguments, message) = each(
+  (options, message) = each(
     (as_ann.replace("I1", "I3"), `nobody has the id "I3"`),
     (as_ann.replace("01-08", "02-30"), "--applied"),
     ("{as_ann} --applicant I2", "was given twice"),
@@ -273,24 +265,23 @@ test "options that leave it unclear what's meant are refused" with scenarios {
     ("{as_ann} --approved I2=A-17 --approved I2=A-18", "two different approved ancestors"),
     ("{as_ann} --approved I1=A-17 --approved I2=A-17", "two people are both said to be"),
   )
-  expect_refusal(ann_in_gedcom, arguments, message)
+  expect_refusal(run(ann_in_gedcom, options), message)
 }
 
 test "a GEDCOM tree's report ends with the lines that weren't used" with scenarios {
   dates = "1 NAME Rob\n1 DEAT\n2 DATE young\u{1b}\n1 BIRT\n2 DATE Whitsun 1850\n0 TRLR"
-  with_files(ann_in_gedcom.replace("0 TRLR", dates), () => {
-    outcome = run_command("{as_ann} --approved I2=A-1 --approved I1=A-2 --approved I2=A-1")
-    expect outcome.exit_code == 0 and outcome.stdout.ends_with("""
-      Set aside:
-        Ann MacFarlane [I1] as approved ancestor A-2: the register has no such id.
-        Rob [I2, d. before 2027-01-08] as approved ancestor A-1: the register has no such id.
+  options = "{as_ann} --approved I2=A-1 --approved I1=A-2 --approved I2=A-1"
+  outcome = run(ann_in_gedcom.replace("0 TRLR", dates), options)
+  expect outcome.exit_code == 0 and outcome.stdout.ends_with("""
+    Set aside:
+      Ann MacFarlane [I1] as approved ancestor A-2: the register has no such id.
+      Rob [I2, d. before 2027-01-08] as approved ancestor A-1: the register has no such id.
 
-      Not used from the file:
-        line 7 [I2]: 2 DATE young�
-        line 9 [I2]: 2 DATE Whitsun 1850
+    Not used from the file:
+      line 7 [I2]: 2 DATE young�
+      line 9 [I2]: 2 DATE Whitsun 1850
 
-      """)
-  })
+    """)
 }
 
 test "a drawn GEDCOM tree is judged exactly as the same tree in JSON" (seed: u64) with scenarios {
@@ -298,13 +289,7 @@ test "a drawn GEDCOM tree is judged exactly as the same tree in JSON" (seed: u64
   family = exports.titled(random_dated_family(edit rng))
   rules = family.society(random_classes(edit rng))
   in_gedcom = exports.write(family)
-  in_json = json.encode(tree.Submission {
-    applicant: "0",
-    applied: family.tree().applied,
-    people: family.people,
-    parentages: family.parentages,
-    marriages: family.marriages,
-  })
+  in_json = json.encode(family.submission())
 
   ancestor =
     family.people.find_where(person => person.approved_as == "A") else panic("one is drawn")
@@ -313,67 +298,38 @@ test "a drawn GEDCOM tree is judged exactly as the same tree in JSON" (seed: u64
   expect gedcom.read(rules, in_gedcom, application)
     == Reading { tree: tree.read(in_json), unused: [] }
 
-  society_file = json.encode(rules)
-  scenarios.run(
-    main,
-    autostart: false,
-    files: [("society", society_file), ("json", in_json), ("ged", in_gedcom)],
-    () => {
-      expect run_command("society ged --applicant 0 --applied 2027-01-08 --approved {approved}")
-        == run_command("society json")
-    },
-  )
+  options = "--applicant 0 --applied 2027-01-08 --approved {approved}"
+  expect run(in_gedcom, options, json.encode(rules)) == run(in_json, rules: json.encode(rules))
 }
 
 // The owner's cases for GEDCOM. Each tree in cases/ has its whole report beside it.
 
 const example_gedcom: Str = embed "../examples/isla.ged"
 const example_gedcom_report: Str = embed "../examples/isla.ged.txt"
-const case_files = embed "cases/"
-
-fn case_file(name: Str) -> Str {
-  found = case_files.first_where(file => file.0 == name) else panic("{name} is in cases/")
-  found.1.utf8() else panic("{name} is UTF-8")
-}
-
-fn expect_case(
-  name: Str,
-  arguments: Str = as_ann,
-  exit_code: u8 = 0,
-  rules: Str = example_society,
-) {
-  stdout = case_file("{name.cut('.').0}.txt")
-  family = case_file(name)
-  scenarios.run(main, autostart: false, files: [("society", rules), ("tree", family)], () => {
-    expect run_command(arguments) == CommandResult { exit_code, stdout }
-  })
-}
 
 test "the example in GEDCOM" with scenarios {
-  with_files(example_gedcom, () => {
-    expect run_command("{as_ann} --approved I6=A-17")
-      == CommandResult { stdout: example_gedcom_report }
-  })
+  expect run(example_gedcom, "{as_ann} --approved I6=A-17")
+    == CommandResult { stdout: example_gedcom_report }
 }
 
 test "a married name earns nothing, in a file with a BOM and CR LF" with scenarios {
-  expect_case("names.ged")
+  expect_report(run(case_file("names.ged"), as_ann), 0, "names.txt")
 }
 
 test "a husband adopts, and step and foster fathers give no link" with scenarios {
-  expect_case("adoption.ged")
+  expect_report(run(case_file("adoption.ged"), as_ann), 0, "adoption.txt")
 }
 
 test "citations go to the family that the event names" with scenarios {
-  expect_case("citations.ged")
+  expect_report(run(case_file("citations.ged"), as_ann), 0, "citations.txt")
 }
 
 test "a divorce, a widowhood, a baptism and a burial" with scenarios {
-  expect_case("marriages.ged", exit_code: 1)
+  expect_report(run(case_file("marriages.ged"), as_ann), 1, "marriages.txt")
 }
 
 test "a death by the month of a birth allows it" with scenarios {
-  expect_case("by.json", "society tree")
+  expect_report(run(case_file("by.json")), 0, "by.txt")
 }
 
 const gedcom_head = "0 HEAD\n1 GEDC\n2 VERS 5.5.1\n2 FORM LINEAGE-LINKED\n1 CHAR UTF-8\n"
@@ -381,15 +337,12 @@ const gedcom_head = "0 HEAD\n1 GEDC\n2 VERS 5.5.1\n2 FORM LINEAGE-LINKED\n1 CHAR
 test "a repeated id is refused by its line" with scenarios {
   twice =
     "{gedcom_head}0 @I1@ INDI\n1 NAME Ann /Reid/\n0 @I1@ INDI\n1 NAME Ann /MacFarlane/\n0 TRLR\n"
-  expect_refusal(twice, as_ann, "clan-evidence: in the tree: line 8 repeats the id \"I1\"\n")
+  expect_refusal(run(twice, as_ann), "clan-evidence: in the tree: line 8 repeats the id \"I1\"\n")
 }
 
 test "a file that was cut short is refused" with scenarios {
-  expect_refusal(
-    "{gedcom_head}0 @I1@ INDI\n1 NAME Ann /MacFarlane/\n",
-    as_ann,
-    "there's no TRLR line",
-  )
+  short = "{gedcom_head}0 @I1@ INDI\n1 NAME Ann /MacFarlane/\n"
+  expect_refusal(run(short, as_ann), "there's no TRLR line")
 }
 
 // The owner's cases for JSON, each with its whole report.
@@ -429,31 +382,23 @@ fn parent_of(child: Str, role: Role, parent: Str, evidence: [Evidence] = statuto
   Parentage { child, parent, role, evidence }
 }
 
-// Runs the command on Ann's tree, and expects `report` after the heading.
-fn expect_anns_report(
+// Ann is the first of the people, and applies to the `macfarlanes`.
+fn run_for_ann(
   people: [Person],
   parentages: [Parentage],
   marriages: [Marriage] = [],
-  exit_code: u8 = 0,
-  report: Str = "",
-) {
-  applied = samples.tree_of(people, []).applied
-  family = json.encode(tree.Submission { applicant: "ann", applied, people, parentages, marriages })
-  heading = "Clan MacFarlane Society: application of {people[0].name} [ann] on 2027-01-08"
-  scenarios.run(main, autostart: false, files: [("society", macfarlanes), ("tree", family)], () => {
-    expect run_command("society tree")
-      == CommandResult { exit_code, stdout: "{heading}\n{report}\n" }
-  })
+) -> CommandResult {
+  run(json.encode(samples.submission_of(people, parentages, marriages)), rules: macfarlanes)
+}
+
+// What's printed for Ann, given her report after its heading.
+fn anns_outcome(exit_code: u8, report: Str, name: Str = "Ann Reid") -> CommandResult {
+  heading = "Clan MacFarlane Society: application of {name} [ann] on 2027-01-08"
+  CommandResult { exit_code, stdout: "{heading}\n{report}\n" }
 }
 
 // Effie is the mother of both Jean and Hugh, who were born 75 years apart.
-fn expect_report_on_effie(
-  of_jean: [Evidence],
-  of_tom: [Evidence],
-  of_hugh: [Evidence],
-  exit_code: u8,
-  report: Str,
-) {
+fn run_with_effie(of_jean: [Evidence], of_tom: [Evidence], of_hugh: [Evidence]) -> CommandResult {
   people = [
     named("Ann Reid", "1960"),
     named("Jean Kerr", "1935"),
@@ -468,7 +413,7 @@ fn expect_report_on_effie(
     parent_of("tom", :father, "hugh", of_tom),
     parent_of("hugh", :mother, "effie", of_hugh),
   ]
-  expect_anns_report(people, parentages, exit_code: exit_code, report: report)
+  run_for_ann(people, parentages)
 }
 
 test "a guess that leaves an ancestor no birthday yields to a documented line" with scenarios {
@@ -489,7 +434,7 @@ test "a guess that leaves an ancestor no birthday yields to a documented line" w
     Set aside:
       Effie MacFarlane [effie] as mother of Hugh Reid [hugh, b. 1860]: no birthday fits both this line and the one through Effie MacFarlane [effie] as mother of Jean Kerr [jean, b. 1935].
     """
-  expect_report_on_effie(statutory, statutory, [], 0, report)
+  expect run_with_effie(statutory, statutory, []) == anns_outcome(0, report)
 }
 
 test "a guess that makes an ancestor too young for her documented father yields" with scenarios {
@@ -527,7 +472,7 @@ test "a guess that makes an ancestor too young for her documented father yields"
     Set aside:
       Effie MacFarlane [effie] as mother of Jean Kerr [jean, b. 1955]: no birthday fits both this line and the one through Effie MacFarlane [effie] as mother of Tom Reid [tom, b. 1930].
     """
-  expect_anns_report(people, parentages, report: report)
+  expect run_for_ann(people, parentages) == anns_outcome(0, report)
 }
 
 test "a family tradition that closes a loop yields" with scenarios {
@@ -554,7 +499,7 @@ test "a family tradition that closes a loop yields" with scenarios {
     Set aside:
       Jean Kerr [jean] as mother of Effie MacFarlane [effie]: it's part of a loop that makes someone their own ancestor.
     """
-  expect_anns_report(people, parentages, report: report)
+  expect run_for_ann(people, parentages) == anns_outcome(0, report)
 }
 
 test "lines that disagree are rated by their weakest links, and not their last" with scenarios {
@@ -576,7 +521,7 @@ test "lines that disagree are rated by their weakest links, and not their last" 
       Effie MacFarlane [effie] as mother of Hugh Reid [hugh, b. 1860]: no birthday fits both this line and the one through Effie MacFarlane [effie] as mother of Jean Kerr [jean, b. 1935].
     """
   parish = [Evidence { kind: "parish register" }]
-  expect_report_on_effie(parish, [Evidence { kind: "census" }], statutory, 0, report)
+  expect run_with_effie(parish, [Evidence { kind: "census" }], statutory) == anns_outcome(0, report)
 }
 
 test "equal lines that disagree both lose their links" with scenarios {
@@ -597,7 +542,7 @@ test "equal lines that disagree both lose their links" with scenarios {
       Effie MacFarlane [effie] as mother of Jean Kerr [jean, b. 1935]: no birthday fits both this line and the one through Effie MacFarlane [effie] as mother of Hugh Reid [hugh, b. 1860].
       Effie MacFarlane [effie] as mother of Hugh Reid [hugh, b. 1860]: no birthday fits both this line and the one through Effie MacFarlane [effie] as mother of Jean Kerr [jean, b. 1935].
     """
-  expect_report_on_effie(statutory, statutory, statutory, 1, report)
+  expect run_with_effie(statutory, statutory, statutory) == anns_outcome(1, report)
 }
 
 test "an applicant who has died isn't recommended by her own surname" with scenarios {
@@ -616,13 +561,14 @@ test "an applicant who has died isn't recommended by her own surname" with scena
     Set aside:
       The dates of Ann MacFarlane [ann, b. 1960, d. 2001]: the applicant had died before applying.
     """
-  expect_anns_report([named("Ann MacFarlane", "1960", "2001")], [], exit_code: 1, report: report)
+  ann = named("Ann MacFarlane", "1960", "2001")
+  expect run_for_ann([ann], []) == anns_outcome(1, report, ann.name)
 }
 
 test "an associated surname doesn't count either, and is named before any line" with scenarios {
   family =
     example_tree.replace(`"surname": "Reid"`, `"surname": "Spruell"`).replace("1968-05-02", "2030")
-  expect_report(family, 1, [
+  expect_parts(run(family), 1, [
     "Associate (needs strength 40): not supported\n  The applicant was born with the associated surname Spruell, but their dates are impossible.\n\n",
   ])
 }
@@ -649,7 +595,7 @@ fn expect_caution_on_marriage_to_rob(others: [Person], marriages: [Marriage], ca
       {caution}
     """
   people = [named("Ann Reid", "1960"), named("Rob MacFarlane", "1958")] + others
-  expect_anns_report(people, [], marriages, report: report)
+  expect run_for_ann(people, [], marriages) == anns_outcome(0, report)
 }
 
 test "an applicant's two current marriages are pointed out" with scenarios {
@@ -674,40 +620,37 @@ test "a spouse's two current marriages are pointed out" with scenarios {
 
 // The owner's cases for added records.
 
-fn with_records(records: [Str], arguments: Str = "society tree") -> Text {
-  "{arguments} {shlex.join(records.flat_map(record => ["--record", record]))}"
-}
-
 test "the record that the report names earns the class" with scenarios {
-  expect_case("record.json", with_records([
-    "duncan as father of john: parish register: Luss baptisms, 1894",
-  ]))
+  options = record_options(["duncan as father of john: parish register: Luss baptisms, 1894"])
+  expect_report(run(case_file("record.json"), options), 0, "record.txt")
 }
 
 test "a record is added to a GEDCOM tree" with scenarios {
   record = "I3 as mother of I1: statutory register: Births 1980: Paisley, no. 7"
-  expect_case("record_gedcom.ged", with_records([record], as_ann))
+  outcome = run(case_file("record_gedcom.ged"), record_options([record], as_ann))
+  expect_report(outcome, 0, "record_gedcom.txt")
 }
 
 test "a record joins up a broken line, and a later one joins its link" with scenarios {
   records = ["kate as mother of ann: family tradition", " kate as mother of ann :census:  "]
-  expect_case("new_parentage.json", with_records(records))
+  outcome = run(case_file("new_parentage.json"), record_options(records))
+  expect_report(outcome, 0, "new_parentage.txt")
 }
 
 test "records that are no better than the applicant's are only listed" with scenarios {
   records = ["duncan as father of john: census: 1911, Luss", "john as father of jean: gravestone"]
-  expect_case("weak_records.json", with_records(records))
+  outcome = run(case_file("weak_records.json"), record_options(records))
+  expect_report(outcome, 0, "weak_records.txt")
 }
 
 test "a marriage's record may give the spouses in either order" with scenarios {
-  expect_case("marriage_record.json", with_records([
-    "marriage of una and tom: statutory register: Marriages 2004, Luss",
-  ]))
+  options = record_options(["marriage of una and tom: statutory register: Marriages 2004, Luss"])
+  expect_report(run(case_file("marriage_record.json"), options), 0, "marriage_record.txt")
 }
 
 test "a new marriage has its spouses in the order given" with scenarios {
-  arguments = with_records(["marriage of una and tom: family tradition"])
-  expect_case("new_marriage.json", arguments, exit_code: 1)
+  options = record_options(["marriage of una and tom: family tradition"])
+  expect_report(run(case_file("new_marriage.json"), options), 1, "new_marriage.txt")
 }
 
 test "a record that can't be used is quoted, and there's no report" with scenarios {
@@ -719,29 +662,28 @@ test "a record that can't be used is quoted, and there's no report" with scenari
     ("-x as father of john: census", `nobody has the id "-x"`),
     ("", "it must be"),
   )
-  arguments = with_records(each([bad][..], [good, bad][..], [bad, good][..]))
-  expect_refusal(case_file("record.json"), arguments, "can't use the record \"{bad}\": {why}")
+  options = record_options(each([bad][..], [good, bad][..], [bad, good][..]))
+  outcome = run(case_file("record.json"), options)
+  expect_refusal(outcome, "can't use the record \"{bad}\": {why}")
 }
 
 test "added records come before what's set aside, and can't forge a line" with scenarios {
-  with_files(example_tree, () => {
-    outcome = run_command(with_records(["mary as mother of john: testament: a\nSet aside:"]))
-    expect outcome.stdout == example_report.replace(
-      "Set aside:",
-      """
-        Records added:
-          Mary Spruell [mary] as mother of John McFarlane [john]: testament (a�Set aside:)
+  outcome = run(example_tree, record_options(["mary as mother of john: testament: a\nSet aside:"]))
+  expect outcome.stdout == example_report.replace(
+    "Set aside:",
+    """
+      Records added:
+        Mary Spruell [mary] as mother of John McFarlane [john]: testament (a�Set aside:)
 
-        Set aside:
-        """,
-    )
-  })
+      Set aside:
+      """,
+  )
 }
 
 test "a record doesn't make a birth parent of a step or foster father" with scenarios {
   record = "{each("I4", "I5")} as {each("father", "mother")} of I1: census"
   message = "\"{record}\": the tree marks that parent as step, foster"
-  expect_refusal(case_file("adoption.ged"), with_records([record], as_ann), message)
+  expect_refusal(run(case_file("adoption.ged"), record_options([record], as_ann)), message)
 }
 
 test "a mark bars only a new birth link between its own two people" with scenarios {
@@ -752,20 +694,18 @@ test "a mark bars only a new birth link between its own two people" with scenari
     "I5 as father of I1: census",
     "I4 as father of I3: census",
   ]
-  with_files(family, () => {
-    expect run_command(with_records(records, as_ann)).stdout.contains("""
-      Records added:
-        Colin MacFarlane [I2] as adoptive father of Ann Reid [I1]: census
-        Peter McFarlane [I5] as father of Ann Reid [I1]: census
-        Walter MacFarlane [I4] as father of Jean Weaver [I3]: census  <- new link
-      """)
-  })
+  expect run(family, record_options(records, as_ann)).stdout.contains("""
+    Records added:
+      Colin MacFarlane [I2] as adoptive father of Ann Reid [I1]: census
+      Peter McFarlane [I5] as father of Ann Reid [I1]: census
+      Walter MacFarlane [I4] as father of Jean Weaver [I3]: census  <- new link
+    """)
 }
 
 // The owner's cases for trees and records that could be given the wrong class.
 
 test "a parent who was buried before the birth earns no class" with scenarios {
-  expect_case("burial.ged", exit_code: 1)
+  expect_report(run(case_file("burial.ged"), as_ann), 1, "burial.txt")
 }
 
 // Blood bars adoption, and Full allows it.
@@ -780,37 +720,38 @@ fn blood_and_full() -> Text {
 }
 
 test "an adoption order leaves the same mother's birth link alone" with scenarios {
-  arguments = with_records(["m as adoptive mother of a: court record: Adoption order"])
-  expect_case("adoption_order.json", arguments, rules: blood_and_full())
+  options = record_options(["m as adoptive mother of a: court record: Adoption order"])
+  outcome = run(case_file("adoption_order.json"), options, blood_and_full())
+  expect_report(outcome, 0, "adoption_order.txt")
 }
 
 test "an adoption order makes an adoptive link for a foster father" with scenarios {
-  arguments = with_records(["I3 as adoptive father of I1: court record: Adoption order"], as_ann)
-  expect_case("new_adoption.ged", arguments, rules: blood_and_full())
+  options = record_options(["I3 as adoptive father of I1: court record: Adoption order"], as_ann)
+  outcome = run(case_file("new_adoption.ged"), options, blood_and_full())
+  expect_report(outcome, 0, "new_adoption.txt")
 }
 
 test "a record doesn't make a birth parent of a foster family's second husband" with scenarios {
   record = "I3 as father of I1: court record"
   message = "\"{record}\": the tree marks that parent as step, foster"
-  expect_refusal(case_file("two_husbands.ged"), with_records([record], as_ann), message)
+  outcome = run(case_file("two_husbands.ged"), record_options([record], as_ann))
+  expect_refusal(outcome, message)
 }
 
 test "a record doesn't undo the divorce of two wives" with scenarios {
   record = "marriage of I1 and I3: statutory register"
   message = "\"{record}\": the tree has those two in a family with a divorce"
-  expect_refusal(case_file("two_wives.ged"), with_records([record], as_ann), message)
+  expect_refusal(run(case_file("two_wives.ged"), record_options([record], as_ann)), message)
 }
 
 test "a kind that begins with a stronger one counts as itself" with scenarios {
   rules = example_society.replace(`"census": 50`, `"census": 50, "parish register: index only": 30`)
-  arguments = with_records([
+  options = record_options([
     "duncan as father of john: parish register: index only",
     "john as father of jean: parish register: index only: Luss, 1931",
     "walter as father of duncan: parish register: index only partly legible",
   ])
-  scenarios.run(main, autostart: false, files: [("society", rules), ("tree", example_tree)], () => {
-    expect run_command(arguments) == CommandResult { stdout: case_file("index_only.txt") }
-  })
+  expect_report(run(example_tree, options, rules), 0, "index_only.txt")
 }
 
 // Walter has an undated father, whose father is Walter's own grandson John.
@@ -826,17 +767,14 @@ fn example_with_a_loop() -> Text {
 }
 
 test "a loop above a documented line loses only the link that the dates blame" with scenarios {
-  with_files(example_with_a_loop(), () => {
-    expect run_command(with_records(["duncan as father of john: parish register"]))
-      == CommandResult { stdout: case_file("loop_tied.txt") }
-  })
+  options = record_options(["duncan as father of john: parish register"])
+  expect_report(run(example_with_a_loop(), options), 0, "loop_tied.txt")
 }
 
 test "a loop above a documented line doesn't cost that line's weaker link" with scenarios {
   census = `"1901, Arrochar"}`
-  with_files(example_with_a_loop().replace(census, census + `, {"kind": "testament"}`), () => {
-    expect run_command("society tree") == CommandResult { stdout: case_file("loop_stronger.txt") }
-  })
+  family = example_with_a_loop().replace(census, census + `, {"kind": "testament"}`)
+  expect_report(run(family), 0, "loop_stronger.txt")
 }
 
 fn class_by(name: Str, to: society.Target, parents: society.Parents, adoption: Bool) -> Class {
@@ -868,37 +806,43 @@ fn small_society(classes: [Class], date_limits: Limits = Limits {}) -> Text {
 }
 
 test "the record that's asked for may be on a weaker line than the strongest" with scenarios {
-  expect_case("fewest_records.json", "society tree", 1, small_society([full]))
+  outcome = run(case_file("fewest_records.json"), rules: small_society([full]))
+  expect_report(outcome, 1, "fewest_records.txt")
 }
 
 test "cautions of several kinds are listed in order, and cost no class" with scenarios {
-  expect_case("cautions.json", "society tree", rules: small_society([full]))
+  expect_report(run(case_file("cautions.json"), rules: small_society([full])), 0, "cautions.txt")
 }
 
 test "an approval that the register refutes costs no other class" with scenarios {
-  expect_case("approvals.json", "society tree", rules: small_society([lineal, full]))
+  outcome = run(case_file("approvals.json"), rules: small_society([lineal, full]))
+  expect_report(outcome, 0, "approvals.txt")
 }
 
 test "the society's own date limits can block a line of mothers" with scenarios {
   maternal = class_by("Maternal", :clan_surname, :mothers_only, false)
   rules = small_society([maternal, full], Limits { oldest_mother: 50 })
-  expect_case("mothers_only.json", "society tree", rules: rules)
+  expect_report(run(case_file("mothers_only.json"), rules: rules), 0, "mothers_only.txt")
 }
 
 test "a line that joins a stretch partway keeps its link if the loop is weaker" with scenarios {
-  expect_case("joined_by_stronger.json", "society tree", rules: small_society([lineal]))
+  outcome = run(case_file("joined_by_stronger.json"), rules: small_society([lineal]))
+  expect_report(outcome, 0, "joined_by_stronger.txt")
 }
 
 test "a line that joins a stretch partway loses its link if the loop is as strong" with scenarios {
-  expect_case("joined_by_equal.json", "society tree", 1, small_society([lineal]))
+  outcome = run(case_file("joined_by_equal.json"), rules: small_society([lineal]))
+  expect_report(outcome, 1, "joined_by_equal.txt")
 }
 
 test "a record links a second husband, whose death a burial has narrowed" with scenarios {
-  arguments = with_records(["I3 as father of I1: census: 1971, Luss"], as_ann)
-  expect_case("narrowed_dates.ged", arguments, 1, small_society([full]))
+  options = record_options(["I3 as father of I1: census: 1971, Luss"], as_ann)
+  outcome = run(case_file("narrowed_dates.ged"), options, small_society([full]))
+  expect_report(outcome, 1, "narrowed_dates.txt")
 }
 
 test "a record is refused for a couple who married twice" with scenarios {
-  arguments = with_records(["marriage of ann and ian: statutory register"])
-  expect_refusal(case_file("remarried.json"), arguments, "marriages that differ in date or divorce")
+  options = record_options(["marriage of ann and ian: statutory register"])
+  outcome = run(case_file("remarried.json"), options)
+  expect_refusal(outcome, "marriages that differ in date or divorce")
 }

@@ -58,7 +58,15 @@ pub fn marriage(one: Str, other: Str, on: Str = "", strength: Int = 9) -> Marria
 }
 
 // The first person is the applicant.
-pub fn tree_of(people: [Person], parentages: [Parentage], marriages: [Marriage] = []) -> Tree {
+pub fn submission_of(
+  people: [Person],
+  parentages: [Parentage],
+  marriages: [Marriage],
+) -> Submission {
   applied = time.Date.of(2027, 1, 8) else panic("that's a date")
-  Tree.of(Submission { applicant: people[0].id, applied, people, parentages, marriages })
+  Submission { applicant: people[0].id, applied, people, parentages, marriages }
+}
+
+pub fn tree_of(people: [Person], parentages: [Parentage], marriages: [Marriage] = []) -> Tree {
+  Tree.of(submission_of(people, parentages, marriages))
 }
