@@ -495,7 +495,7 @@ test "a clash is counted back from a link whose dates make it so" (seed: u64) {
 test "a loop loses the link that its dates blame, or else its weakest" (seed: u64) {
   var rng = random.new(seed)
   for _ in 0..10 {
-    family = families.random_loops(edit rng)
+    family = families.random_tangled_loops(edit rng)
     _ = check_screening(family, screening.screen(family.society([]), family.tree()))
   }
 }
@@ -525,7 +525,7 @@ fn check_better_records(edit rng: random.Rng, family: Family) {
   lines = family.lines(family.hops().filter(hop => is_usable[hop.link]))
   for line in lines.kept.flat_map(hop => lines.ending[hop.link]) {
     links = line.map(hop => hop.link)
-    mended = family.with_records(links, 3 + 3 * rng.below(3))
+    mended = family.strengthened(links, 3 + 3 * rng.below(3))
     if strengthens_a_lost_line(family, mended, is_usable) { continue }
     is_still_usable = usable_links(mended)
     expect links.all(link => is_still_usable[link])

@@ -31,7 +31,7 @@ pub fn Family.strength(self, link: Int) -> Int {
 }
 
 // The family once a record of this strength is found for each of `links`.
-pub fn Family.with_records(self, links: [Int], strength: Int) -> Family {
+pub fn Family.strengthened(self, links: [Int], strength: Int) -> Family {
   var mended = self
   for link in links {
     if link < @parentages.size {
@@ -44,7 +44,7 @@ pub fn Family.with_records(self, links: [Int], strength: Int) -> Family {
   mended
 }
 
-fn pick<T: Copy + Owned>(edit rng: random.Rng, choices: [T]) -> T {
+pub fn pick<T: Copy + Owned>(edit rng: random.Rng, choices: [T]) -> T {
   choices[rng.below(choices.size)]
 }
 
@@ -236,7 +236,7 @@ pub fn random_guesses(edit rng: random.Rng) -> Family {
 }
 
 // A line whose last link leads back to someone on it. Most of its dates are in order.
-pub fn random_loop(edit rng: random.Rng) -> Family {
+pub fn random_closed_line(edit rng: random.Rng) -> Family {
   size = 4 + rng.below(5)
   var family = Family { people: [], parentages: [], marriages: [] }
   for at in 0..size {
@@ -260,8 +260,8 @@ pub fn random_loop(edit rng: random.Rng) -> Family {
 }
 
 // The same, perhaps with other ways into the loop and other loops.
-pub fn random_loops(edit rng: random.Rng) -> Family {
-  var family = random_loop(edit rng)
+pub fn random_tangled_loops(edit rng: random.Rng) -> Family {
+  var family = random_closed_line(edit rng)
   for _ in 0..rng.below(3) {
     child = if rng.below(2) == 0 { 0 } else { rng.below(family.people.size) }
     other = "{rng.below(family.people.size)}"
@@ -280,7 +280,7 @@ pub fn random_conflicts(edit rng: random.Rng) -> Family {
   match rng.below(5) {
     0 => random_tangle(edit rng)
     1 => random_guesses(edit rng)
-    2 => random_loops(edit rng)
+    2 => random_tangled_loops(edit rng)
     else => random_dated_family(edit rng)
   }
 }

@@ -1,10 +1,9 @@
-import ./samples
+import ./samples { applied }
 
 // Reads these lines, which are separated by semicolons. The file also has a man M and a woman W,
 // and C is the applicant.
 fn reading_of(lines: Str) -> Reading {
   source = "0 HEAD; {lines}; 0 @M@ INDI; 0 @W@ INDI; 0 TRLR".replace("; ", "\n")
-  applied = time.Date.of(2027, 1, 8) else panic("that's a date")
   read(samples.society_with([]), source, Application { applicant: "C", applied })
 }
 

@@ -1,10 +1,10 @@
 // Draws tangled GEDCOM files, and compares their parentages and unused lines with a slow model of
 // the rules. Person n is In and family n is Fn. A pointer to `missing` points to nothing.
 import random
-import time
+import ./families { pick }
 import ./gedcom { Application }
 import ./records
-import ./samples
+import ./samples { applied }
 import ./tree { Evidence, Role }
 
 const missing = 3
@@ -19,8 +19,6 @@ data Individual { families: List<Pointer>, events: List<Event> }
 data Household { husbands: List<Int>, wives: List<Int>, event: Text, children: List<Pointer> }
 data Drawn { people: List<Individual>, families: List<Household> }
 
-fn pick(edit rng: random.Rng, choices: [Str]) -> Text { choices[rng.below(choices.size)] }
-
 fn random_id(edit rng: random.Rng) -> Int {
   if rng.below(10) == 0 { missing } else { rng.below(missing) }
 }
@@ -30,7 +28,7 @@ fn random_optional_id(edit rng: random.Rng) -> Int? {
 }
 
 fn random_pointers(edit rng: random.Rng) -> List<Pointer> {
-  values: List<Str> = ["birth", "Natural", "", "adopted", "Adopted", "ADOPTED", "Step", "foster"]
+  values: List<Text> = ["birth", "Natural", "", "adopted", "Adopted", "ADOPTED", "Step", "foster"]
   List.filled_by(rng.below(3), _ => Pointer {
     to: random_id(edit rng),
     marks: List.filled_by(
@@ -221,7 +219,6 @@ fn Drawn.written(self) -> Written {
 }
 
 fn Written.reading(self) -> gedcom.Reading {
-  applied = time.Date.of(2027, 1, 8) else panic("that's a date")
   gedcom.read(samples.society_with([]), @lines.join("\n"), Application { applicant: "I0", applied })
 }
 

@@ -1,7 +1,6 @@
 import random
-import ./screening
-import ./samples { father, marriage, mother, person, society_with, tree_of }
-import ./tree { Marriage, Parentage, Tree }
+import ./samples { father, marriage, mother, pedigree_of, person, tree_of }
+import ./tree { Marriage, Parentage }
 
 const descent = Route { to: :clan_surname, parents: :either, adoption: true }
 
@@ -9,11 +8,6 @@ const descent = Route { to: :clan_surname, parents: :either, adoption: true }
 fn family(parentages: [Parentage], marriages: [Marriage] = []) -> Pedigree {
   people = ["me", "a", "b", "c", "Gunn", "Gun"].map(id => person(id, surname: id))
   pedigree_of(tree_of(people, parentages, marriages))
-}
-
-fn pedigree_of(tree: Tree) -> Pedigree {
-  rules = society_with([])
-  Pedigree.of(rules, tree, screening.screen(rules, tree))
 }
 
 fn links(line: Line?) -> List<Size> {

@@ -115,7 +115,7 @@ test "a loop that its dates break loses what a line to a twin would, for the sam
 ) {
   var rng = random.new(seed)
   for _ in 0..20 {
-    family = families.random_loop(edit rng)
+    family = families.random_closed_line(edit rng)
     var opened = copy family
     edit last = opened.parentages[family.parentages.size - 1]
     entry = family.people.first_where(each => each.id == last.parent) else panic("that's an id")

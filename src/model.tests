@@ -145,7 +145,7 @@ fn Model.check_verdict(self, class: Class, verdict: membership.Verdict) -> Bool 
 
   // The records that were named do earn the class, unless they also strengthen a line that was set
   // aside.
-  mended = @family.with_records(needed, class.minimum_strength)
+  mended = @family.strengthened(needed, class.minimum_strength)
   expect mended.assessed([class]).recommended == 0
     or dated_model.strengthens_a_lost_line(@family, mended, @is_usable)
   false

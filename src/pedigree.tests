@@ -1,9 +1,4 @@
-import ./samples { adoptive, father, marriage, mother, person, society_with, tree_of }
-
-fn pedigree_of(tree: Tree) -> Pedigree {
-  rules = society_with([])
-  Pedigree.of(rules, tree, screening.screen(rules, tree))
-}
+import ./samples { adoptive, father, marriage, mother, pedigree_of, person, tree_of }
 
 const any_descent = Route { to: :clan_surname, parents: :either, adoption: true }
 

@@ -58,13 +58,13 @@ test "no other form is read" {
 }
 
 // The kinds of evidence are "1" to "9".
-fn with_records(parentages: [Parentage], marriages: [Marriage], records: [Text]) -> Tree {
+fn after_adding(parentages: [Parentage], marriages: [Marriage], records: [Text]) -> Tree {
   people = ["a", "b", "c"].map(id => samples.person(id))
   add(society_with([]), tree_of(people, parentages, marriages), records)
 }
 
 fn links_of(parentages: [Parentage], marriages: [Marriage] = []) -> List<Link> {
-  with_records(parentages, marriages, []).links
+  after_adding(parentages, marriages, []).links
 }
 
 fn kinds(family: Tree) -> List<Text> {
@@ -72,7 +72,7 @@ fn kinds(family: Tree) -> List<Text> {
 }
 
 test "a record joins just its own link's evidence, after what's there" {
-  family = with_records(
+  family = after_adding(
     [father("a", "b"), father("b", "c"), father("a", "c")],
     [marriage("a", "c"), marriage("a", "b")],
     ["c as father of a: 2", "marriage of b and a: 3", "marriage of a and b: 1"],
@@ -83,7 +83,7 @@ test "a record joins just its own link's evidence, after what's there" {
 }
 
 test "a new link follows the others of its sort, and later records join it" {
-  family = with_records(
+  family = after_adding(
     [father("a", "b")],
     [marriage("b", "c")],
     [
@@ -102,28 +102,28 @@ test "a new link follows the others of its sort, and later records join it" {
 }
 
 test "another role, or the other way round, is another link" {
-  family = with_records([father("a", "b")], [], ["b as mother of a: 1", "a as father of b: 2"])
+  family = after_adding([father("a", "b")], [], ["b as mother of a: 1", "a as father of b: 2"])
   expect family.links == links_of([father("a", "b"), mother("a", "b", 1), father("b", "a", 2)])
 }
 
 test "a record never turns an adoption into a birth, or undoes a divorce" {
   parentages = [adoptive(father("a", "b"))]
   marriages = [Marriage { ..marriage("a", "c", "1990"), divorced: true }]
-  family = with_records(parentages, marriages, ["b as father of a: 1", "marriage of c and a: 2"])
+  family = after_adding(parentages, marriages, ["b as father of a: 1", "marriage of c and a: 2"])
   expect kinds(family) == ["9 1", "9 2"]
   expect family.links.map(link => link.bond)
     == links_of(parentages, marriages).map(link => link.bond)
 }
 
 test "nor does a record for the other role" {
-  expect with_records([adoptive(father("a", "b"))], [], ["b as mother of a: 1"]) fails Refusal {
+  expect after_adding([adoptive(father("a", "b"))], [], ["b as mother of a: 1"]) fails Refusal {
     reason: :not_by_birth,
     ..,
   }
 }
 
 test "of repeated links, a record joins the first birth, or the first of like marriages" {
-  family = with_records(
+  family = after_adding(
     [adoptive(mother("a", "b")), mother("a", "b", 1), mother("a", "b")],
     [marriage("a", "c", "1990", 1), marriage("c", "a", "1990")],
     ["b as mother of a: 5", "marriage of c and a: 5"],
@@ -135,7 +135,7 @@ test "a record that may be for either of two different marriages is refused" {
   first = marriage("a", "b", "1990")
   second =
     each(marriage("b", "a", "2001"), marriage("a", "b"), Marriage { ..first, divorced: true })
-  expect with_records([], [first, second], ["marriage of a and b: 5"]) fails Refusal {
+  expect after_adding([], [first, second], ["marriage of a and b: 5"]) fails Refusal {
     reason: :several_marriages,
     ..,
   }
@@ -151,7 +151,7 @@ test "the first record that can't be used is refused, just as it was given" {
     ("b as father of a: 10", Reason.unknown_kind("10")),
     ("b as father of a:: 1", Reason.unknown_kind("")),
   )
-  _ = with_records([], [], ["b as father of a: 1", record, ""]) catch Refusal(refusal) {
+  _ = after_adding([], [], ["b as father of a: 1", record, ""]) catch Refusal(refusal) {
     expect refusal == Refusal { record, reason }
     return
   }

@@ -93,7 +93,7 @@ fn from_gedcom(rules: Society, family: Family) -> Tree {
     register_id: try person.approved_as,
   })
 
-  application = Application { applicant: "0", applied: family.tree().applied, approved }
+  application = Application { applicant: "0", applied: samples.applied, approved }
   gedcom.read(rules, exports.write(family), application).tree
 }
 

@@ -1,8 +1,13 @@
 // Short ways for tests to write societies and trees.
 import time
 import ./dates
-import ./society { ApprovedAncestor, Class, Route, Society }
+import ./pedigree { Pedigree }
+import ./screening
+import ./society { ApprovedAncestor, Class, Society }
 import ./tree { Evidence, Marriage, Parentage, Person, Submission, Tree }
+
+// The day of every sample application.
+pub const applied: time.Date = time.Date.of(2027, 1, 8) else panic("that's a date")
 
 // The kinds of evidence are named "1" to "9", for their strengths.
 pub fn society_with(classes: List<Class>) -> Society {
@@ -63,10 +68,14 @@ pub fn submission_of(
   parentages: [Parentage],
   marriages: [Marriage],
 ) -> Submission {
-  applied = time.Date.of(2027, 1, 8) else panic("that's a date")
   Submission { applicant: people[0].id, applied, people, parentages, marriages }
 }
 
 pub fn tree_of(people: [Person], parentages: [Parentage], marriages: [Marriage] = []) -> Tree {
   Tree.of(submission_of(people, parentages, marriages))
+}
+
+pub fn pedigree_of(tree: Tree) -> Pedigree {
+  rules = society_with([])
+  Pedigree.of(rules, tree, screening.screen(rules, tree))
 }

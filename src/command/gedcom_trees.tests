@@ -6,6 +6,7 @@ import ../exports
 import ../families { random_classes, random_dated_family }
 import ../gedcom { Application, Approved, Reading }
 import ../main { as_ann, case_file, example_tree, expect_refusal, expect_report, run }
+import ../samples
 import ../tree
 
 const example_gedcom: Str = embed "../../examples/isla.ged"
@@ -28,7 +29,7 @@ test "a drawn GEDCOM tree is judged exactly as the same tree in JSON" (seed: u64
   ancestor =
     family.people.find_where(person => person.approved_as == "A") else panic("one is drawn")
   approved = Approved { person: "{ancestor}", register_id: "A" }
-  application = Application { applicant: "0", applied: family.tree().applied, approved: [approved] }
+  application = Application { applicant: "0", applied: samples.applied, approved: [approved] }
   expect gedcom.read(rules, in_gedcom, application)
     == Reading { tree: tree.read(in_json), unused: [] }
 

@@ -1,8 +1,9 @@
+import ../samples { applied }
+
 // `lines` are separated by semicolons.
 fn person_with(lines: Str) -> Person {
   source = "0 @I1@ INDI\n{lines.replace("; ", "\n")}\n0 TRLR"
   var unused = Unused.new()
-  applied = time.Date.of(2027, 1, 8) else panic("that's a date")
   read(syntax.read(source)[0], applied, 5, edit unused)
 }
 
