@@ -3,11 +3,11 @@
 import random
 import ./families { pick }
 import ./gedcom { Application }
-import ./records
 import ./samples { applied }
 import ./tree { Evidence, Role }
 
-const missing = 3
+pub const person_count = 3  // There are as many families and sources.
+const missing = person_count
 
 // A CHIL or a FAMC, with the tags and values of its marks.
 data Pointer { to: Int, marks: List<(Text, Text)> }
@@ -17,7 +17,7 @@ data Event { tag: Text, is_denied: Bool, family: Int?, by: Text, citations: List
 
 data Individual { families: List<Pointer>, events: List<Event> }
 data Household { husbands: List<Int>, wives: List<Int>, event: Text, children: List<Pointer> }
-data Drawn { people: List<Individual>, families: List<Household> }
+pub data Drawn { people: List<Individual>, families: List<Household> }
 
 fn random_id(edit rng: random.Rng) -> Int {
   if rng.below(10) == 0 { missing } else { rng.below(missing) }
@@ -48,9 +48,9 @@ fn random_event(edit rng: random.Rng) -> Event {
   }
 }
 
-fn random_file(edit rng: random.Rng) -> Drawn {
+pub fn random_file(edit rng: random.Rng) -> Drawn {
   Drawn {
-    people: List.filled_by(missing, _ => Individual {
+    people: List.filled_by(person_count, _ => Individual {
       families: random_pointers(edit rng),
       events: List.filled_by(rng.below(4), _ => random_event(edit rng)),
     }),
@@ -124,7 +124,7 @@ fn Drawn.supports(self, event: Event, family: Int, child: Int, role: Role) -> Bo
   }
 }
 
-fn Drawn.links(self) -> List<tree.Link> {
+pub fn Drawn.links(self) -> List<tree.Link> {
   var links = List<tree.Link>()
   for family in 0..missing {
     for child in 0..missing {
@@ -154,6 +154,23 @@ fn Drawn.links(self) -> List<tree.Link> {
   }
 
   links
+}
+
+pub fn Drawn.is_marked(self, parent: Int, child: Int) -> Bool {
+  [0, 1, 2].any(
+    family => Role.all.any(
+      role => @partners(family, role).has(parent)
+        and (@is_adoption(family, child, role) == true
+          or @marks(family, child, role).any(mark => gives_no_link(mark.1)))
+    )
+  )
+}
+
+pub fn Drawn.are_divorced(self, one: Int, other: Int) -> Bool {
+  one != other and [0, 1, 2].any(family => {
+    partners = @partners(family, :father) + @partners(family, :mother)
+    @families[family].is_divorced() and partners.has(one) and partners.has(other)
+  })
 }
 
 // A file's lines, and the numbers of those that the model lists as unused.
@@ -222,6 +239,9 @@ fn Written.reading(self) -> gedcom.Reading {
   gedcom.read(samples.society_with([]), @lines.join("\n"), Application { applicant: "I0", applied })
 }
 
+// The tree that the library reads from the file.
+pub fn Drawn.tree(self) -> tree.Tree { @written().reading().tree }
+
 test "parentages, their evidence and the unused lines agree with the model" (seed: u64) {
   var rng = random.new(seed)
   drawn = random_file(edit rng)
@@ -230,84 +250,4 @@ test "parentages, their evidence and the unused lines agree with the model" (see
   expect reading.tree.links == drawn.links()
   expect reading.unused.map(line => Int(line.number)) == file.unused
   expect reading.unused.all(line => line.written == file.lines[line.number - 1])
-}
-
-fn Drawn.is_marked(self, parent: Int, child: Int) -> Bool {
-  [0, 1, 2].any(
-    family => Role.all.any(
-      role => @partners(family, role).has(parent)
-        and (@is_adoption(family, child, role) == true
-          or @marks(family, child, role).any(mark => gives_no_link(mark.1)))
-    )
-  )
-}
-
-test "a record makes a birth link just for a parent who isn't marked otherwise" (seed: u64) {
-  var rng = random.new(seed)
-  drawn = random_file(edit rng)
-  family = drawn.written().reading().tree
-  for parent in 0..missing {
-    for child in 0..missing {
-      is_linked = drawn.links().any(
-        link => link.from == child and link.to == parent and link.bond is :parentage(:mother, _)
-      )
-      record = "I{parent} as mother of I{child}: 1"
-      amended = records.add(samples.society_with([]), family, [record]) catch _ {
-        expect drawn.is_marked(parent, child) and not is_linked
-        continue
-      }
-
-      expect amended.links.size == family.links.size + if is_linked { 0 } else { 1 }
-      expect is_linked or not drawn.is_marked(parent, child)
-    }
-  }
-}
-
-fn Drawn.are_divorced(self, one: Int, other: Int) -> Bool {
-  one != other and [0, 1, 2].any(family => {
-    partners = @partners(family, :father) + @partners(family, :mother)
-    @families[family].is_divorced() and partners.has(one) and partners.has(other)
-  })
-}
-
-test "a record makes a marriage just for two who share no family with a divorce" (seed: u64) {
-  var rng = random.new(seed)
-  drawn = random_file(edit rng)
-  family = drawn.written().reading().tree
-  for one in 0..missing {
-    for other in 0..missing {
-      theirs =
-        drawn.links().filter(link => not link.is_parentage() and link.other_than(one) == other)
-      is_refused = if theirs.is_empty() {
-        drawn.are_divorced(one, other)
-      } else {
-        theirs.any(link => link.bond != theirs[0].bond)
-      }
-
-      record = "marriage of I{one} and I{other}: 1"
-      amended = records.add(samples.society_with([]), family, [record]) catch _ {
-        expect is_refused
-        continue
-      }
-
-      expect not is_refused and amended.added[0].made_link == theirs.is_empty()
-    }
-  }
-}
-
-test "a record of an adoption is never refused, and never changes a birth link" (seed: u64) {
-  var rng = random.new(seed)
-  family = random_file(edit rng).written().reading().tree
-  for parent in 0..missing {
-    for role in Role.all {
-      record = "I{parent} as adoptive {role.name} of I0: 1"
-      amended = records.add(samples.society_with([]), family, [record])
-      expect amended.links[amended.added[0].link].bond == :parentage(role, true)
-      expect births_in(amended) == births_in(family)
-    }
-  }
-}
-
-fn births_in(family: tree.Tree) -> List<tree.Link> {
-  family.links.filter(link => link.bond is :parentage(_, false))
 }
