@@ -1,10 +1,6 @@
 #!/usr/bin/env python3
 # Runs the built program on trees far larger and deeper than any real one.
-import json
-import os
-import subprocess
-
-SOCIETY = os.path.join(os.path.dirname(os.path.abspath(__file__)), "../examples/society.json")
+from runner import example_society, json_tree, run
 
 
 def person(id, **more):
@@ -16,19 +12,10 @@ def link(child, parent, kind="statutory register", role="father"):
 
 
 def assess(people, parentages, timeout=120, marriages=(), evidence={}):
-    with open(SOCIETY) as file:
-        society = json.load(file)
+    society = example_society()
     society["approved_ancestors"] = [{"id": "A", "name": "The Founder"}]
     society["evidence"].update(evidence)
-    tree = {"applicant": "1", "applied": "2027-01-08", "people": people, "parentages": parentages}
-    tree["marriages"] = marriages
-    for name, value in [("society.json", society), ("tree.json", tree)]:
-        with open(name, "w") as file:
-            json.dump(value, file)
-    command = [os.environ["PROGRAM"], "society.json", "tree.json"]
-    run = subprocess.run(command, capture_output=True, text=True, timeout=timeout)
-    assert run.returncode in (0, 1), run.stderr
-    return run.stdout
+    return run(society, json_tree("1", people, parentages, marriages), timeout=timeout)
 
 
 def ending_at_founder(count):

@@ -1,19 +1,11 @@
 #!/usr/bin/env python3
 # Runs the built program on GEDCOM files far larger and wider than any real one.
-import os
-import subprocess
-
-SOCIETY = os.path.join(os.path.dirname(os.path.abspath(__file__)), "../examples/society.json")
+from runner import APPLIED, example_society, run
 
 
-def assess(lines, *options):
-    with open("tree.ged", "w") as file:
-        file.write("\n".join(["0 HEAD", *lines, "0 TRLR"]))
-    command = [os.environ["PROGRAM"], SOCIETY, "tree.ged", "--applicant", "I1"]
-    command += ["--applied", "2027-01-08", *options]
-    run = subprocess.run(command, capture_output=True, text=True, timeout=60)
-    assert run.returncode in (0, 1), run.stderr
-    return run.stdout
+def assess(lines):
+    tree = "\n".join(["0 HEAD", *lines, "0 TRLR"])
+    return run(example_society(), tree, ["--applicant", "I1", "--applied", APPLIED], timeout=60)
 
 
 # Every ancestor for 17 generations, each with a source of their own and a date that's dropped.

@@ -1,10 +1,6 @@
 #!/usr/bin/env python3
 # Runs the built program with far more records, on a far larger tree, than any real application.
-import json
-import os
-import subprocess
-
-SOCIETY = os.path.join(os.path.dirname(os.path.abspath(__file__)), "../examples/society.json")
+from runner import example_society, json_tree, run
 
 # A line of 100,000 generations is broken in 200 places, and weak in 200 more.
 count = 100_000
@@ -19,18 +15,10 @@ for n in range(count):
         link = {"child": str(n), "parent": str(n + 1), "role": "father", "evidence": evidence}
         parentages.append(link)
 
-with open(SOCIETY) as file:
-    society = json.load(file)
+society = example_society()
 del society["classes"][1]["routes"][0]["max_generations"]
-tree = {"applicant": "0", "applied": "2027-01-08", "people": people, "parentages": parentages}
-for name, value in [("society.json", society), ("tree.json", tree)]:
-    with open(name, "w") as file:
-        json.dump(value, file)
-
-command = [os.environ["PROGRAM"], "society.json", "tree.json"]
-command += [f"--record={record}" for record in records]
-run = subprocess.run(command, capture_output=True, text=True, timeout=120)
-assert run.returncode == 0, run.stderr
-assert "Recommended class: Full" in run.stdout
-listed = run.stdout.split("Records added:\n")[1].split("\n\n")[0]
+options = [f"--record={record}" for record in records]
+report = run(society, json_tree("0", people, parentages), options, timeout=120, exit_codes=[0])
+assert "Recommended class: Full" in report
+listed = report.split("Records added:\n")[1].split("\n\n")[0]
 assert len(listed.splitlines()) == 800 and listed.count("<- new link") == 600
