@@ -8,9 +8,9 @@ import ./screening { Screening }
 import ./tree { Link, Tree }
 
 // A graph of unknown days: each person's birth, then each link's wedding, and last day 0 itself. An
-// edge says that its end is at most `cost` days after its start, so the rules contradict each other
+// edge says that its end is at most `cost` days after its start, so the edges contradict each other
 // just when some cycle costs less than nothing.
-type Rules {
+type Inequalities {
   day_zero: Size,
   edges: List<(Int, Int)> = [],
   costs: List<i32> = [],
@@ -37,13 +37,13 @@ fn is_on_a_line(link: Link, tree: Tree, screening: Screening) -> Bool {
 }
 
 fn find_among(usable: [Size], tree: Tree, screening: Screening, limits: Limits) -> List<Size>? {
-  rules = Rules.of(usable, tree, screening, limits)
-  network = graph.Network.from_edges(rules.day_zero + 1, rules.edges) else {
-    panic("the rules join only their own days")
+  inequalities = Inequalities.of(usable, tree, screening, limits)
+  network = graph.Network.from_edges(inequalities.day_zero + 1, inequalities.edges) else {
+    panic("the inequalities join only their own days")
   }
 
-  _ = network.bellman_ford([rules.day_zero], rules.costs) catch cycle {
-    var links = cycle.edges.filter_map(edge => rules.links[edge]).sorted()
+  _ = network.bellman_ford([inequalities.day_zero], inequalities.costs) catch cycle {
+    var links = cycle.edges.filter_map(edge => inequalities.links[edge]).sorted()
     links.dedup()
     return links
   }
@@ -51,21 +51,26 @@ fn find_among(usable: [Size], tree: Tree, screening: Screening, limits: Limits) 
   none
 }
 
-fn Rules.of(usable: [Size], tree: Tree, screening: Screening, limits: Limits) -> Rules {
+fn Inequalities.of(
+  usable: [Size],
+  tree: Tree,
+  screening: Screening,
+  limits: Limits,
+) -> Inequalities {
   dating = screening.dating
-  var rules = Rules { day_zero: tree.people.size + tree.links.size }
+  var inequalities = Inequalities { day_zero: tree.people.size + tree.links.size }
 
   // In another order, the search can take a pass over the whole tree for each generation.
   for person in generations.children_first(screening.ranks) {
-    if dating.lives[person] is some(life) { rules.on(person, life.birth, none) }
+    if dating.lives[person] is some(life) { inequalities.on(person, life.birth, none) }
   }
 
   for at in usable {
     link = tree.links[at]
     match link.bond {
       :parentage(role, is_adoption) => {
-        rules.after(link.from, link.to, limits.parent_ages(role, is_adoption), at)
-        rules.on(
+        inequalities.after(link.from, link.to, limits.parent_ages(role, is_adoption), at)
+        inequalities.on(
           link.from,
           Span { last: dating.life_of(link.to).last_child(role, is_adoption) },
           at,
@@ -73,16 +78,16 @@ fn Rules.of(usable: [Size], tree: Tree, screening: Screening, limits: Limits) ->
       }
       :marriage(date, _) => {
         wedding = tree.people.size + at
-        rules.on(wedding, tree.days_of(date, limits.about_years), at)
+        inequalities.on(wedding, tree.days_of(date, limits.about_years), at)
         for spouse in [link.from, link.to] {
-          rules.after(wedding, spouse, limits.spouse_ages(), at)
-          rules.on(wedding, Span { last: dating.life_of(spouse).last_day }, at)
+          inequalities.after(wedding, spouse, limits.spouse_ages(), at)
+          inequalities.on(wedding, Span { last: dating.life_of(spouse).last_day }, at)
         }
       }
     }
 
     if screening.current_spouse(tree.applicant, link) is some(spouse) {
-      rules.on(
+      inequalities.on(
         spouse,
         Span { first: limits.first_birth_to_outlive(dates.day_of(tree.applied)) },
         at,
@@ -90,17 +95,19 @@ fn Rules.of(usable: [Size], tree: Tree, screening: Screening, limits: Limits) ->
     }
   }
 
-  rules
+  inequalities
 }
 
-fn Rules.on(edit self, day: Size, days: Span, link: Size?) { @after(day, @day_zero, days, link) }
+fn Inequalities.on(edit self, day: Size, days: Span, link: Size?) {
+  @after(day, @day_zero, days, link)
+}
 
-fn Rules.after(edit self, later: Size, earlier: Size, days: Span, link: Size?) {
+fn Inequalities.after(edit self, later: Size, earlier: Size, days: Span, link: Size?) {
   @at_most(later, earlier, days.last, link)
   @at_most(earlier, later, -days.first, link)
 }
 
-fn Rules.at_most(edit self, later: Size, earlier: Size, days: Int, link: Size?) {
+fn Inequalities.at_most(edit self, later: Size, earlier: Size, days: Int, link: Size?) {
   // Only the open end of a span is too large, and that's no limit.
   cost = i32.of(days) else return
   @edges.push((earlier, later))

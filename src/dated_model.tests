@@ -6,51 +6,56 @@ import ./chronology { LinkConflict }
 import ./dates { Date }
 import ./families { Family, random_conflicts, random_dated_family }
 import ./generations { Clash }
-import ./inequalities { Rules, today, year }
+import ./inequalities { Inequalities, today, year }
 import ./screening { Screening }
 
 // The unknown days of one life.
 data Days { birth: Size, death: Size }
 
-fn Rules.unknown(edit self) -> Size {
+fn Inequalities.unknown(edit self) -> Size {
   @count += 1
   @count - 1
 }
 
-fn Family.fit_date(self, edit rules: Rules, day: Size, date: Date?) {
+fn Family.fit_date(self, edit bounds: Inequalities, day: Size, date: Date?) {
   written = "{date else return}"
   start = (written.last_bytes(4).to_int() else panic("a drawn date is a year")) * year
   slack = if written.starts_with("about") { Int(@limits.about_years) * year } else { 0 }
-  rules.at_most(day, 0, today)
+  bounds.at_most(day, 0, today)
   if written.starts_with("before") {
-    rules.at_most(day, 0, start - 1)
+    bounds.at_most(day, 0, start - 1)
   } else if written.starts_with("after") {
-    rules.at_most(0, day, -start - year)
+    bounds.at_most(0, day, -start - year)
   } else {
-    rules.between(day, 0, start - slack, start + year - 1 + slack)
+    bounds.between(day, 0, start - slack, start + year - 1 + slack)
   }
 }
 
-fn Family.add_life_with(self, edit rules: Rules, person: Int, has_register_dates: Bool) -> Days {
-  days = Days { birth: rules.unknown(), death: rules.unknown() }
-  rules.at_most(days.birth, 0, today)
-  rules.between(days.death, days.birth, 0, (Int(@limits.longest_life) + 1) * year - 1)
-  if person == 0 { rules.at_most(0, days.death, -today) }
+fn Family.add_life_with(
+  self,
+  edit bounds: Inequalities,
+  person: Int,
+  has_register_dates: Bool,
+) -> Days {
+  days = Days { birth: bounds.unknown(), death: bounds.unknown() }
+  bounds.at_most(days.birth, 0, today)
+  bounds.between(days.death, days.birth, 0, (Int(@limits.longest_life) + 1) * year - 1)
+  if person == 0 { bounds.at_most(0, days.death, -today) }
 
-  @fit_date(edit rules, days.birth, @people[person].born)
-  @fit_date(edit rules, days.death, @people[person].died)
+  @fit_date(edit bounds, days.birth, @people[person].born)
+  @fit_date(edit bounds, days.death, @people[person].died)
   if has_register_dates {
-    @fit_date(edit rules, days.birth, @approved.born)
-    @fit_date(edit rules, days.death, @approved.died)
+    @fit_date(edit bounds, days.birth, @approved.born)
+    @fit_date(edit bounds, days.death, @approved.died)
   }
 
   days
 }
 
 fn Family.could_live(self, person: Int, has_register_dates: Bool) -> Bool {
-  var rules = Rules {}
-  _ = @add_life_with(edit rules, person, has_register_dates)
-  rules.can_all_hold()
+  var bounds = Inequalities {}
+  _ = @add_life_with(edit bounds, person, has_register_dates)
+  bounds.can_all_hold()
 }
 
 pub fn could_apply(family: Family) -> Bool { family.could_live(0, false) }
@@ -64,18 +69,18 @@ pub fn approved_id(family: Family) -> Text? {
   family.people.first_where(person => family.is_approved(position(person.id)))?.id
 }
 
-fn Family.add_life(self, edit rules: Rules, person: Int) -> Days {
-  @add_life_with(edit rules, person, @is_approved(person))
+fn Family.add_life(self, edit bounds: Inequalities, person: Int) -> Days {
+  @add_life_with(edit bounds, person, @is_approved(person))
 }
 
 // Whether the person may outlive the application. If no life fits them, a given death decides.
 pub fn is_living(family: Family, id: Str) -> Bool {
   if not family.could_live(position(id), false) { return family.people[position(id)].died is none }
 
-  var rules = Rules {}
-  days = family.add_life(edit rules, position(id))
-  rules.at_most(0, days.death, -today - 1)
-  rules.can_all_hold()
+  var bounds = Inequalities {}
+  days = family.add_life(edit bounds, position(id))
+  bounds.at_most(0, days.death, -today - 1)
+  bounds.can_all_hold()
 }
 
 // A link, as a line follows it. `link` counts the parentages and then the marriages.
@@ -97,29 +102,29 @@ fn Family.hops(self) -> List<Hop> {
 
 fn Family.is_marriage(self, hop: Hop) -> Bool { hop.link >= @parentages.size }
 
-fn Family.add_link(self, edit rules: Rules, hop: Hop, from: Days, to: Days) {
+fn Family.add_link(self, edit bounds: Inequalities, hop: Hop, from: Days, to: Days) {
   if @is_marriage(hop) {
-    wedding = rules.unknown()
-    rules.at_most(wedding, 0, today)
-    @fit_date(edit rules, wedding, @marriages[hop.link - @parentages.size].date)
+    wedding = bounds.unknown()
+    bounds.at_most(wedding, 0, today)
+    @fit_date(edit bounds, wedding, @marriages[hop.link - @parentages.size].date)
     for spouse in [from, to] {
-      rules.at_most(spouse.birth, wedding, -Int(@limits.youngest_spouse) * year)
-      rules.at_most(wedding, spouse.death, 0)
+      bounds.at_most(spouse.birth, wedding, -Int(@limits.youngest_spouse) * year)
+      bounds.at_most(wedding, spouse.death, 0)
     }
 
     return
   }
 
   link = @parentages[hop.link]
-  rules.at_most(to.birth, from.birth, -1)
-  rules.at_most(
+  bounds.at_most(to.birth, from.birth, -1)
+  bounds.at_most(
     from.birth,
     to.death,
     if link.role == :father and not link.adopted { 310 } else { 0 },
   )
   if not link.adopted {
     oldest = Int(if link.role == :father { @limits.oldest_father } else { @limits.oldest_mother })
-    rules.between(
+    bounds.between(
       from.birth,
       to.birth,
       Int(@limits.youngest_parent) * year,
@@ -130,17 +135,17 @@ fn Family.add_link(self, edit rules: Rules, hop: Hop, from: Days, to: Days) {
 
 // Whether some life of the person at whom the lines all end would fit each of them.
 fn Family.could_end_alike(self, lines: [List<Hop>]) -> Bool {
-  var rules = Rules {}
-  end = @add_life(edit rules, lines[0][lines[0].size - 1].to)
-  for line in lines { @add_line(edit rules, line, end) }
-  rules.can_all_hold()
+  var bounds = Inequalities {}
+  end = @add_life(edit bounds, lines[0][lines[0].size - 1].to)
+  for line in lines { @add_line(edit bounds, line, end) }
+  bounds.can_all_hold()
 }
 
-fn Family.add_line(self, edit rules: Rules, line: [Hop], end: Days) {
+fn Family.add_line(self, edit bounds: Inequalities, line: [Hop], end: Days) {
   var to = end
   for _, hop in reverse line {
-    from = @add_life(edit rules, hop.from)
-    @add_link(edit rules, hop, from, to)
+    from = @add_life(edit bounds, hop.from)
+    @add_link(edit bounds, hop, from, to)
     to = from
   }
 }
@@ -157,31 +162,31 @@ fn Family.explains(self, stretch: [Hop], conflict: LinkConflict) -> Bool {
 // Of the birthdays that the line allows the child, the one that comes nearest to avoiding the
 // conflict.
 fn Family.kindest_birth(self, child: Int, line: [Hop], conflict: LinkConflict) -> Int? {
-  var rules = Rules {}
-  days = @add_life(edit rules, child)
-  @add_line(edit rules, line, days)
+  var bounds = Inequalities {}
+  days = @add_life(edit bounds, child)
+  @add_line(edit bounds, line, days)
   if conflict == :parent_too_young {
-    rules.most_after(days.birth, 0)
+    bounds.most_after(days.birth, 0)
   } else {
-    -(try rules.most_after(0, days.birth))
+    -(try bounds.most_after(0, days.birth))
   }
 }
 
 // Whether one life for each person would fit all the hops.
 fn Family.could_all_hold(self, hops: [Hop]) -> Bool {
-  var rules = Rules {}, lives = Map<Int, Days>()
+  var bounds = Inequalities {}, lives = Map<Int, Days>()
   for hop in hops {
     for person in [hop.from, hop.to] {
-      if not lives.has(person) { lives[person] = @add_life(edit rules, person) }
+      if not lives.has(person) { lives[person] = @add_life(edit bounds, person) }
     }
 
     [from, to] =
       [hop.from, hop.to].filter_map(person => lives.get(person)) else panic("both were added")
-    @add_link(edit rules, hop, from, to)
-    if @is_current_marriage(hop) { rules.at_most(0, to.death, -today - 1) }
+    @add_link(edit bounds, hop, from, to)
+    if @is_current_marriage(hop) { bounds.at_most(0, to.death, -today - 1) }
   }
 
-  rules.can_all_hold()
+  bounds.can_all_hold()
 }
 
 fn Family.is_current_marriage(self, hop: Hop) -> Bool {

@@ -1,13 +1,13 @@
 // Compares screening with a model, on single lines with vague and missing dates. The model writes
 // each rule as an inequality between days, and asks whether they can all hold together.
 import random
-import ./inequalities { Rules, today, year }
+import ./inequalities { Inequalities, today, year }
 import ./samples { father, marriage, person, society_with, tree_of }
 import ./screening
 import ./tree { Marriage, Parentage, Person }
 
 // Adds an unknown day, and returns it with a date near `near` that it has to fit, or a blank.
-fn Rules.new_day(edit self, edit rng: random.Rng, near: Int) -> (Size, Text) {
+fn Inequalities.new_day(edit self, edit rng: random.Rng, near: Int) -> (Size, Text) {
   day = @count
   @count += 1
   start = near * year
@@ -36,28 +36,28 @@ fn Rules.new_day(edit self, edit rng: random.Rng, near: Int) -> (Size, Text) {
 }
 
 fn check_random_line(edit rng: random.Rng) {
-  var rules = Rules {}
+  var bounds = Inequalities {}
   var people = List<Person>()
   var parentages = List<Parentage>()
   var marriages = List<Marriage>()
   var lives = List<(Size, Size)>(), near = 1900 + rng.below(120)
   for at in 0..2 + rng.below(4) {
-    (birth, born) = rules.new_day(edit rng, near)
-    (death, died) = rules.new_day(edit rng, near + rng.below(110))
+    (birth, born) = bounds.new_day(edit rng, near)
+    (death, died) = bounds.new_day(edit rng, near + rng.below(110))
     people.push(person("{at}", born, died))
     lives.push((birth, death))
-    rules.at_most(birth, 0, today)
-    rules.between(death, birth, 0, 121 * year - 1)
+    bounds.at_most(birth, 0, today)
+    bounds.between(death, birth, 0, 121 * year - 1)
 
     if at == 0 {
-      rules.at_most(0, death, -today)
+      bounds.at_most(0, death, -today)
     } else if at == 1 and rng.below(3) == 0 {
-      (wedding, date) = rules.new_day(edit rng, near + 20 + rng.below(60))
+      (wedding, date) = bounds.new_day(edit rng, near + 20 + rng.below(60))
       marriages.push(marriage("0", "1", date))
-      rules.at_most(wedding, 0, today)
+      bounds.at_most(wedding, 0, today)
       for (spouse_birth, spouse_death) in lives {
-        rules.at_most(spouse_birth, wedding, -12 * year)
-        rules.at_most(wedding, spouse_death, 0)
+        bounds.at_most(spouse_birth, wedding, -12 * year)
+        bounds.at_most(wedding, spouse_death, 0)
       }
     } else {
       is_father = rng.below(2) == 0
@@ -69,10 +69,10 @@ fn check_random_line(edit rng: random.Rng) {
       })
 
       child = lives[at - 1].0
-      rules.at_most(birth, child, -1)
-      rules.at_most(child, death, if is_father and not adopted { 310 } else { 0 })
+      bounds.at_most(birth, child, -1)
+      bounds.at_most(child, death, if is_father and not adopted { 310 } else { 0 })
       if not adopted {
-        rules.between(child, birth, 12 * year, (if is_father { 101 } else { 61 }) * year - 1)
+        bounds.between(child, birth, 12 * year, (if is_father { 101 } else { 61 }) * year - 1)
       }
     }
 
@@ -80,7 +80,7 @@ fn check_random_line(edit rng: random.Rng) {
   }
 
   faults = screening.screen(society_with([]), tree_of(people, parentages, marriages)).faults
-  expect faults.all(fault => fault is none) == rules.can_all_hold()
+  expect faults.all(fault => fault is none) == bounds.can_all_hold()
 }
 
 test "a line is left whole exactly when some choice of days fits all of it" (seed: u64) {

@@ -1,4 +1,4 @@
-// The library's entry: `assess` judges a tree by a society's rules.
+// Judges a tree by a society's rules: a verdict on each class, and the class to recommend.
 import ./cautions { Caution }
 import ./lines { Line }
 import ./pedigree { Pedigree, Step }

@@ -1,7 +1,7 @@
 // A screened tree as the society sees it, and what makes a line through it qualify.
 import ./screening { Screening }
 import ./society { Route, Society, Spellings, Standing, Strength, is_listed, is_rated, strength_of }
-import ./tree { Link, Role, Tree }
+import ./tree { Role, Tree }
 
 // `marks` and `steps` have an item for each person.
 pub data Pedigree {

@@ -37,7 +37,7 @@ pub fn Reach.of(tree: Tree, take is_possible: List<Bool>, take strengths: List<S
 
 // The strongest line that ends with the link.
 pub fn Reach.through(self, at: Size, tree: Tree) -> Rating {
-  min(@ratings[tree.source(tree.links[at])], Int(@strengths[at]))
+  min(@ratings[tree.near_end(tree.links[at])], Int(@strengths[at]))
 }
 
 // The strongest line that enters a loop at this person. `members` are the loop's links.
@@ -57,11 +57,11 @@ fn rate_people(tree: Tree, is_possible: [Bool], strengths: [Strength]) -> List<R
   for at, link in tree.links {
     invariant links_from.size == tree.people.size and every person, links in links_from {
       every each in links {
-        each < at and is_possible[each] and tree.source(tree.links[each]) == person
+        each < at and is_possible[each] and tree.near_end(tree.links[each]) == person
       }
     }
 
-    if is_possible[at] { links_from[tree.source(link)].push(at) }
+    if is_possible[at] { links_from[tree.near_end(link)].push(at) }
   }
 
   var ratings = List<Rating>.filled(tree.people.size, unreached)

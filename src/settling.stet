@@ -106,7 +106,7 @@ fn Dating.arrive(
     }
 
     if carried is some(birth) {
-      rating = min(@ratings[tree.source(tree.links[at])], @strengths[at])
+      rating = min(@ratings[tree.near_end(tree.links[at])], @strengths[at])
       arrivals.push(Arrival { link: at, birth, rating })
     }
   }

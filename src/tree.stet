@@ -151,9 +151,12 @@ pub fn Tree.days_of(self, date: Date?, about_years: u8) -> Span {
 }
 
 // From whom a line follows the link: the child, or for a marriage, the applicant.
-pub fn Tree.source(self, link: Link) -> Size {
+pub fn Tree.near_end(self, link: Link) -> Size {
   if link.is_parentage() { link.from } else { @applicant }
 }
+
+// The earlier name of `near_end`, which is kept for the library's callers.
+pub fn Tree.source(self, link: Link) -> Size { @near_end(link) }
 
 // Whom a line from the applicant reaches by the link: the parent, or the applicant's own spouse.
 pub fn Tree.destination(self, link: Link) -> Size? {

@@ -28,6 +28,7 @@ fn main() {
   tree = clan_evidence.read_tree(tree_json)
   assessment = clan_evidence.assess(society, tree)
   Console.print(clan_evidence.write_report(society, tree, assessment).trim_end())
+  if tree.source(tree.links[1]) != tree.links[1].from { panic("that's the child") }
 
   if not clan_evidence.is_gedcom(tree_gedcom) { panic("that's GEDCOM") }
   application = clan_evidence.Application { applicant: "I1", applied: tree.applied }

@@ -84,7 +84,7 @@ pub spec fn carries(
   opaque
 
   link = tree.links.get(at) else return false
-  some(some(near)) = lives.get(tree.source(link)) else return false
+  some(some(near)) = lives.get(tree.near_end(link)) else return false
   person = tree.destination(link) else return false
   some(some(far)) = lives.get(person) else return false
   far.birth.has(born) and any day in start.first..=start.last {
@@ -231,7 +231,7 @@ pub spec fn History.fits(self, dating: Dating, tree: Tree, limits: Limits) -> Bo
         and leads_to(at, person, tree, dating.is_checked)
         and dating.strengths.get(at) is some(strength)
         and strength >= @minimum
-        and @births.get(tree.source(link)) is some(some(day)) {
+        and @births.get(tree.near_end(link)) is some(some(day)) {
       dates.is_day(day)
         and @births.get(person) is some(some(born))
         and carries(at, Span { first: day, last: day }, born, dating.lives, tree, limits)
@@ -249,7 +249,7 @@ pub spec fn Reached.is_kept_by(self, dating: Dating, minimum: Int, tree: Tree) -
         and leads_to(at, person, tree, dating.is_checked)
         and dating.strengths.get(at) is some(strength)
         and strength >= minimum
-        and @flags.get(tree.source(link)) == true {
+        and @flags.get(tree.near_end(link)) == true {
       dating.keeps(at, person, tree) and @flags.get(person) == true
     }
   }

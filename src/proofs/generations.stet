@@ -353,12 +353,12 @@ proof fn spares_what_it_has_reached(
     if tree.destination(link) is some(person)
         and dating.is_checked[at]
         and dating.strengths[at] >= history.minimum
-        and history.follows(dating, has_one_line, tree.source(link)) {
+        and history.follows(dating, has_one_line, tree.near_end(link)) {
       dating.keeps(at, person, tree) and history.follows(dating, has_one_line, person)
     }
   } by {
     if dating.start_of(at, tree) is some(start)
-        and history.births.get(tree.source(link)) is some(some(day))
+        and history.births.get(tree.near_end(link)) is some(some(day))
         and start.has(day)
         and dates.is_day(day) {
       a_wider_start_carries_more(

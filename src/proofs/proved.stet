@@ -29,7 +29,7 @@ pub spec fn Case.end_of(self, links: [Size]) -> Size {
 // Whether the link carries on from the end of `links`. A marriage can only come first.
 pub spec fn Case.follows(self, links: [Size], at: Size) -> Bool {
   link = @tree.links.get(at) else return false
-  @tree.source(link) == @end_of(links)
+  @tree.near_end(link) == @end_of(links)
     and @tree.destination(link) is not none
     and (link.is_parentage() or links.size == 0)
 }
@@ -49,7 +49,7 @@ pub spec fn Case.could_have_lived(self, person: Size, days: Days) -> Bool {
 pub spec fn Case.fits(self, at: Size, near: Days, far: Days) -> Bool {
   link = @tree.links.get(at) else return false
   person = @tree.destination(link) else return false
-  @could_have_lived(@tree.source(link), near)
+  @could_have_lived(@tree.near_end(link), near)
     and @could_have_lived(person, far)
     and fits_link(@tree, link, near, far, @society.date_limits)
 }
@@ -139,7 +139,7 @@ pub proof fn a_spouse_is_dead_just_if_the_dates_say_so(case: Case, step: Step) {
 // Whether the link fits a history, which gives the days of each person.
 pub spec fn Case.is_true(self, at: Size, history: [Days]) -> Bool {
   link = @tree.links.get(at) else return false
-  near = history.get(@tree.source(link)) else return false
+  near = history.get(@tree.near_end(link)) else return false
   person = @tree.destination(link) else return false
   far = history.get(person) else return false
   @fits(at, near, far)
@@ -194,7 +194,7 @@ pub spec fn Case.fits_strong_lines(self, lives: [Days?], minimum: Int) -> Bool {
     and every at, link in @tree.links {
       if @is_strong(at, minimum)
           and @tree.destination(link) is some(person)
-          and lives.get(@tree.source(link)) is some(some(near)) {
+          and lives.get(@tree.near_end(link)) is some(some(near)) {
         lives.get(person) is some(some(far)) and @fits(at, near, far)
       }
     }

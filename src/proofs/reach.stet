@@ -37,7 +37,7 @@ pub spec fn is_followed(
     and strengths.get(at) is some(strength)
     and strength >= history.minimum
     and tree.links.get(at) is some(link)
-    and has_birthday(history, tree.source(link))
+    and has_birthday(history, tree.near_end(link))
 }
 
 // Whether each person has a line that's as strong as their rating.
@@ -60,7 +60,7 @@ spec fn are_attained(
 pub spec fn Reach.rates_every_line(self, tree: Tree) -> Bool {
   @is_whole(tree) and @ratings[tree.applicant] == u32.max_value() and every at, link in tree.links {
     if @is_possible[at] and tree.destination(link) is some(person) {
-      @ratings[person] >= min(@ratings[tree.source(link)], Int(@strengths[at]))
+      @ratings[person] >= min(@ratings[tree.near_end(link)], Int(@strengths[at]))
     }
   }
 }

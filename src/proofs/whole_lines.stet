@@ -102,7 +102,7 @@ proof fn is_reached_by_a_line(case: Case, at: Size) {
   claim any chain: Chain { case.is_line(chain.links) and case.follows(chain.links, at) }
   decreases case.height(at)
 
-  person = case.tree.source(case.tree.links[at])
+  person = case.tree.near_end(case.tree.links[at])
   if person == case.tree.applicant {
     begins_a_line(case, Chain { links: [] }, at)
   } else {
@@ -157,9 +157,9 @@ proof fn fits_what_was_allowed(
 
   dating = case.screening.dating
   limits = case.society.date_limits
-  source = case.tree.source(case.tree.links[at])
+  near_end = case.tree.near_end(case.tree.links[at])
   far = longest(life, born, limits)
-  if dating.widest_start(at, case.tree) is some(start) and dating.lives[source] is some(near) {
+  if dating.widest_start(at, case.tree) is some(start) and dating.lives[near_end] is some(near) {
     prove every day in start.first..=start.last {
       if fits_link(
         case.tree,
@@ -172,18 +172,18 @@ proof fn fits_what_was_allowed(
       }
     } by {
       prove case.fits(at, longest(near, day, limits), far)
-      if source == case.tree.applicant {
+      if near_end == case.tree.applicant {
         no_links_always_fit(case, [], longest(near, day, limits))
         ends_this_line(case, Chain { links: [] }, at, longest(near, day, limits), far)
       } else {
         prove every earlier in 0..case.tree.links.size {
-          if dating.keeps(earlier, source, case.tree)
+          if dating.keeps(earlier, near_end, case.tree)
               and dating.once_allowed(earlier, day, case.tree, limits) {
             case.ends_a_line(at, far)
           }
         } by {
-          fits_what_was_allowed(case, earlier, source, day, near)
-          ends_the_next_line(case, earlier, at, source, longest(near, day, limits), far)
+          fits_what_was_allowed(case, earlier, near_end, day, near)
+          ends_the_next_line(case, earlier, at, near_end, longest(near, day, limits), far)
         }
       }
     }
@@ -253,15 +253,15 @@ proof fn allows_the_true_birthday(case: Case, at: Size, person: Size, history: [
   dating = case.screening.dating
   limits = case.society.date_limits
   link = case.tree.links[at]
-  source = case.tree.source(link)
+  near_end = case.tree.near_end(link)
   if link.is_parentage() {
     prove every earlier in 0..case.tree.links.size {
-      if dating.keeps(earlier, source, case.tree) {
-        dating.allows(earlier, history[source].birth, case.tree, limits)
+      if dating.keeps(earlier, near_end, case.tree) {
+        dating.allows(earlier, history[near_end].birth, case.tree, limits)
       }
     } by {
       earlier_is_sound(case, earlier, at, history)
-      allows_the_true_birthday(case, earlier, source, history)
+      allows_the_true_birthday(case, earlier, near_end, history)
     }
   }
 }
@@ -330,7 +330,7 @@ proof fn fits_the_dating(case: Case, lives: [Days?], history: generations.Histor
     if case.screening.dating.is_checked[at]
         and case.screening.dating.strengths[at] >= history.minimum
         and case.tree.destination(link) is some(person)
-        and lives.get(case.tree.source(link)) is some(some(near)) {
+        and lives.get(case.tree.near_end(link)) is some(some(near)) {
       dates.is_day(near.birth)
         and lives.get(person) is some(some(far))
         and generations.carries(
@@ -414,7 +414,7 @@ proof fn a_strong_line_is_rated(case: Case, reach: Reach, minimum: Int, links: [
 // Each parent is born before their child, so no loop is true.
 proof fn is_in_no_loop(case: Case, minimum: Int, lives: [Days?], at: Size) {
   require case.fits_strong_lines(lives, minimum), case.is_strong(at, minimum)
-  require lives.get(case.tree.source(case.tree.links[at])) is some(some(_))
+  require lives.get(case.tree.near_end(case.tree.links[at])) is some(some(_))
   claim not loops.closes_loop(
     at, case.screening.dating.strengths, case.screening.people, case.society, case.tree,
   )
