@@ -23,7 +23,10 @@ pub fn Span.overlap(self, other: Span) -> Span {
   Span { first: max(@first, other.first), last: min(@last, other.last) }
 }
 
-pub type Date { written: Text, days: Span, is_approximate: Bool = false }
+pub type Date { written: Text, days: Span, form: Form }
+
+// A plain date is a year, a month or a day by itself. A range is before, by, after or between some.
+type Form = plain | about | range
 
 pub Date is Shown {
   fn text(self) -> Text { @written }
@@ -38,8 +41,8 @@ pub Date is FromText {
 pub fn parse(text: Str) -> Date? {
   words = text.lower_ascii()
   days = match words.words().list() {
-    [date] => try period(date)
-    ["about", date] => return Date { written: text, days: try period(date), is_approximate: true }
+    [date] => return Date { written: text, days: try period(date), form: :plain }
+    ["about", date] => return Date { written: text, days: try period(date), form: :about }
     ["before", date] => Span { last: (try period(date)).first - 1 }
     ["by", date] => Span { last: (try period(date)).last }
     ["after", date] => Span { first: (try period(date)).last + 1 }
@@ -50,12 +53,12 @@ pub fn parse(text: Str) -> Date? {
     else => return none
   }
 
-  if days.is_empty() { none } else { Date { written: text, days } }
+  if days.is_empty() { none } else { Date { written: text, days, form: :range } }
 }
 
 // The days that the date allows, where "about" means within `about_years` either way.
 pub fn Date.span(self, about_years: u8) -> Span {
-  slack = if @is_approximate { Int(about_years) * year } else { 0 }
+  slack = if @form == :about { Int(about_years) * year } else { 0 }
   Span { first: @days.first - slack, last: @days.last + slack }
 }
 
@@ -68,12 +71,11 @@ pub fn span_of(date: Date?, about_years: u8) -> Span {
 
 pub spec fn allows(date: Date?, about_years: u8, day: Int) -> Bool {
   known = date else return is_day(day)
-  slack = if known.is_approximate { about_years * year } else { 0 }
+  slack = if known.form == :about { about_years * year } else { 0 }
   known.days.first - slack <= day <= known.days.last + slack
 }
 
-// Whether it's a year, a month or a day by itself.
-pub fn Date.is_plain(self) -> Bool { @written.words().count() == 1 }
+pub fn Date.is_plain(self) -> Bool { @form == :plain }
 
 pub fn Date.is_wholly_before(self, other: Date, about_years: u8) -> Bool {
   @span(about_years).last < other.span(about_years).on_the_calendar().first
@@ -94,15 +96,26 @@ pub fn no_later_than(date: Date?, limit: Date, about_years: u8) -> Date? {
     "by {write_day(last, precision)}"
   }
 
-  Date { written, days: Span { first: own.first, last } }
+  Date { written, days: Span { first: own.first, last }, form: :range }
 }
 
 type Precision = year | month | day
 
-// How precisely its first and last days are written.
+// How precisely its first and last days are written. Only narrowing a date needs that, so it's read
+// back from the text, and not kept in every Date. Its periods are the words that begin with a
+// digit.
 fn Date.precisions(self) -> (Precision, Precision) {
   periods = @written.words().filter(word => word[0].is_digit())
-  (Precision.all[periods[0].count("-")], Precision.all[periods[periods.size - 1].count("-")])
+  (precision_of(periods[0]), precision_of(periods[periods.size - 1]))
+}
+
+// A period is YYYY, YYYY-MM or YYYY-MM-DD, so its hyphens tell which.
+fn precision_of(written: Str) -> Precision {
+  match written.count("-") {
+    0 => :year
+    1 => :month
+    else => :day
+  }
 }
 
 fn write_day(day: Int, precision: Precision) -> Text {
