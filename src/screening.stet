@@ -23,14 +23,7 @@ pub fn screen(society: Society, tree: Tree) -> Screening {
   claim result.people.size == tree.people.size
   claim result.ranks_parents_lower(tree.links)
 
-  // Someone is an approved ancestor only if the tree gives that ancestor's id for them.
-  claim every at, person in result.people {
-    if person.approval is :confirmed(entry) {
-      entry < society.approved_ancestors.size
-        and tree.people[at].approved_as == society.approved_ancestors[entry].id
-    }
-  }
-
+  // Among other things, someone is an approved ancestor only if the tree gives that ancestor's id.
   claim are_exact(result.people, society, tree)
   claim every at, person in result.people { person.knows_if_living(society, tree, at) }
 
