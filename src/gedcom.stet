@@ -64,8 +64,10 @@ pub fn read(society: Society, source: [u8], application: Application) -> Reading
   }
 
   approve(edit submission.people, application.approved)
-  family = Tree.of(submission).with_unlinked(unlinked.find(contents, parents.not_by_birth))
-  Reading { tree: family, unused: unused.list() }
+
+  // This is the file's last use, so it comes first, and the file is freed before the tree is built.
+  not_linked = unlinked.find(contents, parents.not_by_birth)
+  Reading { tree: Tree.of(submission).with_unlinked(not_linked), unused: unused.list() }
 }
 
 fn approve(edit everyone: List<Person>, approved: [Approved]) {
