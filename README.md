@@ -1,26 +1,82 @@
 # Clan Society Membership Evidence
 
-A library, and a small command, that judges a family tree by a clan society's rules. It sets aside
-relationships that the dates make impossible, finds the line to each membership class whose weakest
-link is strongest, and recommends the best class that's supported. For the other classes, it names
-the parentage or marriage records that are lacking.
+This program helps a clan society's genealogist to judge applications. You give it the society's rules
+and an applicant's family tree. It sets aside relationships that the dates make impossible, finds the
+best documented line to each membership class, and recommends the best class that's supported. For the
+other classes, it names the parentage or marriage records that are lacking.
+
+It's a small command, and also a [library](#the-library). Before you rely on a report, read
+[its limits](#limits), and [what's proved](#whats-proved) and [what's only tested](#whats-only-tested).
+
+## Your first run
+In this folder, build the command, and run it on the example society and Isla Reid's application:
 
     stet build
     tmp/main examples/society.json examples/isla.json
 
-That prints [examples/isla.txt](examples/isla.txt), which recommends Full membership and says of
-Lineal:
+It prints this report:
 
-    This record would support it:
-      Duncan MacFarlane [duncan, b. about 1853] as father of John McFarlane [john, b. 1894, d. 1960]
-    Evidence that is strong enough: statutory register, court record, parish register, testament
+    Clan MacFarlane Society: application of Isla Reid [isla] on 2027-01-08
+    Recommended class: Full
 
-The exit code is 0 if a class is supported, 1 if none is, 2 if a file or an option can't be used, and 3
-if output was lost. The society's file is JSON, and the tree is JSON or GEDCOM. In JSON, a field that
-isn't listed below is refused.
+    Lineal (needs strength 60): not supported
+      Strongest line, rated 50, to approved ancestor A-17, Walter MacFarlane in Arrochar:
+         90  Jean McFarlane [jean] as mother of Isla Reid [isla]: statutory register (Births 1968, Paisley, no. 412)
+         90  John McFarlane [john] as father of Jean McFarlane [jean]: statutory register (Births 1931, Luss, no. 9)
+         50  Duncan MacFarlane [duncan] as father of John McFarlane [john]: census (1901, Arrochar)  <- weakest link
+         70  Walter MacFarlane [walter] as father of Duncan MacFarlane [duncan]: parish register (Arrochar baptisms, 1853)
+      This record would support it:
+        Duncan MacFarlane [duncan, b. about 1853] as father of John McFarlane [john, b. 1894, d. 1960]
+      Evidence that is strong enough: statutory register, court record, parish register, testament
+
+    Full (needs strength 50): supported
+      Strongest line, rated 90, to the clan surname McFarlane:
+         90  Jean McFarlane [jean] as mother of Isla Reid [isla]: statutory register (Births 1968, Paisley, no. 412)  <- weakest link
+
+    Associate (needs strength 40): not supported
+      No line in this tree fits its rules.
+
+    Set aside:
+      Mary Spruell [mary, d. 1888] as mother of John McFarlane [john, b. 1894, d. 1960]: the parent had died before the child could be born.
+
+Each parentage or marriage is a *link*, and the number beside it is the strength that the society gives
+its best evidence. A *line* is a chain of links from the applicant, and is rated by its weakest. Isla
+gets Full membership through her mother. Lineal is a better class, but it needs strength 60, and only a
+census says that Duncan was John's father. Mary died before John was born, so her link is *set aside*,
+and no line may use it. A report may also have a section "To check", for doubts that set nothing aside.
+
+Suppose that you then find John's baptism. You can add it without editing Isla's tree:
+
+    tmp/main examples/society.json examples/isla.json \
+      --record "duncan as father of john: parish register: Luss baptisms, 1894"
+
+The report now says `Recommended class: Lineal`, and lists your record under "Records added".
+
+An applicant may send a GEDCOM file instead. That doesn't say who is applying, on what day, or who is in
+the society's register of approved ancestors, so you say that:
+
+    tmp/main examples/society.json examples/isla.ged --applicant I1 --applied 2027-01-08 --approved I6=A-17
+
+That prints [examples/isla.ged.txt](examples/isla.ged.txt).
+
+To judge your own applications, copy [examples/society.json](examples/society.json), and put your
+society's rules in it. The exit code is 0 if a class is supported, 1 if none is, 2 if a file or an option
+can't be used, and 3 if output was lost.
+
+## What's set aside
+A link is set aside if the dates make it impossible, by itself or across several generations. Where lines
+conflict, the weaker yields, and equal lines both do, so a guess can't cost a documented line. You can
+therefore enter a link that's only suspected, with no evidence, and the report will name it if it's the one
+to look for.
+
+A *loop* of links would make someone their own ancestor. Where the applicant's line runs into a loop, and
+the generations between two dated people in it can't fit their dates, the oldest link of that *stretch* is
+set aside, and the loop loses nothing more. Any other loop loses its weakest link, or all that tie for
+weakest. [Limits](#limits) has the exceptions.
 
 ## The society's file
-See [examples/society.json](examples/society.json). A `?` marks what can be left out.
+The society's file is JSON, as in [examples/society.json](examples/society.json). Here and in a JSON tree, a
+`?` marks what can be left out, and a field that isn't listed is refused.
 
 | Field | Meaning |
 |-|-|
@@ -40,8 +96,8 @@ See [examples/society.json](examples/society.json). A `?` marks what can be left
 | `through_marriage`? | If it lists any of `current`, `widowed` and `divorced`, the line has to begin with such a marriage of the applicant's. |
 | `max_generations`? | Counted from the applicant or the spouse, who is generation 0. |
 
-## The tree
-See [examples/isla.json](examples/isla.json).
+## A tree in JSON
+A tree in JSON has these fields, as in [examples/isla.json](examples/isla.json).
 
 | Field | Meaning |
 |-|-|
@@ -50,36 +106,16 @@ See [examples/isla.json](examples/isla.json).
 | `parentages`? | Each has a `child`, a `parent`, a `role` (`father` or `mother`), `adopted`? and `evidence`?. |
 | `marriages`? | Each has two `spouses`, a `date`?, `divorced`? and `evidence`?. The applicant is widowed if the spouse has a `died`, here or in the register, or was born too long ago to be alive. |
 
-Evidence is a list, and each item has a `kind` and a `source`?. Enter a link that's only suspected
-with no evidence, and the report will name it if it's the one to look for. A guess can't cost a
-documented line: where lines conflict, the weaker yields, and equal lines both do.
-
-Where the applicant's line runs into a loop, and the generations between two dated people in it can't fit
-their dates, that stretch's oldest link is set aside, and the loop loses nothing more. Any other loop loses its
-weakest link, or all that tie for weakest. The limits are these:
-- Only one stretch is considered: the first to end, going round from where the strongest line enters, or from
-  the first id on a tie. A line counts here if each of its links is possible by itself.
-- If a line that's stronger than the loop's weakest link joins that stretch partway and goes on by its oldest
-  link, the loop loses its weakest links instead. If that line is no stronger, it loses the link, though the
-  link may be sound. That can cost a class, and "To check" may then name the links that are really at fault.
-- Of loops that share a person, only one whose weakest link is stronger than each other's is judged by its
-  dates. So a loop can still cost a sound line if another, such as a link entered twice makes, is as strong.
-
-So a better record can change what's set aside. The records named for a class are the fewest on a usable
-line, and may not earn it if they also strengthen a line that was set aside.
+Evidence is a list, and each item has a `kind` and a `source`?.
 
 A date is `1820`, `1820-03` or `1820-03-14`, by itself or as in `about 1820`, `before 1820`,
 `after 1820`, `between 1818 and 1822` and `by 1820-03`, which means then or earlier. A birth father may
 have died ten months before the birth.
 
 ## A tree in GEDCOM
-A tree that begins `0 HEAD` is read as GEDCOM 5.5.1, and gets the report of the same tree in JSON.
-
-    tmp/main examples/society.json examples/isla.ged --applicant I1 --applied 2027-01-08 --approved I6=A-17
-
-That prints [examples/isla.ged.txt](examples/isla.ged.txt). Ids lose their @s. `--applicant` and
-`--applied` are needed. `--approved` sets a person's `approved_as`, and can be repeated. A JSON tree
-refuses all three.
+A tree that begins `0 HEAD` is read as GEDCOM 5.5.1, and gets the report of the same tree in JSON. Its ids
+lose their @s. `--applicant` and `--applied` are needed. `--approved` sets a person's `approved_as`, and can
+be repeated. A JSON tree refuses all three.
 
 The file is UTF-8, and may have a byte order mark, any line ending, CONC and CONT. A malformed line or a
 repeated id is refused by its line number. A file without TRLR is refused too. Tags that aren't below are
@@ -106,21 +142,9 @@ support, the title of a cited source that's of no kind, a family's second HUSB o
 someone with no adoptive link. It also lists a baptism's date that's wholly before the birth's, or a
 burial's wholly before the death's, which narrows nothing.
 
-The genealogist should know its limits:
-- A birth's citation supports both birth parents in the family, though the record may name only one.
-- A kind goes by the title's words alone, so "Not in the parish register" is a parish register.
-- A link with no mark is a birth, and a NAME with no TYPE gives a birth surname, even if the program that
-  wrote the file left out an adoption or put a married name there. An ADOP with no FAMC marks no link.
-- Tags that are ignored aren't listed. So a note, a QUAY or a `STAT disproven` changes nothing, and a
-  source that's cited for a whole person or family, or for a death, supports no link.
-- A file in ANSEL or UTF-16 has to be exported again as UTF-8. A date that names its calendar is dropped.
-
 ## Adding a record that you've found
-To see what a record changes without editing the applicant's tree, give it by `--record`. That can be
-repeated, for a tree in JSON or GEDCOM.
-
-    tmp/main examples/society.json examples/isla.json \
-      --record "duncan as father of john: parish register: Luss baptisms, 1894"
+`--record` shows what a record changes, for a tree in JSON or GEDCOM, and can be repeated. A record is
+written as in `duncan as father of john: parish register: Luss baptisms, 1894`.
 
 The link comes first, by ids: `A as father of B`, `A as mother of B`, `A as adoptive father of B`,
 `A as adoptive mother of B`, or `marriage of A and B` in either order.
@@ -170,19 +194,68 @@ what the three options give. Its `Reading` has the `tree`, and the `unused` line
 `add_records(society, tree, records)` takes records as they're written for `--record`, and returns the
 tree to assess, or fails with a `RecordRefusal`. That tree keeps them in `added`, and `write_report` lists them.
 
-A tree of 130,000 people takes under half a second, or about a second from 23 MB of GEDCOM. The search
-for lines grows in step with the tree, times a route's `max_generations` at worst. Each strength at
-which lines conflict takes a further pass or two: with 10 such strengths that tree takes 1 second, and
-with 100 it takes 5. The search for contradictions can take people times links: a tree of 40,000 people
-that's contrived for that takes 3 seconds. The search of a loop can take its length squared: a loop of 30,000
-adoptions whose dates are contrived for that takes 11 seconds. Each added record searches the tree, which takes
-about 2 ms with 130,000 people.
+## Limits
+The program takes the evidence on trust. Nothing checks that a cited record exists, or says what the
+applicant says it does.
+
+The report doesn't point out everything that's doubtful:
+- A remarriage in the lifetime of a first spouse who has since died isn't pointed out, so the applicant may
+  count as widowed by that spouse.
+- Nor is an applicant's vague death that may fall on the day of the application, such as `after 1990`.
+- Lines that are each possible keep their strength, even if they can't all be true at once. "To check" names
+  only one such contradiction, and it may hide another.
+- Every month counts as 31 days, so a vague date can be met by a day such as 30 February.
+
+A mistake in one part of a tree can cost the applicant a class elsewhere:
+- A wrong guess at an approved ancestor brings in the register's dates, unless the person's own dates
+  refute it. Those can set aside a good link, and cost other classes.
+- A divorced spouse's line can conflict with the applicant's own and cost them that line, even if no route
+  goes through a divorce.
+- A better record can change what's set aside. The records named for a class are the fewest on a usable
+  line, and may not earn it if they also strengthen a line that was set aside.
+
+A loop doesn't always lose the link that's wrong:
+- Only one stretch is considered. It's the first to end, going round from where the strongest line enters, or
+  from the first id on a tie. A line counts here if each of its links is possible by itself.
+- A line may join that stretch partway, and go on by its oldest link. If the line is stronger, up to there,
+  than the loop's weakest link, the loop loses its weakest links instead. Otherwise the oldest link is set
+  aside, though it may be sound. That can cost a class, and "To check" may then name the links that are really
+  at fault. One such tree [keeps its class](src/cases/joined_by_stronger.txt) when the applicant's line is
+  the stronger, and [loses it](src/cases/joined_by_equal.txt) when they're equal.
+- Of loops that share a person, only one whose weakest link is stronger than each other's is judged by its
+  dates. So a loop can still cost a sound line if another, such as a link entered twice makes, is as strong.
+
+A GEDCOM file can mean more than is read from it:
+- A birth's citation supports both birth parents in the family, though the record may name only one.
+- A kind goes by the title's words alone, so "Not in the parish register" is a parish register. A plural
+  doesn't match its kind, so "Family traditions about an OPR entry" is a parish register too.
+- A link with no mark is a birth, and a NAME with no TYPE gives a birth surname, even if the program that
+  wrote the file left out an adoption or put a married name there. An ADOP with no FAMC marks no link, so
+  the child's unmarked links still count as births.
+- SEX and SURN are ignored. A NAME whose surname is unclear, such as `Jean MacFarlane` or
+  `Jean/Jane /MacFarlane/`, gives no surname or the wrong one, and isn't listed as not used.
+- Tags that are ignored aren't listed. So a note, a QUAY or a `STAT disproven` changes nothing, and a
+  source that's cited for a whole person or family, or for a death, supports no link.
+- A divorce in a family that names only one spouse doesn't stop a record from making their marriage anew.
+- A file in ANSEL or UTF-16 has to be exported again as UTF-8. A date that names its calendar is dropped.
+
+Only a huge or contrived tree is slow:
+- A tree of 130,000 people takes under half a second, or about a second from 23 MB of GEDCOM. Each added
+  record searches that tree, which takes about 2 ms.
+- The search for lines grows in step with the tree, times a route's `max_generations` at worst.
+- Each strength at which lines conflict takes a further pass or two. With 10 such strengths that tree takes
+  1 second, and with 100 it takes 5.
+- The search for contradictions can take people times links. A tree of 40,000 people that's contrived for
+  that takes 3 seconds.
+- The search of a loop can take its length squared. A loop of 30,000 adoptions whose dates are contrived for
+  that takes 11 seconds.
 
 ## What's proved
-These hold whenever the program gives an answer. That it always gives one isn't proved. A link is *usable*
-if it isn't set aside, and a line is usable if all its links are.
+Stet's prover has shown that these rules hold for every input, whenever the program gives an answer.
+That it always gives one isn't proved. A link is *usable* if it isn't set aside, and a line is usable if all
+its links are.
 
-Of lines and classes:
+These rules are proved of lines and classes:
 - A line's weakest link is no stronger than any of its links, and each usable link is exactly as
   strong as its best evidence.
 - A supported class has an unbroken line from the applicant, of usable links that all meet its
@@ -194,7 +267,7 @@ Of lines and classes:
 - Where a class's lines are too weak, the line whose records are asked for qualifies, and no other
   usable line has fewer links below the minimum.
 
-Of people and names:
+These are proved of people and names:
 - Everyone in a tree stays a separate person. Each link joins the people whose ids it gave, and keeps
   its role, adoption, divorce, date and evidence.
 - A person has a clan surname, or an associated one, exactly when their own is in that list of the
@@ -205,8 +278,8 @@ Of people and names:
   dates, in the tree and the register, let them be alive after the day of the application.
 - No chain of usable parentages makes anyone their own ancestor.
 
-Of dates, where days of birth, death and marriage *fit* if they keep to the dates that are given and
-to the society's limits:
+These are proved of dates, where days of birth, death and marriage *fit* if they keep to the dates that
+are given and to the society's limits:
 - A person's dates are called impossible exactly when no life fits them.
 - A link is set aside for its own dates only if no two lives fit it.
 - Some days fit the whole of each usable line of one or more links. Where two such lines lead to the
@@ -219,7 +292,7 @@ to the society's limits:
   - The program finds that it ends an impossible stretch of a loop. That too is proved no further than
     the rule on weaker links.
 
-Of the steps in reading GEDCOM:
+These are proved of the steps in reading GEDCOM:
 - A person's surname only ever comes from a NAME of theirs that has no TYPE but birth or maiden.
 - Of the marks that were found for a parent and child in a family, one that gives no link, such as step,
   outranks adoption, which outranks birth. So it's a birth only if they all say so.
@@ -229,7 +302,7 @@ Of the steps in reading GEDCOM:
   ones that it was found to name. If it names none, they're those in the child's only family with such links.
 - Of the kinds that are found in a title, the weakest is chosen, and the first on a tie.
 
-Of added records, once their text has been read:
+These are proved of added records, once their text has been read:
 - Unless one is refused, the tree keeps every record in its list of added ones, in order, with its kind and
   source. The people are unchanged. With no records, the whole tree is unchanged.
 - Each record changes just one link, which has the people and the role that it names. That link gains the
@@ -248,8 +321,7 @@ The proofs stop here:
   adoption, date or divorce.
 - All the rest of reading GEDCOM is only tested: its lines, pointers, dates and marriages, which NAME is
   used, gathering the marks and citations, matching a title's words, and putting the steps together.
-- Reading JSON and turning a written date into a span of days are only tested. Every month counts as 31
-  days, so a vague date can be met by a day such as 30 February.
+- Reading JSON and turning a written date into a span of days are only tested.
 - Two spellings are the same if Stet's `unicode.name_key` says so.
 - Two lines may need different days for someone younger, a side branch may contradict a line, and a
   current spouse's ancestors may make them too old to be alive. Those are left to a caution, which is
@@ -263,51 +335,59 @@ The proofs stop here:
 - A link is set aside as part of a loop only if it's really in one, of links that their dates allow and
   that are no weaker. A library without proofs finds the loops, and a proved check stops the program if
   it's wrong.
-- The rule on weaker links: if some days fit all of the applicant's lines that have at least some
+- The rule on weaker links says that if some days fit all of the applicant's lines that have at least some
   rating, each of those lines is usable, however wrong the weaker links and the side branches are. A
   link that's impossible by itself is left out of that. It's proved, but rests on checks that stop
   the program if a weaker line ever makes a kept link impossible, or if the dates blame a link for a loop
   without showing a contradiction among the lines that are as strong as the strongest through it.
 
 ## What's only tested
-On drawn trees with vague and missing dates, loops and lines that meet:
-- That the report's class, ratings, marked weakest links, records and set-aside links are the
-  assessment's, and that the command prints that report and gives the right exit code.
-- That a contradiction is pointed out exactly when no days fit all the tree's usable links at
-  once, and that the link which a reason names is to blame. These, and all that's set aside, are
-  compared with a model that asks whether any choice of days fits. Of lines that are only to blame
-  together, it checks that what's left is possible, and that each one which yields shares the blame.
-- That a loop loses the link that its dates blame and nothing more, or else its weakest, by a model that tries
-  every stretch. Its reason is compared with that in the same tree without the loop.
-- That adding a link never changes which lines stronger than it are usable, and that a line is usable
-  just if it would be with every weaker link taken out.
-- That the shortest of equally strong lines is chosen, that adding the named records earns the class
-  unless they strengthen a line that was set aside, and that a line is shown when all are blocked by
-  links that were set aside. These are compared with a model that tries every line.
-- That a link is pointed out if it's entered both with and without an adoption or a divorce, and a
-  person just if they're the applicant or a current spouse, and have more than one current marriage.
-- That the report shows the register's dates, and blames the right file for impossible ones.
-- That the search for lines visits nobody more than twice, or twice for each generation of a limit.
+The tests draw random inputs, and compare many of the answers with a *model*, which is a slow, plain version
+of a rule that shares no code with the program.
 
-On drawn GEDCOM files:
-- That a tree written as GEDCOM gives the same people, links, report and exit code as it does in JSON.
-- That nothing marked adopted, step or foster becomes a birth link, that a record strengthens only the
-  parentages that it's cited for, and which of those lines are listed as not used. These are compared with
-  a model, on files whose marks disagree and whose pointers may lead nowhere.
-- That a birth or a death is narrowed to just the days that its baptisms or burials allow, how it's written,
-  and which dates are listed as not used. These are compared with a model on the real calendar.
+These are tested on drawn trees with vague and missing dates, loops and lines that meet:
+- The report's class, ratings, marked weakest links, records and set-aside links are the assessment's. The
+  command prints that report, and gives the right exit code.
+- A contradiction is pointed out exactly when no days fit all the tree's usable links at once, and the link
+  which a reason names is to blame. These, and all that's set aside, are compared with a model that asks
+  whether any choice of days fits. Of lines that are only to blame together, it checks that what's left is
+  possible, and that each one which yields shares the blame.
+- A loop loses the link that its dates blame and nothing more, or else its weakest. This is compared with a
+  model that tries every stretch, and its reason with that in the same tree without the loop.
+- Adding a link never changes which lines stronger than it are usable, and a line is usable just if it would
+  be with every weaker link taken out.
+- The shortest of equally strong lines is chosen. Adding the named records earns the class, unless they
+  strengthen a line that was set aside. A line is shown when all are blocked by links that were set aside.
+  These are compared with a model that tries every line.
+- A link is pointed out if it's entered both with and without an adoption or a divorce. A person is pointed
+  out just if they're the applicant or a current spouse, and have more than one current marriage.
+- The report shows the register's dates, and blames the right file for impossible ones.
+- The search for lines visits nobody more than twice, or twice for each generation of a limit.
 
-On drawn records:
-- That they give the links and the report that entering them in the file by hand would, for JSON and
-  GEDCOM, and that each is listed in that report or refused. These are compared with a model.
-- That the longest kind is taken, where kinds have colons and begin with each other.
-- That on tangled GEDCOM files, a record makes a birth link just for a parent who isn't marked otherwise, and
-  a marriage just for two who share no family with a divorce, however many HUSBs and WIFEs it has.
+These are tested on drawn GEDCOM files:
+- A tree written as GEDCOM gives the same people, links, report and exit code as it does in JSON.
+- Nothing marked adopted, step or foster becomes a birth link, a record strengthens only the parentages that
+  it's cited for, and the right lines are listed as not used. These are compared with a model, on files whose
+  marks disagree and whose pointers may lead nowhere.
+- A birth or a death is narrowed to just the days that its baptisms or burials allow, and is written to match,
+  and the right dates are listed as not used. These are compared with a model on the real calendar.
 
-By examples:
-- GEDCOM's syntax, names, dates and marriages, the words of a title, the form of a record, and the
-  command's options.
-- Reading the JSON files and their dates, which spellings are the same, the other cautions, the rest of
-  the report's text, and calling the library from another project.
+These are tested on drawn records:
+- They give the links and the report that entering them in the file by hand would, for JSON and GEDCOM, and
+  each is listed in that report or refused. These are compared with a model.
+- The longest kind is taken, where kinds have colons and begin with each other.
+- On tangled GEDCOM files, a record makes a birth link just for a parent who isn't marked otherwise, and a
+  marriage just for two who share no family with a divorce, however many HUSBs and WIFEs it has.
 
-Nothing checks that a cited record exists, or says what the applicant says it does.
+The rest is tested by examples. That covers GEDCOM's syntax, names, dates and marriages, the words of a title,
+the form of a record and the command's options. It also covers reading the JSON files and their dates, which
+spellings are the same, the other cautions, the rest of the report's text, and calling the library from
+another project.
+
+## Changing the program
+[NOTES.md](NOTES.md) has the rules that must always hold, and the finer ones that aren't given here. A change
+has to pass `stet prove --thorough` and `stet test --thorough --scripts`.
+
+Start at `assess` in [src/membership.stet](src/membership.stet). It has `screening` set links aside, `lines`
+search what's left, and `cautions` find what's to check. The specs and proofs in src/proofs/ never run. A
+module's tests are beside it, the command's are in src/command/, and the scripts in test/ try the built program.

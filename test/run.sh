@@ -23,6 +23,10 @@ examples=$(dirname "$0")/../examples
 expect_exit 0 "$PROGRAM" "$examples/society.json" "$examples/isla.json"
 diff "$examples/isla.txt" out
 
+expect_exit 0 "$PROGRAM" "$examples/society.json" "$examples/isla.json" \
+  --record "duncan as father of john: parish register: Luss baptisms, 1894"
+expect_text out 'Recommended class: Lineal'
+
 expect_exit 0 "$PROGRAM" "$examples/society.json" "$examples/isla.ged" \
   --applicant I1 --applied 2027-01-08 --approved I6=A-17
 diff "$examples/isla.ged.txt" out
