@@ -5,24 +5,23 @@
 2. Sharing a name never merges two people.
 3. Nobody is their own ancestor.
 4. Adoption, marriage and descent through either parent count exactly as the society's rules state.
-5. No line rests on a relationship that the dates make impossible, and a date that's only vague or
-   missing never counts against anyone.
-6. An applicant gets the best class that their tree supports, by its strongest line, and never a
-   class that it doesn't support.
+5. No line rests on a relationship that the dates make impossible, whatever its evidence, and a date that's
+   only vague or missing never counts against anyone.
+6. An applicant gets the best class that their tree supports, by its strongest line. They never get a class
+   that it doesn't support, or any class if their own dates are impossible.
 7. The records named for another class would really earn it, and no fewer on a usable line would.
    That needn't hold where they would also strengthen a line that was set aside.
-8. Adding a link never costs the applicant a line that's stronger than that link. A line that's usable
+8. Adding a link never costs the applicant a line that's stronger than that link. So a line that's usable
    with every link weaker than its rating taken out stays usable with them in.
-9. An applicant whose own dates are impossible is never recommended for a class.
-10. A GEDCOM tree is judged exactly as the same tree in JSON.
-11. A record strengthens only the links that it's cited for.
-12. Nothing marked adopted, step, foster or married passes for a birth link or a birth surname.
-13. An added record is worth no more than the same record in the applicant's tree.
-14. Every record given is either listed in the report or refused.
-15. With no `--record`, the tree is judged just as the applicant sent it.
-16. A record given for an adoption never strengthens or makes a birth link.
+9. A GEDCOM tree is judged exactly as the same tree in JSON.
+10. A record strengthens only the links that it's cited for. So one that's given for an adoption never
+    strengthens or makes a birth link.
+11. Nothing marked adopted, step, foster or married passes for a birth link or a birth surname.
+12. Every added record is either listed in the report or refused, and is worth no more than the same record
+    in the applicant's tree.
 
 ## Other rules
+Of people and lines:
 - The applicant's own surname needs no record. That line has no links, so it has no weakest link and
   meets any minimum. The society is taken to check who the applicant is. If their dates are impossible,
   a class that the surname would have earned says just that.
@@ -30,51 +29,48 @@
   nothing down, so a step-parent isn't a parent.
 - Adoption doesn't end a child's birth line. A rule on adoption only says whether the adoptive line
   counts as well.
-- The tree says who is an approved ancestor, by the register's id. The dates have to agree, and the
-  report gives the register's name for the genealogist to compare.
-- If a child has two birth fathers, or two birth mothers, both links keep their own strength, and the
-  report points out the conflict. It's the same for a link that's entered both with and without an
-  adoption or a divorce.
+- An approved ancestor's name needn't match the register's, which the report gives for the genealogist to
+  compare. An applicant who is in the register isn't their own approved ancestor, but a spouse who is in it
+  counts on a route through marriage.
+- A tree is refused if two of its people have the same `id`, or the same `approved_as`.
+- Each link counts as it's entered, with its own strength, even where the report points out a conflict. It
+  does that for two birth fathers or two birth mothers, for a link that's entered both with and without an
+  adoption or a divorce, and for more than one current marriage.
+- The cautions on current marriages count only usable ones, to two or more different people. They end
+  "To check", in the order of the tree's people, and list the marriages in the tree's order.
+
+Of dates:
 - The day of the application is taken as today, so a later date in either file is impossible, even a
   death. To judge an old application by a newer register, change its `applied`.
-- Lines that are each possible, but need different birthdays for a descendant whose own is vague, keep
-  their strength. The report names just one set of links that can't all be true, so there may be others.
-- A loop that the dates don't break loses its weakest links, even if it has lost a stronger link as the
-  weakest of another loop.
-- In a loop, someone counts as dated if more is known of their birth than that it wasn't after the
-  application. So the applicant, who has to be alive, always does.
-- The link that the dates blame for a loop is counted back along the usable lines to it, if those make it
-  impossible, and otherwise round the loop.
+- An adoptive parent only has to be older than the child, and to have lived until the child's birth.
+- 29 February is a date in every fourth year before 1752, as it was in Scotland.
 - Where several generations can't fit between two dates, the oldest link of that stretch is set
   aside. Dates are carried up only the lines of the applicant and their spouses. In a side branch,
   a link is set aside only for its own dates or a loop, and a wider contradiction is pointed out.
-- An ancestor on two such lines has to fit both, with one birthday. If none does, the weaker line loses
-  its link to them, and equal lines both do. Each is rated by its weakest link up to there. A third
-  line to them is kept if it disagrees with no line that's at least as strong.
+
+Of lines that conflict:
+- An ancestor on two lines has to fit both, with one birthday. If none does, the line that yields loses its
+  link to them. Each is rated by its weakest link up to there.
+- Lines are compared two at a time, so a third line to that ancestor is kept if it disagrees with no line that's
+  at least as strong. That includes one that has lost its link, so a guess can't win because two records cancel out.
 - A weaker line also loses that link if it would leave the ancestor no birthday that fits the rest of
-  a stronger line, further up, or would make that line disagree with one that's at least as strong.
+  a stronger line, further up, or would make that line disagree with one that's at least as strong. It's given
+  the same reason, which names the strongest line's link to that ancestor, even if a third line shares the blame.
 - Where weaker lines are to blame only together, the weakest yields, or all that tie for weakest. Each
   loses the link by which it joins a stronger line.
-- A line that loses for what's further up is given the same reason as one that leaves no birthday. It
-  names the strongest line's link to the ancestor where they join, even if a third line shares the blame.
-- A line that has lost its link still counts against any that's no stronger, since lines are compared
-  two at a time. So a guess can't win because two records cancel out.
-- Evidence never rescues a link or a line that's impossible by itself.
-- An adoptive parent only has to be older than the child, and to have lived until the child's birth.
-- 29 February is a date in every fourth year before 1752, as it was in Scotland.
-- An applicant who is in the register isn't their own approved ancestor. A spouse who is in it counts
-  on a route through marriage.
-- A spouse whose own dates let them be alive counts as living. If their ancestors' dates rule that
-  out, it's pointed out as a contradiction.
-- Each marriage counts as it's entered. If the applicant, or a current spouse of theirs, has usable
-  marriages with no divorce to two or more people who count as living, that's pointed out. These
-  cautions come last, in the order of the tree's people, and list the marriages in the tree's order.
-- A tree is refused if two of its people have the same `id`, or the same `approved_as`.
 
-In an added record:
-- Space around an id is ignored too. The link's own words, such as "as father of", have to be exact.
-- An id may have spaces in it. An id that has a colon can't be given, nor can an id with
-  "and" between spaces be the first spouse.
+Of loops:
+- A loop that the dates don't break loses its weakest links, even if it has lost a stronger link as the
+  weakest of another loop.
+- Someone counts as dated if more is known of their birth than that it wasn't after the application. So the
+  applicant, who has to be alive, always does.
+- The link that the dates blame is counted back along the usable lines to it, if those make it impossible,
+  and otherwise round the loop.
+
+Of added records:
+- The link's own words, such as "as father of", have to be exact. An id may have spaces in it, and those around
+  it are ignored. An id that has a colon can't be given, nor can an id with "and" between spaces be the first
+  spouse.
 - Of links that differ only in their evidence, a record joins the first.
 - A mark such as step or "unknown", or an adoption in the other role, bars only a new birth link, and a divorce
   only a new marriage. If another family gives those two the link, the record joins it.
@@ -84,7 +80,7 @@ In an added record:
   listed, and then set aside like any other.
 - A record that's given twice is added and listed twice. Of several that can't be used, the first is quoted.
 
-In a GEDCOM file:
+Of GEDCOM files:
 - Blank lines and indentation are ignored. Tags and ids keep their case. CONT joins with a space, and
   `@@` is `@`.
 - A line is malformed if it isn't UTF-8, skips a level, is an INDI or a FAM with no id, or follows TRLR.
@@ -94,19 +90,16 @@ In a GEDCOM file:
   is no TYPE.
 - An event whose date is unreadable counts as undated, so a later one can give the date. Every unreadable
   date of a BIRT, CHR, BAPM, DEAT, BURI or MARR is listed, even if it wasn't needed.
-- A date that no baptism or burial narrows is written as it was. Of two that narrow it to the same day, the
-  first gives the precision. An undated death stays `before` the application, even if a burial allows later.
+- Of two baptisms or burials that narrow a date to the same day, the first gives the precision. An undated
+  death stays `before` the application, even if a burial allows later.
 - A year has three or four digits, and in `1699/00` the second year has to follow the first.
-- PEDI, _FREL and _MREL count under any CHIL or FAMC.
-- An ADOP's FAMC puts a child in that family, for the parents who adopt. A birth's or a baptism's only
-  says where its citations go, so they're dropped if the child isn't there.
-- The citations of an ADOP by only the HUSB don't support an adoption by the WIFE, nor the other way round.
-- An ADOP with no FAMC marks no link, so the child's unmarked links are births. It's listed as not used,
-  and the class is still recommended.
-- Marks outrank each other only within a family. A mother keeps her birth link when she and a new
-  husband adopt the child, and the report points out that she's entered both ways.
-- A family has one HUSB and one WIFE: the first that points to a person. One that names someone else is
-  listed as not used.
+- A family's HUSB, or its WIFE, is the first that points to a person. A line that repeats them isn't listed.
+- PEDI, _FREL and _MREL count under any CHIL or FAMC, and outrank each other only within a family. So a mother
+  keeps her birth link when she and a new husband adopt the child, and the report points out that she's entered
+  both ways.
+- An ADOP's FAMC puts a child in that family for the parents who adopt, and its citations support only those
+  parents. A birth's or a baptism's FAMC only says where its citations go, so they're dropped if the child
+  isn't there.
 - A pointer to the wrong sort of record points to nothing. If an event's FAMC points to nothing, its
   citations are dropped, and don't go to the child's only family.
 - Only the pointers and citations that would be read are listed, so not a FAMS or the SOUR of a death.

@@ -343,7 +343,7 @@ The proofs stop here:
 
 ## What's only tested
 The tests draw random inputs, and compare many of the answers with a *model*, which is a slow, plain version
-of a rule that shares no code with the program.
+of a rule, written apart from the code that it checks.
 
 These are tested on drawn trees with vague and missing dates, loops and lines that meet:
 - The report's class, ratings, marked weakest links, records and set-aside links are the assessment's. The
